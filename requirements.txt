@@ -1,0 +1,2 @@
+# Only the standard library is used.
+# files: src/analysis

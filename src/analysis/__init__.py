@@ -1,0 +1,1 @@
+"""Finds the facts about a script that python.stet declares."""
