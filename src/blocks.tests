@@ -1,0 +1,45 @@
+import ./python { Python }
+
+// Returns the header, each block and the footer, with a bar for each line break.
+fn pieces(text: Str) -> List<Text> {
+  script = Python.read(text)
+  found = split(script)
+  spans = [found.header] + found.statements + [found.footer]
+  spans.map(span => script.lines[span.start..span.end].map(line => "{line.text}|").join(""))
+}
+
+test "a comment goes with the statement below it" {
+  expect pieces("# one\na\n# two\nb  # too\n\n# three\n\nc\n")
+    == ["", "# one|a|", "# two|b  # too|", "|# three||c|", ""]
+}
+
+test "a comment that only touches the statement above goes with that one" {
+  expect pieces("a\n# about a\n\n# about b\nb\n# also b\n\n# the end\n")
+    == ["", "a|# about a|", "|# about b|b|# also b|", "|# the end|"]
+}
+
+test "indented comments are the end of the body above" {
+  expect pieces("if a:\n  b\n  # more\n# next\nc\n") == ["", "if a:|  b|  # more|", "# next|c|", ""]
+  expect pieces("if a:\n  b\n\n  # more\n\nc\n") == ["", "if a:|  b||  # more|", "|c|", ""]
+}
+
+test "the file's own comments stay at the top" {
+  expect pieces("# Lab 1\n\n# ask\na\n") == ["# Lab 1|", "|# ask|a|", ""]
+  expect pieces("#!/bin/python\n# coding: utf-8\n# ask\na\n")
+    == ["#!/bin/python|# coding: utf-8|", "# ask|a|", ""]
+  expect pieces("# nothing yet\n") == ["# nothing yet|", ""]
+}
+
+table Piece | text: Str {
+  blank     | ""
+  comment   | "# a comment"
+  indented  | "  # an indented comment"
+  simple    | "a = 1  # beside it"
+  compound  | "if a:\n  # inside\n  b"
+  string    | "'''\n\n# not a comment\n'''"
+}
+
+test "every line is in exactly one piece" (chosen: List<Piece>) {
+  text = chosen.map(piece => "{piece.text}\n").join("")
+  expect pieces(text).join("") == text.replace("\n", "|")
+}
