@@ -1,4 +1,5 @@
 """The Python side of python.stet."""
+import sys
 import threading
 
 from analysis.source import Source, check_compiles, python_errors
@@ -12,7 +13,14 @@ turn = threading.Lock()
 def read(file: bytes) -> Script:
     with turn:
         source = Source(file)
-        return Script(source.format, source.lines(), source.indent(), statements(source))
+
+        # Python has accepted the tree, and walking it takes several calls for each of its levels.
+        limit = sys.getrecursionlimit()
+        sys.setrecursionlimit(limit * 50)
+        try:
+            return Script(source.format, source.lines(), source.indent(), statements(source))
+        finally:
+            sys.setrecursionlimit(limit)
 
 
 def encode(text: str, format: Format) -> bytes:

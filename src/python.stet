@@ -12,9 +12,48 @@ pub data Format { encoding: Text, newline: Text }
 
 pub data Line { text: Text, starts_in_string: Bool }
 
+pub type Access =
+  | holds  // It keeps the object without looking inside, as a base class or a default does.
+  | reads
+  | lends    // It passes the object to something that may change it.
+  | changes  // It visibly changes the object, as `scores.append(1)` does.
+  | calls
+  | assigns    // It gives the name a new value from inside a function.
+  | declares   // It names it in a `global` statement.
+  | evaluates  // It runs text as code, as `eval` does, so it may use any name.
+
+pub type Timing =
+  | now      // as the statement itself runs
+  | in_call  // during a call of the top-level function that it's in
+  | later    // at any time, as in a method, a lambda or a generator
+
+// A mention of a name that the script sets at its top level.
+pub data Use {
+  name: Text,
+  line: LineNumber,
+  access: Access,
+  timing: Timing,
+  owner: Text,  // the function or class that it's in, such as Dog.bark, or empty
+  in_class_body: Bool,
+}
+
+// A name that a statement sets or deletes as it runs.
+pub data Binding {
+  name: Text,
+  is_repeated: Bool,    // The statement may set it more than once.
+  is_definition: Bool,  // A `def` or a `class` sets it.
+  is_predefined: Bool,  // It may have a value already, from the builtins or an `import *`.
+}
+
 // A statement at the top level. Statements that share a line count as one. A bare string is a
 // kind of comment, so `first_line` takes in any that come before the statement.
-pub data Statement { first_line: LineNumber, line: LineNumber, last_line: LineNumber }
+pub data Statement {
+  first_line: LineNumber,
+  line: LineNumber,
+  last_line: LineNumber,
+  bindings: List<Binding>,
+  uses: List<Use>,
+}
 
 pub data Script {
   format: Format,

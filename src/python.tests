@@ -46,3 +46,59 @@ test "what Python can't compile is refused" {
   expect Python.read("a = " + "1 + ".repeat(50_000) + "1") fails NotPython { .. }
   expect Python.encode("if a\n", Format { encoding: "utf-8", newline: "\n" }) fails NotPython { .. }
 }
+
+// Lists what the last statement uses, in a script that has set a, b and c.
+fn uses_in(code: Str) -> Text {
+  statement = Python.read("a = b = c = 0\n{code}\n").statements.last() else panic("there's one")
+  statement.uses.map(use => "{use.access.name} {use.name} {use.timing.name}").join(", ")
+}
+
+fn bindings_in(code: Str) -> Text {
+  bindings = Python.read(code).statements[0].bindings
+  bindings
+    .map(binding => if binding.is_repeated { "{binding.name}+" } else { binding.name })
+    .join(" ")
+}
+
+test "only the module's names count as uses" {
+  expect uses_in("def f(a):\n  b = a\n  return b + c + len(a)") == "reads c in_call"
+  expect uses_in("def top(a):\n  def inner(): return a, b") == "reads b later"
+  expect uses_in("[a + b for a in a]") == "reads a now, reads b now"
+  expect uses_in("lambda a, k=b: (c := a) + c") == "holds b now"
+}
+
+test "a class reads the module's name until it has set its own" {
+  expect uses_in("class K:\n  a = a\n  b = a\n  def m(self): return b")
+    == "reads a now, reads b later"
+}
+
+test "what's done with a name" {
+  expect uses_in("a.append(b)") == "changes a now, lends b now"
+  expect uses_in("a[b].x = len(c)") == "changes a now, reads b now, reads c now"
+  expect uses_in("class K(a.Base): pass") == "holds a now"
+  expect uses_in("a(1)") == "calls a now"
+  expect uses_in("def f(x: list[a], y=b, z=c.size): pass")
+    == "holds b now, reads c now, holds a now"
+  expect uses_in("def f():\n  global a\n  a = 1") == "declares a in_call, assigns a in_call"
+  expect uses_in("eval('a')") == "evaluates a now, evaluates b now, evaluates c now"
+}
+
+test "generators and lambdas run later, unless they're used up at once" {
+  expect uses_in("def f():\n  yield a") == "reads a later"
+  expect uses_in("(a for _ in b)") == "reads b now, reads a later"
+  expect uses_in("sum(a for _ in b)") == "reads b now, reads a now"
+  expect uses_in("sorted(b, key=lambda _: a)") == "reads b now, reads a now"
+  expect uses_in("((a := x) for x in [])") == "assigns a later"
+}
+
+test "every way of setting a name is found" {
+  expect bindings_in("import os.path, re as r; from x import y") == "os r y"
+  expect bindings_in("for i in []:\n  total += i") == "i+ total+"
+  expect bindings_in("try:\n  with x as (a, *b): del a\nexcept E as e: pass") == "a+ b e"
+  expect bindings_in("match x:\n  case \{1: [a, *b], **c}: pass") == "c a b"
+  expect bindings_in("[last := x for x in []]") == "last+"
+}
+
+test "a long chain that Python accepts can be walked" {
+  expect uses_in("1" + " + 1".repeat(900) + " + a") == "reads a now"
+}

@@ -3,6 +3,7 @@ import ast
 import bisect
 import io
 import re
+import symtable
 import tokenize
 import warnings
 from contextlib import contextmanager
@@ -42,6 +43,7 @@ class Source:
             # Python reads every kind of line break as LF, even inside a string.
             self.text = re.sub(r"\r\n?", "\n", stored)
             self.tree = ast.parse(self.text)
+            self.symbols = symtable.symtable(self.text, "script", "exec")
             self.tokens = list(tokenize.generate_tokens(io.StringIO(self.text).readline))
 
         self.texts = self.text.removesuffix("\n").split("\n") if self.text else []

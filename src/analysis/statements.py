@@ -3,6 +3,9 @@ import ast
 
 from stet import Statement
 
+from .names import Names
+from .scopes import Module
+
 
 def is_bare_string(node):
     return (
@@ -30,14 +33,18 @@ def groups(source):
     return found
 
 
-def describe(source, group):
+def describe(source, module, group):
     nodes = [node for node in group if not is_bare_string(node)] or group
+    names = Names(module, nodes)
     return Statement(
         first_line=source.first_line(group[0]),
         line=nodes[0].lineno,
         last_line=source.last_line(group[-1]),
+        bindings=list(names.bindings.values()),
+        uses=names.uses,
     )
 
 
 def statements(source):
-    return [describe(source, group) for group in groups(source)]
+    module = Module(source)
+    return [describe(source, module, group) for group in groups(source)]

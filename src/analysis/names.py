@@ -1,0 +1,247 @@
+"""Finds the module's names that a statement sets and uses."""
+import ast
+from contextlib import contextmanager
+
+from stet import Access, Binding, Timing, Use
+
+from . import library
+from .scopes import Scope, imported_names, is_global
+
+DEFINITIONS = (ast.FunctionDef, ast.AsyncFunctionDef, ast.ClassDef)
+
+
+def walk_scope(node):
+    """Like ast.walk, but doesn't go inside a def, a class or a lambda."""
+    yield node
+    if not isinstance(node, (*DEFINITIONS, ast.Lambda)):
+        for child in ast.iter_child_nodes(node):
+            yield from walk_scope(child)
+
+
+def parameters(arguments):
+    others = [arguments.vararg, *arguments.kwonlyargs, arguments.kwarg]
+    return [*arguments.posonlyargs, *arguments.args, *filter(None, others)]
+
+
+def defaults(arguments):
+    return [*arguments.defaults, *filter(None, arguments.kw_defaults)]
+
+
+def annotations(function):
+    found = [parameter.annotation for parameter in parameters(function.args)] + [function.returns]
+    return list(filter(None, found))
+
+
+def without_attributes(node):
+    return without_attributes(node.value) if isinstance(node, ast.Attribute) else node
+
+
+def stored_names(node):
+    return {
+        child.id
+        for child in walk_scope(node)
+        if isinstance(child, ast.Name) and isinstance(child.ctx, ast.Store)
+    }
+
+
+def runs_after_its_call(function):
+    return isinstance(function, ast.AsyncFunctionDef) or any(
+        isinstance(node, (ast.Yield, ast.YieldFrom))
+        for statement in function.body
+        for node in walk_scope(statement)
+    )
+
+
+class Names(ast.NodeVisitor):
+    def __init__(self, module, nodes):
+        self.module = module
+        self.bindings = {}
+        self.uses = []
+
+        # Where the walk is.
+        self.scopes = []
+        self.timing = Timing.now
+        self.owner = []
+        self.in_loop = False
+        self.in_annotation = False
+
+        self.visit_all(nodes)
+
+    @contextmanager
+    def inside(self, **changes):
+        before = {key: getattr(self, key) for key in changes}
+        vars(self).update(changes)
+        yield
+        vars(self).update(before)
+
+    def visit_all(self, nodes):
+        for node in nodes:
+            self.visit(node)
+
+    def record(self, name, node, access):
+        in_class_body = bool(self.scopes) and self.scopes[-1].kind == "class"
+        owner = ".".join(self.owner)
+        self.uses.append(Use(name, node.lineno, access, self.timing, owner, in_class_body))
+
+    def use(self, node, access):
+        """Visits an expression, where `access` is what's done with it if it's just a name."""
+        if self.module.origin(node) in library.EVALUATORS:
+            for name in sorted(self.module.names):
+                self.record(name, node, Access.evaluates)
+
+        if isinstance(node, (ast.Attribute, ast.Subscript)):
+            self.use(node.value, access if access == Access.changes else Access.reads)
+            if isinstance(node, ast.Subscript):
+                self.visit(node.slice)
+        elif not isinstance(node, ast.Name):
+            self.visit(node)
+        elif node.id in self.module.names and is_global(self.scopes, node.id):
+            self.record(node.id, node, Access.holds if self.in_annotation else access)
+
+    def bind(self, name, node):
+        scopes = [scope for scope in self.scopes if scope.kind != "comprehension"]
+        if scopes and name not in scopes[-1].globals:
+            return
+        if scopes or self.timing != Timing.now:
+            self.record(name, node, Access.assigns)
+            return
+
+        earlier = self.bindings.get(name)
+        self.bindings[name] = Binding(
+            name,
+            is_repeated=self.in_loop or bool(earlier),
+            is_definition=isinstance(node, DEFINITIONS) or bool(earlier and earlier.is_definition),
+            is_predefined=self.module.is_predefined(name),
+        )
+
+    # Expressions
+
+    def visit_Name(self, node):
+        if isinstance(node.ctx, ast.Load):
+            self.use(node, Access.reads)
+        elif not any(node.id in s.locals for s in self.scopes[-1:] if s.kind == "comprehension"):
+            self.bind(node.id, node)
+
+    def visit_Attribute(self, node):
+        self.use(node, Access.reads if isinstance(node.ctx, ast.Load) else Access.changes)
+
+    visit_Subscript = visit_Attribute
+
+    def visit_Call(self, node):
+        origin = self.module.origin(node.func)
+        method = node.func.attr if isinstance(node.func, ast.Attribute) else None
+        self.use(node.func, Access.changes if method in library.CHANGING_METHODS else Access.calls)
+
+        is_consumer = origin in library.CONSUMERS or method in library.CONSUMING_METHODS
+        is_reader = origin in library.READERS or method in library.CONSUMING_METHODS
+        for label, argument in [(None, a) for a in node.args] + [(k.arg, k.value) for k in node.keywords]:
+            if is_consumer and label is None and isinstance(argument, ast.GeneratorExp):
+                self.visit_comprehension_at(argument, self.timing)
+            elif is_consumer and label == "key" and origin != "dict" and isinstance(argument, ast.Lambda):
+                self.visit_lambda_at(argument, self.timing)
+            else:
+                self.use(argument, Access.reads if is_reader else Access.lends)
+
+    def visit_Lambda(self, node):
+        self.visit_lambda_at(node, Timing.later)
+
+    def visit_lambda_at(self, node, timing):
+        self.hold_all(defaults(node.args))
+        local = {parameter.arg for parameter in parameters(node.args)} | {
+            child.target.id for child in walk_scope(node.body) if isinstance(child, ast.NamedExpr)
+        }
+        with self.inside(scopes=[*self.scopes, Scope("function", local)], timing=timing):
+            self.visit(node.body)
+
+    def visit_GeneratorExp(self, node):
+        self.visit_comprehension_at(node, Timing.later)
+
+    def visit_ListComp(self, node):
+        self.visit_comprehension_at(node, self.timing)
+
+    visit_SetComp = visit_DictComp = visit_ListComp
+
+    def visit_comprehension_at(self, node, timing):
+        first = node.generators[0]
+        self.visit(first.iter)  # Only this part runs in the enclosing scope.
+
+        local = set().union(*(stored_names(generator.target) for generator in node.generators))
+        scopes = [*self.scopes, Scope("comprehension", local)]
+        with self.inside(scopes=scopes, timing=timing, in_loop=True):
+            self.visit_all([first.target, *first.ifs])
+            self.visit_all(child for child in ast.iter_child_nodes(node) if child is not first)
+
+    def hold_all(self, nodes):
+        for node in nodes:
+            self.use(node, Access.holds)
+
+    def visit_annotations(self, nodes):
+        with self.inside(in_annotation=True):
+            self.visit_all(nodes)
+
+    # Statements
+
+    def visit_FunctionDef(self, node):
+        self.visit_all(node.decorator_list)
+        self.hold_all(defaults(node.args))
+        self.visit_annotations(annotations(node))
+
+        is_prompt = not self.scopes and not runs_after_its_call(node)
+        with self.inside(
+            scopes=[*self.scopes, self.module.scope_of(node)],
+            timing=Timing.in_call if is_prompt else Timing.later,
+            owner=[*self.owner, node.name],
+        ):
+            self.visit_all(node.body)
+        self.bind(node.name, node)
+
+    visit_AsyncFunctionDef = visit_FunctionDef
+
+    def visit_ClassDef(self, node):
+        self.visit_all(node.decorator_list)
+        self.hold_all([*map(without_attributes, node.bases), *(k.value for k in node.keywords)])
+
+        scope = self.module.scope_of(node)
+        with self.inside(scopes=[*self.scopes, scope], owner=[*self.owner, node.name]):
+            for statement in node.body:
+                self.visit(statement)
+                if isinstance(statement, DEFINITIONS):
+                    scope.assigned.add(statement.name)
+                elif isinstance(statement, (ast.Assign, ast.AnnAssign)) and statement.value:
+                    scope.assigned |= stored_names(statement)
+        self.bind(node.name, node)
+
+    def visit_AugAssign(self, node):
+        self.use(node.target, Access.changes)
+        self.visit(node.value)
+        if isinstance(node.target, ast.Name):
+            self.bind(node.target.id, node)
+
+    def visit_AnnAssign(self, node):
+        self.visit_annotations([node.annotation])
+        self.visit_all(filter(None, [node.value, node.target]))
+
+    def visit_For(self, node):
+        with self.inside(in_loop=True):
+            self.generic_visit(node)
+
+    visit_While = visit_For
+
+    def visit_Import(self, node):
+        for name, _ in imported_names(node):
+            if name != "*":
+                self.bind(name, node)
+
+    visit_ImportFrom = visit_Import
+
+    def visit_Global(self, node):
+        for name in node.names:
+            self.record(name, node, Access.declares)
+
+    def visit_ExceptHandler(self, node):
+        name = node.rest if isinstance(node, ast.MatchMapping) else node.name
+        if name:
+            self.bind(name, node)
+        self.generic_visit(node)
+
+    visit_MatchAs = visit_MatchStar = visit_MatchMapping = visit_ExceptHandler
