@@ -45,12 +45,29 @@ pub data Binding {
   is_predefined: Bool,  // It may have a value already, from the builtins or an `import *`.
 }
 
+pub type Kind =
+  | definition          // a def or a class, perhaps under a condition that has no effect
+  | setup               // an import, perhaps with a fallback
+  | star_import         // `from module import *`
+  | assignment          // It does nothing but set names, if that. The docstring is one too.
+  | work                // anything else
+  | main_call           // just `main()`
+  | guarded_call        // `if __name__ == "__main__":` and a single call
+  | definition_in_work  // work with a def, a class or an `import *` inside it
+
+pub data Excerpt { line: LineNumber, text: Text }
+
 // A statement at the top level. Statements that share a line count as one. A bare string is a
 // kind of comment, so `first_line` takes in any that come before the statement.
 pub data Statement {
   first_line: LineNumber,
   line: LineNumber,
   last_line: LineNumber,
+  kind: Kind,
+  effect: Excerpt?,  // its first part that may have an effect
+  // its first part that reaches variables by their names, as `globals()` does
+  reflection: Excerpt?,
+  is_mutable: Bool,  // It makes something that can be changed, such as a list.
   bindings: List<Binding>,
   uses: List<Use>,
 }

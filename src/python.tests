@@ -102,3 +102,74 @@ test "every way of setting a name is found" {
 test "a long chain that Python accepts can be walked" {
   expect uses_in("1" + " + 1".repeat(900) + " + a") == "reads a now"
 }
+
+fn last_statement(code: Str) -> Statement {
+  Python.read(code).statements.last() else panic("the script is empty")
+}
+
+test "constants are plain assignments" {
+  code = each(
+    "'The docstring.'",
+    "WIDTH, HEIGHT = 80, 2 * 12",
+    "import math\nTAU: float = 2 * math.pi + math.sqrt(4)",
+    "import re as r\nWORD = r.compile('a+')",
+    "import pygame\nLEFT = pygame.K_LEFT",
+    "NAMES = \{i: w.upper() for i, w in enumerate('a b'.split())}",
+    "double = lambda x: print(x)",
+    "import os\nif os.name == 'nt':\n  CLEAR = 'cls'\nelse:\n  CLEAR = 'clear'",
+  )
+
+  expect last_statement(code).kind == :assignment
+}
+
+test "anything that may have an effect, or depend on one, is work" {
+  code = each(
+    "name = input()",
+    "import random\nSECRET = random.randint(1, 9)",
+    "from sys import argv\nFILE = argv[1]",
+    "import helper\nSCORE = helper.score",
+    "def len(x): print(x)\nN = len('a')",
+    "class K: pass\nN = K.copy()",
+    "N = max([1], key=print)",
+    "PAIRS = zip('ab', 'cd')",
+    "N = unknown",
+    "TABLE = \{}\nTABLE['a'] = 1",
+    "import os; os.system('clear')",
+    "if __name__ == '__main__':\n  def f(): pass",
+  )
+
+  expect last_statement(code).kind == :work
+}
+
+test "the other kinds" {
+  expect last_statement("try:\n  import x\nexcept ImportError:\n  print('no x')").kind == :setup
+  expect last_statement("from math import *").kind == :star_import
+  expect last_statement("if True:\n  def f(): print()").kind == :definition
+  expect last_statement("if input():\n  def f(): pass").kind == :definition_in_work
+  expect last_statement("main()").kind == :main_call
+  expect last_statement("if '__main__' == __name__: exit(run())").kind == :guarded_call
+}
+
+test "a definition or an import has an effect only if something runs as it's made" {
+  (code, effect) = each(
+    ("import os, json", ""),
+    ("import os, helper", "import os, helper"),
+    ("import this", "import this"),
+    ("def f(a=1, b=input('b?')): print(a)", "input('b?')"),
+    ("class K:\n  size = 3\n  print('made')", "print('made')"),
+    ("from dataclasses import dataclass\n@dataclass(frozen=True)\nclass K:\n  a: int = 0", ""),
+    ("class K:\n  @property\n  def a(self): pass\n  @a.setter\n  def a(self, v): pass", ""),
+    ("def d(f):\n  def inner(): print(f())\n  return inner\n@d\ndef g(): pass", ""),
+    ("def d(f):\n  def inner(x): print(x)\n  return inner\n@d(1)\ndef g(): pass", "d(1)"),
+    ("def d(f):\n  print(f)\n  return f\n@d\ndef g(): pass", "d"),
+    ("class A:\n  def __init_subclass__(cls): print()\nclass B(A): pass", "A"),
+  )
+
+  expect (last_statement(code).effect?.text else "") == effect
+}
+
+test "code that reaches variables by their names is found" {
+  expect last_statement("def f(): return globals()['a']").reflection?.text == "globals"
+  expect last_statement("print(vars())").reflection?.text == "vars()"
+  expect last_statement("def f(x): return locals(), vars(x)").reflection is none
+}

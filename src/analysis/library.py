@@ -23,3 +23,49 @@ CHANGING_METHODS = set(
 
 # These run text as code, which looks its names up in the module.
 EVALUATORS = {"eval", "cProfile.run", "doctest.testmod", "pdb.run", "profile.run"}
+
+# These can reach the module's variables in ways that can't be followed.
+REFLECTORS = {"__main__", "exec", "globals", "sys.modules"}
+SCOPE_READERS = {"dir", "locals", "vars"}  # when they're called with no arguments
+
+# Importing one of these does something that the user sees.
+NOISY_MODULES = {"__hello__", "__phello__", "antigravity", "this"}
+
+# These depend on how the program was started.
+RUN_STATE = {"os.environ"} | names("sys", "argv stdin")
+
+CONSTANT_MODULES = set("collections decimal enum fractions math pathlib string typing".split())
+CONSTANTS = names("os", "linesep name sep") | names("sys", "maxsize platform version_info")
+
+# Each of these makes a new object that can be changed.
+CONTAINERS = set("bytearray dict list set sorted".split()) | names(
+    "collections", "Counter OrderedDict defaultdict deque"
+)
+CONTAINER_METHODS = {"copy", "split", "splitlines"}
+
+# Reading one of these uses it up, so it's only constant if it's used up at once.
+ITERATORS = {"enumerate", "reversed", "zip"}
+
+QUIET_DECORATORS = (
+    set("abc.abstractmethod classmethod dataclasses.dataclass enum.unique property staticmethod".split())
+    | names("contextlib", "asynccontextmanager contextmanager")
+    | names("functools", "cache cached_property lru_cache total_ordering wraps")
+    | names("typing", "final overload override runtime_checkable")
+)
+
+# Calling one of these has no effect, and its answer only depends on its arguments.
+QUIET_CALLS = (
+    CONSUMERS
+    | CONTAINERS
+    | QUIET_DECORATORS
+    | set("abs bool bytes chr complex divmod float int len object ord pow range round str".split())
+    | set("collections.namedtuple dataclasses.field decimal.Decimal fractions.Fraction".split())
+    | set("logging.getLogger pathlib.Path platform.system re.compile textwrap.dedent".split())
+    | names("datetime", "date datetime time timedelta")
+    | names("enum", "Enum IntEnum auto")
+    | names("os.path", "basename dirname join")
+    | names("typing", "NamedTuple NewType TypeVar")
+)
+QUIET_METHODS = CONTAINER_METHODS | set(
+    "center format items join keys lower replace startswith strip title upper values".split()
+)

@@ -73,3 +73,9 @@ class Source:
     def last_line(self, statement):
         """A backslash can carry a statement past the line where its syntax tree ends."""
         return self.line_ends[bisect.bisect_left(self.line_ends, statement.end_lineno)]
+
+    def excerpt(self, node):
+        """Returns as much of a node's text as is on its first line."""
+        line = self.texts[node.lineno - 1].encode()
+        end = node.end_col_offset if node.end_lineno == node.lineno else len(line)
+        return line[node.col_offset : end].decode(errors="replace")

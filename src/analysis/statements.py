@@ -1,18 +1,14 @@
-"""Splits a script into the statements that can be moved one at a time."""
+"""Splits a script into the statements that can be moved one at a time, and says what each is."""
 import ast
 
-from stet import Statement
+from stet import Excerpt, Kind, Statement
 
-from .names import Names
+from . import library
+from .effects import IMPORTS, Effects, is_bare_string
+from .names import DEFINITIONS, Names, walk_scope
 from .scopes import Module
 
-
-def is_bare_string(node):
-    return (
-        isinstance(node, ast.Expr)
-        and isinstance(node.value, ast.Constant)
-        and isinstance(node.value.value, str)
-    )
+CONTAINERS = (ast.List, ast.Set, ast.Dict, ast.ListComp, ast.SetComp, ast.DictComp)
 
 
 def groups(source):
@@ -33,13 +29,82 @@ def groups(source):
     return found
 
 
-def describe(source, module, group):
+def is_guard(node):
+    """Whether it's `if __name__ == "__main__":`, with no other branch."""
+    match node:
+        case ast.If(ast.Compare(left, [ast.Eq()], [right]), orelse=[]):
+            match left, right:
+                case (ast.Name("__name__"), ast.Constant("__main__")):
+                    return True
+                case (ast.Constant("__main__"), ast.Name("__name__")):
+                    return True
+    return False
+
+
+def is_star_import(node):
+    return isinstance(node, ast.ImportFrom) and node.names[0].name == "*"
+
+
+def kind_of(effects, nodes):
+    parts = [part for node in nodes for part in walk_scope(node)]
+    has_star = any(map(is_star_import, parts))
+    has_definition = any(isinstance(part, DEFINITIONS) for part in parts)
+
+    match nodes:
+        case [ast.If(body=[ast.Expr(ast.Call())]) as node] if is_guard(node):
+            return Kind.guarded_call
+        case [node] if is_guard(node):
+            return Kind.definition_in_work if has_star else Kind.work
+        case [ast.Expr(ast.Call(ast.Name("main"), [], []))]:
+            return Kind.main_call
+
+    if any(effects.in_statements(nodes, in_definitions=False)):
+        return Kind.definition_in_work if has_star or has_definition else Kind.work
+    if has_star:
+        return Kind.star_import
+    if has_definition:
+        return Kind.definition
+    if any(isinstance(part, IMPORTS) for part in parts):
+        return Kind.setup
+    return Kind.work if any(map(effects.reads_outside_state, nodes)) else Kind.assignment
+
+
+def makes_mutable(module, node):
+    if isinstance(node, ast.ClassDef):
+        is_enum = any((module.origin(base) or "").startswith("enum.") for base in node.bases)
+        return not is_enum and any(isinstance(s, (ast.Assign, ast.AnnAssign)) for s in node.body)
+    if isinstance(node, ast.Call):
+        return (
+            module.origin(node.func) in library.CONTAINERS
+            or getattr(node.func, "attr", None) in library.CONTAINER_METHODS
+        )
+    return isinstance(node, CONTAINERS)
+
+
+def reads_own_scope(module, node):
+    return isinstance(node, ast.Call) and not node.args and module.origin(node.func) in library.SCOPE_READERS
+
+
+def reflections(module, node):
+    yield from (part for part in ast.walk(node) if module.origin(part) in library.REFLECTORS)
+    yield from (part for part in walk_scope(node) if reads_own_scope(module, part))
+
+
+def describe(source, module, effects, group):
+    def first_excerpt(found):
+        node = next(iter(found), None)
+        return node and Excerpt(node.lineno, source.excerpt(node))
+
     nodes = [node for node in group if not is_bare_string(node)] or group
     names = Names(module, nodes)
     return Statement(
         first_line=source.first_line(group[0]),
         line=nodes[0].lineno,
         last_line=source.last_line(group[-1]),
+        kind=kind_of(effects, nodes),
+        effect=first_excerpt(effects.in_statements(nodes)),
+        reflection=first_excerpt(part for node in nodes for part in reflections(module, node)),
+        is_mutable=any(makes_mutable(module, part) for node in nodes for part in walk_scope(node)),
         bindings=list(names.bindings.values()),
         uses=names.uses,
     )
@@ -47,4 +112,5 @@ def describe(source, module, group):
 
 def statements(source):
     module = Module(source)
-    return [describe(source, module, group) for group in groups(source)]
+    effects = Effects(module, source.tree)
+    return [describe(source, module, effects, group) for group in groups(source)]

@@ -1,0 +1,184 @@
+"""Finds the parts of a statement that may have an effect. Anything unknown is taken to have one."""
+import ast
+import sys
+
+from . import library
+from .names import DEFINITIONS, annotations, defaults, stored_names, walk_scope, without_attributes
+from .scopes import BUILTINS
+
+IMPORTS = (ast.Import, ast.ImportFrom)
+
+
+def is_bare_string(node):
+    return (
+        isinstance(node, ast.Expr)
+        and isinstance(node.value, ast.Constant)
+        and isinstance(node.value.value, str)
+    )
+
+
+def is_quiet_import(node):
+    if isinstance(node, ast.ImportFrom):
+        modules = ["" if node.level else node.module]
+    else:
+        modules = [alias.name for alias in node.names]
+    packages = {module.partition(".")[0] for module in modules}
+    return packages <= sys.stdlib_module_names and not packages & library.NOISY_MODULES
+
+
+def is_optional_import(node):
+    return isinstance(node, ast.Try) and all(isinstance(child, IMPORTS) for child in node.body)
+
+
+def is_plain_target(node):
+    return not any(isinstance(child, (ast.Attribute, ast.Subscript)) for child in ast.walk(node))
+
+
+class Effects:
+    """Each method yields the nodes that may have an effect, in the order that they're written."""
+
+    def __init__(self, module, tree):
+        self.module = module
+        self.definitions = {}
+        for node in walk_scope(tree):
+            if isinstance(node, DEFINITIONS):
+                self.definitions.setdefault(node.name, []).append(node)
+
+        # With either of these, the script's own code runs whenever it makes a subclass.
+        self.has_class_hooks = any(
+            isinstance(node, ast.FunctionDef) and node.name == "__init_subclass__"
+            or isinstance(node, ast.ClassDef) and "type" in map(module.origin, node.bases)
+            for node in ast.walk(tree)
+        )
+
+    def in_statements(self, nodes, in_definitions=True):
+        """Without `in_definitions`, it leaves out imports and what a def or a class does."""
+        for node in nodes:
+            if isinstance(node, DEFINITIONS):
+                yield from self.in_definition(node) if in_definitions else ()
+            elif isinstance(node, IMPORTS):
+                yield from [node] if in_definitions and not is_quiet_import(node) else ()
+            elif is_optional_import(node) and not in_definitions:
+                pass
+            elif isinstance(node, ast.If):
+                yield from self.in_expression(node.test)
+                yield from self.in_statements(node.body + node.orelse, in_definitions)
+            elif isinstance(node, ast.Try):
+                handlers = [child for handler in node.handlers for child in handler.body]
+                parts = node.body + handlers + node.orelse + node.finalbody
+                yield from self.in_statements(parts, in_definitions)
+            elif isinstance(node, ast.Assign) and all(map(is_plain_target, node.targets)):
+                yield from self.in_expression(node.value)
+            elif isinstance(node, ast.AnnAssign) and is_plain_target(node.target):
+                yield from self.in_expressions(filter(None, [node.annotation, node.value]))
+            elif isinstance(node, ast.Expr):
+                yield from () if isinstance(node.value, ast.Constant) else [node]
+            elif not isinstance(node, (ast.Pass, ast.Global)):
+                yield node
+
+    def in_definition(self, node):
+        for decorator in node.decorator_list:
+            if not self.is_quiet_decorator(decorator):
+                yield decorator
+
+        if not isinstance(node, ast.ClassDef):
+            yield from self.in_expressions(defaults(node.args) + annotations(node))
+            return
+
+        if self.has_class_hooks:
+            yield from (base for base in node.bases if self.module.origin(base) is None)
+        yield from self.in_expressions(node.bases)
+        yield from (k for k in node.keywords if self.module.origin(k.value) != "abc.ABCMeta")
+        yield from self.in_statements(node.body)
+
+    def in_expressions(self, nodes, is_used_up=False):
+        for node in nodes:
+            yield from self.in_expression(node, is_used_up)
+
+    def in_expression(self, node, is_used_up=False):
+        if self.module.origin(node) in library.RUN_STATE:
+            yield node
+        elif isinstance(node, ast.Call):
+            yield from self.in_call(node, is_used_up)
+        elif isinstance(node, ast.GeneratorExp) and not is_used_up:
+            yield node
+        elif isinstance(node, ast.Lambda):
+            yield from self.in_expressions(defaults(node.args))
+        elif isinstance(node, ast.comprehension):
+            yield from self.in_expression(node.iter, is_used_up=True)
+            yield from self.in_expressions(node.ifs)
+        else:
+            yield from self.in_expressions(ast.iter_child_nodes(node))
+
+    def in_call(self, node, is_used_up):
+        origin = self.module.origin(node.func) or ""
+        method = None
+        if not origin and isinstance(node.func, ast.Attribute):
+            receiver = without_attributes(node.func)
+            method = None if getattr(receiver, "id", None) in self.definitions else node.func.attr
+
+        is_quiet = (
+            origin in library.QUIET_CALLS
+            or origin.startswith("math.")
+            or (origin in library.ITERATORS and is_used_up)
+            or method in library.QUIET_METHODS
+        )
+        if not is_quiet or any(keyword.arg == "key" for keyword in node.keywords):
+            yield node
+            return
+
+        uses_up = origin in library.CONSUMERS | library.ITERATORS or method == "join"
+        yield from self.in_expression(node.func)
+        yield from self.in_expressions(node.args, uses_up)
+        yield from self.in_expressions(node.keywords)
+
+    def is_quiet_decorator(self, node):
+        calls = 1
+        if isinstance(node, ast.Call):
+            if any(self.in_expressions(node.args + node.keywords)):
+                return False
+            node, calls = node.func, 2
+
+        if origin := self.module.origin(node):
+            return origin in library.QUIET_DECORATORS
+        if isinstance(node, ast.Attribute):
+            return node.attr in ("deleter", "getter", "setter")
+        functions = self.definitions.get(getattr(node, "id", None))
+        return bool(functions) and all(self.only_wraps(function, calls) for function in functions)
+
+    def only_wraps(self, function, calls):
+        """Whether this many calls in a row only define an inner function and return it."""
+        if calls == 0:
+            return True
+        if not isinstance(function, ast.FunctionDef) or function.decorator_list:
+            return False
+
+        match [statement for statement in function.body if not is_bare_string(statement)]:
+            case [ast.FunctionDef() as inner, ast.Return(ast.Name(returned))]:
+                wrappers = [getattr(decorator, "func", None) for decorator in inner.decorator_list]
+                return (
+                    returned == inner.name
+                    and not defaults(inner.args)
+                    and all(self.module.origin(w) == "functools.wraps" for w in wrappers)
+                    and self.only_wraps(inner, calls - 1)
+                )
+        return False
+
+    def reads_outside_state(self, statement):
+        """Whether it reads something that's neither the script's own nor known to be constant."""
+        known = self.module.names | BUILTINS | {"__file__"} | stored_names(statement)
+        return not all(self.is_steady(node, known) for node in ast.iter_child_nodes(statement))
+
+    def is_steady(self, node, known):
+        if isinstance(node, ast.Lambda):
+            return True
+        if isinstance(node, ast.Name):
+            return node.id in known
+        if isinstance(node, ast.Attribute) and (origin := self.module.origin(node)):
+            return (
+                any(part[:1].isupper() for part in origin.split("."))  # such as pygame.K_LEFT
+                or origin.partition(".")[0] in library.CONSTANT_MODULES
+                or origin in library.CONSTANTS
+                or origin in library.QUIET_CALLS
+            )
+        return all(self.is_steady(child, known) for child in ast.iter_child_nodes(node))
