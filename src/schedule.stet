@@ -1,0 +1,167 @@
+// Decides which statements stay at the top level and which wait for main(). All that stay then run
+// before all that wait, so a statement may only stay if it can overtake the waiting ones above it.
+
+// Something that one statement does, and that a later one may depend on.
+pub type Mark = set(name: Text) | used(name: Text) | changed(name: Text)
+
+pub type Role =
+  | definition  // It has to stay.
+  | constant    // It stays if it can.
+  | variable    // It waits, unless something that stays depends on it.
+  | work        // It has to wait.
+
+pub data Step {
+  role: Role,
+  has_effect: Bool,
+  leaves: List<Mark>,  // what it does
+  minds: List<Mark>,   // what it mustn't overtake
+}
+
+// A definition that depends on an earlier statement, which has to wait. Without a mark, they both
+// have effects.
+pub data Obstacle { definition: Size, earlier: Size, mark: Mark? }
+
+pub data Blocked { obstacles: List<Obstacle> }
+
+spec fn depends_on(later: Step, earlier: Step) -> Bool {
+  (later.has_effect and earlier.has_effect) or any mark in later.minds { earlier.leaves.has(mark) }
+}
+
+// Returns whether each step stays.
+pub fn arrange(steps: [Step]) -> List<Bool> {
+  claim if succeeds { result.size == steps.size }
+
+  // No work is left to run on import, and no definition is hidden inside main().
+  claim if succeeds {
+    every i, step in steps {
+      (if step.role is :work { not result[i] }) and (if step.role is :definition { result[i] })
+    }
+  }
+
+  // No statement overtakes one that it depends on.
+  claim if succeeds {
+    every j in 0..steps.size {
+      every i in 0..j {
+        if result[j] and depends_on(steps[j], steps[i]) { result[i] }
+      }
+    }
+  }
+
+  // Statements with effects keep their order.
+  claim if succeeds {
+    every j in 0..steps.size {
+      every i in 0..j {
+        if steps[i].has_effect and steps[j].has_effect { result[i] or not result[j] }
+      }
+    }
+  }
+
+  // It refuses only for a definition that depends on work, directly or through other statements.
+  claim fails == any i, step in steps { step.role is :definition and must_wait(steps)[i] }
+
+  waits = must_wait(steps)
+  var obstacles = List<Obstacle>()
+  for i, step in steps {
+    invariant obstacles.is_empty()
+      == every k in 0..i { not (steps[k].role is :definition and waits[k]) }
+
+    if step.role is :definition and waits[i] { obstacles.push(obstacle(steps, waits, i)) }
+  }
+
+  if not obstacles.is_empty() { fail Blocked { obstacles } }
+  prove every i, step in steps {
+    if step.role is :definition { not waits[i] }
+  }
+
+  prove every i, step in steps {
+    if step.role is :work { waits[i] }
+  }
+
+  staying(steps, waits)
+}
+
+fn must_wait(steps: [Step]) -> List<Bool> {
+  claim result.size == steps.size
+  claim every j, step in steps {
+    result[j] == (step.role is :work or any i in 0..j { result[i] and depends_on(step, steps[i]) })
+  }
+
+  var waits = List<Bool>(), left = Set<Mark>(), has_effect = false
+  for j, step in steps {
+    invariant waits.size == j
+    invariant has_effect == any i in 0..j { waits[i] and steps[i].has_effect }
+    invariant every mark: Mark {
+      left.has(mark) == any i in 0..j { waits[i] and steps[i].leaves.has(mark) }
+    }
+
+    invariant every k in 0..j {
+      waits[k]
+        == (steps[k].role is :work or any i in 0..k { waits[i] and depends_on(steps[k], steps[i]) })
+    }
+
+    is_held_back = (step.has_effect and has_effect) or step.minds.any(mark => left.has(mark))
+    waits.push(step.role is :work or is_held_back)
+    if waits[j] {
+      left.extend(step.leaves)
+      has_effect = has_effect or step.has_effect
+    }
+  }
+
+  waits
+}
+
+fn staying(steps: [Step], waits: [Bool]) -> List<Bool> {
+  require waits.size == steps.size
+  claim result.size == steps.size
+  claim every i, step in steps {
+    result[i]
+      == (not waits[i]
+        and (step.role is not :variable
+          or any j in i + 1..steps.size { result[j] and depends_on(steps[j], step) }))
+  }
+
+  var stays = List.filled(steps.size, false), minded = Set<Mark>(), has_effect = false
+  for i in reverse 0..steps.size {
+    invariant stays.size == steps.size
+    invariant has_effect == any j in i..steps.size { stays[j] and steps[j].has_effect }
+    invariant every mark: Mark {
+      minded.has(mark) == any j in i..steps.size { stays[j] and steps[j].minds.has(mark) }
+    }
+
+    invariant every k in i..steps.size {
+      stays[k]
+        == (not waits[k]
+          and (steps[k].role is not :variable
+            or any j in k + 1..steps.size { stays[j] and depends_on(steps[j], steps[k]) }))
+    }
+
+    step = steps[i]
+    is_needed = (step.has_effect and has_effect) or step.leaves.any(mark => minded.has(mark))
+    stays[i] = not waits[i] and (step.role is not :variable or is_needed)
+    if stays[i] {
+      minded.extend(step.minds)
+      has_effect = has_effect or step.has_effect
+    }
+  }
+
+  stays
+}
+
+// A name says more about the trouble than an effect does, so marks are tried first.
+fn obstacle(steps: [Step], waits: [Bool], definition: Size) -> Obstacle {
+  for mark in steps[definition].minds {
+    for earlier in 0..definition {
+      if waits[earlier] and steps[earlier].leaves.has(mark) {
+        return Obstacle { definition, earlier, mark }
+      }
+    }
+  }
+
+  for earlier in 0..definition {
+    if waits[earlier] and steps[earlier].has_effect {
+      return Obstacle { definition, earlier, mark: none }
+    }
+  }
+
+  panic("a definition only waits for an earlier statement")
+}
