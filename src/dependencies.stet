@@ -1,0 +1,141 @@
+// Works out what each statement does that another may depend on, for the schedule to go by.
+import ./names { Name, Names }
+import ./python { Kind, Statement, Use }
+import ./schedule { Mark, Role, Step }
+
+pub table is_work(kind: Kind) -> Bool {
+  :work or :main_call or :guarded_call or :definition_in_work => true
+  :definition or :setup or :star_import or :assignment        => false
+}
+
+pub fn steps(statements: [Statement], names: Names) -> List<Step> {
+  var found = List<Step>(), known = Set<Text>(), reached_by_work = Set<Text>()
+  for statement in statements {
+    // Nobody knows which names an `import *` replaces, so it keeps its place as an effect does.
+    is_star = statement.kind is :star_import
+    has_effect = is_work(statement.kind) or is_star or statement.effect is not none
+    role = role_of(statement, names, found)
+    var step = Step { role, has_effect, leaves: [], minds: [] }
+
+    if is_work(statement.kind) {
+      // All work waits, so it needn't repeat the marks of earlier work.
+      mark_effects(edit step, statement, statements, names, edit reached_by_work)
+    } else if has_effect {
+      var reached = Set<Text>()
+      mark_effects(edit step, statement, statements, names, edit reached)
+    } else {
+      mark_reads(edit step, statement, statements, names)
+    }
+
+    if is_star {
+      for name in known { step.minds.extend([Mark.set(name), Mark.used(name)]) }
+    }
+
+    for binding in statement.bindings {
+      step.leaves.push(:set(binding.name))
+      step.minds.push(:set(binding.name))
+
+      // A function may mention a name that's first set further down, since it's only read in a
+      // call.
+      if binding.is_predefined or known.has(binding.name) { step.minds.push(:used(binding.name)) }
+    }
+
+    for binding in statement.bindings { known.add(binding.name) }
+    for use in statement.uses {
+      if is_read_now(use) and use.access is not :evaluates { known.add(use.name) }
+    }
+
+    found.push(step)
+  }
+
+  found
+}
+
+fn is_read_now(use: Use) -> Bool { use.timing is :now and use.access is not :declares }
+
+fn role_of(statement: Statement, names: Names, earlier: [Step]) -> Role {
+  match statement.kind {
+    :definition | :star_import => :definition
+    :setup => :constant
+    :assignment => if is_constant(statement, names, earlier) { :constant } else { :variable }
+    :work | :main_call | :guarded_call | :definition_in_work => :work
+  }
+}
+
+fn is_constant(statement: Statement, names: Names, earlier: [Step]) -> Bool {
+  keeps_its_values = statement.bindings.all(binding => {
+    name = names.get(binding.name)
+
+    // Capitals say that a list isn't meant to change, whatever it's passed to.
+    is_capitals = binding.name == binding.name.upper_ascii()
+    may_be_changed = statement.is_mutable and name.has(:lends) and not is_capitals
+    name.has_one_setter() and not name.has(:changes) and not may_be_changed
+  })
+
+  keeps_its_values
+    and statement.uses.all(use => not is_read_now(use) or is_fixed(names.get(use.name), earlier))
+}
+
+fn is_fixed(name: Name, earlier: [Step]) -> Bool {
+  not name.has(:assigns)
+    and name.setters.all(
+      setter => earlier.get(setter.statement)?.role is some(:constant | :definition)
+    )
+}
+
+// A statement with no effect runs none of the script's code, so it only depends on what it reads.
+fn mark_reads(edit step: Step, statement: Statement, statements: [Statement], names: Names) {
+  var pending = List<Text>(), inspected = Set<Text>()
+  for use in statement.uses {
+    if not is_read_now(use) { continue }
+    step.minds.push(:set(use.name))
+    step.leaves.push(:used(use.name))
+    if use.access is not :holds { pending.push(use.name) }
+  }
+
+  // A value may share its parts with those that it was made from.
+  while pending.pop() is some(name) {
+    if inspected.has(name) { continue }
+    inspected.add(name)
+    step.minds.push(:changed(name))
+    step.leaves.push(:used(name))
+    for setter in names.get(name).setters {
+      if is_work(statements[setter.statement].kind) { continue }
+      for use in statements[setter.statement].uses {
+        if is_read_now(use) { pending.push(use.name) }
+      }
+    }
+  }
+}
+
+// A statement with an effect may call any function that it can reach, and change any list.
+fn mark_effects(
+  edit step: Step,
+  statement: Statement,
+  statements: [Statement],
+  names: Names,
+  edit reached: Set<Text>,
+) {
+  var pending = statement.uses.reversed()
+  while pending.pop() is some(use) {
+    if use.access is :declares { continue }
+    if use.access is :assigns { mark_write(edit step, :set(use.name), use.name) }
+    if use.access is :changes { mark_write(edit step, :changed(use.name), use.name) }
+    if reached.has(use.name) { continue }
+
+    reached.add(use.name)
+    step.minds.push(:set(use.name))
+    step.leaves.push(:used(use.name))
+    for setter in names.get(use.name).setters {
+      source = statements[setter.statement]
+      if is_work(source.kind) { continue }  // That statement leaves its own marks.
+      if source.is_mutable { mark_write(edit step, :changed(use.name), use.name) }
+      pending.extend(source.uses)
+    }
+  }
+}
+
+fn mark_write(edit step: Step, take mark: Mark, name: Str) {
+  step.leaves.push(mark)
+  step.minds.push(:used(name))
+}

@@ -1,0 +1,69 @@
+import ./python { Python }
+
+// Returns the lines of the statements that stay, or else of the definitions that are blocked.
+fn outcome(code: Str) -> Text {
+  statements = Python.read(code).statements
+  stays = schedule.arrange(steps(statements, Names(statements))) catch blocked {
+    return "blocked {blocked.obstacles.map(obstacle => statements[obstacle.definition].line)}"
+  }
+
+  var lines = List<Int>()
+  for index, statement in statements {
+    if stays[index] { lines.push(statement.line) }
+  }
+
+  "stay {lines}"
+}
+
+test "constants stay, and variables wait" {
+  expect outcome("print()\nA = 1\nb = A + 1\nc = 0\nc += 1\nD = c") == "stay [2, 3]"
+  expect outcome("a = []\nb = [1]\nc = [1]\nD = [1]\na.append(len(b))\nmix(c, D)") == "stay [2, 4]"
+}
+
+test "a value waits for work that may change what it reads" {
+  expect outcome("A = [1]\nN = len(A)\nmix(A)\nM = len(A)") == "stay [1, 2]"
+  expect outcome("A = [[1]]\nB = A[0]\nmix(B)\nN = len(A[0])") == "stay [1, 2]"
+  expect outcome("A = [[1]]\nB = A[0]\nmix(A)\nN = len(B)") == "stay [1, 2]"
+  expect outcome("A = [1]\ndef f(): mix(A)\nf()\nN = len(A)") == "stay [1, 2]"
+}
+
+test "an import from outside the standard library keeps its turn" {
+  expect outcome("import helper\nprint()\nimport os\nimport other") == "stay [1, 3]"
+}
+
+test "a variable stays if a definition needs it" {
+  expect outcome("size = 3\ndef f(n=size): pass\nsize = input()") == "stay [1, 2]"
+  expect outcome("seen = []\ndef note(f): seen.append(f)\n@note\ndef g(): pass") == "stay [1, 2, 4]"
+  expect outcome("e = 1\nfrom math import *\ne += 1") == "stay [1, 2]"
+}
+
+test "a definition that needs the result of work is blocked" {
+  definition = each(
+    "def f(x=n): pass",
+    "def f(x: n): pass",
+    "class K(n): pass",
+    "class K: size = n",
+    "if n > 1:\n  def f(): pass",
+    "@n.route('/')\ndef f(): pass",
+    "def n(): pass",
+    "from math import *",
+  )
+
+  expect outcome("n = input()\n{definition}").starts_with("blocked")
+}
+
+test "so is one that depends on work less directly" {
+  expect outcome("n = input()\nM = n * 2\ndef f(x=M): pass") == "blocked [3]"
+  expect outcome("n = 0\ndef set():\n  global n\n  n = 1\nset()\ndef f(x=n): pass") == "blocked [6]"
+  expect outcome("class K: n = 0\nK.n = 1\ndef f(x=K.n): pass") == "blocked [3]"
+  expect outcome("def f(): pass\ndef g(): f()\ng()\ndef f(): pass") == "blocked [4]"
+  expect outcome("print(max(1, 2))\ndef max(): pass") == "blocked [2]"
+  expect outcome("print()\nclass K: print()") == "blocked [2]"
+}
+
+test "a definition that only mentions work's results in its body isn't blocked" {
+  expect outcome("n = input()\ndef f(): return n\nclass K:\n  def m(self): n") == "stay [2, 3]"
+  expect outcome("def f(): n and g()\nn = 0\nf()\ndef g(): pass") == "stay [1, 2, 4]"
+  expect outcome("class A: n = 0\nA()\nclass B(A): pass") == "stay [1, 3]"
+  expect outcome("eval(input())\ndef f(): pass") == "stay [2]"
+}
