@@ -36,19 +36,19 @@ pub fn split(script: Script) -> Blocks {
 
 pub fn is_blank(line: Line) -> Bool { line.text.is_blank() and not line.starts_in_string }
 
-fn is_indented(line: Line) -> Bool { line.text.starts_with(" ") or line.text.starts_with("\t") }
+pub fn is_indented(line: Line) -> Bool { line.text.starts_with(" ") or line.text.starts_with("\t") }
 
 // These lines only work at the top of a file.
-fn is_directive(index: Size, line: Line) -> Bool {
-  (index == 0 and line.text.starts_with("#!"))
-    or (index < 2 and (line.text.contains("coding:") or line.text.contains("coding=")))
+pub fn is_directive(index: Int, comment: Str) -> Bool {
+  (index == 0 and comment.starts_with("#!"))
+    or (index < 2 and (comment.contains("coding:") or comment.contains("coding=")))
 }
 
 // The comments at the top are about the whole file, except those right above the first statement.
 fn header_size(gap: [Line]) -> Size {
   var size = 0
   for index, line in gap {
-    if is_directive(index, line) { size = index + 1 }
+    if is_directive(index, line.text) { size = index + 1 }
     if is_blank(line) { size = max(size, index) }
   }
 

@@ -68,6 +68,10 @@ pub data Statement {
   // its first part that reaches variables by their names, as `globals()` does
   reflection: Excerpt?,
   is_mutable: Bool,  // It makes something that can be changed, such as a list.
+
+  // For a block under `if __name__ == "__main__":` that has the script's own indentation, the
+  // number of bytes in that header.
+  guard_size: Size?,
   bindings: List<Binding>,
   uses: List<Use>,
 }

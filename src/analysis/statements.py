@@ -1,5 +1,6 @@
 """Splits a script into the statements that can be moved one at a time, and says what each is."""
 import ast
+import re
 
 from stet import Excerpt, Kind, Statement
 
@@ -39,6 +40,17 @@ def is_guard(node):
                 case (ast.Constant("__main__"), ast.Name("__name__")):
                     return True
     return False
+
+
+def guard_size(source, node):
+    if not is_guard(node) or node.test.end_lineno != node.lineno:
+        return None
+
+    header = source.texts[node.lineno - 1].encode()
+    colon = re.compile(rb"[\s)]*:\s*").match(header, node.test.end_col_offset)
+    first = source.first_line(node.body[0])
+    indent = re.match(r"\s*", source.texts[first - 1]).group()
+    return colon.end() if colon and (first == node.lineno or indent == source.indent()) else None
 
 
 def is_star_import(node):
@@ -105,6 +117,7 @@ def describe(source, module, effects, group):
         effect=first_excerpt(effects.in_statements(nodes)),
         reflection=first_excerpt(part for node in nodes for part in reflections(module, node)),
         is_mutable=any(makes_mutable(module, part) for node in nodes for part in walk_scope(node)),
+        guard_size=guard_size(source, nodes[0]),
         bindings=list(names.bindings.values()),
         uses=names.uses,
     )
