@@ -18,9 +18,10 @@ def read(file: bytes) -> Script:
         limit = sys.getrecursionlimit()
         sys.setrecursionlimit(limit * 50)
         try:
-            return Script(source.format, source.lines(), source.indent(), statements(source))
+            found = statements(source)
         finally:
             sys.setrecursionlimit(limit)
+        return Script(source.format, source.lines(), source.indent(), found, source.identifiers())
 
 
 def encode(text: str, format: Format) -> bytes:

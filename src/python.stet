@@ -81,6 +81,7 @@ pub data Script {
   lines: List<Line>,
   indent: Text,  // one level of the script's own indentation
   statements: List<Statement>,
+  identifiers: List<Text>,  // every name that the top level sets, or that anything reads
 }
 
 pub port Python {

@@ -60,6 +60,10 @@ class Source:
         first = next((token.string for token in self.tokens if token.type == tokenize.INDENT), "")
         return first.rpartition("\f")[2] or "    "
 
+    def identifiers(self):
+        mentioned = {node.id for node in ast.walk(self.tree) if isinstance(node, ast.Name)}
+        return sorted(mentioned.union(self.symbols.get_identifiers()))
+
     def first_line(self, statement):
         decorators = getattr(statement, "decorator_list", None)
         if not decorators:

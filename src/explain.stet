@@ -1,0 +1,119 @@
+// Says what was done, or why nothing was, in words for someone who is new to Python. Line numbers
+// are those of the original script.
+import ./dependencies { is_work }
+import ./plan { Plan, Problem }
+import ./python { Script, Statement }
+import ./schedule { Obstacle }
+
+pub fn refusal(script: Script, problems: [Problem]) -> Text {
+  notes = problems.map(problem => describe_problem(script.statements, problem)).sorted()
+  notes.map(((line, text)) => "  line {line}: {text}").join("\n")
+}
+
+fn describe_problem(statements: [Statement], problem: Problem) -> (Int, Text) {
+  match problem {
+    :depends_on_work(obstacle) => {
+      (Int(statements[obstacle.definition].line), describe_obstacle(statements, obstacle))
+    }
+    :inside_work(index) => (
+      Int(statements[index].line),
+      "{label(statements[index])} is inside work that has to wait, so it couldn't be imported. "
+        + "Move it out to the top level.",
+    )
+    :reflection(index) => {
+      excerpt = statements[index].reflection else panic("it was listed for its reflection")
+      (
+        Int(excerpt.line),
+        "`{excerpt.text}` can reach any variable by its name, so none can be moved safely. "
+          + "Use a dict instead.",
+      )
+    }
+  }
+}
+
+fn describe_obstacle(statements: [Statement], obstacle: Obstacle) -> Text {
+  definition = statements[obstacle.definition]
+  subject = label(definition)
+  line = statements[obstacle.earlier].line
+  wait = "which has to wait for main()"
+  move_up = "Move it above line {line}."
+  if definition.kind is :star_import {
+    return "{subject} may replace names that are used by line {line}, {wait}. {move_up}"
+  }
+
+  match obstacle.mark {
+    some(:set(name) | :used(name)) if definition.bindings.any(binding => binding.name == name) =>
+      "the name `{name}` already means something else on line {line}, {wait}. Rename one of them."
+    some(:set(name)) =>
+      "{subject} needs `{name}` as soon as it's defined, but that's set by line {line}, {wait}. "
+        + "Use `{name}` only inside a function's body."
+    some(:changed(name)) =>
+      "{subject} looks inside `{name}` as soon as it's defined, but that may be changed by line "
+        + "{line}, {wait}. Use `{name}` only inside a function's body."
+    some(:used(_)) | none => {
+      effect = definition.effect else panic("only an effect can disturb earlier work")
+      "{subject} runs `{effect.text}` as soon as it's defined, and that would overtake line "
+        + "{line}, {wait}. {move_up}"
+    }
+  }
+}
+
+fn label(statement: Statement) -> Text {
+  match statement.bindings.first_where(binding => binding.is_definition) {
+    some(binding) => "`{binding.name}`"
+    none => "`import *`"
+  }
+}
+
+pub fn unchanged(script: Script) -> Text {
+  stays = script.statements.map(statement => not is_work(statement.kind))
+  "There was no work to move, so it's an exact copy.\n" + early_effects(script, stays)
+}
+
+pub fn changes(script: Script, plan: Plan) -> Text {
+  moved = waiting_lines(script, plan.stays)
+  summary = match plan.main {
+    some(main) => "{main.name}() now does the work of {moved}.\n"
+    none => "The call on {moved} now waits until the file is run as a script.\n"
+  }
+
+  summary + early_effects(script, plan.stays)
+}
+
+// Returns text such as "lines 3-5, 9".
+fn waiting_lines(script: Script, stays: [Bool]) -> Text {
+  var runs = List<(Int, Int)>()
+  for index, statement in script.statements {
+    if stays[index] { continue }
+    if index > 0 and not stays[index - 1] {
+      runs[runs.size - 1].1 = statement.last_line
+    } else {
+      runs.push((statement.line, statement.last_line))
+    }
+  }
+
+  noun = if runs is [(start, end)] and start == end { "line" } else { "lines" }
+  ranges = runs.map(((first, last)) => if first == last { "{first}" } else { "{first}-{last}" })
+  "{noun} {ranges.join(", ")}"
+}
+
+fn early_effects(script: Script, stays: [Bool]) -> Text {
+  var notes = List<Text>()
+  for index, statement in script.statements {
+    if not stays[index] { continue }
+    effect = statement.effect else continue
+    reason = match statement.kind {
+      :definition => "is part of defining {label(statement)}"
+      else => "is part of setting up the imports"
+    }
+
+    notes.push("line {effect.line}: `{effect.text}` {reason}.")
+  }
+
+  paragraph("These had to stay, so whatever they do still happens on import:", notes)
+}
+
+fn paragraph(heading: Str, notes: [Text]) -> Text {
+  if notes.is_empty() { return "" }
+  "\n{heading}\n" + notes.map(note => "  {note}\n").join("")
+}

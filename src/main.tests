@@ -1,0 +1,118 @@
+// These tests run the real main, with the real Python, on a simulated machine.
+import server/scenarios { CommandResult, read_file, run_command, write_file }
+
+fn with_script(script: Str, scene: fn()) {
+  scenarios.run(main, autostart: false, files: [("in.py", script)], scene)
+}
+
+fn failure(exit_code: u8, message: Str) -> CommandResult {
+  CommandResult { exit_code, stderr: "organize: {message}\n" }
+}
+
+test "the work moves, and what had to stay is explained" with scenarios {
+  script = "import helper\nclass K:\n    print('made')\nprint(1)\nA = 2\nprint(A)\nprint(3)\n"
+  with_script(script, () => {
+    expect run_command("in.py out.py").stdout == """
+      Wrote out.py.
+      main() now does the work of lines 4, 6-7.
+
+      These had to stay, so whatever they do still happens on import:
+        line 1: `import helper` is part of setting up the imports.
+        line 3: `print('made')` is part of defining `K`.
+
+      """
+
+    expect read_file("in.py") == script
+    expect read_file("out.py") == """
+      import helper
+      class K:
+          print('made')
+
+
+      A = 2
+
+
+      def main():
+          print(1)
+          print(A)
+          print(3)
+
+
+      if __name__ == "__main__":
+          main()
+
+      """
+  })
+}
+
+test "a script with no work to move is copied" with scenarios {
+  script =
+    each("", "A = 1\r\ndef f(): pass", "def go(): pass\nif __name__ == '__main__':\n  go()\n")
+  with_script(script, () => {
+    expect run_command("in.py out.py").stdout
+      == "Wrote out.py.\nThere was no work to move, so it's an exact copy.\n"
+    expect read_file("out.py") == script
+  })
+}
+
+test "the script's own main() is left as it is" with scenarios {
+  with_script("def main(): pass\nmain()\n", () => {
+    expect run_command("in.py a.py").stdout.contains("The call on line 2 now waits")
+    write_file("in.py", "def main(): pass\nprint()\nmain()\n")
+    expect run_command("in.py b.py").stdout.contains("run_main() now does the work of lines 2-3.")
+  })
+}
+
+test "every definition that depends on work is reported, and nothing is written" with scenarios {
+  script = """
+    name = input()
+    def greet(who=name): pass
+    SIZES = [1]
+    mix(SIZES)
+    class Box: size = SIZES[0]
+    def name(): pass
+    def ask(answer=input()): pass
+    from math import *
+    while True:
+        def turn(): pass
+    print(globals())
+    """
+
+  with_script(script, () => {
+    expect run_command("in.py out.py") == failure(1, """
+      in.py needs changes first, so nothing was written.
+        line 2: `greet` needs `name` as soon as it's defined, but that's set by line 1, which has to wait for main(). Use `name` only inside a function's body.
+        line 5: `Box` looks inside `SIZES` as soon as it's defined, but that may be changed by line 4, which has to wait for main(). Use `SIZES` only inside a function's body.
+        line 6: the name `name` already means something else on line 1, which has to wait for main(). Rename one of them.
+        line 7: `ask` runs `input()` as soon as it's defined, and that would overtake line 1, which has to wait for main(). Move it above line 1.
+        line 8: `import *` may replace names that are used by line 1, which has to wait for main(). Move it above line 1.
+        line 9: `turn` is inside work that has to wait, so it couldn't be imported. Move it out to the top level.
+        line 11: `globals` can reach any variable by its name, so none can be moved safely. Use a dict instead.
+      """)
+
+    expect read_file("out.py") is none
+  })
+}
+
+test "a script that isn't Python is refused" with scenarios {
+  with_script("a = 1\nif a\n", () => {
+    expect run_command("in.py out.py")
+      == failure(1, "Python can't read in.py: line 2: expected ':'")
+    expect run_command("gone.py out.py") == failure(2, "gone.py: no such file or folder")
+    expect read_file("out.py") is none
+  })
+}
+
+test "another file is only replaced on request, and the script never is" with scenarios {
+  with_script("print()\n", () => {
+    write_file("out.py", "mine")
+    expect run_command("in.py out.py")
+      == failure(2, "out.py already exists. To replace it, add --force.")
+    expect read_file("out.py") == "mine"
+    expect run_command("in.py out.py --force").exit_code == 0 and read_file("out.py") != "mine"
+
+    expect run_command("in.py ./in.py --force")
+      == failure(2, "./in.py is the script itself. Choose another name.")
+    expect read_file("in.py") == "print()\n"
+  })
+}
