@@ -35,12 +35,14 @@ pub data Use {
   timing: Timing,
   owner: Text,  // the function or class that it's in, such as Dog.bark, or empty
   in_class_body: Bool,
+  is_assigned: Bool,  // This statement has certainly set the name by now.
 }
 
 // A name that a statement sets or deletes as it runs.
 pub data Binding {
   name: Text,
   is_repeated: Bool,    // The statement may set it more than once.
+  is_certain: Bool,     // It has a value whenever the statement finishes.
   is_definition: Bool,  // A `def` or a `class` sets it.
   is_predefined: Bool,  // It may have a value already, from the builtins or an `import *`.
 }

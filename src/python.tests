@@ -173,3 +173,34 @@ test "code that reaches variables by their names is found" {
   expect last_statement("print(vars())").reflection?.text == "vars()"
   expect last_statement("def f(x): return locals(), vars(x)").reflection is none
 }
+
+test "a name is certain only if every way through the statement sets it" {
+  (code, is_certain) = each(
+    ("[n, *rest] = x", true),
+    ("n: int", false),
+    ("x or (n := 1)", false),
+    ("if x: n = 1", false),
+    ("if x: n = 1\nelse: n = 2", true),
+    ("if x: n = 1\nelse: exit()", true),
+    ("if __name__ == '__main__': n = 1", true),
+    ("for n in x: pass", false),
+    ("while x: n = 1", false),
+    ("while True:\n  try:\n    n = f()\n    break\n  except E: pass", true),
+    ("while True:\n  if x: break\n  n = 1", false),
+    ("while True:\n  for _ in x: pass\n  else: break\n  n = 1\n  break", false),
+    ("try: n = f()\nexcept E: pass", false),
+    ("try: n = f()\nexcept E: raise", true),
+    ("with open(x) as f: n = f.read()", true),
+    ("with suppress(E): n = f()", false),
+    ("n = 1\ndel n", false),
+    ("n = 1\ntry: f()\nexcept E as n: pass", false),
+  )
+
+  bindings = Python.read(code).statements[0].bindings
+  expect bindings.first_where(binding => binding.name == "n")?.is_certain == is_certain
+}
+
+test "a use knows whether its own statement has set the name" {
+  uses = last_statement("for i in x:\n  f(i, n)\n  n = n + 1\n  f(n)").uses
+  expect uses.map(use => use.is_assigned) == [true, false, false, true]
+}

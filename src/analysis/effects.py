@@ -3,10 +3,16 @@ import ast
 import sys
 
 from . import library
-from .names import DEFINITIONS, annotations, defaults, stored_names, walk_scope, without_attributes
+from .nodes import (
+    DEFINITIONS,
+    IMPORTS,
+    annotations,
+    defaults,
+    stored_names,
+    walk_scope,
+    without_attributes,
+)
 from .scopes import BUILTINS
-
-IMPORTS = (ast.Import, ast.ImportFrom)
 
 
 def is_bare_string(node):

@@ -5,43 +5,16 @@ from contextlib import contextmanager
 from stet import Access, Binding, Timing, Use
 
 from . import library
+from .nodes import (
+    DEFINITIONS,
+    annotations,
+    defaults,
+    parameters,
+    stored_names,
+    walk_scope,
+    without_attributes,
+)
 from .scopes import Scope, imported_names, is_global
-
-DEFINITIONS = (ast.FunctionDef, ast.AsyncFunctionDef, ast.ClassDef)
-
-
-def walk_scope(node):
-    """Like ast.walk, but doesn't go inside a def, a class or a lambda."""
-    yield node
-    if not isinstance(node, (*DEFINITIONS, ast.Lambda)):
-        for child in ast.iter_child_nodes(node):
-            yield from walk_scope(child)
-
-
-def parameters(arguments):
-    others = [arguments.vararg, *arguments.kwonlyargs, arguments.kwarg]
-    return [*arguments.posonlyargs, *arguments.args, *filter(None, others)]
-
-
-def defaults(arguments):
-    return [*arguments.defaults, *filter(None, arguments.kw_defaults)]
-
-
-def annotations(function):
-    found = [parameter.annotation for parameter in parameters(function.args)] + [function.returns]
-    return list(filter(None, found))
-
-
-def without_attributes(node):
-    return without_attributes(node.value) if isinstance(node, ast.Attribute) else node
-
-
-def stored_names(node):
-    return {
-        child.id
-        for child in walk_scope(node)
-        if isinstance(child, ast.Name) and isinstance(child.ctx, ast.Store)
-    }
 
 
 def runs_after_its_call(function):
@@ -53,8 +26,9 @@ def runs_after_its_call(function):
 
 
 class Names(ast.NodeVisitor):
-    def __init__(self, module, nodes):
+    def __init__(self, module, flow, nodes):
         self.module = module
+        self.flow = flow
         self.bindings = {}
         self.uses = []
 
@@ -64,6 +38,7 @@ class Names(ast.NodeVisitor):
         self.owner = []
         self.in_loop = False
         self.in_annotation = False
+        self.assigned = frozenset()
 
         self.visit_all(nodes)
 
@@ -74,6 +49,12 @@ class Names(ast.NodeVisitor):
         yield
         vars(self).update(before)
 
+    def visit(self, node):
+        outer = self.assigned
+        self.assigned = self.flow.before.get(node, outer)
+        super().visit(node)
+        self.assigned = outer
+
     def visit_all(self, nodes):
         for node in nodes:
             self.visit(node)
@@ -81,7 +62,8 @@ class Names(ast.NodeVisitor):
     def record(self, name, node, access):
         in_class_body = bool(self.scopes) and self.scopes[-1].kind == "class"
         owner = ".".join(self.owner)
-        self.uses.append(Use(name, node.lineno, access, self.timing, owner, in_class_body))
+        is_assigned = name in self.assigned
+        self.uses.append(Use(name, node.lineno, access, self.timing, owner, in_class_body, is_assigned))
 
     def use(self, node, access):
         """Visits an expression, where `access` is what's done with it if it's just a name."""
@@ -110,6 +92,7 @@ class Names(ast.NodeVisitor):
         self.bindings[name] = Binding(
             name,
             is_repeated=self.in_loop or bool(earlier),
+            is_certain=name in self.flow.after,
             is_definition=isinstance(node, DEFINITIONS) or bool(earlier and earlier.is_definition),
             is_predefined=self.module.is_predefined(name),
         )

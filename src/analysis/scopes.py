@@ -3,6 +3,8 @@ import ast
 import builtins
 from dataclasses import dataclass, field
 
+from .nodes import walk_scope
+
 # The site module adds these, so an embedded Python may not have them.
 BUILTINS = set(dir(builtins)) | {"copyright", "credits", "exit", "help", "license", "quit"}
 
@@ -37,6 +39,13 @@ class Module:
         symbols = source.symbols.get_symbols()
         self.assigned = {s.get_name() for s in symbols if s.is_assigned() or s.is_declared_global()}
         self.names = self.assigned | {s.get_name() for s in symbols if s.is_imported()}
+
+        self.deleted = set()
+        for node in walk_scope(source.tree):
+            match node:
+                # An `except ... as` deletes its name as it ends.
+                case ast.Name(name, ast.Del()) | ast.ExceptHandler(name=str(name)):
+                    self.deleted.add(name)
 
         self.imports = {}
         for node in ast.walk(source.tree):

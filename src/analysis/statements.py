@@ -5,8 +5,10 @@ import re
 from stet import Excerpt, Kind, Statement
 
 from . import library
-from .effects import IMPORTS, Effects, is_bare_string
-from .names import DEFINITIONS, Names, walk_scope
+from .effects import Effects, is_bare_string
+from .flow import Flow
+from .names import Names
+from .nodes import DEFINITIONS, IMPORTS, walk_scope
 from .scopes import Module
 
 CONTAINERS = (ast.List, ast.Set, ast.Dict, ast.ListComp, ast.SetComp, ast.DictComp)
@@ -108,7 +110,8 @@ def describe(source, module, effects, group):
         return node and Excerpt(node.lineno, source.excerpt(node))
 
     nodes = [node for node in group if not is_bare_string(node)] or group
-    names = Names(module, nodes)
+    flow = Flow(module, nodes[0].body if is_guard(nodes[0]) else nodes)
+    names = Names(module, flow, nodes)
     return Statement(
         first_line=source.first_line(group[0]),
         line=nodes[0].lineno,

@@ -1,0 +1,39 @@
+"""Helpers for reading syntax trees."""
+import ast
+
+DEFINITIONS = (ast.FunctionDef, ast.AsyncFunctionDef, ast.ClassDef)
+IMPORTS = (ast.Import, ast.ImportFrom)
+
+
+def walk_scope(node):
+    """Like ast.walk, but doesn't go inside a def, a class or a lambda."""
+    yield node
+    if not isinstance(node, (*DEFINITIONS, ast.Lambda)):
+        for child in ast.iter_child_nodes(node):
+            yield from walk_scope(child)
+
+
+def parameters(arguments):
+    others = [arguments.vararg, *arguments.kwonlyargs, arguments.kwarg]
+    return [*arguments.posonlyargs, *arguments.args, *filter(None, others)]
+
+
+def defaults(arguments):
+    return [*arguments.defaults, *filter(None, arguments.kw_defaults)]
+
+
+def annotations(function):
+    found = [parameter.annotation for parameter in parameters(function.args)] + [function.returns]
+    return list(filter(None, found))
+
+
+def without_attributes(node):
+    return without_attributes(node.value) if isinstance(node, ast.Attribute) else node
+
+
+def stored_names(node):
+    return {
+        child.id
+        for child in walk_scope(node)
+        if isinstance(child, ast.Name) and isinstance(child.ctx, ast.Store)
+    }
