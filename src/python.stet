@@ -27,6 +27,32 @@ pub type Timing =
   | in_call  // during a call of the top-level function that it's in
   | later    // at any time, as in a method, a lambda or a generator
 
+// The column counts bytes from 0.
+pub data Position { line: LineNumber, column: Size }
+
+// Where a list of parameters or arguments can be added to, and what has to be written there first.
+pub data ListEnd { at: Position, separator: Text }
+
+pub data Arguments {
+  end: ListEnd,
+  is_positional: Bool,         // There's no keyword and no star among them.
+  generator_start: Position?,  // for a lone generator that has no parentheses of its own
+}
+
+// A call of one of the script's top-level functions.
+pub data Call {
+  hidden: List<Text>,     // the module's names that mean something local here
+  assigned: List<Text>,   // the names that this statement has certainly set by now
+  arguments: Arguments?,  // none in an f-string that can't be edited safely
+}
+
+// How a function can take another parameter. One that has defaults needs a `*` before it.
+pub type Passing = by_position | after_star | by_keyword
+pub data Signature { end: ListEnd, passing: Passing }
+
+// Only a plain function can safely be given another parameter.
+pub type Shape = plain(Signature) | decorated | any_keywords | in_class | other
+
 // A mention of a name that the script sets at its top level.
 pub data Use {
   name: Text,
@@ -36,15 +62,17 @@ pub data Use {
   owner: Text,  // the function or class that it's in, such as Dog.bark, or empty
   in_class_body: Bool,
   is_assigned: Bool,  // This statement has certainly set the name by now.
+  call: Call?,
 }
 
 // A name that a statement sets or deletes as it runs.
 pub data Binding {
   name: Text,
-  is_repeated: Bool,    // The statement may set it more than once.
-  is_certain: Bool,     // It has a value whenever the statement finishes.
+  is_repeated: Bool,  // The statement may set it more than once.
+  is_certain: Bool,  // It has a value whenever the statement finishes.
   is_definition: Bool,  // A `def` or a `class` sets it.
   is_predefined: Bool,  // It may have a value already, from the builtins or an `import *`.
+  annotated: List<(Position, Position)>,  // where the name starts and ends, in each `name: type`
 }
 
 pub type Kind =
@@ -66,6 +94,7 @@ pub data Statement {
   line: LineNumber,
   last_line: LineNumber,
   kind: Kind,
+  shape: Shape,
   effect: Excerpt?,  // its first part that may have an effect
   // its first part that reaches variables by their names, as `globals()` does
   reflection: Excerpt?,

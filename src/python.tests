@@ -204,3 +204,49 @@ test "a use knows whether its own statement has set the name" {
   uses = last_statement("for i in x:\n  f(i, n)\n  n = n + 1\n  f(n)").uses
   expect uses.map(use => use.is_assigned) == [true, false, false, true]
 }
+
+// Marks where something could be added to a list.
+fn with_addition(script: Script, end: ListEnd) -> Text {
+  var line = copy script.lines[end.at.line - 1].text
+  line.insert(end.at.column, "{end.separator}NEW")
+  line
+}
+
+test "a parameter goes after the last piece of code in the list" {
+  (code, expected, passing) = each(
+    ("def f(): pass", "def f(NEW): pass", Passing.by_position),
+    ("def f(é=(')')) -> (int): pass", "def f(é=(')'), NEW) -> (int): pass", Passing.after_star),
+    ("def f(\n  *a,  # (all)\n): pass", "  *a, NEW  # (all)", Passing.by_keyword),
+  )
+
+  script = Python.read(code)
+  :plain(signature) = script.statements[0].shape else panic("it's a plain function")
+  expect with_addition(script, signature.end) == expected and signature.passing == passing
+}
+
+test "other definitions can't take a parameter" {
+  expect last_statement("@cache\ndef f(): pass").shape == :decorated
+  expect last_statement("def f(**k): pass").shape == :any_keywords
+  expect last_statement("class K: pass").shape == :in_class
+  expect last_statement(
+    each("def f(k=lambda: 1): pass", "def f(): locals()", "f = lambda: 1")
+  ).shape == :other
+}
+
+test "so does an argument, even inside an f-string" {
+  (code, expected) = each(
+    ("f('é' )", "f('é', NEW )"),
+    ("f(1  # one\n  # more\n)", "f(1, NEW  # one"),
+    ("print(f'''é\n é \{f(1):>3}''')", " é \{f(1, NEW):>3}''')"),
+    ("print(f'\{f(1)=}')", ""),
+  )
+
+  script = Python.read("def f(x): pass\n{code}")
+  call = script.statements[1].uses[0].call else panic("it's a call")
+  expect (call.arguments.map(arguments => with_addition(script, arguments.end)) else "") == expected
+}
+
+test "a call knows which of the module's names are hidden there" {
+  statement = last_statement("a = b = c = 1\ndef f(a, x): return [f() for b in x]")
+  expect statement.uses[0].call?.hidden == ["a", "b"]
+}

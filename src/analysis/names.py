@@ -2,7 +2,7 @@
 import ast
 from contextlib import contextmanager
 
-from stet import Access, Binding, Timing, Use
+from stet import Access, Binding, Call, Timing, Use
 
 from . import library
 from .nodes import (
@@ -15,6 +15,7 @@ from .nodes import (
     without_attributes,
 )
 from .scopes import Scope, imported_names, is_global
+from .signatures import arguments_of
 
 
 def runs_after_its_call(function):
@@ -26,7 +27,8 @@ def runs_after_its_call(function):
 
 
 class Names(ast.NodeVisitor):
-    def __init__(self, module, flow, nodes):
+    def __init__(self, source, module, flow, nodes):
+        self.source = source
         self.module = module
         self.flow = flow
         self.bindings = {}
@@ -38,6 +40,7 @@ class Names(ast.NodeVisitor):
         self.owner = []
         self.in_loop = False
         self.in_annotation = False
+        self.f_strings = []
         self.assigned = frozenset()
 
         self.visit_all(nodes)
@@ -59,13 +62,29 @@ class Names(ast.NodeVisitor):
         for node in nodes:
             self.visit(node)
 
-    def record(self, name, node, access):
-        in_class_body = bool(self.scopes) and self.scopes[-1].kind == "class"
-        owner = ".".join(self.owner)
-        is_assigned = name in self.assigned
-        self.uses.append(Use(name, node.lineno, access, self.timing, owner, in_class_body, is_assigned))
+    def record(self, name, node, access, call=None):
+        self.uses.append(
+            Use(
+                name,
+                node.lineno,
+                access,
+                self.timing,
+                owner=".".join(self.owner),
+                in_class_body=bool(self.scopes) and self.scopes[-1].kind == "class",
+                is_assigned=name in self.assigned,
+                call=call,
+            )
+        )
 
-    def use(self, node, access):
+    def describe_call(self, node):
+        if getattr(node.func, "id", None) not in self.module.functions:
+            return None
+
+        hidden = set().union(*(scope.locals for scope in self.scopes)) & self.module.names
+        arguments = arguments_of(self.source, node, self.f_strings)
+        return Call(sorted(hidden), sorted(self.assigned), arguments)
+
+    def use(self, node, access, call=None):
         """Visits an expression, where `access` is what's done with it if it's just a name."""
         if self.module.origin(node) in library.EVALUATORS:
             for name in sorted(self.module.names):
@@ -78,7 +97,7 @@ class Names(ast.NodeVisitor):
         elif not isinstance(node, ast.Name):
             self.visit(node)
         elif node.id in self.module.names and is_global(self.scopes, node.id):
-            self.record(node.id, node, Access.holds if self.in_annotation else access)
+            self.record(node.id, node, Access.holds if self.in_annotation else access, call)
 
     def bind(self, name, node):
         scopes = [scope for scope in self.scopes if scope.kind != "comprehension"]
@@ -95,6 +114,7 @@ class Names(ast.NodeVisitor):
             is_certain=name in self.flow.after,
             is_definition=isinstance(node, DEFINITIONS) or bool(earlier and earlier.is_definition),
             is_predefined=self.module.is_predefined(name),
+            annotated=earlier.annotated if earlier else [],
         )
 
     # Expressions
@@ -113,7 +133,8 @@ class Names(ast.NodeVisitor):
     def visit_Call(self, node):
         origin = self.module.origin(node.func)
         method = node.func.attr if isinstance(node.func, ast.Attribute) else None
-        self.use(node.func, Access.changes if method in library.CHANGING_METHODS else Access.calls)
+        access = Access.changes if method in library.CHANGING_METHODS else Access.calls
+        self.use(node.func, access, self.describe_call(node))
 
         is_consumer = origin in library.CONSUMERS or method in library.CONSUMING_METHODS
         is_reader = origin in library.READERS or method in library.CONSUMING_METHODS
@@ -124,6 +145,10 @@ class Names(ast.NodeVisitor):
                 self.visit_lambda_at(argument, self.timing)
             else:
                 self.use(argument, Access.reads if is_reader else Access.lends)
+
+    def visit_JoinedStr(self, node):
+        with self.inside(f_strings=[*self.f_strings, node]):
+            self.generic_visit(node)
 
     def visit_Lambda(self, node):
         self.visit_lambda_at(node, Timing.later)
@@ -203,6 +228,9 @@ class Names(ast.NodeVisitor):
     def visit_AnnAssign(self, node):
         self.visit_annotations([node.annotation])
         self.visit_all(filter(None, [node.value, node.target]))
+        if node.simple and not self.scopes:
+            start, end = map(self.source.position, self.source.span(node.target))
+            self.bindings[node.target.id].annotated.append((start, end))
 
     def visit_For(self, node):
         with self.inside(in_loop=True):

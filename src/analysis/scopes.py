@@ -3,7 +3,7 @@ import ast
 import builtins
 from dataclasses import dataclass, field
 
-from .nodes import walk_scope
+from .nodes import FUNCTIONS, walk_scope
 
 # The site module adds these, so an embedded Python may not have them.
 BUILTINS = set(dir(builtins)) | {"copyright", "credits", "exit", "help", "license", "quit"}
@@ -39,6 +39,8 @@ class Module:
         symbols = source.symbols.get_symbols()
         self.assigned = {s.get_name() for s in symbols if s.is_assigned() or s.is_declared_global()}
         self.names = self.assigned | {s.get_name() for s in symbols if s.is_imported()}
+
+        self.functions = {node.name for node in source.tree.body if isinstance(node, FUNCTIONS)}
 
         self.deleted = set()
         for node in walk_scope(source.tree):

@@ -2,13 +2,14 @@
 import ast
 import bisect
 import io
+import itertools
 import re
 import symtable
 import tokenize
 import warnings
 from contextlib import contextmanager
 
-from stet import Format, Line, NotPython
+from stet import Format, Line, ListEnd, NotPython, Position
 
 
 @contextmanager
@@ -49,6 +50,28 @@ class Source:
         self.texts = self.text.removesuffix("\n").split("\n") if self.text else []
         self.line_ends = [token.start[0] for token in self.tokens if token.type == tokenize.NEWLINE]
 
+        # ast counts columns in bytes of UTF-8, and tokenize counts them in characters.
+        self.utf8 = self.text.encode()
+        sizes = (len(text.encode()) + 1 for text in self.texts)
+        self.line_starts = list(itertools.accumulate(sizes, initial=0))
+        self.comment_starts = {
+            self.offset(token.end): self.offset(token.start)
+            for token in self.tokens
+            if token.type == tokenize.COMMENT
+        }
+
+    def offset(self, token_position):
+        line, column = token_position
+        return self.line_starts[line - 1] + len(self.texts[line - 1][:column].encode())
+
+    def span(self, node):
+        start = self.line_starts[node.lineno - 1] + node.col_offset
+        return start, self.line_starts[node.end_lineno - 1] + node.end_col_offset
+
+    def position(self, offset):
+        line = bisect.bisect_right(self.line_starts, offset)
+        return Position(line, offset - self.line_starts[line - 1])
+
     def lines(self):
         # Only a string's token can cover more than one line.
         in_string = {
@@ -83,3 +106,23 @@ class Source:
         line = self.texts[node.lineno - 1].encode()
         end = node.end_col_offset if node.end_lineno == node.lineno else len(line)
         return line[node.col_offset : end].decode(errors="replace")
+
+    def parameters_close(self, function):
+        """Returns the offset of the parenthesis that closes a function's parameters."""
+        first = bisect.bisect_left(self.tokens, function.lineno, key=lambda token: token.start[0])
+        depth = 0
+        for index in range(first, len(self.tokens)):
+            token = self.tokens[index]
+            if token.type == tokenize.OP:
+                depth += (token.string in "([{") - (token.string in ")]}")
+                if token.string == ")" and depth == 0:
+                    return self.offset(token.start)
+        raise AssertionError("a function has parameters")
+
+    def list_end(self, close):
+        """Returns the end of the last piece of code before the parenthesis at this offset."""
+        end = close
+        while end in self.comment_starts or self.utf8[end - 1] in b" \t\f\n\\":
+            end = self.comment_starts.get(end, end - 1)
+        separator = {ord("("): "", ord(","): " "}.get(self.utf8[end - 1], ", ")
+        return ListEnd(self.position(end), separator)

@@ -10,6 +10,7 @@ from .flow import Flow
 from .names import Names
 from .nodes import DEFINITIONS, IMPORTS, walk_scope
 from .scopes import Module
+from .signatures import reads_own_scope, shape_of
 
 CONTAINERS = (ast.List, ast.Set, ast.Dict, ast.ListComp, ast.SetComp, ast.DictComp)
 
@@ -95,10 +96,6 @@ def makes_mutable(module, node):
     return isinstance(node, CONTAINERS)
 
 
-def reads_own_scope(module, node):
-    return isinstance(node, ast.Call) and not node.args and module.origin(node.func) in library.SCOPE_READERS
-
-
 def reflections(module, node):
     yield from (part for part in ast.walk(node) if module.origin(part) in library.REFLECTORS)
     yield from (part for part in walk_scope(node) if reads_own_scope(module, part))
@@ -111,12 +108,13 @@ def describe(source, module, effects, group):
 
     nodes = [node for node in group if not is_bare_string(node)] or group
     flow = Flow(module, nodes[0].body if is_guard(nodes[0]) else nodes)
-    names = Names(module, flow, nodes)
+    names = Names(source, module, flow, nodes)
     return Statement(
         first_line=source.first_line(group[0]),
         line=nodes[0].lineno,
         last_line=source.last_line(group[-1]),
         kind=kind_of(effects, nodes),
+        shape=shape_of(source, module, nodes),
         effect=first_excerpt(effects.in_statements(nodes)),
         reflection=first_excerpt(part for node in nodes for part in reflections(module, node)),
         is_mutable=any(makes_mutable(module, part) for node in nodes for part in walk_scope(node)),
