@@ -4,6 +4,7 @@ import ./dependencies { is_work }
 import ./plan { Plan, Problem }
 import ./python { Script, Statement }
 import ./schedule { Obstacle }
+import ./sharing { Shared }
 
 pub fn refusal(script: Script, problems: [Problem]) -> Text {
   notes = problems.map(problem => describe_problem(script.statements, problem)).sorted()
@@ -77,7 +78,38 @@ pub fn changes(script: Script, plan: Plan) -> Text {
     none => "The call on {moved} now waits until the file is run as a script.\n"
   }
 
-  summary + early_effects(script, plan.stays)
+  given = plan.receivers.map(receiver => "{receiver.name}: {receiver.variables.join(", ")}")
+  shared = plan.shared.map((variable, reason) => "{variable}: {describe_sharing(reason)}.")
+  summary
+    + paragraph("These functions have new parameters:", given)
+    + paragraph("These variables remain shared:", shared)
+    + early_effects(script, plan.stays)
+}
+
+fn describe_sharing(shared: Shared) -> Text {
+  line = "line {shared.line}"
+  who = if shared.subject.is_empty() { "the code" } else { "`{shared.subject}`" }
+  match shared.why {
+    :reassigned => "{who} reassigns it on {line}"
+    :declared => "{line} declares it global, though no function reassigns it"
+    :evaluated => "{line} runs text as code, which may use any variable"
+    :set_early => "{line} sets it, and has to stay with the definitions"
+    :is_definition => "it's a definition under the `__name__` test on {line}"
+    :in_class => "{who} needs it on {line}, and a class can't be given parameters"
+    :shadows => "{line} may use the name before it's set, when it can still mean something built in or imported"
+    :decorated => "{who} needs it on {line}, and its decorator may not expect another parameter"
+    :any_keywords => "{who} needs it on {line}, and takes keywords that may have the same name"
+    :not_a_function =>
+      "{who} on {line} needs it, and isn't a plain function that can take a parameter"
+    :redefined =>
+      "{who} on {line} needs it, and that function's name is also given to something else"
+    :not_just_called =>
+      "{who} needs it, and {line} hands that function to code that wouldn't pass it"
+    :hidden => "{who} needs it, and is called on {line}, where the name means something else"
+    :not_set_yet => "{who} needs it, and {line} may call that function before it has a value"
+    :read_later => "{who} on {line} may run after its value has changed"
+    :in_f_string => "{who} needs it, and the call on {line} can't be changed inside its f-string"
+  }
 }
 
 // Returns text such as "lines 3-5, 9".

@@ -5,8 +5,9 @@ import cli
 import io
 import printf
 import ./explain
+import ./parameters
 import ./plan
-import ./python { Python }
+import ./python { Python, Script }
 import ./rewrite
 
 // Reorganizes a top-to-bottom Python script so that it can be imported safely.
@@ -37,7 +38,8 @@ fn organize(name: Str, file: [u8]) -> Organized {
   }
 
   chosen = planned else return Organized { file, explanation: explain.unchanged(script) }
-  text = rewrite.organized(script, chosen.stays, chosen.main)
+  edited = Script { ..script, lines: parameters.edited_lines(script, chosen) }
+  text = rewrite.organized(edited, chosen.stays, chosen.main)
 
   // A function can't nest quite as deeply as a script can, so this may fail without a bug.
   organized = Python.encode(text, script.format) catch e {

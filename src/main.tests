@@ -116,3 +116,64 @@ test "another file is only replaced on request, and the script never is" with sc
     expect read_file("in.py") == "print()\n"
   })
 }
+
+test "values are passed as parameters, unless a function reassigns them" with scenarios {
+  script = """
+    TIP = 0.15
+    orders = 0
+
+    # Ask once.
+    people = int(input("How many? "))
+
+    def share(bill):
+        return bill * (1 + TIP) / people  # each
+
+    def order(bill):
+        global orders
+        orders += 1
+        print(f"\{share(bill):.2f} each")
+
+    order(40)
+    """
+
+  with_script(script, () => {
+    expect run_command("in.py out.py").stdout == """
+      Wrote out.py.
+      main() now does the work of lines 5, 15.
+
+      These functions have new parameters:
+        share: people
+        order: people
+
+      These variables remain shared:
+        orders: `order` reassigns it on line 12.
+
+      """
+
+    expect read_file("out.py") == """
+      TIP = 0.15
+      orders = 0
+
+
+      def share(bill, people):
+          return bill * (1 + TIP) / people  # each
+
+      def order(bill, people):
+          global orders
+          orders += 1
+          print(f"\{share(bill, people):.2f} each")
+
+
+      def main():
+          # Ask once.
+          people = int(input("How many? "))
+
+          order(40, people)
+
+
+      if __name__ == "__main__":
+          main()
+
+      """
+  })
+}

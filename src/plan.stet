@@ -3,11 +3,17 @@ import ./dependencies { is_work }
 import ./names { Names }
 import ./python { Script, Statement }
 import ./rewrite { Main }
-import ./schedule { Obstacle }
+import ./schedule { Obstacle, Role, Step }
+import ./sharing { Placed, Shared }
+
+// A function with its new parameters, which are in the order that the script first sets them.
+pub data Receiver { statement: Size, name: Text, variables: List<Text> }
 
 pub data Plan {
   stays: List<Bool>,
   main: Main?,  // none if the only work is to call the script's own main()
+  shared: Map<Text, Shared>,
+  receivers: List<Receiver>,
 }
 
 // Each number is a position in Script.statements.
@@ -21,22 +27,80 @@ pub fn make(script: Script) -> Plan? {
   if is_organized(statements) { return none }
 
   names = Names(statements)
-  steps = dependencies.steps(statements, names)
+  var steps = dependencies.steps(statements, names)
   var problems = unmovable(statements)
-  stays = schedule.arrange(steps) catch blocked {
+  var stays = schedule.arrange(steps) catch blocked {
     problems.extend(blocked.obstacles.map(obstacle => Problem.depends_on_work(obstacle)))
     fail Refused { problems }
   }
 
   if not problems.is_empty() { fail Refused { problems } }
 
+  // A shared variable gets its first value on import, if it can, so that the functions that use it
+  // work then. That may make other variables shared in turn.
+  roles = steps.map(step => step.role)
+  var shared = Map<Text, Shared>(), passed = Map<Text, List<Size>>()
+  loop {
+    passed = route_variables(Placed { statements, names, stays }, roles, edit shared)
+    if not keep_first_values(edit steps, names, shared) { break }
+    stays = schedule.arrange(steps) catch _ { panic("letting more stay can't block a definition") }
+  }
+
   only_calls_main =
     stays.count(stay => not stay) == 1 and statements.any(statement => statement.kind is :main_call)
-  if only_calls_main { return Plan { stays, main: none } }
+  globals =
+    shared.keys().filter(name => names.get(name).setters.any(setter => not stays[setter.statement]))
+  main: Main? = if only_calls_main { none } else { Main { name: main_name(script), globals } }
+  Plan { stays, main, shared, receivers: receivers(statements, passed) }
+}
 
-  globals = names.by_name.keys()
-    .filter(name => names.get(name).setters.any(setter => not stays[setter.statement]))
-  Plan { stays, main: Main { name: main_name(script), globals } }
+// Adds to `shared`, and returns the other variables, each with the functions that it's passed to.
+fn route_variables(
+  placed: Placed,
+  roles: [Role],
+  edit shared: Map<Text, Shared>,
+) -> Map<Text, List<Size>> {
+  var passed = Map<Text, List<Size>>()
+  for variable, name in placed.names.by_name {
+    is_variable = name.has(:assigns) or name.setters.any(setter => {
+      not placed.stays[setter.statement] or roles[setter.statement] is :variable
+    })
+
+    if not is_variable or shared.has(variable) { continue }
+    passed[variable] = placed.receivers(variable) catch reason {
+      shared[variable] = reason
+      continue
+    }
+  }
+
+  passed
+}
+
+// Returns whether it changed any step.
+fn keep_first_values(edit steps: List<Step>, names: Names, shared: Map<Text, Shared>) -> Bool {
+  var has_changed = false
+  for variable, _ in shared {
+    first = names.get(variable).setters.first() else continue
+    if steps[first.statement].role is :variable {
+      steps[first.statement].role = :constant
+      has_changed = true
+    }
+  }
+
+  has_changed
+}
+
+fn receivers(statements: [Statement], passed: Map<Text, List<Size>>) -> List<Receiver> {
+  var by_function = Map<Size, List<Text>>()
+  for variable, functions in passed {
+    for function in functions { by_function.get_or_insert(function, []).push(variable) }
+  }
+
+  found = by_function.map((statement, variables) => {
+    Receiver { statement, name: sharing.function_name(statements[statement]), variables }
+  })
+
+  found.sorted_by(receiver => receiver.statement)
 }
 
 fn is_organized(statements: [Statement]) -> Bool {
