@@ -113,6 +113,7 @@ test "constants are plain assignments" {
     "WIDTH, HEIGHT = 80, 2 * 12",
     "import math\nTAU: float = 2 * math.pi + math.sqrt(4)",
     "import re as r\nWORD = r.compile('a+')",
+    "import math\ndef f():\n  global math\n  import math\nONE = math.floor(1)",
     "import pygame\nLEFT = pygame.K_LEFT",
     "NAMES = \{i: w.upper() for i, w in enumerate('a b'.split())}",
     "double = lambda x: print(x)",
@@ -129,6 +130,7 @@ test "anything that may have an effect, or depend on one, is work" {
     "from sys import argv\nFILE = argv[1]",
     "import helper\nSCORE = helper.score",
     "def len(x): print(x)\nN = len('a')",
+    "import math\ndef f():\n  global math\n  math = 0\nONE = math.floor(1)",
     "class K: pass\nN = K.copy()",
     "N = max([1], key=print)",
     "PAIRS = zip('ab', 'cd')",

@@ -33,12 +33,13 @@ class Scope:
 
 class Module:
     def __init__(self, source):
+        symbols = source.symbols.get_symbols()
+        self.assigned = {s.get_name() for s in symbols if s.is_assigned()}  # not just imported
         self.tables = {}
         self.index_tables(source.symbols)
-
-        symbols = source.symbols.get_symbols()
-        self.assigned = {s.get_name() for s in symbols if s.is_assigned() or s.is_declared_global()}
-        self.names = self.assigned | {s.get_name() for s in symbols if s.is_imported()}
+        self.names = self.assigned | {
+            s.get_name() for s in symbols if s.is_imported() or s.is_declared_global()
+        }
 
         self.functions = {node.name for node in source.tree.body if isinstance(node, FUNCTIONS)}
 
@@ -58,6 +59,9 @@ class Module:
     def index_tables(self, table):
         for child in table.get_children():
             self.tables[child.get_name(), child.get_lineno()] = child
+            self.assigned |= {
+                s.get_name() for s in child.get_symbols() if s.is_declared_global() and s.is_assigned()
+            }
             self.index_tables(child)
 
     def scope_of(self, definition):
