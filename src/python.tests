@@ -135,6 +135,9 @@ test "anything that may have an effect, or depend on one, is work" {
     "N = max([1], key=print)",
     "PAIRS = zip('ab', 'cd')",
     "N = unknown",
+    "from helper import items\nN = len(items)",
+    "from decimal import Decimal\nTHIRD = Decimal(1) / 3",
+    "from pathlib import Path\nMOVED = Path('a').replace('b')",
     "TABLE = \{}\nTABLE['a'] = 1",
     "import os; os.system('clear')",
     "if __name__ == '__main__':\n  def f(): pass",
@@ -157,6 +160,11 @@ test "a definition or an import has an effect only if something runs as it's mad
     ("import os, json", ""),
     ("import os, helper", "import os, helper"),
     ("import this", "import this"),
+    ("import helper\ndef f(a: helper.kind, b=helper.MAX, c=helper.score): pass", "helper.score"),
+    (
+      "import enum\nclass E(enum.Enum):\n  def __init__(self): print()",
+      "def __init__(self): print()",
+    ),
     ("def f(a=1, b=input('b?')): print(a)", "input('b?')"),
     ("class K:\n  size = 3\n  print('made')", "print('made')"),
     ("from dataclasses import dataclass\n@dataclass(frozen=True)\nclass K:\n  a: int = 0", ""),

@@ -32,6 +32,22 @@ def is_quiet_import(node):
     return packages <= sys.stdlib_module_names and not packages & library.NOISY_MODULES
 
 
+def has_capital(origin):
+    """Another module's name is taken to be constant if it has a capital, as pygame.K_LEFT does."""
+    return any(part[:1].isupper() for part in origin.split("."))
+
+
+def may_vary(origin):
+    package = origin.partition(".")[0]
+    if package in sys.stdlib_module_names or package in BUILTINS:
+        return any(f"{origin}.".startswith(f"{state}.") for state in library.RUN_STATE)
+    return not has_capital(origin)
+
+
+def is_enum(module, node):
+    return any((module.origin(base) or "").startswith("enum.") for base in node.bases)
+
+
 def is_optional_import(node):
     return isinstance(node, ast.Try) and all(isinstance(child, IMPORTS) for child in node.body)
 
@@ -76,7 +92,8 @@ class Effects:
             elif isinstance(node, ast.Assign) and all(map(is_plain_target, node.targets)):
                 yield from self.in_expression(node.value)
             elif isinstance(node, ast.AnnAssign) and is_plain_target(node.target):
-                yield from self.in_expressions(filter(None, [node.annotation, node.value]))
+                yield from self.in_types([node.annotation])
+                yield from self.in_expressions(filter(None, [node.value]))
             elif isinstance(node, ast.Expr):
                 yield from () if isinstance(node.value, ast.Constant) else [node]
             elif not isinstance(node, (ast.Pass, ast.Global)):
@@ -88,22 +105,28 @@ class Effects:
                 yield decorator
 
         if not isinstance(node, ast.ClassDef):
-            yield from self.in_expressions(defaults(node.args) + annotations(node))
+            yield from self.in_expressions(defaults(node.args))
+            yield from self.in_types(annotations(node))
             return
 
         if self.has_class_hooks:
             yield from (base for base in node.bases if self.module.origin(base) is None)
-        yield from self.in_expressions(node.bases)
+        yield from self.in_types(node.bases)
         yield from (k for k in node.keywords if self.module.origin(k.value) != "abc.ABCMeta")
         yield from self.in_statements(node.body)
+        if is_enum(self.module, node):  # Its members are made along with it.
+            yield from (s for s in node.body if getattr(s, "name", None) in ("__init__", "__new__"))
+
+    def in_types(self, nodes):
+        return (found for found in self.in_expressions(nodes) if isinstance(found, ast.Call))
 
     def in_expressions(self, nodes, is_used_up=False):
         for node in nodes:
             yield from self.in_expression(node, is_used_up)
 
     def in_expression(self, node, is_used_up=False):
-        if self.module.origin(node) in library.RUN_STATE:
-            yield node
+        if origin := self.module.origin(node):
+            yield from [node] if may_vary(origin) else ()
         elif isinstance(node, ast.Call):
             yield from self.in_call(node, is_used_up)
         elif isinstance(node, ast.GeneratorExp) and not is_used_up:
@@ -128,6 +151,7 @@ class Effects:
             or origin.startswith("math.")
             or (origin in library.ITERATORS and is_used_up)
             or method in library.QUIET_METHODS
+            or (method == "replace" and len(node.args) > 1)  # With one, it's a Path's.
         )
         if not is_quiet or any(keyword.arg == "key" for keyword in node.keywords):
             yield node
@@ -182,7 +206,7 @@ class Effects:
             return node.id in known
         if isinstance(node, ast.Attribute) and (origin := self.module.origin(node)):
             return (
-                any(part[:1].isupper() for part in origin.split("."))  # such as pygame.K_LEFT
+                has_capital(origin)
                 or origin.partition(".")[0] in library.CONSTANT_MODULES
                 or origin in library.CONSTANTS
                 or origin in library.QUIET_CALLS

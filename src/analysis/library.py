@@ -34,7 +34,7 @@ NOISY_MODULES = {"__hello__", "__phello__", "antigravity", "this"}
 # These depend on how the program was started.
 RUN_STATE = {"os.environ"} | names("sys", "argv stdin")
 
-CONSTANT_MODULES = set("collections decimal enum fractions math pathlib string typing".split())
+CONSTANT_MODULES = set("collections enum fractions math pathlib string typing".split())
 CONSTANTS = names("os", "linesep name sep") | names("sys", "maxsize platform version_info")
 
 # Each of these makes a new object that can be changed.
@@ -53,13 +53,14 @@ QUIET_DECORATORS = (
     | names("typing", "final overload override runtime_checkable")
 )
 
-# Calling one of these has no effect, and its answer only depends on its arguments.
+# Calling one of these has no effect, and its answer only depends on its arguments. Decimal isn't
+# here, because its arithmetic depends on a precision that work can set.
 QUIET_CALLS = (
     CONSUMERS
     | CONTAINERS
     | QUIET_DECORATORS
     | set("abs bool bytes chr complex divmod float int len object ord pow range round str".split())
-    | set("collections.namedtuple dataclasses.field decimal.Decimal fractions.Fraction".split())
+    | set("collections.namedtuple dataclasses.field fractions.Fraction".split())
     | set("logging.getLogger pathlib.Path platform.system re.compile textwrap.dedent".split())
     | names("datetime", "date datetime time timedelta")
     | names("enum", "Enum IntEnum auto")
@@ -67,5 +68,5 @@ QUIET_CALLS = (
     | names("typing", "NamedTuple NewType TypeVar")
 )
 QUIET_METHODS = CONTAINER_METHODS | set(
-    "center format items join keys lower replace startswith strip title upper values".split()
+    "center format items join keys lower startswith strip title upper values".split()
 )

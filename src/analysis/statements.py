@@ -5,7 +5,7 @@ import re
 from stet import Excerpt, Kind, Statement
 
 from . import library
-from .effects import Effects, is_bare_string
+from .effects import Effects, is_bare_string, is_enum
 from .flow import Flow
 from .names import Names
 from .nodes import DEFINITIONS, IMPORTS, walk_scope
@@ -86,8 +86,8 @@ def kind_of(effects, nodes):
 
 def makes_mutable(module, node):
     if isinstance(node, ast.ClassDef):
-        is_enum = any((module.origin(base) or "").startswith("enum.") for base in node.bases)
-        return not is_enum and any(isinstance(s, (ast.Assign, ast.AnnAssign)) for s in node.body)
+        has_attributes = any(isinstance(s, (ast.Assign, ast.AnnAssign)) for s in node.body)
+        return has_attributes and not is_enum(module, node)
     if isinstance(node, ast.Call):
         return (
             module.origin(node.func) in library.CONTAINERS
