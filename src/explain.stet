@@ -45,6 +45,9 @@ fn describe_obstacle(statements: [Statement], obstacle: Obstacle) -> Text {
   match obstacle.mark {
     some(:set(name) | :used(name)) if definition.bindings.any(binding => binding.name == name) =>
       "the name `{name}` already means something else on line {line}, {wait}. Rename one of them."
+    some(:set(name)) if statements[obstacle.earlier].kind is :setup =>
+      "{subject} needs `{name}` as soon as it's defined, but the import on line {line} comes after "
+        + "work, and has to wait for main(). Move that import to the top."
     some(:set(name)) =>
       "{subject} needs `{name}` as soon as it's defined, but that's set by line {line}, {wait}. "
         + "Use `{name}` only inside a function's body."
@@ -83,7 +86,19 @@ pub fn changes(script: Script, plan: Plan) -> Text {
   summary
     + paragraph("These functions have new parameters:", given)
     + paragraph("These variables remain shared:", shared)
+    + late_imports(script, plan.stays)
     + early_effects(script, plan.stays)
+}
+
+fn late_imports(script: Script, stays: [Bool]) -> Text {
+  var notes = List<Text>()
+  for index, statement in script.statements {
+    if statement.kind is :setup and not stays[index] {
+      notes.push("line {statement.line}: `{script.lines[statement.line - 1].text.trim()}`")
+    }
+  }
+
+  paragraph("These imports may depend on the work above them, so they wait their turn:", notes)
 }
 
 fn describe_sharing(shared: Shared) -> Text {

@@ -177,3 +177,12 @@ test "values are passed as parameters, unless a function reassigns them" with sc
       """
   })
 }
+
+test "an import that follows work is explained" with scenarios {
+  with_script("print()\nimport pygame\n", () => {
+    expect run_command("in.py a.py").stdout
+      .ends_with("wait their turn:\n  line 2: `import pygame`\n")
+    write_file("in.py", "print()\nimport pygame\nclass Ship(pygame.Sprite): pass\n")
+    expect run_command("in.py b.py").stderr.ends_with("Move that import to the top.\n")
+  })
+}
