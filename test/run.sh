@@ -1,0 +1,40 @@
+#!/bin/sh
+# Runs the built program, $PROGRAM, on real files, and then has Python run and import what it wrote.
+set -eu
+
+# This one asks a question, writes a file, and has Windows line breaks and a Latin-1 pound sign.
+printf '%s\r\n' \
+  '# coding: latin-1' \
+  'rate = float(input())' \
+  'def cost(hours):' \
+  "    return f'$(printf '\243'){hours * rate}'" \
+  'with open("result", "w", encoding="utf-8") as out:' \
+  '    out.write(cost(2))' > pay.py
+
+"$PROGRAM" pay.py organized.py > explanation
+test ! -e result
+grep -q 'cost: rate' explanation
+python3 -c 'import re; assert not re.search(rb"(?<!\r)\n", open("organized.py", "rb").read())'
+
+python3 -c 'import organized; assert organized.cost(3, 2.5) == "\xa37.5"' < /dev/null
+test ! -e result
+echo 10 | python3 organized.py
+test "$(cat result)" = '£20.0'
+
+# A link is no way to overwrite the script.
+ln -s pay.py link.py
+code=0
+"$PROGRAM" --force pay.py link.py 2> error || code=$?
+test "$code" = 2
+grep -q 'the script itself' error
+
+# 20,000 lines are far more than any first project has.
+python3 -c '
+for i in range(4000):
+    print(f"K{i} = {i}\nv{i} = str(K{i})\nv{i} += \"!\"\ndef f{i}(): return v{i}\nprint(f{i}())")
+' > large.py
+"$PROGRAM" large.py large_organized.py > /dev/null
+python3 large.py > before
+python3 large_organized.py > after
+cmp before after
+test "$(python3 -c 'import large_organized as m; print(m.f3999("passed"))')" = passed
