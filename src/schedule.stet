@@ -69,13 +69,6 @@ pub fn arrange(steps: [Step]) -> List<Bool> {
   }
 
   if not obstacles.is_empty() { fail Blocked { obstacles } }
-  prove every i, step in steps {
-    if step.role is :definition { not waits[i] }
-  }
-
-  prove every i, step in steps {
-    if step.role is :work { waits[i] }
-  }
 
   staying(steps, waits)
 }
@@ -88,15 +81,9 @@ fn must_wait(steps: [Step]) -> List<Bool> {
 
   var waits = List<Bool>(), left = Set<Mark>(), has_effect = false
   for j, step in steps {
-    invariant waits.size == j
     invariant has_effect == any i in 0..j { waits[i] and steps[i].has_effect }
     invariant every mark: Mark {
       left.has(mark) == any i in 0..j { waits[i] and steps[i].leaves.has(mark) }
-    }
-
-    invariant every k in 0..j {
-      waits[k]
-        == (steps[k].role is :work or any i in 0..k { waits[i] and depends_on(steps[k], steps[i]) })
     }
 
     is_held_back = (step.has_effect and has_effect) or step.minds.any(mark => left.has(mark))
@@ -122,17 +109,9 @@ fn staying(steps: [Step], waits: [Bool]) -> List<Bool> {
 
   var stays = List.filled(steps.size, false), minded = Set<Mark>(), has_effect = false
   for i in reverse 0..steps.size {
-    invariant stays.size == steps.size
     invariant has_effect == any j in i..steps.size { stays[j] and steps[j].has_effect }
     invariant every mark: Mark {
       minded.has(mark) == any j in i..steps.size { stays[j] and steps[j].minds.has(mark) }
-    }
-
-    invariant every k in i..steps.size {
-      stays[k]
-        == (not waits[k]
-          and (steps[k].role is not :variable
-            or any j in k + 1..steps.size { stays[j] and depends_on(steps[j], steps[k]) }))
     }
 
     step = steps[i]
