@@ -196,14 +196,14 @@ class Effects:
 
     def reads_outside_state(self, statement):
         """Whether it reads something that's neither the script's own nor known to be constant."""
-        known = self.module.names | BUILTINS | {"__file__"} | stored_names(statement)
-        return not all(self.is_steady(node, known) for node in ast.iter_child_nodes(statement))
+        own = stored_names(statement) | {"__file__"}
+        return not all(self.is_steady(node, own) for node in ast.iter_child_nodes(statement))
 
-    def is_steady(self, node, known):
+    def is_steady(self, node, own):
         if isinstance(node, ast.Lambda):
             return True
         if isinstance(node, ast.Name):
-            return node.id in known
+            return node.id in own or node.id in self.module.names or node.id in BUILTINS
         if isinstance(node, ast.Attribute) and (origin := self.module.origin(node)):
             return (
                 has_capital(origin)
@@ -211,4 +211,4 @@ class Effects:
                 or origin in library.CONSTANTS
                 or origin in library.QUIET_CALLS
             )
-        return all(self.is_steady(child, known) for child in ast.iter_child_nodes(node))
+        return all(self.is_steady(child, own) for child in ast.iter_child_nodes(node))
