@@ -111,7 +111,7 @@ fn describe_sharing(shared: Shared) -> Text {
     :set_early => "{line} sets it, and has to stay with the definitions"
     :is_definition => "it's a definition under the `__name__` test on {line}"
     :in_class => "{who} needs it on {line}, and a class can't be given parameters"
-    :shadows => "{line} may use the name before it's set, when it can still mean something built in or imported"
+    :shadows => "{line} may use the name while it still means something built in or imported"
     :decorated => "{who} needs it on {line}, and its decorator may not expect another parameter"
     :any_keywords => "{who} needs it on {line}, and takes keywords that may have the same name"
     :not_a_function =>

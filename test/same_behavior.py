@@ -19,8 +19,9 @@ POOLS = {"N": ["a", "b", "C", "max"], "L": ["xs", "YS"], "F": ["f", "g", "h"], "
 
 # `$N` is a number's name, `$L` a list's, `$F` a function's, `$K` a class's and `$E` an expression.
 # A digit after one makes it the same each time. `$B` is a function's body, and `$W` is some work.
-EXPRESSIONS = """1 | 2 | $N | $N | $N + $E | len($L) | $L[0] | $F($E) | $F($E) | $F(x=$E) | $F(*[$E])
-    | $K.size | $K().get() | input() | max(1, $E) | sum($F(i) for i in [1, 2]) | ($N := $E)
+EXPRESSIONS = """1 | 2 | $N | $N | $N + $E | len($L) | $L[0] | $F($E) | $F($E) | $F(x=$E)
+    | $F(*[$E]) | $K.size | $K().get() | input() | max(1, $E) | sum($F(i) for i in [1, 2])
+    | ($N := $E)
     | sum([$E for $N in [1, 2]]) | len(f"{$F(1)} é") | ($E if $E % 2 else $E) | math.floor($E)"""
 
 BODIES = [
@@ -146,13 +147,10 @@ def random_script(rng):
 
 def comments(source):
     """Lists each comment, with the first word of the statement that it's above or beside."""
+    source = re.sub(r"if __name__ == '__main__': *", "", source)
     above = re.findall(r"(# above \d+)\n *\(?(\W?\w*)", source)
     beside = re.findall(r"^ *\(?(\W?\w*).*(# beside \d+|# inside)", source, re.MULTILINE)
     return sorted(above + beside)
-
-
-def without_guards(source):
-    return re.sub(r"if __name__ == '__main__': *", "", source)
 
 
 def organize(source, folder):
@@ -174,7 +172,7 @@ def check(script, folder):
         return ["refused"]
 
     assert run(organized, "__main__")[0] == run(script, "__main__")[0], "it behaves differently"
-    assert comments(without_guards(organized)) == comments(without_guards(script)), "a comment strayed"
+    assert comments(organized) == comments(script), "a comment strayed"
 
     events, names = run(organized, "imported")
     assert not events or "still happens on import" in explanation, "importing it does work"

@@ -47,7 +47,8 @@ CONTAINER_METHODS = {"copy", "split", "splitlines"}
 ITERATORS = {"enumerate", "reversed", "zip"}
 
 QUIET_DECORATORS = (
-    set("abc.abstractmethod classmethod dataclasses.dataclass enum.unique property staticmethod".split())
+    set("classmethod property staticmethod".split())
+    | set("abc.abstractmethod dataclasses.dataclass enum.unique".split())
     | names("contextlib", "asynccontextmanager contextmanager")
     | names("functools", "cache cached_property lru_cache total_ordering wraps")
     | names("typing", "final overload override runtime_checkable")

@@ -138,10 +138,12 @@ class Names(ast.NodeVisitor):
 
         is_consumer = origin in library.CONSUMERS or method in library.CONSUMING_METHODS
         is_reader = origin in library.READERS or method in library.CONSUMING_METHODS
-        for label, argument in [(None, a) for a in node.args] + [(k.arg, k.value) for k in node.keywords]:
+        calls_key = is_consumer and origin != "dict"
+        keywords = [(keyword.arg, keyword.value) for keyword in node.keywords]
+        for label, argument in [(None, argument) for argument in node.args] + keywords:
             if is_consumer and label is None and isinstance(argument, ast.GeneratorExp):
                 self.visit_comprehension_at(argument, self.timing)
-            elif is_consumer and label == "key" and origin != "dict" and isinstance(argument, ast.Lambda):
+            elif calls_key and label == "key" and isinstance(argument, ast.Lambda):
                 self.visit_lambda_at(argument, self.timing)
             else:
                 self.use(argument, Access.reads if is_reader else Access.lends)

@@ -59,16 +59,16 @@ class Module:
     def index_tables(self, table):
         for child in table.get_children():
             self.tables[child.get_name(), child.get_lineno()] = child
-            self.assigned |= {
-                s.get_name() for s in child.get_symbols() if s.is_declared_global() and s.is_assigned()
-            }
+            declared = [s for s in child.get_symbols() if s.is_declared_global()]
+            self.assigned |= {s.get_name() for s in declared if s.is_assigned()}
             self.index_tables(child)
 
     def scope_of(self, definition):
         symbols = self.tables[definition.name, definition.lineno].get_symbols()
         declared = {s.get_name() for s in symbols if s.is_declared_global()}
         local = {s.get_name() for s in symbols if s.is_local()} - declared
-        return Scope("class" if isinstance(definition, ast.ClassDef) else "function", local, declared)
+        kind = "class" if isinstance(definition, ast.ClassDef) else "function"
+        return Scope(kind, local, declared)
 
     def is_predefined(self, name):
         is_special = name.startswith("__") and name.endswith("__")

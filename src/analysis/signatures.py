@@ -27,7 +27,8 @@ def has_lambda_in_header(function):
 
 
 def reads_own_scope(module, node):
-    return isinstance(node, ast.Call) and not node.args and module.origin(node.func) in SCOPE_READERS
+    has_no_arguments = isinstance(node, ast.Call) and not node.args
+    return has_no_arguments and module.origin(node.func) in SCOPE_READERS
 
 
 def lists_its_locals(module, function):
