@@ -3,6 +3,7 @@
 ## Open questions
 - **Does "reported before anything is moved" mean that the command stops?** It's taken to: every such definition is listed, and no file is written.
 - **Is an import a statement with effects?** One from the standard library is taken to have none. Any other may have some, so if it comes after work, it keeps its turn inside `main()`.
+- **Does a `def` or `class` inside a loop, or under an `if` that asks for input, depend on deferred work?** It's taken to, since it couldn't be imported afterward. One under the script's own `__name__` test never could be, so it just moves along.
 
 ## Rules that must always hold
 1. Running the organized file does what my script did: statements with effects keep their order, and every function sees the values that it saw before.
@@ -11,3 +12,17 @@
 4. A variable that a function reassigns remains shared.
 5. If a definition depends on work that has to wait, I'm told, and nothing is written.
 6. My script is never changed or run.
+
+## Other rules
+- A constant is set by one statement, from literals, other constants and a few calls that are known to have no effect, and is never visibly changed. A list or dict that's passed to a function that may change it is a variable, unless its name is in capitals.
+- A variable's first value stays at the top level if the variable is shared or a definition needs it, provided that it doesn't depend on work.
+- A variable also remains shared wherever passing it could change what happens, as when a method, a decorated function or a callback reads it, or a function declares it `global`. The explanation gives the reason for each.
+- `eval`, `doctest.testmod` and the like make every variable shared. A script with work to move is refused if it uses `exec`, `globals`, `sys.modules`, `__main__`, or `locals()`, `vars()` or `dir()` at its top level.
+- New parameters come last. They're keyword-only if the function has defaults or a `*`.
+- Inside `main()`, a shared variable with an annotation is written `(name): str = ...`, since Python allows no other form there.
+- A definition with an effect, such as an unknown decorator, stays and is explained if it comes before all work. After work it's refused, and so is an `import *`.
+- A comment belongs to the statement below it, unless it only touches the one above, or is indented under it. Those that a blank line sets apart at the top or the end of the file stay there. A bare string counts as a comment.
+- Statements that share a line move together.
+- The body of an existing `if __name__ == "__main__":` joins `main()`. If the name `main` is taken, the new function is `run_main`. If the only work is a call of the script's own `main()`, that call just gets the `__name__` test.
+- A script with no work, or only one call under the `__name__` test, is copied exactly.
+- The output has the script's encoding, its first kind of line break and its first indentation.
