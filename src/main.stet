@@ -24,6 +24,14 @@ Options is cli.Cli {
 data Organized { file: List<u8>, explanation: Text }
 data Failure { exit_code: u8, message: Text }
 
+// Every file is reached through `run`, with the options that the user gave, so its claims hold for
+// the whole program.
+claim never uses files except [run]
+
+claim before run(options) {
+  any cli.read<Options>(_, _, _, _, _) returned given { identical(given, options) }
+}
+
 fn organize(name: Str, file: [u8]) -> Organized {
   script = Python.read(file) catch e {
     fail Failure { exit_code: 1, message: "Python can't read {name}: {describe(e)}" }
@@ -72,10 +80,29 @@ fn save(options: Options, file: [u8]) {
   }
 }
 
+spec fn may_write(options: Options, path: Path) -> Bool {
+  identical(path, options.output.path())
+    and last io.is_same_file(options.script.path(), path) returned false
+}
+
+spec fn came_from_organize(file: [u8]) -> Bool {
+  any organize returned organized { organized.file == file }
+}
+
 fn run(options: Options) {
   // Nothing is written for a script that was refused.
   claim before save(_, _) { organize returned _ }
-  claim never uses files except [io.read, save]
+  claim never uses files except [io.read, io.is_same_file, io.save, io.save_new]
+
+  // Only the output is written, and only once it's been found not to be the script. `io.save`
+  // replaces a file, so it takes --force. `io.save_new` never does.
+  claim before io.save(path, _, _) { options.force and may_write(options, path) }
+  claim before io.save_new(path, _, _) { may_write(options, path) }
+
+  // What's written is the organized script, and success means that it was written.
+  claim before io.save(_, file, _) { came_from_organize(file) }
+  claim before io.save_new(_, file, _) { came_from_organize(file) }
+  claim if succeeds { io.save returned _ or io.save_new returned _ }
 
   organized = organize("{options.script}", io.read(options.script.path()))
   save(options, organized.file)

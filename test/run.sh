@@ -21,12 +21,17 @@ test ! -e result
 echo 10 | python3 organized.py
 test "$(cat result)" = '£20.0'
 
-# A link is no way to overwrite the script.
-ln -s pay.py link.py
-code=0
-"$PROGRAM" --force pay.py link.py 2> error || code=$?
-test "$code" = 2
-grep -q 'the script itself' error
+# Neither kind of link is a way to overwrite the script.
+cp pay.py original
+ln -s pay.py soft.py
+ln pay.py hard.py
+for link in soft.py hard.py; do
+  code=0
+  "$PROGRAM" --force pay.py "$link" 2> error || code=$?
+  test "$code" = 2
+  grep -q 'the script itself' error
+  cmp pay.py original
+done
 
 # 20,000 lines are far more than any first project has.
 python3 -c '
