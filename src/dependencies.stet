@@ -1,16 +1,91 @@
 // Works out what each statement does that another may depend on, for the schedule to go by.
 import ./names { Name, Names }
-import ./python { Kind, Statement, Use }
+import ./python { Binding, Kind, Statement, Use }
 import ./schedule { Mark, Role, Step }
+import ./terms { defines, does_work, is_direct_read, may_act, reads }
 
 pub table is_work(kind: Kind) -> Bool {
   :work or :main_call or :guarded_call or :definition_in_work => true
   :definition or :setup or :star_import or :assignment        => false
 }
 
+// Whether the step gives the schedule its statement's role, effect, and what it sets and reads.
+pub spec fn describes(step: Step, statement: Statement) -> Bool {
+  (step.role is :work) == does_work(statement)
+    and (step.role is :definition) == defines(statement)
+    and step.has_effect == may_act(statement)
+    and marks_sets(step, statement.bindings)
+    and (does_work(statement)
+      or (minds_reads(step, statement.uses) and leaves_reads(step, statement.uses)))
+}
+
+pub spec fn marks_sets(step: Step, bindings: [Binding]) -> Bool {
+  every binding in bindings {
+    step.leaves.has(:set(binding.name)) and step.minds.has(:set(binding.name))
+  }
+}
+
+pub spec fn minds_reads(step: Step, uses: [Use]) -> Bool {
+  every use in uses {
+    if is_direct_read(use) { step.minds.has(:set(use.name)) }
+  }
+}
+
+pub spec fn leaves_reads(step: Step, uses: [Use]) -> Bool {
+  every use in uses {
+    if is_direct_read(use) { step.leaves.has(:used(use.name)) }
+  }
+}
+
+pub spec fn is_used_by_work(steps: [Step], before: Int, name: Text) -> Bool {
+  any k, step in steps {
+    k < before and step.role is :work and step.leaves.has(:used(name))
+  }
+}
+
 pub fn steps(statements: [Statement], names: Names) -> List<Step> {
+  claim result.size == statements.size
+  claim every i, statement in statements { describes(result[i], statement) }
+  claim every i, statement in statements {
+    every use in statement.uses {
+      if does_work(statement) and is_direct_read(use) { is_used_by_work(result, i + 1, use.name) }
+    }
+  }
+
+  claim every j, statement in statements {
+    every i in 0..j {
+      every binding in statement.bindings {
+        if reads(statements[i], binding.name) { result[j].minds.has(:used(binding.name)) }
+      }
+    }
+  }
+
   var found = List<Step>(), known = Set<Text>(), reached_by_work = Set<Text>()
-  for statement in statements {
+  for index, statement in statements {
+    invariant found.size == index and every i in 0..index { describes(found[i], statements[i]) }
+    invariant every name in reached_by_work { is_used_by_work(found, index, name) }
+    invariant every i in 0..index {
+      every use in statements[i].uses {
+        if is_direct_read(use) { known.has(use.name) }
+      }
+    }
+
+    invariant every i in 0..index {
+      every use in statements[i].uses {
+        if does_work(statements[i]) and is_direct_read(use) {
+          is_used_by_work(found, i + 1, use.name)
+        }
+      }
+    }
+
+    invariant every j in 0..index {
+      every i in 0..j {
+        every binding in statements[j].bindings {
+          if reads(statements[i], binding.name) { found[j].minds.has(:used(binding.name)) }
+        }
+      }
+    }
+
     // Nobody knows which names an `import *` replaces, so it keeps its place as an effect does.
     is_star = statement.kind is :star_import
     has_effect = is_work(statement.kind) or is_star or statement.effect is not none
@@ -27,28 +102,60 @@ pub fn steps(statements: [Statement], names: Names) -> List<Step> {
       mark_reads(edit step, statement, statements, names)
     }
 
-    if is_star {
-      for name in known { step.minds.extend([Mark.set(name), Mark.used(name)]) }
-    }
-
-    for binding in statement.bindings {
-      step.leaves.push(:set(binding.name))
-      step.minds.push(:set(binding.name))
-
-      // A function may mention a name that's first set further down, since it's only read in a
-      // call.
-      if binding.is_predefined or known.has(binding.name) { step.minds.push(:used(binding.name)) }
-    }
-
-    for binding in statement.bindings { known.add(binding.name) }
-    for use in statement.uses {
-      if is_read_now(use) and use.access is not :evaluates { known.add(use.name) }
-    }
-
+    mark_sets(edit step, statement, known)
+    add_names(edit known, statement)
     found.push(step)
   }
 
   found
+}
+
+// `known` has the names that earlier statements set or read.
+fn mark_sets(edit step: Step, statement: Statement, known: Set<Text>) {
+  claim extends(step, old step) and marks_sets(step, statement.bindings)
+  claim every binding in statement.bindings {
+    if known.has(binding.name) { step.minds.has(:used(binding.name)) }
+  }
+
+  if statement.kind is :star_import {
+    for name in known {
+      invariant extends(step, old step)
+
+      step.minds.extend([Mark.set(name), Mark.used(name)])
+    }
+  }
+
+  for at, binding in statement.bindings {
+    invariant extends(step, old step) and marks_sets(step, statement.bindings[..at])
+    invariant every done in statement.bindings[..at] {
+      if known.has(done.name) { step.minds.has(:used(done.name)) }
+    }
+
+    step.leaves.push(:set(binding.name))
+    step.minds.push(:set(binding.name))
+
+    // A function may mention a name that's first set further down, since it's only read in a call.
+    if binding.is_predefined or known.has(binding.name) { step.minds.push(:used(binding.name)) }
+  }
+}
+
+spec fn extends(step: Step, before: Step) -> Bool {
+  step.role == before.role
+    and step.has_effect == before.has_effect
+    and (every mark in before.leaves { step.leaves.has(mark) })
+    and every mark in before.minds { step.minds.has(mark) }
+}
+
+fn add_names(edit known: Set<Text>, statement: Statement) {
+  claim every name in old known { known.has(name) }
+  claim every use in statement.uses {
+    if is_direct_read(use) { known.has(use.name) }
+  }
+
+  for binding in statement.bindings { known.add(binding.name) }
+  for use in statement.uses {
+    if is_read_now(use) and use.access is not :evaluates { known.add(use.name) }
+  }
 }
 
 fn is_read_now(use: Use) -> Bool { use.timing is :now and use.access is not :declares }
@@ -85,6 +192,9 @@ fn is_fixed(name: Name, earlier: [Step]) -> Bool {
 
 // A statement with no effect runs none of the script's code, so it only depends on what it reads.
 fn mark_reads(edit step: Step, statement: Statement, statements: [Statement], names: Names) {
+  claim extends(step, old step)
+  claim minds_reads(step, statement.uses) and leaves_reads(step, statement.uses)
+
   var pending = List<Text>(), inspected = Set<Text>()
   for use in statement.uses {
     if not is_read_now(use) { continue }
@@ -116,8 +226,21 @@ fn mark_effects(
   names: Names,
   edit reached: Set<Text>,
 ) {
+  claim extends(step, old step)
+  claim every use in statement.uses {
+    if is_direct_read(use) { reached.has(use.name) }
+  }
+
+  claim every name in reached { (old reached).has(name) or marks_read(step, name) }
+
   var pending = statement.uses.reversed()
   while pending.pop() is some(use) {
+    invariant extends(step, old step)
+    invariant every name in reached { (old reached).has(name) or marks_read(step, name) }
+    invariant every own in statement.uses {
+      own.access is :declares or reached.has(own.name) or pending.has(own)
+    }
+
     if use.access is :declares { continue }
     if use.access is :assigns { mark_write(edit step, :set(use.name), use.name) }
     if use.access is :changes { mark_write(edit step, :changed(use.name), use.name) }
@@ -133,6 +256,10 @@ fn mark_effects(
       pending.extend(source.uses)
     }
   }
+}
+
+spec fn marks_read(step: Step, name: Text) -> Bool {
+  step.minds.has(:set(name)) and step.leaves.has(:used(name))
 }
 
 fn mark_write(edit step: Step, take mark: Mark, name: Str) {

@@ -5,6 +5,7 @@ import ./python { Script, Statement }
 import ./rewrite { Main }
 import ./schedule { Obstacle, Role, Step }
 import ./sharing { Placed, Shared }
+import ./terms { clash, defines, does_work, may_act }
 
 // A function with its new parameters, which are in the order that the script first sets them.
 pub data Receiver { statement: Size, name: Text, variables: List<Text> }
@@ -21,8 +22,33 @@ pub type Problem = depends_on_work(Obstacle) | inside_work(Size) | reflection(Si
 
 pub data Refused { problems: List<Problem> }
 
+// All that stay run before all that wait. That's safe if no work stays, every definition does, and
+// no statement overtakes one when both have effects, or when one sets a name that the other needs.
+spec fn is_safe_order(statements: [Statement], stays: [Bool]) -> Bool {
+  stays.size == statements.size
+    and (every i, statement in statements {
+      (if does_work(statement) { not stays[i] }) and (if defines(statement) { stays[i] })
+    })
+    and every j, later in statements {
+      every i in 0..j {
+        if stays[j] and not stays[i] {
+          not (may_act(statements[i]) and may_act(later)) and not clash(statements[i], later)
+        }
+      }
+    }
+}
+
 // Returns none if the script has no work to move.
 pub fn make(script: Script) -> Plan? {
+  // A script is only left as it is if importing it already starts no work.
+  claim if succeeds and result is none {
+    every statement in script.statements {
+      not does_work(statement) or statement.kind is :guarded_call
+    }
+  }
+
+  claim if succeeds and result is some(plan) { is_safe_order(script.statements, plan.stays) }
+
   statements = script.statements
   if is_organized(statements) { return none }
 
@@ -40,7 +66,11 @@ pub fn make(script: Script) -> Plan? {
   // work then. That may make other variables shared in turn.
   roles = steps.map(step => step.role)
   var shared = Map<Text, Shared>(), passed = Map<Text, List<Size>>()
+  spec first_steps = steps
   loop {
+    invariant differ_only_in_first_values(steps, first_steps)
+    invariant is_safe_order(statements, stays)
+
     passed = route_variables(Placed { statements, names, stays }, roles, edit shared)
     if not keep_first_values(edit steps, names, shared) { break }
     stays = schedule.arrange(steps) catch _ { panic("letting more stay can't block a definition") }
@@ -78,8 +108,12 @@ fn route_variables(
 
 // Returns whether it changed any step.
 fn keep_first_values(edit steps: List<Step>, names: Names, shared: Map<Text, Shared>) -> Bool {
+  claim differ_only_in_first_values(steps, old steps)
+
   var has_changed = false
   for variable, _ in shared {
+    invariant differ_only_in_first_values(steps, old steps)
+
     first = names.get(variable).setters.first() else continue
     if steps[first.statement].role is :variable {
       steps[first.statement].role = :constant
@@ -88,6 +122,15 @@ fn keep_first_values(edit steps: List<Step>, names: Names, shared: Map<Text, Sha
   }
 
   has_changed
+}
+
+spec fn differ_only_in_first_values(steps: [Step], before: [Step]) -> Bool {
+  steps.size == before.size and every i, step in steps {
+    step.has_effect == before[i].has_effect
+      and step.leaves == before[i].leaves
+      and step.minds == before[i].minds
+      and (step.role == before[i].role or (before[i].role is :variable and step.role is :constant))
+  }
 }
 
 fn receivers(statements: [Statement], passed: Map<Text, List<Size>>) -> List<Receiver> {

@@ -1,0 +1,32 @@
+// The words that claims use about a statement. They're written from the rules and not from the
+// code, and the code can't call them, so one slip can't change both.
+import ./python { Statement, Use }
+
+pub spec fn does_work(statement: Statement) -> Bool {
+  statement.kind is :work | :main_call | :guarded_call | :definition_in_work
+}
+
+pub spec fn defines(statement: Statement) -> Bool { statement.kind is :definition | :star_import }
+
+pub spec fn may_act(statement: Statement) -> Bool {
+  does_work(statement) or statement.kind is :star_import or statement.effect is not none
+}
+
+pub spec fn sets(statement: Statement, name: Text) -> Bool {
+  any binding in statement.bindings { binding.name == name }
+}
+
+// Whether the statement itself spells out the name and reads it, as opposed to a function's body.
+pub spec fn is_direct_read(use: Use) -> Bool {
+  use.timing is :now and use.access is not :declares | :evaluates
+}
+
+pub spec fn reads(statement: Statement, name: Text) -> Bool {
+  any use in statement.uses { use.name == name and is_direct_read(use) }
+}
+
+// Whether one of the two sets a name that the other sets or reads.
+pub spec fn clash(earlier: Statement, later: Statement) -> Bool {
+  (any binding in earlier.bindings { sets(later, binding.name) or reads(later, binding.name) })
+    or any binding in later.bindings { reads(earlier, binding.name) }
+}
