@@ -10,17 +10,51 @@ pub data Name { setters: List<Setter> = [], mentions: List<Mention> = [] }
 
 pub type Names { pub readonly by_name: Map<Text, Name> }
 
+pub spec fn lists_setter(by_name: Map<Text, Name>, index: Int, binding: Binding) -> Bool {
+  by_name.get(binding.name) is some(name)
+    and any setter in name.setters { setter.statement == index }
+}
+
+pub spec fn lists_use(by_name: Map<Text, Name>, index: Int, use: Use) -> Bool {
+  by_name.get(use.name) is some(name)
+    and any mention in name.mentions { mention.statement == index and mention.use == use }
+}
+
+pub spec fn lists_setters(by_name: Map<Text, Name>, statements: [Statement]) -> Bool {
+  every i, statement in statements {
+    every binding in statement.bindings { lists_setter(by_name, i, binding) }
+  }
+}
+
+pub spec fn lists_uses(by_name: Map<Text, Name>, statements: [Statement]) -> Bool {
+  every i, statement in statements {
+    every use in statement.uses { lists_use(by_name, i, use) }
+  }
+}
+
 pub fn Names.new(statements: [Statement]) -> Names {
+  claim lists_setters(result.by_name, statements) and lists_uses(result.by_name, statements)
+
   var by_name = Map<Text, Name>()
   for index, statement in statements {
-    for binding in statement.bindings {
+    invariant lists_setters(by_name, statements[..index])
+
+    for at, binding in statement.bindings {
+      invariant lists_setters(by_name, statements[..index])
+      invariant every done in statement.bindings[..at] { lists_setter(by_name, index, done) }
+
       by_name.get_or_insert(binding.name, Name {}).setters
         .push(Setter { statement: index, binding })
     }
   }
 
   for index, statement in statements {
-    for use in statement.uses {
+    invariant lists_setters(by_name, statements) and lists_uses(by_name, statements[..index])
+
+    for at, use in statement.uses {
+      invariant lists_setters(by_name, statements) and lists_uses(by_name, statements[..index])
+      invariant every done in statement.uses[..at] { lists_use(by_name, index, done) }
+
       by_name.get_or_insert(use.name, Name {}).mentions.push(Mention { statement: index, use })
     }
   }

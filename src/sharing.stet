@@ -39,6 +39,9 @@ pub fn Placed.receivers(self, variable: Str) -> List<Size> fails Shared {
     every setter in @names.get(variable).setters { not @stays[setter.statement] }
   }
 
+  // Otherwise each function that reads it is given it.
+  claim if succeeds { covers_readers(result, @names.get(variable), @stays) }
+
   name = @names.get(variable)
   refuse_access(name, :assigns, :reassigned)
   refuse_access(name, :declares, :declared)
@@ -54,7 +57,17 @@ pub fn Placed.receivers(self, variable: Str) -> List<Size> fails Shared {
   @follow_calls(variable, @readers(name))
 }
 
+pub spec fn covers_readers(functions: [Size], name: Name, stays: [Bool]) -> Bool {
+  every mention in name.mentions {
+    if stays.get(mention.statement) == true and mention.use.timing is not :now {
+      functions.has(mention.statement)
+    }
+  }
+}
+
 fn refuse_access(name: Name, access: Access, why: Why) {
+  claim fails == any mention in name.mentions { mention.use.access == access }
+
   for mention in name.mentions {
     if mention.use.access == access { fail at(mention, why, mention.use.owner) }
   }
@@ -66,6 +79,8 @@ fn at(mention: Mention, why: Why, subject: Str) -> Shared {
 
 // Returns the functions that read the variable themselves.
 fn Placed.readers(self, name: Name) -> Set<Size> {
+  claim if succeeds { covers_readers(result.keys(), name, @stays) }
+
   var readers = Set<Size>()
   for mention in name.mentions {
     use = mention.use
@@ -86,6 +101,10 @@ fn Placed.readers(self, name: Name) -> Set<Size> {
 
 // Adds the functions that have to pass the variable on, and checks every call on the way.
 fn Placed.follow_calls(self, variable: Str, take receivers: Set<Size>) -> List<Size> {
+  claim if succeeds {
+    every index in receivers { result.has(index) }
+  }
+
   name = @names.get(variable)
   var pending = receivers.keys()
   while pending.pop() is some(index) {
