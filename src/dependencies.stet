@@ -1,64 +1,36 @@
 // Works out what each statement does that another may depend on, for the schedule to go by.
+part proofs/dependencies
+
 import ./names { Name, Names }
 import ./python { Binding, Kind, Statement, Use }
-import ./schedule { Mark, Role, Step }
-import ./terms { defines, does_work, is_direct_read, may_act, reads }
+import ./schedule { Mark, Role, Step, depends_on }
+import ./terms { conflict, defines, does_work, is_direct_read, may_act, reads }
 
 pub table is_work(kind: Kind) -> Bool {
   :work or :main_call or :guarded_call or :definition_in_work => true
   :definition or :setup or :star_import or :assignment        => false
 }
 
-// Whether the step gives the schedule its statement's role, effect, and what it sets and reads.
-pub spec fn describes(step: Step, statement: Statement) -> Bool {
-  (step.role is :work) == does_work(statement)
-    and (step.role is :definition) == defines(statement)
-    and step.has_effect == may_act(statement)
-    and marks_sets(step, statement.bindings)
-    and (does_work(statement)
-      or (minds_reads(step, statement.uses) and leaves_reads(step, statement.uses)))
-}
-
-pub spec fn marks_sets(step: Step, bindings: [Binding]) -> Bool {
-  every binding in bindings {
-    step.leaves.has(:set(binding.name)) and step.minds.has(:set(binding.name))
-  }
-}
-
-pub spec fn minds_reads(step: Step, uses: [Use]) -> Bool {
-  every use in uses {
-    if is_direct_read(use) { step.minds.has(:set(use.name)) }
-  }
-}
-
-pub spec fn leaves_reads(step: Step, uses: [Use]) -> Bool {
-  every use in uses {
-    if is_direct_read(use) { step.leaves.has(:used(use.name)) }
-  }
-}
-
-pub spec fn is_used_by_work(steps: [Step], before: Int, name: Text) -> Bool {
-  any k, step in steps {
-    k < before and step.role is :work and step.leaves.has(:used(name))
-  }
+// Whether the steps have their statements' roles, and hold a statement back if it conflicts with
+// one that waits. Earlier work may stand in for that one, since all work waits.
+pub spec fn models(steps: [Step], statements: [Statement]) -> Bool {
+  steps.size == statements.size
+    and (every i, statement in statements {
+      (steps[i].role is :work) == does_work(statement)
+        and (steps[i].role is :definition) == defines(statement)
+    })
+    and every j, later in statements {
+      every i in 0..j {
+        if not does_work(later) and conflict(statements[i], later) {
+          depends_on(steps[j], steps[i])
+            or any k in 0..=i { steps[k].role is :work and depends_on(steps[j], steps[k]) }
+        }
+      }
+    }
 }
 
 pub fn steps(statements: [Statement], names: Names) -> List<Step> {
-  claim result.size == statements.size
-  claim every i, statement in statements { describes(result[i], statement) }
-  claim every i, statement in statements {
-    every use in statement.uses {
-      if does_work(statement) and is_direct_read(use) { is_used_by_work(result, i + 1, use.name) }
-    }
-  }
-
-  claim every j, statement in statements {
-    every i in 0..j {
-      every binding in statement.bindings {
-        if reads(statements[i], binding.name) { result[j].minds.has(:used(binding.name)) }
-      }
-    }
-  }
+  claim models(result, statements)
 
   var found = List<Step>(), known = Set<Text>(), reached_by_work = Set<Text>()
   for index, statement in statements {
@@ -137,13 +109,6 @@ fn mark_sets(edit step: Step, statement: Statement, known: Set<Text>) {
     // A function may mention a name that's first set further down, since it's only read in a call.
     if binding.is_predefined or known.has(binding.name) { step.minds.push(:used(binding.name)) }
   }
-}
-
-spec fn extends(step: Step, before: Step) -> Bool {
-  step.role == before.role
-    and step.has_effect == before.has_effect
-    and (every mark in before.leaves { step.leaves.has(mark) })
-    and every mark in before.minds { step.minds.has(mark) }
 }
 
 fn add_names(edit known: Set<Text>, statement: Statement) {
@@ -256,10 +221,6 @@ fn mark_effects(
       pending.extend(source.uses)
     }
   }
-}
-
-spec fn marks_read(step: Step, name: Text) -> Bool {
-  step.minds.has(:set(name)) and step.leaves.has(:used(name))
 }
 
 fn mark_write(edit step: Step, take mark: Mark, name: Str) {

@@ -1,11 +1,13 @@
 // Decides everything about a script before any of its text is moved.
+part proofs/plan
+
 import ./dependencies { is_work }
-import ./names { Name, Names, lists_setter, lists_setters, lists_uses }
-import ./python { Binding, Script, Statement }
+import ./names { Name, Names, lists_setters, lists_uses }
+import ./python { Script, Statement }
 import ./rewrite { Main }
 import ./schedule { Obstacle, Role, Step }
 import ./sharing { Placed, Shared }
-import ./terms { clash, defines, does_work, may_act, sets }
+import ./terms { conflict, defines, does_work, follows_from_work, sets }
 
 // A function with its new parameters, which are in the order that the script first sets them.
 pub data Receiver { statement: Size, name: Text, variables: List<Text> }
@@ -31,11 +33,40 @@ spec fn is_safe_order(statements: [Statement], stays: [Bool]) -> Bool {
     })
     and every j, later in statements {
       every i in 0..j {
-        if stays[j] and not stays[i] {
-          not (may_act(statements[i]) and may_act(later)) and not clash(statements[i], later)
-        }
+        if stays[j] and not stays[i] { not conflict(statements[i], later) }
       }
     }
+}
+
+// A variable that a function reassigns is shared. A shared variable is nobody's new parameter, and
+// is declared `global` if main() sets it.
+spec fn shares_safely(statements: [Statement], plan: Plan) -> Bool {
+  (every statement in statements {
+    every use in statement.uses {
+      if use.access is :assigns { plan.shared.has(use.name) }
+    }
+  })
+    and (every receiver in plan.receivers {
+      every variable in receiver.variables { not plan.shared.has(variable) }
+    })
+    and every i, statement in statements {
+      plan.stays[i] or match plan.main {
+        some(main) => every binding in statement.bindings {
+          if plan.shared.has(binding.name) { main.globals.has(binding.name) }
+        }
+        none => statement.kind is :main_call
+      }
+    }
+}
+
+// Nothing that stays loses sight of a variable that main() sets. If it isn't shared, then it's set
+// nowhere else, and is passed to each function that reads it.
+spec fn hides_nothing(statements: [Statement], plan: Plan) -> Bool {
+  every i, statement in statements {
+    every binding in statement.bindings {
+      plan.stays[i] or plan.shared.has(binding.name) or is_passed(statements, plan, binding.name)
+    }
+  }
 }
 
 spec fn is_passed(statements: [Statement], plan: Plan, variable: Text) -> Bool {
@@ -54,8 +85,39 @@ spec fn receives(receivers: [Receiver], function: Int, variable: Text) -> Bool {
   }
 }
 
+// There's a problem for each definition that's inside work or follows from it, and each problem is
+// of the right kind for its statement.
+spec fn reports(statements: [Statement], problems: [Problem]) -> Bool {
+  (every i, statement in statements {
+    (if statement.kind is :definition_in_work { problems.has(:inside_work(i)) })
+      and if defines(statement) and follows_from_work(statements, i) { is_blocked(problems, i) }
+  }) and every problem in problems { fits(statements, problem) }
+}
+
+spec fn is_blocked(problems: [Problem], definition: Int) -> Bool {
+  any problem in problems {
+    problem is :depends_on_work(obstacle) and obstacle.definition == definition
+  }
+}
+
+spec fn fits(statements: [Statement], problem: Problem) -> Bool {
+  match problem {
+    :inside_work(i) => i < statements.size and statements[i].kind is :definition_in_work
+    :reflection(i) => i < statements.size and statements[i].reflection is not none
+    :depends_on_work(obstacle) => obstacle.definition < statements.size
+      and defines(statements[obstacle.definition])
+      and any i in 0..obstacle.definition { does_work(statements[i]) }
+  }
+}
+
 // Returns none if the script has no work to move.
 pub fn make(script: Script) -> Plan? {
+  claim if succeeds and result is some(plan) {
+    is_safe_order(script.statements, plan.stays)
+      and shares_safely(script.statements, plan)
+      and hides_nothing(script.statements, plan)
+  }
+
   // A script is only left as it is if importing it already starts no work.
   claim if succeeds and result is none {
     every statement in script.statements {
@@ -63,69 +125,75 @@ pub fn make(script: Script) -> Plan? {
     }
   }
 
-  claim if succeeds and result is some(plan) { is_safe_order(script.statements, plan.stays) }
-
-  // A variable that a function reassigns remains shared.
-  claim if succeeds and result is some(plan) {
-    every statement in script.statements {
-      every use in statement.uses {
-        if use.access is :assigns { plan.shared.has(use.name) }
-      }
-    }
+  // A definition is never moved into main() along with the work around it.
+  claim if succeeds {
+    every statement in script.statements { statement.kind is not :definition_in_work }
   }
 
-  // A shared variable is nobody's new parameter, and is declared `global` if main() sets it.
-  claim if succeeds and result is some(plan) {
-    every receiver in plan.receivers {
-      every variable in receiver.variables { not plan.shared.has(variable) }
-    }
-  }
-
-  claim if succeeds and result is some(plan) and plan.main is some(main) {
-    every i, statement in script.statements {
-      every binding in statement.bindings {
-        if not plan.stays[i] and plan.shared.has(binding.name) { main.globals.has(binding.name) }
-      }
-    }
-  }
-
-  // Nothing that stays loses sight of a variable that main() sets. It's shared, or it's passed to
-  // each function that reads it and is set nowhere else.
-  claim if succeeds and result is some(plan) {
-    every i, statement in script.statements {
-      every binding in statement.bindings {
-        plan.stays[i]
-          or plan.shared.has(binding.name)
-          or is_passed(script.statements, plan, binding.name)
-      }
-    }
-  }
-
-  // There's only no new function if nothing but a call of the script's own main() waits.
-  claim if succeeds and result is some(plan) and plan.main is none {
-    every i, statement in script.statements { plan.stays[i] or statement.kind is :main_call }
+  claim if fails Refused { problems: listed } {
+    not listed.is_empty() and reports(script.statements, listed)
   }
 
   statements = script.statements
   if is_organized(statements) { return none }
 
   names = Names(statements)
-  var steps = dependencies.steps(statements, names)
+  steps = dependencies.steps(statements, names)
+  settle(script, names, steps, arrange_or_refuse(statements, steps))
+}
+
+fn arrange_or_refuse(statements: [Statement], steps: [Step]) -> List<Bool> {
+  proved require dependencies.models(steps, statements)
+  claim if succeeds {
+    is_safe_order(statements, result)
+      and every statement in statements { statement.kind is not :definition_in_work }
+  }
+
+  claim if fails Refused { problems: listed } {
+    not listed.is_empty() and reports(statements, listed)
+  }
+
+  proof waiting_follows_work(statements, steps, schedule.must_wait(steps), steps.size)
   var problems = unmovable(statements)
-  var stays = schedule.arrange(steps) catch blocked {
-    problems.extend(blocked.obstacles.map(obstacle => Problem.depends_on_work(obstacle)))
+  stays = schedule.arrange(steps) catch blocked {
+    prove not blocked.obstacles.is_empty()
+    prove every i, statement in statements {
+      if defines(statement) and follows_from_work(statements, i) {
+        any obstacle in blocked.obstacles { obstacle.definition == i }
+      }
+    }
+
+    prove every obstacle in blocked.obstacles { fits(statements, :depends_on_work(obstacle)) }
+    for at, obstacle in blocked.obstacles {
+      invariant every problem in problems { fits(statements, problem) }
+      invariant every done in blocked.obstacles[..at] { is_blocked(problems, done.definition) }
+
+      problems.push(:depends_on_work(obstacle))
+    }
+
     fail Refused { problems }
   }
 
   if not problems.is_empty() { fail Refused { problems } }
+  stays
+}
+
+// Decides where each variable lives, starting from a first arrangement of the statements.
+fn settle(script: Script, names: Names, take steps: List<Step>, take stays: List<Bool>) -> Plan {
+  proved require dependencies.models(steps, script.statements),
+    is_safe_order(script.statements, stays)
+  proved require lists_setters(names.by_name, script.statements),
+    lists_uses(names.by_name, script.statements)
+  claim is_safe_order(script.statements, result.stays)
+  claim shares_safely(script.statements, result) and hides_nothing(script.statements, result)
 
   // A shared variable gets its first value on import, if it can, so that the functions that use it
   // work then. That may make other variables shared in turn.
+  statements = script.statements
   roles = steps.map(step => step.role)
   var shared = Map<Text, Shared>(), passed = Map<Text, List<Size>>()
-  spec first_steps = steps
   loop {
-    invariant differ_only_in_first_values(steps, first_steps)
+    invariant dependencies.models(steps, statements)
     invariant is_safe_order(statements, stays)
 
     passed = route_variables(Placed { statements, names, stays }, roles, edit shared)
@@ -138,42 +206,9 @@ pub fn make(script: Script) -> Plan? {
   globals =
     shared.keys().filter(name => names.get(name).setters.any(setter => not stays[setter.statement]))
   main: Main? = if only_calls_main { none } else { Main { name: main_name(script), globals } }
-  planned = Plan { stays, main, shared, receivers: receivers(statements, passed) }
-  prove every i, statement in statements {
-    every binding in statement.bindings {
-      if not planned.stays[i] and not planned.shared.has(binding.name) {
-        is_passed(statements, planned, binding.name)
-      }
-    }
-  } by {
-    routed_is_passed(statements, names.by_name, planned, passed, i, binding)
-  }
-
-  planned
-}
-
-proof fn routed_is_passed(
-  statements: [Statement],
-  by_name: Map<Text, Name>,
-  plan: Plan,
-  passed: Map<Text, List<Size>>,
-  setter: Int,
-  binding: Binding,
-) {
-  require plan.stays.size == statements.size, 0 <= setter < statements.size
-  require not plan.stays[setter], not plan.shared.has(binding.name)
-  require lists_setters(by_name, statements),
-    lists_uses(by_name, statements),
-    lists_setter(by_name, setter, binding)
-  require every variable, name in by_name {
-    is_routed(variable, name, plan.stays, plan.shared, passed)
-  }
-
-  require every variable, functions in passed {
-    every function in functions { receives(plan.receivers, function, variable) }
-  }
-
-  claim is_passed(statements, plan, binding.name)
+  plan = Plan { stays, main, shared, receivers: receivers(statements, passed) }
+  proof routes_reach_statements(statements, names.by_name, plan, passed)
+  plan
 }
 
 // Adds to `shared`, and returns the other variables, each with the functions that it's passed to.
@@ -208,22 +243,6 @@ fn route_variables(
   passed
 }
 
-spec fn is_routed(
-  variable: Text,
-  name: Name,
-  stays: [Bool],
-  shared: Map<Text, Shared>,
-  passed: Map<Text, List<Size>>,
-) -> Bool {
-  if shared.has(variable) { return true }
-  if any mention in name.mentions { mention.use.access is :assigns } { return false }
-  if every setter in name.setters { stays.get(setter.statement) == true } { return true }
-
-  functions = passed.get(variable) else return false
-  (every setter in name.setters { stays.get(setter.statement) != true })
-    and sharing.covers_readers(functions, name, stays)
-}
-
 // Returns whether it changed any step.
 fn keep_first_values(edit steps: List<Step>, names: Names, shared: Map<Text, Shared>) -> Bool {
   claim differ_only_in_first_values(steps, old steps)
@@ -240,15 +259,6 @@ fn keep_first_values(edit steps: List<Step>, names: Names, shared: Map<Text, Sha
   }
 
   has_changed
-}
-
-spec fn differ_only_in_first_values(steps: [Step], before: [Step]) -> Bool {
-  steps.size == before.size and every i, step in steps {
-    step.has_effect == before[i].has_effect
-      and step.leaves == before[i].leaves
-      and step.minds == before[i].minds
-      and (step.role == before[i].role or (before[i].role is :variable and step.role is :constant))
-  }
 }
 
 fn receivers(statements: [Statement], passed: Map<Text, List<Size>>) -> List<Receiver> {
@@ -302,6 +312,11 @@ fn is_organized(statements: [Statement]) -> Bool {
 }
 
 fn unmovable(statements: [Statement]) -> List<Problem> {
+  claim every problem in result { fits(statements, problem) }
+  claim every i, statement in statements {
+    if statement.kind is :definition_in_work { result.has(:inside_work(i)) }
+  }
+
   var problems = List<Problem>()
   for index, statement in statements {
     if statement.kind is :definition_in_work { problems.push(:inside_work(index)) }

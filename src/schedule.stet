@@ -23,8 +23,21 @@ pub data Obstacle { definition: Size, earlier: Size, mark: Mark? }
 
 pub data Blocked { obstacles: List<Obstacle> }
 
-spec fn depends_on(later: Step, earlier: Step) -> Bool {
+pub spec fn depends_on(later: Step, earlier: Step) -> Bool {
   (later.has_effect and earlier.has_effect) or any mark in later.minds { earlier.leaves.has(mark) }
+}
+
+pub spec fn lists_blocked(obstacles: [Obstacle], steps: [Step], waits: [Bool], count: Int) -> Bool {
+  (every obstacle in obstacles {
+    obstacle.definition < count
+      and steps.get(obstacle.definition)?.role is some(:definition)
+      and waits.get(obstacle.definition) == true
+  })
+    and every i, step in steps {
+      if i < count and step.role is :definition and waits.get(i) == true {
+        any obstacle in obstacles { obstacle.definition == i }
+      }
+    }
 }
 
 // Returns whether each step stays.
@@ -59,11 +72,17 @@ pub fn arrange(steps: [Step]) -> List<Bool> {
   // It refuses only for a definition that depends on work, directly or through other statements.
   claim fails == any i, step in steps { step.role is :definition and must_wait(steps)[i] }
 
+  // It then lists every such definition, and nothing else.
+  claim if fails Blocked { obstacles: listed } {
+    lists_blocked(listed, steps, must_wait(steps), steps.size)
+  }
+
   waits = must_wait(steps)
   var obstacles = List<Obstacle>()
   for i, step in steps {
     invariant obstacles.is_empty()
       == every k in 0..i { not (steps[k].role is :definition and waits[k]) }
+    invariant lists_blocked(obstacles, steps, waits, i)
 
     if step.role is :definition and waits[i] { obstacles.push(obstacle(steps, waits, i)) }
   }
@@ -73,7 +92,7 @@ pub fn arrange(steps: [Step]) -> List<Bool> {
   staying(steps, waits)
 }
 
-fn must_wait(steps: [Step]) -> List<Bool> {
+pub fn must_wait(steps: [Step]) -> List<Bool> {
   claim result.size == steps.size
   claim every j, step in steps {
     result[j] == (step.role is :work or any i in 0..j { result[i] and depends_on(step, steps[i]) })
@@ -128,6 +147,8 @@ fn staying(steps: [Step], waits: [Bool]) -> List<Bool> {
 
 // A name says more about the trouble than an effect does, so marks are tried first.
 fn obstacle(steps: [Step], waits: [Bool], definition: Size) -> Obstacle {
+  claim result.definition == definition
+
   for mark in steps[definition].minds {
     for earlier in 0..definition {
       if waits[earlier] and steps[earlier].leaves.has(mark) {

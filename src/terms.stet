@@ -30,3 +30,18 @@ pub spec fn clash(earlier: Statement, later: Statement) -> Bool {
   (any binding in earlier.bindings { sets(later, binding.name) or reads(later, binding.name) })
     or any binding in later.bindings { reads(earlier, binding.name) }
 }
+
+// Whether the two can't change places.
+pub spec fn conflict(earlier: Statement, later: Statement) -> Bool {
+  (may_act(earlier) and may_act(later)) or clash(earlier, later)
+}
+
+// Whether the statement is work, or a chain of conflicts leads back from it to some.
+pub spec fn follows_from_work(statements: [Statement], j: Int) -> Bool {
+  decreases j
+
+  0 <= j < statements.size
+    and (does_work(statements[j]) or any i in 0..j {
+      conflict(statements[i], statements[j]) and follows_from_work(statements, i)
+    })
+}

@@ -1,0 +1,47 @@
+// Terms that only the proofs of dependencies.stet use.
+part of dependencies
+
+// Whether the step gives the schedule its statement's role, effect, and what it sets and reads.
+spec fn describes(step: Step, statement: Statement) -> Bool {
+  (step.role is :work) == does_work(statement)
+    and (step.role is :definition) == defines(statement)
+    and step.has_effect == may_act(statement)
+    and marks_sets(step, statement.bindings)
+    and (does_work(statement)
+      or (minds_reads(step, statement.uses) and leaves_reads(step, statement.uses)))
+}
+
+spec fn marks_sets(step: Step, bindings: [Binding]) -> Bool {
+  every binding in bindings {
+    step.leaves.has(:set(binding.name)) and step.minds.has(:set(binding.name))
+  }
+}
+
+spec fn minds_reads(step: Step, uses: [Use]) -> Bool {
+  every use in uses {
+    if is_direct_read(use) { step.minds.has(:set(use.name)) }
+  }
+}
+
+spec fn leaves_reads(step: Step, uses: [Use]) -> Bool {
+  every use in uses {
+    if is_direct_read(use) { step.leaves.has(:used(use.name)) }
+  }
+}
+
+spec fn is_used_by_work(steps: [Step], before: Int, name: Text) -> Bool {
+  any k, step in steps {
+    k < before and step.role is :work and step.leaves.has(:used(name))
+  }
+}
+
+spec fn extends(step: Step, before: Step) -> Bool {
+  step.role == before.role
+    and step.has_effect == before.has_effect
+    and (every mark in before.leaves { step.leaves.has(mark) })
+    and every mark in before.minds { step.minds.has(mark) }
+}
+
+spec fn marks_read(step: Step, name: Text) -> Bool {
+  step.minds.has(:set(name)) and step.leaves.has(:used(name))
+}
