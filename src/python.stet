@@ -105,7 +105,7 @@ pub data Statement {
   guard_size: Size?,
   bindings: List<Binding>,
   uses: List<Use>,
-}
+} where first_line <= line <= last_line
 
 pub data Script {
   format: Format,
