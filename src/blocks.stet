@@ -30,6 +30,17 @@ pub spec fn is_chain(spans: [Span], start: Int, end: Int) -> Bool {
     }
 }
 
+pub proof fn chain_has_no_gap(spans: [Span], start: Int, end: Int, count: Int) {
+  require is_chain(spans, start, end), 0 <= count <= spans.size
+  claim every at in start..(if count == 0 { start } else { spans[count - 1].end }) {
+    any span in spans { span.start <= at < span.end }
+  }
+
+  decreases count
+
+  if count > 0 { chain_has_no_gap(spans, start, end, count - 1) }
+}
+
 pub spec fn is_empty(line: Line) -> Bool { line.text.is_blank() and not line.starts_in_string }
 
 // Whether these lines are all comments at the margin, that would mean the same anywhere.
