@@ -33,6 +33,30 @@ claim before run(options) {
 }
 
 fn organize(name: Str, file: [u8]) -> Organized {
+  // The plan is for this script, and it's the plan that's carried out.
+  claim before plan.make(script) {
+    any Python.read(given) returned found { given == file and found == script }
+  }
+
+  claim before rewrite.organized(edited, stays, main) {
+    any plan.make(script) returned some(chosen) {
+      stays == chosen.stays
+        and main == chosen.main
+        and edited.statements == script.statements
+        and edited.lines == parameters.edited_lines(script, chosen)
+    }
+  }
+
+  // The result is that text, once Python has compiled it, or else a script that needed no change.
+  claim before Python.encode(text, _) {
+    any rewrite.organized returned written { written == text }
+  }
+
+  claim if succeeds {
+    (plan.make returned none and result.file == file)
+      or any Python.encode returned encoded { encoded == result.file }
+  }
+
   script = Python.read(file) catch e {
     fail Failure { exit_code: 1, message: "Python can't read {name}: {describe(e)}" }
   }

@@ -1,12 +1,31 @@
 // Adds parameters to functions and arguments to their calls. It only ever inserts text within a
 // line, so no comment can be lost and every line keeps its number.
+part proofs/parameters
+
 import ./names { Names }
 import ./plan { Plan, Receiver }
 import ./python { Arguments, Line, ListEnd, Position, Script, Signature }
 
 data Insertion { at: Position, text: Text }
 
+// Whether `text` is `original` with bytes added, and none removed or moved.
+pub spec fn only_adds(original: [u8], text: [u8]) -> Bool {
+  wanted = original.last() else return true
+  last = text.last() else return false
+  rest = text[..text.size - 1]
+  only_adds(original, rest) or (last == wanted and only_adds(original[..original.size - 1], rest))
+}
+
+pub spec fn keeps_lines(original: [Line], lines: [Line]) -> Bool {
+  lines.size == original.size and every at, line in lines {
+    only_adds(original[at].text, line.text)
+      and line.starts_in_string == original[at].starts_in_string
+  }
+}
+
 pub fn edited_lines(script: Script, plan: Plan) -> List<Line> {
+  claim keeps_lines(script.lines, result)
+
   names = Names(script.statements)
   var insertions = List<Insertion>()
   for receiver in plan.receivers { insertions.append(for_receiver(script, names, receiver)) }
@@ -24,7 +43,20 @@ pub fn edited_lines(script: Script, plan: Plan) -> List<Line> {
   // Going from right to left keeps the remaining columns right.
   var lines = copy script.lines
   insertions.sort_by(insertion => insertion.at.column)
+  prove every line in lines { only_adds(line.text, line.text) } by { nothing_added(line.text) }
   for _, insertion in reverse insertions {
+    invariant keeps_lines(script.lines, lines)
+
+    spec at = insertion.at.line - 1
+    proof if at < lines.size and insertion.at.column <= lines[at].text.size {
+      inserting_only_adds(
+        script.lines[at].text,
+        lines[at].text,
+        insertion.at.column,
+        insertion.text,
+      )
+    }
+
     lines[insertion.at.line - 1].text.insert(insertion.at.column, insertion.text)
   }
 
