@@ -14,6 +14,8 @@ import sys
 import tempfile
 from pathlib import Path
 
+from support.layout import check_layout, check_sharing
+
 # There are only a few names, so that they often collide. One of them is also a builtin.
 POOLS = {"N": ["a", "b", "C", "max"], "L": ["xs", "YS"], "F": ["f", "g", "h"], "K": ["K", "J"]}
 
@@ -125,14 +127,23 @@ def run(source, name):
     return events, names
 
 
+def commented(statement, number, rng):
+    """Adds comments in each place that has a rule. The number makes each of them unique."""
+    first, *rest = statement.split("\n")
+    beside = "" if "'''" in first else f"  # beside {number}"
+    above = rng.choice(["", "", "\n", f"\n# apart {number}\n\n"]) + f"# above {number}"
+    below = ["", "", f"# below {number}\n\n"]
+    if rest and rest[-1].startswith("    "):
+        below += [f"    # below {number}\n", f"\n    # below {number}\n\n"]
+    return "\n".join([above, first + beside, *rest, rng.choice(below)])
+
+
 def random_script(rng):
     """Adds random statements, and keeps each one that leaves the script working."""
     script, grammar = PRELUDE, random_grammar(rng)
     may_redefine = rng.random() < 0.15  # Such a script is nearly always refused.
     for number in range(rng.randrange(20, 120)):
-        first, *rest = expand("$S", grammar, rng).split("\n")
-        beside = "" if "'''" in first else f"  # beside {number}"
-        longer = script + "\n".join([f"# above {number}", first + beside, *rest, ""])
+        longer = script + commented(expand("$S", grammar, rng), number, rng)
 
         defined = re.findall(r"^(?:def|class) (\w+)", longer, re.MULTILINE)
         if len(set(defined)) < len(defined) and not may_redefine:
@@ -143,14 +154,6 @@ def random_script(rng):
         except Exception:
             pass
     return script
-
-
-def comments(source):
-    """Lists each comment, with the first word of the statement that it's above or beside."""
-    source = re.sub(r"if __name__ == '__main__': *", "", source)
-    above = re.findall(r"(# above \d+)\n *\(?(\W?\w*)", source)
-    beside = re.findall(r"^ *\(?(\W?\w*).*(# beside \d+|# inside)", source, re.MULTILINE)
-    return sorted(above + beside)
 
 
 def organize(source, folder):
@@ -172,7 +175,8 @@ def check(script, folder):
         return ["refused"]
 
     assert run(organized, "__main__")[0] == run(script, "__main__")[0], "it behaves differently"
-    assert comments(organized) == comments(script), "a comment strayed"
+    check_layout(script, organized, explanation)
+    check_sharing(script, organized, explanation)
 
     events, names = run(organized, "imported")
     assert not events or "still happens on import" in explanation, "importing it does work"
