@@ -112,7 +112,8 @@ def check_sharing(script, organized, explanation):
         return
 
     def symbols(table):
-        yield from table.get_symbols()
+        if table.get_name() != "listcomp":  # A walrus in one sets the name for the code around it.
+            yield from table.get_symbols()
         for child in table.get_children():
             yield from symbols(child)
 
