@@ -7,27 +7,27 @@ import ./schedule { Obstacle }
 import ./sharing { Shared }
 
 pub fn refusal(script: Script, problems: [Problem]) -> Text {
-  notes = problems.map(problem => describe_problem(script.statements, problem)).sorted()
+  notes = problems.flat_map(problem => describe_problem(script.statements, problem)).sorted()
   notes.map(((line, text)) => "  line {line}: {text}").join("\n")
 }
 
-fn describe_problem(statements: [Statement], problem: Problem) -> (Int, Text) {
+fn describe_problem(statements: [Statement], problem: Problem) -> List<(Int, Text)> {
   match problem {
     :depends_on_work(obstacle) => {
-      (Int(statements[obstacle.definition].line), describe_obstacle(statements, obstacle))
+      [(Int(statements[obstacle.definition].line), describe_obstacle(statements, obstacle))]
     }
-    :inside_work(index) => (
-      Int(statements[index].line),
-      "{label(statements[index])} is inside work that has to wait, so it couldn't be imported. "
-        + "Move it out to the top level.",
+    :inside_work(index) => labels(statements[index]).map(
+      subject => (
+        Int(statements[index].line),
+        "{subject} is inside work that has to wait, so it couldn't be imported. "
+          + "Move it out to the top level.",
+      )
     )
     :reflection(index) => {
       excerpt = statements[index].reflection else panic("it was listed for its reflection")
-      (
-        Int(excerpt.line),
-        "`{excerpt.text}` can reach any variable by its name, so none can be moved safely. "
-          + "Use a dict instead.",
-      )
+      advice =
+        "can reach any variable by its name, so none can be moved safely. Use a dict instead."
+      [(Int(excerpt.line), "`{excerpt.text}` {advice}")]
     }
   }
 }
@@ -62,11 +62,15 @@ fn describe_obstacle(statements: [Statement], obstacle: Obstacle) -> Text {
   }
 }
 
+// A statement such as an `if` may have several definitions in it.
+fn labels(statement: Statement) -> List<Text> {
+  defined = statement.bindings.filter(binding => binding.is_definition)
+  if defined.is_empty() { ["`import *`"] } else { defined.map(binding => "`{binding.name}`") }
+}
+
 fn label(statement: Statement) -> Text {
-  match statement.bindings.first_where(binding => binding.is_definition) {
-    some(binding) => "`{binding.name}`"
-    none => "`import *`"
-  }
+  all = labels(statement)
+  if all is [only] { only } else { "the block with {all.join(" and ")}" }
 }
 
 pub fn unchanged(script: Script) -> Text {
