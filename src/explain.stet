@@ -43,8 +43,11 @@ fn describe_obstacle(statements: [Statement], obstacle: Obstacle) -> Text {
   }
 
   match obstacle.mark {
-    some(:set(name) | :used(name)) if definition.bindings.any(binding => binding.name == name) =>
-      "the name `{name}` already means something else on line {line}, {wait}. Rename one of them."
+    some(:set(name) | :used(name)) if definition.bindings.any(binding => binding.name == name) => {
+      others = if subject == "`{name}`" { "" } else { "{subject} has to stay, but " }
+      "{others}the name `{name}` already means something else on line {line}, {wait}. "
+        + "Rename one of them."
+    }
     some(:set(name)) if statements[obstacle.earlier].kind is :setup =>
       "{subject} needs `{name}` as soon as it's defined, but the import on line {line} comes after "
         + "work, and has to wait for main(). Move that import to the top."

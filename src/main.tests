@@ -95,13 +95,26 @@ test "every definition that depends on work is reported, and nothing is written"
 }
 
 test "so is each of several definitions in one block" with scenarios {
-  script = "n = input()\nif n:\n  def a(): pass\n  class B: pass\nfor _ in n:\n  def c(): pass\n  def d(): pass\n"
+  script = """
+    n = input()
+    if n:
+      def a(): pass
+      class B: pass
+    for _ in n:
+      def c(): pass
+      def d(): pass
+    if True:
+      def e(): pass
+      def n(): pass
+    """
+
   with_script(script, () => {
     expect run_command("in.py out.py") == failure(1, """
       in.py needs changes first, so nothing was written.
         line 2: the block with `a` and `B` needs `n` as soon as it's defined, but that's set by line 1, which has to wait for main(). Use `n` only inside a function's body.
         line 5: `c` is inside work that has to wait, so it couldn't be imported. Move it out to the top level.
         line 5: `d` is inside work that has to wait, so it couldn't be imported. Move it out to the top level.
+        line 8: the block with `e` and `n` has to stay, but the name `n` already means something else on line 1, which has to wait for main(). Rename one of them.
       """)
   })
 }

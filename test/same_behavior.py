@@ -16,6 +16,7 @@ from pathlib import Path
 
 from support.generator import random_script
 from support.layout import check_layout, check_sharing, paragraph
+from support.refusals import check_refusal
 from support.running import run_script
 
 PROGRAM = os.path.abspath(os.environ["PROGRAM"])
@@ -68,8 +69,9 @@ def check(script):
     """Returns words for what this script has put to the test."""
     organized, explanation = organize(script)
     if organized is None:
-        return {"refused"}
+        return {"refused", *["had to refuse"] * check_refusal(script, explanation)}
 
+    check_refusal(script, "")
     seen = set(check_runs(script, organized))
     places = check_layout(script, organized, explanation)
     check_sharing(script, organized, explanation)
@@ -98,6 +100,7 @@ def main(first_seed=0, count=200):
     # that had stopped doing what they're meant to try.
     print(dict(outcomes))
     assert outcomes["organized"] >= count / 2 and outcomes["parameters"] >= count / 10
+    assert outcomes["had to refuse"] >= outcomes["refused"] / 2
     for words in ["wrote a file", "exited", "wait their turn", "had to stay"]:
         assert outcomes[words] >= count / 40, f"too few scripts have tried this: {words}"
 

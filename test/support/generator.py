@@ -79,6 +79,7 @@ STATEMENTS = [
     *["$L = [1]", "$L = [$N]", "$L = $L", "$N = 6; print($E)", "$N = $E"],
     *["def $F(x):\n    $B"] * 5,
     "def $F(x=$N):\n    $B",
+    "def $F(x, items=$L):\n    items.append(x)\n    $B",
     "def $F(x, *rest):\n    $B",
     "@twice\ndef $F(x):\n    $B",
     "$F = lambda x: x + $E",
@@ -88,6 +89,14 @@ STATEMENTS = [
 ]
 
 ENDINGS = ["sys.exit($E)", "exit()", "raise RuntimeError($E)"]
+
+# Scripts with these are likely to be refused, so only a few get them.
+RISKY = [
+    "def $F(x=$E):\n    $B",
+    "class $K($K):\n    pass",
+    "for $N in [1]:\n    def $F(x):\n        $B\n    def $F(x):\n        $B",
+    "if $E % 2:\n    def $F(x):\n        $B\nelse:\n    class $K:\n        size = 1",
+]
 
 PRELUDE = """later = []
 def twice(function):
@@ -103,11 +112,12 @@ def random_grammar(rng):
     def some(basics, choices):
         return basics + [choice for choice in choices if rng.random() < 0.35]
 
+    risky = some([], RISKY) if rng.random() < 0.15 else []
     return {
         "E": some(["1", "$N", "$N", "$F($N)"], EXPRESSIONS.split("|")),
         "B": some(["return x + $E"], BODIES),
         "W": some(["print($E)", "$N = input()"], WORK),
-        "S": some(["$W", "$W", "def $F(x):\n    $B"], STATEMENTS),
+        "S": some(["$W", "$W", "def $F(x):\n    $B"], STATEMENTS) + risky,
     }
 
 

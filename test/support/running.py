@@ -1,9 +1,11 @@
 """Runs a script in the current folder, and records all that it does."""
+import ast
 import builtins
 import os
 import re
 import sys
 import types
+from contextlib import contextmanager
 from dataclasses import dataclass, field
 from pathlib import Path
 
@@ -76,18 +78,58 @@ def fake_builtins(run, odd_answer):
     return {**vars(builtins), "input": ask, "print": say, "exit": sys.exit, "__import__": load}
 
 
-def run_script(source, name="__main__", odd_answer=None):
-    run = Run()
-    run.names.update(__name__=name, __builtins__=fake_builtins(run, odd_answer))
+@contextmanager
+def recording(names, name="__main__", odd_answer=None):
+    run = Run(names=names)
+    names.update(__name__=name, __builtins__=fake_builtins(run, odd_answer))
     running.append(run)
-    try:
-        exec(compile(source, "script", "exec"), run.names)
-    except (Exception, SystemExit) as error:
-        run.ending = repr(error)
+    yield run
     running.pop()
 
     os.environ.pop("LEVEL", None)
     for path in Path().glob("*.txt"):
         run.files[path.name] = path.read_text()
         path.unlink()
+
+
+def execute(run, source):
+    try:
+        exec(compile(source, "script", "exec"), run.names)
+    except (Exception, SystemExit) as error:
+        run.ending = repr(error)
+
+
+def run_script(source, name="__main__", odd_answer=None):
+    with recording({}, name, odd_answer) as run:
+        execute(run, source)
     return run
+
+
+class WatchedNames(dict):
+    def __getitem__(self, name):
+        self.read.add(name)
+        return super().__getitem__(name)
+
+    def contents(self):
+        return {
+            name: repr(value if isinstance(value, list) else getattr(value, "size", None))
+            for name, value in self.items()
+        }
+
+
+def watch_statements(source):
+    """Runs each statement, even past an ending, and lists the names that it really touched."""
+    names, watched = WatchedNames(), []
+    with recording(names) as run:
+        for node in ast.parse(source).body:
+            before, contents, event_count = names.copy(), names.contents(), len(run.events)
+            names.read = set()
+            execute(run, ast.Module([node], []))
+            seen = types.SimpleNamespace(
+                read=names.read,
+                written={n for n in {*names, *before} if names.get(n) is not before.get(n)},
+                changed={n for n, now in names.contents().items() if contents.get(n) != now},
+                has_events=len(run.events) > event_count,
+            )
+            watched.append((node, seen))
+    return watched
