@@ -127,9 +127,9 @@ fn lay_out(script: Script, found: Blocks, stays: [Bool], main: Main?) -> List<Ro
     }
 
     text = rows[index].text
-    if text.trim().starts_with("#") and blocks.is_directive(index, text) {
-      rows.insert(index, added(""))
-    }
+    is_in_string = rows[index].origin is some(at) and script.lines[at].starts_in_string
+    is_comment = text.trim().starts_with("#") and not is_in_string
+    if is_comment and blocks.is_directive(index, text) { rows.insert(index, added("")) }
   }
 
   rows

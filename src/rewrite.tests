@@ -86,6 +86,11 @@ test "a comment doesn't become an encoding by moving to the top" {
     .starts_with("\n\n# encoding: shift by 3\nKEY = 3\n")
 }
 
+test "a line of a string is left alone, even if it looks like one" {
+  code = "NOTE = '''\n# encoding: shift by 3\n'''\n"
+  expect rewritten("{code}a\n", [true, false]).starts_with(code)
+}
+
 test "a lone call needs no new function" {
   expect organized(Python.read("def main(): pass\nmain()"), [true, false], none)
     == "def main(): pass\n\n\nif __name__ == \"__main__\":\n    main()\n"
