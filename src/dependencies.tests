@@ -27,6 +27,29 @@ test "a value waits for work that may change what it reads" {
   expect outcome("A = [1]\ndef f(): mix(A)\nf()\nN = len(A)") == "stay [1, 2]"
 }
 
+test "an attribute waits for work that may set it" {
+  (start, work) = each(
+    ("class K: pass", "load(K)"),
+    ("class K:\n  if True: size = 1", "load(K)"),
+    ("class K:\n  @classmethod\n  def load(cls): cls.size = 1", "K.load()"),
+    ("def K(): pass", "setattr(K, 'size', 1)"),
+  )
+
+  expect outcome("{start}\n{work}\nN = K.size") == "stay [1]"
+  expect outcome("{start}\n{work}\ndef f(x=K.size): pass").starts_with("blocked")
+}
+
+test "so does one of a base class, of another name or of a logger" {
+  expect outcome("class K: pass\nclass J(K): pass\nload(K)\nN = J.size") == "stay [1, 2]"
+  expect outcome("class K: pass\nJ = K\nload(K)\nN = J.size") == "stay [1, 2]"
+  expect outcome("import logging\nLOG = logging.getLogger()\nLOG.setLevel(1)\nN = LOG.level")
+    == "stay [1, 2]"
+}
+
+test "a table of functions and classes needn't wait for their calls" {
+  expect outcome("def f(): pass\nclass K: pass\nf(K())\nMENU = [f, K]") == "stay [1, 2, 4]"
+}
+
 test "an import from outside the standard library keeps its turn" {
   expect outcome("import helper\nprint()\nimport os\nimport other") == "stay [1, 3]"
 }

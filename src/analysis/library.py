@@ -37,8 +37,8 @@ RUN_STATE = {"os.environ"} | names("sys", "argv stdin")
 CONSTANT_MODULES = set("collections enum fractions math pathlib string typing".split())
 CONSTANTS = names("os", "linesep name sep") | names("sys", "maxsize platform version_info")
 
-# Each of these makes a new object that can be changed.
-CONTAINERS = set("bytearray dict list set sorted".split()) | names(
+# Each of these gives an object that can be changed.
+CONTAINERS = set("bytearray dict list logging.getLogger set sorted".split()) | names(
     "collections", "Counter OrderedDict defaultdict deque"
 )
 CONTAINER_METHODS = {"copy", "split", "splitlines"}
@@ -62,7 +62,7 @@ QUIET_CALLS = (
     | QUIET_DECORATORS
     | set("abs bool bytes chr complex divmod float int len object ord pow range round str".split())
     | set("collections.namedtuple dataclasses.field fractions.Fraction".split())
-    | set("logging.getLogger pathlib.Path platform.system re.compile textwrap.dedent".split())
+    | set("pathlib.Path platform.system re.compile textwrap.dedent".split())
     | names("datetime", "date datetime time timedelta")
     | names("enum", "Enum IntEnum auto")
     | names("os.path", "basename dirname join")

@@ -50,6 +50,16 @@ class Module:
                 case ast.Name(name, ast.Del()) | ast.ExceptHandler(name=str(name)):
                     self.deleted.add(name)
 
+        # Even a function or an empty class can be given attributes. That only matters for one whose
+        # attributes may be read, by its own name, by another or through a subclass.
+        self.opened = set()
+        for node in ast.walk(source.tree):
+            match node:
+                case ast.Attribute(ast.Name(name)) | ast.Assign(value=ast.Name(name)):
+                    self.opened.add(name)
+                case ast.ClassDef(_, bases):
+                    self.opened.update(base.id for base in bases if isinstance(base, ast.Name))
+
         self.imports = {}
         for node in ast.walk(source.tree):
             if isinstance(node, (ast.Import, ast.ImportFrom)):

@@ -8,7 +8,7 @@ from . import library
 from .effects import Effects, is_bare_string, is_enum
 from .flow import Flow
 from .names import Names
-from .nodes import DEFINITIONS, IMPORTS, walk_scope
+from .nodes import DEFINITIONS, FUNCTIONS, IMPORTS, walk_scope
 from .scopes import Module
 from .signatures import reads_own_scope, shape_of
 
@@ -87,7 +87,9 @@ def kind_of(effects, nodes):
 def makes_mutable(module, node):
     if isinstance(node, ast.ClassDef):
         has_attributes = any(isinstance(s, (ast.Assign, ast.AnnAssign)) for s in node.body)
-        return has_attributes and not is_enum(module, node)
+        return (has_attributes or node.name in module.opened) and not is_enum(module, node)
+    if isinstance(node, FUNCTIONS):
+        return node.name in module.opened
     if isinstance(node, ast.Call):
         return (
             module.origin(node.func) in library.CONTAINERS

@@ -41,6 +41,7 @@ WORK = [
     "$L.append($E)",
     "list.append($L, $E)",
     "$K.size = $E",
+    "setattr($K, 'size', $E)",
     "del $N",
     "later.append(lambda: $E)",
     "print(later.pop()() if later else 0)",
@@ -82,6 +83,7 @@ STATEMENTS = [
     "def $F(x, items=$L):\n    items.append(x)\n    $B",
     "def $F(x, *rest):\n    $B",
     "@twice\ndef $F(x):\n    $B",
+    "class $K:\n    pass",
     "$F = lambda x: x + $E",
     "class $K:\n    size = $E\n    def get(self):\n        return $E",
     "if __name__ == '__main__':\n    $W\n    $W",
