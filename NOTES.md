@@ -2,7 +2,7 @@
 
 ## Open questions
 - **Does "reported before anything is moved" mean that the command stops?** It's taken to: every such definition is listed, and no file is written.
-- **Is an import a statement with effects?** One from the standard library is taken to have none. Any other may have some, so if it comes after work, it keeps its turn inside `main()`.
+- **Is an import a statement with effects?** One from the standard library is taken to have none, unless only some systems have the module, as with `msvcrt`, or it takes a name that the script sets, as after `sys.stdout = log`. Any other may have some, so if it comes after work, it keeps its turn inside `main()`.
 - **Does a `def` or `class` inside a loop, or under an `if` that asks for input, depend on deferred work?** It's taken to, since it couldn't be imported afterward. One under the script's own `__name__` test never could be, so it just moves along.
 
 ## Rules that must always hold

@@ -54,6 +54,12 @@ test "an import from outside the standard library keeps its turn" {
   expect outcome("import helper\nprint()\nimport os\nimport other") == "stay [1, 3]"
 }
 
+test "so does one that only some systems have, or of a name that the script sets" {
+  expect outcome("import os\nif os.name != 'nt': exit()\nimport msvcrt") == "stay [1]"
+  expect outcome("import sys\nsys.stdout = log()\nfrom sys import stdout\nfrom sys import exit")
+    == "stay [1, 4]"
+}
+
 test "a variable stays if a definition needs it" {
   expect outcome("size = 3\ndef f(n=size): pass\nsize = input()") == "stay [1, 2]"
   expect outcome("seen = []\ndef note(f): seen.append(f)\n@note\ndef g(): pass") == "stay [1, 2, 4]"

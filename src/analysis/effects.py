@@ -12,7 +12,7 @@ from .nodes import (
     walk_scope,
     without_attributes,
 )
-from .scopes import BUILTINS
+from .scopes import BUILTINS, imported_names
 
 
 def is_bare_string(node):
@@ -23,13 +23,16 @@ def is_bare_string(node):
     )
 
 
-def is_quiet_import(node):
+def is_quiet_import(module, node):
+    if any(origin in module.patched for _, origin in imported_names(node)):
+        return False
     if isinstance(node, ast.ImportFrom):
         modules = ["" if node.level else node.module]
     else:
         modules = [alias.name for alias in node.names]
-    packages = {module.partition(".")[0] for module in modules}
-    return packages <= sys.stdlib_module_names and not packages & library.NOISY_MODULES
+    packages = {name.partition(".")[0] for name in modules}
+    unsafe = library.NOISY_MODULES | library.LOCAL_MODULES
+    return packages <= sys.stdlib_module_names and not packages & unsafe
 
 
 def has_capital(origin):
@@ -79,7 +82,8 @@ class Effects:
             if isinstance(node, DEFINITIONS):
                 yield from self.in_definition(node) if in_definitions else ()
             elif isinstance(node, IMPORTS):
-                yield from [node] if in_definitions and not is_quiet_import(node) else ()
+                if in_definitions and not is_quiet_import(self.module, node):
+                    yield node
             elif is_optional_import(node) and not in_definitions:
                 pass
             elif isinstance(node, ast.If):

@@ -31,6 +31,12 @@ SCOPE_READERS = {"dir", "locals", "vars"}  # when they're called with no argumen
 # Importing one of these does something that the user sees.
 NOISY_MODULES = {"__hello__", "__phello__", "antigravity", "this"}
 
+# Only some systems have these, so a script may test for that and exit before it imports one.
+LOCAL_MODULES = set(
+    """curses fcntl grp msvcrt posix pty pwd readline resource syslog termios tty winreg
+    winsound""".split()
+)
+
 # These depend on how the program was started.
 RUN_STATE = {"os.environ"} | names("sys", "argv stdin")
 

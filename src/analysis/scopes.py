@@ -66,6 +66,13 @@ class Module:
                 for name, origin in imported_names(node):
                     self.imports.setdefault(name, set()).add(origin)
 
+        # The names in other modules that the script sets, such as "sys.stdout".
+        self.patched = {
+            self.origin(node)
+            for node in ast.walk(source.tree)
+            if isinstance(node, ast.Attribute) and not isinstance(node.ctx, ast.Load)
+        }
+
     def index_tables(self, table):
         for child in table.get_children():
             self.tables[child.get_name(), child.get_lineno()] = child
