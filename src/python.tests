@@ -135,6 +135,7 @@ test "anything that may have an effect, or depend on one, is work" {
     "N = max([1], key=print)",
     "PAIRS = zip('ab', 'cd')",
     "N = unknown",
+    "from collections import defaultdict\nANSWERS = defaultdict(input)\nN = ANSWERS['age']",
     "from helper import items\nN = len(items)",
     "from decimal import Decimal\nTHIRD = Decimal(1) / 3",
     "from pathlib import Path\nMOVED = Path('a').replace('b')",
@@ -166,6 +167,8 @@ test "a definition or an import has an effect only if something runs as it's mad
       "def __init__(self): print()",
     ),
     ("def f(a=1, b=input('b?')): print(a)", "input('b?')"),
+    ("class K:\n  global n\n  n = 1", "global n"),
+    ("class K:\n  def set(self):\n    global n\n    n = 1", ""),
     ("class K:\n  size = 3\n  print('made')", "print('made')"),
     ("from dataclasses import dataclass\n@dataclass(frozen=True)\nclass K:\n  a: int = 0", ""),
     ("class K:\n  @property\n  def a(self): pass\n  @a.setter\n  def a(self, v): pass", ""),

@@ -69,6 +69,14 @@ class Effects:
             if isinstance(node, DEFINITIONS):
                 self.definitions.setdefault(node.name, []).append(node)
 
+        # Looking a key up in one of these may add it, and call a function to make its value.
+        self.default_dicts = {
+            name
+            for statement in tree.body
+            if any(module.origin(p) == "collections.defaultdict" for p in walk_scope(statement))
+            for name in stored_names(statement)
+        }
+
         # With either of these, the script's own code runs whenever it makes a subclass.
         self.has_class_hooks = any(
             isinstance(node, ast.FunctionDef) and node.name == "__init_subclass__"
@@ -118,6 +126,7 @@ class Effects:
         yield from self.in_types(node.bases)
         yield from (k for k in node.keywords if self.module.origin(k.value) != "abc.ABCMeta")
         yield from self.in_statements(node.body)
+        yield from (p for s in node.body for p in walk_scope(s) if isinstance(p, ast.Global))
         if is_enum(self.module, node):  # Its members are made along with it.
             yield from (s for s in node.body if getattr(s, "name", None) in ("__init__", "__new__"))
 
@@ -133,6 +142,8 @@ class Effects:
             yield from [node] if may_vary(origin) else ()
         elif isinstance(node, ast.Call):
             yield from self.in_call(node, is_used_up)
+        elif isinstance(node, ast.Subscript) and self.is_default_dict(node.value):
+            yield node
         elif isinstance(node, ast.GeneratorExp) and not is_used_up:
             yield node
         elif isinstance(node, ast.Lambda):
@@ -142,6 +153,9 @@ class Effects:
             yield from self.in_expressions(node.ifs)
         else:
             yield from self.in_expressions(ast.iter_child_nodes(node))
+
+    def is_default_dict(self, node):
+        return isinstance(node, ast.Name) and node.id in self.default_dicts
 
     def in_call(self, node, is_used_up):
         origin = self.module.origin(node.func) or ""
