@@ -65,17 +65,13 @@ class Effects:
     def __init__(self, module, tree):
         self.module = module
         self.definitions = {}
+        self.default_dicts = set()  # A lookup in one may call a function, and add the key.
         for node in walk_scope(tree):
             if isinstance(node, DEFINITIONS):
                 self.definitions.setdefault(node.name, []).append(node)
-
-        # Looking a key up in one of these may add it, and call a function to make its value.
-        self.default_dicts = {
-            name
-            for statement in tree.body
-            if any(module.origin(p) == "collections.defaultdict" for p in walk_scope(statement))
-            for name in stored_names(statement)
-        }
+            elif isinstance(node, (ast.Assign, ast.AnnAssign)):
+                if module.origin(getattr(node.value, "func", None)) == "collections.defaultdict":
+                    self.default_dicts |= stored_names(node)
 
         # With either of these, the script's own code runs whenever it makes a subclass.
         self.has_class_hooks = any(

@@ -33,8 +33,7 @@ NOISY_MODULES = {"__hello__", "__phello__", "antigravity", "this"}
 
 # Only some systems have these, so a script may test for that and exit before it imports one.
 LOCAL_MODULES = set(
-    """curses fcntl grp msvcrt posix pty pwd readline resource syslog termios tty winreg
-    winsound""".split()
+    "curses fcntl grp msvcrt pty pwd readline resource syslog termios tty winreg winsound".split()
 )
 
 # These depend on how the program was started.

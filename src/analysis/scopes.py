@@ -21,6 +21,10 @@ def imported_names(node):
             yield package, package
 
 
+def plain_names(nodes):
+    return {node.id for node in nodes if isinstance(node, ast.Name)}
+
+
 @dataclass
 class Scope:
     kind: str  # "function", "class" or "comprehension"
@@ -53,25 +57,22 @@ class Module:
         # Even a function or an empty class can be given attributes. That only matters for one whose
         # attributes may be read, by its own name, by another or through a subclass.
         self.opened = set()
-        for node in ast.walk(source.tree):
-            match node:
-                case ast.Attribute(ast.Name(name)) | ast.Assign(value=ast.Name(name)):
-                    self.opened.add(name)
-                case ast.ClassDef(_, bases):
-                    self.opened.update(base.id for base in bases if isinstance(base, ast.Name))
-
         self.imports = {}
+        attributes = []
         for node in ast.walk(source.tree):
-            if isinstance(node, (ast.Import, ast.ImportFrom)):
+            if isinstance(node, ast.Attribute):
+                attributes.append(node)
+            elif isinstance(node, ast.Assign):
+                self.opened |= plain_names([node.value])
+            elif isinstance(node, ast.ClassDef):
+                self.opened |= plain_names(node.bases)
+            elif isinstance(node, (ast.Import, ast.ImportFrom)):
                 for name, origin in imported_names(node):
                     self.imports.setdefault(name, set()).add(origin)
+        self.opened |= plain_names(node.value for node in attributes)
 
         # The names in other modules that the script sets, such as "sys.stdout".
-        self.patched = {
-            self.origin(node)
-            for node in ast.walk(source.tree)
-            if isinstance(node, ast.Attribute) and not isinstance(node.ctx, ast.Load)
-        }
+        self.patched = {self.origin(a) for a in attributes if not isinstance(a.ctx, ast.Load)}
 
     def index_tables(self, table):
         for child in table.get_children():
