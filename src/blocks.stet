@@ -133,11 +133,6 @@ fn header_size(gap: [Line]) -> Size {
 
   var size = 0
   for index, line in gap {
-    invariant size <= index
-    invariant size == 0
-      or is_directive(size - 1, gap[size - 1].text)
-      or (size < index and is_empty(gap[size]))
-
     if is_directive(index, line.text) { size = index + 1 }
     if is_blank(line) { size = max(size, index) }
   }

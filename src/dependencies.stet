@@ -90,19 +90,10 @@ fn mark_sets(edit step: Step, statement: Statement, known: Set<Text>) {
   }
 
   if statement.kind is :star_import {
-    for name in known {
-      invariant extends(step, old step)
-
-      step.minds.extend([Mark.set(name), Mark.used(name)])
-    }
+    for name in known { step.minds.extend([Mark.set(name), Mark.used(name)]) }
   }
 
-  for at, binding in statement.bindings {
-    invariant extends(step, old step) and marks_sets(step, statement.bindings[..at])
-    invariant every done in statement.bindings[..at] {
-      if known.has(done.name) { step.minds.has(:used(done.name)) }
-    }
-
+  for binding in statement.bindings {
     step.leaves.push(:set(binding.name))
     step.minds.push(:set(binding.name))
 

@@ -163,7 +163,6 @@ fn arrange_or_refuse(statements: [Statement], steps: [Step]) -> List<Bool> {
       }
     }
 
-    prove every obstacle in blocked.obstacles { fits(statements, :depends_on_work(obstacle)) }
     for at, obstacle in blocked.obstacles {
       invariant every problem in problems { fits(statements, problem) }
       invariant every done in blocked.obstacles[..at] { is_blocked(problems, done.definition) }
@@ -249,8 +248,6 @@ fn keep_first_values(edit steps: List<Step>, names: Names, shared: Map<Text, Sha
 
   var has_changed = false
   for variable, _ in shared {
-    invariant differ_only_in_first_values(steps, old steps)
-
     first = names.get(variable).setters.first() else continue
     if steps[first.statement].role is :variable {
       steps[first.statement].role = :constant

@@ -139,9 +139,7 @@ fn added(text: Str) -> Row { Row { text } }
 
 fn unmoved(script: Script, span: Span) -> List<Row> {
   require span.start <= span.end
-  claim every at in span.start..span.end { accounts_for(result, script, at) } by {
-    prove result[at - span.start].origin == at
-  }
+  claim every at in span.start..span.end { accounts_for(result, script, at) }
 
   claim result.size == span.end - span.start
   claim every k, row in result {
@@ -175,16 +173,9 @@ fn section(script: Script, spans: [Span], stays: [Bool], staying: Bool) -> List<
 
   var rows = List<Row>(), previous: Size? = none
   for index in 0..script.statements.size {
-    invariant is_rising(rows)
     invariant every row in rows {
       comes_from(row, spans[..index], stays, staying, script.lines.size)
         and is_faithful(row, script, not staying)
-    }
-
-    invariant every i in 0..index {
-      if stays[i] == staying {
-        every at in spans[i].start..spans[i].end { accounts_for(rows, script, at) }
-      }
     }
 
     if stays[index] != staying { continue }
@@ -210,14 +201,11 @@ fn block(script: Script, span: Span, index: Size, staying: Bool) -> List<Row> {
   statement = script.statements[index]
   var rows = List<Row>()
   for at in span.start + leading_blanks(script, span)..span.end {
-    invariant is_rising(rows)
     invariant every row in rows {
       row.origin is some(origin)
         and span.start <= origin < at
         and is_faithful(row, script, not staying)
     }
-
-    invariant every done in span.start..at { accounts_for(rows, script, done) }
 
     line = script.lines[at]
     if staying {

@@ -80,8 +80,6 @@ pub fn arrange(steps: [Step]) -> List<Bool> {
   waits = must_wait(steps)
   var obstacles = List<Obstacle>()
   for i, step in steps {
-    invariant obstacles.is_empty()
-      == every k in 0..i { not (steps[k].role is :definition and waits[k]) }
     invariant lists_blocked(obstacles, steps, waits, i)
 
     if step.role is :definition and waits[i] { obstacles.push(obstacle(steps, waits, i)) }

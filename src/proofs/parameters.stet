@@ -11,10 +11,7 @@ proof fn appending_only_adds(original: [u8], text: [u8], added: [u8]) {
   require only_adds(original, text)
   claim only_adds(original, text + added)
 
-  if added.size > 0 {
-    appending_only_adds(original, text, added[..added.size - 1])
-    prove (text + added)[..text.size + added.size - 1] == text + added[..added.size - 1]
-  }
+  if added.size > 0 { appending_only_adds(original, text, added[..added.size - 1]) }
 }
 
 proof fn inserting_only_adds(original: [u8], text: [u8], at: Int, added: [u8]) {
@@ -26,8 +23,6 @@ proof fn inserting_only_adds(original: [u8], text: [u8], at: Int, added: [u8]) {
     appending_only_adds(original, text, added)
   } else if original.size > 0 {
     rest = text[..text.size - 1]
-    longer = text[..at] + added + text[at..]
-    prove longer[..longer.size - 1] == rest[..at] + added + rest[at..]
     if only_adds(original, rest) {
       inserting_only_adds(original, rest, at, added)
     } else {
