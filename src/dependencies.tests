@@ -39,9 +39,11 @@ test "an attribute waits for work that may set it" {
   expect outcome("{start}\n{work}\ndef f(x=K.size): pass").starts_with("blocked")
 }
 
-test "so does one of a base class, of another name or of a logger" {
+test "so does one of a base class, of another name, of a list's item or of a logger" {
   expect outcome("class K: pass\nclass J(K): pass\nload(K)\nN = J.size") == "stay [1, 2]"
   expect outcome("class K: pass\nJ = K\nload(K)\nN = J.size") == "stay [1, 2]"
+  expect outcome("class K: pass\nALL = [K]\nload(K)\nN = ALL[0].size") == "stay [1, 2]"
+  expect outcome("class K: pass\nALL = [K]\nload(K)\nN = [k.size for k in ALL]") == "stay [1, 2]"
   expect outcome("import logging\nLOG = logging.getLogger()\nLOG.setLevel(1)\nN = LOG.level")
     == "stay [1, 2]"
 }

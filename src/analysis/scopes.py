@@ -21,8 +21,13 @@ def imported_names(node):
             yield package, package
 
 
-def plain_names(nodes):
-    return {node.id for node in nodes if isinstance(node, ast.Name)}
+def held_names(node):
+    """Yields the names whose values an expression may give, so not those that it only calls."""
+    if isinstance(node, ast.Name):
+        yield node.id
+    elif not isinstance(node, ast.Attribute):  # Each of those is looked at in its own turn.
+        for child in node.args if isinstance(node, ast.Call) else ast.iter_child_nodes(node):
+            yield from held_names(child)
 
 
 @dataclass
@@ -54,22 +59,30 @@ class Module:
                 case ast.Name(name, ast.Del()) | ast.ExceptHandler(name=str(name)):
                     self.deleted.add(name)
 
-        # Even a function or an empty class can be given attributes. That only matters for one whose
-        # attributes may be read, by its own name, by another or through a subclass.
-        self.opened = set()
         self.imports = {}
-        attributes = []
+        attributes, sources = [], {}
         for node in ast.walk(source.tree):
             if isinstance(node, ast.Attribute):
                 attributes.append(node)
-            elif isinstance(node, ast.Assign):
-                self.opened |= plain_names([node.value])
-            elif isinstance(node, ast.ClassDef):
-                self.opened |= plain_names(node.bases)
             elif isinstance(node, (ast.Import, ast.ImportFrom)):
                 for name, origin in imported_names(node):
                     self.imports.setdefault(name, set()).add(origin)
-        self.opened |= plain_names(node.value for node in attributes)
+            elif isinstance(node, ast.ClassDef):
+                sources.setdefault(node.name, []).extend(node.bases)
+            elif isinstance(node, (ast.Assign, ast.AnnAssign, ast.comprehension)):
+                value = node.iter if isinstance(node, ast.comprehension) else node.value
+                for target in getattr(node, "targets", None) or [node.target]:
+                    for name in held_names(target):
+                        sources.setdefault(name, []).extend(filter(None, [value]))
+
+        # Even a function or an empty class can be given attributes. That only matters for one whose
+        # attributes may be read, by its own name or through something that was made from it.
+        self.opened = set()
+        pending = [node.value for node in attributes]
+        while pending:
+            for name in held_names(pending.pop()):
+                self.opened.add(name)
+                pending += sources.pop(name, [])
 
         # The names in other modules that the script sets, such as "sys.stdout".
         self.patched = {self.origin(a) for a in attributes if not isinstance(a.ctx, ast.Load)}
