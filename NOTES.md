@@ -15,6 +15,7 @@
 
 ## Other rules
 - A constant is set by one statement, from literals, other constants and a few calls that are known to have no effect, and is never visibly changed. A list or dict that's passed to a function that may change it is a variable, unless its name is in capitals.
+- A value that's read from a class, a function or a logger waits for earlier work that may have set its attributes. Looking a key up in a `defaultdict` counts as an effect, and so does `global` in a class's body.
 - A variable's first value stays at the top level if the variable is shared or a definition needs it, provided that it doesn't depend on work.
 - A variable also remains shared wherever passing it could change what happens, as when a method, a decorated function or a callback reads it, or a function declares it `global`. The explanation gives the reason for each.
 - `eval`, `doctest.testmod` and the like make every variable shared. A script with work to move is refused if it uses `exec`, `globals`, `sys.modules`, `__main__`, or `locals()`, `vars()` or `dir()` at its top level.

@@ -25,20 +25,31 @@ Line numbers are those of your original. If the output exists already, add `--fo
 If a definition depends on the work, as `def greet(who=name)` does after `name = input()`, the command lists each such line with what to do about it, and writes nothing. It exits with 1 then, or if the script isn't valid Python, and with 2 for trouble with an option or a file.
 
 ## How it works
-src/analysis uses Python's `ast` and `symtable`, in a sandbox, to report what each statement sets, uses and may do. The Stet modules decide from there: `schedule` says what stays, `sharing` what's passed, and `blocks`, `parameters` and `rewrite` move and edit the script's own lines.
+src/analysis uses Python's `ast` and `symtable`, in a sandbox, to report what each statement sets, uses and may do. The Stet modules decide from there: `schedule` says what stays, `sharing` what's passed, and `blocks`, `parameters` and `rewrite` move and edit the script's own lines. `terms` has the words that the claims use, and src/proofs has their lemmas.
 
 ## What's proved and what's tested
-**Proved,** taking as given which statements are work, which have effects, and what each depends on:
-- The schedule keeps statements with effects in their order, and lets no statement overtake one that it depends on.
-- It defers all work, and no definition. It refuses exactly when a definition depends on work, directly or through other statements.
-- A variable isn't approved for passing if a function was found to reassign it, or a statement that stays sets it.
-- The command saves nothing unless organizing succeeded.
+**Proved,** for the plan that the command really uses. The proofs take Python's facts as given: where each statement lies, whether it's work or has an effect, and which names it sets and uses. They don't rule out a panic.
+- **Order.** All work waits, and no definition does. No statement overtakes another if both have effects, or if one sets a name that the other itself sets or reads. A script is only copied as it is if its only work is a call under the `__name__` test.
+- **Variables.** One that a function reassigns is shared. A shared one is nobody's new parameter, and is on the `global` list if `main()` sets it. Any other that `main()` sets is set by nothing that stays, and is a parameter of each function that stays and reads it.
+- **Refusals.** A script is refused if a definition is inside work, or is tied to work that has to move by a chain of such effects and names, and each such statement is listed. Anything else that's listed is a definition that comes after work, or code that reaches variables by their names.
+- **Lines.** Each line is written exactly once, apart from blank ones and the script's own `__name__` test. What stays comes before what waits, each in its original order. A statement moves together with the comments inside it, beside it and right above it. Adding parameters only inserts text, and moving a line only indents it.
+- **Files.** Only OUTPUT is ever written, and only once organizing has succeeded and OUTPUT has been found not to be the script. No file is replaced without `--force`. That test comes just before the save, so it wouldn't see a link that another program made in between.
 
-**Checked on every run:** Python can compile the file before it's written, and the output isn't the script itself.
+**Checked on every run:** Python can compile the organized text before it's written. Python itself has no access to your files or the network.
 
-**Only tested:** finding those facts, the other reasons for sharing a variable, editing the text, and keeping comments with their statements. Besides the examples, Python runs 200 random scripts before and after, to check that each prints and asks the same things and is quiet on import.
+**Only tested:**
+- finding Python's facts, and never running the script
+- dependencies through a function's body or a changed list, and that a refusal was really needed
+- the other reasons for sharing a variable, and handing one on through a function that doesn't read it
+- what's inserted for a parameter or an argument, and where
+- the new lines, such as `def main():`, `global` and blank ones, that waiting lines do get indented, and the final joining and encoding
+- comments below a statement or apart from it, and the wording of explanations and refusals
+
+Besides the examples, test/same_behavior.py makes 200 random scripts that print, ask, write files, import other modules and end early. About half are accepted. Python runs those before and after, with several sets of answers, and they have to do the same things in the same order. Importing one may only do what the explanation listed, and each statement and comment has to be where it says. A refusal has to name each definition that was seen to depend on work as the script ran, and none that a cautious reading would clear.
 
 **Not covered:**
-- A script that crashed may now crash at another point, or get further. For example, a constant such as `1 / 0` now fails before any work is done.
+- A script that crashed may now crash at another point, or get further. For example, a constant such as `1 / 0` now fails before any work is done, even if the script would have exited before it got there.
+- A constant is trusted not to run the script's own code through a special method or a property, as `str(Color.RED)` does if the enum has a `__str__`.
+- A bare string that ends up first in the file or in `main()` becomes its docstring.
 - Objects that only `main()` refers to are freed when it returns, and not as Python exits.
 - Other modules aren't read. They're trusted not to reach into the script's variables, or to change their own names that begin with a capital.
