@@ -108,6 +108,9 @@ fn Placed.follow_calls(self, variable: Str, take receivers: Set<Size>) -> List<S
   name = @names.get(variable)
   var pending = receivers.keys()
   while pending.pop() is some(index) {
+    // The prover can find this by itself, but only after a long search.
+    invariant every first in old receivers { receivers.has(first) }
+
     subject = function_name(@statements[index])
     function = @names.get(subject)
     if not function.has_one_setter() {
@@ -115,6 +118,9 @@ fn Placed.follow_calls(self, variable: Str, take receivers: Set<Size>) -> List<S
     }
 
     for mention in function.mentions {
+      // As above.
+      invariant every first in old receivers { receivers.has(first) }
+
       if mention.use.access is :declares { continue }
       call = editable_call(mention)
       if call.hidden.has(variable) { fail at(mention, :hidden, subject) }
