@@ -9,6 +9,10 @@ test "a statement covers its decorators, its body and its continued lines" {
   expect extents("@(\n  cache\n)\ndef f(): pass\n") == [(1, 4)]
 }
 
+test "the file may end in a string whose last line looks like a comment" {
+  expect extents("a = '''\n# b'''") == [(1, 2)]
+}
+
 test "statements that share a line count as one" {
   expect extents("a = 1; b = [\n]; \\\nc = 3\nd = 4\n") == [(1, 3), (4, 4)]
 }
