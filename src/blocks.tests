@@ -37,9 +37,16 @@ table Piece | text: Str {
   simple    | "a = 1  # beside it"
   compound  | "if a:\n  # inside\n  b"
   string    | "'''\n\n# not a comment\n'''"
+  hashed    | "a = '''\n# not a comment'''"
+  continued | "a = 'b\\\n  # not a comment'"
 }
 
 test "every line is in exactly one piece" (chosen: List<Piece>) {
   text = chosen.map(piece => "{piece.text}\n").join("")
   expect pieces(text).join("") == text.replace("\n", "|")
+}
+
+test "a file is split in the same way without its last line break" (chosen: List<Piece>) {
+  text = chosen.map(piece => piece.text).join("\n").trim_end()
+  if not text.is_empty() { expect pieces(text) == pieces("{text}\n") }
 }
