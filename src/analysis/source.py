@@ -43,6 +43,8 @@ class Source:
 
             # Python reads every kind of line break as LF, even inside a string.
             self.text = re.sub(r"\r\n?", "\n", stored)
+            if self.text and not self.text.endswith("\n"):
+                self.text += "\n"  # Without it, tokenize may not end the last statement.
             self.tree = ast.parse(self.text)
             self.symbols = symtable.symtable(self.text, "script", "exec")
             self.tokens = list(tokenize.generate_tokens(io.StringIO(self.text).readline))
