@@ -18,6 +18,11 @@ test "a comment that only touches the statement above goes with that one" {
     == ["", "a|# about a|", "|# about b|b|# also b|", "|# the end|"]
 }
 
+test "so does a bare string, and one that's set apart at the end stays there" {
+  expect pieces("a\n'about a'\n\n'about b'\nb\n\n'old code'\n")
+    == ["", "a|'about a'|", "|'about b'|b|", "|'old code'|"]
+}
+
 test "indented comments are the end of the body above" {
   expect pieces("if a:\n  b\n  # more\n# next\nc\n") == ["", "if a:|  b|  # more|", "# next|c|", ""]
   expect pieces("if a:\n  b\n\n  # more\n\nc\n") == ["", "if a:|  b||  # more|", "|c|", ""]
