@@ -55,3 +55,18 @@ test "a file is split in the same way without its last line break" (chosen: List
   text = chosen.map(piece => piece.text).join("\n").trim_end()
   if not text.is_empty() { expect pieces(text) == pieces("{text}\n") }
 }
+
+table Remark | code: Str {
+  plain      | "'remark'"
+  long       | "'''remark\n\n  # more\n'''"
+  joined     | "('remark'\n\n  # more\n  'more')"
+  two        | "'remark'; 'more'"
+}
+
+test "a bare string goes wherever a comment would" (chosen: List<Piece>, remark: Remark) {
+  others = chosen.filter(piece => piece is not :string)
+  text = "first\n" + others.map(piece => "{piece.text}\n").join("")
+  as_string = pieces(text.replace("# a comment", remark.code))
+  expect as_string.map(piece => piece.replace(remark.code.replace("\n", "|"), "# a comment"))
+    == pieces(text)
+}
