@@ -88,7 +88,7 @@ pub type Kind =
 pub data Excerpt { line: LineNumber, text: Text }
 
 // A statement at the top level. Statements that share a line count as one. A bare string is a
-// kind of comment, so `first_line` takes in any that come before the statement.
+// kind of comment, so only the docstring is a statement. `first_line` takes in any decorators.
 pub data Statement {
   first_line: LineNumber,
   line: LineNumber,

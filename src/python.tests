@@ -17,8 +17,8 @@ test "statements that share a line count as one" {
   expect extents("a = 1; b = [\n]; \\\nc = 3\nd = 4\n") == [(1, 3), (4, 4)]
 }
 
-test "a bare string goes with the next statement, unless it's the docstring" {
-  expect extents("'doc'\na = 1\n'about b'\nb = 2\n'the end'\n") == [(1, 1), (2, 2), (3, 4), (5, 5)]
+test "a bare string isn't a statement, unless it's the docstring" {
+  expect extents("'doc'\na = 1\n'about b'\nb = 2\n'the end'\n") == [(1, 1), (2, 2), (4, 4)]
 }
 
 test "lines that start inside a string are marked" {

@@ -64,6 +64,11 @@ test "the text of a string isn't indented" {
     == "    print('''a\n  b\n''', 'c\\\nd',\n      1)\n"
 }
 
+test "a bare string moves with its statement, even below the __name__ test" {
+  expect body("a\n'about a'\n\nif __name__ == '__main__':\n    b\n'about b'\n")
+    == "    a\n    'about a'\n\n    b\n    'about b'\n"
+}
+
 test "main() is indented as the script is" {
   expect body("if a:\n\tb\n") == "\tif a:\n\t\tb\n"
   expect body("\u{c}a\n") == "\u{c}    a\n"

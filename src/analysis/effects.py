@@ -8,19 +8,12 @@ from .nodes import (
     IMPORTS,
     annotations,
     defaults,
+    is_bare_string,
     stored_names,
     walk_scope,
     without_attributes,
 )
 from .scopes import BUILTINS, imported_names
-
-
-def is_bare_string(node):
-    return (
-        isinstance(node, ast.Expr)
-        and isinstance(node.value, ast.Constant)
-        and isinstance(node.value.value, str)
-    )
 
 
 def is_quiet_import(module, node):

@@ -14,6 +14,14 @@ def walk_scope(node):
             yield from walk_scope(child)
 
 
+def is_bare_string(node):
+    return (
+        isinstance(node, ast.Expr)
+        and isinstance(node.value, ast.Constant)
+        and isinstance(node.value.value, str)
+    )
+
+
 def parameters(arguments):
     others = [arguments.vararg, *arguments.kwonlyargs, arguments.kwarg]
     return [*arguments.posonlyargs, *arguments.args, *filter(None, others)]

@@ -11,6 +11,8 @@ from contextlib import contextmanager
 
 from stet import Format, Line, ListEnd, NotPython, Position
 
+from .nodes import is_bare_string
+
 
 @contextmanager
 def python_errors():
@@ -79,6 +81,8 @@ class Source:
         in_string = {
             line for token in self.tokens for line in range(token.start[0] + 1, token.end[0] + 1)
         }
+        for node in filter(is_bare_string, self.tree.body):  # It may be several strings in a row.
+            in_string.update(range(node.lineno + 1, self.last_line(node) + 1))
         return [Line(text, number in in_string) for number, text in enumerate(self.texts, 1)]
 
     def indent(self):

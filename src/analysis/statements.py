@@ -5,10 +5,10 @@ import re
 from stet import Excerpt, Kind, Statement
 
 from . import library
-from .effects import Effects, is_bare_string, is_enum
+from .effects import Effects, is_enum
 from .flow import Flow
 from .names import Names
-from .nodes import DEFINITIONS, FUNCTIONS, IMPORTS, walk_scope
+from .nodes import DEFINITIONS, FUNCTIONS, IMPORTS, is_bare_string, walk_scope
 from .scopes import Module
 from .signatures import reads_own_scope, shape_of
 
@@ -19,18 +19,13 @@ def groups(source):
     """Groups the top level's nodes, so that each group begins and ends with a line."""
     found = []
     for node in source.tree.body:
-        previous = found[-1][-1] if found else None
-        shares_line = previous and node.lineno <= source.last_line(previous)
-        follows_remark = (
-            previous
-            and previous is not source.tree.body[0]  # The docstring stands alone.
-            and all(map(is_bare_string, found[-1]))
-        )
-        if shares_line or follows_remark:
+        if found and node.lineno <= source.last_line(found[-1][-1]):
             found[-1].append(node)
         else:
             found.append([node])
-    return found
+
+    # Apart from the docstring, a bare string is left between the statements, as a comment is.
+    return found[:1] + [group for group in found[1:] if not all(map(is_bare_string, group))]
 
 
 def is_guard(node):
