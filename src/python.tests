@@ -145,6 +145,7 @@ test "anything that may have an effect, or depend on one, is work" {
     "from pathlib import Path\nMOVED = Path('a').replace('b')",
     "TABLE = \{}\nTABLE['a'] = 1",
     "import os; os.system('clear')",
+    "try:\n  import pygame\nexcept ImportError: pass\nelse:\n  name = input()",
     "if __name__ == '__main__':\n  def f(): pass",
   )
 
