@@ -6,34 +6,16 @@ To try other scripts, pass the first seed and how many to try.
 import ast
 import collections
 import contextlib
-import os
 import random
-import subprocess
 import sys
 import tempfile
 from concurrent.futures import ProcessPoolExecutor
-from pathlib import Path
 
 from support.generator import random_script
 from support.layout import check_layout, check_sharing, paragraph
+from support.organizing import organize
 from support.refusals import check_refusal
 from support.running import run_script
-
-PROGRAM = os.path.abspath(os.environ["PROGRAM"])
-
-
-def organize(source):
-    script, output = Path("script.py"), Path("output.py")
-    script.write_text(source, encoding="utf-8")
-    output.unlink(missing_ok=True)
-    done = subprocess.run([PROGRAM, script, output], capture_output=True, text=True)
-    assert script.read_text(encoding="utf-8") == source, "the script was changed"
-    assert set(os.listdir()) <= {script.name, output.name}, "the script was run"
-    if done.returncode == 1 and "needs changes first" in done.stderr:
-        assert not output.exists(), "a refused script was written"
-        return None, done.stderr
-    assert done.returncode == 0, done.stderr
-    return output.read_text(encoding="utf-8"), done.stdout
 
 
 def check_runs(script, organized):

@@ -1,0 +1,40 @@
+"""Small scripts that work. Each family tries one kind of harm in every combination of its parts."""
+import itertools
+import textwrap
+from dataclasses import dataclass
+
+# What a script prints from a place that has to stay begins with this.
+ON_IMPORT = "setup"
+
+FAMILIES = {}
+
+
+@dataclass
+class Case:
+    script: str
+    may_refuse: bool = False
+
+
+def family(function):
+    FAMILIES[function.__name__] = function
+    return function
+
+
+def lines(*parts):
+    return "".join(f"{part}\n" for part in parts if part)
+
+
+def under(header, body):
+    return f"{header}:\n{textwrap.indent(body, '    ')}"
+
+
+@family
+def work_beside_an_import():
+    """Work waits wherever it is, unless it only deals with an import that failed."""
+    fallback = "except ImportError:\n    print('setup failed')"
+    for module, work in itertools.product(["math", "missing"], ["print(1)", "name = input('?')"]):
+        attempt = f"try:\n    import {module}"
+        yield Case(lines(attempt, fallback, under("else", work)))
+        yield Case(lines(attempt, fallback, under("finally", work)))
+        yield Case(lines(attempt, f"    {work}", fallback))
+        yield Case(lines(under("if True", lines(attempt, fallback, under("else", work)))))
