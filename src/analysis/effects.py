@@ -74,7 +74,7 @@ class Effects:
         )
 
     def in_statements(self, nodes, in_definitions=True):
-        """Without `in_definitions`, it leaves out imports and what a def or a class does."""
+        """Without `in_definitions`, it leaves out definitions, imports and their fallbacks."""
         for node in nodes:
             if isinstance(node, DEFINITIONS):
                 yield from self.in_definition(node) if in_definitions else ()
@@ -82,7 +82,7 @@ class Effects:
                 if in_definitions and not is_quiet_import(self.module, node):
                     yield node
             elif is_optional_import(node) and not in_definitions:
-                pass
+                yield from self.in_statements(node.orelse + node.finalbody, in_definitions)
             elif isinstance(node, ast.If):
                 yield from self.in_expression(node.test)
                 yield from self.in_statements(node.body + node.orelse, in_definitions)
