@@ -211,3 +211,14 @@ test "an import that follows work is explained" with scenarios {
     expect run_command("in.py b.py").stderr.ends_with("Move that import to the top.\n")
   })
 }
+
+test "each part of a statement that had to stay is explained" with scenarios {
+  with_script("class Quiz:\n  print('hi')\n  name = input()\nprint()\n", () => {
+    expect run_command("in.py out.py").stdout.ends_with("""
+      on import:
+        line 2: `print('hi')` is part of defining `Quiz`.
+        line 3: `input()` is part of defining `Quiz`.
+
+      """)
+  })
+}
