@@ -48,6 +48,7 @@ def check(case):
     assert (code, files) == (0, ["script.py"]), "importing it fails, or writes a file"
     for line in printed.splitlines():
         assert line.startswith(ON_IMPORT), f"importing it prints {line!r}"
+        assert f"print({line!r})" in explanation, f"nothing explains why it prints {line!r}"
 
 
 def failure_of(case):

@@ -38,3 +38,19 @@ def work_beside_an_import():
         yield Case(lines(attempt, fallback, under("finally", work)))
         yield Case(lines(attempt, f"    {work}", fallback))
         yield Case(lines(under("if True", lines(attempt, fallback, under("else", work)))))
+
+
+@family
+def several_effects_that_stay():
+    """Whatever still happens on import is explained."""
+    places = [
+        "class K:\n    {0}\n    size = {1}",
+        "class K:\n    {0}\n    def get(self, x={1}): pass",
+        "def f(a={0}, *, b={1}): pass",
+        "def f(a: {0}) -> {1}: pass",
+        "class K:\n    both = [{0}, {1}]",
+        "if True:\n    def f(a={0}): pass\n    def g(a={1}): pass",
+        "try:\n    import missing\nexcept ImportError:\n    {0}\n    {1}",
+    ]
+    for place, work in itertools.product(places, ["", "print('work')"]):
+        yield Case(lines(place.format("print('setup 1')", "print('setup 2')"), work))
