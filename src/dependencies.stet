@@ -60,7 +60,7 @@ pub fn steps(statements: [Statement], names: Names) -> List<Step> {
 
     // Nobody knows which names an `import *` replaces, so it keeps its place as an effect does.
     is_star = statement.kind is :star_import
-    has_effect = is_work(statement.kind) or is_star or statement.effect is not none
+    has_effect = is_work(statement.kind) or is_star or not statement.effects.is_empty()
     role = role_of(statement, names, found)
     var step = Step { role, has_effect, leaves: [], minds: [] }
 

@@ -58,7 +58,7 @@ fn describe_obstacle(statements: [Statement], obstacle: Obstacle) -> Text {
       "{subject} looks inside `{name}` as soon as it's defined, but that may be changed by line "
         + "{line}, {wait}. Use `{name}` only inside a function's body."
     some(:used(_)) | none => {
-      effect = definition.effect else panic("only an effect can disturb earlier work")
+      effect = definition.effects.first() else panic("only an effect can disturb earlier work")
       "{subject} runs `{effect.text}` as soon as it's defined, and that would overtake line "
         + "{line}, {wait}. {move_up}"
     }
@@ -155,13 +155,12 @@ fn early_effects(script: Script, stays: [Bool]) -> Text {
   var notes = List<Text>()
   for index, statement in script.statements {
     if not stays[index] { continue }
-    effect = statement.effect else continue
     reason = match statement.kind {
       :definition => "is part of defining {label(statement)}"
       else => "is part of setting up the imports"
     }
 
-    notes.push("line {effect.line}: `{effect.text}` {reason}.")
+    for effect in statement.effects { notes.push("line {effect.line}: `{effect.text}` {reason}.") }
   }
 
   paragraph("These had to stay, so whatever they do still happens on import:", notes)

@@ -95,7 +95,7 @@ pub data Statement {
   last_line: LineNumber,
   kind: Kind,
   shape: Shape,
-  effect: Excerpt?,  // its first part that may have an effect
+  effects: List<Excerpt>,  // its parts that may have an effect
   // its first part that reaches variables by their names, as `globals()` does
   reflection: Excerpt?,
   is_mutable: Bool,  // It makes something that can be changed, such as a list.

@@ -183,7 +183,7 @@ test "a definition or an import has an effect only if something runs as it's mad
     ("class A:\n  def __init_subclass__(cls): print()\nclass B(A): pass", "A"),
   )
 
-  expect (last_statement(code).effect?.text else "") == effect
+  expect (last_statement(code).effects.first()?.text else "") == effect
 }
 
 test "code that reaches variables by their names is found" {

@@ -9,7 +9,7 @@ pub spec fn does_work(statement: Statement) -> Bool {
 pub spec fn defines(statement: Statement) -> Bool { statement.kind is :definition | :star_import }
 
 pub spec fn may_act(statement: Statement) -> Bool {
-  does_work(statement) or statement.kind is :star_import or statement.effect is not none
+  does_work(statement) or statement.kind is :star_import or statement.effects.size > 0
 }
 
 pub spec fn sets(statement: Statement, name: Text) -> Bool {

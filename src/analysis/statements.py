@@ -99,9 +99,11 @@ def reflections(module, node):
 
 
 def describe(source, module, effects, group):
+    def excerpts(found):
+        return [Excerpt(node.lineno, source.excerpt(node)) for node in dict.fromkeys(found)]
+
     def first_excerpt(found):
-        node = next(iter(found), None)
-        return node and Excerpt(node.lineno, source.excerpt(node))
+        return next(iter(excerpts(found)), None)
 
     nodes = [node for node in group if not is_bare_string(node)] or group
     flow = Flow(module, nodes[0].body if is_guard(nodes[0]) else nodes)
@@ -112,7 +114,7 @@ def describe(source, module, effects, group):
         last_line=source.last_line(group[-1]),
         kind=kind_of(effects, nodes),
         shape=shape_of(source, module, nodes),
-        effect=first_excerpt(effects.in_statements(nodes)),
+        effects=excerpts(effects.in_statements(nodes)),
         reflection=first_excerpt(part for node in nodes for part in reflections(module, node)),
         is_mutable=any(makes_mutable(module, part) for node in nodes for part in walk_scope(node)),
         guard_size=guard_size(source, nodes[0]),
