@@ -133,6 +133,12 @@ test "anything that may have an effect, or depend on one, is work" {
     "import random\nSECRET = random.randint(1, 9)",
     "from sys import argv\nFILE = argv[1]",
     "import helper\nSCORE = helper.score",
+    "import Game\nSCORE = Game.score",
+    "from helper import Player\nCOUNT = Player.count",
+    "try:\n  import helper\nexcept ImportError:\n  helper = None\nSCORE = helper.score",
+    "import shutil\nsh = shutil\nBACKUP = sh.copy('a', 'b')",
+    "import logging\nLOG = logging.getLogger()\nLEVEL = LOG.level",
+    "from sys import path\nFIRST = path[0]",
     "def len(x): print(x)\nN = len('a')",
     "import math\ndef f():\n  global math\n  math = 0\nONE = math.floor(1)",
     "class K: pass\nN = K.copy()",
