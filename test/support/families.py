@@ -28,6 +28,13 @@ def under(header, body):
     return f"{header}:\n{textwrap.indent(body, '    ')}"
 
 
+def readings(before, value, after=""):
+    """Has a constant, a default and a class each keep a value. Only a definition may be refused."""
+    yield Case(lines(before, f"KEPT = {value}", after, "print(KEPT)"))
+    yield Case(lines(before, f"def kept(x={value}): return x", after, "print(kept())"), True)
+    yield Case(lines(before, f"class Kept:\n    x = {value}", after, "print(Kept.x)"), True)
+
+
 @family
 def work_beside_an_import():
     """Work waits wherever it is, unless it only deals with an import that failed."""
@@ -54,3 +61,31 @@ def several_effects_that_stay():
     ]
     for place, work in itertools.product(places, ["", "print('work')"]):
         yield Case(lines(place.format("print('setup 1')", "print('setup 2')"), work))
+
+
+@family
+def state_of_other_modules():
+    """What's read from another module, or done by it, keeps its turn however it was imported."""
+    imports = [
+        ("import helper", "helper"),
+        ("import Game", "Game"),
+        ("import Game as game", "game"),
+        ("try:\n    import helper\nexcept ImportError:\n    helper = None", "helper"),
+        ("try:\n    import missing as game\nexcept ImportError:\n    import Game as game", "game"),
+        ("import Game\nGAME = Game", "GAME"),
+        ("import Game\nALL = [Game]\nFIRST = ALL[0]", "FIRST"),
+    ]
+    for (setup, name), part in itertools.product(imports, ["count", "Player.count", "copy(2)"]):
+        yield from readings(lines(setup, f"print({name}.play())"), f"{name}.{part}")
+
+    for before, value in [
+        ("from helper import Player, play\nplay()", "Player.count"),
+        ("from helper import Player, play\nP = Player\nplay()", "P.count"),
+        ("from helper import Player, play\nclass P(Player): pass\nplay()", "P.count"),
+        ("import helper\nALL = [helper.Player]\nhelper.play()", "[p.count for p in ALL]"),
+        ("import sys\nsystem = sys\ninput()", "list(system.stdin)"),
+        ("import shutil\nsh = shutil\nopen('a', 'w').close()", "sh.copy('a', 'b')"),
+        ("import sys\nfrom sys import path\nsys.path.insert(0, 'a')", "path[0]"),
+        ("import logging\nLOG = logging.getLogger()\nlogging.basicConfig(level=1)", "LOG.level"),
+    ]:
+        yield from readings(before, value)

@@ -1,0 +1,16 @@
+"""Stands for another of the student's files."""
+count = 0
+
+
+class Player:
+    count = 0
+
+
+def play():
+    global count
+    count += 1
+    Player.count += 1
+
+
+def copy(text):
+    print(text)
