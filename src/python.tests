@@ -119,6 +119,9 @@ test "constants are plain assignments" {
     "import re as r\nWORD = r.compile('a+')",
     "import math\ndef f():\n  global math\n  import math\nONE = math.floor(1)",
     "import pygame\nLEFT = pygame.K_LEFT",
+    "try:\n  import pygame\nexcept ImportError:\n  pygame = None\nLEFT = pygame.K_LEFT",
+    "import pygame\nclass Ship(pygame.Sprite): size = 3\nSIZE = Ship.size",
+    "import string\nLETTERS = string.ascii_lowercase\nCAPITALS = LETTERS.upper()",
     "NAMES = \{i: w.upper() for i, w in enumerate('a b'.split())}",
     "double = lambda x: print(x)",
     "import os\nif os.name == 'nt':\n  CLEAR = 'cls'\nelse:\n  CLEAR = 'clear'",

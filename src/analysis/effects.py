@@ -14,6 +14,7 @@ from .nodes import (
     without_attributes,
 )
 from .scopes import BUILTINS, imported_names
+from .values import Traced
 
 
 def is_quiet_import(module, node):
@@ -30,14 +31,25 @@ def is_quiet_import(module, node):
 
 def has_capital(origin):
     """Another module's name is taken to be constant if it has a capital, as pygame.K_LEFT does."""
-    return any(part[:1].isupper() for part in origin.split("."))
+    return origin.rpartition(".")[2][:1].isupper()
+
+
+def is_standard(origin):
+    package = origin.partition(".")[0]
+    return package in sys.stdlib_module_names or package in BUILTINS
 
 
 def may_vary(origin):
-    package = origin.partition(".")[0]
-    if package in sys.stdlib_module_names or package in BUILTINS:
+    if is_standard(origin):
         return any(f"{origin}.".startswith(f"{state}.") for state in library.RUN_STATE)
     return not has_capital(origin)
+
+
+def is_foreign(module, node):
+    """Whether it may be a module, or an object that another module can change."""
+    if origin := module.origin(node):
+        return not is_standard(origin) or origin in module.modules or origin in library.SINGLETONS
+    return isinstance(node, ast.Name) and node.id in module.imports
 
 
 def is_enum(module, node):
@@ -57,6 +69,7 @@ class Effects:
 
     def __init__(self, module, tree):
         self.module = module
+        self.foreign = Traced(module, tree, lambda node: is_foreign(module, node))
         self.definitions = {}
         self.default_dicts = set()  # A lookup in one may call a function, and add the key.
         for node in walk_scope(tree):
@@ -65,6 +78,9 @@ class Effects:
             elif isinstance(node, (ast.Assign, ast.AnnAssign)):
                 if module.origin(getattr(node.value, "func", None)) == "collections.defaultdict":
                     self.default_dicts |= stored_names(node)
+
+        classes = [node for node in ast.walk(tree) if isinstance(node, ast.ClassDef)]
+        self.members = {name for node in classes for name in module.scope_of(node).locals}
 
         # With either of these, the script's own code runs whenever it makes a subclass.
         self.has_class_hooks = any(
@@ -131,6 +147,8 @@ class Effects:
             yield from [node] if may_vary(origin) else ()
         elif isinstance(node, ast.Call):
             yield from self.in_call(node, is_used_up)
+        elif isinstance(node, ast.Attribute) and self.is_foreign_state(node):
+            yield node
         elif isinstance(node, ast.Subscript) and self.is_default_dict(node.value):
             yield node
         elif isinstance(node, ast.GeneratorExp) and not is_used_up:
@@ -142,6 +160,10 @@ class Effects:
             yield from self.in_expressions(node.ifs)
         else:
             yield from self.in_expressions(ast.iter_child_nodes(node))
+
+    def is_foreign_state(self, node):
+        is_own = getattr(node.value, "id", None) in self.definitions and node.attr in self.members
+        return not is_own and not has_capital(node.attr) and self.foreign.is_in(node.value)
 
     def is_default_dict(self, node):
         return isinstance(node, ast.Name) and node.id in self.default_dicts

@@ -37,7 +37,10 @@ LOCAL_MODULES = set(
 )
 
 # These depend on how the program was started.
-RUN_STATE = {"os.environ"} | names("sys", "argv stdin")
+RUN_STATE = {"os.environ"} | names("sys", "argv path stdin")
+
+# These give an object that the library itself may change.
+SINGLETONS = {"logging.getLogger"}
 
 CONSTANT_MODULES = set("collections enum fractions math pathlib string typing".split())
 CONSTANTS = names("os", "linesep name sep") | names("sys", "maxsize platform version_info")

@@ -60,6 +60,7 @@ class Module:
                     self.deleted.add(name)
 
         self.imports = {}
+        self.modules = set()  # the dotted names that are known to be whole modules
         attributes, sources = [], {}
         for node in ast.walk(source.tree):
             if isinstance(node, ast.Attribute):
@@ -67,6 +68,8 @@ class Module:
             elif isinstance(node, (ast.Import, ast.ImportFrom)):
                 for name, origin in imported_names(node):
                     self.imports.setdefault(name, set()).add(origin)
+                    if isinstance(node, ast.Import):
+                        self.modules.add(origin)
             elif isinstance(node, ast.ClassDef):
                 sources.setdefault(node.name, []).extend(node.bases)
             elif isinstance(node, (ast.Assign, ast.AnnAssign, ast.comprehension)):

@@ -1,0 +1,58 @@
+"""Follows values from one name to another, through the code that runs outside any function."""
+import ast
+
+from .nodes import FUNCTIONS, annotations, defaults, stored_names
+
+
+def at_once(module, node):
+    """Yields the parts that run as `node` does. A name such as `math.pi` is a single part."""
+    pending = [node]
+    while pending:
+        part = pending.pop()
+        yield part
+        if isinstance(part, FUNCTIONS):
+            pending += part.decorator_list + defaults(part.args) + annotations(part)
+        elif isinstance(part, ast.Lambda):
+            pending += defaults(part.args)
+        elif not module.origin(part):
+            pending += ast.iter_child_nodes(part)
+
+
+def assignments(module, tree):
+    """Yields the names that are set, with the code that their values are made from."""
+    for node in at_once(module, tree):
+        match node:
+            case ast.Assign() | ast.AnnAssign() | ast.NamedExpr() if node.value:
+                yield stored_names(node), node.value
+            case ast.comprehension(target, source):
+                yield stored_names(target), source
+            case ast.ClassDef(name):
+                yield {name}, node
+
+
+class Traced:
+    """The parts for which `is_source` is true, and every name that may be made from one."""
+
+    def __init__(self, module, tree, is_source):
+        self.module = module
+        self.is_source = is_source
+
+        pending, made_from = [], {}
+        for names, value in assignments(module, tree):
+            for part in at_once(module, value):
+                if is_source(part):
+                    pending += names
+                elif isinstance(part, ast.Name):
+                    made_from.setdefault(part.id, []).extend(names)
+
+        self.names = set()
+        while pending:
+            name = pending.pop()
+            self.names.add(name)
+            pending += made_from.pop(name, [])
+
+    def is_in(self, node):
+        return any(
+            self.is_source(part) or isinstance(part, ast.Name) and part.id in self.names
+            for part in at_once(self.module, node)
+        )
