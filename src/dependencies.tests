@@ -48,6 +48,13 @@ test "so does one of a base class, of another name, of a list's item or of a log
     == "stay [1, 2]"
 }
 
+test "a value waits for work that may change a list, wherever the list was made" {
+  expect outcome("from words import WORDS\nshuffle(WORDS)\nSECRET = WORDS[0]") == "stay [1]"
+  expect outcome("A, *REST = 1, 2, 3\nshuffle(REST)\nSECRET = REST[0]") == "stay [1]"
+  expect outcome("import math\nsetattr(math, 'pi', 3)\nPI = math.pi") == "stay [1]"
+  expect outcome("class A: pass\nA.Base = pick()\nclass B(A.Base): pass") == "blocked [3]"
+}
+
 test "a table of functions and classes needn't wait for their calls" {
   expect outcome("def f(): pass\nclass K: pass\nf(K())\nMENU = [f, K]") == "stay [1, 2, 4]"
 }
