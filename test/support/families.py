@@ -28,11 +28,11 @@ def under(header, body):
     return f"{header}:\n{textwrap.indent(body, '    ')}"
 
 
-def readings(before, value, after=""):
+def readings(before, value):
     """Has a constant, a default and a class each keep a value. Only a definition may be refused."""
-    yield Case(lines(before, f"KEPT = {value}", after, "print(KEPT)"))
-    yield Case(lines(before, f"def kept(x={value}): return x", after, "print(kept())"), True)
-    yield Case(lines(before, f"class Kept:\n    x = {value}", after, "print(Kept.x)"), True)
+    yield Case(lines(before, f"KEPT = {value}", "print(KEPT)"))
+    yield Case(lines(before, f"def kept(x={value}): return x", "print(kept())"), True)
+    yield Case(lines(before, f"class Kept:\n    x = {value}", "print(Kept.x)"), True)
 
 
 @family
@@ -89,3 +89,38 @@ def state_of_other_modules():
         ("import logging\nLOG = logging.getLogger()\nlogging.basicConfig(level=1)", "LOG.level"),
     ]:
         yield from readings(before, value)
+
+
+@family
+def changed_lists():
+    """Whatever looks inside a list sees what work did to it, wherever the list was made."""
+    makers = [
+        ("WORDS = [1, 2, 3]", "WORDS", "WORDS"),
+        ("first, *WORDS = 0, 1, 2, 3", "WORDS", "WORDS"),
+        ("from helper import WORDS", "WORDS", "WORDS"),
+        ("from helper import *", "WORDS", "WORDS"),
+        ("import helper", "helper.WORDS", "helper.WORDS"),
+        ("import helper\nfrom helper import WORDS", "helper.WORDS", "WORDS"),
+        ("from helper import WORDS\nMINE = WORDS", "WORDS", "MINE"),
+        ("from helper import WORDS\nBOTH = (WORDS, 0)", "WORDS", "BOTH[0]"),
+    ]
+    looks = ["{}[0]", "list({})", "[w for w in {}]", "[*{}]", "f'{{{}}}'", "{} + []", "3 in {}"]
+    for (maker, changed, seen), look in itertools.product(makers, looks):
+        work = f"list.pop({changed}); list.reverse({changed})"
+        yield from readings(lines(maker, work), look.format(seen))
+
+
+@family
+def changed_attributes():
+    """So does whatever reads an attribute, even to use it as a base class."""
+    owners = [
+        "class O:\n    Part = int",
+        "def O(): pass\nO.Part = int",
+        "O = lambda: 0",
+        "import collections\nO = collections.namedtuple('O', 'Part')",
+        "import string as O",
+        "import helper as O",
+    ]
+    for owner, change in itertools.product(owners, ["O.Part = str", "setattr(O, 'Part', str)"]):
+        yield from readings(lines(owner, change), "O.Part")
+        yield Case(lines(owner, change, "class Kept(O.Part): pass", "print(Kept.__bases__)"), True)

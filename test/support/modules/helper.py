@@ -1,5 +1,6 @@
 """Stands for another of the student's files."""
 count = 0
+WORDS = [1, 2, 3]
 
 
 class Player:
