@@ -75,6 +75,11 @@ pub fn steps(statements: [Statement], names: Names) -> List<Step> {
     }
 
     mark_sets(edit step, statement, known)
+    if has_effect or statement.looks_outside {
+      step.leaves.push(:outside)
+      step.minds.push(:outside)
+    }
+
     add_names(edit known, statement)
     found.push(step)
   }

@@ -55,6 +55,18 @@ test "a value waits for work that may change a list, wherever the list was made"
   expect outcome("class A: pass\nA.Base = pick()\nclass B(A.Base): pass") == "blocked [3]"
 }
 
+test "an import doesn't overtake a variable that was read from another module's list" {
+  expect outcome("from menu import ITEMS\nn = len(ITEMS)\nimport extras\nn += 1")
+    == "stay [1, 2, 3]"
+}
+
+test "another module's numbers and types needn't wait, and nor need its lists before any work" {
+  expect outcome("from size import W\ndraw(W)\nclass K: x = int(W * 2) + 1") == "stay [1, 3]"
+  expect outcome("from kinds import *\nprint()\ndef f(x: List[int]): pass") == "stay [1, 3]"
+  expect outcome("import game\ngame.update()\nclass Ship(game.Sprite): pass") == "stay [1, 3]"
+  expect outcome("from words import WORDS\nN = len(WORDS)\nshuffle(WORDS)") == "stay [1, 2]"
+}
+
 test "a table of functions and classes needn't wait for their calls" {
   expect outcome("def f(): pass\nclass K: pass\nf(K())\nMENU = [f, K]") == "stay [1, 2, 4]"
 }

@@ -57,7 +57,10 @@ fn describe_obstacle(statements: [Statement], obstacle: Obstacle) -> Text {
     some(:changed(name)) =>
       "{subject} looks inside `{name}` as soon as it's defined, but that may be changed by line "
         + "{line}, {wait}. Use `{name}` only inside a function's body."
-    some(:used(_)) | none => {
+    some(:outside) if definition.effects.is_empty() =>
+      "{subject} looks inside a value from another module as soon as it's defined, but that may be "
+        + "changed by line {line}, {wait}. {move_up}"
+    some(:used(_) | :outside) | none => {
       effect = definition.effects.first() else panic("only an effect can disturb earlier work")
       "{subject} runs `{effect.text}` as soon as it's defined, and that would overtake line "
         + "{line}, {wait}. {move_up}"

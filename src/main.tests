@@ -119,6 +119,15 @@ test "so is each of several definitions in one block" with scenarios {
   })
 }
 
+test "so is one that looks inside another module's list" with scenarios {
+  with_script("from words import ALL\nmix(ALL)\ndef f(word=ALL[0]): pass\n", () => {
+    expect run_command("in.py out.py") == failure(1, """
+      in.py needs changes first, so nothing was written.
+        line 3: `f` looks inside a value from another module as soon as it's defined, but that may be changed by line 2, which has to wait for main(). Move it above line 2.
+      """)
+  })
+}
+
 test "a script that isn't Python is refused" with scenarios {
   with_script("a = 1\nif a\n", () => {
     expect run_command("in.py out.py")

@@ -98,7 +98,8 @@ pub data Statement {
   effects: List<Excerpt>,  // its parts that may have an effect
   // its first part that reaches variables by their names, as `globals()` does
   reflection: Excerpt?,
-  is_mutable: Bool,  // It makes something that can be changed, such as a list.
+  is_mutable: Bool,     // It makes something that can be changed, such as a list.
+  looks_outside: Bool,  // It may look inside a list or a dict that belongs to another module.
 
   // For a block under `if __name__ == "__main__":` that has the script's own indentation, the
   // number of bytes in that header.

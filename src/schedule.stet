@@ -2,7 +2,11 @@
 // before all that wait, so a statement may only stay if it can overtake the waiting ones above it.
 
 // Something that one statement does, and that a later one may depend on.
-pub type Mark = set(name: Text) | used(name: Text) | changed(name: Text)
+pub type Mark =
+  | set(name: Text)
+  | used(name: Text)
+  | changed(name: Text)
+  | outside  // It may read or change another module's lists, which can have any number of names.
 
 pub type Role =
   | definition  // It has to stay.

@@ -14,7 +14,7 @@ from .nodes import (
     without_attributes,
 )
 from .scopes import BUILTINS, imported_names
-from .values import Traced
+from .values import Traced, at_once, containers, evaluated
 
 
 def is_quiet_import(module, node):
@@ -45,13 +45,6 @@ def may_vary(origin):
     return not has_capital(origin)
 
 
-def is_foreign(module, node):
-    """Whether it may be a module, or an object that another module can change."""
-    if origin := module.origin(node):
-        return not is_standard(origin) or origin in module.modules or origin in library.SINGLETONS
-    return isinstance(node, ast.Name) and node.id in module.imports
-
-
 def is_enum(module, node):
     return any((module.origin(base) or "").startswith("enum.") for base in node.bases)
 
@@ -69,7 +62,6 @@ class Effects:
 
     def __init__(self, module, tree):
         self.module = module
-        self.foreign = Traced(module, tree, lambda node: is_foreign(module, node))
         self.definitions = {}
         self.default_dicts = set()  # A lookup in one may call a function, and add the key.
         for node in walk_scope(tree):
@@ -81,6 +73,14 @@ class Effects:
 
         classes = [node for node in ast.walk(tree) if isinstance(node, ast.ClassDef)]
         self.members = {name for node in classes for name in module.scope_of(node).locals}
+
+        # The names that can only have come from an `import *` of someone's own module.
+        self.starred = set()
+        if not all(map(is_standard, module.imports.get("*", []))):
+            names = [part for part in at_once(module, tree) if isinstance(part, ast.Name)]
+            own = {name.id for name in names if isinstance(name.ctx, ast.Store)}
+            self.starred = {name.id for name in names} - own - self.members - module.names - BUILTINS
+        self.foreign = Traced(module, tree, self.is_foreign)
 
         # With either of these, the script's own code runs whenever it makes a subclass.
         self.has_class_hooks = any(
@@ -160,6 +160,18 @@ class Effects:
             yield from self.in_expressions(node.ifs)
         else:
             yield from self.in_expressions(ast.iter_child_nodes(node))
+
+    def is_foreign(self, node):
+        """Whether it may be a module, or an object that belongs to another module."""
+        if origin := self.module.origin(node):
+            is_shared = origin in self.module.modules or origin in library.SINGLETONS
+            return is_shared or not is_standard(origin)
+        name = node.id if isinstance(node, ast.Name) else None
+        return name in self.module.imports or name in self.starred
+
+    def looks_outside(self, statement):
+        parts = evaluated(self.module, statement)
+        return any(self.foreign.is_in(c) for part in parts for c in containers(self.module, part))
 
     def is_foreign_state(self, node):
         is_own = getattr(node.value, "id", None) in self.definitions and node.attr in self.members

@@ -16,6 +16,12 @@ READERS = (
     | names("random", "choice choices sample")
 )
 
+# These never look inside one.
+BLIND_CALLS = set("abs chr dataclasses.field divmod float int pow range round".split())
+
+# These change the object that they're given first.
+SETTERS = {"delattr", "setattr"}
+
 CHANGING_METHODS = set(
     """add append appendleft clear discard extend extendleft insert pop popitem popleft remove
     reverse rotate setdefault sort update""".split()

@@ -145,6 +145,8 @@ class Names(ast.NodeVisitor):
                 self.visit_comprehension_at(argument, self.timing)
             elif calls_key and label == "key" and isinstance(argument, ast.Lambda):
                 self.visit_lambda_at(argument, self.timing)
+            elif origin in library.SETTERS and argument in node.args[:1]:
+                self.use(argument, Access.changes)
             else:
                 self.use(argument, Access.reads if is_reader else Access.lends)
 
@@ -209,7 +211,8 @@ class Names(ast.NodeVisitor):
 
     def visit_ClassDef(self, node):
         self.visit_all(node.decorator_list)
-        self.hold_all([*map(without_attributes, node.bases), *(k.value for k in node.keywords)])
+        bases = [b if self.module.may_replace(b) else without_attributes(b) for b in node.bases]
+        self.hold_all([*bases, *(keyword.value for keyword in node.keywords)])
 
         scope = self.module.scope_of(node)
         with self.inside(scopes=[*self.scopes, scope], owner=[*self.owner, node.name]):

@@ -88,7 +88,16 @@ class Module:
                 pending += sources.pop(name, [])
 
         # The names in other modules that the script sets, such as "sys.stdout".
-        self.patched = {self.origin(a) for a in attributes if not isinstance(a.ctx, ast.Load)}
+        stored = [node for node in attributes if not isinstance(node.ctx, ast.Load)]
+        self.patched = set(map(self.origin, stored))
+
+        self.stored_attributes = {a.attr for a in stored if getattr(a.value, "id", None) != "self"}
+        self.has_setattr = "setattr" in source.identifiers()
+
+    def may_replace(self, node):
+        """Whether the script may set any of the attributes in a name such as `Shapes.Base`."""
+        attributes = [part.attr for part in ast.walk(node) if isinstance(part, ast.Attribute)]
+        return any(self.has_setattr or name in self.stored_attributes for name in attributes)
 
     def index_tables(self, table):
         for child in table.get_children():

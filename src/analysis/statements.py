@@ -90,7 +90,7 @@ def makes_mutable(module, node):
             module.origin(node.func) in library.CONTAINERS
             or getattr(node.func, "attr", None) in library.CONTAINER_METHODS
         )
-    return isinstance(node, CONTAINERS)
+    return isinstance(node, (*CONTAINERS, ast.Starred))
 
 
 def reflections(module, node):
@@ -117,6 +117,7 @@ def describe(source, module, effects, group):
         effects=excerpts(effects.in_statements(nodes)),
         reflection=first_excerpt(part for node in nodes for part in reflections(module, node)),
         is_mutable=any(makes_mutable(module, part) for node in nodes for part in walk_scope(node)),
+        looks_outside=any(map(effects.looks_outside, nodes)),
         guard_size=guard_size(source, nodes[0]),
         bindings=list(names.bindings.values()),
         uses=names.uses,

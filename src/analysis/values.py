@@ -1,6 +1,7 @@
 """Follows values from one name to another, through the code that runs outside any function."""
 import ast
 
+from . import library
 from .nodes import FUNCTIONS, annotations, defaults, stored_names
 
 
@@ -28,6 +29,39 @@ def assignments(module, tree):
                 yield stored_names(target), source
             case ast.ClassDef(name):
                 yield {name}, node
+
+
+def evaluated(module, statement):
+    """The parts that run with a statement, apart from those in types such as `List[int]`."""
+    parts, types = list(at_once(module, statement)), []
+    for part in parts:
+        if isinstance(part, FUNCTIONS):
+            types += annotations(part)
+        elif isinstance(part, ast.AnnAssign):
+            types.append(part.annotation)
+        elif isinstance(part, ast.ClassDef):
+            types += part.bases
+    skipped = {part for node in types for part in ast.walk(node)}
+    return [part for part in parts if part not in skipped]
+
+
+def containers(module, node):
+    """The operands that it may use as lists or dicts. Those of `*` or `<` are taken as numbers."""
+    match node:
+        case ast.Subscript(value) | ast.Starred(value) | ast.FormattedValue(value):
+            return [value]
+        case ast.comprehension(_, value) | ast.Assign([*_, ast.Tuple() | ast.List()], value):
+            return [value]
+        case ast.Call(function, arguments, keywords):
+            is_blind = module.origin(function) in library.BLIND_CALLS
+            return [] if is_blind else arguments + keywords
+        case ast.Dict(keys, values):
+            return [value for key, value in zip(keys, values) if key is None]
+        case ast.Compare(_, [ast.In() | ast.NotIn()], values):
+            return values
+        case ast.BinOp(left, ast.Add(), right):
+            return [] if ast.Constant in (type(left), type(right)) else [left, right]
+    return []
 
 
 class Traced:
