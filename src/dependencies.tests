@@ -111,6 +111,11 @@ test "so is one that depends on work less directly" {
   expect outcome("print()\nclass K: print()") == "blocked [2]"
 }
 
+test "work may run a function that a decorator has handed to other code" {
+  start = "from menu import command, run\nn = 0\n@command\ndef win():\n  global n\n  n = 5"
+  expect outcome("{start}\nrun()\ndef f(x=n): pass") == "blocked [8]"
+}
+
 test "a definition that only mentions work's results in its body isn't blocked" {
   expect outcome("n = input()\ndef f(): return n\nclass K:\n  def m(self): n") == "stay [2, 3]"
   expect outcome("def f(): n and g()\nn = 0\nf()\ndef g(): pass") == "stay [1, 2, 4]"
