@@ -124,3 +124,25 @@ def changed_attributes():
     for owner, change in itertools.product(owners, ["O.Part = str", "setattr(O, 'Part', str)"]):
         yield from readings(lines(owner, change), "O.Part")
         yield Case(lines(owner, change, "class Kept(O.Part): pass", "print(Kept.__bases__)"), True)
+
+
+@family
+def registered_functions():
+    """Work may run code that it never names, if a definition has handed that code over."""
+    own = "ALL = []\ndef command(f):\n    ALL.append(f)\n    return f"
+    registries = [
+        ("from helper import command, run\n@command\ndef win():\n    {}", "run()"),
+        (own + "\n@command\ndef win():\n    {}", "for f in ALL: f()"),
+        (own + "\n@command\nclass Win:\n    def __init__(self): {}", "for f in ALL: f()"),
+        (own + "\nclass Menu:\n    @command\n    def win(): {}", "for f in ALL: f()"),
+        (
+            "class Base: pass\nclass Win(Base):\n    def __init__(self): {}",
+            "for kind in Base.__subclasses__(): kind()",
+        ),
+    ]
+    for registry, work in registries:
+        yield from readings(lines("n = 0", registry.format("global n; n = 5"), work), "n")
+        yield from readings(lines("XS = []", registry.format("list.append(XS, 1)"), work), "len(XS)")
+
+        first, second = "def say(): print(1)", "def say(): print(2)"
+        yield Case(lines(first, registry.format("say()"), work, second, work), True)

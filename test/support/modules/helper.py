@@ -15,3 +15,16 @@ def play():
 
 def copy(text):
     print(text)
+
+
+commands = []
+
+
+def command(function):
+    commands.append(function)
+    return function
+
+
+def run():
+    for function in commands:
+        function()
