@@ -33,6 +33,9 @@ pub fn steps(statements: [Statement], names: Names) -> List<Step> {
   claim models(result, statements)
 
   var found = List<Step>(), known = Set<Text>(), reached_by_work = Set<Text>()
+
+  // A definition with an effect may hand its code to anyone, as a decorator that fills a menu does.
+  var handed_over = List<Use>()
   for index, statement in statements {
     invariant found.size == index and every i in 0..index { describes(found[i], statements[i]) }
     invariant every name in reached_by_work { is_used_by_work(found, index, name) }
@@ -66,10 +69,13 @@ pub fn steps(statements: [Statement], names: Names) -> List<Step> {
 
     if is_work(statement.kind) {
       // All work waits, so it needn't repeat the marks of earlier work.
-      mark_effects(edit step, statement, statements, names, edit reached_by_work)
+      mark_effects(edit step, statement.uses, statements, names, edit reached_by_work)
+      mark_effects(edit step, handed_over, statements, names, edit reached_by_work)
+      handed_over.clear()
     } else if has_effect {
       var reached = Set<Text>()
-      mark_effects(edit step, statement, statements, names, edit reached)
+      mark_effects(edit step, statement.uses, statements, names, edit reached)
+      handed_over.extend(statement.uses)
     } else {
       mark_reads(edit step, statement, statements, names)
     }
@@ -182,23 +188,23 @@ fn mark_reads(edit step: Step, statement: Statement, statements: [Statement], na
 // A statement with an effect may call any function that it can reach, and change any list.
 fn mark_effects(
   edit step: Step,
-  statement: Statement,
+  uses: [Use],
   statements: [Statement],
   names: Names,
   edit reached: Set<Text>,
 ) {
   claim extends(step, old step)
-  claim every use in statement.uses {
+  claim every use in uses {
     if is_direct_read(use) { reached.has(use.name) }
   }
 
   claim every name in reached { (old reached).has(name) or marks_read(step, name) }
 
-  var pending = statement.uses.reversed()
+  var pending = uses.reversed()
   while pending.pop() is some(use) {
     invariant extends(step, old step)
     invariant every name in reached { (old reached).has(name) or marks_read(step, name) }
-    invariant every own in statement.uses {
+    invariant every own in uses {
       own.access is :declares or reached.has(own.name) or pending.has(own)
     }
 

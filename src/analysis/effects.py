@@ -82,10 +82,11 @@ class Effects:
             self.starred = {name.id for name in names} - own - self.members - module.names - BUILTINS
         self.foreign = Traced(module, tree, self.is_foreign)
 
-        # With either of these, the script's own code runs whenever it makes a subclass.
+        # With any of these, the script's own code can tell when it makes a subclass.
         self.has_class_hooks = any(
             isinstance(node, ast.FunctionDef) and node.name == "__init_subclass__"
             or isinstance(node, ast.ClassDef) and "type" in map(module.origin, node.bases)
+            or isinstance(node, ast.Attribute) and node.attr == "__subclasses__"
             for node in ast.walk(tree)
         )
 
