@@ -111,6 +111,12 @@ test "so is one that depends on work less directly" {
   expect outcome("print()\nclass K: print()") == "blocked [2]"
 }
 
+test "a name isn't set early if the script may notice that it was missing" {
+  start = "def show():\n  try: print(best)\n  except NameError: pass\nshow()"
+  expect outcome("{start}\nbest = 10") == "stay [1]"
+  expect outcome("{start}\ndef best(): pass") == "blocked [5]"
+}
+
 test "work may run a function that a decorator has handed to other code" {
   start = "from menu import command, run\nn = 0\n@command\ndef win():\n  global n\n  n = 5"
   expect outcome("{start}\nrun()\ndef f(x=n): pass") == "blocked [8]"
