@@ -146,3 +146,24 @@ def registered_functions():
 
         first, second = "def say(): print(1)", "def say(): print(2)"
         yield Case(lines(first, registry.format("say()"), work, second, work), True)
+
+
+@family
+def names_that_are_missing_at_first():
+    """A script that catches a NameError can tell that a name hasn't been set yet."""
+    handlers = ["except NameError", "except", "except Exception", "except (KeyError, NameError)"]
+    shapes = [
+        "def show():\n    try: print(bool(best))\n    {}: print('none yet')",
+        "def get(): return best\ndef show():\n    try: print(bool(get()))\n    {}: print('none')",
+        "class K:\n    def get(self): return best\n"
+        "def show(k=K):\n    try: print(bool(k().get()))\n    {}: print('none')",
+        "def attempt(f):\n    try: f()\n    {}: print('none yet')\n"
+        "def show(): attempt(lambda: print(bool(best)))",
+    ]
+    starts = [shape.format(handler) for shape in shapes for handler in handlers]
+    quiet = "def show():\n    with suppress(NameError): print(bool(best))"
+    starts.append(lines("from contextlib import suppress", quiet))
+    for start in starts:
+        yield Case(lines(start, "show()", "best = 10", "show()"))
+        yield Case(lines(start, "show()", "from math import pi as best", "show()"))
+        yield Case(lines(start, "show()", "class best: pass", "show()"), True)
