@@ -115,6 +115,8 @@ test "a name isn't set early if the script may notice that it was missing" {
   start = "def show():\n  try: print(best)\n  except NameError: pass\nshow()"
   expect outcome("{start}\nbest = 10") == "stay [1]"
   expect outcome("{start}\ndef best(): pass") == "blocked [5]"
+  expect outcome("def ask():\n  try: int(input())\n  except: sorry()\nBind(ask)\ndef sorry(): pass")
+    == "stay [1, 5]"
 }
 
 test "work may run a function that a decorator has handed to other code" {

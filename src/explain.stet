@@ -43,6 +43,9 @@ fn describe_obstacle(statements: [Statement], obstacle: Obstacle) -> Text {
   }
 
   match obstacle.mark {
+    some(:used(name)) if is_missing_until(statements, obstacle.definition, name) =>
+      "{subject} isn't defined yet on line {line}, {wait}, and an `except` may notice that. "
+        + move_up
     some(:set(name) | :used(name)) if definition.bindings.any(binding => binding.name == name) => {
       others = if subject == "`{name}`" { "" } else { "{subject} has to stay, but " }
       "{others}the name `{name}` already means something else on line {line}, {wait}. "
@@ -66,6 +69,14 @@ fn describe_obstacle(statements: [Statement], obstacle: Obstacle) -> Text {
         + "{line}, {wait}. {move_up}"
     }
   }
+}
+
+fn is_missing_until(statements: [Statement], index: Size, name: Str) -> Bool {
+  is_new = statements[..index].all(earlier => earlier.bindings.all(binding => binding.name != name))
+  is_new
+    and statements[index].bindings.any(
+      binding => binding.name == name and binding.is_probed and not binding.is_predefined
+    )
 }
 
 // A statement such as an `if` may have several definitions in it.

@@ -128,6 +128,15 @@ test "so is one that looks inside another module's list" with scenarios {
   })
 }
 
+test "so is one that work may have found to be missing" with scenarios {
+  with_script("try: greet()\nexcept: pass\ndef greet(): pass\n", () => {
+    expect run_command("in.py out.py") == failure(1, """
+      in.py needs changes first, so nothing was written.
+        line 3: `greet` isn't defined yet on line 1, which has to wait for main(), and an `except` may notice that. Move it above line 1.
+      """)
+  })
+}
+
 test "a script that isn't Python is refused" with scenarios {
   with_script("a = 1\nif a\n", () => {
     expect run_command("in.py out.py")

@@ -72,6 +72,7 @@ pub data Binding {
   is_certain: Bool,  // It has a value whenever the statement finishes.
   is_definition: Bool,  // A `def` or a `class` sets it.
   is_predefined: Bool,  // It may have a value already, from the builtins or an `import *`.
+  is_probed: Bool,  // The script may catch the NameError from reading it too early.
   annotated: List<(Position, Position)>,  // where the name starts and ends, in each `name: type`
 }
 

@@ -27,10 +27,11 @@ def runs_after_its_call(function):
 
 
 class Names(ast.NodeVisitor):
-    def __init__(self, source, module, flow, nodes):
+    def __init__(self, source, module, flow, probed, nodes):
         self.source = source
         self.module = module
         self.flow = flow
+        self.probed = probed
         self.bindings = {}
         self.uses = []
 
@@ -114,6 +115,7 @@ class Names(ast.NodeVisitor):
             is_certain=name in self.flow.after,
             is_definition=isinstance(node, DEFINITIONS) or bool(earlier and earlier.is_definition),
             is_predefined=self.module.is_predefined(name),
+            is_probed=name in self.probed,
             annotated=earlier.annotated if earlier else [],
         )
 

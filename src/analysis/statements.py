@@ -9,6 +9,7 @@ from .effects import Effects, is_enum
 from .flow import Flow
 from .names import Names
 from .nodes import DEFINITIONS, FUNCTIONS, IMPORTS, is_bare_string, walk_scope
+from .probes import probed_names
 from .scopes import Module
 from .signatures import reads_own_scope, shape_of
 
@@ -98,7 +99,7 @@ def reflections(module, node):
     yield from (part for part in walk_scope(node) if reads_own_scope(module, part))
 
 
-def describe(source, module, effects, group):
+def describe(source, module, effects, probed, group):
     def excerpts(found):
         return [Excerpt(node.lineno, source.excerpt(node)) for node in dict.fromkeys(found)]
 
@@ -107,7 +108,7 @@ def describe(source, module, effects, group):
 
     nodes = [node for node in group if not is_bare_string(node)] or group
     flow = Flow(module, nodes[0].body if is_guard(nodes[0]) else nodes)
-    names = Names(source, module, flow, nodes)
+    names = Names(source, module, flow, probed, nodes)
     return Statement(
         first_line=source.first_line(group[0]),
         line=nodes[0].lineno,
@@ -127,4 +128,5 @@ def describe(source, module, effects, group):
 def statements(source):
     module = Module(source)
     effects = Effects(module, source.tree)
-    return [describe(source, module, effects, group) for group in groups(source)]
+    probed = probed_names(module, source.tree)
+    return [describe(source, module, effects, probed, group) for group in groups(source)]
