@@ -67,6 +67,12 @@ test "another module's numbers and types needn't wait, and nor need its lists be
   expect outcome("from words import WORDS\nN = len(WORDS)\nshuffle(WORDS)") == "stay [1, 2]"
 }
 
+test "a calculation waits for work that may end the script because of its values" {
+  start = "people = 0\nif people == 0: exit()"
+  expect outcome("{start}\nSHARE = 100 / people") == "stay [1]"
+  expect outcome("{start}\ndef f(share=100 / people): pass") == "blocked [3]"
+}
+
 test "a table of functions and classes needn't wait for their calls" {
   expect outcome("def f(): pass\nclass K: pass\nf(K())\nMENU = [f, K]") == "stay [1, 2, 4]"
 }
