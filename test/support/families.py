@@ -167,3 +167,27 @@ def names_that_are_missing_at_first():
         yield Case(lines(start, "show()", "best = 10", "show()"))
         yield Case(lines(start, "show()", "from math import pi as best", "show()"))
         yield Case(lines(start, "show()", "class best: pass", "show()"), True)
+
+
+@family
+def guarded_calculations():
+    """A script that looks at a value and ends doesn't go on to crash on that value."""
+    guards = [
+        "if not n: sys.exit()",
+        "if not n: raise SystemExit",
+        "missing = not n\nif missing: sys.exit()",
+        "missing = bool(print()) or not n\nif missing: sys.exit()",
+        "def check():\n    if not n: sys.exit()\ncheck()",
+        "def stop(): sys.exit()\ndef check(x):\n    if not x: stop()\ncheck(n)",
+    ]
+    calculations = [
+        ("n = 0", "100 / n"),
+        ("n = None", "'Hi ' + n"),
+        ("n = ''", "int(n)"),
+        ("n = ()\nm = n", "m[0]"),
+        ("n = None", "n.real"),
+    ]
+    for guard, (start, value) in itertools.product(guards, calculations):
+        yield from readings(lines("import sys", start, guard), value)
+    for guard in guards:
+        yield Case(lines("import sys", "n = ()", guard, "A, B = n"))
