@@ -179,6 +179,9 @@ fn mark_reads(edit step: Step, statement: Statement, statements: [Statement], na
     step.minds.push(:changed(name))
     step.leaves.push(:used(name))
     for setter in names.get(name).setters {
+      // Work that has seen the value may have ended the script, so that this wouldn't fail.
+      if statement.calculates and setter.binding.is_checked { step.minds.push(:used(name)) }
+
       if is_work(statements[setter.statement].kind) { continue }
       for use in statements[setter.statement].uses {
         if is_read_now(use) { pending.push(use.name) }

@@ -73,6 +73,11 @@ test "a calculation waits for work that may end the script because of its values
   expect outcome("{start}\ndef f(share=100 / people): pass") == "blocked [3]"
 }
 
+test "it needn't wait for an exit that has another reason, and nor need a value that's only kept" {
+  expect outcome("W = 8\nif input(W): print(W)\nif input(): exit()\nHALF = W / 2") == "stay [1, 4]"
+  expect outcome("W = 8\nif W < 0: exit()\nclass K: size = (W, W)") == "stay [1, 3]"
+}
+
 test "a table of functions and classes needn't wait for their calls" {
   expect outcome("def f(): pass\nclass K: pass\nf(K())\nMENU = [f, K]") == "stay [1, 2, 4]"
 }

@@ -60,6 +60,9 @@ fn describe_obstacle(statements: [Statement], obstacle: Obstacle) -> Text {
     some(:changed(name)) =>
       "{subject} looks inside `{name}` as soon as it's defined, but that may be changed by line "
         + "{line}, {wait}. Use `{name}` only inside a function's body."
+    some(:used(name)) if definition.effects.is_empty() =>
+      "{subject} calculates with `{name}` as soon as it's defined, but line {line}, {wait}, may "
+        + "end the script because of that value. Use `{name}` only inside a function's body."
     some(:outside) if definition.effects.is_empty() =>
       "{subject} looks inside a value from another module as soon as it's defined, but that may be "
         + "changed by line {line}, {wait}. {move_up}"

@@ -137,6 +137,15 @@ test "so is one that work may have found to be missing" with scenarios {
   })
 }
 
+test "so is one that work may have kept from failing" with scenarios {
+  with_script("n = 0\nif n == 0: exit()\ndef f(x=1 / n): pass\n", () => {
+    expect run_command("in.py out.py") == failure(1, """
+      in.py needs changes first, so nothing was written.
+        line 3: `f` calculates with `n` as soon as it's defined, but line 2, which has to wait for main(), may end the script because of that value. Use `n` only inside a function's body.
+      """)
+  })
+}
+
 test "a script that isn't Python is refused" with scenarios {
   with_script("a = 1\nif a\n", () => {
     expect run_command("in.py out.py")

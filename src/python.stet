@@ -73,6 +73,7 @@ pub data Binding {
   is_definition: Bool,  // A `def` or a `class` sets it.
   is_predefined: Bool,  // It may have a value already, from the builtins or an `import *`.
   is_probed: Bool,  // The script may catch the NameError from reading it too early.
+  is_checked: Bool,  // Its value may decide whether the script ends early.
   annotated: List<(Position, Position)>,  // where the name starts and ends, in each `name: type`
 }
 
@@ -101,6 +102,7 @@ pub data Statement {
   reflection: Excerpt?,
   is_mutable: Bool,     // It makes something that can be changed, such as a list.
   looks_outside: Bool,  // It may look inside a list or a dict that belongs to another module.
+  calculates: Bool,     // It does more with values than keep them, so some values may make it fail.
 
   // For a block under `if __name__ == "__main__":` that has the script's own indentation, the
   // number of bytes in that header.

@@ -1,10 +1,9 @@
 """Finds which names a statement has certainly set by the time that it reaches each of its parts."""
 import ast
 
+from .library import EXITS
 from .nodes import DEFINITIONS, IMPORTS
 from .scopes import imported_names
-
-EXITS = {"exit", "quit", "sys.exit"}
 
 
 def common(states):

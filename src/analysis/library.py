@@ -27,6 +27,8 @@ CHANGING_METHODS = set(
     reverse rotate setdefault sort update""".split()
 )
 
+EXITS = {"exit", "os._exit", "quit", "sys.exit"}
+
 # These run text as code, which looks its names up in the module.
 EVALUATORS = {"eval", "cProfile.run", "doctest.testmod", "pdb.run", "profile.run"}
 

@@ -27,11 +27,11 @@ def runs_after_its_call(function):
 
 
 class Names(ast.NodeVisitor):
-    def __init__(self, source, module, flow, probed, nodes):
+    def __init__(self, source, module, flow, probes, nodes):
         self.source = source
         self.module = module
         self.flow = flow
-        self.probed = probed
+        self.probes = probes
         self.bindings = {}
         self.uses = []
 
@@ -115,7 +115,8 @@ class Names(ast.NodeVisitor):
             is_certain=name in self.flow.after,
             is_definition=isinstance(node, DEFINITIONS) or bool(earlier and earlier.is_definition),
             is_predefined=self.module.is_predefined(name),
-            is_probed=name in self.probed,
+            is_probed=name in self.probes.missing,
+            is_checked=name in self.probes.checked,
             annotated=earlier.annotated if earlier else [],
         )
 

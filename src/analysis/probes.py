@@ -1,18 +1,21 @@
-"""Finds the names that a script may try to read before they're set, and carry on without."""
+"""Finds the names that a script looks at to see whether it can go on."""
 import ast
 
-from .nodes import DEFINITIONS, stored_names
+from .library import EXITS
+from .nodes import FUNCTIONS, stored_names
 from .scopes import BUILTINS
 
 CATCHERS = {"BaseException", "Exception", "NameError"}
 
 
+def parts_of(nodes):
+    return [part for node in nodes for part in ast.walk(node)]
+
+
 def words(nodes):
     """The names and the attributes that are spelled out, so that a method is found by its name."""
-    parts = [part for node in nodes for part in ast.walk(node)]
-    return {p.id for p in parts if isinstance(p, ast.Name)} | {
-        p.attr for p in parts if isinstance(p, ast.Attribute)
-    }
+    found = (getattr(part, "id", None) or getattr(part, "attr", None) for part in parts_of(nodes))
+    return set(filter(None, found))
 
 
 def catches_missing_name(node):
@@ -24,29 +27,70 @@ def catches_missing_name(node):
     return False
 
 
-def probed_names(module, tree):
-    attempts, sources = [], {}
-    for node in ast.walk(tree):
-        if catches_missing_name(node):
-            attempts += node.body
-        elif isinstance(node, DEFINITIONS):
-            sources.setdefault(node.name, []).append(node)
-        elif isinstance(node, (ast.Assign, ast.AnnAssign)) and node.value:
-            for name in stored_names(node) & module.names:
-                sources.setdefault(name, []).append(node.value)
+class Probes:
+    def __init__(self, module, tree):
+        self.module = module
+        self.nodes = list(ast.walk(tree))
+        self.sources = {}  # For each word, the code that runs when it's used, or that made it.
+        for node in self.nodes:
+            if isinstance(node, FUNCTIONS):
+                self.sources.setdefault(node.name, []).append(node)
+            elif isinstance(node, ast.ClassDef):
+                special = [s for s in node.body if getattr(s, "name", "").startswith("__")]
+                self.sources.setdefault(node.name, []).extend(node.bases + special)
+            elif isinstance(node, (ast.Assign, ast.AnnAssign)) and node.value:
+                for name in stored_names(node) & module.names:
+                    self.sources.setdefault(name, []).append(node.value)
 
-    found = set()
-    while attempts:
-        called = {
-            part.func.id
-            for node in attempts
-            for part in ast.walk(node)
-            if isinstance(part, ast.Call) and isinstance(part.func, ast.Name)
-        }
-        if called - module.names - BUILTINS:
-            return module.names  # It was handed a function, which could be any.
+        self.missing = self.find_missing()
+        self.checked = self.find_checked()
 
-        reached = words(attempts)
-        found |= reached
-        attempts = [node for name in reached for node in sources.pop(name, [])]
-    return found
+    def reach(self, nodes):
+        """Returns these nodes, and all the code that they may lead to."""
+        found, seen = [], set()
+        while nodes:
+            found += nodes
+            fresh = words(nodes) - seen
+            seen |= fresh
+            nodes = [node for word in fresh for node in self.sources.get(word, [])]
+        return found
+
+    def find_missing(self):
+        """The names that it may read before they're set, and carry on without."""
+        attempts = self.reach([s for n in self.nodes if catches_missing_name(n) for s in n.body])
+        called = [part.func for part in parts_of(attempts) if isinstance(part, ast.Call)]
+        if {f.id for f in called if isinstance(f, ast.Name)} - self.module.names - BUILTINS:
+            return self.module.names  # It was handed a function, which could be any.
+        return words(attempts)
+
+    def find_checked(self):
+        """The names whose values may decide whether it ends early."""
+        # Start from each way to end, and go outward, and from a function to where it's mentioned.
+        parents = {child: node for node in self.nodes for child in ast.iter_child_nodes(node)}
+        mentions, pending = {}, []
+        for node in self.nodes:
+            if isinstance(node, (ast.Raise, ast.Assert)) or self.module.origin(node) in EXITS:
+                pending.append(node)
+            elif isinstance(node, (ast.Name, ast.Attribute)):
+                mentions.setdefault(getattr(node, "id", None) or node.attr, []).append(node)
+
+        conditions, seen = [], set()
+        while pending:
+            node = pending.pop()
+            if node in seen:
+                continue
+            seen.add(node)
+
+            match node:
+                case ast.If(test) | ast.While(test) | ast.Assert(test) | ast.Match(test):
+                    conditions.append(test)
+                case ast.Call(_, arguments, keywords):
+                    conditions += arguments + keywords
+                case ast.ExceptHandler():
+                    conditions += parents[node].body
+
+            if isinstance(node, FUNCTIONS):
+                pending += mentions.get(node.name, [])
+            elif node in parents:
+                pending.append(parents[node])
+        return words(self.reach(conditions))

@@ -9,9 +9,10 @@ from .effects import Effects, is_enum
 from .flow import Flow
 from .names import Names
 from .nodes import DEFINITIONS, FUNCTIONS, IMPORTS, is_bare_string, walk_scope
-from .probes import probed_names
+from .probes import Probes
 from .scopes import Module
 from .signatures import reads_own_scope, shape_of
+from .values import evaluated, is_operation
 
 CONTAINERS = (ast.List, ast.Set, ast.Dict, ast.ListComp, ast.SetComp, ast.DictComp)
 
@@ -99,7 +100,7 @@ def reflections(module, node):
     yield from (part for part in walk_scope(node) if reads_own_scope(module, part))
 
 
-def describe(source, module, effects, probed, group):
+def describe(source, module, effects, probes, group):
     def excerpts(found):
         return [Excerpt(node.lineno, source.excerpt(node)) for node in dict.fromkeys(found)]
 
@@ -108,7 +109,7 @@ def describe(source, module, effects, probed, group):
 
     nodes = [node for node in group if not is_bare_string(node)] or group
     flow = Flow(module, nodes[0].body if is_guard(nodes[0]) else nodes)
-    names = Names(source, module, flow, probed, nodes)
+    names = Names(source, module, flow, probes, nodes)
     return Statement(
         first_line=source.first_line(group[0]),
         line=nodes[0].lineno,
@@ -119,6 +120,7 @@ def describe(source, module, effects, probed, group):
         reflection=first_excerpt(part for node in nodes for part in reflections(module, node)),
         is_mutable=any(makes_mutable(module, part) for node in nodes for part in walk_scope(node)),
         looks_outside=any(map(effects.looks_outside, nodes)),
+        calculates=any(is_operation(module, part) for n in nodes for part in evaluated(module, n)),
         guard_size=guard_size(source, nodes[0]),
         bindings=list(names.bindings.values()),
         uses=names.uses,
@@ -128,5 +130,5 @@ def describe(source, module, effects, probed, group):
 def statements(source):
     module = Module(source)
     effects = Effects(module, source.tree)
-    probed = probed_names(module, source.tree)
-    return [describe(source, module, effects, probed, group) for group in groups(source)]
+    probes = Probes(module, source.tree)
+    return [describe(source, module, effects, probes, group) for group in groups(source)]

@@ -4,6 +4,8 @@ import ast
 from . import library
 from .nodes import FUNCTIONS, annotations, defaults, stored_names
 
+KEEPERS = (ast.Constant, ast.Dict, ast.Lambda, ast.List, ast.Name, ast.Set, ast.Tuple)
+
 
 def at_once(module, node):
     """Yields the parts that run as `node` does. A name such as `math.pi` is a single part."""
@@ -43,6 +45,13 @@ def evaluated(module, statement):
             types += part.bases
     skipped = {part for node in types for part in ast.walk(node)}
     return [part for part in parts if part not in skipped]
+
+
+def is_operation(module, node):
+    """Whether it does more with its operands than keep them."""
+    if isinstance(node, ast.Assign):
+        return any(isinstance(target, (ast.Tuple, ast.List)) for target in node.targets)
+    return isinstance(node, ast.expr) and not isinstance(node, KEEPERS) and not module.origin(node)
 
 
 def containers(module, node):
