@@ -149,6 +149,9 @@ test "anything that may have an effect, or depend on one, is work" {
     "PAIRS = zip('ab', 'cd')",
     "N = unknown",
     "from collections import defaultdict\nANSWERS = defaultdict(input)\nN = ANSWERS['age']",
+    "import enum\nclass C(enum.Enum):\n  R = 1\n  def __str__(self): return input()\nN = str(C.R)",
+    "from collections import defaultdict\nA = defaultdict(input)\nB = A\nN = B['age']",
+    "class K:\n  def copy(): print()\nJ = K\nN = J.copy()",
     "from helper import items\nN = len(items)",
     "from decimal import Decimal\nTHIRD = Decimal(1) / 3",
     "from pathlib import Path\nMOVED = Path('a').replace('b')",
