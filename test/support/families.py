@@ -191,3 +191,55 @@ def guarded_calculations():
         yield from readings(lines("import sys", start, guard), value)
     for guard in guards:
         yield Case(lines("import sys", "n = ()", guard, "A, B = n"))
+
+
+@family
+def hidden_calls():
+    """The script's own code keeps its turn, even where nothing looks like a call of it."""
+    body = "print('ran') or word"  # It shows when it ran, and needs a value from work.
+    hooks = [
+        (f"def __str__(self): return {body}", ["str({})", "f'{{{}}}'", "'%s' % {}"]),
+        (f"def __add__(self, other): return {body}", ["{} + 1"]),
+        (f"def __bool__(self): return bool({body})", ["not {}", "1 if {} else 2"]),
+        (f"def __iter__(self): return iter({body})", ["[*{}]", "[c for c in {}]"]),
+        (f"@property\ndef label(self): return {body}", ["{}.label"]),
+        (f"def title(self): return {body}", ["{}.title()"]),
+    ]
+    for hook, uses in hooks:
+        color = under("class Color(Enum)", lines("RED = 1", hook))
+        mixed = lines(under("class Mixin", hook), "class Color(Mixin, Enum): RED = 1")
+        for use in uses:
+            for start, value in [
+                (lines("from enum import Enum", color), "Color.RED"),
+                (lines("from enum import *", color, "ALL = [Color.RED]"), "ALL[0]"),
+                (lines("from enum import Enum", mixed), "Color.RED"),
+                (lines(under("class Thing", hook), "class Box: one = Thing()"), "Box.one"),
+            ]:
+                yield from readings(lines(start, "word = input('?')"), use.format(value))
+
+    say, work = f"def say(*_): return {body}", "word = input('?')"
+    meta = "import abc\nclass Meta(abc.ABCMeta): __repr__ = say\nclass K(metaclass=Meta): pass"
+    for start, value in [
+        ("from collections import defaultdict\nA = defaultdict(say)\nB = A", "B[1]"),
+        ("from collections import defaultdict\nA = [defaultdict(say)]", "A[0][1]"),
+        ("class K:\n    __class_getitem__ = say", "K[1]"),
+        ("class K:\n    copy = say\nJ = K", "J.copy()"),
+        (meta, "str(K)"),
+        ("", "sorted([1], **{'key': say})"),
+        ("", "[len('') for len in [say]]"),
+    ]:
+        yield from readings(lines(say, start, work), value)
+
+    truth = "from enum import Enum\nclass C(Enum):\n    A = 1\n    def __bool__(s): return not say()"
+    for start, statement, may_refuse in [
+        ("", "try: N = int('')\nexcept say() and ValueError: N = 0", False),
+        ("A = [0]", "print(A)\nN = [0 for A[0] in [5]]", False),
+        (truth, "if C.A: N = 1", False),
+        ("", "class K:\n    len = say\n    size = len('')", True),
+        ("import enum\nclass B(enum.Enum): __init__ = lambda *_: say()", "class C(B): A = 1", True),
+    ]:
+        yield Case(lines(say, start, work, statement), may_refuse)
+
+    noisy = "import abc\nclass M(abc.ABCMeta):\n    def __init__(c, *_): c.first = ALL[:]"
+    start = lines("ALL = []", noisy, "class A(metaclass=M): pass", "ALL.append(1)")
+    yield Case(lines(start, "class B(A): pass", "print(B.first)"), True)
