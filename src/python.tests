@@ -184,6 +184,14 @@ test "a definition or an import has an effect only if something runs as it's mad
       "def __init__(self): print()",
     ),
     ("def f(a=1, b=input('b?')): print(a)", "input('b?')"),
+    ("import helper\nclass K(helper.make().base): pass", "helper.make().base"),
+    (
+      "import enum\nclass C(enum.Enum):\n  R = 1\n  def __str__(self): pass\n"
+        + "def f(a: C | None = C.R, b=[C.R.value], c=\{C.R: 1}): pass",
+      "",
+    ),
+    ("import enum\nclass C(enum.Enum): R = 1\nclass Flag: c = C.R\nclass B(Flag): pass", ""),
+    ("class A:\n  size = 1\n  def __str__(self): pass\ndef f(a=A.size * 2): pass", ""),
     ("class K:\n  global n\n  n = 1", "global n"),
     ("class K:\n  def set(self):\n    global n\n    n = 1", ""),
     ("class K:\n  size = 3\n  print('made')", "print('made')"),

@@ -3,6 +3,7 @@ import ast
 import sys
 
 from . import library
+from .hooks import Hooks
 from .nodes import (
     DEFINITIONS,
     IMPORTS,
@@ -14,7 +15,7 @@ from .nodes import (
     without_attributes,
 )
 from .scopes import BUILTINS, imported_names
-from .values import Traced, at_once, containers, evaluated
+from .values import Traced, at_once, containers, evaluated, is_operation
 
 
 def is_quiet_import(module, node):
@@ -45,10 +46,6 @@ def may_vary(origin):
     return not has_capital(origin)
 
 
-def is_enum(module, node):
-    return any((module.origin(base) or "").startswith("enum.") for base in node.bases)
-
-
 def is_optional_import(node):
     return isinstance(node, ast.Try) and all(isinstance(child, IMPORTS) for child in node.body)
 
@@ -62,33 +59,20 @@ class Effects:
 
     def __init__(self, module, tree):
         self.module = module
+        self.hooks = Hooks(module, tree)
         self.definitions = {}
-        self.default_dicts = set()  # A lookup in one may call a function, and add the key.
         for node in walk_scope(tree):
             if isinstance(node, DEFINITIONS):
                 self.definitions.setdefault(node.name, []).append(node)
-            elif isinstance(node, (ast.Assign, ast.AnnAssign)):
-                if module.origin(getattr(node.value, "func", None)) == "collections.defaultdict":
-                    self.default_dicts |= stored_names(node)
-
-        classes = [node for node in ast.walk(tree) if isinstance(node, ast.ClassDef)]
-        self.members = {name for node in classes for name in module.scope_of(node).locals}
 
         # The names that can only have come from an `import *` of someone's own module.
         self.starred = set()
         if not all(map(is_standard, module.imports.get("*", []))):
             names = [part for part in at_once(module, tree) if isinstance(part, ast.Name)]
             own = {name.id for name in names if isinstance(name.ctx, ast.Store)}
-            self.starred = {name.id for name in names} - own - self.members - module.names - BUILTINS
+            own |= self.hooks.members | module.names | BUILTINS
+            self.starred = {name.id for name in names} - own
         self.foreign = Traced(module, tree, self.is_foreign)
-
-        # With any of these, the script's own code can tell when it makes a subclass.
-        self.has_class_hooks = any(
-            isinstance(node, ast.FunctionDef) and node.name == "__init_subclass__"
-            or isinstance(node, ast.ClassDef) and "type" in map(module.origin, node.bases)
-            or isinstance(node, ast.Attribute) and node.attr == "__subclasses__"
-            for node in ast.walk(tree)
-        )
 
     def in_statements(self, nodes, in_definitions=True):
         """Without `in_definitions`, it leaves out definitions, imports and their fallbacks."""
@@ -101,14 +85,16 @@ class Effects:
             elif is_optional_import(node) and not in_definitions:
                 yield from self.in_statements(node.orelse + node.finalbody, in_definitions)
             elif isinstance(node, ast.If):
-                yield from self.in_expression(node.test)
+                yield from self.in_operand(node.test)
                 yield from self.in_statements(node.body + node.orelse, in_definitions)
             elif isinstance(node, ast.Try):
                 handlers = [child for handler in node.handlers for child in handler.body]
                 parts = node.body + handlers + node.orelse + node.finalbody
                 yield from self.in_statements(parts, in_definitions)
+                yield from self.in_types(filter(None, (handler.type for handler in node.handlers)))
             elif isinstance(node, ast.Assign) and all(map(is_plain_target, node.targets)):
-                yield from self.in_expression(node.value)
+                unpacks = is_operation(self.module, node)
+                yield from (self.in_operand if unpacks else self.in_expression)(node.value)
             elif isinstance(node, ast.AnnAssign) and is_plain_target(node.target):
                 yield from self.in_types([node.annotation])
                 yield from self.in_expressions(filter(None, [node.value]))
@@ -127,17 +113,24 @@ class Effects:
             yield from self.in_types(annotations(node))
             return
 
-        if self.has_class_hooks:
-            yield from (base for base in node.bases if self.module.origin(base) is None)
+        is_enum = self.hooks.is_enum(node)  # Its members are made along with it.
+        if is_enum or self.hooks.on_subclass:
+            yield from self.hooks.own_bases(node)
         yield from self.in_types(node.bases)
         yield from (k for k in node.keywords if self.module.origin(k.value) != "abc.ABCMeta")
         yield from self.in_statements(node.body)
         yield from (p for s in node.body for p in walk_scope(s) if isinstance(p, ast.Global))
-        if is_enum(self.module, node):  # Its members are made along with it.
+        yield from self.hooks.calls_of(self.module.scope_of(node).locals, node)
+        if is_enum:
             yield from (s for s in node.body if getattr(s, "name", None) in ("__init__", "__new__"))
 
     def in_types(self, nodes):
-        return (found for found in self.in_expressions(nodes) if isinstance(found, ast.Call))
+        for found in self.in_expressions(nodes):
+            if any(isinstance(part, ast.Call) for part in ast.walk(found)):
+                yield found
+
+    def in_operand(self, node):
+        yield from [node] if self.hooks.hooked.is_in(node) else self.in_expression(node)
 
     def in_expressions(self, nodes, is_used_up=False):
         for node in nodes:
@@ -146,17 +139,18 @@ class Effects:
     def in_expression(self, node, is_used_up=False):
         if origin := self.module.origin(node):
             yield from [node] if may_vary(origin) else ()
+        elif self.hooks.may_run_in(node):
+            yield node
         elif isinstance(node, ast.Call):
             yield from self.in_call(node, is_used_up)
         elif isinstance(node, ast.Attribute) and self.is_foreign_state(node):
-            yield node
-        elif isinstance(node, ast.Subscript) and self.is_default_dict(node.value):
             yield node
         elif isinstance(node, ast.GeneratorExp) and not is_used_up:
             yield node
         elif isinstance(node, ast.Lambda):
             yield from self.in_expressions(defaults(node.args))
         elif isinstance(node, ast.comprehension):
+            yield from () if is_plain_target(node.target) else [node.target]
             yield from self.in_expression(node.iter, is_used_up=True)
             yield from self.in_expressions(node.ifs)
         else:
@@ -175,11 +169,8 @@ class Effects:
         return any(self.foreign.is_in(c) for part in parts for c in containers(self.module, part))
 
     def is_foreign_state(self, node):
-        is_own = getattr(node.value, "id", None) in self.definitions and node.attr in self.members
-        return not is_own and not has_capital(node.attr) and self.foreign.is_in(node.value)
-
-    def is_default_dict(self, node):
-        return isinstance(node, ast.Name) and node.id in self.default_dicts
+        is_steady = self.hooks.is_member(node) or has_capital(node.attr)
+        return not is_steady and self.foreign.is_in(node.value)
 
     def in_call(self, node, is_used_up):
         origin = self.module.origin(node.func) or ""
@@ -195,7 +186,8 @@ class Effects:
             or method in library.QUIET_METHODS
             or (method == "replace" and len(node.args) > 1)  # With one, it's a Path's.
         )
-        if not is_quiet or any(keyword.arg == "key" for keyword in node.keywords):
+        labels = {keyword.arg for keyword in node.keywords}  # A `**` has none, and may hide a key.
+        if not is_quiet or "key" in labels or (None in labels and origin in library.SORTERS):
             yield node
             return
 

@@ -7,6 +7,7 @@ def names(module, words):
 
 # These have finished with a generator or a key function by the time that they return.
 CONSUMERS = set("all any dict frozenset list max min set sorted sum tuple".split())
+SORTERS = {"max", "min", "sorted"}
 CONSUMING_METHODS = {"extend", "join", "sort"}
 
 # These don't change the list or dict that they're given.
@@ -58,6 +59,9 @@ CONTAINERS = set("bytearray dict list logging.getLogger set sorted".split()) | n
     "collections", "Counter OrderedDict defaultdict deque"
 )
 CONTAINER_METHODS = {"copy", "split", "splitlines"}
+
+# What an enum's base is called after `from enum import *`.
+ENUMS = set("Enum Flag IntEnum IntFlag StrEnum".split())
 
 # Reading one of these uses it up, so it's only constant if it's used up at once.
 ITERATORS = {"enumerate", "reversed", "zip"}

@@ -5,7 +5,7 @@ import re
 from stet import Excerpt, Kind, Statement
 
 from . import library
-from .effects import Effects, is_enum
+from .effects import Effects
 from .flow import Flow
 from .names import Names
 from .nodes import DEFINITIONS, FUNCTIONS, IMPORTS, is_bare_string, walk_scope
@@ -81,10 +81,10 @@ def kind_of(effects, nodes):
     return Kind.work if any(map(effects.reads_outside_state, nodes)) else Kind.assignment
 
 
-def makes_mutable(module, node):
+def makes_mutable(module, hooks, node):
     if isinstance(node, ast.ClassDef):
         has_attributes = any(isinstance(s, (ast.Assign, ast.AnnAssign)) for s in node.body)
-        return (has_attributes or node.name in module.opened) and not is_enum(module, node)
+        return (has_attributes or node.name in module.opened) and not hooks.is_enum(node)
     if isinstance(node, FUNCTIONS):
         return node.name in module.opened
     if isinstance(node, ast.Call):
@@ -108,6 +108,7 @@ def describe(source, module, effects, probes, group):
         return next(iter(excerpts(found)), None)
 
     nodes = [node for node in group if not is_bare_string(node)] or group
+    parts = [part for node in nodes for part in walk_scope(node)]
     flow = Flow(module, nodes[0].body if is_guard(nodes[0]) else nodes)
     names = Names(source, module, flow, probes, nodes)
     return Statement(
@@ -118,7 +119,7 @@ def describe(source, module, effects, probes, group):
         shape=shape_of(source, module, nodes),
         effects=excerpts(effects.in_statements(nodes)),
         reflection=first_excerpt(part for node in nodes for part in reflections(module, node)),
-        is_mutable=any(makes_mutable(module, part) for node in nodes for part in walk_scope(node)),
+        is_mutable=any(makes_mutable(module, effects.hooks, part) for part in parts),
         looks_outside=any(map(effects.looks_outside, nodes)),
         calculates=any(is_operation(module, part) for n in nodes for part in evaluated(module, n)),
         guard_size=guard_size(source, nodes[0]),

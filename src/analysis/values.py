@@ -88,6 +88,7 @@ class Traced:
                 elif isinstance(part, ast.Name):
                     made_from.setdefault(part.id, []).extend(names)
 
+        self.has_sources = any(map(is_source, at_once(module, tree)))
         self.names = set()
         while pending:
             name = pending.pop()
@@ -95,7 +96,7 @@ class Traced:
             pending += made_from.pop(name, [])
 
     def is_in(self, node):
-        return any(
+        return self.has_sources and any(
             self.is_source(part) or isinstance(part, ast.Name) and part.id in self.names
             for part in at_once(self.module, node)
         )
