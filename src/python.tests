@@ -208,6 +208,7 @@ test "a definition or an import has an effect only if something runs as it's mad
 
 test "code that reaches variables by their names is found" {
   expect last_statement("def f(): return globals()['a']").reflection?.text == "globals"
+  expect last_statement("def f():\n  from __main__ import a").reflection is not none
   expect last_statement("print(vars())").reflection?.text == "vars()"
   expect last_statement("def f(x): return locals(), vars(x)").reflection is none
 }

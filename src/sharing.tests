@@ -28,6 +28,8 @@ test "a variable that other code may set remains shared" {
   expect fate_after("def g():\n  global n\n  n += 1") == "reassigned on 5"
   expect fate_after("def g():\n  global n") == "declared on 4"
   expect fate_after("eval('n')") == "evaluated on 3"
+  expect fate_after("from timeit import timeit\ntimeit('f()', 'from __main__ import f')")
+    == "evaluated on 4"
   expect fate("def n(): pass\nn = n()") == "set_early on 1"
   expect fate("if __name__ == '__main__':\n  def n(): pass") == "is_definition on 1"
 }
