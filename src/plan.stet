@@ -130,6 +130,11 @@ pub fn make(script: Script) -> Plan? {
     every statement in script.statements { statement.kind is not :definition_in_work }
   }
 
+  // Nothing is moved if some code reaches variables by their names.
+  claim if succeeds and result is not none {
+    every statement in script.statements { statement.reflection is none }
+  }
+
   claim if fails Refused { problems: listed } {
     not listed.is_empty() and reports(script.statements, listed)
   }
@@ -145,8 +150,9 @@ pub fn make(script: Script) -> Plan? {
 fn arrange_or_refuse(statements: [Statement], steps: [Step]) -> List<Bool> {
   proved require dependencies.models(steps, statements)
   claim if succeeds {
-    is_safe_order(statements, result)
-      and every statement in statements { statement.kind is not :definition_in_work }
+    is_safe_order(statements, result) and every statement in statements {
+      statement.kind is not :definition_in_work and statement.reflection is none
+    }
   }
 
   claim if fails Refused { problems: listed } {
@@ -311,7 +317,8 @@ fn is_organized(statements: [Statement]) -> Bool {
 fn unmovable(statements: [Statement]) -> List<Problem> {
   claim every problem in result { fits(statements, problem) }
   claim every i, statement in statements {
-    if statement.kind is :definition_in_work { result.has(:inside_work(i)) }
+    (if statement.kind is :definition_in_work { result.has(:inside_work(i)) })
+      and if statement.reflection is not none { result.has(:reflection(i)) }
   }
 
   var problems = List<Problem>()

@@ -243,3 +243,35 @@ def hidden_calls():
     noisy = "import abc\nclass M(abc.ABCMeta):\n    def __init__(c, *_): c.first = ALL[:]"
     start = lines("ALL = []", noisy, "class A(metaclass=M): pass", "ALL.append(1)")
     yield Case(lines(start, "class B(A): pass", "print(B.first)"), True)
+
+
+@family
+def names_in_text():
+    """Code that finds a variable or a function by its name still finds it, or it's refused."""
+    start = lines("n = input()", "def draw(): print(n)")
+    for work in [
+        "import timeit\ntimeit.timeit('draw()', 'from __main__ import draw', number=1)",
+        "from timeit import Timer\nTimer('print(__main__.n)', setup='import __main__').timeit(1)",
+        "import builtins\nbuiltins.eval('draw()')",
+        "import pgzrun\npgzrun.go()",
+        "import unittest\ndef setUpModule(): draw()\n"
+        "class T(unittest.TestCase):\n    def test(self): pass\nunittest.main()",
+    ]:
+        yield Case(lines(start, work))
+
+    for value in [
+        "globals()['n']",
+        "builtins.globals()['n']",
+        "sys.modules[__name__].n",
+        "sys._getframe().f_globals['n']",
+        "inspect.currentframe().f_globals['n']",
+        "(lambda: 0).__globals__['n']",
+        "__import__('__main__').n",
+        "importlib.import_module(__name__).n",
+        "__annotations__",
+    ]:
+        imports = "import builtins, importlib, inspect, sys\nn: str = input()"
+        yield Case(lines(imports, f"print({value})"), True)
+        yield Case(lines(imports, f"def get(): return {value}", "print(get())"), True)
+    yield Case(lines(start, "def get():\n    from __main__ import n\n    print(n)", "get()"), True)
+    yield Case(lines("import sys", start, "print(sys._getframe().f_locals['draw']())"), True)
