@@ -131,7 +131,7 @@ fn describe_sharing(shared: Shared) -> Text {
   match shared.why {
     :reassigned => "{who} reassigns it on {line}"
     :declared => "{line} declares it global, though no function reassigns it"
-    :evaluated => "{line} runs text as code, which may use any variable"
+    :evaluated => "{line} runs code that finds things by their names, and may use any variable"
     :set_early => "{line} sets it, and has to stay with the definitions"
     :is_definition => "it's a definition under the `__name__` test on {line}"
     :in_class => "{who} needs it on {line}, and a class can't be given parameters"

@@ -20,7 +20,7 @@ pub type Access =
   | calls
   | assigns    // It gives the name a new value from inside a function.
   | declares   // It names it in a `global` statement.
-  | evaluates  // It runs text as code, as `eval` does, so it may use any name.
+  | evaluates  // It looks names up as it runs, as `eval` does, so it may use any of them.
 
 pub type Timing =
   | now      // as the statement itself runs

@@ -6,7 +6,7 @@ import ./python { Access, Call, LineNumber, Statement }
 pub type Why =
   | reassigned       // A function gives it a new value.
   | declared         // It's named in a `global` statement.
-  | evaluated        // Code that's made from text may use it.
+  | evaluated        // Code that looks names up as it runs may use it.
   | set_early        // A statement that stays sets it too.
   | is_definition    // It's a function or a class under the `__name__` test.
   | in_class         // A class needs it.

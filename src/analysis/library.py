@@ -30,11 +30,15 @@ CHANGING_METHODS = set(
 
 EXITS = {"exit", "os._exit", "quit", "sys.exit"}
 
-# These run text as code, which looks its names up in the module.
-EVALUATORS = {"eval", "cProfile.run", "doctest.testmod", "pdb.run", "profile.run"}
+# These look names up in the module, as text that's run as code does.
+EVALUATORS = set(
+    "eval cProfile.run doctest.testmod pdb.run pgzrun.go profile.run unittest.main".split()
+)
 
 # These can reach the module's variables in ways that can't be followed.
 REFLECTORS = {"__main__", "exec", "globals", "sys.modules"}
+REFLECTING_ATTRIBUTES = {"__globals__", "f_globals", "f_locals"}
+IMPORTERS = {"__import__", "importlib.import_module"}  # when they're given the script's own name
 SCOPE_READERS = {"dir", "locals", "vars"}  # when they're called with no arguments
 
 # Importing one of these does something that the user sees.

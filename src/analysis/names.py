@@ -1,5 +1,6 @@
 """Finds the module's names that a statement sets and uses."""
 import ast
+import re
 from contextlib import contextmanager
 
 from stet import Access, Binding, Call, Timing, Use
@@ -88,8 +89,7 @@ class Names(ast.NodeVisitor):
     def use(self, node, access, call=None):
         """Visits an expression, where `access` is what's done with it if it's just a name."""
         if self.module.origin(node) in library.EVALUATORS:
-            for name in sorted(self.module.names):
-                self.record(name, node, Access.evaluates)
+            self.evaluate(node)
 
         if isinstance(node, (ast.Attribute, ast.Subscript)):
             self.use(node.value, access if access == Access.changes else Access.reads)
@@ -99,6 +99,10 @@ class Names(ast.NodeVisitor):
             self.visit(node)
         elif node.id in self.module.names and is_global(self.scopes, node.id):
             self.record(node.id, node, Access.holds if self.in_annotation else access, call)
+
+    def evaluate(self, node):
+        for name in sorted(self.module.names):
+            self.record(name, node, Access.evaluates)
 
     def bind(self, name, node):
         scopes = [scope for scope in self.scopes if scope.kind != "comprehension"]
@@ -127,6 +131,11 @@ class Names(ast.NodeVisitor):
             self.use(node, Access.reads)
         elif not any(node.id in s.locals for s in self.scopes[-1:] if s.kind == "comprehension"):
             self.bind(node.id, node)
+
+    def visit_Constant(self, node):
+        # Text that imports the script is going to be run, as timeit's setup is.
+        if isinstance(node.value, str) and re.search(r"\b(from|import)\s+__main__", node.value):
+            self.evaluate(node)
 
     def visit_Attribute(self, node):
         self.use(node, Access.reads if isinstance(node.ctx, ast.Load) else Access.changes)

@@ -121,12 +121,12 @@ class Module:
         """Returns a name such as "len" or "math.pi" for what's built in or imported, or None."""
         if isinstance(node, ast.Attribute):
             parent = self.origin(node.value)
-            return parent and f"{parent}.{node.attr}"
+            return parent and f"{parent}.{node.attr}".removeprefix("builtins.")
         if not isinstance(node, ast.Name) or node.id in self.assigned:
             return None
         if node.id in self.imports:
             origin, *others = self.imports[node.id]
-            return None if others else origin
+            return None if others else origin.removeprefix("builtins.")
         return node.id if node.id in BUILTINS else None
 
 

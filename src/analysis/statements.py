@@ -95,8 +95,19 @@ def makes_mutable(module, hooks, node):
     return isinstance(node, (*CONTAINERS, ast.Starred))
 
 
+def reflects(module, node):
+    match node:
+        case ast.ImportFrom("__main__") | ast.Name("__annotations__"):
+            return True
+        case ast.Attribute(attr=name) if name in library.REFLECTING_ATTRIBUTES:
+            return True
+        case ast.Call(function, [ast.Name("__name__") | ast.Constant("__main__"), *_]):
+            return module.origin(function) in library.IMPORTERS
+    return module.origin(node) in library.REFLECTORS
+
+
 def reflections(module, node):
-    yield from (part for part in ast.walk(node) if module.origin(part) in library.REFLECTORS)
+    yield from (part for part in ast.walk(node) if reflects(module, part))
     yield from (part for part in walk_scope(node) if reads_own_scope(module, part))
 
 
