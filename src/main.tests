@@ -146,6 +146,15 @@ test "so is one that work may have kept from failing" with scenarios {
   })
 }
 
+test "so is an annotation that does something, since main() wouldn't run it" with scenarios {
+  with_script("name: input('Who? ')\nprint('Hello')\n", () => {
+    expect run_command("in.py out.py") == failure(1, """
+      in.py needs changes first, so nothing was written.
+        line 1: `input('Who? ')` is written as a type, after a colon, so Python wouldn't run it inside main(). If it's meant as the value, use `=`.
+      """)
+  })
+}
+
 test "a script that isn't Python is refused" with scenarios {
   with_script("a = 1\nif a\n", () => {
     expect run_command("in.py out.py")
