@@ -275,3 +275,22 @@ def names_in_text():
         yield Case(lines(imports, f"def get(): return {value}", "print(get())"), True)
     yield Case(lines(start, "def get():\n    from __main__ import n\n    print(n)", "get()"), True)
     yield Case(lines("import sys", start, "print(sys._getframe().f_locals['draw']())"), True)
+
+
+@family
+def annotations_with_effects():
+    """No effect is lost, though a function skips some code that the top level runs."""
+    statements = ["a: print(1)", "a: print(1) = 2", "XS[0]: print(1) = 2", "a: XS[len(input('?'))]"]
+    places = [
+        "{}",
+        "for _ in XS:\n    {}",
+        "if __name__ == '__main__':\n    {}",
+        "print(0); {}",
+        "{}\ndef change():\n    global a\n    a = 3",
+    ]
+    for place, statement in itertools.product(places, statements):
+        yield Case(lines("XS = [0, 0]", place.format(statement)), True)
+
+    # These are run wherever they are.
+    for definition in ["def f(a: print(1)): pass", "class K: a: print(1)"]:
+        yield Case(lines("print(0)", under("if __name__ == '__main__'", definition)))
