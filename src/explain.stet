@@ -29,6 +29,12 @@ fn describe_problem(statements: [Statement], problem: Problem) -> List<(Int, Tex
         "can reach any variable by its name, so none can be moved safely. Use a dict instead."
       [(Int(excerpt.line), "`{excerpt.text}` {advice}")]
     }
+    :annotation(index) => {
+      excerpt = statements[index].annotation else panic("it was listed for its annotation")
+      advice = "is written as a type, after a colon, so Python wouldn't run it inside main(). "
+        + "If it's meant as the value, use `=`."
+      [(Int(excerpt.line), "`{excerpt.text}` {advice}")]
+    }
   }
 }
 

@@ -7,7 +7,7 @@ import ./python { Script, Statement }
 import ./rewrite { Main }
 import ./schedule { Obstacle, Role, Step }
 import ./sharing { Placed, Shared }
-import ./terms { conflict, defines, does_work, follows_from_work, sets }
+import ./terms { conflict, defines, does_work, follows_from_work, needs_top_level, sets }
 
 // A function with its new parameters, which are in the order that the script first sets them.
 pub data Receiver { statement: Size, name: Text, variables: List<Text> }
@@ -20,7 +20,11 @@ pub data Plan {
 }
 
 // Each number is a position in Script.statements.
-pub type Problem = depends_on_work(Obstacle) | inside_work(Size) | reflection(Size)
+pub type Problem =
+  | depends_on_work(Obstacle)
+  | inside_work(Size)
+  | reflection(Size)
+  | annotation(Size)
 
 pub data Refused { problems: List<Problem> }
 
@@ -104,6 +108,7 @@ spec fn fits(statements: [Statement], problem: Problem) -> Bool {
   match problem {
     :inside_work(i) => i < statements.size and statements[i].kind is :definition_in_work
     :reflection(i) => i < statements.size and statements[i].reflection is not none
+    :annotation(i) => i < statements.size and statements[i].annotation is not none
     :depends_on_work(obstacle) => obstacle.definition < statements.size
       and defines(statements[obstacle.definition])
       and any i in 0..obstacle.definition { does_work(statements[i]) }
@@ -130,9 +135,9 @@ pub fn make(script: Script) -> Plan? {
     every statement in script.statements { statement.kind is not :definition_in_work }
   }
 
-  // Nothing is moved if some code reaches variables by their names.
+  // Nothing is moved if some code only works at the top level.
   claim if succeeds and result is not none {
-    every statement in script.statements { statement.reflection is none }
+    every statement in script.statements { not needs_top_level(statement) }
   }
 
   claim if fails Refused { problems: listed } {
@@ -151,7 +156,7 @@ fn arrange_or_refuse(statements: [Statement], steps: [Step]) -> List<Bool> {
   proved require dependencies.models(steps, statements)
   claim if succeeds {
     is_safe_order(statements, result) and every statement in statements {
-      statement.kind is not :definition_in_work and statement.reflection is none
+      statement.kind is not :definition_in_work and not needs_top_level(statement)
     }
   }
 
@@ -318,13 +323,15 @@ fn unmovable(statements: [Statement]) -> List<Problem> {
   claim every problem in result { fits(statements, problem) }
   claim every i, statement in statements {
     (if statement.kind is :definition_in_work { result.has(:inside_work(i)) })
-      and if statement.reflection is not none { result.has(:reflection(i)) }
+      and (if statement.reflection is not none { result.has(:reflection(i)) })
+      and if statement.annotation is not none { result.has(:annotation(i)) }
   }
 
   var problems = List<Problem>()
   for index, statement in statements {
     if statement.kind is :definition_in_work { problems.push(:inside_work(index)) }
     if statement.reflection is not none { problems.push(:reflection(index)) }
+    if statement.annotation is not none { problems.push(:annotation(index)) }
   }
 
   problems

@@ -100,6 +100,8 @@ pub data Statement {
   effects: List<Excerpt>,  // its parts that may have an effect
   // its first part that reaches variables by their names, as `globals()` does
   reflection: Excerpt?,
+  // its first effect in a variable's annotation, which Python would skip inside a function
+  annotation: Excerpt?,
   is_mutable: Bool,     // It makes something that can be changed, such as a list.
   looks_outside: Bool,  // It may look inside a list or a dict that belongs to another module.
   calculates: Bool,     // It does more with values than keep them, so some values may make it fail.

@@ -12,6 +12,10 @@ pub spec fn may_act(statement: Statement) -> Bool {
   does_work(statement) or statement.kind is :star_import or statement.effects.size > 0
 }
 
+pub spec fn needs_top_level(statement: Statement) -> Bool {
+  statement.reflection is not none or statement.annotation is not none
+}
+
 pub spec fn sets(statement: Statement, name: Text) -> Bool {
   any binding in statement.bindings { binding.name == name }
 }

@@ -130,6 +130,9 @@ def describe(source, module, effects, probes, group):
         shape=shape_of(source, module, nodes),
         effects=excerpts(effects.in_statements(nodes)),
         reflection=first_excerpt(part for node in nodes for part in reflections(module, node)),
+        annotation=first_excerpt(
+            effects.in_types(part.annotation for part in parts if isinstance(part, ast.AnnAssign))
+        ),
         is_mutable=any(makes_mutable(module, effects.hooks, part) for part in parts),
         looks_outside=any(map(effects.looks_outside, nodes)),
         calculates=any(is_operation(module, part) for n in nodes for part in evaluated(module, n)),
