@@ -45,6 +45,14 @@ test "so does one that's needed where no parameter can be added" {
   expect fate_after("print(f'\{f()=}')") == "in_f_string on 3"
 }
 
+test "only a function's own code sees its parameter, and only while that runs" {
+  expect fate("def g(x=(n for _ in 'a')): pass\nn = input()") == "not_a_function on 1"
+  expect fate_after("def listcomp(): return [n for n in 'a'], n") == "to [f listcomp]"
+  expect fate_after("def g(a=(g := 1), b=(h := 2)): n") == "not_a_function on 3"
+  expect fate_after("class Q:\n  def extend(self, x): pass\nQ().extend(f() for _ in 'a')\nn = 0")
+    == "read_later on 5"
+}
+
 test "so does one that a call can't supply" {
   expect fate_after("def g(n): f()") == "hidden on 3"
   expect fate_after("[f() for n in 'ab']") == "hidden on 3"
