@@ -294,3 +294,29 @@ def annotations_with_effects():
     # These are run wherever they are.
     for definition in ["def f(a: print(1)): pass", "class K: a: print(1)"]:
         yield Case(lines("print(0)", under("if __name__ == '__main__'", definition)))
+
+
+@family
+def shapes_of_function():
+    """A function sees the value that it saw before, whatever its name and wherever it reads it."""
+    shapes = [
+        "def {0}(): return n",
+        "def {0}(): return [n for n in 'ab'], {{n for n in 'a'}}, {{n: 1 for n in 'a'}}, n",
+        "def {0}(): return list(n for n in 'ab'), n",
+        "def {0}(x=lambda: n): return x()",
+        "def {0}(x=(n for _ in 'a')): return list(x)",
+        "def {0}(x=[(n for _ in 'a')]): return list(x[0])",
+        "def {0}(x=({0} := 1), y=(other := 2)): return n",
+    ]
+    for shape, name in itertools.product(shapes, ["f", "top", "listcomp", "setcomp", "genexpr"]):
+        yield Case(lines(shape.format(name), "n = input()", f"print({name}())"))
+
+    # These have the names of methods that would have finished with their argument at once.
+    for method, later, use in [
+        ("extend", "n for _ in 'a'", "*kept"),
+        ("join", "n for _ in 'a'", "*kept"),
+        ("sort", "key=lambda: n", "kept()"),
+    ]:
+        keeper = f"class K:\n    def {method}(self, key): return key"
+        reader = f"def f(): return K().{method}({later})"
+        yield Case(lines(keeper, reader, "n = 1", "kept = f()", "n = 2", f"print({use})"))
