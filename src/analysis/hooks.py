@@ -11,9 +11,9 @@ COMPREHENSIONS = (ast.DictComp, ast.GeneratorExp, ast.ListComp, ast.SetComp)
 class Hooks:
     def __init__(self, module, tree):
         self.module = module
-        classes = [node for node in ast.walk(tree) if isinstance(node, ast.ClassDef)]
+        classes = module.classes
         self.class_names = {node.name for node in classes}
-        self.members = {name for node in classes for name in module.scope_of(node).locals}
+        self.members = module.members
         self.has_special_members = any(map(self.has_special_member, classes))
 
         # With any of these, the script's own code can tell when it makes a subclass.

@@ -148,8 +148,9 @@ class Names(ast.NodeVisitor):
         access = Access.changes if method in library.CHANGING_METHODS else Access.calls
         self.use(node.func, access, self.describe_call(node))
 
-        is_consumer = origin in library.CONSUMERS or method in library.CONSUMING_METHODS
-        is_reader = origin in library.READERS or method in library.CONSUMING_METHODS
+        is_known_method = method in library.CONSUMING_METHODS and method not in self.module.members
+        is_consumer = origin in library.CONSUMERS or is_known_method
+        is_reader = origin in library.READERS or is_known_method
         calls_key = is_consumer and origin != "dict"
         keywords = [(keyword.arg, keyword.value) for keyword in node.keywords]
         for label, argument in [(None, argument) for argument in node.args] + keywords:

@@ -52,6 +52,9 @@ class Module:
 
         self.functions = {node.name for node in source.tree.body if isinstance(node, FUNCTIONS)}
 
+        self.classes = [node for node in ast.walk(source.tree) if isinstance(node, ast.ClassDef)]
+        self.members = {name for node in self.classes for name in self.scope_of(node).locals}
+
         self.deleted = set()
         for node in walk_scope(source.tree):
             match node:
@@ -101,7 +104,8 @@ class Module:
 
     def index_tables(self, table):
         for child in table.get_children():
-            self.tables[child.get_name(), child.get_lineno()] = child
+            if ".0" not in child.get_identifiers():  # A comprehension has a name like a def's.
+                self.tables[child.get_name(), child.get_lineno()] = child
             declared = [s for s in child.get_symbols() if s.is_declared_global()]
             self.assigned |= {s.get_name() for s in declared if s.is_assigned()}
             self.index_tables(child)

@@ -16,14 +16,16 @@ def shape_of(source, module, nodes):
                 return Shape.decorated
             if function.args.kwarg:
                 return Shape.any_keywords
-            if not has_lambda_in_header(function) and not lists_its_locals(module, function):
+            if has_plain_header(function) and not lists_its_locals(module, function):
                 return Shape.plain(signature_of(source, function))
     return Shape.other
 
 
-def has_lambda_in_header(function):
+def has_plain_header(function):
+    """Whether it sets no other name, and leaves no code that runs later without the parameters."""
     header = defaults(function.args) + annotations(function)
-    return any(isinstance(part, ast.Lambda) for node in header for part in ast.walk(node))
+    others = (ast.GeneratorExp, ast.Lambda, ast.NamedExpr)
+    return not any(isinstance(part, others) for node in header for part in ast.walk(node))
 
 
 def reads_own_scope(module, node):
