@@ -119,6 +119,12 @@ test "so is each of several definitions in one block" with scenarios {
   })
 }
 
+test "and an import * in a block that has a definition too" with scenarios {
+  with_script("if __name__ == '__main__':\n  from turtle import *\n  def f(): pass\n", () => {
+    expect run_command("in.py out.py").stderr.contains("line 1: `import *` is inside work")
+  })
+}
+
 test "so is one that looks inside another module's list" with scenarios {
   with_script("from words import ALL\nmix(ALL)\ndef f(word=ALL[0]): pass\n", () => {
     expect run_command("in.py out.py") == failure(1, """
