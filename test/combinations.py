@@ -38,7 +38,7 @@ def check(case):
 
     organized, explanation = organize(case.script)
     if organized is None:
-        assert case.may_refuse, explanation
+        assert case.may_refuse and case.must_name in explanation, explanation
         return
 
     after = run(organized, "script.py")

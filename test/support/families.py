@@ -13,6 +13,7 @@ FAMILIES = {}
 class Case:
     script: str
     may_refuse: bool = False
+    must_name: str = ""  # what a refusal has to mention
 
 
 def family(function):
@@ -320,3 +321,13 @@ def shapes_of_function():
         keeper = f"class K:\n    def {method}(self, key): return key"
         reader = f"def f(): return K().{method}({later})"
         yield Case(lines(keeper, reader, "n = 1", "kept = f()", "n = 2", f"print({use})"))
+
+
+@family
+def blocks_with_a_star():
+    """A refusal names all that has to be moved, so that once is enough."""
+    headers = ["if __name__ == '__main__'", "if input()", "for _ in 'a'", "if True"]
+    others = ["", "def f(): pass", "class K: pass\ndef f(): pass"]
+    for header, other in itertools.product(headers, others):
+        block = under(header, lines("from math import *", other))
+        yield Case(lines("e = input()", block), True, must_name="`import *`")
