@@ -91,7 +91,9 @@ fn is_missing_until(statements: [Statement], index: Size, name: Str) -> Bool {
 // A statement such as an `if` may have several definitions in it.
 fn labels(statement: Statement) -> List<Text> {
   defined = statement.bindings.filter(binding => binding.is_definition)
-  if defined.is_empty() { ["`import *`"] } else { defined.map(binding => "`{binding.name}`") }
+  var found = defined.map(binding => "`{binding.name}`")
+  if statement.has_star { found.push("`import *`") }
+  found
 }
 
 fn label(statement: Statement) -> Text {

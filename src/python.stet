@@ -102,6 +102,7 @@ pub data Statement {
   reflection: Excerpt?,
   // its first effect in a variable's annotation, which Python would skip inside a function
   annotation: Excerpt?,
+  has_star: Bool,       // There's an `import *` in it.
   is_mutable: Bool,     // It makes something that can be changed, such as a list.
   looks_outside: Bool,  // It may look inside a list or a dict that belongs to another module.
   calculates: Bool,     // It does more with values than keep them, so some values may make it fail.

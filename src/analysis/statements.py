@@ -133,6 +133,7 @@ def describe(source, module, effects, probes, group):
         annotation=first_excerpt(
             effects.in_types(part.annotation for part in parts if isinstance(part, ast.AnnAssign))
         ),
+        has_star=any(map(is_star_import, parts)),
         is_mutable=any(makes_mutable(module, effects.hooks, part) for part in parts),
         looks_outside=any(map(effects.looks_outside, nodes)),
         calculates=any(is_operation(module, part) for n in nodes for part in evaluated(module, n)),
