@@ -43,6 +43,7 @@ fn organize(name: Str, file: [u8]) -> Organized {
       stays == chosen.stays
         and main == chosen.main
         and edited.statements == script.statements
+        and edited.indent == script.indent
         and edited.lines == parameters.edited_lines(script, chosen)
     }
   }
@@ -114,6 +115,11 @@ spec fn came_from_organize(file: [u8]) -> Bool {
 }
 
 fn run(options: Options) {
+  // It's the script that's organized.
+  claim before organize(_, file) {
+    any io.read(path, _) returned found { identical(path, options.script.path()) and found == file }
+  }
+
   // Nothing is written for a script that was refused.
   claim before save(_, _) { organize returned _ }
   claim never uses files except [io.read, io.is_same_file, io.save, io.save_new]

@@ -14,6 +14,11 @@ data Row { text: Text, origin: Size? = none }
 pub fn organized(script: Script, stays: [Bool], main: Main?) -> Text {
   require stays.size == script.statements.size
 
+  // What's proved about the layout is about this script and this plan.
+  claim before lay_out(laid, found, staying, function) {
+    laid == script and found == blocks.split(script) and staying == stays and function == main
+  }
+
   lay_out(script, blocks.split(script), stays, main).map(row => row.text).join("\n") + "\n"
 }
 
