@@ -121,6 +121,7 @@ test "constants are plain assignments" {
     "import pygame\nLEFT = pygame.K_LEFT",
     "try:\n  import pygame\nexcept ImportError:\n  pygame = None\nLEFT = pygame.K_LEFT",
     "import pygame\nclass Ship(pygame.Sprite): size = 3\nSIZE = Ship.size",
+    "from settings import *\nfrom pathlib import Path\nHERE = Path(__file__).parent",
     "import string\nLETTERS = string.ascii_lowercase\nCAPITALS = LETTERS.upper()",
     "NAMES = \{i: w.upper() for i, w in enumerate('a b'.split())}",
     "double = lambda x: print(x)",

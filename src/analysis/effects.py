@@ -70,7 +70,7 @@ class Effects:
         if not all(map(is_standard, module.imports.get("*", []))):
             names = [part for part in at_once(module, tree) if isinstance(part, ast.Name)]
             own = {name.id for name in names if isinstance(name.ctx, ast.Store)}
-            own |= module.members | module.names | BUILTINS
+            own |= module.members | module.names | BUILTINS | {"__file__"}
             self.starred = {name.id for name in names} - own
         self.foreign = Traced(module, tree, self.is_foreign)
 
