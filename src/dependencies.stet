@@ -109,6 +109,7 @@ fn mark_sets(edit step: Step, statement: Statement, known: Set<Text>) {
     step.minds.push(:set(binding.name))
 
     // A function may mention a name that's first set further down, since it's only read in a call.
+    // Reading it too early is a crash, unless it means something already or that's caught.
     if binding.is_predefined or binding.is_probed or known.has(binding.name) {
       step.minds.push(:used(binding.name))
     }

@@ -10,6 +10,7 @@ pub data NotPython { line: LineNumber?, message: Text }
 // How the file was stored, so that the organized one can be stored in the same way.
 pub data Format { encoding: Text, newline: Text }
 
+// A bare string counts as one string, even if it's written as several in a row.
 pub data Line { text: Text, starts_in_string: Bool }
 
 pub type Access =

@@ -55,7 +55,7 @@ def is_plain_target(node):
 
 
 class Effects:
-    """Each method yields the nodes that may have an effect, in the order that they're written."""
+    """Each `in_` method yields the nodes that may have an effect."""
 
     def __init__(self, module, tree):
         self.module = module

@@ -13,12 +13,11 @@ class Hooks:
         self.module = module
         classes = module.classes
         self.class_names = {node.name for node in classes}
-        self.members = module.members
         self.has_special_members = any(map(self.has_special_member, classes))
 
         # With any of these, the script's own code can tell when it makes a subclass.
         self.on_subclass = (
-            "__init_subclass__" in self.members
+            "__init_subclass__" in module.members
             or any(map(self.has_metaclass, classes))
             or any(getattr(node, "attr", None) == "__subclasses__" for node in ast.walk(tree))
         )
@@ -53,7 +52,7 @@ class Hooks:
         return has_property or any(name.startswith("_") and name.endswith("_") for name in names)
 
     def is_hooked(self, node):
-        """Whether it makes such an object without any work, so that a constant could use it."""
+        """Whether it makes an object that can run such code, and that a constant could use."""
         if isinstance(node, ast.Call):
             return self.module.origin(node.func) == "collections.defaultdict"
         if not isinstance(node, ast.ClassDef):
@@ -70,22 +69,24 @@ class Hooks:
 
     def is_member(self, node):
         """Whether it's a name such as `Color.RED`, which one of the script's classes sets."""
-        return getattr(node.value, "id", None) in self.class_names and node.attr in self.members
+        owner = getattr(node.value, "id", None)
+        return owner in self.class_names and node.attr in self.module.members
 
     def may_run_in(self, node):
         """Whether this part itself may run the script's code, though it looks like Python's own."""
         match node:
             case ast.Attribute() if self.is_member(node):
                 return False
-            case ast.Attribute(attr="name" | "value") if node.attr not in self.members:
+            case ast.Attribute(attr="name" | "value") if node.attr not in self.module.members:
                 return False
-            case ast.Call(ast.Attribute(owner, method)) if method in self.members:
+            case ast.Call(ast.Attribute(owner, method)) if method in self.module.members:
                 if self.classes.is_in(owner):
                     return True
             case _ if isinstance(node, COMPREHENSIONS):  # Its variable may hide a builtin.
-                if self.calls_of({n for g in node.generators for n in stored_names(g.target)}, node):
+                own = {name for each in node.generators for name in stored_names(each.target)}
+                if self.calls_of(own, node):
                     return True
 
-        hashes = isinstance(node, (ast.Dict, ast.Set)) and "__hash__" in self.members
+        hashes = isinstance(node, (ast.Dict, ast.Set)) and "__hash__" in self.module.members
         uses_operands = hashes or is_operation(self.module, node)
         return uses_operands and any(map(self.hooked.is_in, ast.iter_child_nodes(node)))

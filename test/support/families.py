@@ -143,7 +143,8 @@ def registered_functions():
     ]
     for registry, work in registries:
         yield from readings(lines("n = 0", registry.format("global n; n = 5"), work), "n")
-        yield from readings(lines("XS = []", registry.format("list.append(XS, 1)"), work), "len(XS)")
+        adds = registry.format("list.append(XS, 1)")
+        yield from readings(lines("XS = []", adds, work), "len(XS)")
 
         first, second = "def say(): print(1)", "def say(): print(2)"
         yield Case(lines(first, registry.format("say()"), work, second, work), True)
@@ -231,7 +232,7 @@ def hidden_calls():
     ]:
         yield from readings(lines(say, start, work), value)
 
-    truth = "from enum import Enum\nclass C(Enum):\n    A = 1\n    def __bool__(s): return not say()"
+    truth = "import enum\nclass C(enum.Enum):\n    A = 1\n    def __bool__(s): return not say()"
     for start, statement, may_refuse in [
         ("", "try: N = int('')\nexcept say() and ValueError: N = 0", False),
         ("A = [0]", "print(A)\nN = [0 for A[0] in [5]]", False),
