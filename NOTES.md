@@ -4,6 +4,11 @@
 - **Does "reported before anything is moved" mean that the command stops?** It's taken to: every such definition is listed, and no file is written.
 - **Is an import a statement with effects?** One from the standard library is taken to have none, unless only some systems have the module, as with `msvcrt`, or it takes a name that the script sets, as after `sys.stdout = log`. Any other may have some, so if it comes after work, it keeps its turn inside `main()`.
 - **Does a `def` or `class` inside a loop, or under an `if` that asks for input, depend on deferred work?** It's taken to, since it couldn't be imported afterward. One under the script's own `__name__` test never could be, so it just moves along.
+- **Should a definition be refused when it only might depend on work?** It is, since a wrong file is worse than a refusal. For example, `color = COLORS["red"]` in a class is refused after any work if `COLORS` is imported. The alternative is to trust the other module, and miss a list that the work has shuffled.
+- **Should a script that uses `multiprocessing` be refused?** It isn't, but its workers may lack the variables that `main()` sets. The alternatives are a refusal, or a warning in the explanation.
+- **Should `main()`'s objects live until Python exits?** They don't, which a thread, an `atexit` function or a `__del__` can notice. The alternative is to leave every variable shared in a script that has one of those.
+- **Should every calculation wait for every possible exit?** It only waits for an exit that depends on its values, so broken code below a plain `exit()` now fails on import. The alternative would refuse ordinary definitions that come after such work.
+- **May a bare string become a docstring?** It may, which only `__doc__`, `help` and `doctest` notice. The alternative is to write `pass` above it.
 
 ## Rules that must always hold
 1. Running the organized file does what my script did: statements with effects keep their order, and every function sees the values that it saw before.
@@ -15,10 +20,15 @@
 
 ## Other rules
 - A constant is set by one statement, from literals, other constants and a few calls that are known to have no effect, and is never visibly changed. A list or dict that's passed to a function that may change it is a variable, unless its name is in capitals.
-- A value that's read from a class, a function or a logger waits for earlier work that may have set its attributes. Looking a key up in a `defaultdict` counts as an effect, and so does `global` in a class's body.
+- A value that's read from a class, a function or a logger waits for earlier work that may have set its attributes. `global` in a class's body counts as an effect, and so does using a `defaultdict`, or an object whose special methods or properties could run the script's own code. Just keeping one, as in `color=Color.RED`, doesn't.
+- Another module's attribute is only constant if its own name begins with a capital. A value that looks inside one, as `WORDS[0]` or `len(WORDS)` does, waits for any earlier work.
+- A calculation waits for earlier work that may end the script because of the values that it uses. A name isn't set before earlier work that may catch the `NameError` from reading it.
+- Work is taken to run any function that an unknown decorator was given.
+- In a `try` that only imports, what the `except` does is part of the import. Its `else` and `finally` are like any other code.
 - A variable's first value stays at the top level if the variable is shared or a definition needs it, provided that it doesn't depend on work.
 - A variable also remains shared wherever passing it could change what happens, as when a method, a decorated function or a callback reads it, or a function declares it `global`. The explanation gives the reason for each.
-- `eval`, `doctest.testmod` and the like make every variable shared. A script with work to move is refused if it uses `exec`, `globals`, `sys.modules`, `__main__`, or `locals()`, `vars()` or `dir()` at its top level.
+- `eval`, `doctest.testmod`, `unittest.main`, `pgzrun.go`, text that imports `__main__` and the like make every variable shared. A script with work to move is refused if it uses `exec`, `globals`, `sys.modules`, `__annotations__` or a frame's variables, if it imports itself, or if it calls `locals()`, `vars()` or `dir()` at its top level.
+- A variable's annotation that has an effect, as in `name: input()`, is refused, since Python wouldn't run it inside `main()`.
 - New parameters come last. They're keyword-only if the function has defaults or a `*`.
 - Inside `main()`, a shared variable with an annotation is written `(name): str = ...`, since Python allows no other form there.
 - A definition with an effect, such as an unknown decorator, stays and is explained if it comes before all work. After work it's refused, and so is an `import *`.

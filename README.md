@@ -31,7 +31,7 @@ src/analysis uses Python's `ast` and `symtable`, in a sandbox, to report what ea
 **Proved,** for the plan that the command really uses. The proofs take Python's facts as given: where each statement lies, whether it's work or has an effect, and which names it sets and uses. They don't rule out a panic.
 - **Order.** All work waits, and no definition does. No statement overtakes another if both have effects, or if one sets a name that the other itself sets or reads. A script is only copied as it is if its only work is a call under the `__name__` test.
 - **Variables.** One that a function reassigns is shared. A shared one is nobody's new parameter, and is on the `global` list if `main()` sets it. Any other that `main()` sets is set by nothing that stays, and is a parameter of each function that stays and reads it.
-- **Refusals.** A script is refused if a definition is inside work, or is tied to work that has to move by a chain of such effects and names, and each such statement is listed. Anything else that's listed is a definition that comes after work, or code that reaches variables by their names.
+- **Refusals.** A script is refused if a definition is inside work, or is tied to work that has to move by a chain of such effects and names, and each such statement is listed. Nothing is moved if Python finds code that only works at the top level, such as `globals()` or an annotation with an effect. Anything else that's listed is such code, or a definition that comes after work.
 - **Lines.** Each line is written exactly once, apart from blank ones and the script's own `__name__` test. What stays comes before what waits, each in its original order. A statement moves together with the comments inside it, beside it and right above it. Adding parameters only inserts text, and moving a line only indents it.
 - **Files.** Only OUTPUT is ever written, and only once organizing has succeeded and OUTPUT has been found not to be the script. No file is replaced without `--force`. That test comes just before the save, so it wouldn't see a link that another program made in between.
 
@@ -39,17 +39,21 @@ src/analysis uses Python's `ast` and `symtable`, in a sandbox, to report what ea
 
 **Only tested:**
 - finding Python's facts, and never running the script
-- dependencies through a function's body or a changed list, and that a refusal was really needed
+- dependencies through a function's body, a changed list, another module, an early exit or a caught `NameError`, and that a refusal was really needed
 - the other reasons for sharing a variable, and handing one on through a function that doesn't read it
 - what's inserted for a parameter or an argument, and where
 - the new lines, such as `def main():`, `global` and blank ones, that waiting lines do get indented, and the final joining and encoding
-- comments below a statement or apart from it, and the wording of explanations and refusals
+- comments below a statement or apart from it, bare strings, and the wording of explanations and refusals
 
 Besides the examples, test/same_behavior.py makes 200 random scripts that print, ask, write files, import other modules and end early. About half are accepted. Python runs those before and after, with several sets of answers, and they have to do the same things in the same order. Importing one may only do what the explanation listed, and each statement and comment has to be where it says. A refusal has to name each definition that was seen to depend on work as the script ran, and none that a cautious reading would clear.
 
-**Not covered:**
-- A script that crashed may now crash at another point, or get further. For example, a constant such as `1 / 0` now fails before any work is done, even if the script would have exited before it got there.
-- A constant is trusted not to run the script's own code through a special method or a property, as `str(Color.RED)` does if the enum has a `__str__`.
-- A bare string that ends up first in the file or in `main()` becomes its docstring.
-- Objects that only `main()` refers to are freed when it returns, and not as Python exits.
-- Other modules aren't read. They're trusted not to reach into the script's variables, or to change their own names that begin with a capital.
+test/combinations.py tries what random scripts seldom reach, such as imported lists, special methods and registered functions. A real Python runs and imports several hundred small scripts, which combine the ways to write each of those.
+
+**Not covered.** In these cases the organized script may behave differently, with no warning:
+- A script that crashed may now crash at another point, or get further. A constant or an import that always fails now does so before any work is done, even if the script would have exited before it got there. It only waits for an exit that depends on the values that it's calculated from.
+- A bare string that ends up first in the file or in `main()` becomes its docstring, and a docstring that shares its line with work moves with it.
+- Objects that only `main()` refers to are freed when it returns, and not as Python exits. So a temporary file may be gone while a thread still needs it.
+- Where `multiprocessing` starts a worker by importing the script, as on Windows and macOS, the worker has none of the variables that `main()` sets.
+- Other modules aren't read. They're trusted not to reach into the script's variables or call its functions by name, apart from those in NOTES.md, and not to reassign their own names that begin with a capital. Such a name is taken for a number under an operator such as `*` or `==`, so `DECK = CARDS * 2` may overtake a shuffle of an imported `CARDS`.
+- Work is trusted not to change Python itself, as by adding or replacing a builtin, or by setting the locale or a filter for warnings.
+- A name such as `__n` inside a class isn't known to mean the variable `_Class__n`.
