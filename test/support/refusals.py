@@ -115,11 +115,19 @@ def changeable(body):
     return found
 
 
+def tested_before_ending(node):
+    """The names in each condition that has an ending under it."""
+    branches = [part for part in ast.walk(node) if isinstance(part, ast.If)]
+    endings = [part for part in branches if re.search(r"\b(exit|raise)\b", ast.unparse(part))]
+    return {name for part in endings for name in reads(part.test)}
+
+
 def allowed(script):
     """Those after work that may do something, or touch a name that it may have touched."""
     body = ast.parse(script).body
     found, has_work, may_change = set(), False, changeable(body)
     known, unsettled = set(dir(builtins)), set(re.findall(r"global (\w+)", script))
+    tested = set()
     work_lines = {node.lineno for node in body if is_work(node)}  # A line moves as a whole.
     for node in body:
         is_plain = isinstance(node, DEFINITIONS + IMPORTS) or ast.unparse(node) in IMPORT_LINES
@@ -132,10 +140,12 @@ def allowed(script):
             or reads(node) & unsettled
             or sets(node) & (known | unsettled)
             or (reads(node) - held(node)) & may_change
+            or (reads(node) & tested and any(isinstance(p, ast.BinOp) for p in at_once(node)))
         ):
             found |= defined_in(node)
             unsettled |= sets(node)
         known |= sets(node) | reads(node)
+        tested |= tested_before_ending(node)
     return found
 
 
