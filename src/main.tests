@@ -264,3 +264,91 @@ test "each part of a statement that had to stay is explained" with scenarios {
       """)
   })
 }
+
+const repeated_by_workers = "each worker process repeats this work as it starts, but wouldn't if "
+  + "it were inside main(). Move it into a function that the workers call, or under the "
+  + "`__name__` test and pass its results as arguments."
+
+test "work that each worker process repeats is refused" with scenarios {
+  filled = """
+    import multiprocessing
+
+    TABLE = \{}
+    for i in range(4):
+        TABLE[i] = i * i
+
+    def look(n):
+        return TABLE.get(n)
+
+    if __name__ == "__main__":
+        multiprocessing.set_start_method("spawn")
+        with multiprocessing.Pool(2) as pool:
+            print(pool.map(look, [1, 2, 3]))
+    """
+
+  loaded = """
+    from concurrent.futures import ProcessPoolExecutor
+
+    def load_rate():
+        return 3
+
+    def scale(n):
+        return n * rate
+
+    rate = load_rate()
+
+    if __name__ == "__main__":
+        with ProcessPoolExecutor(2) as pool:
+            print(list(pool.map(scale, [1, 2, 3])))
+    """
+
+  (script, line) = each((filled, 4), (loaded, 9))
+  with_script(script, () => {
+    expect run_command("in.py out.py") == failure(1, """
+      in.py needs changes first, so nothing was written.
+        line {line}: {repeated_by_workers}
+      """)
+
+    expect read_file("out.py") is none
+  })
+}
+
+test "each such statement is listed, beside any other problems" with scenarios {
+  script = """
+    import multiprocessing
+    n = input()
+    def f(x=n): pass
+    if __name__ == "__main__":
+        print(1)
+    print(2)
+    """
+
+  with_script(script, () => {
+    expect run_command("in.py out.py") == failure(1, """
+      in.py needs changes first, so nothing was written.
+        line 2: {repeated_by_workers}
+        line 3: `f` needs `n` as soon as it's defined, but that's set by line 2, which has to wait for main(). Use `n` only inside a function's body.
+        line 6: {repeated_by_workers}
+      """)
+  })
+}
+
+test "a script with all its work under the __name__ test may start workers" with scenarios {
+  script = """
+    from concurrent.futures import ProcessPoolExecutor
+    import multiprocessing
+
+    def square(n):
+        return n * n
+
+    if __name__ == "__main__":
+        multiprocessing.set_start_method("spawn")
+        with ProcessPoolExecutor(2) as pool:
+            print(list(pool.map(square, [1, 2, 3])))
+    """
+
+  with_script(script, () => {
+    expect run_command("in.py out.py").stdout
+      == "Wrote out.py.\nmain() now does the work of lines 7-10.\n"
+  })
+}
