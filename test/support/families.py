@@ -332,3 +332,48 @@ def blocks_with_a_star():
     for header, other in itertools.product(headers, others):
         block = under(header, lines("from math import *", other))
         yield Case(lines("e = input()", block), True, must_name="`import *`")
+
+
+@family
+def worker_processes():
+    """A worker that starts afresh sees what it saw before, or the line that it needs is named."""
+    pools = [
+        ("import multiprocessing", "multiprocessing.Pool(1)"),
+        ("from multiprocessing.pool import Pool as P", "P(1)"),
+        ("def pool():\n    import multiprocessing as mp\n    return mp.Pool(1)", "pool()"),
+        ("import importlib", "importlib.import_module('multiprocessing').Pool(1)"),
+        ("from concurrent import futures", "futures.ProcessPoolExecutor(1)"),
+        ("from concurrent.futures import ProcessPoolExecutor as P", "P(1)"),
+    ]
+    tests = [
+        "if __name__ == '__main__':\n    {}",
+        "if __name__ == '__main__':\n    {}\nelse:\n    pass",
+        "if __name__ == '__main__' and look:\n    {}",
+        "if __name__ != '__main__':\n    pass\nelse:\n    {}",
+        "try:\n    if '__main__' == __name__: {}\nexcept KeyboardInterrupt:\n    print('bye')",
+    ]
+
+    def script(pool, test, above="", below=""):
+        setup, start = pool
+        work = f"helper.start_afresh(); print(list({start}.map(look, [1])))"
+        look = "def look(n): return n in TABLE"
+        return lines("import helper", setup, "TABLE = []", look, above, test.format(work), below)
+
+    def needing(text, needed):
+        number = text.splitlines().index(needed) + 1
+        return Case(text, True, must_name=f"line {number}: each worker")
+
+    for pool, test in [*((p, tests[0]) for p in pools), *((pools[0], t) for t in tests[1:])]:
+        yield Case(script(pool, test))
+        yield needing(script(pool, test, above="TABLE.append(1)"), "TABLE.append(1)")
+
+    for needed in ["for i in [1]: TABLE += [i]", "TABLE = [int(repr(1))]", "TABLE = [1]"]:
+        yield needing(script(pools[0], tests[0], above=needed), needed)
+        yield needing(script(pools[0], tests[0], below=needed), needed)
+    for needed in ["    TABLE.append(1)", "    TABLE = [1]"]:
+        yield needing(script(pools[0], tests[0], below=f"else:\n{needed}"), needed)
+
+    # No worker can see these.
+    for above in ["results = []\nresults = [1]", "n = 1\nn = 2\ndef show(): print(n)"]:
+        yield Case(script(pools[0], tests[0], above))
+    yield Case(lines("import multiprocessing", "n = input()", "print(n)"))

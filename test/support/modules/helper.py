@@ -28,3 +28,10 @@ def command(function):
 def run():
     for function in commands:
         function()
+
+
+def start_afresh():
+    """Has workers start as they do on Windows and macOS."""
+    import multiprocessing
+
+    multiprocessing.set_start_method("spawn")
