@@ -22,7 +22,7 @@ Now one function can be tried by itself:
 
 Line numbers are those of your original. If the output exists already, add `--force` to replace it. A shared variable that the work sets has no value after an import, so a test has to set it.
 
-If a definition depends on the work, as `def greet(who=name)` does after `name = input()`, the command lists each such line with what to do about it, and writes nothing. It exits with 1 then, or if the script isn't valid Python, and with 2 for trouble with an option or a file.
+If a definition depends on the work, as `def greet(who=name)` does after `name = input()`, the command lists each such line with what to do about it, and writes nothing. It does the same for work outside the `__name__` test of a script that starts worker processes, since each worker repeats that work. It exits with 1 then, or if the script isn't valid Python, and with 2 for trouble with an option or a file.
 
 ## How it works
 src/analysis uses Python's `ast` and `symtable`, in a sandbox, to report what each statement sets, uses and may do. The Stet modules decide from there: `schedule` says what stays, `sharing` what's passed, and `blocks`, `parameters` and `rewrite` move and edit the script's own lines. `terms` has the words that the claims use, and src/proofs has their lemmas.
@@ -31,7 +31,7 @@ src/analysis uses Python's `ast` and `symtable`, in a sandbox, to report what ea
 **Proved,** for the plan that the command really uses. The proofs take Python's facts as given: where each statement lies, whether it's work or has an effect, and which names it sets and uses. They don't rule out a panic.
 - **Order.** All work waits, and no definition does. No statement overtakes another if both have effects, or if one sets a name that the other itself sets or reads. A script is only copied as it is if its only work is a call under the `__name__` test.
 - **Variables.** One that a function reassigns is shared. A shared one is nobody's new parameter, and is on the `global` list if `main()` sets it. Any other that `main()` sets is set by nothing that stays, and is a parameter of each function that stays and reads it.
-- **Refusals.** A script is refused if a definition is inside work, or is tied to work that has to move by a chain of such effects and names, and each such statement is listed. Nothing is moved if Python finds code that only works at the top level, such as `globals()` or an annotation with an effect. Anything else that's listed is such code, or a definition that comes after work.
+- **Refusals.** A script is refused if a definition is inside work, or is tied to work that has to move by a chain of such effects and names, and each such statement is listed. Nothing is moved if Python finds code that only works at the top level, such as `globals()` or an annotation with an effect. If a script starts workers and has a `__name__` test, no work outside that test is moved, and nor is a statement there that sets a shared variable which a function or a class uses. A refusal lists all such work. Anything else that's listed is top-level-only code, a statement outside such a test, or a definition that comes after work.
 - **Lines.** Each line is written exactly once, apart from blank ones and the script's own `__name__` test. What stays comes before what waits, each in its original order. A statement moves together with the comments inside it, beside it and right above it. Adding parameters only inserts text, and moving a line only indents it.
 - **Files.** Only OUTPUT is ever written, and only once organizing has succeeded and OUTPUT has been found not to be the script. No file is replaced without `--force`. That test comes just before the save, so it wouldn't see a link that another program made in between.
 
@@ -53,7 +53,7 @@ test/combinations.py tries what random scripts seldom reach, such as imported li
 - A script that crashed may now crash at another point, or get further. A constant or an import that always fails now does so before any work is done, even if the script would have exited before it got there. It only waits for an exit that depends on the values that it's calculated from.
 - A bare string that ends up first in the file or in `main()` becomes its docstring, and a docstring that shares its line with work moves with it.
 - Objects that only `main()` refers to are freed when it returns, and not as Python exits. So a temporary file may be gone while a thread still needs it.
-- Where `multiprocessing` starts a worker by importing the script, as on Windows and macOS, the worker has none of the variables that `main()` sets.
+- A worker process that imports the script, as on Windows and macOS, has none of the variables that `main()` sets. That's only looked for if the script itself imports `multiprocessing` or names `ProcessPoolExecutor`, and has a `__name__` test. So workers that another module starts aren't noticed.
 - Other modules aren't read. They're trusted not to reach into the script's variables or call its functions by name, apart from those in NOTES.md, and not to reassign their own names that begin with a capital. Such a name is taken for a number under an operator such as `*` or `==`, so `DECK = CARDS * 2` may overtake a shuffle of an imported `CARDS`.
 - Work is trusted not to change Python itself, as by adding or replacing a builtin, or by setting the locale or a filter for warnings.
 - A name such as `__n` inside a class isn't known to mean the variable `_Class__n`.

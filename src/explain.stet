@@ -35,6 +35,13 @@ fn describe_problem(statements: [Statement], problem: Problem) -> List<(Int, Tex
         + "If it's meant as the value, use `=`."
       [(Int(excerpt.line), "`{excerpt.text}` {advice}")]
     }
+    :repeated_by_workers(index) => {
+      line = statements[index].unguarded_line else panic("it was listed for being outside the test")
+      advice = "each worker process repeats this work as it starts, but wouldn't if it were inside "
+        + "main(). Move it into a function that the workers call, or under the `__name__` test and "
+        + "pass its results as arguments."
+      [(Int(line), advice)]
+    }
   }
 }
 

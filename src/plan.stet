@@ -7,7 +7,9 @@ import ./python { Script, Statement }
 import ./rewrite { Main }
 import ./schedule { Obstacle, Role, Step }
 import ./sharing { Placed, Shared }
-import ./terms { conflict, defines, does_work, follows_from_work, needs_top_level, sets }
+import ./terms {
+  conflict, defines, does_work, follows_from_work, needs_top_level, runs_in_workers, sets,
+}
 
 // A function with its new parameters, which are in the order that the script first sets them.
 pub data Receiver { statement: Size, name: Text, variables: List<Text> }
@@ -25,6 +27,7 @@ pub type Problem =
   | inside_work(Size)
   | reflection(Size)
   | annotation(Size)
+  | repeated_by_workers(Size)
 
 pub data Refused { problems: List<Problem> }
 
@@ -89,13 +92,36 @@ spec fn receives(receivers: [Receiver], function: Int, variable: Text) -> Bool {
   }
 }
 
-// There's a problem for each definition that's inside work or follows from it, and each problem is
-// of the right kind for its statement.
-spec fn reports(statements: [Statement], problems: [Problem]) -> Bool {
-  (every i, statement in statements {
+// A worker never runs main(). So it loses no work, and no value that a function finds in the
+// module.
+spec fn workers_miss_nothing(script: Script, plan: Plan) -> Bool {
+  every i, statement in script.statements {
+    if runs_in_workers(script, statement) and not plan.stays[i] {
+      not does_work(statement) and every binding in statement.bindings {
+        not is_found_in_module(script.statements, plan, binding.name)
+      }
+    }
+  }
+}
+
+spec fn is_found_in_module(statements: [Statement], plan: Plan, variable: Text) -> Bool {
+  plan.shared.has(variable) and any j, statement in statements {
+    plan.stays[j] and any use in statement.uses { use.name == variable and use.timing is not :now }
+  }
+}
+
+// There's a problem for each definition that's inside work or follows from it, and for all work
+// that workers repeat. Each problem is of the right kind for its statement.
+spec fn reports(script: Script, problems: [Problem]) -> Bool {
+  (every i, statement in script.statements {
     (if statement.kind is :definition_in_work { problems.has(:inside_work(i)) })
-      and if defines(statement) and follows_from_work(statements, i) { is_blocked(problems, i) }
-  }) and every problem in problems { fits(statements, problem) }
+      and (if does_work(statement) and runs_in_workers(script, statement) {
+        problems.has(:repeated_by_workers(i))
+      })
+      and if defines(statement) and follows_from_work(script.statements, i) {
+        is_blocked(problems, i)
+      }
+  }) and every problem in problems { fits(script, problem) }
 }
 
 spec fn is_blocked(problems: [Problem], definition: Int) -> Bool {
@@ -104,11 +130,13 @@ spec fn is_blocked(problems: [Problem], definition: Int) -> Bool {
   }
 }
 
-spec fn fits(statements: [Statement], problem: Problem) -> Bool {
+spec fn fits(script: Script, problem: Problem) -> Bool {
+  statements = script.statements
   match problem {
     :inside_work(i) => i < statements.size and statements[i].kind is :definition_in_work
     :reflection(i) => i < statements.size and statements[i].reflection is not none
     :annotation(i) => i < statements.size and statements[i].annotation is not none
+    :repeated_by_workers(i) => i < statements.size and runs_in_workers(script, statements[i])
     :depends_on_work(obstacle) => obstacle.definition < statements.size
       and defines(statements[obstacle.definition])
       and any i in 0..obstacle.definition { does_work(statements[i]) }
@@ -121,6 +149,7 @@ pub fn make(script: Script) -> Plan? {
     is_safe_order(script.statements, plan.stays)
       and shares_safely(script.statements, plan)
       and hides_nothing(script.statements, plan)
+      and workers_miss_nothing(script, plan)
   }
 
   // A script is only left as it is if importing it already starts no work.
@@ -140,32 +169,32 @@ pub fn make(script: Script) -> Plan? {
     every statement in script.statements { not needs_top_level(statement) }
   }
 
-  claim if fails Refused { problems: listed } {
-    not listed.is_empty() and reports(script.statements, listed)
-  }
+  claim if fails Refused { problems: listed } { not listed.is_empty() and reports(script, listed) }
 
   statements = script.statements
   if is_organized(statements) { return none }
 
   names = Names(statements)
   steps = dependencies.steps(statements, names)
-  settle(script, names, steps, arrange_or_refuse(statements, steps))
+  plan = settle(script, names, steps, arrange_or_refuse(script, steps))
+  problems = missed_by_workers(script, names, plan)
+  if not problems.is_empty() { fail Refused { problems } }
+  plan
 }
 
-fn arrange_or_refuse(statements: [Statement], steps: [Step]) -> List<Bool> {
-  proved require dependencies.models(steps, statements)
+fn arrange_or_refuse(script: Script, steps: [Step]) -> List<Bool> {
+  proved require dependencies.models(steps, script.statements)
   claim if succeeds {
-    is_safe_order(statements, result) and every statement in statements {
-      statement.kind is not :definition_in_work and not needs_top_level(statement)
-    }
+    is_safe_order(script.statements, result)
+      and reports(script, [])
+      and every statement in script.statements { not needs_top_level(statement) }
   }
 
-  claim if fails Refused { problems: listed } {
-    not listed.is_empty() and reports(statements, listed)
-  }
+  claim if fails Refused { problems: listed } { not listed.is_empty() and reports(script, listed) }
 
+  statements = script.statements
   proof waiting_follows_work(statements, steps, schedule.must_wait(steps), steps.size)
-  var problems = unmovable(statements)
+  var problems = unmovable(script)
   stays = schedule.arrange(steps) catch blocked {
     prove not blocked.obstacles.is_empty()
     prove every i, statement in statements {
@@ -175,7 +204,7 @@ fn arrange_or_refuse(statements: [Statement], steps: [Step]) -> List<Bool> {
     }
 
     for at, obstacle in blocked.obstacles {
-      invariant every problem in problems { fits(statements, problem) }
+      invariant every problem in problems { fits(script, problem) }
       invariant every done in blocked.obstacles[..at] { is_blocked(problems, done.definition) }
 
       problems.push(:depends_on_work(obstacle))
@@ -319,19 +348,59 @@ fn is_organized(statements: [Statement]) -> Bool {
   work is [] | [:guarded_call]
 }
 
-fn unmovable(statements: [Statement]) -> List<Problem> {
-  claim every problem in result { fits(statements, problem) }
-  claim every i, statement in statements {
+fn unmovable(script: Script) -> List<Problem> {
+  claim every problem in result { fits(script, problem) }
+  claim every i, statement in script.statements {
     (if statement.kind is :definition_in_work { result.has(:inside_work(i)) })
       and (if statement.reflection is not none { result.has(:reflection(i)) })
-      and if statement.annotation is not none { result.has(:annotation(i)) }
+      and (if statement.annotation is not none { result.has(:annotation(i)) })
+      and if does_work(statement) and runs_in_workers(script, statement) {
+        result.has(:repeated_by_workers(i))
+      }
   }
 
   var problems = List<Problem>()
-  for index, statement in statements {
+  for index, statement in script.statements {
     if statement.kind is :definition_in_work { problems.push(:inside_work(index)) }
     if statement.reflection is not none { problems.push(:reflection(index)) }
     if statement.annotation is not none { problems.push(:annotation(index)) }
+    if is_work(statement.kind) and is_repeated_by_workers(script, statement) {
+      problems.push(:repeated_by_workers(index))
+    }
+  }
+
+  problems
+}
+
+fn is_repeated_by_workers(script: Script, statement: Statement) -> Bool {
+  script.starts_workers and script.has_name_test and statement.unguarded_line is not none
+}
+
+// An assignment isn't work, but it may still wait, as a shared variable's second value does.
+fn missed_by_workers(script: Script, names: Names, plan: Plan) -> List<Problem> {
+  proved require plan.stays.size == script.statements.size,
+    lists_uses(names.by_name, script.statements)
+  claim every problem in result { fits(script, problem) }
+  claim every i, statement in script.statements {
+    every binding in statement.bindings {
+      if runs_in_workers(script, statement)
+          and not plan.stays[i]
+          and is_found_in_module(script.statements, plan, binding.name) {
+        result.has(:repeated_by_workers(i))
+      }
+    }
+  }
+
+  var problems = List<Problem>()
+  for index, statement in script.statements {
+    if plan.stays[index] or not is_repeated_by_workers(script, statement) { continue }
+    is_missed = statement.bindings.any(binding => {
+      plan.shared.has(binding.name)
+        and names.get(binding.name).mentions
+          .any(mention => plan.stays[mention.statement] and mention.use.timing is not :now)
+    })
+
+    if is_missed { problems.push(:repeated_by_workers(index)) }
   }
 
   problems

@@ -22,3 +22,24 @@ test "what that value is made from is shared too" {
 test "so is a variable that's set along with it" {
   expect plan_for("a, b = 0, []\ng = lambda: a\na += 1\nb.append(1)").shared.keys() == ["a", "b"]
 }
+
+// Returns the statements that are refused, in a script that starts workers under its test.
+fn repeated_in(code: Str) -> List<Size> {
+  script =
+    Python.read("import multiprocessing\n{code}\nif __name__ == '__main__':\n  n = go(f)\n  go()")
+  _ = make(script) catch refused {
+    return refused.problems.map(problem => {
+      :repeated_by_workers(index) = problem else panic("nothing else is wrong")
+      index
+    })
+  }
+
+  []
+}
+
+test "an assignment is only refused if a worker would miss its value" {
+  expect repeated_in("n = 1\nn = 2\ndef f(): return n") == [2]
+  expect repeated_in("n = 1\ndef f(): return n") == []
+  expect repeated_in("n = 1\nn = 2\ndef f(x=n): return x") == []
+  expect repeated_in("n = 1\nn = 2\ndef g(): return n") == []
+}

@@ -1,13 +1,30 @@
 """The Python side of python.stet."""
+import ast
 import sys
 import threading
 
+from analysis import background
+from analysis.scopes import Module
 from analysis.source import Source, check_compiles, python_errors
 from analysis.statements import statements
 from stet import Format, Script
 
 # Each call changes settings that the whole interpreter shares, so calls take turns.
 turn = threading.Lock()
+
+
+def describe(source):
+    module = Module(source)
+    nodes = list(ast.walk(source.tree))
+    return Script(
+        source.format,
+        source.lines(),
+        source.indent(),
+        statements(source, module),
+        source.identifiers(),
+        starts_workers=any(background.starts_workers(module, node) for node in nodes),
+        has_name_test=any(map(background.tests_name, nodes)),
+    )
 
 
 def read(file: bytes) -> Script:
@@ -18,10 +35,9 @@ def read(file: bytes) -> Script:
         limit = sys.getrecursionlimit()
         sys.setrecursionlimit(limit * 50)
         try:
-            found = statements(source)
+            return describe(source)
         finally:
             sys.setrecursionlimit(limit)
-        return Script(source.format, source.lines(), source.indent(), found, source.identifiers())
 
 
 def encode(text: str, format: Format) -> bytes:

@@ -108,6 +108,9 @@ pub data Statement {
   looks_outside: Bool,  // It may look inside a list or a dict that belongs to another module.
   calculates: Bool,     // It does more with values than keep them, so some values may make it fail.
 
+  // where it first does something that no `__name__` test keeps from happening on import
+  unguarded_line: LineNumber?,
+
   // For a block under `if __name__ == "__main__":` that has the script's own indentation, the
   // number of bytes in that header.
   guard_size: Size?,
@@ -121,6 +124,8 @@ pub data Script {
   indent: Text,  // one level of the script's own indentation
   statements: List<Statement>,
   identifiers: List<Text>,  // every name that the top level sets, or that anything reads
+  starts_workers: Bool,     // It imports multiprocessing, or names ProcessPoolExecutor.
+  has_name_test: Bool,      // It compares `__name__` with something.
 }
 
 pub port Python {

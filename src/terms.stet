@@ -1,6 +1,6 @@
 // The words that claims use about a statement. They're written from the rules and not from the
 // code, and the code can't call them, so one slip can't change both.
-import ./python { Statement, Use }
+import ./python { Script, Statement, Use }
 
 pub spec fn does_work(statement: Statement) -> Bool {
   statement.kind is :work | :main_call | :guarded_call | :definition_in_work
@@ -14,6 +14,11 @@ pub spec fn may_act(statement: Statement) -> Bool {
 
 pub spec fn needs_top_level(statement: Statement) -> Bool {
   statement.reflection is not none or statement.annotation is not none
+}
+
+// A worker process that starts afresh imports the script, and so runs all that's outside its test.
+pub spec fn runs_in_workers(script: Script, statement: Statement) -> Bool {
+  script.starts_workers and script.has_name_test and statement.unguarded_line is not none
 }
 
 pub spec fn sets(statement: Statement, name: Text) -> Bool {

@@ -22,6 +22,16 @@ def is_bare_string(node):
     )
 
 
+def compares_name(test, operator):
+    """Whether it compares `__name__` with "__main__" by this operator, in either order."""
+    match test:
+        case ast.Compare(ast.Name("__name__"), [found], [ast.Constant("__main__")]):
+            return isinstance(found, operator)
+        case ast.Compare(ast.Constant("__main__"), [found], [ast.Name("__name__")]):
+            return isinstance(found, operator)
+    return False
+
+
 def parameters(arguments):
     others = [arguments.vararg, *arguments.kwonlyargs, arguments.kwarg]
     return [*arguments.posonlyargs, *arguments.args, *filter(None, others)]

@@ -5,12 +5,12 @@ import re
 from stet import Excerpt, Kind, Statement
 
 from . import library
+from .background import unguarded
 from .effects import Effects
 from .flow import Flow
 from .names import Names
-from .nodes import DEFINITIONS, FUNCTIONS, IMPORTS, is_bare_string, walk_scope
+from .nodes import DEFINITIONS, FUNCTIONS, IMPORTS, compares_name, is_bare_string, walk_scope
 from .probes import Probes
-from .scopes import Module
 from .signatures import reads_own_scope, shape_of
 from .values import evaluated, is_operation
 
@@ -32,14 +32,7 @@ def groups(source):
 
 def is_guard(node):
     """Whether it's `if __name__ == "__main__":`, with no other branch."""
-    match node:
-        case ast.If(ast.Compare(left, [ast.Eq()], [right]), orelse=[]):
-            match left, right:
-                case (ast.Name("__name__"), ast.Constant("__main__")):
-                    return True
-                case (ast.Constant("__main__"), ast.Name("__name__")):
-                    return True
-    return False
+    return isinstance(node, ast.If) and compares_name(node.test, ast.Eq) and not node.orelse
 
 
 def guard_size(source, node):
@@ -137,14 +130,14 @@ def describe(source, module, effects, probes, group):
         is_mutable=any(makes_mutable(module, effects.hooks, part) for part in parts),
         looks_outside=any(map(effects.looks_outside, nodes)),
         calculates=any(is_operation(module, part) for n in nodes for part in evaluated(module, n)),
+        unguarded_line=next((node.lineno for node in unguarded(nodes)), None),
         guard_size=guard_size(source, nodes[0]),
         bindings=list(names.bindings.values()),
         uses=names.uses,
     )
 
 
-def statements(source):
-    module = Module(source)
+def statements(source, module):
     effects = Effects(module, source.tree)
     probes = Probes(module, source.tree)
     return [describe(source, module, effects, probes, group) for group in groups(source)]

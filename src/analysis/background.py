@@ -1,0 +1,49 @@
+"""Finds the code that may run apart from main(), as a worker process does."""
+import ast
+
+from .library import IMPORTERS
+from .nodes import compares_name, is_bare_string
+
+
+def imported_packages(module, node):
+    match node:
+        case ast.Import(aliases):
+            return {alias.name.partition(".")[0] for alias in aliases}
+        case ast.ImportFrom(name, level=0):
+            return {name.partition(".")[0]}
+        case ast.Call(function, [ast.Constant(str(name)), *_]):
+            if module.origin(function) in IMPORTERS:
+                return {name.partition(".")[0]}
+    return set()
+
+
+def starts_workers(module, node):
+    match node:
+        case ast.Name(name) | ast.Attribute(attr=name) | ast.alias(name):
+            return name == "ProcessPoolExecutor"
+    return "multiprocessing" in imported_packages(module, node)
+
+
+def tests_name(node):
+    operands = [node.left, *node.comparators] if isinstance(node, ast.Compare) else []
+    return any(getattr(operand, "id", None) == "__name__" for operand in operands)
+
+
+def needs_main(test):
+    if isinstance(test, ast.BoolOp) and isinstance(test.op, ast.And):
+        return any(map(needs_main, test.values))
+    return compares_name(test, ast.Eq)
+
+
+def unguarded(nodes):
+    """Yields the statements that no `__name__` test keeps from running on import."""
+    for node in nodes:
+        match node:
+            case ast.If(test, _, orelse) if needs_main(test):
+                yield from unguarded(orelse)
+            case ast.If(test, body) if compares_name(test, ast.NotEq):
+                yield from unguarded(body)
+            case ast.Try(body, _, orelse, finalbody) if not any(unguarded(body)):
+                yield from unguarded(orelse + finalbody)
+            case _ if not isinstance(node, ast.Pass) and not is_bare_string(node):
+                yield node
