@@ -352,3 +352,41 @@ test "a script with all its work under the __name__ test may start workers" with
       == "Wrote out.py.\nmain() now does the work of lines 7-10.\n"
   })
 }
+
+test "a value that's made from an imported list waits for work that changes it" with scenarios {
+  shuffled = """
+    import random
+    from cards import CARDS, WIDTH
+    random.seed(1)
+    random.shuffle(CARDS)
+    print(WIDTH)
+    EDGE = WIDTH * 2
+    DECK = CARDS * 2
+    print(DECK, EDGE)
+    """
+
+  dealt = """
+    from cards import CARDS
+    def deal(pile):
+        return pile.pop()
+    print(deal(CARDS))
+    DECK = CARDS * 2
+    print(DECK)
+    """
+
+  (script, moved, stayed) = each(
+    (shuffled, "3-5, 7-8", "line 2: `from cards import CARDS, WIDTH`"),
+    (dealt, "4-6", "line 1: `from cards import CARDS`"),
+  )
+
+  with_script(script, () => {
+    expect run_command("in.py out.py").stdout == """
+      Wrote out.py.
+      main() now does the work of lines {moved}.
+
+      These had to stay, so whatever they do still happens on import:
+        {stayed} is part of setting up the imports.
+
+      """
+  })
+}
