@@ -377,3 +377,90 @@ def worker_processes():
     for above in ["results = []\nresults = [1]", "n = 1\nn = 2\ndef show(): print(n)"]:
         yield Case(script(pools[0], tests[0], above))
     yield Case(lines("import multiprocessing", "n = input()", "print(n)"))
+
+
+@family
+def operators_on_changed_lists():
+    """An operator sees what work did to a list, wherever it was made and however it was changed."""
+    makers = [
+        ("WORDS = [1, 2, 3]", "WORDS", "WORDS"),
+        ("from helper import WORDS", "WORDS", "WORDS"),
+        ("from helper import *", "WORDS", "WORDS"),
+        ("import helper", "helper.WORDS", "helper.WORDS"),
+        ("import helper\nfrom helper import WORDS as MINE", "helper.WORDS", "MINE"),
+        ("import helper\nH = helper", "H.WORDS", "helper.WORDS"),
+        ("import helper\nH = helper", "helper.WORDS", "H.WORDS"),
+        ("try: from helper import WORDS\nexcept ImportError: WORDS = ()", "WORDS", "WORDS"),
+        ("from helper import WORDS\nMINE = WORDS", "WORDS", "MINE"),
+        ("from helper import WORDS\nMINE = WORDS\nBOTH = (MINE, 0)", "BOTH[0]", "WORDS"),
+        ("from helper import WORDS\nclass K: words = WORDS", "WORDS", "K.words"),
+        ("from helper import WORDS\nclass K: words = WORDS", "K.words", "WORDS"),
+    ]
+    for maker, changed, seen in makers:
+        yield from readings(lines(maker, f"list.clear({changed})"), f"{seen} * 2")
+
+    start = "import helper, random\nfrom helper import GRID, SEEN, WORDS"
+    for value in [
+        "2 * WORDS",
+        "WORDS == []",
+        "[] < WORDS < [9]",
+        "not WORDS",
+        "WORDS or 'none'",
+        "1 if WORDS else 2",
+        "[1 for _ in 'a' if WORDS]",
+        "'%s' % WORDS",
+        "[WORDS] == [[]]",
+        "SEEN - {1}",
+        "SEEN | {9}",
+    ]:
+        yield from readings(lines(start, "list.clear(WORDS); set.clear(SEEN)"), value)
+    yield Case(lines(start, "list.clear(WORDS)", "if WORDS: N = 1\nelse: N = 2", "print(N)"))
+
+    for work in [
+        "random.seed(1); random.shuffle(WORDS)",
+        "WORDS[0] = 5",
+        "del WORDS[0]",
+        "helper.mix(WORDS)",
+        "helper.mix(items=WORDS or [])",
+        "max([WORDS], key=list.pop)",
+        "take = WORDS.pop\ntake()",
+        "pile = WORDS\npile += [4]",
+        "for pile in [WORDS]: pile.pop()",
+        "[pile.pop() for pile in [WORDS]]",
+        "piles = {}\npiles[1] = WORDS\npiles[1].pop()",
+        "eval('WORDS.pop()')",
+        "def deal(pile): pile.pop()\ndeal(WORDS)",
+        "def deal(pile=WORDS): pile.pop()\ndeal()",
+        "def deal(): WORDS.pop()\ndef play(): deal()\nplay()",
+        "def deal(module): module.WORDS.pop()\ndeal(helper)",
+        "def deal():\n    pile = WORDS\n    pile.pop()\ndeal()",
+        "def get(): return WORDS\nget().pop()",
+        "get = lambda: WORDS\nget().pop()",
+        "class Dealer:\n    def deal(self): WORDS.pop()\nDealer().deal()",
+        "from helper import command\n@command\ndef deal(): WORDS.pop()\nhelper.run()",
+        "GRID[0].pop()",
+        "random.choice(GRID).pop()",
+        "rows = GRID * 1\nrows[0].pop()",
+    ]:
+        yield Case(lines(start, work, "KEPT = WORDS * 2, GRID == [[1]]", "print(KEPT)"))
+
+    # Nor may a definition that changes it overtake a variable that was made from it.
+    early = "deck = WORDS * 2\nclass K: first = list.pop(WORDS)"
+    yield Case(lines(start, early, "deck.append(4)", "print(deck)"))
+
+
+@family
+def imported_numbers():
+    """Work that can't change a value doesn't hold back what's calculated from it."""
+    start = "import helper, random\nfrom helper import WIDTH, WORDS"
+    for work in [
+        "print(WIDTH, helper.WIDTH)",
+        "print(f'{WIDTH}', '-' * WIDTH, '{}'.format(WIDTH), str(WIDTH + 1))",
+        "for _ in range(WIDTH): random.randint(1, WIDTH)",
+        "if WIDTH > 1: helper.copy(WIDTH // 2)",
+        "TWICE = WIDTH * 2\nprint(TWICE)",
+        "def show(): print(WIDTH)\nshow()",
+        "def unused(): helper.copy(WIDTH)\nprint()",
+        "helper.mix(WORDS); helper.mix(helper.WORDS); helper.play()",
+    ]:
+        yield Case(lines(start, work, "class K: x = WIDTH * 2, helper.WIDTH * 2", "print(K.x)"))

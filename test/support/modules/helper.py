@@ -1,6 +1,9 @@
 """Stands for another of the student's files."""
 count = 0
+WIDTH = 8
 WORDS = [1, 2, 3]
+GRID = [[1]]
+SEEN = {1, 2}
 
 
 class Player:
@@ -15,6 +18,10 @@ def play():
 
 def copy(text):
     print(text)
+
+
+def mix(items):
+    items.reverse()
 
 
 commands = []
