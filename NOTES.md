@@ -21,6 +21,7 @@
 - A constant is set by one statement, from literals, other constants and a few calls that are known to have no effect, and is never visibly changed. A list or dict that's passed to a function that may change it is a variable, unless its name is in capitals.
 - A value that's read from a class, a function or a logger waits for earlier work that may have set its attributes. `global` in a class's body counts as an effect, and so does using a `defaultdict`, or an object whose special methods or properties could run the script's own code. Just keeping one, as in `color=Color.RED`, doesn't.
 - Another module's attribute is only constant if its own name begins with a capital. A value that looks inside one, as `WORDS[0]` or `len(WORDS)` does, waits for any earlier work.
+- A value that's made from one by an operator, or by testing it, waits for earlier work that may change it. That's work which changes it visibly, calls its method, stores it, loops over it or passes it on, even under another name or inside a function. Passing it to a function of Python's that's known only to read it, such as `print`, `range` or `turtle.setup`, doesn't count. Passing it to any other does, such as your own or pygame's, since a number can't be told from a list.
 - A calculation waits for earlier work that may end the script because of the values that it uses. A name isn't set before earlier work that may catch the `NameError` from reading it.
 - Work is taken to run any function that an unknown decorator was given.
 - In a `try` that only imports, what the `except` does is part of the import. Its `else` and `finally` are like any other code.

@@ -29,7 +29,7 @@ src/analysis uses Python's `ast` and `symtable`, in a sandbox, to report what ea
 
 ## What's proved and what's tested
 **Proved,** for the plan that the command really uses. The proofs take Python's facts as given: where each statement lies, whether it's work or has an effect, and which names it sets and uses. They don't rule out a panic.
-- **Order.** All work waits, and no definition does. No statement overtakes another if both have effects, or if one sets a name that the other itself sets or reads. A script is only copied as it is if its only work is a call under the `__name__` test.
+- **Order.** All work waits, and no definition does. No statement overtakes another if both have effects, if one sets a name that the other itself sets or reads, or if the earlier one was found to change an imported value that the later one uses with an operator. A script is only copied as it is if its only work is a call under the `__name__` test.
 - **Variables.** One that a function reassigns is shared. A shared one is nobody's new parameter, and is on the `global` list if `main()` sets it. Any other that `main()` sets is set by nothing that stays, and is a parameter of each function that stays and reads it.
 - **Refusals.** A script is refused if a definition is inside work, or is tied to work that has to move by a chain of such effects and names, and each such statement is listed. Nothing is moved if Python finds code that only works at the top level, such as `globals()` or an annotation with an effect. If a script starts workers and has a `__name__` test, no work outside that test is moved, and nor is a statement there that sets a shared variable which a function or a class uses. A refusal lists all such work. Anything else that's listed is top-level-only code, a statement outside such a test, or a definition that comes after work.
 - **Lines.** Each line is written exactly once, apart from blank ones and the script's own `__name__` test. What stays comes before what waits, each in its original order. A statement moves together with the comments inside it, beside it and right above it. Adding parameters only inserts text, and moving a line only indents it.
@@ -54,6 +54,6 @@ test/combinations.py tries what random scripts seldom reach, such as imported li
 - A bare string that ends up first in the file or in `main()` becomes its docstring, and a docstring that shares its line with work moves with it.
 - Objects that only `main()` refers to are freed when it returns, and not as Python exits. So a temporary file may be gone while a thread still needs it.
 - A worker process that imports the script, as on Windows and macOS, has none of the variables that `main()` sets. That's only looked for if the script itself imports `multiprocessing` or names `ProcessPoolExecutor`, and has a `__name__` test. So workers that another module starts aren't noticed.
-- Other modules aren't read. They're trusted not to reach into the script's variables or call its functions by name, apart from those in NOTES.md, and not to reassign their own names that begin with a capital. Such a name is taken for a number under an operator such as `*` or `==`, so `DECK = CARDS * 2` may overtake a shuffle of an imported `CARDS`.
+- Other modules aren't read. They're trusted not to reach into the script's variables or call its functions by name, apart from those in NOTES.md, and not to reassign their own names that begin with a capital. `DECK = CARDS * 2` only waits for work that reaches an imported `CARDS` by that name, or by one that the script gave it. So it may overtake `cards.shuffle()`, where the other module changes its own list, and a change to a list of the standard library's.
 - Work is trusted not to change Python itself, as by adding or replacing a builtin, or by setting the locale or a filter for warnings.
 - A name such as `__n` inside a class isn't known to mean the variable `_Class__n`.

@@ -35,7 +35,7 @@ pub fn steps(statements: [Statement], names: Names) -> List<Step> {
   var found = List<Step>(), known = Set<Text>(), reached_by_work = Set<Text>()
 
   // A definition with an effect may hand its code to anyone, as a decorator that fills a menu does.
-  var handed_over = List<Use>()
+  var handed_over = List<Use>(), handed_over_changes = List<Text>()
   for index, statement in statements {
     invariant found.size == index and every i in 0..index { describes(found[i], statements[i]) }
     invariant every name in reached_by_work { is_used_by_work(found, index, name) }
@@ -71,11 +71,14 @@ pub fn steps(statements: [Statement], names: Names) -> List<Step> {
       // All work waits, so it needn't repeat the marks of earlier work.
       mark_effects(edit step, statement.uses, statements, names, edit reached_by_work)
       mark_effects(edit step, handed_over, statements, names, edit reached_by_work)
+      mark_changed_imports(edit step, handed_over_changes)
       handed_over.clear()
+      handed_over_changes.clear()
     } else if has_effect {
       var reached = Set<Text>()
       mark_effects(edit step, statement.uses, statements, names, edit reached)
       handed_over.extend(statement.uses)
+      handed_over_changes.extend(statement.changed_imports)
     } else {
       mark_reads(edit step, statement, statements, names)
     }
@@ -84,6 +87,12 @@ pub fn steps(statements: [Statement], names: Names) -> List<Step> {
     if has_effect or statement.looks_outside {
       step.leaves.push(:outside)
       step.minds.push(:outside)
+    }
+
+    if has_effect {
+      mark_changed_imports(edit step, statement.changed_imports)
+    } else {
+      mark_imported_operands(edit step, statement.imported_operands)
     }
 
     add_names(edit known, statement)
@@ -226,8 +235,29 @@ fn mark_effects(
       source = statements[setter.statement]
       if is_work(source.kind) { continue }  // That statement leaves its own marks.
       if source.is_mutable { mark_write(edit step, :changed(use.name), use.name) }
+      mark_changed_imports(edit step, source.changed_imports)
       pending.extend(source.uses)
     }
+  }
+}
+
+fn mark_changed_imports(edit step: Step, changed: [Text]) {
+  claim extends(step, old step)
+  claim every name in changed { step.leaves.has(:changed_import(name)) }
+
+  for name in changed {
+    step.leaves.push(:changed_import(name))
+    step.minds.push(:used_import(name))
+  }
+}
+
+fn mark_imported_operands(edit step: Step, operands: [Text]) {
+  claim extends(step, old step)
+  claim every name in operands { step.minds.has(:changed_import(name)) }
+
+  for name in operands {
+    step.minds.push(:changed_import(name))
+    step.leaves.push(:used_import(name))
   }
 }
 

@@ -61,10 +61,33 @@ test "an import doesn't overtake a variable that was read from another module's 
 }
 
 test "another module's numbers and types needn't wait, and nor need its lists before any work" {
-  expect outcome("from size import W\ndraw(W)\nclass K: x = int(W * 2) + 1") == "stay [1, 3]"
+  expect outcome("from size import W\nprint(W)\nclass K: x = int(W * 2) + 1") == "stay [1, 3]"
   expect outcome("from kinds import *\nprint()\ndef f(x: List[int]): pass") == "stay [1, 3]"
   expect outcome("import game\ngame.update()\nclass Ship(game.Sprite): pass") == "stay [1, 3]"
   expect outcome("from words import WORDS\nN = len(WORDS)\nshuffle(WORDS)") == "stay [1, 2]"
+}
+
+test "an operator waits for work that may change its imported operand, and for no other" {
+  expect outcome("from size import W, H\ndraw(W)\nA = W * 2\nB = H * 2\nC = W") == "stay [1, 4, 5]"
+  expect outcome("import size\ndraw(size.W)\nA = size.W * 2\nB = size.H * 2") == "stay [1, 4]"
+  expect outcome("from size import W\ndraw(W)\nclass K: x = int(W * 2) + 1") == "blocked [3]"
+  expect outcome("from size import W\nHALF = W / 2\ndraw(W)\nclass K: x = HALF") == "stay [1, 2, 4]"
+}
+
+test "passing it to a function that's known not to change it isn't such work" {
+  (start, work) = each(
+    ("import turtle", "turtle.setup(W, height=W + 20)"),
+    ("from turtle import *", "setup(W, W)"),
+    ("from turtle import setup as window", "window(W, W)"),
+    ("import math", "print(math.sqrt(W), max(W, 1))"),
+  )
+
+  expect outcome("{start}\nfrom size import W\n{work}\nEDGE = W * 2") == "stay [1, 2, 4]"
+}
+
+test "nor is calling its class, or passing on one of the standard library's constants" {
+  expect outcome("from kinds import Ship\nShip()\nEDGE = Ship.SIZE * 2") == "stay [1, 3]"
+  expect outcome("import re, size\nfind(re.I)\nFLAGS = re.I | re.M") == "stay [1, 3]"
 }
 
 test "a calculation waits for work that may end the script because of its values" {

@@ -79,7 +79,9 @@ fn describe_obstacle(statements: [Statement], obstacle: Obstacle) -> Text {
     some(:outside) if definition.effects.is_empty() =>
       "{subject} looks inside a value from another module as soon as it's defined, but that may be "
         + "changed by line {line}, {wait}. {move_up}"
-    some(:used(_) | :outside) | none => {
+    some(:changed_import(name)) => "{subject} calculates with `{name}` from another module as soon as it's defined, but that may "
+      + "be changed by line {line}, {wait}. {move_up}"
+    some(:used(_) | :used_import(_) | :outside) | none => {
       effect = definition.effects.first() else panic("only an effect can disturb earlier work")
       "{subject} runs `{effect.text}` as soon as it's defined, and that would overtake line "
         + "{line}, {wait}. {move_up}"

@@ -134,6 +134,15 @@ test "so is one that looks inside another module's list" with scenarios {
   })
 }
 
+test "so is one that calculates with a list that work may have changed" with scenarios {
+  with_script("import cards\nmix(cards.CARDS)\ndef f(deck=cards.CARDS * 2): pass\n", () => {
+    expect run_command("in.py out.py") == failure(1, """
+      in.py needs changes first, so nothing was written.
+        line 3: `f` calculates with `CARDS` from another module as soon as it's defined, but that may be changed by line 2, which has to wait for main(). Move it above line 2.
+      """)
+  })
+}
+
 test "so is one that work may have found to be missing" with scenarios {
   with_script("try: greet()\nexcept: pass\ndef greet(): pass\n", () => {
     expect run_command("in.py out.py") == failure(1, """

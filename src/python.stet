@@ -108,6 +108,11 @@ pub data Statement {
   looks_outside: Bool,  // It may look inside a list or a dict that belongs to another module.
   calculates: Bool,     // It does more with values than keep them, so some values may make it fail.
 
+  // Other modules' values, by the names that they have there: those that its code may change, even
+  // in a function's body, and those that it uses with an operator as it runs.
+  changed_imports: List<Text>,
+  imported_operands: List<Text>,
+
   // where it first does something that no `__name__` test keeps from happening on import
   unguarded_line: LineNumber?,
 

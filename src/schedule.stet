@@ -6,6 +6,8 @@ pub type Mark =
   | set(name: Text)
   | used(name: Text)
   | changed(name: Text)
+  | used_import(name: Text)  // These two go by the name that a value has in its own module.
+  | changed_import(name: Text)
   | outside  // It may read or change another module's lists, which can have any number of names.
 
 pub type Role =

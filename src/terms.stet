@@ -40,9 +40,15 @@ pub spec fn clash(earlier: Statement, later: Statement) -> Bool {
     or any binding in later.bindings { reads(earlier, binding.name) }
 }
 
+// Whether the first may change another module's value as it runs, and the second calculates with
+// it.
+pub spec fn changes_operand(changer: Statement, user: Statement) -> Bool {
+  may_act(changer) and any name in changer.changed_imports { user.imported_operands.has(name) }
+}
+
 // Whether the two can't change places.
 pub spec fn conflict(earlier: Statement, later: Statement) -> Bool {
-  (may_act(earlier) and may_act(later)) or clash(earlier, later)
+  (may_act(earlier) and may_act(later)) or clash(earlier, later) or changes_operand(earlier, later)
 }
 
 // Whether the statement is work, or a chain of conflicts leads back from it to some.

@@ -1,4 +1,5 @@
 """What's known about Python's builtins and its standard library, by their dotted names."""
+import math
 
 
 def names(module, words):
@@ -15,6 +16,19 @@ READERS = (
     CONSUMERS
     | set("enumerate isinstance len print repr reversed str zip".split())
     | names("random", "choice choices sample")
+)
+
+# These don't change it or keep it, and don't return any part of it.
+ONLOOKERS = (
+    set("abs bool chr divmod float input int isinstance len pow print range repr round str".split())
+    | {"time.sleep"}
+    | names("math", " ".join(dir(math)))
+    | names("random", "randint randrange seed uniform")
+    | names(
+        "turtle",
+        """back backward bgcolor circle color dot fillcolor forward goto left pencolor pensize right
+        screensize setheading setposition setup setx sety speed title width write""",
+    )
 )
 
 # These never look inside one.

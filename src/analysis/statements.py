@@ -2,12 +2,13 @@
 import ast
 import re
 
-from stet import Excerpt, Kind, Statement
+from stet import Access, Excerpt, Kind, Statement
 
 from . import library
 from .background import unguarded
 from .effects import Effects
 from .flow import Flow
+from .imported import Imported
 from .names import Names
 from .nodes import DEFINITIONS, FUNCTIONS, IMPORTS, compares_name, is_bare_string, walk_scope
 from .probes import Probes
@@ -104,7 +105,7 @@ def reflections(module, node):
     yield from (part for part in walk_scope(node) if reads_own_scope(module, part))
 
 
-def describe(source, module, effects, probes, group):
+def describe(source, module, effects, probes, imported, group):
     def excerpts(found):
         return [Excerpt(node.lineno, source.excerpt(node)) for node in dict.fromkeys(found)]
 
@@ -115,6 +116,7 @@ def describe(source, module, effects, probes, group):
     parts = [part for node in nodes for part in walk_scope(node)]
     flow = Flow(module, nodes[0].body if is_guard(nodes[0]) else nodes)
     names = Names(source, module, flow, probes, nodes)
+    is_evaluating = any(use.access == Access.evaluates for use in names.uses)
     return Statement(
         first_line=source.first_line(group[0]),
         line=nodes[0].lineno,
@@ -130,6 +132,8 @@ def describe(source, module, effects, probes, group):
         is_mutable=any(makes_mutable(module, effects.hooks, part) for part in parts),
         looks_outside=any(map(effects.looks_outside, nodes)),
         calculates=any(is_operation(module, part) for n in nodes for part in evaluated(module, n)),
+        changed_imports=imported.changed_by(nodes, is_evaluating),
+        imported_operands=imported.operands_of(nodes),
         unguarded_line=next((node.lineno for node in unguarded(nodes)), None),
         guard_size=guard_size(source, nodes[0]),
         bindings=list(names.bindings.values()),
@@ -140,4 +144,5 @@ def describe(source, module, effects, probes, group):
 def statements(source, module):
     effects = Effects(module, source.tree)
     probes = Probes(module, source.tree)
-    return [describe(source, module, effects, probes, group) for group in groups(source)]
+    imported = Imported(module, source.tree, effects)
+    return [describe(source, module, effects, probes, imported, group) for group in groups(source)]

@@ -7,6 +7,7 @@ spec fn describes(step: Step, statement: Statement) -> Bool {
     and (step.role is :definition) == defines(statement)
     and step.has_effect == may_act(statement)
     and marks_sets(step, statement.bindings)
+    and marks_imports(step, statement)
     and (does_work(statement)
       or (minds_reads(step, statement.uses) and leaves_reads(step, statement.uses)))
 }
@@ -14,6 +15,14 @@ spec fn describes(step: Step, statement: Statement) -> Bool {
 spec fn marks_sets(step: Step, bindings: [Binding]) -> Bool {
   every binding in bindings {
     step.leaves.has(:set(binding.name)) and step.minds.has(:set(binding.name))
+  }
+}
+
+spec fn marks_imports(step: Step, statement: Statement) -> Bool {
+  if may_act(statement) {
+    every name in statement.changed_imports { step.leaves.has(:changed_import(name)) }
+  } else {
+    every name in statement.imported_operands { step.minds.has(:changed_import(name)) }
   }
 }
 
