@@ -399,3 +399,61 @@ test "a value that's made from an imported list waits for work that changes it" 
       """
   })
 }
+
+test "variables last as long as a thread may need them" with scenarios {
+  script = """
+    import tempfile, threading, time
+
+    def report(path):
+        time.sleep(0.3)
+        print(open(path).read())
+
+    scratch = tempfile.NamedTemporaryFile("w")
+    scratch.write("hello")
+    scratch.flush()
+    threading.Thread(target=report, args=(scratch.name,)).start()
+    """
+
+  with_script(script, () => {
+    expect run_command("in.py out.py").stdout == """
+      Wrote out.py.
+      main() now does the work of lines 7-10.
+
+      These variables remain shared:
+        scratch: line 1 lets code run after main() returns, so it has to last.
+
+      """
+
+    expect (read_file("out.py") else "").contains("def main():\n    global scratch\n")
+  })
+}
+
+test "one that's shared anyway keeps its reason" with scenarios {
+  script = """
+    class Pet:
+        def __init__(self, name):
+            self.name = name
+        def __del__(self):
+            print("bye", self.name)
+
+    def rename():
+        global a
+        a.name = "Rex"
+
+    a = Pet("Ann")
+    b = Pet("Bo")
+    rename()
+    """
+
+  with_script(script, () => {
+    expect run_command("in.py out.py").stdout == """
+      Wrote out.py.
+      main() now does the work of lines 11-13.
+
+      These variables remain shared:
+        a: line 8 declares it global, though no function reassigns it.
+        b: line 4 lets code run after main() returns, so it has to last.
+
+      """
+  })
+}
