@@ -464,3 +464,42 @@ def imported_numbers():
         "helper.mix(WORDS); helper.mix(helper.WORDS); helper.play()",
     ]:
         yield Case(lines(start, work, "class K: x = WIDTH * 2, helper.WIDTH * 2", "print(K.x)"))
+
+
+@family
+def objects_that_outlast_main():
+    """Whatever runs after the last line finds each object alive, however its variable was set."""
+    look = "def look(path): print(os.path.exists(path))"
+    wait = "def wait(path): main_thread().join(); look(path)"
+    latecomers = [
+        ("import atexit", "atexit.register(look, {})"),
+        ("from atexit import register as at_end", "at_end(look, {})"),
+        ("def at_end(*call):\n    import atexit\n    atexit.register(*call)", "at_end(look, {})"),
+        (lines("from threading import *", wait), "Thread(target=wait, args=[{}]).start()"),
+    ]
+    settings = [
+        "kept = {0}\n{1}",
+        "kept: object = {0}\n{1}",
+        "kept = None\nkept = {0}\n{1}",
+        "print(bool(kept := {0}))\n{1}",
+        "for kept in [{0}]: {1}",
+        "def start(): {1}\nkept = {0}\nstart()",
+        "if __name__ == '__main__':\n    kept = {0}\n    {1}",
+    ]
+    for (setup, start), setting in itertools.product(latecomers, settings):
+        work = setting.format("tempfile.NamedTemporaryFile()", start.format("kept.name"))
+        yield Case(lines("import os, tempfile", look, setup, work))
+
+    pet = "def bye(self): print(self.name)\nclass Pet:\n    def __init__(s, name): s.name = name"
+    goodbyes = ["    def __del__(self): bye(self)", "    __del__ = bye", "Pet.__del__ = bye"]
+    orders = [
+        "a = Pet(1)\nb = Pet(2)\nc = Pet(3)",
+        "a = Pet(1)\nb = Pet(2)\ndef f():\n    global b",
+        "a = Pet(1)\nb = None\nb = Pet(2)",
+        "a = Pet(1)\nb = []\nb.append(Pet(2))",
+        "b = []\na = Pet(1)\nb.append(Pet(2))",
+        "a = Pet(1)\nb = None\ndef f():\n    global b\n    b = Pet(2)\nf()",
+        "def f():\n    global a\n    a = Pet(1)\nf()\nb = None\nb = Pet(2)",
+    ]
+    for goodbye, order in itertools.product(goodbyes, orders):
+        yield Case(lines(pet, goodbye, order, "print('end')"))
