@@ -5,7 +5,6 @@
 - **Is an import a statement with effects?** One from the standard library is taken to have none, unless only some systems have the module, as with `msvcrt`, or it takes a name that the script sets, as after `sys.stdout = log`. Any other may have some, so if it comes after work, it keeps its turn inside `main()`.
 - **Does a `def` or `class` inside a loop, or under an `if` that asks for input, depend on deferred work?** It's taken to, since it couldn't be imported afterward. One under the script's own `__name__` test never could be, so it just moves along.
 - **Should a definition be refused when it only might depend on work?** It is, since a wrong file is worse than a refusal. For example, `color = COLORS["red"]` in a class is refused after any work if `COLORS` is imported. The alternative is to trust the other module, and miss a list that the work has shuffled.
-- **Should `main()`'s objects live until Python exits?** They don't, which a thread, an `atexit` function or a `__del__` can notice. The alternative is to leave every variable shared in a script that has one of those.
 - **Should every calculation wait for every possible exit?** It only waits for an exit that depends on its values, so broken code below a plain `exit()` now fails on import. The alternative would refuse ordinary definitions that come after such work.
 - **May a bare string become a docstring?** It may, which only `__doc__`, `help` and `doctest` notice. The alternative is to write `pass` above it.
 
@@ -25,8 +24,9 @@
 - A calculation waits for earlier work that may end the script because of the values that it uses. A name isn't set before earlier work that may catch the `NameError` from reading it.
 - Work is taken to run any function that an unknown decorator was given.
 - In a `try` that only imports, what the `except` does is part of the import. Its `else` and `finally` are like any other code.
-- A variable's first value stays at the top level if the variable is shared or a definition needs it, provided that it doesn't depend on work.
+- A variable's first value stays at the top level if the variable is shared or a definition needs it, provided that it doesn't depend on work. In a script that defines `__del__`, being shared doesn't take it past work that sets a variable, since Python may free objects in the order that their variables were first set.
 - A variable also remains shared wherever passing it could change what happens, as when a method, a decorated function or a callback reads it, or a function declares it `global`. The explanation gives the reason for each.
+- In a script that imports `threading` or `atexit`, or defines `__del__`, every variable that `main()` sets remains shared, so that its object lasts until Python exits. One that has no other reason is explained by the first line with such an import or definition.
 - `eval`, `doctest.testmod`, `unittest.main`, `pgzrun.go`, text that imports `__main__` and the like make every variable shared. A script with work to move is refused if it uses `exec`, `globals`, `sys.modules`, `__annotations__` or a frame's variables, if it imports itself, or if it calls `locals()`, `vars()` or `dir()` at its top level.
 - A script that imports `multiprocessing` or names `ProcessPoolExecutor`, and has a `__name__` test, is refused for each statement of work outside that test, since each worker process repeats it. Any comparison of `__name__` counts as a test, and an `else` is outside it. If nothing else is wrong, it's also refused for an assignment or an import out there that would move into `main()` while a function finds its name in the module, such as a shared variable's second value.
 - A variable's annotation that has an effect, as in `name: input()`, is refused, since Python wouldn't run it inside `main()`.

@@ -165,6 +165,7 @@ fn describe_sharing(shared: Shared) -> Text {
     :not_set_yet => "{who} needs it, and {line} may call that function before it has a value"
     :read_later => "{who} on {line} may run after its value has changed"
     :in_f_string => "{who} needs it, and the call on {line} can't be changed inside its f-string"
+    :outlasts_main => "{line} lets code run after main() returns, so it has to last"
   }
 }
 

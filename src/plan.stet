@@ -3,7 +3,7 @@ part proofs/plan
 
 import ./dependencies { is_work }
 import ./names { Name, Names, lists_setters, lists_uses }
-import ./python { Script, Statement }
+import ./python { LineNumber, Script, Statement }
 import ./rewrite { Main }
 import ./schedule { Obstacle, Role, Step }
 import ./sharing { Placed, Shared }
@@ -76,6 +76,13 @@ spec fn hides_nothing(statements: [Statement], plan: Plan) -> Bool {
   }
 }
 
+// If code may run after main() returns, main() has no variable of its own, so it frees nothing.
+spec fn keeps_objects(script: Script, plan: Plan) -> Bool {
+  script.outlasting_line is none or every i, statement in script.statements {
+    every binding in statement.bindings { plan.stays[i] or plan.shared.has(binding.name) }
+  }
+}
+
 spec fn is_passed(statements: [Statement], plan: Plan, variable: Text) -> Bool {
   every j, statement in statements {
     if plan.stays[j] {
@@ -105,9 +112,12 @@ spec fn workers_miss_nothing(script: Script, plan: Plan) -> Bool {
 }
 
 spec fn is_found_in_module(statements: [Statement], plan: Plan, variable: Text) -> Bool {
-  plan.shared.has(variable) and any j, statement in statements {
-    plan.stays[j] and any use in statement.uses { use.name == variable and use.timing is not :now }
-  }
+  plan.shared.get(variable) is some(reason)
+    and reason.why is not :outlasts_main
+    and any j, statement in statements {
+      plan.stays[j]
+        and any use in statement.uses { use.name == variable and use.timing is not :now }
+    }
 }
 
 // There's a problem for each definition that's inside work or follows from it, and for all work
@@ -149,6 +159,7 @@ pub fn make(script: Script) -> Plan? {
     is_safe_order(script.statements, plan.stays)
       and shares_safely(script.statements, plan)
       and hides_nothing(script.statements, plan)
+      and keeps_objects(script, plan)
       and workers_miss_nothing(script, plan)
   }
 
@@ -225,19 +236,29 @@ fn settle(script: Script, names: Names, take steps: List<Step>, take stays: List
     lists_uses(names.by_name, script.statements)
   claim is_safe_order(script.statements, result.stays)
   claim shares_safely(script.statements, result) and hides_nothing(script.statements, result)
+  claim keeps_objects(script, result)
 
   // A shared variable gets its first value on import, if it can, so that the functions that use it
   // work then. That may make other variables shared in turn.
   statements = script.statements
   roles = steps.map(step => step.role)
+  end = end_of_first_values(script, steps)
   var shared = Map<Text, Shared>(), passed = Map<Text, List<Size>>()
   loop {
     invariant dependencies.models(steps, statements)
     invariant is_safe_order(statements, stays)
 
     passed = route_variables(Placed { statements, names, stays }, roles, edit shared)
-    if not keep_first_values(edit steps, names, shared) { break }
-    stays = schedule.arrange(steps) catch _ { panic("letting more stay can't block a definition") }
+    if keep_first_values(edit steps, names, shared, end) {
+      stays = schedule.arrange(steps) catch _ {
+        panic("letting more stay can't block a definition")
+      }
+    } else if script.outlasting_line is some(line) and not passed.is_empty() {
+      // This comes last, so that every other reason has been found.
+      shared = share_the_rest(names, shared, passed, line)
+    } else {
+      break
+    }
   }
 
   only_calls_main =
@@ -282,14 +303,49 @@ fn route_variables(
   passed
 }
 
-// Returns whether it changed any step.
-fn keep_first_values(edit steps: List<Step>, names: Names, shared: Map<Text, Shared>) -> Bool {
+// Returns all the variables, in the order that the script first sets them.
+fn share_the_rest(
+  names: Names,
+  shared: Map<Text, Shared>,
+  passed: Map<Text, List<Size>>,
+  line: LineNumber,
+) -> Map<Text, Shared> {
+  var all = Map<Text, Shared>()
+  for variable, _ in names.by_name {
+    if shared.get(variable) is some(reason) {
+      all[variable] = reason
+    } else if passed.has(variable) {
+      all[variable] = Shared { why: :outlasts_main, line, subject: "" }
+    }
+  }
+
+  all
+}
+
+// Python may free objects in the order that their variables were first set, and a `__del__` would
+// show that. So there, a first value can't overtake a waiting statement that sets a variable.
+fn end_of_first_values(script: Script, steps: [Step]) -> Size {
+  if not script.defines_del { return steps.size }
+  for index, waits in schedule.must_wait(steps) {
+    if waits and steps[index].leaves.any(mark => mark is :set(_)) { return index }
+  }
+
+  steps.size
+}
+
+// Looks at the statements before `end`, and returns whether it changed any step.
+fn keep_first_values(
+  edit steps: List<Step>,
+  names: Names,
+  shared: Map<Text, Shared>,
+  end: Size,
+) -> Bool {
   claim differ_only_in_first_values(steps, old steps)
 
   var has_changed = false
   for variable, _ in shared {
     first = names.get(variable).setters.first() else continue
-    if steps[first.statement].role is :variable {
+    if first.statement < end and steps[first.statement].role is :variable {
       steps[first.statement].role = :constant
       has_changed = true
     }
@@ -395,7 +451,8 @@ fn missed_by_workers(script: Script, names: Names, plan: Plan) -> List<Problem> 
   for index, statement in script.statements {
     if plan.stays[index] or not is_repeated_by_workers(script, statement) { continue }
     is_missed = statement.bindings.any(binding => {
-      plan.shared.has(binding.name)
+      plan.shared.get(binding.name) is some(reason)
+        and reason.why is not :outlasts_main
         and names.get(binding.name).mentions
           .any(mention => plan.stays[mention.statement] and mention.use.timing is not :now)
     })

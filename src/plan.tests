@@ -23,6 +23,39 @@ test "so is a variable that's set along with it" {
   expect plan_for("a, b = 0, []\ng = lambda: a\na += 1\nb.append(1)").shared.keys() == ["a", "b"]
 }
 
+fn reasons(code: Str) -> Text {
+  plan_for(code).shared.map((name, shared) => "{name} {shared.why.name} {shared.line}").join(", ")
+}
+
+test "every variable lasts, from the first line that lets code run after main()" {
+  (code, line) = each(
+    ("import os, threading", 3),
+    ("from atexit import register\nimport threading", 3),
+    ("def start():\n  from threading import Thread\nimport atexit", 4),
+    ("class K:\n  size = 1\n  def __del__(self): pass", 5),
+  )
+
+  expect reasons("def f(): return n\nn = input(); f()\n{code}") == "n outlasts_main {line}"
+}
+
+test "none has to in a script that only has similar names" {
+  expect reasons("import threading_tips\nfrom . import atexit\nn = input('__del__')\nn.__del__()")
+    == ""
+}
+
+test "a reason that only comes up once a first value stays is kept too" {
+  expect reasons("import atexit\nc = input()\na = 1\nb = a\ng = lambda: b\na += 1\nb += 1")
+    == "c outlasts_main 1, a set_early 3, b not_a_function 5"
+}
+
+test "a lasting variable's first value stays, unless a __del__ could tell" {
+  work = "a = []\nprint()\nb = 0\nc = K()\nd = None\na.append(b)\nb = d = K()"
+  expect plan_for("import threading\n{work}").stays
+    == [true, true, false, true, false, true, false, false]
+  expect plan_for("class K: __del__ = print\n{work}").stays
+    == [true, true, false, true, false, false, false, false]
+}
+
 // Returns the statements that are refused, in a script that starts workers under its test.
 fn repeated_in(code: Str) -> List<Size> {
   script =
@@ -42,4 +75,5 @@ test "an assignment is only refused if a worker would miss its value" {
   expect repeated_in("n = 1\ndef f(): return n") == []
   expect repeated_in("n = 1\nn = 2\ndef f(x=n): return x") == []
   expect repeated_in("n = 1\nn = 2\ndef g(): return n") == []
+  expect repeated_in("import threading\nn = 1\nn = 2\ndef g(): return n") == []
 }

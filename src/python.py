@@ -16,6 +16,7 @@ turn = threading.Lock()
 def describe(source):
     module = Module(source)
     nodes = list(ast.walk(source.tree))
+    outlasting = [node.lineno for node in nodes if background.outlasts_main(module, node)]
     return Script(
         source.format,
         source.lines(),
@@ -24,6 +25,8 @@ def describe(source):
         source.identifiers(),
         starts_workers=any(background.starts_workers(module, node) for node in nodes),
         has_name_test=any(map(background.tests_name, nodes)),
+        outlasting_line=min(outlasting, default=None),
+        defines_del=any(map(background.defines_del, nodes)),
     )
 
 

@@ -131,6 +131,10 @@ pub data Script {
   identifiers: List<Text>,  // every name that the top level sets, or that anything reads
   starts_workers: Bool,     // It imports multiprocessing, or names ProcessPoolExecutor.
   has_name_test: Bool,      // It compares `__name__` with something.
+
+  // the first that imports threading or atexit, or defines `__del__`
+  outlasting_line: LineNumber?,
+  defines_del: Bool,
 }
 
 pub port Python {

@@ -20,6 +20,7 @@ pub type Why =
   | not_set_yet      // It may have no value when such a function is called.
   | read_later       // It may change between the call and the reading.
   | in_f_string      // Such a function's call is in an f-string that can't be edited.
+  | outlasts_main    // It could be passed, but its object may be needed after main() returns.
 
 // `subject` is the function or the class that it's about, or is empty.
 pub data Shared { why: Why, line: LineNumber, subject: Text }

@@ -1,8 +1,8 @@
-"""Finds the code that may run apart from main(), as a worker process does."""
+"""Finds the code that may run apart from main(), in a worker process or after it returns."""
 import ast
 
 from .library import IMPORTERS
-from .nodes import compares_name, is_bare_string
+from .nodes import FUNCTIONS, compares_name, is_bare_string
 
 
 def imported_packages(module, node):
@@ -22,6 +22,17 @@ def starts_workers(module, node):
         case ast.Name(name) | ast.Attribute(attr=name) | ast.alias(name):
             return name == "ProcessPoolExecutor"
     return "multiprocessing" in imported_packages(module, node)
+
+
+def defines_del(node):
+    match node:
+        case ast.Name(name, ast.Store()) | ast.Attribute(_, name, ast.Store()):
+            return name == "__del__"
+    return isinstance(node, FUNCTIONS) and node.name == "__del__"
+
+
+def outlasts_main(module, node):
+    return defines_del(node) or bool(imported_packages(module, node) & {"atexit", "threading"})
 
 
 def tests_name(node):
