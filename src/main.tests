@@ -457,3 +457,22 @@ test "one that's shared anyway keeps its reason" with scenarios {
       """
   })
 }
+
+test "unfinished code below an exit waits, so it still never runs" with scenarios {
+  script = """
+    import sys
+    print("Part 1 done")
+    sys.exit()
+    TAX = 0.2
+    PRICES = \{"tea": 2}
+    COST = PRICES["coffee"]
+    def taxed(price):
+        return price * (1 + TAX)
+    print(taxed(COST))
+    """
+
+  with_script(script, () => {
+    expect run_command("in.py out.py").stdout
+      == "Wrote out.py.\nmain() now does the work of lines 2-3, 6, 9.\n"
+  })
+}
