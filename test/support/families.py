@@ -503,3 +503,82 @@ def objects_that_outlast_main():
     ]
     for goodbye, order in itertools.product(goodbyes, orders):
         yield Case(lines(pet, goodbye, order, "print('end')"))
+
+
+@family
+def unfinished_code():
+    """Code that the script never reached isn't reached now, however it would fail."""
+    start = "import helper, math, sys\nPRICES = {'tea': 2}\nprint('done')"
+    for stop in [
+        "sys.exit(0)",
+        "import site\nsite.setquit()\nexit()",  # Python is run without these builtins.
+        "import site\nsite.setquit()\nquit()",
+        "from sys import exit as stop\nstop()",
+        "print('bye'); sys.exit()",
+    ]:
+        yield from readings(lines(start, stop), "PRICES['coffee']")
+
+    start = lines(start, "sys.exit()")
+    for value in [
+        "1 / 0",
+        "-'a'",
+        "1 < 'a'",
+        "int('a')",
+        "f'{1:z}'",
+        "'a'.missing",
+        "math.missing",
+        "helper.MISSING",
+        "missing",
+        "[*1]",
+        "{**1}",
+        "{[]: 1}",
+        "{PRICES}",
+        "[(1, {2: 1 / 0})]",
+        "[1 for _ in 1]",
+        "lambda x=1 / 0: x",
+    ]:
+        yield from readings(start, value)
+
+    for statement in [
+        "A, B = 1, 2, 3",
+        "A, (B, C) = 1, 2",
+        "A, *B = ()",
+        "A = B\nB = 1",
+        "if False: A = 1\nB = A",
+        "A: PRICES['coffee'] = 1",
+        "A: missing",
+        "if PRICES['coffee']: A = 1",
+        "try: A = 1 / 0\nexcept KeyError: A = 0",
+    ]:
+        yield Case(lines(start, statement))
+
+    for definition in [
+        "def f(x: PRICES['coffee']): pass",
+        "def f() -> Missing: pass",
+        "def f(x: list[Missing]): pass",
+        "def f(x: int[0]): pass",
+        "def f(x: 'K' | None): pass",
+        "import typing\ndef f(x: typing.Missing): pass",
+        "def f(x=LATER): pass\nLATER = 1",
+        "COST = PRICES['coffee']\ndef f(x=COST): pass",
+        "class K(Missing): pass",
+        "class K(helper.Missing): pass",
+        "class K(PRICES['coffee']): pass",
+        "class K:\n    a = b\n    b = 1",
+        "class K:\n    a = 1\n    class J: b = a",
+        "class K:\n    def get(self, x=1 / 0): pass",
+        "class K:\n    @missing.setter\n    def get(self): pass",
+    ]:
+        yield Case(lines(start, definition), True)
+
+    # Nothing here can fail, so there's no reason to refuse it.
+    for definition in [
+        "LOW, HIGH = -1, (2.5, {'a': [None]})\ndef f(x=LOW, y=-1): return PRICES['coffee']",
+        "def f(x: int | None, y: dict[str, list[int]]) -> 'K': pass",
+        "import typing\nfrom typing import List\ndef f(x: typing.Optional[List[int]]): pass",
+        "class A: pass\nclass B(A):\n    a = 1\n    b = a\n    @staticmethod\n    def f(): pass",
+        "import enum\nclass Color(enum.Enum): RED = 1",
+        "import dataclasses\n@dataclasses.dataclass\nclass K: size: int = 0",
+    ]:
+        yield Case(lines(start, definition))
+    yield Case(lines("from __future__ import annotations", start, "def f(x: Later[0]): pass"))
