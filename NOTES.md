@@ -5,7 +5,6 @@
 - **Is an import a statement with effects?** One from the standard library is taken to have none, unless only some systems have the module, as with `msvcrt`, or it takes a name that the script sets, as after `sys.stdout = log`. Any other may have some, so if it comes after work, it keeps its turn inside `main()`.
 - **Does a `def` or `class` inside a loop, or under an `if` that asks for input, depend on deferred work?** It's taken to, since it couldn't be imported afterward. One under the script's own `__name__` test never could be, so it just moves along.
 - **Should a definition be refused when it only might depend on work?** It is, since a wrong file is worse than a refusal. For example, `color = COLORS["red"]` in a class is refused after any work if `COLORS` is imported. The alternative is to trust the other module, and miss a list that the work has shuffled.
-- **Should every calculation wait for every possible exit?** It only waits for an exit that depends on its values, so broken code below a plain `exit()` now fails on import. The alternative would refuse ordinary definitions that come after such work.
 - **May a bare string become a docstring?** It may, which only `__doc__`, `help` and `doctest` notice. The alternative is to write `pass` above it.
 
 ## Rules that must always hold
@@ -22,6 +21,7 @@
 - Another module's attribute is only constant if its own name begins with a capital. A value that looks inside one, as `WORDS[0]` or `len(WORDS)` does, waits for any earlier work.
 - A value that's made from one by an operator, or by testing it, waits for earlier work that may change it. That's work which changes it visibly, calls its method, stores it, loops over it or passes it on, even under another name or inside a function. Passing it to a function of Python's that's known only to read it, such as `print`, `range` or `turtle.setup`, doesn't count. Passing it to any other does, such as your own or pygame's, since a number can't be told from a list.
 - A calculation waits for earlier work that may end the script because of the values that it uses. A name isn't set before earlier work that may catch the `NameError` from reading it.
+- Below a top-level statement that's just a call of `exit`, `quit` or `sys.exit`, every calculation or lookup waits, and a definition that makes one as it's defined, or needs its result then, is refused. Reading a module's attribute is a lookup, and so is reading a name that may not be set. Literals such as `-1`, names that are certain to be set, and Python's usual types and decorators, such as `list[int]` or `enum.Enum`, aren't.
 - Work is taken to run any function that an unknown decorator was given.
 - In a `try` that only imports, what the `except` does is part of the import. Its `else` and `finally` are like any other code.
 - A variable's first value stays at the top level if the variable is shared or a definition needs it, provided that it doesn't depend on work. In a script that defines `__del__`, being shared doesn't take it past work that sets a variable, since Python may free objects in the order that their variables were first set.

@@ -95,6 +95,9 @@ pub fn steps(statements: [Statement], names: Names) -> List<Step> {
       mark_imported_operands(edit step, statement.imported_operands)
     }
 
+    if statement.exits { step.leaves.push(:ended) }
+    if statement.may_fail { step.minds.push(:ended) }
+
     add_names(edit known, statement)
     found.push(step)
   }

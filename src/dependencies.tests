@@ -101,6 +101,21 @@ test "it needn't wait for an exit that has another reason, and nor need a value 
   expect outcome("W = 8\nif W < 0: exit()\nclass K: size = (W, W)") == "stay [1, 3]"
 }
 
+test "below a plain exit, every calculation or lookup waits, and the rest stays" {
+  stop = each("exit()", "quit(1)", "sys.exit(run())", "print(); sys.exit()")
+  start = "import math, sys\nA = 1 + 1\n{stop}"
+  expect outcome("{start}\nB = 1 + 1\nC = math.pi\nD = B\nE = A\nF, G = -1, [2]")
+    == "stay [1, 2, 7, 8]"
+  expect outcome("{start}\ndef f(x=A): return 1 / 0\nclass K: size = 3") == "stay [1, 2, 4, 5]"
+  expect outcome("{start}\nB = A * 2\ndef f(x=B): pass\nclass K: size = A * 2") == "blocked [5, 6]"
+}
+
+test "that doesn't hold for an exit under a condition, or for the script's own" {
+  stop =
+    each("if input(): exit()", "if __name__ == '__main__': exit()", "input() or exit()", "quit()")
+  expect outcome("def quit(): pass\n{stop}\nB = 1 + 1") == "stay [1, 3]"
+}
+
 test "a table of functions and classes needn't wait for their calls" {
   expect outcome("def f(): pass\nclass K: pass\nf(K())\nMENU = [f, K]") == "stay [1, 2, 4]"
 }

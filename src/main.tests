@@ -161,6 +161,15 @@ test "so is one that work may have kept from failing" with scenarios {
   })
 }
 
+test "so is one that calculates below an exit" with scenarios {
+  with_script("exit()\ndef f(x=1 / 0): pass\n", () => {
+    expect run_command("in.py out.py") == failure(1, """
+      in.py needs changes first, so nothing was written.
+        line 2: `f` calculates or looks something up as soon as it's defined, but line 1, which has to wait for main(), ends the script before it gets there. Do that only inside a function's body.
+      """)
+  })
+}
+
 test "so is an annotation that does something, since main() wouldn't run it" with scenarios {
   with_script("name: input('Who? ')\nprint('Hello')\n", () => {
     expect run_command("in.py out.py") == failure(1, """

@@ -8,6 +8,7 @@ pub type Mark =
   | changed(name: Text)
   | used_import(name: Text)  // These two go by the name that a value has in its own module.
   | changed_import(name: Text)
+  | ended    // It always ends the script, so nothing below it has ever run.
   | outside  // It may read or change another module's lists, which can have any number of names.
 
 pub type Role =

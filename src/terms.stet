@@ -48,7 +48,10 @@ pub spec fn changes_operand(changer: Statement, user: Statement) -> Bool {
 
 // Whether the two can't change places.
 pub spec fn conflict(earlier: Statement, later: Statement) -> Bool {
-  (may_act(earlier) and may_act(later)) or clash(earlier, later) or changes_operand(earlier, later)
+  (may_act(earlier) and may_act(later))
+    or clash(earlier, later)
+    or changes_operand(earlier, later)
+    or (earlier.exits and later.may_fail)
 }
 
 // Whether the statement is work, or a chain of conflicts leads back from it to some.

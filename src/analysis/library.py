@@ -42,7 +42,8 @@ CHANGING_METHODS = set(
     reverse rotate setdefault sort update""".split()
 )
 
-EXITS = {"exit", "os._exit", "quit", "sys.exit"}
+PLAIN_EXITS = {"exit", "quit", "sys.exit"}
+EXITS = PLAIN_EXITS | {"os._exit"}
 
 # These look names up in the module, as text that's run as code does.
 EVALUATORS = set(
@@ -90,6 +91,20 @@ QUIET_DECORATORS = (
     | names("contextlib", "asynccontextmanager contextmanager")
     | names("functools", "cache cached_property lru_cache total_ordering wraps")
     | names("typing", "final overload override runtime_checkable")
+)
+
+# These are given other types in brackets.
+GENERICS = set("dict frozenset list set tuple type".split()) | names(
+    "typing", "Callable ClassVar Dict Iterable Iterator List Optional Sequence Set Tuple Type Union"
+)
+
+# These are sure to be in their modules.
+TYPES_AND_DECORATORS = (
+    GENERICS
+    | QUIET_DECORATORS
+    | {f"enum.{name}" for name in ENUMS}
+    | set("abc.ABC abc.ABCMeta pathlib.Path typing.Any typing.NamedTuple".split())
+    | names("datetime", "date datetime time timedelta")
 )
 
 # Calling one of these has no effect, and its answer only depends on its arguments. Decimal isn't

@@ -7,6 +7,7 @@ from stet import Access, Excerpt, Kind, Statement
 from . import library
 from .background import unguarded
 from .effects import Effects
+from .failures import Failures
 from .flow import Flow
 from .imported import Imported
 from .names import Names
@@ -105,7 +106,14 @@ def reflections(module, node):
     yield from (part for part in walk_scope(node) if reads_own_scope(module, part))
 
 
-def describe(source, module, effects, probes, imported, group):
+def is_plain_exit(module, node):
+    match node:
+        case ast.Expr(ast.Call(function)):
+            return module.origin(function) in library.PLAIN_EXITS
+    return False
+
+
+def describe(source, module, effects, probes, imported, failures, group):
     def excerpts(found):
         return [Excerpt(node.lineno, source.excerpt(node)) for node in dict.fromkeys(found)]
 
@@ -132,6 +140,8 @@ def describe(source, module, effects, probes, imported, group):
         is_mutable=any(makes_mutable(module, effects.hooks, part) for part in parts),
         looks_outside=any(map(effects.looks_outside, nodes)),
         calculates=any(is_operation(module, part) for n in nodes for part in evaluated(module, n)),
+        may_fail=failures.may_fail(nodes, flow),
+        exits=any(is_plain_exit(module, node) for node in nodes),
         changed_imports=imported.changed_by(nodes, is_evaluating),
         imported_operands=imported.operands_of(nodes),
         unguarded_line=next((node.lineno for node in unguarded(nodes)), None),
@@ -145,4 +155,5 @@ def statements(source, module):
     effects = Effects(module, source.tree)
     probes = Probes(module, source.tree)
     imported = Imported(module, source.tree, effects)
-    return [describe(source, module, effects, probes, imported, group) for group in groups(source)]
+    finders = effects, probes, imported, Failures(module)
+    return [describe(source, module, *finders, group) for group in groups(source)]

@@ -8,6 +8,8 @@ spec fn describes(step: Step, statement: Statement) -> Bool {
     and step.has_effect == may_act(statement)
     and marks_sets(step, statement.bindings)
     and marks_imports(step, statement)
+    and (if statement.exits { step.leaves.has(:ended) })
+    and (if statement.may_fail { step.minds.has(:ended) })
     and (does_work(statement)
       or (minds_reads(step, statement.uses) and leaves_reads(step, statement.uses)))
 }

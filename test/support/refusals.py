@@ -53,9 +53,18 @@ def is_work(node):
     return is_guard(node) or any(isinstance(part, ACTIONS) for part in at_once(node))
 
 
+def calculations_below_exit(body):
+    """The lines of the statements that calculate or look something up, below a plain exit."""
+    ends = [n.lineno for n in body if re.match(r"(sys\.)?exit\(", ast.unparse(n))]
+    kinds = (ast.Attribute, ast.BinOp, ast.Call, ast.IfExp, ast.NamedExpr, ast.Subscript)
+    below = [node for node in body if ends and node.lineno > ends[0]]
+    return {n.lineno for n in below if any(isinstance(part, kinds) for part in at_once(n))}
+
+
 def required(script):
     """Those inside work, or that really exchanged a value or an effect with what has to wait."""
     found, written, read, changed, has_work = set(), set(), set(), set(), False
+    unreached = calculations_below_exit(ast.parse(script).body)
     for node, seen in watch_statements(script):
         if isinstance(node, ast.ClassDef):  # Python doesn't let us watch a class's own reads.
             values = [s.value for s in node.body if isinstance(s, ast.Assign)]
@@ -65,6 +74,7 @@ def required(script):
         works = is_work(node) or (seen.has_events and not is_setup(node))
         if (
             works
+            or node.lineno in unreached
             or (has_work and seen.has_events)
             or written & (seen.read | seen.written)
             or read & seen.written
@@ -127,7 +137,7 @@ def allowed(script):
     body = ast.parse(script).body
     found, has_work, may_change = set(), False, changeable(body)
     known, unsettled = set(dir(builtins)), set(re.findall(r"global (\w+)", script))
-    tested = set()
+    tested, unreached = set(), calculations_below_exit(body)
     work_lines = {node.lineno for node in body if is_work(node)}  # A line moves as a whole.
     for node in body:
         is_plain = isinstance(node, DEFINITIONS + IMPORTS) or ast.unparse(node) in IMPORT_LINES
@@ -137,6 +147,7 @@ def allowed(script):
         if has_work and (
             works
             or may_act(node)
+            or node.lineno in unreached
             or reads(node) & unsettled
             or sets(node) & (known | unsettled)
             or (reads(node) - held(node)) & may_change
