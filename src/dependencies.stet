@@ -67,16 +67,18 @@ pub fn steps(statements: [Statement], names: Names) -> List<Step> {
     role = role_of(statement, names, found)
     var step = Step { role, has_effect, leaves: [], minds: [] }
 
+    // the imported values that may be changed by other statements' code, which this one may run
+    var changes = List<Text>()
     if is_work(statement.kind) {
       // All work waits, so it needn't repeat the marks of earlier work.
-      mark_effects(edit step, statement.uses, statements, names, edit reached_by_work)
-      mark_effects(edit step, handed_over, statements, names, edit reached_by_work)
-      mark_changed_imports(edit step, handed_over_changes)
+      mark_effects(edit step, statement.uses, statements, names, edit reached_by_work, edit changes)
+      mark_effects(edit step, handed_over, statements, names, edit reached_by_work, edit changes)
+      changes.extend(handed_over_changes)
       handed_over.clear()
       handed_over_changes.clear()
     } else if has_effect {
       var reached = Set<Text>()
-      mark_effects(edit step, statement.uses, statements, names, edit reached)
+      mark_effects(edit step, statement.uses, statements, names, edit reached, edit changes)
       handed_over.extend(statement.uses)
       handed_over_changes.extend(statement.changed_imports)
     } else {
@@ -89,7 +91,9 @@ pub fn steps(statements: [Statement], names: Names) -> List<Step> {
       step.minds.push(:outside)
     }
 
+    // A refusal gives the first mark that's in the way, and the script's own names say more.
     if has_effect {
+      mark_changed_imports(edit step, changes)
       mark_changed_imports(edit step, statement.changed_imports)
     } else {
       mark_imported_operands(edit step, statement.imported_operands)
@@ -210,6 +214,7 @@ fn mark_effects(
   statements: [Statement],
   names: Names,
   edit reached: Set<Text>,
+  edit changed_imports: List<Text>,
 ) {
   claim extends(step, old step)
   claim every use in uses {
@@ -238,7 +243,7 @@ fn mark_effects(
       source = statements[setter.statement]
       if is_work(source.kind) { continue }  // That statement leaves its own marks.
       if source.is_mutable { mark_write(edit step, :changed(use.name), use.name) }
-      mark_changed_imports(edit step, source.changed_imports)
+      changed_imports.extend(source.changed_imports)
       pending.extend(source.uses)
     }
   }

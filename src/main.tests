@@ -179,6 +179,20 @@ test "so is an annotation that does something, since main() wouldn't run it" wit
   })
 }
 
+test "a refusal gives the script's own name as its reason, and not an imported one" with scenarios {
+  script = """
+    from size import W
+    def show(): draw(W)
+    n = input()
+    EDGE = W * n
+    class K: size = show() + n
+    """
+
+  with_script(script, () => {
+    expect run_command("in.py out.py").stderr.contains("line 5: `K` needs `n` as soon as")
+  })
+}
+
 test "a script that isn't Python is refused" with scenarios {
   with_script("a = 1\nif a\n", () => {
     expect run_command("in.py out.py")
