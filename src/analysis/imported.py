@@ -64,7 +64,7 @@ class Imported:
         made_from = {}
         pending = [(name, value) for name, values in self.held.items() for value in values]
         for names, source in assignments(self.module, self.tree):
-            for part in self.parts(source):
+            for part in self.parts([source]):
                 if isinstance(part, ast.Name):
                     made_from.setdefault(part.id, set()).update(names)
                 else:
@@ -94,26 +94,33 @@ class Imported:
 
     def values(self, nodes):
         found = set()
-        for part in (part for node in nodes for part in self.parts(node)):
+        for part in self.parts(nodes):
             found.update(self.held.get(part.id, []) if isinstance(part, ast.Name) else [part.attr])
         return sorted(found)
 
-    def parts(self, node):
-        """Yields the names, such as `a` or `a.B`, whose objects a value may be or have inside."""
+    def parts(self, nodes):
+        """Yields the names, such as `a` or `a.B`, whose objects these may be or have inside."""
+        pending, seen = list(nodes), set()
+        while pending:
+            node = pending.pop()
+            if node not in seen:
+                seen.add(node)
+                pending += self.ingredients(node)
+                if isinstance(node, ast.Name) or self.is_imported_attribute(node):
+                    yield node
+
+    def ingredients(self, node):
+        """The parts whose objects may end up in its value."""
         match node:
-            case ast.Name():
-                yield node
             case ast.Attribute(value) | ast.Subscript(value):
-                yield from [node] if self.is_imported_attribute(node) else ()
-                yield from self.parts(value)
+                return [value]
             case ast.Call():
-                for given in [] if self.only_looks(node) else self.given_to(node):
-                    yield from self.parts(given)
+                return [] if self.only_looks(node) else self.given_to(node)
             case ast.BinOp(op=op) if not isinstance(op, (ast.Add, ast.Mult, ast.BitOr)):
-                pass  # Only those three make a list or a dict that shares its items.
-            case _ if not isinstance(node, (ast.Compare, ast.JoinedStr, ast.UnaryOp, *FUNCTIONS)):
-                for child in ast.iter_child_nodes(node):
-                    yield from self.parts(child)
+                return []  # Only those three make a list or a dict that shares its items.
+            case _ if isinstance(node, (ast.Compare, ast.JoinedStr, ast.UnaryOp, *FUNCTIONS)):
+                return []
+        return ast.iter_child_nodes(node)
 
     def is_imported_attribute(self, node):
         if not isinstance(node, ast.Attribute) or not has_capital(node.attr):
