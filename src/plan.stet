@@ -242,14 +242,14 @@ fn settle(script: Script, names: Names, take steps: List<Step>, take stays: List
   // work then. That may make other variables shared in turn.
   statements = script.statements
   roles = steps.map(step => step.role)
-  end = end_of_first_values(script, steps)
+  allowed = may_set_early(script, steps)
   var shared = Map<Text, Shared>(), passed = Map<Text, List<Size>>()
   loop {
     invariant dependencies.models(steps, statements)
     invariant is_safe_order(statements, stays)
 
     passed = route_variables(Placed { statements, names, stays }, roles, edit shared)
-    if keep_first_values(edit steps, names, shared, end) {
+    if keep_first_values(edit steps, names, shared, allowed) {
       stays = schedule.arrange(steps) catch _ {
         panic("letting more stay can't block a definition")
       }
@@ -322,30 +322,34 @@ fn share_the_rest(
   all
 }
 
+// Returns whether each statement may stay just because it gives a shared variable its first value.
 // Python may free objects in the order that their variables were first set, and a `__del__` would
-// show that. So there, a first value can't overtake a waiting statement that sets a variable.
-fn end_of_first_values(script: Script, steps: [Step]) -> Size {
-  if not script.defines_del { return steps.size }
+// show that. So a variable that may hold one can't overtake a waiting statement that sets another.
+fn may_set_early(script: Script, steps: [Step]) -> List<Bool> {
+  finalized = Set.of(script.finalized)
+  var allowed = List<Bool>(), has_set_any = false
   for index, waits in schedule.must_wait(steps) {
-    if waits and steps[index].leaves.any(mark => mark is :set(_)) { return index }
+    is_finalized = script.statements[index].bindings.any(binding => finalized.has(binding.name))
+    allowed.push(not (is_finalized and has_set_any))
+    if waits and steps[index].leaves.any(mark => mark is :set(_)) { has_set_any = true }
   }
 
-  steps.size
+  allowed
 }
 
-// Looks at the statements before `end`, and returns whether it changed any step.
+// Returns whether it changed any step.
 fn keep_first_values(
   edit steps: List<Step>,
   names: Names,
   shared: Map<Text, Shared>,
-  end: Size,
+  allowed: [Bool],
 ) -> Bool {
   claim differ_only_in_first_values(steps, old steps)
 
   var has_changed = false
   for variable, _ in shared {
     first = names.get(variable).setters.first() else continue
-    if first.statement < end and steps[first.statement].role is :variable {
+    if allowed[first.statement] and steps[first.statement].role is :variable {
       steps[first.statement].role = :constant
       has_changed = true
     }

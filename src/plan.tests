@@ -56,6 +56,11 @@ test "a lasting variable's first value stays, unless a __del__ could tell" {
     == [true, true, false, true, false, false, false, false]
 }
 
+test "it can't tell for a counter or a flag" {
+  expect plan_for("class K: __del__ = print\na = K()\nn = 0\nok = False\nn += 1\nok = True").stays
+    == [true, false, true, true, false, false]
+}
+
 // Returns the statements that are refused, in a script that starts workers under its test.
 fn repeated_in(code: Str) -> List<Size> {
   script =

@@ -26,7 +26,7 @@ def describe(source):
         starts_workers=any(background.starts_workers(module, node) for node in nodes),
         has_name_test=any(map(background.tests_name, nodes)),
         outlasting_line=min(outlasting, default=None),
-        defines_del=any(map(background.defines_del, nodes)),
+        finalized=background.finalized_names(nodes),
     )
 
 

@@ -136,7 +136,8 @@ pub data Script {
 
   // the first that imports threading or atexit, or defines `__del__`
   outlasting_line: LineNumber?,
-  defines_del: Bool,
+  // If it defines `__del__`, the names that may hold an object, unlike a counter or a flag.
+  finalized: List<Text>,
 }
 
 pub port Python {

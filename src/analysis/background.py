@@ -35,6 +35,21 @@ def outlasts_main(module, node):
     return defines_del(node) or bool(imported_packages(module, node) & {"atexit", "threading"})
 
 
+def finalized_names(nodes):
+    """The names that may lead to an object with one of the script's `__del__` methods."""
+    if not any(map(defines_del, nodes)):
+        return []
+
+    stored, counted = set(), set()
+    for node in nodes:
+        match node:
+            case ast.Assign([target], ast.Constant()) | ast.AugAssign(target):
+                counted.add(target)
+            case ast.Name(_, ast.Store()):
+                stored.add(node)
+    return sorted({node.id for node in stored - counted})
+
+
 def tests_name(node):
     operands = [node.left, *node.comparators] if isinstance(node, ast.Compare) else []
     return any(getattr(operand, "id", None) == "__name__" for operand in operands)
