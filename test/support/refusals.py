@@ -137,13 +137,15 @@ def allowed(script):
     body = ast.parse(script).body
     found, has_work, may_change = set(), False, changeable(body)
     known, unsettled = set(dir(builtins)), set(re.findall(r"global (\w+)", script))
-    tested, unreached = set(), calculations_below_exit(body)
+    unreached = calculations_below_exit(body)
+    tested, imported = set(), {"LIMIT"}  # For all that the command knows, that one is a list.
     work_lines = {node.lineno for node in body if is_work(node)}  # A line moves as a whole.
     for node in body:
         is_plain = isinstance(node, DEFINITIONS + IMPORTS) or ast.unparse(node) in IMPORT_LINES
         may_work = not is_plain and (may_act(node) or bool(reads(node) - known))
         works = may_work or node.lineno in work_lines
         has_work |= works
+        calculates = any(isinstance(part, ast.BinOp) for part in at_once(node))
         if has_work and (
             works
             or may_act(node)
@@ -151,11 +153,12 @@ def allowed(script):
             or reads(node) & unsettled
             or sets(node) & (known | unsettled)
             or (reads(node) - held(node)) & may_change
-            or (reads(node) & tested and any(isinstance(p, ast.BinOp) for p in at_once(node)))
+            or (calculates and reads(node) & (tested | imported))
         ):
             found |= defined_in(node)
             unsettled |= sets(node)
         known |= sets(node) | reads(node)
+        imported |= sets(node) if reads(node) & imported else set()
         tested |= tested_before_ending(node)
     return found
 
