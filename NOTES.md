@@ -1,11 +1,8 @@
 # Notes
 
 ## Open questions
-- **Does "reported before anything is moved" mean that the command stops?** It's taken to: every such definition is listed, and no file is written.
-- **Is an import a statement with effects?** One from the standard library is taken to have none, unless only some systems have the module, as with `msvcrt`, or it takes a name that the script sets, as after `sys.stdout = log`. Any other may have some, so if it comes after work, it keeps its turn inside `main()`.
-- **Does a `def` or `class` inside a loop, or under an `if` that asks for input, depend on deferred work?** It's taken to, since it couldn't be imported afterward. One under the script's own `__name__` test never could be, so it just moves along.
-- **Should a definition be refused when it only might depend on work?** It is, since a wrong file is worse than a refusal. For example, `color = COLORS["red"]` in a class is refused after any work if `COLORS` is imported. The alternative is to trust the other module, and miss a list that the work has shuffled.
-- **May a bare string become a docstring?** It may, which only `__doc__`, `help` and `doctest` notice. The alternative is to write `pass` above it.
+- **Should an assignment outside the `__name__` test be refused, if a worker would miss it?** It is, as with `n = 2` after `n = 1`, though it isn't work. Rule 1 outranks leaving such a script as it was.
+- **Does passing an imported `WIDTH` to my own function, or to pygame, hold back `WIDTH * 2`?** It does, as it would for my own list, so a class that calculates with `WIDTH` afterward is refused. The alternative is to trust more functions, and miss a list that one of them changes.
 
 ## Rules that must always hold
 1. Running the organized file does what my script did: statements with effects keep their order, and every function sees the values that it saw before.
@@ -16,10 +13,13 @@
 6. My script is never changed or run.
 
 ## Other rules
+- A definition that depends on work, or only might, stops the command. Every such definition is listed, and no file is written. For example, `color = COLORS["red"]` in a class is refused after any work if `COLORS` is imported.
+- So does a `def` or `class` inside work, such as a loop or an `if` that asks for input, since it couldn't be imported afterward. One under the script's own `__name__` test never could be, so it just moves along.
+- An import that may have effects keeps its turn, inside `main()` if it comes after work. One from the standard library is taken to have none, unless only some systems have the module, as with `msvcrt`, or it takes a name that the script sets, as after `sys.stdout = log`. Any other may have some.
 - A constant is set by one statement, from literals, other constants and a few calls that are known to have no effect, and is never visibly changed. A list or dict that's passed to a function that may change it is a variable, unless its name is in capitals.
 - A value that's read from a class, a function or a logger waits for earlier work that may have set its attributes. `global` in a class's body counts as an effect, and so does using a `defaultdict`, or an object whose special methods or properties could run the script's own code. Just keeping one, as in `color=Color.RED`, doesn't.
 - Another module's attribute is only constant if its own name begins with a capital. A value that looks inside one, as `WORDS[0]` or `len(WORDS)` does, waits for any earlier work.
-- A value that's made from one by an operator, or by testing it, waits for earlier work that may change it. That's work which changes it visibly, calls its method, stores it, loops over it or passes it on, even under another name or inside a function. Passing it to a function of Python's that's known only to read it, such as `print`, `range` or `turtle.setup`, doesn't count. Passing it to any other does, such as your own or pygame's, since a number can't be told from a list.
+- A value that's made from an imported one by any operator or condition waits for earlier work that may change the imported one. That's work which changes it visibly, calls its method, stores it, loops over it or passes it on, even under another name or inside a function. Passing it to a function of Python's that's known only to read it, such as `print`, `len`, `range` or `turtle.setup`, doesn't count.
 - A calculation waits for earlier work that may end the script because of the values that it uses. A name isn't set before earlier work that may catch the `NameError` from reading it.
 - Below a top-level statement that's just a call of `exit`, `quit` or `sys.exit`, every calculation or lookup waits, and a definition that makes one as it's defined, or needs its result then, is refused. Reading a module's attribute is a lookup, and so is reading a name that may not be set. Literals such as `-1`, names that are certain to be set, and Python's usual types and decorators, such as `list[int]` or `enum.Enum`, aren't.
 - Work is taken to run any function that an unknown decorator was given.
@@ -33,7 +33,7 @@
 - New parameters come last. They're keyword-only if the function has defaults or a `*`.
 - Inside `main()`, a shared variable with an annotation is written `(name): str = ...`, since Python allows no other form there.
 - A definition with an effect, such as an unknown decorator, stays and is explained if it comes before all work. After work it's refused, and so is an `import *`.
-- A comment belongs to the statement below it, unless it only touches the one above, or is indented under it. Those that a blank line sets apart at the top or the end of the file stay there. A bare string counts as a comment.
+- A comment belongs to the statement below it, unless it only touches the one above, or is indented under it. Those that a blank line sets apart at the top or the end of the file stay there. A bare string counts as a comment, and may become a docstring.
 - Statements that share a line move together.
 - The body of an existing `if __name__ == "__main__":` joins `main()`. If the name `main` is taken, the new function is `run_main`. If the only work is a call of the script's own `main()`, that call just gets the `__name__` test.
 - A script with no work, or only one call under the `__name__` test, is copied exactly.

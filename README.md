@@ -28,10 +28,10 @@ If a definition depends on the work, as `def greet(who=name)` does after `name =
 src/analysis uses Python's `ast` and `symtable`, in a sandbox, to report what each statement sets, uses and may do. The Stet modules decide from there: `schedule` says what stays, `sharing` what's passed, and `blocks`, `parameters` and `rewrite` move and edit the script's own lines. `terms` has the words that the claims use, and src/proofs has their lemmas.
 
 ## What's proved and what's tested
-**Proved,** for the plan that the command really uses. The proofs take Python's facts as given: where each statement lies, whether it's work or has an effect, and which names it sets and uses. They don't rule out a panic.
+**Proved,** for the plan that the command really uses. The proofs take Python's facts as given: where each statement lies, whether it's work, has an effect, exits or calculates, which names it sets and uses, and whether the script starts workers or has code that outlasts `main()`. They don't rule out a panic.
 - **Order.** All work waits, and no definition does. No statement overtakes another if both have effects, if one sets a name that the other itself sets or reads, or if the earlier one was found to change an imported value that the later one uses with an operator. No calculation or lookup overtakes a plain exit. A script is only copied as it is if its only work is a call under the `__name__` test.
-- **Variables.** One that a function reassigns is shared. A shared one is nobody's new parameter, and is on the `global` list if `main()` sets it. Any other that `main()` sets is set by nothing that stays, and is a parameter of each function that stays and reads it. If Python finds that code may run after `main()` returns, every variable that `main()` sets is shared.
-- **Refusals.** A script is refused if a definition is inside work, or is tied to work that has to move by a chain of such effects and names, and each such statement is listed. Nothing is moved if Python finds code that only works at the top level, such as `globals()` or an annotation with an effect. If a script starts workers and has a `__name__` test, no work outside that test is moved, and nor is a statement there that sets a shared variable which a function or a class uses. A refusal lists all such work. Anything else that's listed is top-level-only code, a statement outside such a test, or a definition that comes after work.
+- **Variables.** One that a function reassigns is shared. A shared one is nobody's new parameter, and is on the `global` list if `main()` sets it. Any other that `main()` sets is set by nothing that stays, and is a parameter of each function that stays and reads it. If the script has code that outlasts `main()`, every variable that `main()` sets is shared.
+- **Refusals.** A script is refused if a definition is inside work, or is tied to work that has to move by a chain of those reasons for keeping the order, and each such statement is listed. Nothing is moved if Python finds code that only works at the top level, such as `globals()` or an annotation with an effect. If a script starts workers and has a `__name__` test, no work outside that test is moved, and a refusal lists all of it. Nor is any other statement out there moved if it sets a variable that a function which stays uses, and that couldn't be passed. Anything else that's listed is code that only works at the top level, a statement outside such a test, or a definition that comes after work.
 - **Lines.** Each line is written exactly once, apart from blank ones and the script's own `__name__` test. What stays comes before what waits, each in its original order. A statement moves together with the comments inside it, beside it and right above it. Adding parameters only inserts text, and moving a line only indents it.
 - **Files.** Only OUTPUT is ever written, and only once organizing has succeeded and OUTPUT has been found not to be the script. No file is replaced without `--force`. That test comes just before the save, so it wouldn't see a link that another program made in between.
 
@@ -47,14 +47,14 @@ src/analysis uses Python's `ast` and `symtable`, in a sandbox, to report what ea
 
 Besides the examples, test/same_behavior.py makes 200 random scripts that print, ask, write files, import other modules and end early. About half are accepted. Python runs those before and after, with several sets of answers, and they have to do the same things in the same order. Importing one may only do what the explanation listed, and each statement and comment has to be where it says. A refusal has to name each definition that was seen to depend on work as the script ran, and none that a cautious reading would clear.
 
-test/combinations.py tries what random scripts seldom reach, such as imported lists, special methods and registered functions. A real Python runs and imports several hundred small scripts, which combine the ways to write each of those.
+test/combinations.py tries what random scripts seldom reach, such as imported lists, special methods, registered functions, worker processes, threads and unfinished code. A real Python runs and imports about a thousand small scripts, which combine the ways to write each of those.
 
 **Not covered.** In these cases the organized script may behave differently, with no warning:
-- A script that crashed may now crash at another point, or get further. A constant that always fails now does so before any work is done, even if the script would have ended before it got there, unless it's below a plain `exit()`, `quit()` or `sys.exit()`, or an exit that depends on its values. So `raise SystemExit`, `os._exit`, an exit inside a function or under any other condition, and an endless loop don't hold it back.
+- A script that crashed may now crash at another point, or get further. A constant that always fails now does so before any work is done, even if the script would have ended before it got there, unless it's below a plain `exit()`, `quit()` or `sys.exit()`, or an exit that depends on its values. So `raise SystemExit`, `os._exit`, an exit inside a function or under any other condition, and an endless loop don't hold it back. A definition or an import that always fails does so first too.
 - Even below a plain exit, a failing import from the standard library still runs, as `from math import sqr` does. So does a definition that Python rejects without any calculation, such as a class with a number as its base, a dataclass with its defaults in the wrong order, or a type with too many parts.
 - A bare string that ends up first in the file or in `main()` becomes its docstring, and a docstring that shares its line with work moves with it.
 - Unless the script itself imports `threading` or `atexit`, or defines `__del__`, objects that only `main()` refers to are freed when it returns, and not as Python exits. A thread that `_thread`, a `ThreadPoolExecutor` or another module starts may notice that, and so may `weakref` or an imported class's `__del__`. Objects that a class or a constant holds may be freed in another order.
 - A worker process that imports the script, as on Windows and macOS, has none of the variables that `main()` sets. That's only looked for if the script itself imports `multiprocessing` or names `ProcessPoolExecutor`, and has a `__name__` test. So workers that another module starts aren't noticed.
-- Other modules aren't read. They're trusted not to reach into the script's variables or call its functions by name, apart from those in NOTES.md, and not to reassign their own names that begin with a capital. `DECK = CARDS * 2` only waits for work that reaches an imported `CARDS` by that name, or by one that the script gave it. So it may overtake `cards.shuffle()`, where the other module changes its own list, and a change to a list of the standard library's.
+- Other modules aren't read. They're trusted not to reach into the script's variables or call its functions by name, apart from those in NOTES.md, and not to reassign their own names that begin with a capital. `DECK = CARDS * 2` only waits for work that reaches an imported `CARDS` by that name, or by one that the script gave it. So it may overtake `cards.shuffle()`, where the other module changes its own list, `mix(cards)` if `mix` is imported too, and a change to a list of the standard library's.
 - Work is trusted not to change Python itself, as by adding or replacing a builtin, or by setting the locale or a filter for warnings.
 - A name such as `__n` inside a class isn't known to mean the variable `_Class__n`.

@@ -103,12 +103,12 @@ pub data Statement {
   reflection: Excerpt?,
   // its first effect in a variable's annotation, which Python would skip inside a function
   annotation: Excerpt?,
-  has_star: Bool,  // There's an `import *` in it.
-  is_mutable: Bool,  // It makes something that can be changed, such as a list.
+  has_star: Bool,       // There's an `import *` in it.
+  is_mutable: Bool,     // It makes something that can be changed, such as a list.
   looks_outside: Bool,  // It may look inside a list or a dict that belongs to another module.
-  calculates: Bool,  // It does more with values than keep them, so some values may make it fail.
-  may_fail: Bool,  // It calculates or looks something up, as reading a name that may be unset does.
-  exits: Bool,  // It's just a call of `exit`, `quit` or `sys.exit`.
+  calculates: Bool,     // It does more with values than keep them, so some values may make it fail.
+  may_fail: Bool,       // It calculates or looks something up, whatever values it uses.
+  exits: Bool,          // It's just a call of `exit`, `quit` or `sys.exit`.
 
   // Other modules' values, by the names that they have there: those that its code may change, even
   // in a function's body, and those that it uses with an operator as it runs.
@@ -134,7 +134,7 @@ pub data Script {
   starts_workers: Bool,     // It imports multiprocessing, or names ProcessPoolExecutor.
   has_name_test: Bool,      // It compares `__name__` with something.
 
-  // the first that imports threading or atexit, or defines `__del__`
+  // the first line that imports threading or atexit, or defines `__del__`
   outlasting_line: LineNumber?,
   // If it defines `__del__`, the names that may hold an object, unlike a counter or a flag.
   finalized: List<Text>,

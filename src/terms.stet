@@ -40,8 +40,7 @@ pub spec fn clash(earlier: Statement, later: Statement) -> Bool {
     or any binding in later.bindings { reads(earlier, binding.name) }
 }
 
-// Whether the first may change another module's value as it runs, and the second calculates with
-// it.
+// Whether the first may change an imported value as it runs, and the second calculates with it.
 pub spec fn changes_operand(changer: Statement, user: Statement) -> Bool {
   may_act(changer) and any name in changer.changed_imports { user.imported_operands.has(name) }
 }
