@@ -1,8 +1,8 @@
 # Notes
 
 ## Open questions
-- **Should an assignment outside the `__name__` test be refused, if a worker would miss it?** It is, as with `n = 2` after `n = 1`, though it isn't work. Rule 1 outranks leaving such a script as it was.
-- **Does passing an imported `WIDTH` to my own function, or to pygame, hold back `WIDTH * 2`?** It does, as it would for my own list, so a class that calculates with `WIDTH` afterward is refused. The alternative is to trust more functions, and miss a list that one of them changes.
+- **If there's nothing to list, does a FILE that exists, is OUTPUT or can't be written still stop the command?** It does, with 2, since the ticket gives those no exception. The alternative is to ignore a FILE that wouldn't be written.
+- **Is `double = lambda n: n * 2` a function to list?** It isn't, since it's a constant everywhere else in these notes. It's followed from the functions that name it.
 
 ## Rules that must always hold
 1. Running the organized file does what my script did: statements with effects keep their order, and every function sees the values that it saw before.
@@ -10,7 +10,9 @@
 3. None of my statements is lost or repeated, and every comment stays with its statement.
 4. A variable that a function reassigns remains shared.
 5. If a definition depends on work that has to wait, I'm told, and nothing is written.
-6. My script is never changed or run.
+6. My script is never changed or run, and an existing test file is never changed.
+7. Once I've set what `--tests` lists, a function or class never raises `NameError` for one of my script's variables, apart from the limits in README.md.
+8. Whenever the command exits with 1 or 2, neither file is created or replaced, and standard output is empty.
 
 ## Other rules
 - A definition that depends on work, or only might, stops the command. Every such definition is listed, and no file is written. For example, `color = COLORS["red"]` in a class is refused after any work if `COLORS` is imported.
@@ -19,7 +21,7 @@
 - A constant is set by one statement, from literals, other constants and a few calls that are known to have no effect, and is never visibly changed. A list or dict that's passed to a function that may change it is a variable, unless its name is in capitals.
 - A value that's read from a class, a function or a logger waits for earlier work that may have set its attributes. `global` in a class's body counts as an effect, and so does using a `defaultdict`, or an object whose special methods or properties could run the script's own code. Just keeping one, as in `color=Color.RED`, doesn't.
 - Another module's attribute is only constant if its own name begins with a capital. A value that looks inside one, as `WORDS[0]` or `len(WORDS)` does, waits for any earlier work.
-- A value that's made from an imported one by any operator or condition waits for earlier work that may change the imported one. That's work which changes it visibly, calls its method, stores it, loops over it or passes it on, even under another name or inside a function. Passing it to a function of Python's that's known only to read it, such as `print`, `len`, `range` or `turtle.setup`, doesn't count.
+- A value that's made from an imported one by any operator or condition waits for earlier work that may change the imported one. That's work which changes it visibly, calls its method, stores it, loops over it or passes it on, even under another name or inside a function. Passing it to a function of Python's that's known only to read it, such as `print`, `len`, `range` or `turtle.setup`, doesn't count. Passing it to any other does, so handing an imported `WIDTH` to my own function or to pygame holds back `WIDTH * 2`, and a class that calculates with `WIDTH` afterward is refused.
 - A calculation waits for earlier work that may end the script because of the values that it uses. A name isn't set before earlier work that may catch the `NameError` from reading it.
 - Below a top-level statement that's just a call of `exit`, `quit` or `sys.exit`, every calculation or lookup waits, and a definition that makes one as it's defined, or needs its result then, is refused. Reading a module's attribute is a lookup, and so is reading a name that may not be set. Literals such as `-1`, names that are certain to be set, and Python's usual types and decorators, such as `list[int]` or `enum.Enum`, aren't.
 - Work is taken to run any function that an unknown decorator was given.
@@ -28,7 +30,7 @@
 - A variable also remains shared wherever passing it could change what happens, as when a method, a decorated function or a callback reads it, or a function declares it `global`. The explanation gives the reason for each.
 - In a script that imports `threading` or `atexit`, or defines `__del__`, every variable that `main()` sets remains shared, so that its object lasts until Python exits. One that has no other reason is explained by the first line with such an import or definition.
 - `eval`, `doctest.testmod`, `unittest.main`, `pgzrun.go`, text that imports `__main__` and the like make every variable shared. A script with work to move is refused if it uses `exec`, `globals`, `sys.modules`, `__annotations__` or a frame's variables, if it imports itself, or if it calls `locals()`, `vars()` or `dir()` at its top level.
-- A script that imports `multiprocessing` or names `ProcessPoolExecutor`, and has a `__name__` test, is refused for each statement of work outside that test, since each worker process repeats it. Any comparison of `__name__` counts as a test, and an `else` is outside it. If nothing else is wrong, it's also refused for an assignment or an import out there that would move into `main()` while a function finds its name in the module, such as a shared variable's second value.
+- A script that imports `multiprocessing` or names `ProcessPoolExecutor`, and has a `__name__` test, is refused for each statement of work outside that test, since each worker process repeats it. Any comparison of `__name__` counts as a test, and an `else` is outside it. If nothing else is wrong, it's also refused for an assignment or an import out there that would move into `main()` while a function finds its name in the module, such as a shared variable's second value. So `n = 2` after `n = 1` is refused though it isn't work, since a worker would miss it.
 - A variable's annotation that has an effect, as in `name: input()`, is refused, since Python wouldn't run it inside `main()`.
 - New parameters come last. They're keyword-only if the function has defaults or a `*`.
 - Inside `main()`, a shared variable with an annotation is written `(name): str = ...`, since Python allows no other form there.
@@ -38,3 +40,14 @@
 - The body of an existing `if __name__ == "__main__":` joins `main()`. If the name `main` is taken, the new function is `run_main`. If the only work is a call of the script's own `main()`, that call just gets the `__name__` test.
 - A script with no work, or only one call under the `__name__` test, is copied exactly.
 - The output has the script's encoding, its first kind of line break and its first indentation.
+
+### With `--tests`
+- Each `def` and `class` that an import of the organized file may offer is listed once, in the order first defined. That includes one under a condition, but not one under the `__name__` test, one whose name is then given to something else, or the new `main()`. Its test has the arguments of its last definition.
+- "Set first" names each top-level variable that it may read and that an import may leave unset, with capitals first. `+=` and `del` need a value, so they count as reading, and plain assigning doesn't. An import that waits, or a definition under the `__name__` test, is such a variable too.
+- Every function, class and constant that it names is followed, even from a default, an annotation or a decorator. A class counts as all its methods. A definition that's been replaced is only followed from what may have kept it.
+- What a decorator, a subclass hook or other code that runs on import may have put in one of my lists, dicts, classes or variables is followed too. Only adding to a list or a dict doesn't lead to those.
+- Code that finds things by their names, such as `eval` or `globals()`, may read any variable and reach any of my functions.
+- It "asks for input" if it reaches the built-in `input` in the same way. If the import itself may ask, every test has a list of answers, though its line doesn't say so.
+- A test is skipped until its marked line is deleted, and then fails if a blank is left, or if the answers run out, even inside a loop that catches everything. A test with no list of answers fails if anything asks.
+- Each test imports the organized file afresh, along with my modules beside it, which it finds by their place relative to FILE.
+- A class's test makes one object, even of an abstract class, and has a blank for what to compare. A generator's test compares a list of its first values, and an `async def` is run to its end.
