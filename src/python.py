@@ -2,12 +2,14 @@
 import ast
 import sys
 import threading
+from contextlib import contextmanager
 
 from analysis import background
+from analysis.outline import Importer
 from analysis.scopes import Module
 from analysis.source import Source, check_compiles, python_errors
 from analysis.statements import statements
-from stet import Format, Script
+from stet import Format, Outline, Script
 
 # Each call changes settings that the whole interpreter shares, so calls take turns.
 turn = threading.Lock()
@@ -30,7 +32,8 @@ def describe(source):
     )
 
 
-def read(file: bytes) -> Script:
+@contextmanager
+def parsed(file):
     with turn:
         source = Source(file)
 
@@ -38,9 +41,19 @@ def read(file: bytes) -> Script:
         limit = sys.getrecursionlimit()
         sys.setrecursionlimit(limit * 50)
         try:
-            return describe(source)
+            yield source
         finally:
             sys.setrecursionlimit(limit)
+
+
+def read(file: bytes) -> Script:
+    with parsed(file) as source:
+        return describe(source)
+
+
+def outline(file: bytes, main: str | None) -> Outline:
+    with parsed(file) as source:
+        return Importer(source, main).outline()
 
 
 def encode(text: str, format: Format) -> bytes:

@@ -140,8 +140,41 @@ pub data Script {
   finalized: List<Text>,
 }
 
+// What a part does with a variable. All but the first happen later, as when a function is called.
+pub type Need =
+  | keeps    // It uses the value as the import runs, as a default or a base class does.
+  | reads    // That includes `+=` and `del`.
+  | assigns  // It only gives it a new value.
+
+// The variable is a position in Outline.variables.
+pub data Reference { variable: Size, need: Need }
+
+// A simple statement, a def or a class that an import may run.
+pub data Part {
+  sources: List<Size>,  // the earlier parts whose values it keeps
+  references: List<Reference>,
+  names_input: Bool,  // It names the built-in `input`.
+  finds_names: Bool,  // It finds things by their names, as `eval` and `globals()` do.
+}
+
+// Any of the module's names, even a function's.
+pub data Variable {
+  name: Text,
+  is_certain: Bool,     // An import always sets it.
+  setters: List<Size>,  // the parts whose value it may have after an import
+}
+
+// A function or a class that an import offers.
+pub data Offer { variable: Size }
+
+// What importing an organized file leaves behind. The offers are in the order first defined.
+pub data Outline { parts: List<Part>, variables: List<Variable>, offers: List<Offer> }
+
 pub port Python {
   read(file: [u8]) readonly -> Script fails NotPython
+
+  // `main` names the function that was added to the file, which is left out.
+  outline(file: [u8], main: Text?) readonly -> Outline fails NotPython
 
   // Returns a file's bytes, provided that Python can compile them.
   encode(text: Str, format: Format) readonly -> List<u8> fails NotPython

@@ -1,0 +1,164 @@
+"""Says what importing an organized file leaves behind, and which names its code needs later."""
+import ast
+
+from stet import Access, Need, Offer, Outline, Part, Reference, Timing, Variable
+
+from .background import needs_main
+from .flow import Flow
+from .names import Names
+from .nodes import DEFINITIONS, compares_name, walk_scope
+from .scopes import Module, imported_names, is_global
+from .signatures import reads_own_scope
+from .statements import reflects
+
+
+class OnImport(ast.NodeTransformer):
+    """Takes out the branches that a `__name__` test keeps from running on import."""
+
+    def visit(self, node):
+        return node if isinstance(node, (*DEFINITIONS, ast.expr)) else super().visit(node)
+
+    def visit_If(self, node):
+        self.generic_visit(node)
+        if needs_main(node.test):
+            return node.orelse
+        return node.body if compares_name(node.test, ast.NotEq) else node
+
+
+def leaves(nodes):
+    """Looks inside each `if` and `try`, so that the definitions in one are told apart."""
+    for node in nodes:
+        if isinstance(node, ast.If):
+            yield from leaves([node.test, *node.body, *node.orelse])
+        elif isinstance(node, ast.Try):
+            handlers = [child for handler in node.handlers for child in handler.body]
+            yield from leaves(node.body + handlers + node.orelse + node.finalbody)
+        else:
+            yield node
+
+
+class Needs(Names):
+    """Finds what one part sets as the import runs, and what it does with each name."""
+
+    def __init__(self, importer, node):
+        self.importer = importer
+        self.sets = set()
+        self.needs = set()
+        self.names_input = False
+        self.finds_names = False
+        super().__init__(importer.source, importer.module, Flow(importer.module, []), None, [node])
+
+    def record(self, name, node, access, call=None):
+        if access == Access.declares:
+            return
+        if access == Access.assigns and not isinstance(getattr(node, "ctx", None), ast.Del):
+            self.needs.add((name, Need.assigns))
+        elif self.timing == Timing.now:
+            self.needs.add((name, Need.keeps))
+        else:
+            self.needs.add((name, Need.reads))
+
+    def describe_call(self, node):
+        return None
+
+    def evaluate(self, node):
+        self.finds_names |= not self.is_hidden(node)
+
+    def is_hidden(self, node):
+        """Whether it's a local name, such as a parameter, that's spelled like a builtin."""
+        is_name = isinstance(node, ast.Name) and node.id not in self.module.imports
+        return is_name and not is_global(self.scopes, node.id)
+
+    def bind(self, name, node):
+        scopes = [scope for scope in self.scopes if scope.kind != "comprehension"]
+        if scopes and name not in scopes[-1].globals:
+            return
+        if self.timing == Timing.now:
+            self.sets.add(name)
+        else:
+            self.record(name, node, Access.assigns)
+
+    def use(self, node, access, call=None):
+        self.names_input |= self.is_input(node, access)
+        self.look_for_reflection(node)
+        super().use(node, access, call)
+
+    def is_input(self, node, access):
+        if not isinstance(node, ast.Name):
+            return self.module.origin(node) == "input"
+        if node.id != "input" or not is_global(self.scopes, node.id):
+            return False
+        if self.timing == Timing.now:
+            return node.id not in self.importer.set_so_far
+
+        # A variable of that name only hides the builtin once it's been set.
+        is_unset = node.id not in self.importer.certain
+        return node.id not in self.module.names or (is_unset and access == Access.calls)
+
+    def visit(self, node):
+        if isinstance(node, ast.ImportFrom):
+            self.names_input |= any(o == "builtins.input" for _, o in imported_names(node))
+        self.look_for_reflection(node)
+        super().visit(node)
+
+    def look_for_reflection(self, node):
+        if reflects(self.module, node) or (not self.scopes and reads_own_scope(self.module, node)):
+            self.evaluate(node)
+
+    def visit_AnnAssign(self, node):
+        if not self.scopes or self.scopes[-1].kind == "class":  # A function never runs one.
+            self.visit(node.annotation)
+        self.visit_all(filter(None, [node.value, node.target]))
+
+
+class Importer:
+    """Goes through the statements as an import would, without running any."""
+
+    def __init__(self, source, main):
+        self.source = source
+        self.module = Module(source)
+        self.names = sorted(self.module.names - {main})
+        self.positions = {name: position for position, name in enumerate(self.names)}
+
+        body = OnImport().visit(source.tree).body
+        body = [node for node in body if not (isinstance(node, DEFINITIONS) and node.name == main)]
+        flows = [Flow(self.module, [node]) for node in body]
+        self.certain = set().union(*(flow.after for flow in flows))
+
+        self.parts = []
+        self.setters = {name: [] for name in self.names}
+        self.set_so_far = set()
+        self.offers = {}  # A name that's been given to something else keeps its place, with None.
+        for node, flow in zip(body, flows):
+            self.add_statement(node, flow.after)
+
+    def add_statement(self, statement, certain):
+        first = len(self.parts)
+        defined, kept = set(), set()
+        for node in leaves([statement]):
+            found = Needs(self, node)
+            position = self.add_part(found)
+            kept |= {name for name, need in found.needs if need == Need.keeps}
+            for name in found.sets:
+                self.setters[name].append(position)
+            for definition in walk_scope(node):
+                if isinstance(definition, DEFINITIONS):
+                    defined.add(definition.name)
+                    self.offers[definition.name] = Offer(self.positions[definition.name])
+
+        for name in certain - {"*"}:
+            self.set_so_far.add(name)
+            self.setters[name] = [position for position in self.setters[name] if position >= first]
+            if name in self.offers and name not in defined | kept:  # `f = cache(f)` is still f.
+                self.offers[name] = None
+
+    def add_part(self, found):
+        needs = sorted(found.needs, key=repr)
+        sources = [p for name, need in needs if need == Need.keeps for p in self.setters[name]]
+        references = [Reference(self.positions[name], need) for name, need in needs]
+        self.parts.append(Part(sources, references, found.names_input, found.finds_names))
+        return len(self.parts) - 1
+
+    def outline(self):
+        variables = [Variable(n, n in self.certain, self.setters[n]) for n in self.names]
+        return Outline(self.parts, variables, list(filter(None, self.offers.values())))

@@ -1,0 +1,130 @@
+import ./python { Python }
+
+// A function that's never called sets these, so an import leaves them unset.
+const unset = "def main():\n  global a, b, B, c\n  a = b = B = c = input()\n"
+
+fn listing(code: Str) -> Text {
+  found = of_offers(Python.outline("{unset}{code}\n", "main"))
+  found.map(needs => "{needs.name}: {needs.advice()}").join(" | ")
+}
+
+// Gives the advice for the last function or class.
+fn advice_for(code: Str) -> Text {
+  of_offers(Python.outline("{unset}{code}\n", "main")).last()?.advice() else panic("there's one")
+}
+
+test "each function and class is listed once, in the order first defined" {
+  expect listing("def g(): pass\nclass K:\n  def m(self): pass\ndef g():\n  def inner(): pass")
+    == "g: ready | K: ready"
+  expect listing("if X:\n  def f(): a\n  def g(): b\nelse:\n  def f(): c")
+    == "f: set a, c first | g: set b first"
+  expect listing("try:\n  from fast import f\nexcept ImportError:\n  def f(): pass") == "f: ready"
+}
+
+test "only if an import offers it" {
+  expect listing("f = lambda: a\nfrom math import sqrt") == ""
+  expect listing("if __name__ == '__main__':\n  def f(): pass\nelse:\n  def g(): pass")
+    == "g: ready"
+  expect listing("if __name__ != '__main__':\n  def f(): pass\nelse:\n  def g(): pass")
+    == "f: ready"
+  expect listing("def f(): pass\nf = 3") == ""
+  expect listing("import functools\ndef f(): a\nf = functools.cache(f)") == "f: set a first"
+}
+
+test "the variables are sorted by name, with capitals first" {
+  expect advice_for("def f(): return c, a, b, B, a") == "set B, a, b, c first"
+}
+
+test "merely assigning isn't reading" {
+  (body, advice) = each(
+    ("a = 1", "ready"),
+    ("import math as a", "ready"),
+    ("x: a = 1", "ready"),
+    ("def inner(x: a): pass", "set a first"),
+    ("a += 1", "set a first"),
+    ("del a", "set a first"),
+    ("a[0] = 1", "set a first"),
+    ("a = 1; return a", "set a first"),
+  )
+
+  expect advice_for("def f():\n  global a\n  {body}") == advice
+}
+
+test "a variable only has to be set if an import may leave it unset" {
+  (top, advice) = each(
+    ("n = 0", "ready"),
+    ("if X: n = 0\nelse: n = 1", "ready"),
+    ("if __name__ != '__main__': n = 0", "ready"),
+    ("if X: n = 0", "set n first"),
+    ("n: int", "set n first"),
+    ("if __name__ == '__main__': n = 0", "set n first"),
+    ("try: import n\nexcept ImportError: pass", "set n first"),
+    ("if X:\n  def n(): a", "set a, n first"),
+    ("def g():\n  global n\n  n = 0", "set n first"),
+  )
+
+  expect advice_for("{top}\ndef f(): return n") == advice
+}
+
+test "a local name or a parameter needs no setting" {
+  expect advice_for("def f(a, eval, globals):\n  b = eval(a)\n  return [c for c in globals(b)]")
+    == "ready"
+}
+
+test "every function, class and constant that's named is followed" {
+  code = each(
+    "def f(): g()",
+    "def f(): return sorted([], key=g)",
+    "def f(x=g): pass",
+    "def f():\n  def inner(): yield g",
+    "def f(): f(); h()\ndef h(): g(); f()",
+    "MENU = [\{1: g}]\nALL = MENU\ndef f(): ALL[0][1]()",
+    "H = lambda: g()\ndef f(): H",
+    "class A:\n  def m(self): g()\nclass B(A): pass\ndef f(): B()",
+    "class A:\n  m = g\nclass B:\n  class C(A): pass",
+    "def d(x):\n  def inner(): g(x)\n  return inner\n@d\ndef f(): pass",
+  )
+
+  expect advice_for("def g(): return a, input()\n{code}") == "set a first; asks for input"
+}
+
+test "a definition that's been replaced is only followed from what kept it" {
+  expect listing("def f(): a\ndef old(x=f): pass\ndef new(): f()\ndef f(): b")
+    == "f: set b first | old: set a first | new: set b first"
+}
+
+test "an object that's passed in isn't followed" {
+  expect advice_for("class A:\n  def m(self): a\ndef f(x): x.m()") == "ready"
+}
+
+test "code that finds things by their names may read any variable" {
+  code = each(
+    "def f(x): eval(x)",
+    "def f(x): globals()[x]",
+    "def f(x): exec(x)",
+    "import sys\ndef f(x): getattr(sys.modules[__name__], x)",
+    "def f(x): f.__globals__[x]",
+    "def f(x, found=vars()): found[x]",
+    "RUN = [eval]\ndef f(x): RUN[0](x)",
+  )
+
+  expect advice_for(code) == "set B, a, b, c first"
+  expect advice_for("def ask(): input()\n{code}") == "set B, a, b, c first; asks for input"
+}
+
+test "only the built-in input counts, under any name" {
+  (code, advice) = each(
+    ("def f(ask=input): pass", "asks for input"),
+    ("import builtins\ndef f(): builtins.input()", "asks for input"),
+    ("from builtins import input as ask\ndef f(): ask()", "asks for input"),
+    ("def f():\n  from builtins import input", "asks for input"),
+    ("real = input\ndef input(): real()\ndef f(): input()", "asks for input"),
+    ("if X: input = raw_input\ndef f(): input()", "set input first; asks for input"),
+    ("if X: input = 'text'\ndef f(): len(input)", "set input first"),
+    ("def input(): pass\ndef f(ask=input): input()", "ready"),
+    ("from keys import input\ndef f(): input()", "ready"),
+    ("def f(input, x): input(x.input())", "ready"),
+  )
+
+  expect advice_for(code) == advice
+}
