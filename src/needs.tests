@@ -3,32 +3,33 @@ import ./python { Python }
 // A function that's never called sets these, so an import leaves them unset.
 const unset = "def main():\n  global a, b, B, c\n  a = b = B = c = input()\n"
 
-fn listing(code: Str) -> Text {
-  found = of_offers(Python.outline("{unset}{code}\n", "main"))
-  found.map(needs => "{needs.name}: {needs.advice()}").join(" | ")
+fn listing_of(code: Str) -> Listing { listing(Python.outline("{unset}{code}\n", "main")) }
+
+fn lines_for(code: Str) -> Text {
+  listing_of(code).entries.map(needs => "{needs.name}: {needs.advice()}").join(" | ")
 }
 
 // Gives the advice for the last function or class.
 fn advice_for(code: Str) -> Text {
-  of_offers(Python.outline("{unset}{code}\n", "main")).last()?.advice() else panic("there's one")
+  listing_of(code).entries.last()?.advice() else panic("there's one")
 }
 
 test "each function and class is listed once, in the order first defined" {
-  expect listing("def g(): pass\nclass K:\n  def m(self): pass\ndef g():\n  def inner(): pass")
+  expect lines_for("def g(): pass\nclass K:\n  def m(self): pass\ndef g():\n  def inner(): pass")
     == "g: ready | K: ready"
-  expect listing("if X:\n  def f(): a\n  def g(): b\nelse:\n  def f(): c")
+  expect lines_for("if X:\n  def f(): a\n  def g(): b\nelse:\n  def f(): c")
     == "f: set a, c first | g: set b first"
-  expect listing("try:\n  from fast import f\nexcept ImportError:\n  def f(): pass") == "f: ready"
+  expect lines_for("try:\n  from fast import f\nexcept ImportError:\n  def f(): pass") == "f: ready"
 }
 
 test "only if an import offers it" {
-  expect listing("f = lambda: a\nfrom math import sqrt") == ""
-  expect listing("if __name__ == '__main__':\n  def f(): pass\nelse:\n  def g(): pass")
+  expect lines_for("f = lambda: a\nfrom math import sqrt") == ""
+  expect lines_for("if __name__ == '__main__':\n  def f(): pass\nelse:\n  def g(): pass")
     == "g: ready"
-  expect listing("if __name__ != '__main__':\n  def f(): pass\nelse:\n  def g(): pass")
+  expect lines_for("if __name__ != '__main__':\n  def f(): pass\nelse:\n  def g(): pass")
     == "f: ready"
-  expect listing("def f(): pass\nf = 3") == ""
-  expect listing("import functools\ndef f(): a\nf = functools.cache(f)") == "f: set a first"
+  expect lines_for("def f(): pass\nf = 3") == ""
+  expect lines_for("import functools\ndef f(): a\nf = functools.cache(f)") == "f: set a first"
 }
 
 test "the variables are sorted by name, with capitals first" {
@@ -89,7 +90,7 @@ test "every function, class and constant that's named is followed" {
 }
 
 test "a definition that's been replaced is only followed from what kept it" {
-  expect listing("def f(): a\ndef old(x=f): pass\ndef new(): f()\ndef f(): b")
+  expect lines_for("def f(): a\ndef old(x=f): pass\ndef new(): f()\ndef f(): b")
     == "f: set b first | old: set a first | new: set b first"
 }
 
@@ -127,4 +128,60 @@ test "only the built-in input counts, under any name" {
   )
 
   expect advice_for(code) == advice
+}
+
+test "a menu leads to what a decorator put in it, but adding to it doesn't" {
+  code = """
+    MENU = \{}
+    def add(f):
+      MENU[f.__name__] = f
+      return f
+    @add
+    def one(): a
+    @add
+    def two(): input(b)
+    def choose(key): MENU[key]()
+    """
+
+  expect lines_for(code)
+    == "add: ready | one: set a first | two: set b first; asks for input | "
+      + "choose: set a, b first; asks for input"
+}
+
+test "so does anything else that code may fill on import" {
+  code = each(
+    "L = []\n@L.append\ndef g(): a\ndef f(): L.pop()()",
+    "L = []\nM = L\ndef g(): a\nclass K: M.append(g)\ndef f(): L",
+    "L = []\nclass K:\n  def m(): a\n  L.append(m)\ndef f(): L",
+    "L = []\nclass K:\n  @L.append\n  def m(): a\ndef f(): L",
+    "L = []\ndef fill(): L.append(lambda: a)\ndef g(x=fill()): pass\ndef f(): L",
+    "L = []\ndef g(): a\ndef fill(): L.append(g)\nclass K: fill()\ndef g(): pass\ndef f(): L",
+    "h = None\ndef keep(x):\n  global h\n  h = x\n@keep\ndef g(): a\ndef f(): h()",
+    "h = None\nclass K:\n  global h\n  def h(): a\ndef f(): h()",
+    "def keep(x, all=[]):\n  all.append(x)\n@keep\ndef g(): a\ndef f(): keep(0)",
+    "L = []\nclass A:\n  def __init_subclass__(k): L.append(k)\n"
+      + "class B(A):\n  def m(): a\ndef f(): L",
+    "class A: pass\nclass B(A):\n  def m(): a\ndef kinds(k): k.__subclasses__()\n"
+      + "def f(): kinds(A)",
+    "import functools\n@functools.singledispatch\ndef g(x): pass\n"
+      + "@g.register\ndef _(x: int): a\ndef f(): g(1)",
+  )
+
+  expect advice_for(code) == "set a first"
+}
+
+test "an effect doesn't tie together what it can't have stored" {
+  code = each(
+    "import time\ndef d(x):\n  print(time.time())\n  return x\n@d\ndef g(): a\n@d\ndef f(): time",
+    "L = []\ndef d(x): return x\n@d\ndef g(): L.append(a)\n@d\ndef f(): L",
+    "L = [1]\ndef make(): print(L)\nclass K:\n  x = make()\n  def m(): a\ndef f(): L",
+  )
+
+  expect advice_for(code) == "ready"
+}
+
+test "the import itself may ask for input" {
+  expect listing_of("def ask(): input()\nclass K: name = ask()").import_asks
+  expect listing_of("try: import x\nexcept ImportError:\n  if input(): exit()").import_asks
+  expect not listing_of("def d(x): return x\n@d\ndef ask(): input()\nMENU = [ask]").import_asks
 }

@@ -144,12 +144,13 @@ pub data Script {
 pub type Need =
   | keeps    // It uses the value as the import runs, as a default or a base class does.
   | reads    // That includes `+=` and `del`.
+  | fills    // It only adds to the list or the dict, and takes nothing out.
   | assigns  // It only gives it a new value.
 
 // The variable is a position in Outline.variables.
 pub data Reference { variable: Size, need: Need }
 
-// A simple statement, a def or a class that an import may run.
+// A simple statement, a def or a class that an import may run, or an effect that's in one.
 pub data Part {
   sources: List<Size>,  // the earlier parts whose values it keeps
   references: List<Reference>,
@@ -161,14 +162,24 @@ pub data Part {
 pub data Variable {
   name: Text,
   is_certain: Bool,     // An import always sets it.
+  can_hold: Bool,       // Code could put a function in it, as in a list or a class's attribute.
   setters: List<Size>,  // the parts whose value it may have after an import
 }
+
+// A part that may call the script's own code on import. `given` is a definition that it's handed,
+// as a decorator is.
+pub data Effect { part: Size, given: Size? }
 
 // A function or a class that an import offers.
 pub data Offer { variable: Size }
 
 // What importing an organized file leaves behind. The offers are in the order first defined.
-pub data Outline { parts: List<Part>, variables: List<Variable>, offers: List<Offer> }
+pub data Outline {
+  parts: List<Part>,
+  variables: List<Variable>,
+  effects: List<Effect>,
+  offers: List<Offer>,
+}
 
 pub port Python {
   read(file: [u8]) readonly -> Script fails NotPython

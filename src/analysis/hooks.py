@@ -15,11 +15,15 @@ class Hooks:
         self.class_names = {node.name for node in classes}
         self.has_special_members = any(map(self.has_special_member, classes))
 
+        self.lists_subclasses = any(
+            getattr(node, "attr", None) == "__subclasses__" for node in ast.walk(tree)
+        )
+
         # With any of these, the script's own code can tell when it makes a subclass.
         self.on_subclass = (
             "__init_subclass__" in module.members
             or any(map(self.has_metaclass, classes))
-            or any(getattr(node, "attr", None) == "__subclasses__" for node in ast.walk(tree))
+            or self.lists_subclasses
         )
 
         self.enum_names = set()

@@ -42,6 +42,9 @@ CHANGING_METHODS = set(
     reverse rotate setdefault sort update""".split()
 )
 
+# These take nothing out.
+FILLING_METHODS = set("add append appendleft extend insert update".split())
+
 PLAIN_EXITS = {"exit", "quit", "sys.exit"}
 EXITS = PLAIN_EXITS | {"os._exit"}
 

@@ -1,15 +1,18 @@
 """Says what importing an organized file leaves behind, and which names its code needs later."""
 import ast
 
-from stet import Access, Need, Offer, Outline, Part, Reference, Timing, Variable
+from stet import Access, Effect, Need, Offer, Outline, Part, Reference, Timing, Variable
 
+from . import library
 from .background import needs_main
+from .effects import Effects
 from .flow import Flow
 from .names import Names
-from .nodes import DEFINITIONS, compares_name, walk_scope
+from .nodes import DEFINITIONS, compares_name, stored_names, walk_scope
 from .scopes import Module, imported_names, is_global
 from .signatures import reads_own_scope
-from .statements import reflects
+from .statements import makes_mutable, reflects
+from .values import at_once
 
 
 class OnImport(ast.NodeTransformer):
@@ -37,6 +40,33 @@ def leaves(nodes):
             yield node
 
 
+def filled_by(module, node):
+    """Returns the list or dict that this only adds to, if there is one."""
+    match node:
+        case ast.Subscript(value, _, ast.Store()):
+            return value
+        case ast.Call(ast.Attribute(value, method)) if method not in module.members:
+            return value if method in library.FILLING_METHODS else None
+    return None
+
+
+def receivers(definition, effects):
+    """Returns the effects in a definition that may get hold of it, or of one of its methods."""
+    found, members = set(), set()
+    for node in ast.walk(definition):
+        if isinstance(node, DEFINITIONS):
+            found.update(node.decorator_list)
+        if isinstance(node, ast.ClassDef):
+            found.update(node.bases + node.keywords)
+            members.update(child.name for child in node.body if isinstance(child, DEFINITIONS))
+            members.update(*map(stored_names, node.body))
+    return found | {
+        effect
+        for effect in effects
+        if any(isinstance(node, ast.Name) and node.id in members for node in ast.walk(effect))
+    }
+
+
 class Needs(Names):
     """Finds what one part sets as the import runs, and what it does with each name."""
 
@@ -44,6 +74,7 @@ class Needs(Names):
         self.importer = importer
         self.sets = set()
         self.needs = set()
+        self.filled = {filled_by(importer.module, part) for part in ast.walk(node)}
         self.names_input = False
         self.finds_names = False
         super().__init__(importer.source, importer.module, Flow(importer.module, []), None, [node])
@@ -56,7 +87,7 @@ class Needs(Names):
         elif self.timing == Timing.now:
             self.needs.add((name, Need.keeps))
         else:
-            self.needs.add((name, Need.reads))
+            self.needs.add((name, Need.fills if node in self.filled else Need.reads))
 
     def describe_call(self, node):
         return None
@@ -117,6 +148,7 @@ class Importer:
     def __init__(self, source, main):
         self.source = source
         self.module = Module(source)
+        self.finder = Effects(self.module, source.tree)
         self.names = sorted(self.module.names - {main})
         self.positions = {name: position for position, name in enumerate(self.names)}
 
@@ -126,6 +158,9 @@ class Importer:
         self.certain = set().union(*(flow.after for flow in flows))
 
         self.parts = []
+        self.effects = []
+        self.exposed = 0  # how many parts came before the latest effect that used a name
+        self.holders = set()
         self.setters = {name: [] for name in self.names}
         self.set_so_far = set()
         self.offers = {}  # A name that's been given to something else keeps its place, with None.
@@ -141,16 +176,42 @@ class Importer:
             kept |= {name for name, need in found.needs if need == Need.keeps}
             for name in found.sets:
                 self.setters[name].append(position)
+
+            has_effects = self.add_effects(node, position)
+            self.holders |= {name for name, need in found.needs if need == Need.assigns}
+            if self.makes_holder(node) or (has_effects and isinstance(node, DEFINITIONS)):
+                self.holders |= found.sets
+
             for definition in walk_scope(node):
                 if isinstance(definition, DEFINITIONS):
                     defined.add(definition.name)
                     self.offers[definition.name] = Offer(self.positions[definition.name])
 
+        # An earlier value is gone, unless an effect has had the chance to keep it.
         for name in certain - {"*"}:
             self.set_so_far.add(name)
-            self.setters[name] = [position for position in self.setters[name] if position >= first]
+            self.setters[name] = [p for p in self.setters[name] if p >= first or p < self.exposed]
             if name in self.offers and name not in defined | kept:  # `f = cache(f)` is still f.
                 self.offers[name] = None
+
+    def add_effects(self, node, position):
+        finder = self.finder
+        is_test = isinstance(node, ast.expr)
+        effects = list(finder.in_operand(node) if is_test else finder.in_statements([node]))
+        given_to = receivers(node, effects)
+        for effect in effects:
+            found = Needs(self, effect)
+            if found.needs or found.finds_names:
+                self.exposed = position
+            given = position if effect in given_to else None
+            self.effects.append(Effect(self.add_part(found), given))
+        return bool(effects)
+
+    def makes_holder(self, node):
+        hooks = self.finder.hooks
+        if isinstance(node, ast.ClassDef) and hooks.lists_subclasses:
+            return True
+        return any(makes_mutable(self.module, hooks, part) for part in at_once(self.module, node))
 
     def add_part(self, found):
         needs = sorted(found.needs, key=repr)
@@ -160,5 +221,9 @@ class Importer:
         return len(self.parts) - 1
 
     def outline(self):
-        variables = [Variable(n, n in self.certain, self.setters[n]) for n in self.names]
-        return Outline(self.parts, variables, list(filter(None, self.offers.values())))
+        variables = [
+            Variable(name, name in self.certain, name in self.holders, self.setters[name])
+            for name in self.names
+        ]
+        offers = list(filter(None, self.offers.values()))
+        return Outline(self.parts, variables, self.effects, offers)
