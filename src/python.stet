@@ -170,8 +170,13 @@ pub data Variable {
 // as a decorator is.
 pub data Effect { part: Size, given: Size? }
 
-// A function or a class that an import offers.
-pub data Offer { variable: Size }
+pub data Parameter { name: Text, is_keyword_only: Bool }
+
+// What a call gives back.
+pub type Product = plain | coroutine | generator | async_generator | object | abstract_object
+
+// A function or a class that an import offers, with the arguments that a call can't leave out.
+pub data Offer { variable: Size, required: List<Parameter>, product: Product }
 
 // What importing an organized file leaves behind. The offers are in the order first defined.
 pub data Outline {

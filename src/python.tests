@@ -290,3 +290,72 @@ test "a call knows which of the module's names are hidden there" {
   statement = last_statement("a = b = c = 1\ndef f(a, x): return [f() for b in x]")
   expect statement.uses[0].call?.hidden == ["a", "b"]
 }
+
+fn last_offer(code: Str) -> Offer {
+  Python.outline(code, none).offers.last() else panic("the script offers nothing")
+}
+
+// Lists the required arguments, with `=` after those that need a keyword.
+fn required_in(code: Str) -> Text {
+  last_offer(code).required
+    .map(it => if it.is_keyword_only { "{it.name}=" } else { it.name })
+    .join(" ")
+}
+
+test "a function requires the arguments that have no default" {
+  expect required_in("def f(a, /, b, c=1, *rest, d, e=2, **more): pass") == "a b d="
+  expect required_in("def f(a): pass\ndef f(b, c): pass") == "b c"
+}
+
+test "a class requires what its nearest constructor does" {
+  base = "class A:\n  def __init__(self, x, y, z=0, *, k): pass\n"
+  (code, required) = each(
+    ("class B: pass", ""),
+    ("class B(ValueError): pass", ""),
+    ("class B(A): pass", "x y k="),
+    ("Old = A\nclass A(Old[int]): pass", "x y k="),
+    ("class B(A): pass\nclass C(A):\n  def __init__(self, c): pass\nclass D(B, C): pass", "c"),
+    ("class B(A):\n  def __new__(cls, *args, **more): pass", "x y k="),
+    ("class B(str):\n  def __new__(cls, text): pass", "text"),
+    ("class B(A):\n  def __init__(self, b, *r, **m): super().__init__(*r, **m)", "b x y k="),
+    ("class B(A):\n  def __init__(self, *r): A.__init__(self, 1, *r, k=2)", "y"),
+    ("class B(A):\n  def __init__(self, x, **m): super().__init__(x, **m)", "x y= k="),
+  )
+
+  expect required_in(base + code) == required
+}
+
+test "that may be one that Python writes" {
+  imports = "from dataclasses import *\nimport collections, enum, typing\n"
+  point = "@dataclass\nclass P:\n  x: int\n  y: int\n"
+  (code, required) = each(
+    ("{point}  z: int = 0\nclass Q(P): w: int", "x y"),
+    ("{point}@dataclass(kw_only=True)\nclass Q(P):\n  w: int\n  y: int = 0", "x w="),
+    ("{point}  _: KW_ONLY\n  k: int\n  n: typing.ClassVar[int]", "x y k="),
+    ("{point}  a: int = field(repr=False)\n  b: int = field(init=False)", "x y a"),
+    ("{point}  a: list = field(default_factory=list)\n  k: int = field(kw_only=True)", "x y k="),
+    ("{point}  def __init__(self, text): pass", "text"),
+    ("@dataclass(init=False)\nclass P: x: int", ""),
+    ("class P(typing.NamedTuple):\n  x: int\n  y: int = 0", "x"),
+    ("class P(collections.namedtuple('P', 'x, y')): pass", "x y"),
+    ("T = collections.namedtuple('T', ['x', 'y'])\nclass P(T): pass", "x y"),
+    ("class C(enum.Enum):\n  R = 1, 2\n  def __init__(self, a, b): pass", "value"),
+  )
+
+  expect required_in(imports + code) == required
+}
+
+test "what a call gives back" {
+  shape = "import abc\nclass A(abc.ABC):\n  @abc.abstractmethod\n  def m(self): pass\n"
+  (code, product) = each(
+    ("def f():\n  def inner(): yield", Product.plain),
+    ("import contextlib\n@contextlib.contextmanager\ndef f(): yield", Product.plain),
+    ("def f(): yield from []", Product.generator),
+    ("async def f(): pass", Product.coroutine),
+    ("async def f(): yield", Product.async_generator),
+    ("{shape}class B(A): pass", Product.abstract_object),
+    ("{shape}class B(A):\n  def m(self): pass", Product.object),
+  )
+
+  expect last_offer(code).product == product
+}

@@ -5,6 +5,7 @@ from stet import Access, Effect, Need, Offer, Outline, Part, Reference, Timing, 
 
 from . import library
 from .background import needs_main
+from .calls import Calls
 from .effects import Effects
 from .flow import Flow
 from .names import Names
@@ -149,6 +150,7 @@ class Importer:
         self.source = source
         self.module = Module(source)
         self.finder = Effects(self.module, source.tree)
+        self.calls = Calls(self.module, self.finder.hooks)
         self.names = sorted(self.module.names - {main})
         self.positions = {name: position for position, name in enumerate(self.names)}
 
@@ -182,10 +184,11 @@ class Importer:
             if self.makes_holder(node) or (has_effects and isinstance(node, DEFINITIONS)):
                 self.holders |= found.sets
 
-            for definition in walk_scope(node):
-                if isinstance(definition, DEFINITIONS):
-                    defined.add(definition.name)
-                    self.offers[definition.name] = Offer(self.positions[definition.name])
+            for part in walk_scope(node):
+                self.calls.add(part)
+                if isinstance(part, DEFINITIONS):
+                    defined.add(part.name)
+                    self.offers[part.name] = Offer(self.positions[part.name], *self.calls.of(part))
 
         # An earlier value is gone, unless an effect has had the chance to keep it.
         for name in certain - {"*"}:
