@@ -3,7 +3,7 @@ stet 55 sha384:26ddffcae810c9e652173bd82c143449b901fbec22662ef3d37be99e9c436ea6b
 // All that this program may access. Python is granted no files and no network.
 limits src/main.stet
   may read $1, $2
-  may edit $2
+  may edit $2, $--tests
   may run nothing
 
 foreign src/python sandboxed

@@ -1,6 +1,7 @@
 // Says what was done, or why nothing was, in words for someone who is new to Python. Line numbers
 // are those of the original script.
 import ./dependencies { is_work }
+import ./needs { Needs }
 import ./plan { Plan, Problem }
 import ./python { Script, Statement }
 import ./schedule { Obstacle }
@@ -201,6 +202,22 @@ fn early_effects(script: Script, stays: [Bool]) -> Text {
   }
 
   paragraph("These had to stay, so whatever they do still happens on import:", notes)
+}
+
+pub fn tests(file: Str, entries: [Needs]) -> Text {
+  if entries.is_empty() {
+    return "\nThere are no functions or classes to test, so {file} wasn't written.\n"
+  }
+
+  notes = entries.map(entry => "{entry.name}: {advice(entry)}.")
+  paragraph("Wrote {file}, with a test for each of these:", notes)
+}
+
+pub fn advice(entry: Needs) -> Text {
+  var notes = List<Text>()
+  if not entry.set_first.is_empty() { notes.push("set {entry.set_first.join(", ")} first") }
+  if entry.asks { notes.push("asks for input") }
+  if notes.is_empty() { "ready" } else { notes.join("; ") }
 }
 
 fn paragraph(heading: Str, notes: [Text]) -> Text {

@@ -1,27 +1,32 @@
-// organize [--force] SCRIPT OUTPUT
+// organize [--force] [--tests FILE] SCRIPT OUTPUT
 //
 // Exits with 1 if the script can't be organized, and with 2 for trouble with an option or a file.
 import cli
 import io
 import printf
+import unix { FileInfo }
 import ./explain
+import ./needs
 import ./parameters
 import ./plan
 import ./python { Python, Script }
 import ./rewrite
+import ./starter
 
 // Reorganizes a top-to-bottom Python script so that it can be imported safely.
 data Options {
   script: cli.File,
   output: cli.File,
-  force: Bool,  // replace OUTPUT if it exists
+  force: Bool,       // replace OUTPUT if it exists
+  tests: cli.File?,  // also write starter tests to FILE, which must be new
 }
 
 Options is cli.Cli {
-  script as "SCRIPT", output as "OUTPUT", force as "-f --force"
+  script as "SCRIPT", output as "OUTPUT", force as "-f --force", tests as "--tests FILE"
 }
 
-data Organized { file: List<u8>, explanation: Text }
+// `main` names the function that was added, if one was.
+data Organized { file: List<u8>, explanation: Text, main: Text? = none }
 data Failure { exit_code: u8, message: Text }
 
 // Every file is reached through `run`, with the options that the user gave, so its claims hold for
@@ -80,7 +85,11 @@ fn organize(name: Str, file: [u8]) -> Organized {
     fail Failure { exit_code: 1, message }
   }
 
-  Organized { file: organized, explanation: explain.changes(script, chosen) }
+  Organized {
+    file: organized,
+    explanation: explain.changes(script, chosen),
+    main: chosen.main?.name,
+  }
 }
 
 fn describe(error: python.NotPython) -> Text {
@@ -105,6 +114,77 @@ fn save(options: Options, file: [u8]) {
   }
 }
 
+// The tests come first, since a new file can be taken back and a replaced one can't. Returns what
+// to say about them.
+fn save_with_tests(options: Options, tests: cli.File, organized: Organized) -> Text {
+  outline = Python.outline(organized.file, organized.main) catch e {
+    message = "Python can't read {options.script} once it's organized: {describe(e)}"
+    fail Failure { exit_code: 1, message }
+  }
+
+  listing = needs.listing(outline)
+  if listing.entries.is_empty() {
+    create_tests(options, tests, "")  // It's refused for the same reasons as any other.
+    io.remove(tests.path())
+    save(options, organized.file)
+  } else {
+    place = place_from(tests.path(), options.output.path())
+    create_tests(options, tests, starter.file(listing, place))
+    save(options, organized.file) catch e {
+      io.remove(tests.path())
+      fail e
+    }
+  }
+
+  explain.tests("{tests}", listing.entries)
+}
+
+// If it fails, it leaves no file behind.
+fn create_tests(options: Options, tests: cli.File, text: Str) {
+  created = io.create_new(tests.path(), replacing: none) catch io.Error { reason: :exists, .. } {
+    fail Failure {
+      exit_code: 2,
+      message: "{tests} already exists, and a test file is never replaced. Choose another name.",
+    }
+  }
+
+  // Only now that the file exists can the disk say whether two names both lead to it.
+  {
+    if io.is_same_file(tests.path(), options.output.path()) {
+      fail Failure {
+        exit_code: 2,
+        message: "{tests} is the organized file too. Choose another name for the tests.",
+      }
+    }
+
+    created.add(text)
+    created.sync()
+  } catch e {
+    io.remove(tests.path())
+    fail e
+  }
+}
+
+// Returns the path to `output` from the folder of `tests`. Neither file has to exist.
+fn place_from(tests: Path, output: Path) -> Text {
+  spelled = output.display()
+  name = spelled.split('/').last() else panic("a split has at least one part")
+  starter.relative_path(real_folder(tests), real_folder(output), name)
+}
+
+// `io.real_path` would need leave to read the whole folder, and this only needs the file's own.
+fn real_folder(file: Path) -> Text {
+  folder = match FileInfo.open_parent(file, :read) {
+    :ok(opened) => opened
+    :failed(reason) => fail io.error(file, reason)
+  }
+
+  match FileInfo.real_path_of(folder) {
+    :ok(path) => path
+    :failed(reason) => fail io.error(file, reason)
+  }
+}
+
 spec fn may_write(options: Options, path: Path) -> Bool {
   identical(path, options.output.path())
     and last io.is_same_file(options.script.path(), path) returned false
@@ -122,12 +202,46 @@ fn run(options: Options) {
 
   // Nothing is written for a script that was refused.
   claim before save(_, _) { organize returned _ }
-  claim never uses files except [io.read, io.is_same_file, io.save, io.save_new]
+  claim never uses files except [
+    io.read,
+    io.is_same_file,
+    io.save,
+    io.save_new,
+    io.create_new,
+    io.File.add,
+    io.File.sync,
+    io.remove,
+    FileInfo.open_parent,
+    FileInfo.real_path_of,
+  ]
 
-  // Only the output is written, and only once it's been found not to be the script. `io.save`
+  // Only the output is saved, and only once it's been found not to be the script. `io.save`
   // replaces a file, so it takes --force. `io.save_new` never does.
   claim before io.save(path, _, _) { options.force and may_write(options, path) }
   claim before io.save_new(path, _, _) { may_write(options, path) }
+
+  // The only other file is the tests'. `io.create_new` never replaces one, and it's the only way
+  // that a file is opened. Nothing is removed but what that call made.
+  claim before io.create_new(path, _) {
+    organize returned _ and options.tests is some(tests) and identical(path, tests.path())
+  }
+
+  claim before io.remove(path, _) {
+    any io.create_new(made, _) returned _ { identical(made, path) }
+  }
+
+  // The output is never saved over the tests.
+  claim before save(_, _) {
+    if options.tests is some(tests) {
+      any io.is_same_file(first, second) returned false {
+        identical(first, tests.path()) and identical(second, options.output.path())
+      }
+    }
+  }
+
+  // After a failure nothing is printed, the output hasn't been saved, and the tests are taken back.
+  claim if fails { Console.print never called and not (save returned _) }
+  claim if fails { not (io.create_new returned _) or io.remove called }
 
   // What's written is the organized script, and success means that it was written.
   claim before io.save(_, file, _) { came_from_organize(file) }
@@ -135,10 +249,13 @@ fn run(options: Options) {
   claim if succeeds { io.save returned _ or io.save_new returned _ }
 
   organized = organize("{options.script}", io.read(options.script.path()))
-  save(options, organized.file)
-  for line in "Wrote {options.output}.\n{organized.explanation}".lines() {
-    Console.print(printf.replace_control_chars(line))
+  var report = "Wrote {options.output}.\n{organized.explanation}"
+  match options.tests {
+    some(tests) => report.add(save_with_tests(options, tests, organized))
+    none => save(options, organized.file)
   }
+
+  for line in report.lines() { Console.print(printf.replace_control_chars(line)) }
 }
 
 fn main() -> u8 {

@@ -1,4 +1,5 @@
 // These tests run the real main, with the real Python, on a simulated machine.
+import tasks
 import server/scenarios { CommandResult, read_file, run_command, write_file }
 
 fn with_script(script: Str, scene: fn()) {
@@ -497,5 +498,261 @@ test "unfinished code below an exit waits, so it still never runs" with scenario
   with_script(script, () => {
     expect run_command("in.py out.py").stdout
       == "Wrote out.py.\nmain() now does the work of lines 2-3, 6, 9.\n"
+  })
+}
+
+test "--tests lists what to set before each function is called" with scenarios {
+  script = """
+    TIP = 0.15
+    orders = 0
+    people = int(input("How many? "))
+    target = int(input("Target? "))
+
+    def share(bill):
+        return bill * (1 + TIP) / people
+
+    def order(bill):
+        global orders
+        orders += 1
+        return share(bill)
+
+    def distance(n):
+        return abs(n - target)
+
+    def nearest(prices):
+        return min(prices, key=distance)
+
+    print(order(nearest([5, 40])))
+    """
+
+  with_script(script, () => {
+    expect run_command("--tests test_out.py in.py out.py").stdout == """
+      Wrote out.py.
+      main() now does the work of lines 3-4, 20.
+
+      These functions have new parameters:
+        share: people
+        order: people
+
+      These variables remain shared:
+        orders: `order` reassigns it on line 11.
+        target: `distance` needs it, and line 18 hands that function to code that wouldn't pass it.
+
+      Wrote test_out.py, with a test for each of these:
+        share: ready.
+        order: ready.
+        distance: set target first.
+        nearest: set target first.
+
+      """
+  })
+}
+
+test "it follows classes, their bases and menus" with scenarios {
+  script = """
+    rate = float(input("Rate? "))
+    fee = int(input("Fee? "))
+
+    class Account:
+        def interest(self):
+            return 100 * rate
+
+    class Savings(Account):
+        def cost(self):
+            return fee
+
+    def ask():
+        return input("> ")
+
+    def report():
+        print(Savings().interest())
+
+    def pay(account):
+        return account.interest()
+
+    MENU = \{"1": ask, "2": report}
+
+    def choose(key):
+        return MENU[key]()
+
+    choose("2")
+    """
+
+  with_script(script, () => {
+    expect run_command("--tests test_out.py in.py out.py").stdout == """
+      Wrote out.py.
+      main() now does the work of lines 1-2, 26.
+
+      These variables remain shared:
+        rate: `Account.interest` needs it on line 6, and a class can't be given parameters.
+        fee: `Savings.cost` needs it on line 10, and a class can't be given parameters.
+
+      Wrote test_out.py, with a test for each of these:
+        Account: set rate first.
+        Savings: set fee, rate first.
+        ask: asks for input.
+        report: set fee, rate first.
+        pay: ready.
+        choose: set fee, rate first; asks for input.
+
+      """
+  })
+}
+
+test "an exact copy is listed too" with scenarios {
+  script = """
+    def connect():
+        global db
+        db = \{}
+
+    def count():
+        return len(db)
+
+    def main():
+        connect()
+        print(count())
+
+    if __name__ == "__main__":
+        main()
+    """
+
+  with_script(script, () => {
+    expect run_command("--tests test_out.py in.py out.py").stdout == """
+      Wrote out.py.
+      There was no work to move, so it's an exact copy.
+
+      Wrote test_out.py, with a test for each of these:
+        connect: ready.
+        count: set db first.
+        main: set db first.
+
+      """
+  })
+}
+
+test "only what an import offers is listed" with scenarios {
+  script = """
+    import threading
+    lives = 3
+    name = input("Name? ")
+
+    def greet():
+        def shout():
+            return name.upper()
+        return shout()
+
+    def hit():
+        return lives - 1
+
+    if __name__ == "__main__":
+        def show():
+            print(greet(), hit())
+        lives = 5
+        show()
+    """
+
+  with_script(script, () => {
+    io.make_folders("tests")
+    expect run_command("--tests tests/test_game.py in.py my-game.py").stdout == """
+      Wrote my-game.py.
+      main() now does the work of lines 3, 13-17.
+
+      These variables remain shared:
+        lives: `show` on line 15 may run after its value has changed.
+        name: line 1 lets code run after main() returns, so it has to last.
+        show: it's a definition under the `__name__` test on line 13.
+
+      Wrote tests/test_game.py, with a test for each of these:
+        greet: set name first.
+        hit: ready.
+
+      """
+
+    expect (read_file("tests/test_game.py") else "").contains(`PLACE = "../my-game.py"`)
+  })
+}
+
+// The simulated machine starts with a folder of its own.
+fn files() -> List<Text> { io.list_names(".").filter(name => name != "data") }
+
+const double = "def double(n):\n    return n * 2\n\nprint(double(int(input())))\n"
+
+test "the script is organized in the same way with --tests" with scenarios {
+  with_script(double, () => {
+    plain = run_command("in.py out.py")
+    organized = read_file("out.py")
+    expect run_command("--force --tests t.py in.py out.py").stdout
+      == "{plain.stdout}\nWrote t.py, with a test for each of these:\n  double: ready.\n"
+    expect read_file("out.py") == organized and read_file("in.py") == double
+  })
+}
+
+test "with nothing to list, the tests aren't written" with scenarios {
+  with_script("print(\"Hello,\", input(\"Name? \"))\n", () => {
+    expect run_command("--tests test_out.py in.py out.py").stdout == """
+      Wrote out.py.
+      main() now does the work of line 1.
+
+      There are no functions or classes to test, so test_out.py wasn't written.
+
+      """
+
+    expect files() == ["in.py", "out.py"]
+  })
+}
+
+test "trouble with either file leaves both as they were" with scenarios {
+  script = each(double, "print()\n")
+  never_replaced = "already exists, and a test file is never replaced. Choose another name."
+  same = "is the organized file too. Choose another name for the tests."
+  (arguments, message) = each(
+    ("--force --tests mine.py in.py old.py", "mine.py {never_replaced}"),
+    ("--force --tests in.py in.py new.py", "in.py {never_replaced}"),
+    ("--force --tests old.py in.py old.py", "old.py {never_replaced}"),
+    ("--force --tests ./new.py in.py new.py", "./new.py {same}"),
+    ("--force --tests missing/t.py in.py old.py", "missing/t.py: no such file or folder"),
+    ("--tests t.py in.py missing/new.py", "missing/new.py: no such file or folder"),
+    ("--tests t.py in.py old.py", "old.py already exists. To replace it, add --force."),
+    ("--force --tests t.py in.py in.py", "in.py is the script itself. Choose another name."),
+  )
+
+  with_script(script, () => {
+    write_file("mine.py", "my tests")
+    write_file("old.py", "old")
+    expect run_command(arguments) == failure(2, message)
+    expect files() == ["in.py", "mine.py", "old.py"]
+    expect read_file("mine.py") == "my tests" and read_file("old.py") == "old"
+    expect read_file("in.py") == script
+  })
+}
+
+test "so does a script that's refused" with scenarios {
+  with_script(each("def f(:\n", "n = input()\ndef f(x=n): pass\n"), () => {
+    done = run_command("--tests t.py in.py out.py")
+    expect done.exit_code == 1 and done.stdout == "" and files() == ["in.py"]
+  })
+}
+
+test "so does a disk that fills up" with scenarios {
+  room = each(0, 1000, 10_000)  // The last is enough for the tests, but not for the output too.
+  with_script("{double}# {"long ".repeat(4000)}\n", () => {
+    write_file("out.py", "old")
+    scenarios.main_host().edit_disk(disk => { disk.free_bytes = room })
+    done = run_command("--force --tests t.py in.py out.py")
+    expect done.exit_code == 2 and done.stdout == ""
+    expect done.stderr.contains(if room == 10_000 { "out.py" } else { "t.py" })
+    expect files() == ["in.py", "out.py"] and read_file("out.py") == "old"
+  })
+}
+
+test "of two runs that name the same tests, only one writes anything" with scenarios {
+  with_script(double, () => {
+    codes = tasks.map(["a.py", "b.py"], output => {
+      run_command("--tests t.py in.py {output}").exit_code
+    })
+
+    winner = if codes[0] == 0 { "a.py" } else { "b.py" }
+    expect codes.sorted() == [0, 2] and files() == [winner, "in.py", "t.py"]
+    expect (read_file("t.py") else "").contains("PLACE = \"{winner}\"")
   })
 }

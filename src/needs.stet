@@ -98,10 +98,3 @@ fn links_of_part(code: Part) -> List<Node> {
 
   found
 }
-
-pub fn Needs.advice(self) -> Text {
-  var notes = List<Text>()
-  if not @set_first.is_empty() { notes.push("set {@set_first.join(", ")} first") }
-  if @asks { notes.push("asks for input") }
-  if notes.is_empty() { "ready" } else { notes.join("; ") }
-}

@@ -1,3 +1,4 @@
+import ./explain
 import ./python { Python }
 
 // A function that's never called sets these, so an import leaves them unset.
@@ -6,12 +7,12 @@ const unset = "def main():\n  global a, b, B, c\n  a = b = B = c = input()\n"
 fn listing_of(code: Str) -> Listing { listing(Python.outline("{unset}{code}\n", "main")) }
 
 fn lines_for(code: Str) -> Text {
-  listing_of(code).entries.map(needs => "{needs.name}: {needs.advice()}").join(" | ")
+  listing_of(code).entries.map(needs => "{needs.name}: {explain.advice(needs)}").join(" | ")
 }
 
 // Gives the advice for the last function or class.
 fn advice_for(code: Str) -> Text {
-  listing_of(code).entries.last()?.advice() else panic("there's one")
+  explain.advice(listing_of(code).entries.last() else panic("there's one"))
 }
 
 test "each function and class is listed once, in the order first defined" {
