@@ -43,3 +43,13 @@ python3 large.py > before
 python3 large_organized.py > after
 cmp before after
 test "$(python3 -c 'import large_organized as m; print(m.f3999("passed"))')" = passed
+
+# In as long a chain of calls, the last function needs the first one's variable.
+python3 -c '
+print("def f0(): return rate\nrate = input()")
+for i in range(1, 4000):
+    print(f"K{i} = [f{i - 1}]\n\ndef f{i}():\n    return K{i}[0]()\n")
+' > chain.py
+"$PROGRAM" --tests test_chain.py chain.py chain_organized.py > explanation
+test "$(grep -c ': set rate first\.$' explanation)" = 4000
+python3 test_chain.py 2>&1 | grep -q '^OK (skipped=4000)$'

@@ -13,6 +13,7 @@ from concurrent.futures import ProcessPoolExecutor
 
 from support.generator import random_script
 from support.layout import check_layout, check_sharing, paragraph
+from support.listing import check_listing
 from support.organizing import organize
 from support.refusals import check_refusal
 from support.running import run_script
@@ -54,7 +55,7 @@ def check(script):
         return {"refused", *["had to refuse"] * check_refusal(script, explanation)}
 
     check_refusal(script, "")
-    seen = set(check_runs(script, organized))
+    seen = {*check_runs(script, organized), *check_listing(script, organized)}
     places = check_layout(script, organized, explanation)
     check_sharing(script, organized, explanation)
     check_import(script, organized, explanation, places)
@@ -83,7 +84,8 @@ def main(first_seed=0, count=200):
     print(dict(outcomes))
     assert outcomes["organized"] >= count / 2 and outcomes["parameters"] >= count / 10
     assert outcomes["had to refuse"] >= outcomes["refused"] / 2
-    for words in ["wrote a file", "exited", "wait their turn", "had to stay"]:
+    assert outcomes["listed too much"] <= count / 40
+    for words in ["wrote a file", "exited", "wait their turn", "had to stay", "set first"]:
         assert outcomes[words] >= count / 40, f"too few scripts have tried this: {words}"
 
 

@@ -1,0 +1,82 @@
+"""Checks what --tests lists against the real objects that an import leaves, and their bytecode."""
+import ast
+import dis
+import re
+import subprocess
+import types
+from pathlib import Path
+
+from .organizing import PROGRAM
+from .running import run_script
+
+
+def listed(organized):
+    """Returns each line of the list, as a name with its variables and whether it asks."""
+    tests = Path("tests.py")
+    command = [PROGRAM, "--force", "--tests", tests, "script.py", "output.py"]
+    said = subprocess.run(command, capture_output=True, text=True, check=True).stdout
+    assert Path("output.py").read_text(encoding="utf-8") == organized, "--tests changed the output"
+    compile(tests.read_bytes(), tests, "exec")
+    tests.unlink()
+
+    entries = {}
+    for line in said.partition("for each of these:\n")[2].splitlines():
+        name, variables = re.match(r"  (\w+): (?:set (.*) first)?", line).groups("")
+        entries[name] = set(filter(None, variables.split(", "))), "asks for input" in line
+    return entries
+
+
+def globals_read(code):
+    for instruction in dis.get_instructions(code):
+        if instruction.opname in ("LOAD_GLOBAL", "DELETE_GLOBAL"):
+            yield instruction.argval
+        elif isinstance(instruction.argval, types.CodeType):
+            yield from globals_read(instruction.argval)
+
+
+def missing_from(names, start):
+    """Returns the names that the object's code may look for in the module, and not find."""
+    missing, seen, pending = set(), {}, [start]
+    while pending:
+        value = pending.pop()
+        if id(value) in seen:
+            continue
+        seen[id(value)] = value
+        if isinstance(value, types.FunctionType) and value.__globals__ is names:
+            read = set(globals_read(value.__code__))
+            missing |= read - names.keys()
+            pending += [names[name] for name in read & names.keys()]
+            pending += [cell.cell_contents for cell in value.__closure__ or ()]
+            pending += value.__defaults__ or ()
+        elif isinstance(value, type) and value is not object:
+            pending += [*vars(value).values(), *value.__bases__]
+        elif isinstance(value, list):
+            pending += value
+    return missing
+
+
+def check_listing(script, organized):
+    """Yields words for what the list has put to the test."""
+    entries = listed(organized)
+    names = run_script(organized, "imported").names
+    kinds = (ast.FunctionDef, ast.ClassDef)
+    defined = dict.fromkeys(n.name for n in ast.parse(script).body if isinstance(n, kinds))
+    assert [name for name in entries if name in defined] == list(defined), "the list is wrong"
+
+    # The script isn't run, so a definition in a branch that isn't taken is listed too.
+    blocks = [n for n in ast.parse(script).body if isinstance(n, ast.If)]
+    tried = [n for b in blocks if "__name__" not in ast.dump(b.test) for n in ast.walk(b)]
+    for name in entries.keys() - names.keys():
+        assert any(isinstance(n, kinds) and n.name == name for n in tried), f"{name} isn't offered"
+        del entries[name]
+
+    variables = run_script(script).names.keys()
+    for name, (set_first, asks) in entries.items():
+        missing = missing_from(names, names[name])
+        assert missing & variables <= set_first, f"{name} also needs {missing - set_first}"
+        assert asks or "input" not in missing, f"{name} asks for input"
+
+        if not set_first <= missing or asks != ("input" in missing):
+            yield "listed too much"
+        if set_first:
+            yield "set first"
