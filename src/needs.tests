@@ -29,6 +29,7 @@ test "only if an import offers it" {
     == "g: ready"
   expect lines_for("if __name__ != '__main__':\n  def f(): pass\nelse:\n  def g(): pass")
     == "f: ready"
+  expect lines_for("if False:\n  def f(): pass") == ""
   expect lines_for("def f(): pass\nf = 3") == ""
   expect lines_for("import functools\ndef f(): a\nf = functools.cache(f)") == "f: set a first"
 }
@@ -57,6 +58,7 @@ test "a variable only has to be set if an import may leave it unset" {
     ("n = 0", "ready"),
     ("if X: n = 0\nelse: n = 1", "ready"),
     ("if __name__ != '__main__': n = 0", "ready"),
+    ("if True: n = 0", "ready"),
     ("if X: n = 0", "set n first"),
     ("n: int", "set n first"),
     ("if __name__ == '__main__': n = 0", "set n first"),

@@ -17,13 +17,15 @@ from .values import at_once
 
 
 class OnImport(ast.NodeTransformer):
-    """Takes out the branches that a `__name__` test keeps from running on import."""
+    """Takes out the branches that a `__name__` test or an `if False:` keeps from running on import."""
 
     def visit(self, node):
         return node if isinstance(node, (*DEFINITIONS, ast.expr)) else super().visit(node)
 
     def visit_If(self, node):
         self.generic_visit(node)
+        if isinstance(node.test, ast.Constant):
+            return node.body if node.test.value else node.orelse
         if needs_main(node.test):
             return node.orelse
         return node.body if compares_name(node.test, ast.NotEq) else node
