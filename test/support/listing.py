@@ -55,23 +55,28 @@ def missing_from(names, start):
     return missing
 
 
+def definitions(nodes):
+    for node in nodes:
+        if isinstance(node, (ast.FunctionDef, ast.ClassDef)):
+            yield node.name
+        elif isinstance(node, ast.If) and "__name__" not in ast.dump(node.test):
+            yield from definitions(node.body + node.orelse)
+
+
 def check_listing(script, organized):
     """Yields words for what the list has put to the test."""
     entries = listed(organized)
     names = run_script(organized, "imported").names
-    kinds = (ast.FunctionDef, ast.ClassDef)
-    defined = dict.fromkeys(n.name for n in ast.parse(script).body if isinstance(n, kinds))
-    assert [name for name in entries if name in defined] == list(defined), "the list is wrong"
 
-    # The script isn't run, so a definition in a branch that isn't taken is listed too.
-    blocks = [n for n in ast.parse(script).body if isinstance(n, ast.If)]
-    tried = [n for b in blocks if "__name__" not in ast.dump(b.test) for n in ast.walk(b)]
-    for name in entries.keys() - names.keys():
-        assert any(isinstance(n, kinds) and n.name == name for n in tried), f"{name} isn't offered"
-        del entries[name]
+    # The script isn't run, so a definition in a branch that isn't taken may be listed too.
+    defined = dict.fromkeys(definitions(ast.parse(script).body))
+    assert list(entries) == [name for name in defined if name in entries], "the list is wrong"
+    for name in defined.keys() & names.keys():
+        assert name in entries or names[name].__name__ == "<lambda>", f"{name} isn't listed"
 
     variables = run_script(script).names.keys()
-    for name, (set_first, asks) in entries.items():
+    for name in entries.keys() & names.keys():
+        set_first, asks = entries[name]
         missing = missing_from(names, names[name])
         assert missing & variables <= set_first, f"{name} also needs {missing - set_first}"
         assert asks or "input" not in missing, f"{name} asks for input"
