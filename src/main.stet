@@ -117,6 +117,19 @@ fn save(options: Options, file: [u8]) {
 // The tests come first, since a new file can be taken back and a replaced one can't. Returns what
 // to say about them.
 fn save_with_tests(options: Options, tests: cli.File, organized: Organized) -> Text {
+  // The list is made from the file that's saved, and it's the list that's printed and tested.
+  claim before needs.listing(outline) {
+    any Python.outline(file, _) returned found { file == organized.file and found == outline }
+  }
+
+  claim before starter.file(listed, _) {
+    any needs.listing returned found { found == listed }
+  }
+
+  claim before explain.tests(_, entries) {
+    any needs.listing returned found { found.entries == entries }
+  }
+
   outline = Python.outline(organized.file, organized.main) catch e {
     message = "Python can't read {options.script} once it's organized: {describe(e)}"
     fail Failure { exit_code: 1, message }
