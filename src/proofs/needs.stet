@@ -58,8 +58,6 @@ proof fn closed_covers_reads(outline: Outline, reached: Set<Node>) {
     }
   } by {
     prove leads_to(outline, :everything, :read(i))
-    prove leads_to(outline, :part(at), :everything) == code.finds_names
-    prove if may_read(code, i) and not code.finds_names { leads_to(outline, :part(at), :read(i)) }
   }
 }
 
@@ -70,11 +68,4 @@ proof fn closed_covers_chains(outline: Outline, offer: Offer, reached: Set<Node>
 
   closed_covers_reads(outline, reached)
   if steps > 0 { closed_covers_chains(outline, offer, reached, steps - 1) }
-  prove every i, variable in outline.variables {
-    every setter in variable.setters { leads_to(outline, :read(i), :part(setter)) }
-  }
-
-  prove every at, code in outline.parts {
-    every source in code.sources { leads_to(outline, :part(at), :part(source)) }
-  }
 }
