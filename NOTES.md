@@ -12,7 +12,7 @@
 5. If a definition depends on work that has to wait, I'm told, and nothing is written.
 6. My script is never changed or run, and an existing test file is never changed.
 7. Once I've set what `--tests` lists, a function or class never raises `NameError` for one of my script's variables, apart from the limits in README.md.
-8. Whenever the command exits with 1 or 2, neither file is created or replaced, and standard output is empty.
+8. Whenever the command exits with 1 or 2, neither file is created or replaced, and standard output is empty, unless the disk itself fails as README.md describes.
 
 ## Other rules
 - A definition that depends on work, or only might, stops the command. Every such definition is listed, and no file is written. For example, `color = COLORS["red"]` in a class is refused after any work if `COLORS` is imported.
@@ -42,7 +42,7 @@
 - The output has the script's encoding, its first kind of line break and its first indentation.
 
 ### With `--tests`
-- Each `def` and `class` that an import of the organized file may offer is listed once, in the order first defined. That includes one under a condition, but not one under the `__name__` test, one whose name is then given to something else, or the new `main()`. Its test has the arguments of its last definition.
+- Each `def` and `class` that an import of the organized file may offer is listed once, in the order first defined. That includes one under a condition, but not one under the `__name__` test or `if False:`, one whose name is then given to something else, or the new `main()`. Its test has the arguments of its last definition.
 - "Set first" names each top-level variable that it may read and that an import may leave unset, with capitals first. `+=` and `del` need a value, so they count as reading, and plain assigning doesn't. An import that waits, or a definition under the `__name__` test, is such a variable too.
 - Every function, class and constant that it names is followed, even from a default, an annotation or a decorator. A class counts as all its methods. A definition that's been replaced is only followed from what may have kept it.
 - What a decorator, a subclass hook or other code that runs on import may have put in one of my lists, dicts, classes or variables is followed too. Only adding to a list or a dict doesn't lead to those.

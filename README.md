@@ -20,12 +20,62 @@ Now one function can be tried by itself:
     $ cd tmp && python3 -c 'import bill; print(bill.share(40, people=2))'
     23.0
 
-Line numbers are those of your original. If the output exists already, add `--force` to replace it. A shared variable that the work sets has no value after an import, so a test has to set it.
+Line numbers are those of your original. If the output exists already, add `--force` to replace it. A shared variable that the work sets has no value after an import, so a test has to set it, and `--tests` says which.
 
 If a definition depends on the work, as `def greet(who=name)` does after `name = input()`, the command lists each such line with what to do about it, and writes nothing. It does the same for work outside the `__name__` test of a script that starts worker processes, since each worker repeats that work. It exits with 1 then, or if the script isn't valid Python, and with 2 for trouble with an option or a file.
 
+## Your first test
+Add `--tests FILE` to get a test to fill in for each function and class. FILE will hold your own work, so one that exists is never replaced, even with `--force`.
+
+    $ tmp/main --force --tests tmp/test_bill.py examples/bill.py tmp/bill.py
+    Wrote tmp/bill.py.
+    ...
+    Wrote tmp/test_bill.py, with a test for each of these:
+      share: ready.
+      order: ready.
+
+In place of "ready", a line may say `set rate first`, for a variable that has no value after an import, or `asks for input`. Its test then has a blank for that variable, or a list of answers to use in place of the keyboard. The tests are at the end of the file:
+
+        def test_share(self):
+            self.skipTest("not filled in")  # DELETE THIS LINE to start the test
+            script = self.fresh_import()
+            result = script.share(blank("bill"), blank("people"))
+            expected = blank("expected")
+            self.assertEqual(result, expected)
+
+With the tip, a bill of 40 should cost two people 23 each. So replace the blanks, and delete the marked line:
+
+        def test_share(self):
+            script = self.fresh_import()
+            result = script.share(40, 2)
+            expected = 23
+            self.assertEqual(result, expected)
+
+Then run the file, from any folder. It needs nothing installed. One test passes, and the one for `order` is still skipped:
+
+    $ python3 tmp/test_bill.py
+    s.
+    ----------------------------------------------------------------------
+    Ran 2 tests in 0.005s
+
+    OK (skipped=1)
+
+**What the list can't see.** In these cases a function may need a variable, or ask for input, though its line doesn't say so:
+- Objects that you pass in or set yourself aren't followed. `pay(account)` is "ready", though the account's methods may need what their own class's line lists.
+- Other modules aren't read. That hides an `input` inside one, and a function of yours that one was given on import and calls later. Only the built-in `input` counts and gets answers, so `sys.stdin` and `getpass` still use the keyboard.
+- A decorator is taken to keep its function and not to run it on import, so what that run stores isn't followed. Nor is a class that's only handed to an attribute's `__set_name__`.
+- A variable that your own code deletes isn't put back, and a name such as `__n` inside a class isn't known to mean `_Class__n`.
+
+Your script isn't run, so the list may also say too much, such as a variable that's only read in a branch that's never taken, or a function that's only defined on another system. "Ready" doesn't mean that the work has been done, so a list that `main()` fills is still empty.
+
+**What you may have to add to a test:**
+- The arguments are those in the last `def` or `class` of that name. They may be wrong if a decorator or a metaclass changes them, or if the constructor comes from another module's class or a nested one. A protocol, or an enum with no members, can't be made at all.
+- A test with no list of answers fails if something asks. Give it `self.answers = [...]`, and `@asks_for_input` above its `def`. Without that line, a loop with a bare `except:` would keep asking once they ran out.
+- `@asks_for_input` runs the test in a thread, where it can't set a signal's handler, or open a window on macOS. Delete that line if it has to. The answers still work.
+- The result is compared exactly, and what's printed isn't compared. Files are opened from the folder that you run the tests in. Only the script and the modules beside it are imported afresh.
+
 ## How it works
-src/analysis uses Python's `ast` and `symtable`, in a sandbox, to report what each statement sets, uses and may do. The Stet modules decide from there: `schedule` says what stays, `sharing` what's passed, and `blocks`, `parameters` and `rewrite` move and edit the script's own lines. `terms` has the words that the claims use, and src/proofs has their lemmas.
+src/analysis uses Python's `ast` and `symtable`, in a sandbox, to report what each statement sets, uses and may do. The Stet modules decide from there: `schedule` says what stays, `sharing` what's passed, and `blocks`, `parameters` and `rewrite` move and edit the script's own lines. For `--tests`, Python outlines the organized file, `needs` follows its names, and `starter` writes the tests. `terms` has the words that the claims use, and src/proofs has their lemmas.
 
 ## What's proved and what's tested
 **Proved,** for the plan that the command really uses. The proofs take Python's facts as given: where each statement lies, whether it's work, has an effect, exits or calculates, which names it sets and uses, and whether the script starts workers or has code that outlasts `main()`. They don't rule out a panic.
@@ -33,7 +83,8 @@ src/analysis uses Python's `ast` and `symtable`, in a sandbox, to report what ea
 - **Variables.** One that a function reassigns is shared. A shared one is nobody's new parameter, and is on the `global` list if `main()` sets it. Any other that `main()` sets is set by nothing that stays, and is a parameter of each function that stays and reads it. If the script has code that outlasts `main()`, every variable that `main()` sets is shared.
 - **Refusals.** A script is refused if a definition is inside work, or is tied to work that has to move by a chain of those reasons for keeping the order, and each such statement is listed. Nothing is moved if Python finds code that only works at the top level, such as `globals()` or an annotation with an effect. If a script starts workers and has a `__name__` test, no work outside that test is moved, and a refusal lists all of it. Nor is any other statement out there moved if it sets a variable that a function which stays uses, and that couldn't be passed. Anything else that's listed is code that only works at the top level, a statement outside such a test, or a definition that comes after work.
 - **Lines.** Each line is written exactly once, apart from blank ones and the script's own `__name__` test. What stays comes before what waits, each in its original order. A statement moves together with the comments inside it, beside it and right above it. Adding parameters only inserts text, and moving a line only indents it.
-- **Files.** Only OUTPUT is ever written, and only once organizing has succeeded and OUTPUT has been found not to be the script. No file is replaced without `--force`. That test comes just before the save, so it wouldn't see a link that another program made in between.
+- **Files.** Only OUTPUT and FILE are ever written, and only once organizing has succeeded. OUTPUT is only saved once it's been found to be neither the script nor FILE, and isn't replaced without `--force`. Those tests come just before the save, so they wouldn't see a link that another program made in between. FILE is only ever created as a new file, and nothing else is removed. After a failure, nothing has been printed to standard output, no save of OUTPUT has succeeded, and the command has tried to remove any FILE that it created.
+- **The list,** given Python's facts about what the organized file offers, what each statement names and what an import is certain to set. There's an entry for each function and class that's offered, in that order. However long the chain of names that leads to it, each variable that may be read and that an import may leave unset is among those to set first, apart from the entry's own name, and each mention of `input` counts as asking. No variable that an import is certain to set is among them.
 
 **Checked on every run:** Python can compile the organized text before it's written. Python itself has no access to your files or the network.
 
@@ -43,11 +94,17 @@ src/analysis uses Python's `ast` and `symtable`, in a sandbox, to report what ea
 - the other reasons for sharing a variable, which reason is given, the order in which objects are freed, and handing one on through a function that doesn't read it
 - what's inserted for a parameter or an argument, and where
 - the new lines, such as `def main():`, `global` and blank ones, that waiting lines do get indented, and the final joining and encoding
+- that a listed variable or question can really be reached, following what a decorator or another effect stores, and the order and wording of each line of the list
+- the starter tests themselves: their arguments, answers and fresh imports, and finding the organized file
 - comments below a statement or apart from it, bare strings, and the wording of explanations and refusals
 
-Besides the examples, test/same_behavior.py makes 200 random scripts that print, ask, write files, import other modules and end early. About half are accepted. Python runs those before and after, with several sets of answers, and they have to do the same things in the same order. Importing one may only do what the explanation listed, and each statement and comment has to be where it says. A refusal has to name each definition that was seen to depend on work as the script ran, and none that a cautious reading would clear.
+Besides the examples, test/same_behavior.py makes 200 random scripts that print, ask, write files, import other modules and end early. About half are accepted. Python runs those before and after, with several sets of answers, and they have to do the same things in the same order. Importing one may only do what the explanation listed, and each statement and comment has to be where it says. A refusal has to name each definition that was seen to depend on work as the script ran, and none that a cautious reading would clear. What `--tests` lists has to include each variable that the imported objects' bytecode may look for and not find, and is seldom allowed more.
+
+test/starter_tests.py fills in starter tests, rightly and wrongly, and has a real Python run them.
 
 test/combinations.py tries what random scripts seldom reach, such as imported lists, special methods, registered functions, worker processes, threads and unfinished code. A real Python runs and imports about a thousand small scripts, which combine the ways to write each of those.
+
+If the disk itself fails as a save is being finished, OUTPUT may have been replaced though the command exits with 2, or FILE may be impossible to remove. Killing the command may leave FILE empty.
 
 **Not covered.** In these cases the organized script may behave differently, with no warning:
 - A script that crashed may now crash at another point, or get further. A constant that always fails now does so before any work is done, even if the script would have ended before it got there, unless it's below a plain `exit()`, `quit()` or `sys.exit()`, or an exit that depends on its values. So `raise SystemExit`, `os._exit`, an exit inside a function or under any other condition, and an endless loop don't hold it back. A definition or an import that always fails does so first too.
