@@ -47,7 +47,7 @@ def start(script, output="out.py", tests="test_out.py"):
 
 
 def fill(tests, **values):
-    """Gives each of these tests its blanks' values, by their labels, and deletes its marked line."""
+    """Fills in each of these tests' blanks, by their labels, and deletes its marked line."""
     pieces = re.split(r"(?=    def test_)", tests.read_text(encoding="utf-8"))
     for name, blanks in values.items():
         (at,) = [i for i, piece in enumerate(pieces) if piece.startswith(f"    def test_{name}(")]

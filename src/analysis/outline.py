@@ -17,7 +17,7 @@ from .values import at_once
 
 
 class OnImport(ast.NodeTransformer):
-    """Takes out the branches that a `__name__` test or an `if False:` keeps from running on import."""
+    """Takes out the branches that an import skips, under a `__name__` test or an `if False:`."""
 
     def visit(self, node):
         return node if isinstance(node, (*DEFINITIONS, ast.expr)) else super().visit(node)
