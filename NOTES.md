@@ -1,8 +1,8 @@
 # Notes
 
 ## Open questions
-- **If there's nothing to list, does a FILE that exists, is OUTPUT or can't be written still stop the command?** It does, with 2, since the ticket gives those no exception. The alternative is to ignore a FILE that wouldn't be written.
-- **Is `double = lambda n: n * 2` a function to list?** It isn't, since it's a constant everywhere else in these notes. It's followed from the functions that name it.
+- **Can `DECK = make_deck()` be kept if it comes after work?** It's refused, with the advice to move it up. The ticket says that it stays, but the call may have an effect, and rule 1 keeps those in order. The alternative is to trust `--keep` to mean that it has none.
+- **With `--keep DECK --keep SIZE`, does `SIZE = len(DECK)` get a line?** It doesn't, since it stays anyway once `DECK` is kept. The alternative is a line for each name that would move if nothing were kept.
 
 ## Rules that must always hold
 1. Running the organized file does what my script did: statements with effects keep their order, and every function sees the values that it saw before.
@@ -13,6 +13,7 @@
 6. My script is never changed or run, and an existing test file is never changed.
 7. Once I've set what `--tests` lists, a function or class never raises `NameError` for one of my script's variables, apart from the limits in README.md.
 8. Whenever the command exits with 1 or 2, neither file is created or replaced, and standard output is empty, unless the disk itself fails as README.md describes.
+9. Whenever the file is written, a kept variable has its value after an import, and is nobody's new parameter.
 
 ## Other rules
 - A definition that depends on work, or only might, stops the command. Every such definition is listed, and no file is written. For example, `color = COLORS["red"]` in a class is refused after any work if `COLORS` is imported.
@@ -41,8 +42,18 @@
 - A script with no work, or only one call under the `__name__` test, is copied exactly.
 - The output has the script's encoding, its first kind of line break and its first indentation.
 
+### With `--keep`
+- The assignment that sets a kept name stays, and counts as a constant. So does any other name that it sets, as in `A, B = pair()`, though only a kept name gets a line. It may do anything, even ask for input.
+- A name that stays anyway changes nothing and gets no line. That may be a function, a class, an import, a constant, a shared variable's only top-level value, or a constant that's made from another kept name.
+- A variable is refused if two top-level statements set or delete it, even if both would stay, or if only a function sets it. So is a name that work sets in any way but a plain assignment, as in a loop, a `with` or the `__name__` test, one that shares its line with other work, and one that an import may leave unset. A function may still reassign a kept variable, which then remains shared.
+- A kept name is refused if it depends on work that has to wait. If it would be work itself, as a call is, it has to come before all other work. These refusals are listed along with any others.
+- A kept value that would be work may be a list, or hold anything that went into it. So a constant that looks inside one waits for earlier work that may reach any such value, or a function, class or list that went into one. If it may come from a file or another module, that constant waits for any earlier work.
+- Using such a value is work if that may run the script's own code, as `len(BAG)` does if its class has a `__len__`, or may use up an iterator. The result can be kept too.
+
 ### With `--tests`
+- A FILE that exists, is OUTPUT or can't be written stops the command with 2, even if there's nothing to list.
 - Each `def` and `class` that an import of the organized file may offer is listed once, in the order first defined. That includes one under a condition, but not one under the `__name__` test or `if False:`, one whose name is then given to something else, or the new `main()`. Its test has the arguments of its last definition.
+- `double = lambda n: n * 2` is a constant, so it isn't listed. It's followed from the functions that name it.
 - "Set first" names each top-level variable that it may read and that an import may leave unset, with capitals first. `+=` and `del` need a value, so they count as reading, and plain assigning doesn't. An import that waits, or a definition under the `__name__` test, is such a variable too.
 - Every function, class and constant that it names is followed, even from a default, an annotation or a decorator. A class counts as all its methods. A definition that's been replaced is only followed from what may have kept it.
 - What a decorator, a subclass hook or other code that runs on import may have put in one of my lists, dicts, classes or variables is followed too. Only adding to a list or a dict doesn't lead to those.
