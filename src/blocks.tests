@@ -2,7 +2,7 @@ import ./python { Python }
 
 // Returns the header, each block and the footer, with a bar for each line break.
 fn pieces(text: Str) -> List<Text> {
-  script = Python.read(text)
+  script = Python.read(text, [])
   found = split(script)
   spans = [found.header] + found.statements + [found.footer]
   spans.map(span => script.lines[span.start..span.end].map(line => "{line.text}|").join(""))

@@ -29,7 +29,8 @@ pub spec fn models(steps: [Step], statements: [Statement]) -> Bool {
     }
 }
 
-pub fn steps(statements: [Statement], names: Names) -> List<Step> {
+// `constants` are the positions of assignments to count as constants, however they're used.
+pub fn steps(statements: [Statement], names: Names, constants: [Size] = []) -> List<Step> {
   claim models(result, statements)
 
   var found = List<Step>(), known = Set<Text>(), reached_by_work = Set<Text>()
@@ -64,7 +65,8 @@ pub fn steps(statements: [Statement], names: Names) -> List<Step> {
     // Nobody knows which names an `import *` replaces, so it keeps its place as an effect does.
     is_star = statement.kind is :star_import
     has_effect = is_work(statement.kind) or is_star or not statement.effects.is_empty()
-    role = role_of(statement, names, found)
+    var role = role_of(statement, names, found)
+    if role is :variable and constants.has(index) { role = :constant }
     var step = Step { role, has_effect, leaves: [], minds: [] }
 
     // the imported values that may be changed by other statements' code, which this one may run

@@ -2,7 +2,7 @@ import ./python { Python }
 
 // Returns the lines of the statements that stay, or else of the definitions that are blocked.
 fn outcome(code: Str) -> Text {
-  statements = Python.read(code).statements
+  statements = Python.read(code, []).statements
   stays = schedule.arrange(steps(statements, Names(statements))) catch blocked {
     return "blocked {blocked.obstacles.map(obstacle => statements[obstacle.definition].line)}"
   }

@@ -1,6 +1,7 @@
 // Says what was done, or why nothing was, in words for someone who is new to Python. Line numbers
 // are those of the original script.
 import ./dependencies { is_work }
+import ./keeping { Unkept }
 import ./needs { Needs }
 import ./plan { Plan, Problem }
 import ./python { Script, Statement }
@@ -42,6 +43,37 @@ fn describe_problem(statements: [Statement], problem: Problem) -> List<(Int, Tex
         + "main(). Move it into a function that the workers call, or under the `__name__` test and "
         + "pass its results as arguments."
       [(Int(line), advice)]
+    }
+    :cannot_keep(unkept) => {
+      (reason, advice) = describe_unkept(statements, unkept)
+      name = unkept.name
+      text = "`{name}` can't be kept, since {reason}. {advice}, or leave out `--keep {name}`."
+      [(Int(unkept.line), text)]
+    }
+  }
+}
+
+// Returns the reason, and what to do about it.
+fn describe_unkept(statements: [Statement], unkept: Unkept) -> (Text, Text) {
+  set_once = "Set it on a line of its own at the top level, as in `{unkept.name} = ...`"
+  match unkept.why {
+    :set_again(line) => ("line {line} sets or deletes it again", "Use another name there")
+    :only_in_function => ("only a function sets it", set_once)
+    :inside_work(line) => ("it's set as part of the work that starts on line {line}", set_once)
+    :uncertain => ("it may have no value after an import", set_once)
+    :held_back(obstacle) => {
+      earlier = statements[obstacle.earlier]
+      waiting = "line {earlier.line}, which has to wait for main()"
+      match obstacle.mark {
+        some(:set(name)) if name != unkept.name and earlier.kind is :setup =>
+          ("it needs the import on {waiting}", "Move that import to the top")
+        some(:set(name)) if name != unkept.name =>
+          ("it needs `{name}` from {waiting}", "Keep `{name}` too if it's a constant")
+        else => (
+          "it would overtake {waiting}",
+          "Move it above line {earlier.line} if it doesn't need that work",
+        )
+      }
     }
   }
 }
@@ -115,7 +147,7 @@ fn label(statement: Statement) -> Text {
 
 pub fn unchanged(script: Script) -> Text {
   stays = script.statements.map(statement => not is_work(statement.kind))
-  "There was no work to move, so it's an exact copy.\n" + early_effects(script, stays)
+  "There was no work to move, so it's an exact copy.\n" + early_effects(script, stays, [])
 }
 
 pub fn changes(script: Script, plan: Plan) -> Text {
@@ -131,7 +163,7 @@ pub fn changes(script: Script, plan: Plan) -> Text {
     + paragraph("These functions have new parameters:", given)
     + paragraph("These variables remain shared:", shared)
     + late_imports(script, plan.stays)
-    + early_effects(script, plan.stays)
+    + early_effects(script, plan.stays, plan.constants)
 }
 
 fn late_imports(script: Script, stays: [Bool]) -> Text {
@@ -189,10 +221,18 @@ fn waiting_lines(script: Script, stays: [Bool]) -> Text {
   "{noun} {ranges.join(", ")}"
 }
 
-fn early_effects(script: Script, stays: [Bool]) -> Text {
+fn early_effects(script: Script, stays: [Bool], constants: [Size]) -> Text {
   var notes = List<Text>()
   for index, statement in script.statements {
     if not stays[index] { continue }
+    if constants.has(index) {
+      for binding in statement.bindings.filter(binding => script.kept.has(binding.name)) {
+        notes.push("line {binding.line}: you asked to keep `{binding.name}`.")
+      }
+
+      continue
+    }
+
     reason = match statement.kind {
       :definition => "is part of defining {label(statement)}"
       else => "is part of setting up the imports"

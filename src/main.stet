@@ -1,4 +1,4 @@
-// organize [--force] [--tests FILE] SCRIPT OUTPUT
+// organize [--force] [--keep NAME]... [--tests FILE] SCRIPT OUTPUT
 //
 // Exits with 1 if the script can't be organized, and with 2 for trouble with an option or a file.
 import cli
@@ -6,6 +6,7 @@ import io
 import printf
 import unix { FileInfo }
 import ./explain
+import ./keeping
 import ./needs
 import ./parameters
 import ./plan
@@ -18,11 +19,16 @@ data Options {
   script: cli.File,
   output: cli.File,
   force: Bool,       // replace OUTPUT if it exists
+  keep: List<Text>,  // leave the constant NAME at the top level (may be repeated)
   tests: cli.File?,  // also write starter tests to FILE, which must be new
 }
 
 Options is cli.Cli {
-  script as "SCRIPT", output as "OUTPUT", force as "-f --force", tests as "--tests FILE"
+  script as "SCRIPT",
+  output as "OUTPUT",
+  force as "-f --force",
+  keep as "--keep NAME",
+  tests as "--tests FILE"
 }
 
 // `main` names the function that was added, if one was.
@@ -37,10 +43,12 @@ claim before run(options) {
   any cli.read<Options>(_, _, _, _, _) returned given { identical(given, options) }
 }
 
-fn organize(name: Str, file: [u8]) -> Organized {
+fn organize(name: Str, file: [u8], keep: [Text]) -> Organized {
   // The plan is for this script, and it's the plan that's carried out.
   claim before plan.make(script) {
-    any Python.read(given) returned found { given == file and found == script }
+    any Python.read(given, asked) returned found {
+      given == file and asked == keep and found == script
+    }
   }
 
   claim before rewrite.organized(edited, stays, main) {
@@ -63,8 +71,16 @@ fn organize(name: Str, file: [u8]) -> Organized {
       or any Python.encode returned encoded { encoded == result.file }
   }
 
-  script = Python.read(file) catch e {
+  script = Python.read(file, keep) catch e {
     fail Failure { exit_code: 1, message: "Python can't read {name}: {describe(e)}" }
+  }
+
+  unknown = keeping.unknown(script).map(missing => "`{missing}`")
+  if not unknown.is_empty() {
+    fail Failure {
+      exit_code: 2,
+      message: "{name} has no top-level name {unknown.join(" or ")} to keep.",
+    }
   }
 
   planned = plan.make(script) catch refused {
@@ -208,9 +224,11 @@ spec fn came_from_organize(file: [u8]) -> Bool {
 }
 
 fn run(options: Options) {
-  // It's the script that's organized.
-  claim before organize(_, file) {
-    any io.read(path, _) returned found { identical(path, options.script.path()) and found == file }
+  // It's the script that's organized, with the names that were given.
+  claim before organize(_, file, keep) {
+    keep == options.keep and any io.read(path, _) returned found {
+      identical(path, options.script.path()) and found == file
+    }
   }
 
   // Nothing is written for a script that was refused.
@@ -261,7 +279,7 @@ fn run(options: Options) {
   claim before io.save_new(_, file, _) { came_from_organize(file) }
   claim if succeeds { io.save returned _ or io.save_new returned _ }
 
-  organized = organize("{options.script}", io.read(options.script.path()))
+  organized = organize("{options.script}", io.read(options.script.path()), options.keep)
   var report = "Wrote {options.output}.\n{organized.explanation}"
   match options.tests {
     some(tests) => report.add(save_with_tests(options, tests, organized))

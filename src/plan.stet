@@ -2,6 +2,7 @@
 part proofs/plan
 
 import ./dependencies { is_work }
+import ./keeping { Unkept }
 import ./names { Name, Names, lists_setters, lists_uses }
 import ./python { LineNumber, Script, Statement }
 import ./rewrite { Main }
@@ -19,6 +20,7 @@ pub data Plan {
   main: Main?,  // none if the only work is to call the script's own main()
   shared: Map<Text, Shared>,
   receivers: List<Receiver>,
+  constants: List<Size> = [],  // the assignments that would have waited, but for --keep
 }
 
 // Each number is a position in Script.statements.
@@ -28,6 +30,7 @@ pub type Problem =
   | reflection(Size)
   | annotation(Size)
   | repeated_by_workers(Size)
+  | cannot_keep(Unkept)
 
 pub data Refused { problems: List<Problem> }
 
@@ -147,6 +150,7 @@ spec fn fits(script: Script, problem: Problem) -> Bool {
     :reflection(i) => i < statements.size and statements[i].reflection is not none
     :annotation(i) => i < statements.size and statements[i].annotation is not none
     :repeated_by_workers(i) => i < statements.size and runs_in_workers(script, statements[i])
+    :cannot_keep(unkept) => script.kept.has(unkept.name)
     :depends_on_work(obstacle) => obstacle.definition < statements.size
       and defines(statements[obstacle.definition])
       and any i in 0..obstacle.definition { does_work(statements[i]) }
@@ -183,17 +187,43 @@ pub fn make(script: Script) -> Plan? {
   claim if fails Refused { problems: listed } { not listed.is_empty() and reports(script, listed) }
 
   statements = script.statements
-  if is_organized(statements) { return none }
-
   names = Names(statements)
-  steps = dependencies.steps(statements, names)
-  plan = settle(script, names, steps, arrange_or_refuse(script, steps))
-  problems = missed_by_workers(script, names, plan)
-  if not problems.is_empty() { fail Refused { problems } }
-  plan
+  if is_organized(statements) {
+    problems = keeping.unfit(script, names).map(unkept => Problem.cannot_keep(unkept))
+    if not problems.is_empty() { fail Refused { problems } }
+    return none
+  }
+
+  // Keeping a name that stays anyway must change nothing. So an assignment only becomes a constant
+  // once it's been seen to wait, and one at a time, since those below it may then stay too.
+  var constants = List<Size>()
+  loop {
+    steps = dependencies.steps(statements, names, constants)
+    plan = settle(script, names, steps, arrange_or_refuse(script, names, steps))
+    if first_left_waiting(script, plan.stays) is some(index) {
+      if constants.has(index) { panic("a constant stays unless it's held back") }
+      constants.push(index)
+      continue
+    }
+
+    problems = missed_by_workers(script, names, plan)
+    if not problems.is_empty() { fail Refused { problems } }
+    return Plan { ..plan, constants }
+  }
 }
 
-fn arrange_or_refuse(script: Script, steps: [Step]) -> List<Bool> {
+// Returns the first statement that sets a kept name and doesn't stay.
+fn first_left_waiting(script: Script, stays: [Bool]) -> Size? {
+  for index, statement in script.statements {
+    if not stays[index] and statement.bindings.any(binding => script.kept.has(binding.name)) {
+      return index
+    }
+  }
+
+  none
+}
+
+fn arrange_or_refuse(script: Script, names: Names, steps: [Step]) -> List<Bool> {
   proved require dependencies.models(steps, script.statements)
   claim if succeeds {
     is_safe_order(script.statements, result)
@@ -206,6 +236,10 @@ fn arrange_or_refuse(script: Script, steps: [Step]) -> List<Bool> {
   statements = script.statements
   proof waiting_follows_work(statements, steps, schedule.must_wait(steps), steps.size)
   var problems = unmovable(script)
+  for unkept in keeping.unfit(script, names) + keeping.held_back(script, names, steps) {
+    problems.push(:cannot_keep(unkept))
+  }
+
   stays = schedule.arrange(steps) catch blocked {
     prove not blocked.obstacles.is_empty()
     prove every i, statement in statements {

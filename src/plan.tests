@@ -1,6 +1,6 @@
 import ./python { Python }
 
-fn plan_for(code: Str) -> Plan { make(Python.read(code)) else panic("it has work") }
+fn plan_for(code: Str) -> Plan { make(Python.read(code, [])) else panic("it has work") }
 
 test "a shared variable's first value stays, so that its functions work after an import" {
   chosen = plan_for("n = 0\ndef add():\n  global n\n  n += 1\nadd()\nn = 0")
@@ -63,8 +63,10 @@ test "it can't tell for a counter or a flag" {
 
 // Returns the statements that are refused, in a script that starts workers under its test.
 fn repeated_in(code: Str) -> List<Size> {
-  script =
-    Python.read("import multiprocessing\n{code}\nif __name__ == '__main__':\n  n = go(f)\n  go()")
+  script = Python.read(
+    "import multiprocessing\n{code}\nif __name__ == '__main__':\n  n = go(f)\n  go()",
+    [],
+  )
   _ = make(script) catch refused {
     return refused.problems.map(problem => {
       :repeated_by_workers(index) = problem else panic("nothing else is wrong")

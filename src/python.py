@@ -2,6 +2,7 @@
 import ast
 import sys
 import threading
+import unicodedata
 from contextlib import contextmanager
 
 from analysis import background
@@ -15,7 +16,7 @@ from stet import Format, Outline, Script
 turn = threading.Lock()
 
 
-def describe(source):
+def describe(source, kept):
     module = Module(source)
     nodes = list(ast.walk(source.tree))
     outlasting = [node.lineno for node in nodes if background.outlasts_main(module, node)]
@@ -29,6 +30,7 @@ def describe(source):
         has_name_test=any(map(background.tests_name, nodes)),
         outlasting_line=min(outlasting, default=None),
         finalized=background.finalized_names(nodes),
+        kept=kept,
     )
 
 
@@ -46,9 +48,10 @@ def parsed(file):
             sys.setrecursionlimit(limit)
 
 
-def read(file: bytes) -> Script:
+def read(file: bytes, keep: list[str]) -> Script:
+    kept = dict.fromkeys(unicodedata.normalize("NFKC", name) for name in keep)
     with parsed(file) as source:
-        return describe(source)
+        return describe(source, list(kept))
 
 
 def outline(file: bytes, main: str | None) -> Outline:

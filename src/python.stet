@@ -69,6 +69,7 @@ pub data Use {
 // A name that a statement sets or deletes as it runs.
 pub data Binding {
   name: Text,
+  line: LineNumber,  // where it first does so
   is_repeated: Bool,  // The statement may set it more than once.
   is_certain: Bool,  // It has a value whenever the statement finishes.
   is_definition: Bool,  // A `def` or a `class` sets it.
@@ -138,6 +139,9 @@ pub data Script {
   outlasting_line: LineNumber?,
   // If it defines `__del__`, the names that may hold an object, unlike a counter or a flag.
   finalized: List<Text>,
+
+  // the names that were given with --keep, each once, and spelled as Python would read them
+  kept: List<Text>,
 }
 
 // What a part does with a variable. All but the first happen later, as when a function is called.
@@ -187,7 +191,7 @@ pub data Outline {
 }
 
 pub port Python {
-  read(file: [u8]) readonly -> Script fails NotPython
+  read(file: [u8], keep: [Text]) readonly -> Script fails NotPython
 
   // `main` names the function that was added to the file, which is left out.
   outline(file: [u8], main: Text?) readonly -> Outline fails NotPython

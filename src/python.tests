@@ -1,5 +1,5 @@
 fn extents(script: Str) -> List<(Int, Int)> {
-  Python.read(script).statements.map(found => (Int(found.first_line), Int(found.last_line)))
+  Python.read(script, []).statements.map(found => (Int(found.first_line), Int(found.last_line)))
 }
 
 test "a statement covers its decorators, its body and its continued lines" {
@@ -22,20 +22,20 @@ test "a bare string isn't a statement, unless it's the docstring" {
 }
 
 test "lines that start inside a string are marked" {
-  lines = Python.read("a = '''x\n\ny''' + (\n  'z')\n").lines
+  lines = Python.read("a = '''x\n\ny''' + (\n  'z')\n", []).lines
   expect lines.map(line => line.starts_in_string) == [false, true, true, false]
 }
 
 test "the script's own indentation is found" {
-  expect Python.read("if a:\n\tb\n").indent == "\t"
-  expect Python.read("a\n").indent == "    "
+  expect Python.read("if a:\n\tb\n", []).indent == "\t"
+  expect Python.read("a\n", []).indent == "    "
 }
 
 test "a file is stored again as it was" {
   latin = concat(["# coding: latin-1\r\nprice = '", [0xa3], "'\r\n"])
   marked = concat([[0xef, 0xbb, 0xbf], "price = '£'\r"])
   for file in [latin, marked] {
-    script = Python.read(file)
+    script = Python.read(file, [])
     expect script.lines.last()?.text == "price = '£'"
     text = script.lines.map(line => "{line.text}\n").join("")
     expect Python.encode(text, script.format) == file
@@ -43,22 +43,22 @@ test "a file is stored again as it was" {
 }
 
 test "what Python can't compile is refused" {
-  expect Python.read("a = 1\nif a\n") fails NotPython { line: 2, .. }
-  expect Python.read("return 1\n") fails NotPython { line: 1, .. }
-  expect Python.read("# coding: runes\n") fails NotPython { .. }
-  expect Python.read([0xff, 0]) fails NotPython { .. }
-  expect Python.read("a = " + "1 + ".repeat(50_000) + "1") fails NotPython { .. }
+  expect Python.read("a = 1\nif a\n", []) fails NotPython { line: 2, .. }
+  expect Python.read("return 1\n", []) fails NotPython { line: 1, .. }
+  expect Python.read("# coding: runes\n", []) fails NotPython { .. }
+  expect Python.read([0xff, 0], []) fails NotPython { .. }
+  expect Python.read("a = " + "1 + ".repeat(50_000) + "1", []) fails NotPython { .. }
   expect Python.encode("if a\n", Format { encoding: "utf-8", newline: "\n" }) fails NotPython { .. }
 }
 
 // Lists what the last statement uses, in a script that has set a, b and c.
 fn uses_in(code: Str) -> Text {
-  statement = Python.read("a = b = c = 0\n{code}\n").statements.last() else panic("there's one")
+  statement = Python.read("a = b = c = 0\n{code}\n", []).statements.last() else panic("there's one")
   statement.uses.map(use => "{use.access.name} {use.name} {use.timing.name}").join(", ")
 }
 
 fn bindings_in(code: Str) -> Text {
-  bindings = Python.read(code).statements[0].bindings
+  bindings = Python.read(code, []).statements[0].bindings
   bindings
     .map(binding => if binding.is_repeated { "{binding.name}+" } else { binding.name })
     .join(" ")
@@ -108,7 +108,7 @@ test "a long chain that Python accepts can be walked" {
 }
 
 fn last_statement(code: Str) -> Statement {
-  Python.read(code).statements.last() else panic("the script is empty")
+  Python.read(code, []).statements.last() else panic("the script is empty")
 }
 
 test "constants are plain assignments" {
@@ -236,7 +236,7 @@ test "a name is certain only if every way through the statement sets it" {
     ("n = 1\ntry: f()\nexcept E as n: pass", false),
   )
 
-  bindings = Python.read(code).statements[0].bindings
+  bindings = Python.read(code, []).statements[0].bindings
   expect bindings.first_where(binding => binding.name == "n")?.is_certain == is_certain
 }
 
@@ -259,7 +259,7 @@ test "a parameter goes after the last piece of code in the list" {
     ("def f(\n  *a,  # (all)\n): pass", "  *a, NEW  # (all)", Passing.by_keyword),
   )
 
-  script = Python.read(code)
+  script = Python.read(code, [])
   :plain(signature) = script.statements[0].shape else panic("it's a plain function")
   expect with_addition(script, signature.end) == expected and signature.passing == passing
 }
@@ -281,7 +281,7 @@ test "so does an argument, even inside an f-string" {
     ("print(f'\{f(1)=}')", ""),
   )
 
-  script = Python.read("def f(x): pass\n{code}")
+  script = Python.read("def f(x): pass\n{code}", [])
   call = script.statements[1].uses[0].call else panic("it's a call")
   expect (call.arguments.map(arguments => with_addition(script, arguments.end)) else "") == expected
 }

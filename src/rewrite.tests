@@ -1,12 +1,12 @@
 import ./python { Python }
 
 fn rewritten(code: Str, stays: [Bool], globals: List<Text> = []) -> Text {
-  organized(Python.read(code), stays, Main { name: "main", globals })
+  organized(Python.read(code, []), stays, Main { name: "main", globals })
 }
 
 // Returns the body of main(), for a script in which everything waits.
 fn body(code: Str) -> Text {
-  stays = List.filled(Python.read(code).statements.size, false)
+  stays = List.filled(Python.read(code, []).statements.size, false)
   rewritten(code, stays).trim_prefix("def main():\n").cut_text("\n\nif __name__").0
 }
 
@@ -97,6 +97,6 @@ test "a line of a string is left alone, even if it looks like one" {
 }
 
 test "a lone call needs no new function" {
-  expect organized(Python.read("def main(): pass\nmain()"), [true, false], none)
+  expect organized(Python.read("def main(): pass\nmain()", []), [true, false], none)
     == "def main(): pass\n\n\nif __name__ == \"__main__\":\n    main()\n"
 }

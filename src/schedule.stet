@@ -24,8 +24,8 @@ pub data Step {
   minds: List<Mark>,   // what it mustn't overtake
 }
 
-// A definition that depends on an earlier statement, which has to wait. Without a mark, they both
-// have effects.
+// A definition, or a statement that's kept, that depends on an earlier one which has to wait.
+// Without a mark, they both have effects.
 pub data Obstacle { definition: Size, earlier: Size, mark: Mark? }
 
 pub data Blocked { obstacles: List<Obstacle> }
@@ -151,7 +151,7 @@ fn staying(steps: [Step], waits: [Bool]) -> List<Bool> {
 }
 
 // A name says more about the trouble than an effect does, so marks are tried first.
-fn obstacle(steps: [Step], waits: [Bool], definition: Size) -> Obstacle {
+pub fn obstacle(steps: [Step], waits: [Bool], definition: Size) -> Obstacle {
   claim result.definition == definition
 
   for mark in steps[definition].minds {

@@ -4,7 +4,7 @@ import ./schedule
 
 // Returns the functions that are given the variable, or else why it remains shared.
 fn fate(code: Str, variable: Str = "n") -> Text {
-  statements = Python.read(code).statements
+  statements = Python.read(code, []).statements
   names = Names(statements)
   stays = schedule.arrange(dependencies.steps(statements, names))
   receivers = Placed { statements, names, stays }.receivers(variable) catch shared {

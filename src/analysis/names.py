@@ -115,6 +115,7 @@ class Names(ast.NodeVisitor):
         earlier = self.bindings.get(name)
         self.bindings[name] = Binding(
             name,
+            line=earlier.line if earlier else node.lineno,
             is_repeated=self.in_loop or bool(earlier),
             is_certain=name in self.flow.after,
             is_definition=isinstance(node, DEFINITIONS) or bool(earlier and earlier.is_definition),
