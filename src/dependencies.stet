@@ -7,8 +7,16 @@ import ./schedule { Mark, Role, Step, depends_on }
 import ./terms { conflict, defines, does_work, is_direct_read, may_act, reads }
 
 pub table is_work(kind: Kind) -> Bool {
-  :work or :main_call or :guarded_call or :definition_in_work => true
-  :definition or :setup or :star_import or :assignment        => false
+  :work or :main_call or :guarded_call or :definition_in_work   => true
+  :definition or :setup or :star_import or :assignment or :kept => false
+}
+
+// What the kept calls have left behind. One may have returned any list that it reached, or put
+// anything in one, so code that comes to one of the holders may come to all the rest.
+data Kept {
+  holders: Set<Text> = Set(),
+  values: Set<Text> = Set(),  // the names that they may have set, any of which may be a list
+  uses: List<Use> = [],
 }
 
 // Whether the steps have their statements' roles, and hold a statement back if it conflicts with
@@ -37,6 +45,7 @@ pub fn steps(statements: [Statement], names: Names, constants: [Size] = []) -> L
 
   // A definition with an effect may hand its code to anyone, as a decorator that fills a menu does.
   var handed_over = List<Use>(), handed_over_changes = List<Text>()
+  var kept = Kept {}
   for index, statement in statements {
     invariant found.size == index and every i in 0..index { describes(found[i], statements[i]) }
     invariant every name in reached_by_work { is_used_by_work(found, index, name) }
@@ -63,8 +72,9 @@ pub fn steps(statements: [Statement], names: Names, constants: [Size] = []) -> L
     }
 
     // Nobody knows which names an `import *` replaces, so it keeps its place as an effect does.
-    is_star = statement.kind is :star_import
-    has_effect = is_work(statement.kind) or is_star or not statement.effects.is_empty()
+    has_effect = is_work(statement.kind)
+      or statement.kind is :star_import | :kept
+      or not statement.effects.is_empty()
     var role = role_of(statement, names, found)
     if role is :variable and constants.has(index) { role = :constant }
     var step = Step { role, has_effect, leaves: [], minds: [] }
@@ -78,11 +88,29 @@ pub fn steps(statements: [Statement], names: Names, constants: [Size] = []) -> L
       changes.extend(handed_over_changes)
       handed_over.clear()
       handed_over_changes.clear()
+      if kept.is_among(reached_by_work) {
+        mark_kept(edit step, kept, statements, names, edit reached_by_work, edit changes)
+        kept = Kept {}
+      }
     } else if has_effect {
       var reached = Set<Text>()
       mark_effects(edit step, statement.uses, statements, names, edit reached, edit changes)
-      handed_over.extend(statement.uses)
-      handed_over_changes.extend(statement.changed_imports)
+      if statement.kind is :kept {
+        mark_effects(edit step, handed_over, statements, names, edit reached, edit changes)
+        changes.extend(handed_over_changes)
+      }
+
+      if kept.is_among(reached) {
+        mark_kept(edit step, kept, statements, names, edit reached, edit changes)
+      }
+
+      if statement.kind is :kept { kept.add(statement, reached, statements, names) }
+
+      // What's kept can only hand its code to anyone else by way of another module.
+      if statement.kind is not :kept or statement.looks_outside {
+        handed_over.extend(statement.uses)
+        handed_over_changes.extend(statement.changed_imports)
+      }
     } else {
       mark_reads(edit step, statement, statements, names)
     }
@@ -151,7 +179,7 @@ fn is_read_now(use: Use) -> Bool { use.timing is :now and use.access is not :dec
 fn role_of(statement: Statement, names: Names, earlier: [Step]) -> Role {
   match statement.kind {
     :definition | :star_import => :definition
-    :setup => :constant
+    :setup | :kept => :constant
     :assignment => if is_constant(statement, names, earlier) { :constant } else { :variable }
     :work | :main_call | :guarded_call | :definition_in_work => :work
   }
@@ -249,6 +277,47 @@ fn mark_effects(
       pending.extend(source.uses)
     }
   }
+}
+
+fn Kept.add(
+  edit self,
+  statement: Statement,
+  reached: Set<Text>,
+  statements: [Statement],
+  names: Names,
+) {
+  @uses.extend(statement.uses)
+  for binding in statement.bindings { @values.add(binding.name) }
+  for variable in reached {
+    name = names.get(variable)
+    if name.has(:assigns) { @values.add(variable) }
+    is_plain_value = name.setters.all(setter => {
+      source = statements[setter.statement]
+      source.kind is :assignment and not source.is_mutable
+    })
+
+    if not is_plain_value { @holders.add(variable) }
+  }
+
+  @holders.add_all(@values)
+}
+
+fn Kept.is_among(self, reached: Set<Text>) -> Bool { @holders.any(name => reached.has(name)) }
+
+fn mark_kept(
+  edit step: Step,
+  kept: Kept,
+  statements: [Statement],
+  names: Names,
+  edit reached: Set<Text>,
+  edit changed_imports: List<Text>,
+) {
+  claim extends(step, old step)
+  claim every name in old reached { reached.has(name) }
+  claim every name in reached { (old reached).has(name) or marks_read(step, name) }
+
+  for name in kept.values { mark_write(edit step, :changed(name), name) }
+  mark_effects(edit step, kept.uses, statements, names, edit reached, edit changed_imports)
 }
 
 fn mark_changed_imports(edit step: Step, changed: [Text]) {

@@ -225,7 +225,7 @@ fn early_effects(script: Script, stays: [Bool], constants: [Size]) -> Text {
   var notes = List<Text>()
   for index, statement in script.statements {
     if not stays[index] { continue }
-    if constants.has(index) {
+    if statement.kind is :kept or constants.has(index) {
       for binding in statement.bindings.filter(binding => script.kept.has(binding.name)) {
         notes.push("line {binding.line}: you asked to keep `{binding.name}`.")
       }

@@ -866,3 +866,117 @@ test "a variable that can't be kept is refused, with its line and what to do" wi
     expect files() == ["in.py"]
   })
 }
+
+test "a kept call stays with its comments, and so does a constant that's made from it"
+    with scenarios {
+  options = each("--keep DECK", "--keep SIZE --keep DECK")
+  with_script(deck, () => {
+    expect run_command("{options} in.py out.py").stdout == """
+      Wrote out.py.
+      main() now does the work of lines 13-14.
+
+      These functions have new parameters:
+        pick: offset
+
+      {had_to_stay}
+        line 7: you asked to keep `DECK`.
+
+      """
+
+    expect (read_file("out.py") else "").contains("""
+      # every card
+      DECK = make_deck()
+      SIZE = len(DECK)
+
+      def pick(i, offset):
+      """)
+  })
+}
+
+test "keeping what it's made from doesn't keep it" with scenarios {
+  with_script(deck, () => {
+    expect run_command("--keep SUITS in.py out.py").stdout == """
+      Wrote out.py.
+      main() now does the work of lines 7-8, 13-14.
+
+      These functions have new parameters:
+        pick: DECK, SIZE, offset
+
+      """
+  })
+}
+
+test "a default may use a kept value, and each name is explained once, in line order"
+    with scenarios {
+  script = """
+    class Point:
+        def __init__(self, x, y):
+            self.x = x
+            self.y = y
+
+    ORIGIN = Point(0, 0)
+    HOME = Point(3, 4)  # where I live
+
+    def distance(p, q=ORIGIN):
+        return abs(p.x - q.x) + abs(p.y - q.y)
+
+    def from_home(p):
+        return distance(p, HOME)
+
+    here = Point(int(input("x? ")), int(input("y? ")))
+    print(distance(here), from_home(here))
+    """
+
+  with_script(script, () => {
+    expect run_command("--keep HOME --keep ORIGIN --keep HOME in.py out.py").stdout == """
+      Wrote out.py.
+      main() now does the work of lines 15-16.
+
+      {had_to_stay}
+        line 6: you asked to keep `ORIGIN`.
+        line 7: you asked to keep `HOME`.
+
+      """
+  })
+}
+
+test "if all the work is kept, the script is copied" with scenarios {
+  script = """
+    def squares(n):
+        return [i * i for i in range(n)]
+
+    TABLE = squares(10)
+
+    def square(i):
+        return TABLE[i]
+    """
+
+  with_script(script, () => {
+    expect run_command("--keep TABLE in.py out.py").stdout == """
+      Wrote out.py.
+      There was no work to move, so it's an exact copy.
+
+      {had_to_stay}
+        line 4: you asked to keep `TABLE`.
+
+      """
+
+    expect read_file("out.py") == script
+  })
+}
+
+test "a kept variable that a function reassigns remains shared" with scenarios {
+  with_script("n = f()\ndef reset():\n  global n\n  n = 0\nreset()\n", () => {
+    expect run_command("--keep n in.py out.py").stdout == """
+      Wrote out.py.
+      main() now does the work of line 5.
+
+      These variables remain shared:
+        n: `reset` reassigns it on line 4.
+
+      {had_to_stay}
+        line 1: you asked to keep `n`.
+
+      """
+  })
+}

@@ -24,7 +24,7 @@ def describe(source, kept):
         source.format,
         source.lines(),
         source.indent(),
-        statements(source, module),
+        statements(source, module, kept),
         source.identifiers(),
         starts_workers=any(background.starts_workers(module, node) for node in nodes),
         has_name_test=any(map(background.tests_name, nodes)),

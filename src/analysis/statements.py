@@ -8,7 +8,7 @@ from . import library
 from .background import unguarded
 from .effects import Effects
 from .failures import Failures
-from .flow import Flow
+from .flow import Flow, target_names
 from .imported import Imported
 from .names import Names
 from .nodes import DEFINITIONS, FUNCTIONS, IMPORTS, compares_name, is_bare_string, walk_scope
@@ -76,6 +76,24 @@ def kind_of(effects, nodes):
     return Kind.work if any(map(effects.reads_outside_state, nodes)) else Kind.assignment
 
 
+def is_kept(node, kept):
+    match node:
+        case ast.Assign(targets):
+            return not target_names(targets).isdisjoint(kept)
+        case ast.AnnAssign(ast.Name(name), value=ast.expr()):
+            return name in kept
+    return False
+
+
+def kind_if_kept(effects, kept, nodes):
+    """Anything else on a kept assignment's line would stay too, so that mustn't do anything."""
+    kind = kind_of(effects, nodes)
+    others = [node for node in nodes if not is_kept(node, kept)]
+    if kind == Kind.work and others != nodes and kind_of(effects, others) == Kind.assignment:
+        return Kind.kept
+    return kind
+
+
 def makes_mutable(module, hooks, node):
     if isinstance(node, ast.ClassDef):
         has_attributes = any(isinstance(s, (ast.Assign, ast.AnnAssign)) for s in node.body)
@@ -113,7 +131,7 @@ def is_plain_exit(module, node):
     return False
 
 
-def describe(source, module, effects, probes, imported, failures, group):
+def describe(source, module, kept, effects, probes, imported, failures, group):
     def excerpts(found):
         return [Excerpt(node.lineno, source.excerpt(node)) for node in dict.fromkeys(found)]
 
@@ -129,7 +147,7 @@ def describe(source, module, effects, probes, imported, failures, group):
         first_line=source.first_line(group[0]),
         line=nodes[0].lineno,
         last_line=source.last_line(group[-1]),
-        kind=kind_of(effects, nodes),
+        kind=kind_if_kept(effects, kept, nodes),
         shape=shape_of(source, module, nodes),
         effects=excerpts(effects.in_statements(nodes)),
         reflection=first_excerpt(part for node in nodes for part in reflections(module, node)),
@@ -151,9 +169,9 @@ def describe(source, module, effects, probes, imported, failures, group):
     )
 
 
-def statements(source, module):
+def statements(source, module, kept):
     effects = Effects(module, source.tree)
     probes = Probes(module, source.tree)
     imported = Imported(module, source.tree, effects)
     finders = effects, probes, imported, Failures(module)
-    return [describe(source, module, *finders, group) for group in groups(source)]
+    return [describe(source, module, kept, *finders, group) for group in groups(source)]
