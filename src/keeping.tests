@@ -116,3 +116,62 @@ test "a constant that looks inside it waits for work that may change it, by any 
 test "so does one that looks inside something else that the call has set" {
   expect outcome("def f():\n  global T\n  T = [1]\nn = f()\nmix(T)\ndef g(x=T[0]): pass") == "other"
 }
+
+// Returns whether the last statement stays, in a script that keeps what `make` returns.
+fn stays_after(start: Str, returned: Str, code: Str) -> Bool {
+  script = Python.read("{start}\ndef make(): return {returned}\nn = make()\n{code}", ["n"])
+  chosen = plan.make(script) else return true
+  chosen.stays.last() == true
+}
+
+test "using a kept value is work only if that may call one of its methods" {
+  (method, runs, idle) = each(
+    ("def __len__(s)", "N = len(n)", "N = n.x + 1"),
+    ("def __getitem__(s, i)", "N = n[0]", "N = len(n)"),
+    ("def __rmul__(s, i)", "N = 2 * n", "N = n.x + 1"),
+    ("def __str__(s)", "N = f'\{n}'", "N = [c.x for c in n if c.x > len(n)]"),
+    ("def __repr__(s)", "N = '%s' % [n]", "N = list(n)"),
+    ("def __lt__(s, o)", "N = sorted(n)", "N = list(range(len(n)))"),
+    ("def __hash__(s)", "N = \{n: 1}", "N = [n]"),
+    ("def __bool__(s)", "if n: N = 1", "N = n"),
+    ("def __iter__(s)", "A, B = n", "N = len(n)"),
+    ("def copy(s)", "N = n.copy()", "N = n.keys()"),
+    ("@property\n  def area(s)", "ALL = [n]\nN = ALL[0].area", "N = n.x"),
+  )
+
+  start = "class Base:\n  {method}: print()\nclass K(Base): pass"
+  expect not stays_after(start, "K()", runs) and stays_after(start, "K()", idle)
+  expect stays_after(start, "[1]", runs)
+}
+
+test "or use up an iterator" {
+  start = "import collections, itertools\ndef count(): yield"
+  lazy = each("count()", "map(print, 'a')", "(c for c in 'a')", "itertools.count()", "open('a')")
+  expect not stays_after(start, lazy, "N = list(n)")
+  expect not stays_after(start, "collections.defaultdict(input)", "N = n['a']")
+}
+
+test "one that was used up inside the call doesn't count" {
+  done = each("sum(c for c in 'a')", "[c for c in enumerate(zip('a'))]", "open('a').read()")
+  expect stays_after("", done, "N = list(n)")
+}
+
+test "the value may have been left in a variable by earlier code" {
+  start = "ALL = []\ndef add(k): ALL.append(k)\n@add\nclass K:\n  def __len__(s): print()"
+  expect not stays_after(start, "ALL[0]()", "N = len(n)")
+}
+
+test "a value from another module or a file waits for any work before it's looked into" {
+  start = "import math, random, words"
+  outside = each("words.load()", "open('a').read()")
+  expect stays_after(start, outside, "N = len(n)")
+  expect not stays_after(start, outside, "print()\nN = len(n)")
+  expect stays_after(start, outside, "N = len(n)\nprint()\ndef f(x=n, y=N): pass")
+  expect stays_after(start, "random.sample([math.pi], 1)", "print()\nN = len(n)")
+}
+
+test "a class that may run a kept base's hook can't follow work" {
+  start = "def make():\n  class B:\n    def __init_subclass__(c): print()\n  return B\nn = make()"
+  expect outcome("{start}\nclass K(n): pass\nprint()") == "stay [1, 5, 6]"
+  expect outcome("{start}\nprint()\nclass K(n): pass") == "other"
+}

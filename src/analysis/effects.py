@@ -4,6 +4,7 @@ import sys
 
 from . import library
 from .hooks import Hooks
+from .kept import Kept
 from .nodes import (
     DEFINITIONS,
     IMPORTS,
@@ -60,6 +61,7 @@ class Effects:
     def __init__(self, module, tree):
         self.module = module
         self.hooks = Hooks(module, tree)
+        self.kept = Kept(module, self.hooks, tree)
         self.definitions = {}
         for node in walk_scope(tree):
             if isinstance(node, DEFINITIONS):
@@ -77,6 +79,9 @@ class Effects:
     def in_statements(self, nodes, in_definitions=True):
         """Without `in_definitions`, it leaves out definitions, imports and their fallbacks."""
         for node in nodes:
+            if (in_definitions or not isinstance(node, DEFINITIONS)) and self.kept.may_run_in(node):
+                yield node
+
             if isinstance(node, DEFINITIONS):
                 yield from self.in_definition(node) if in_definitions else ()
             elif isinstance(node, IMPORTS):
@@ -139,7 +144,7 @@ class Effects:
     def in_expression(self, node, is_used_up=False):
         if origin := self.module.origin(node):
             yield from [node] if may_vary(origin) else ()
-        elif self.hooks.may_run_in(node):
+        elif self.hooks.may_run_in(node) or self.kept.may_run_in(node):
             yield node
         elif isinstance(node, ast.Call):
             yield from self.in_call(node, is_used_up)
@@ -165,6 +170,8 @@ class Effects:
         return name in self.module.imports or name in self.starred
 
     def looks_outside(self, statement):
+        if self.kept.looks_outside(statement):
+            return True
         parts = evaluated(self.module, statement)
         return any(self.foreign.is_in(c) for part in parts for c in containers(self.module, part))
 

@@ -88,6 +88,24 @@ ENUMS = set("Enum Flag IntEnum IntFlag StrEnum".split())
 # Reading one of these uses it up, so it's only constant if it's used up at once.
 ITERATORS = {"enumerate", "reversed", "zip"}
 
+# Each of these gives an iterator, which may run code or read a file as it's used.
+LAZY_CALLS = ITERATORS | {"filter", "iter", "map", "open"}
+
+# These don't hold on to what they're given, or change what they've returned.
+SELF_CONTAINED = set(
+    "abc collections copy dataclasses enum fractions itertools math random string typing".split()
+)
+
+# The special methods that each way of using an object may call. No constant calls an idle one.
+IDLE_METHODS = set(
+    "__call__ __del__ __enter__ __exit__ __init__ __new__ __post_init__ __slots__".split()
+)
+ATTRIBUTE_METHODS = {"__get__", "__getattr__", "__getattribute__"}
+SUBSCRIPT_METHODS = {"__class_getitem__", "__getitem__", "__hash__", "__index__", "__missing__"}
+TEST_AND_LOOP_METHODS = {"__bool__", "__getitem__", "__iter__", "__len__", "__next__"}
+TEXT_METHODS = {"__format__", "__repr__", "__str__"}
+OPERATORS = {"Add": "add", "Sub": "sub", "Mult": "mul", "Div": "truediv", "FloorDiv": "floordiv"}
+
 QUIET_DECORATORS = (
     set("classmethod property staticmethod".split())
     | set("abc.abstractmethod dataclasses.dataclass enum.unique".split())

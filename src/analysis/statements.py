@@ -171,6 +171,11 @@ def describe(source, module, kept, effects, probes, imported, failures, group):
 
 def statements(source, module, kept):
     effects = Effects(module, source.tree)
+    for node in source.tree.body if kept else ():
+        effects.kept.follow(node)
+        if kind_if_kept(effects, kept, [node]) == Kind.kept:
+            effects.kept.keep(node)
+
     probes = Probes(module, source.tree)
     imported = Imported(module, source.tree, effects)
     finders = effects, probes, imported, Failures(module)
