@@ -980,3 +980,44 @@ test "a kept variable that a function reassigns remains shared" with scenarios {
       """
   })
 }
+
+test "--tests doesn't ask for a kept variable" with scenarios {
+  script = """
+    import stock
+
+    def price_list():
+        return \{"tea": 2, "cake": 3}
+
+    PRICES = price_list()
+
+    class Order:
+        def __init__(self, item):
+            self.cost = PRICES[item] + fee
+
+    def cheapest():
+        return min(PRICES, key=PRICES.get)
+
+    fee = int(input("Fee? "))
+    print(Order(cheapest()).cost, stock.COUNT)
+    """
+
+  with_script(script, () => {
+    expect run_command("--keep PRICES --tests test_out.py in.py out.py").stdout == """
+      Wrote out.py.
+      main() now does the work of lines 15-16.
+
+      These variables remain shared:
+        fee: `Order.__init__` needs it on line 10, and a class can't be given parameters.
+
+      {had_to_stay}
+        line 1: `import stock` is part of setting up the imports.
+        line 6: you asked to keep `PRICES`.
+
+      Wrote test_out.py, with a test for each of these:
+        price_list: ready.
+        Order: set fee first.
+        cheapest: ready.
+
+      """
+  })
+}

@@ -188,3 +188,8 @@ test "the import itself may ask for input" {
   expect listing_of("try: import x\nexcept ImportError:\n  if input(): exit()").import_asks
   expect not listing_of("def d(x): return x\n@d\ndef ask(): input()\nMENU = [ask]").import_asks
 }
+
+test "what's put in a kept value is followed too" {
+  start = "def make(): return []\nMENU = make()\ndef add(f): MENU.append(f)"
+  expect advice_for("{start}\n@add\ndef win(): a\ndef choose(): MENU[0]()") == "set a first"
+}

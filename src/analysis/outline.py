@@ -183,7 +183,11 @@ class Importer:
 
             has_effects = self.add_effects(node, position)
             self.holders |= {name for name, need in found.needs if need == Need.assigns}
-            if self.makes_holder(node) or (has_effects and isinstance(node, DEFINITIONS)):
+
+            # A decorator may return anything, and so may a call that was kept at the top level.
+            is_kept = node is statement and isinstance(node, (ast.Assign, ast.AnnAssign))
+            is_unknown = has_effects and (is_kept or isinstance(node, DEFINITIONS))
+            if is_unknown or self.makes_holder(node):
                 self.holders |= found.sets
 
             for part in walk_scope(node):
