@@ -175,3 +175,8 @@ test "a class that may run a kept base's hook can't follow work" {
   expect outcome("{start}\nclass K(n): pass\nprint()") == "stay [1, 5, 6]"
   expect outcome("{start}\nprint()\nclass K(n): pass") == "other"
 }
+
+test "a variable that only later code changes hides nothing" {
+  start = "class K:\n  def __len__(s): print()\nsize = 1\ndef main():\n  global size"
+  expect stays_after(start, "[size]", "N = len(n)")
+}

@@ -19,7 +19,7 @@ data Options {
   script: cli.File,
   output: cli.File,
   force: Bool,       // replace OUTPUT if it exists
-  keep: List<Text>,  // leave the constant NAME at the top level (may be repeated)
+  keep: List<Text>,  // leave the constant NAME at the top level
   tests: cli.File?,  // also write starter tests to FILE, which must be new
 }
 

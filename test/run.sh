@@ -53,3 +53,18 @@ for i in range(1, 4000):
 "$PROGRAM" --tests test_chain.py chain.py chain_organized.py > explanation
 test "$(grep -c ': set rate first\.$' explanation)" = 4000
 python3 test_chain.py 2>&1 | grep -q '^OK (skipped=4000)$'
+
+# A kept value and a kept list are there after an import, with the constants that needn't wait.
+python3 -c '
+print("def f0(): return [1, 2]")
+for i in range(1, 500):
+    print(f"def f{i}(): return f{i - 1}()")
+print("DECK = f499()\nseen = []")
+for i in range(4000):
+    print(f"\n# number {i}\nK{i} = len(DECK) + {i}\nseen.append({i})\n")
+print("DECK.append(3)\nSIZE = len(DECK)\nprint(SIZE, len(seen))")
+' > kept.py
+"$PROGRAM" --keep DECK --keep seen kept.py kept_organized.py > explanation
+test "$(grep -c 'you asked to keep' explanation)" = 2
+test "$(python3 -c 'import kept_organized as m; print(m.DECK, m.K3999, m.seen)')" = '[1, 2] 4001 []'
+test "$(python3 kept_organized.py)" = '3 4000'

@@ -11,7 +11,7 @@ import sys
 import tempfile
 from concurrent.futures import ProcessPoolExecutor
 
-from support.generator import random_script
+from support.generator import random_script, random_script_to_keep
 from support.layout import check_layout, check_sharing, paragraph
 from support.listing import check_listing
 from support.organizing import organize
@@ -65,13 +65,36 @@ def check(script):
     return {"organized", *seen, *(words for words in notes if words in explanation)}
 
 
+def check_keeping(script, keep):
+    organized, explanation = organize(script, keep)
+    if organized is None:
+        return {"refused with --keep"}
+
+    list(check_runs(script, organized))
+    list(check_listing(script, organized, keep))
+    places = check_layout(script, organized, explanation)
+    check_sharing(script, organized, explanation)
+    check_import(script, organized, explanation, places)
+    assert organize(organized, keep)[0] == organized, "organizing it again changes it"
+
+    passed = ", ".join(paragraph(explanation, "These functions have new parameters").values())
+    assert set(keep) <= run_script(organized, "imported").names.keys(), "a kept name has no value"
+    assert set(keep).isdisjoint(passed.split(", ")), "a kept name is a parameter"
+
+    needed = [name for name in keep if f"you asked to keep `{name}`" in explanation]
+    assert organize(script, needed) == (organized, explanation), "a name with no line mattered"
+    return {"kept"} if needed else set()
+
+
 def check_seed(seed):
     with tempfile.TemporaryDirectory() as folder, contextlib.chdir(folder):
-        script = random_script(random.Random(seed))
+        script, keep = random_script(random.Random(seed)), []
         try:
-            return check(script)
+            seen = check(script)
+            script, keep = random_script_to_keep(random.Random(seed))
+            return seen | check_keeping(script, keep)
         except Exception as error:
-            raise AssertionError(f"seed {seed}:\n{script}") from error
+            raise AssertionError(f"seed {seed}, keeping {keep}:\n{script}") from error
 
 
 def main(first_seed=0, count=200):
@@ -84,6 +107,7 @@ def main(first_seed=0, count=200):
     print(dict(outcomes))
     assert outcomes["organized"] >= count / 2 and outcomes["parameters"] >= count / 10
     assert outcomes["had to refuse"] >= outcomes["refused"] / 2
+    assert outcomes["kept"] >= count / 4
     assert outcomes["listed too much"] <= count / 40
     for words in ["wrote a file", "exited", "wait their turn", "had to stay", "set first"]:
         assert outcomes[words] >= count / 40, f"too few scripts have tried this: {words}"

@@ -61,7 +61,7 @@ class Effects:
     def __init__(self, module, tree):
         self.module = module
         self.hooks = Hooks(module, tree)
-        self.kept = Kept(module, self.hooks, tree)
+        self.kept = Kept(module, self.hooks)
         self.definitions = {}
         for node in walk_scope(tree):
             if isinstance(node, DEFINITIONS):

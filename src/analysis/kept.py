@@ -3,7 +3,6 @@
 A value's traits are the methods by which using it may run the script's own code, and OUTSIDE.
 """
 import ast
-from functools import cached_property
 
 from . import library
 from .nodes import DEFINITIONS, FUNCTIONS, stored_names, walk_scope
@@ -88,25 +87,19 @@ def formats(node):
 class Kept:
     """It has to be given the top level's nodes in order."""
 
-    def __init__(self, module, hooks, tree):
+    def __init__(self, module, hooks):
         self.module = module
         self.hooks = hooks
-        self.tree = tree
-        self.earlier = []
-        self.setters = {}  # For each name, the earlier nodes that set it.
+        self.setters = {}  # For each name, the earlier nodes that set it or put something in it.
+        self.unfollowed = []  # the definitions with effects since the last kept node
         self.traits = {}  # for each name that may be made from a kept value
         self.outside = set()  # the kept nodes that may reach another module or a file
 
-    @cached_property
-    def changed(self):
-        found = {name for node in ast.walk(self.tree) for name in changed_by(node)}
-        return found & self.module.names
-
-    def follow(self, node):
-        self.earlier.append(node)
+    def follow(self, node, has_effects):
         defined = {part.name for part in walk_scope(node) if isinstance(part, DEFINITIONS)}
-        for name in defined | stored_names(node):
-            self.setters.setdefault(name, []).append(node)
+        self.add_setters(defined | stored_names(node), [node])
+        if defined and has_effects:
+            self.unfollowed.append(node)
 
         # Going by lines passes traits along from one assignment in a block to the next.
         for names, value in sorted(assignments(self.module, node), key=lambda it: it[1].lineno):
@@ -114,28 +107,40 @@ class Kept:
 
     def keep(self, node):
         """The call may return anything that its code makes, or leave that in a variable."""
-        parts = self.reach(node)
-        filled = names_in(parts) & self.changed
-        if filled or "eval" in names_in(parts):  # Any earlier code may have left something there.
-            parts = [part for earlier in self.earlier for part in ast.walk(earlier)]
+        # So may a decorator have left its class in a list that this call reads.
+        self.add_setters(self.filled_by(self.reach(self.unfollowed)), self.unfollowed)
+        self.unfollowed = []
+
+        parts = self.reach([node])
+        filled = self.filled_by(parts)
+        self.add_setters(filled, [node])
 
         traits = set(self.made_by(parts))
         self.give(stored_names(node) | filled, traits)
         if OUTSIDE in traits:
             self.outside.add(node)
 
+    def add_setters(self, names, nodes):
+        for name in names:
+            self.setters.setdefault(name, []).extend(nodes)
+
     def give(self, names, traits):
         for name in names if traits else ():
             self.traits.setdefault(name, set()).update(traits)
 
-    def reach(self, node):
-        parts, pending, seen = [], [node], {node}
-        while pending:
-            found = list(ast.walk(pending.pop()))
+    def filled_by(self, parts):
+        return {name for part in parts for name in changed_by(part)} & self.module.names
+
+    def reach(self, nodes):
+        """Returns every part of these nodes, and of the earlier ones that they may lead to."""
+        parts, seen = [], set()
+        while nodes:
+            found = [part for node in nodes for part in ast.walk(node)]
             parts += found
-            fresh = {n for name in names_in(found) for n in self.setters.get(name, [])} - seen
+            names = names_in(found)
+            fresh = (self.setters.keys() if "eval" in names else names) - seen
             seen |= fresh
-            pending += fresh
+            nodes = {node for name in fresh for node in self.setters.get(name, [])}
         return parts
 
     def made_by(self, parts):

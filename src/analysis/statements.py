@@ -172,7 +172,7 @@ def describe(source, module, kept, effects, probes, imported, failures, group):
 def statements(source, module, kept):
     effects = Effects(module, source.tree)
     for node in source.tree.body if kept else ():
-        effects.kept.follow(node)
+        effects.kept.follow(node, has_effects=any(effects.in_statements([node])))
         if kind_if_kept(effects, kept, [node]) == Kind.kept:
             effects.kept.keep(node)
 

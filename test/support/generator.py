@@ -108,6 +108,33 @@ def twice(function):
 """
 
 
+# A script for --keep sets each of these names at most once, and mostly before its work. They may
+# be another name for a list, or run the script's code when they're used.
+KEEPABLE = {
+    "P": ["$E", "$F($E)", "$F(1)", "input()", "helper.draw($E)"],
+    "Q": ["$F($N)", "P + 1", "$E"],
+    "DECK": ["same($L)", "same([$E])", "(lambda: $L)()", "[$N]", "hold($F)", "Bag($F)"],
+    "OBJ": ["$K()", "Bag($F)", "map($F, [1, 2])", "(i + $E for i in [1, 2])"],
+}
+USES_OF_KEPT = {
+    "E": ["P", "Q", "len(DECK)", "DECK[0]", "sum(OBJ)", "OBJ.size", "len(OBJ)"],
+    "W": ["DECK.append($E)", "list.append(DECK, $E)", "list.insert(same(DECK), 0, $E)"],
+    "S": ["SIZE = len(DECK)", "FIRST = DECK[0]", "TOTAL = sum(OBJ)", "COUNT = len($L)"],
+}
+
+KEEPING_PRELUDE = """def same(value):
+    return value
+def hold(function):
+    later.append(lambda: function(1))
+    return [1]
+class Bag(list):
+    def __init__(self, function):
+        self.function = function
+    def __len__(self):
+        return abs(self.function(1)) % 3
+"""
+
+
 def random_grammar(rng):
     """Takes a few of the choices. With all of them, nearly every variable would be shared."""
 
@@ -171,3 +198,30 @@ def random_script(rng):
         if not run_script(shorter).has_crashed():
             return shorter
     return script
+
+
+def random_script_to_keep(rng):
+    """Returns a script that works, and some of the names that it sets."""
+    script = "".join(f"{line}\n" for line in IMPORTS if rng.random() < 0.6)
+    script += PRELUDE + KEEPING_PRELUDE
+    grammar = random_grammar(rng)
+    for kind, choices in USES_OF_KEPT.items():
+        grammar[kind] += choices
+
+    kept = [f"{name} = {value}" for name, values in KEEPABLE.items() for value in values]
+    start = ["$N = 3", "$L = [1]", "def $F(x):\n    $B", "class $K:\n    size = 1"]
+    early = start * 5 + kept + USES_OF_KEPT["S"]
+    templates = rng.choices(early, k=40) + rng.choices(["$S"] * 400 + kept, k=40)
+    for number, template in enumerate(templates):
+        statement = expand(template, grammar, rng)
+        longer = script + commented(statement, number, rng)
+        once = re.findall(r"^(?:def |class |(?=[A-Z]{3}|[PQ] ))(\w+)(?:[(:]| =)", longer, re.M)
+        if len(set(once)) == len(once) and run_script(longer).ending == "finished":
+            script = longer
+
+    for name in re.findall(r"^([A-Z]{4,}) = ", script, re.MULTILINE):
+        script += f"print({name})\n"
+
+    names = re.findall(r"^(\w+) = ", script, re.MULTILINE)
+    chances = {n: 0.95 if n in KEEPABLE else 0.2 if names.count(n) == 1 else 0.02 for n in names}
+    return script, [name for name, chance in chances.items() if rng.random() < chance]

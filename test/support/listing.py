@@ -1,19 +1,20 @@
 """Checks what --tests lists against the real objects that an import leaves, and their bytecode."""
 import ast
 import dis
+import itertools
 import re
 import subprocess
 import types
 from pathlib import Path
 
-from .organizing import PROGRAM
+from .organizing import PROGRAM, keep_options
 from .running import run_script
 
 
-def listed(organized):
+def listed(organized, keep):
     """Returns each line of the list, as a name with its variables and whether it asks."""
     tests = Path("tests.py")
-    command = [PROGRAM, "--force", "--tests", tests, "script.py", "output.py"]
+    command = [PROGRAM, "--force", *keep_options(keep), "--tests", tests, "script.py", "output.py"]
     said = subprocess.run(command, capture_output=True, text=True, check=True).stdout
     assert Path("output.py").read_text(encoding="utf-8") == organized, "--tests changed the output"
     compile(tests.read_bytes(), tests, "exec")
@@ -27,9 +28,10 @@ def listed(organized):
 
 
 def globals_read(code):
-    for instruction in dis.get_instructions(code):
+    """Yields each name, with whether it's only appended to, which runs nothing that's in it."""
+    for instruction, following in itertools.pairwise(dis.get_instructions(code)):
         if instruction.opname in ("LOAD_GLOBAL", "DELETE_GLOBAL"):
-            yield instruction.argval
+            yield instruction.argval, following.argval == "append"
         elif isinstance(instruction.argval, types.CodeType):
             yield from globals_read(instruction.argval)
 
@@ -44,14 +46,14 @@ def missing_from(names, start):
         seen[id(value)] = value
         if isinstance(value, types.FunctionType) and value.__globals__ is names:
             read = set(globals_read(value.__code__))
-            missing |= read - names.keys()
-            pending += [names[name] for name in read & names.keys()]
+            missing |= {name for name, _ in read} - names.keys()
+            pending += [names[name] for name, appends in read if name in names and not appends]
             pending += [cell.cell_contents for cell in value.__closure__ or ()]
             pending += value.__defaults__ or ()
         elif isinstance(value, type) and value is not object:
             pending += [*vars(value).values(), *value.__bases__]
         elif isinstance(value, list):
-            pending += value
+            pending += list.copy(value)  # That calls none of a subclass's methods.
     return missing
 
 
@@ -63,9 +65,9 @@ def definitions(nodes):
             yield from definitions(node.body + node.orelse)
 
 
-def check_listing(script, organized):
+def check_listing(script, organized, keep=()):
     """Yields words for what the list has put to the test."""
-    entries = listed(organized)
+    entries = listed(organized, keep)
     names = run_script(organized, "imported").names
 
     # The script isn't run, so a definition in a branch that isn't taken may be listed too.
@@ -79,6 +81,7 @@ def check_listing(script, organized):
         set_first, asks = entries[name]
         missing = missing_from(names, names[name])
         assert missing & variables <= set_first, f"{name} also needs {missing - set_first}"
+        assert set_first.isdisjoint(keep), f"{name} asks for a kept variable"
         assert asks or "input" not in missing, f"{name} asks for input"
 
         if not set_first <= missing or asks != ("input" in missing):
