@@ -83,6 +83,7 @@ pub fn steps(statements: [Statement], names: Names, constants: [Size] = []) -> L
     var changes = List<Text>()
     if is_work(statement.kind) {
       // All work waits, so it needn't repeat the marks of earlier work.
+      spec reached_before = reached_by_work
       mark_effects(edit step, statement.uses, statements, names, edit reached_by_work, edit changes)
       mark_effects(edit step, handed_over, statements, names, edit reached_by_work, edit changes)
       changes.extend(handed_over_changes)
@@ -92,6 +93,8 @@ pub fn steps(statements: [Statement], names: Names, constants: [Size] = []) -> L
         mark_kept(edit step, kept, statements, names, edit reached_by_work, edit changes)
         kept = Kept {}
       }
+
+      prove every name in reached_by_work { reached_before.has(name) or marks_read(step, name) }
     } else if has_effect {
       var reached = Set<Text>()
       mark_effects(edit step, statement.uses, statements, names, edit reached, edit changes)
@@ -104,6 +107,7 @@ pub fn steps(statements: [Statement], names: Names, constants: [Size] = []) -> L
         mark_kept(edit step, kept, statements, names, edit reached, edit changes)
       }
 
+      prove minds_reads(step, statement.uses) and leaves_reads(step, statement.uses)
       if statement.kind is :kept { kept.add(statement, reached, statements, names) }
 
       // What's kept can only hand its code to anyone else by way of another module.
@@ -251,11 +255,13 @@ fn mark_effects(
     if is_direct_read(use) { reached.has(use.name) }
   }
 
+  claim every name in old reached { reached.has(name) }
   claim every name in reached { (old reached).has(name) or marks_read(step, name) }
 
   var pending = uses.reversed()
   while pending.pop() is some(use) {
     invariant extends(step, old step)
+    invariant every name in old reached { reached.has(name) }
     invariant every name in reached { (old reached).has(name) or marks_read(step, name) }
     invariant every own in uses {
       own.access is :declares or reached.has(own.name) or pending.has(own)

@@ -1,8 +1,9 @@
 // Finds the names that were given with --keep and can't be kept.
 import ./dependencies { is_work }
-import ./names { Name, Names }
+import ./names { Name, Names, has_only_setters }
 import ./python { LineNumber, Script, Statement }
 import ./schedule { Obstacle, Step }
+import ./terms { is_set_outside_work }
 
 pub type Why =
   | set_again(LineNumber)    // Another statement sets or deletes it there.
@@ -23,6 +24,12 @@ pub fn unknown(script: Script) -> List<Text> {
 
 // Returns those that aren't simply set once.
 pub fn unfit(script: Script, names: Names) -> List<Unkept> {
+  proved require has_only_setters(names.by_name, script.statements)
+  claim every unkept in result { script.kept.has(unkept.name) }
+  claim if result.is_empty() {
+    every name in script.kept { is_set_outside_work(script.statements, name) }
+  }
+
   script.kept.filter_map(variable => unfitness(script.statements, variable, names.get(variable)))
 }
 
@@ -53,6 +60,8 @@ fn unfitness(statements: [Statement], variable: Str, name: Name) -> Unkept? {
 
 // Returns the others whose statements have to wait. A definition is refused for that anyway.
 pub fn held_back(script: Script, names: Names, steps: [Step]) -> List<Unkept> {
+  claim every unkept in result { script.kept.has(unkept.name) }
+
   waits = schedule.must_wait(steps)
   var found = List<Unkept>()
   for variable in script.kept {

@@ -26,6 +26,17 @@ pub spec fn lists_setters(by_name: Map<Text, Name>, statements: [Statement]) -> 
   }
 }
 
+// Whether each setter is a binding of that name in its statement.
+pub spec fn has_only_setters(by_name: Map<Text, Name>, statements: [Statement]) -> Bool {
+  every variable, name in by_name {
+    every setter in name.setters {
+      setter.binding.name == variable
+        and setter.statement < statements.size
+        and statements[setter.statement].bindings.has(setter.binding)
+    }
+  }
+}
+
 pub spec fn lists_uses(by_name: Map<Text, Name>, statements: [Statement]) -> Bool {
   every i, statement in statements {
     every use in statement.uses { lists_use(by_name, i, use) }
@@ -34,13 +45,16 @@ pub spec fn lists_uses(by_name: Map<Text, Name>, statements: [Statement]) -> Boo
 
 pub fn Names.new(statements: [Statement]) -> Names {
   claim lists_setters(result.by_name, statements) and lists_uses(result.by_name, statements)
+  claim has_only_setters(result.by_name, statements)
 
   var by_name = Map<Text, Name>()
   for index, statement in statements {
     invariant lists_setters(by_name, statements[..index])
+    invariant has_only_setters(by_name, statements)
 
     for at, binding in statement.bindings {
       invariant lists_setters(by_name, statements[..index])
+      invariant has_only_setters(by_name, statements)
       invariant every done in statement.bindings[..at] { lists_setter(by_name, index, done) }
 
       by_name.get_or_insert(binding.name, Name {}).setters
@@ -50,9 +64,11 @@ pub fn Names.new(statements: [Statement]) -> Names {
 
   for index, statement in statements {
     invariant lists_setters(by_name, statements) and lists_uses(by_name, statements[..index])
+    invariant has_only_setters(by_name, statements)
 
     for at, use in statement.uses {
       invariant lists_setters(by_name, statements) and lists_uses(by_name, statements[..index])
+      invariant has_only_setters(by_name, statements)
       invariant every done in statement.uses[..at] { lists_use(by_name, index, done) }
 
       by_name.get_or_insert(use.name, Name {}).mentions.push(Mention { statement: index, use })

@@ -3,13 +3,14 @@ part proofs/plan
 
 import ./dependencies { is_work }
 import ./keeping { Unkept }
-import ./names { Name, Names, lists_setters, lists_uses }
+import ./names { Name, Names, has_only_setters, lists_setters, lists_uses }
 import ./python { LineNumber, Script, Statement }
 import ./rewrite { Main }
 import ./schedule { Obstacle, Role, Step }
 import ./sharing { Placed, Shared }
 import ./terms {
-  conflict, defines, does_work, follows_from_work, needs_top_level, runs_in_workers, sets,
+  conflict, defines, does_work, follows_from_work, is_set_outside_work, needs_top_level,
+  runs_in_workers, sets,
 }
 
 // A function with its new parameters, which are in the order that the script first sets them.
@@ -123,6 +124,25 @@ spec fn is_found_in_module(statements: [Statement], plan: Plan, variable: Text) 
     }
 }
 
+// A statement that stays is certain to set each kept name, and none that waits sets or deletes it.
+spec fn sets_kept_names(script: Script, stays: [Bool]) -> Bool {
+  every name in script.kept {
+    is_set_outside_work(script.statements, name) and every i, statement in script.statements {
+      if sets(statement, name) { stays.get(i) == true }
+    }
+  }
+}
+
+spec fn passes_no_kept_name(script: Script, plan: Plan) -> Bool {
+  every receiver in plan.receivers {
+    every variable in receiver.variables { not script.kept.has(variable) }
+  }
+}
+
+spec fn has_no_work(statements: [Statement]) -> Bool {
+  every statement in statements { not does_work(statement) or statement.kind is :guarded_call }
+}
+
 // There's a problem for each definition that's inside work or follows from it, and for all work
 // that workers repeat. Each problem is of the right kind for its statement.
 spec fn reports(script: Script, problems: [Problem]) -> Bool {
@@ -168,10 +188,15 @@ pub fn make(script: Script) -> Plan? {
   }
 
   // A script is only left as it is if importing it already starts no work.
+  claim if succeeds and result is none { has_no_work(script.statements) }
+
+  // A kept name has its value after an import, and is nobody's new parameter.
+  claim if succeeds and result is some(plan) {
+    sets_kept_names(script, plan.stays) and passes_no_kept_name(script, plan)
+  }
+
   claim if succeeds and result is none {
-    every statement in script.statements {
-      not does_work(statement) or statement.kind is :guarded_call
-    }
+    every name in script.kept { is_set_outside_work(script.statements, name) }
   }
 
   // A definition is never moved into main() along with the work around it.
@@ -184,7 +209,13 @@ pub fn make(script: Script) -> Plan? {
     every statement in script.statements { not needs_top_level(statement) }
   }
 
-  claim if fails Refused { problems: listed } { not listed.is_empty() and reports(script, listed) }
+  // A script that would be copied is only refused for a name that can't be kept.
+  claim if fails Refused { problems: listed } {
+    not listed.is_empty()
+      and (reports(script, listed)
+        or (has_no_work(script.statements)
+          and every problem in listed { problem is :cannot_keep(_) and fits(script, problem) }))
+  }
 
   statements = script.statements
   names = Names(statements)
@@ -214,6 +245,15 @@ pub fn make(script: Script) -> Plan? {
 
 // Returns the first statement that sets a kept name and doesn't stay.
 fn first_left_waiting(script: Script, stays: [Bool]) -> Size? {
+  require stays.size == script.statements.size
+  claim if result is none {
+    every name in script.kept {
+      every i, statement in script.statements {
+        if sets(statement, name) { stays[i] }
+      }
+    }
+  }
+
   for index, statement in script.statements {
     if not stays[index] and statement.bindings.any(binding => script.kept.has(binding.name)) {
       return index
@@ -224,10 +264,12 @@ fn first_left_waiting(script: Script, stays: [Bool]) -> Size? {
 }
 
 fn arrange_or_refuse(script: Script, names: Names, steps: [Step]) -> List<Bool> {
-  proved require dependencies.models(steps, script.statements)
+  proved require dependencies.models(steps, script.statements),
+    has_only_setters(names.by_name, script.statements)
   claim if succeeds {
     is_safe_order(script.statements, result)
       and reports(script, [])
+      and (every name in script.kept { is_set_outside_work(script.statements, name) })
       and every statement in script.statements { not needs_top_level(statement) }
   }
 
@@ -271,6 +313,7 @@ fn settle(script: Script, names: Names, take steps: List<Step>, take stays: List
   claim is_safe_order(script.statements, result.stays)
   claim shares_safely(script.statements, result) and hides_nothing(script.statements, result)
   claim keeps_objects(script, result)
+  claim passes_only_from_main(script.statements, result)
 
   // A shared variable gets its first value on import, if it can, so that the functions that use it
   // work then. That may make other variables shared in turn.
@@ -302,6 +345,7 @@ fn settle(script: Script, names: Names, take steps: List<Step>, take stays: List
   main: Main? = if only_calls_main { none } else { Main { name: main_name(script), globals } }
   plan = Plan { stays, main, shared, receivers: receivers(statements, passed) }
   proof routes_reach_statements(statements, names.by_name, plan, passed)
+  proof passes_only_what_waits(statements, names.by_name, plan, passed)
   plan
 }
 
@@ -312,6 +356,7 @@ fn route_variables(
   edit shared: Map<Text, Shared>,
 ) -> Map<Text, List<Size>> {
   claim every variable, _ in result { not shared.has(variable) }
+  claim every variable, _ in result { only_waits(placed.names.by_name, variable, placed.stays) }
   claim every variable, name in placed.names.by_name {
     is_routed(variable, name, placed.stays, shared, result)
   }
@@ -319,6 +364,7 @@ fn route_variables(
   var passed = Map<Text, List<Size>>()
   for variable, name in placed.names.by_name {
     invariant every done, _ in passed { not shared.has(done) and not _rest.has(done) }
+    invariant every done, _ in passed { only_waits(placed.names.by_name, done, placed.stays) }
     invariant every done, its in placed.names.by_name {
       _rest.has(done) or is_routed(done, its, placed.stays, shared, passed)
     }

@@ -25,6 +25,14 @@ pub spec fn sets(statement: Statement, name: Text) -> Bool {
   any binding in statement.bindings { binding.name == name }
 }
 
+// Whether a statement that isn't work is certain to leave the name with a value.
+pub spec fn is_set_outside_work(statements: [Statement], name: Text) -> Bool {
+  any statement in statements {
+    not does_work(statement)
+      and any binding in statement.bindings { binding.name == name and binding.is_certain }
+  }
+}
+
 // Whether the statement itself spells out the name and reads it, as opposed to a function's body.
 pub spec fn is_direct_read(use: Use) -> Bool {
   use.timing is :now and use.access is not :declares | :evaluates

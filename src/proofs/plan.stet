@@ -71,3 +71,33 @@ proof fn routes_reach_statements(
     }
   }
 }
+
+spec fn only_waits(by_name: Map<Text, Name>, variable: Text, stays: [Bool]) -> Bool {
+  by_name.get(variable) is some(name)
+    and every setter in name.setters { stays.get(setter.statement) != true }
+}
+
+spec fn passes_only_from_main(statements: [Statement], plan: Plan) -> Bool {
+  every receiver in plan.receivers {
+    every variable in receiver.variables {
+      every i, statement in statements {
+        if sets(statement, variable) { plan.stays.get(i) != true }
+      }
+    }
+  }
+}
+
+proof fn passes_only_what_waits(
+  statements: [Statement],
+  by_name: Map<Text, Name>,
+  plan: Plan,
+  passed: Map<Text, List<Size>>,
+) {
+  require lists_setters(by_name, statements)
+  require every variable, _ in passed { only_waits(by_name, variable, plan.stays) }
+  require every receiver in plan.receivers {
+    every variable in receiver.variables { passed.has(variable) }
+  }
+
+  claim passes_only_from_main(statements, plan)
+}
