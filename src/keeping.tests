@@ -180,3 +180,10 @@ test "a variable that only later code changes hides nothing" {
   start = "class K:\n  def __len__(s): print()\nsize = 1\ndef main():\n  global size"
   expect stays_after(start, "[size]", "N = len(n)")
 }
+
+test "a kept call can't follow the one under the __name__ test, which an import skips" {
+  start = "def load():\n  global T\n  T = [1]"
+  call = "if __name__ == '__main__': load()"
+  expect outcome("{start}\n{call}\nn = f(T)") == "n held back"
+  expect outcome("{start}\nn = f()\n{call}") == "copy"
+}

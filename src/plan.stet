@@ -483,9 +483,11 @@ fn receivers(statements: [Statement], passed: Map<Text, List<Size>>) -> List<Rec
   found.sorted_by(receiver => receiver.statement)
 }
 
+// An import skips the call under the `__name__` test, and a kept call below it may need its work.
 fn is_organized(statements: [Statement]) -> Bool {
   work = statements.map(statement => statement.kind).filter(is_work)
-  work is [] | [:guarded_call]
+  last = statements.last_where(statement => statement.kind is :kept | :guarded_call)
+  work is [] or (work is [:guarded_call] and last?.kind is some(:guarded_call))
 }
 
 fn unmovable(script: Script) -> List<Problem> {
