@@ -46,7 +46,7 @@
 - The assignment that sets a kept name stays, and counts as a constant. So does any other name that it sets, as in `A, B = pair()`, though only a kept name gets a line. It may do anything, even ask for input.
 - A name that stays anyway changes nothing and gets no line. That may be a function, a class, an import, a constant, a shared variable's only top-level value, or a constant that's made from another kept name.
 - A variable is refused if two top-level statements set or delete it, even if both would stay, or if only a function sets it. So is a name that work sets in any way but a plain assignment, as in a loop, a `with` or the `__name__` test, one that shares its line with other work, and one that an import may leave unset. A function may still reassign a kept variable, which then remains shared.
-- A kept name is refused if it depends on work that has to wait. If it would be work itself, as a call is, it has to come before all other work. These refusals are listed along with any others.
+- A kept name is refused if it depends on work that has to wait. If it would be work itself, as a call is, it has to come before all other work, even a lone call under the `__name__` test. These refusals are listed along with any others.
 - A kept value that would be work may be a list, or hold anything that went into it. So a constant that looks inside one waits for earlier work that may reach any such value, or a function, class or list that went into one. If it may come from a file or another module, that constant waits for any earlier work.
 - Using such a value is work if that may run the script's own code, as `len(BAG)` does if its class has a `__len__`, or may use up an iterator. The result can be kept too.
 

@@ -24,6 +24,23 @@ Line numbers are those of your original. If the output exists already, add `--fo
 
 If a definition depends on the work, as `def greet(who=name)` does after `name = input()`, the command lists each such line with what to do about it, and writes nothing. It does the same for work outside the `__name__` test of a script that starts worker processes, since each worker repeats that work. It exits with 1 then, or if the script isn't valid Python, and with 2 for trouble with an option or a file.
 
+## Keeping a constant
+In examples/deck.py, `DECK = make_deck()` calls a function, which might do anything. So it moves into `main()`, and `pick(i)` becomes `pick(i, DECK, SIZE)`. If you know that it's a constant, say so with `--keep`, once for each name:
+
+    $ tmp/main --keep DECK examples/deck.py tmp/deck.py
+    Wrote tmp/deck.py.
+    main() now does the work of line 16.
+
+    These had to stay, so whatever they do still happens on import:
+      line 8: you asked to keep `DECK`.
+
+    $ cd tmp && python3 -c 'import deck; print(deck.pick(3))'
+    s4
+
+`SIZE = len(DECK)` stays too, as any constant does, and a default such as `def deal(cards=DECK)` is no longer refused. Keeping a name that stays anyway changes nothing.
+
+A kept variable has to be set just once at the top level, and not inside a loop or other work. If it's set by a call, it has to come before the rest of the work, since it would otherwise run out of turn. For one that can't be kept, the command gives its line and what to do, and exits with 1. For a name that isn't at the script's top level, it exits with 2.
+
 ## Your first test
 Add `--tests FILE` to get a test to fill in for each function and class. FILE will hold your own work, so one that exists is never replaced, even with `--force`.
 
@@ -75,13 +92,14 @@ Your script isn't run, so the list may also say too much, such as a variable tha
 - The result is compared exactly, and what's printed isn't compared. Files are opened from the folder that you run the tests in. Only the script and the modules beside it are imported afresh.
 
 ## How it works
-src/analysis uses Python's `ast` and `symtable`, in a sandbox, to report what each statement sets, uses and may do. The Stet modules decide from there: `schedule` says what stays, `sharing` what's passed, and `blocks`, `parameters` and `rewrite` move and edit the script's own lines. For `--tests`, Python outlines the organized file, `needs` follows its names, and `starter` writes the tests. `terms` has the words that the claims use, and src/proofs has their lemmas.
+src/analysis uses Python's `ast` and `symtable`, in a sandbox, to report what each statement sets, uses and may do. The Stet modules decide from there: `schedule` says what stays, `sharing` what's passed, and `blocks`, `parameters` and `rewrite` move and edit the script's own lines. `keeping` finds the names that `--keep` has to refuse. For `--tests`, Python outlines the organized file, `needs` follows its names, and `starter` writes the tests. `terms` has the words that the claims use, and src/proofs has their lemmas.
 
 ## What's proved and what's tested
-**Proved,** for the plan that the command really uses. The proofs take Python's facts as given: where each statement lies, whether it's work, has an effect, exits or calculates, which names it sets and uses, and whether the script starts workers or has code that outlasts `main()`. They don't rule out a panic.
-- **Order.** All work waits, and no definition does. No statement overtakes another if both have effects, if one sets a name that the other itself sets or reads, or if the earlier one was found to change an imported value that the later one uses with an operator. No calculation or lookup overtakes a plain exit. A script is only copied as it is if its only work is a call under the `__name__` test.
+**Proved,** for the plan that the command really uses. The proofs take Python's facts as given: where each statement lies, whether it's work, has an effect, exits or calculates, which names it sets and uses, which it's certain to set, and whether the script starts workers or has code that outlasts `main()`. They don't rule out a panic.
+- **Order.** All work waits, and no definition does. An assignment that's kept isn't work, but one that would have been counts as an effect. No statement overtakes another if both have effects, if one sets a name that the other itself sets or reads, or if the earlier one was found to change an imported value that the later one uses with an operator. No calculation or lookup overtakes a plain exit. A script is only copied as it is if its only work is a call under the `__name__` test.
 - **Variables.** One that a function reassigns is shared. A shared one is nobody's new parameter, and is on the `global` list if `main()` sets it. Any other that `main()` sets is set by nothing that stays, and is a parameter of each function that stays and reads it. If the script has code that outlasts `main()`, every variable that `main()` sets is shared.
-- **Refusals.** A script is refused if a definition is inside work, or is tied to work that has to move by a chain of those reasons for keeping the order, and each such statement is listed. Nothing is moved if Python finds code that only works at the top level, such as `globals()` or an annotation with an effect. If a script starts workers and has a `__name__` test, no work outside that test is moved, and a refusal lists all of it. Nor is any other statement out there moved if it sets a variable that a function which stays uses, and that couldn't be passed. Anything else that's listed is code that only works at the top level, a statement outside such a test, or a definition that comes after work.
+- **Refusals.** A script is refused if a definition is inside work, or is tied to work that has to move by a chain of those reasons for keeping the order, and each such statement is listed. Nothing is moved if Python finds code that only works at the top level, such as `globals()` or an annotation with an effect. If a script starts workers and has a `__name__` test, no work outside that test is moved, and a refusal lists all of it. Nor is any other statement out there moved if it sets a variable that a function which stays uses, and that couldn't be passed. Anything else that's listed is code that only works at the top level, a statement outside such a test, a definition that comes after work, or a name that was given with `--keep`. A script that would be copied is only refused for such a name.
+- **Kept names.** Whenever the file is written, each is certain to be set by a statement that stays, is set by none that moves into `main()`, and is nobody's new parameter. That none of its statements moves is checked on every run, and the plan is made again until that's so.
 - **Lines.** Each line is written exactly once, apart from blank ones and the script's own `__name__` test. What stays comes before what waits, each in its original order. A statement moves together with the comments inside it, beside it and right above it. Adding parameters only inserts text, and moving a line only indents it.
 - **Files.** Only OUTPUT and FILE are ever written, and only once organizing has succeeded. OUTPUT is only saved once it's been found to be neither the script nor FILE, and isn't replaced without `--force`. Those tests come just before the save, so they wouldn't see a link that another program made in between. FILE is only ever created as a new file, and nothing else is removed. After a failure, nothing has been printed to standard output, no save of OUTPUT has succeeded, and the command has tried to remove any FILE that it created.
 - **The list,** given Python's facts about what the organized file offers, what each statement names and what an import is certain to set. There's an entry for each function and class that's offered, in that order. However long the chain of names that leads to it, each variable that may be read and that an import may leave unset is among those to set first, apart from the entry's own name, and each mention of `input` counts as asking. No variable that an import is certain to set is among them.
@@ -92,13 +110,14 @@ src/analysis uses Python's `ast` and `symtable`, in a sandbox, to report what ea
 - finding Python's facts, and never running the script
 - dependencies through a function's body, a changed list, another module, an exit under a condition or a caught `NameError`, and that a refusal was really needed
 - the other reasons for sharing a variable, which reason is given, the order in which objects are freed, and handing one on through a function that doesn't read it
+- that a kept assignment finds all that it needs on import, what a constant that's made from it has to wait for, that a name which stays anyway changes nothing, and that `--tests` doesn't ask for a kept name
 - what's inserted for a parameter or an argument, and where
 - the new lines, such as `def main():`, `global` and blank ones, that waiting lines do get indented, and the final joining and encoding
 - that a listed variable or question can really be reached, following what a decorator or another effect stores, and the order and wording of each line of the list
 - the starter tests themselves: their arguments, answers and fresh imports, and finding the organized file
 - comments below a statement or apart from it, bare strings, and the wording of explanations and refusals
 
-Besides the examples, test/same_behavior.py makes 200 random scripts that print, ask, write files, import other modules and end early. About half are accepted. Python runs those before and after, with several sets of answers, and they have to do the same things in the same order. Importing one may only do what the explanation listed, and each statement and comment has to be where it says. A refusal has to name each definition that was seen to depend on work as the script ran, and none that a cautious reading would clear. What `--tests` lists has to include each variable that the imported objects' bytecode may look for and not find, and is seldom allowed more.
+Besides the examples, test/same_behavior.py makes 200 random scripts that print, ask, write files, import other modules and end early. About half are accepted. Python runs those before and after, with several sets of answers, and they have to do the same things in the same order. Importing one may only do what the explanation listed, and each statement and comment has to be where it says. A refusal has to name each definition that was seen to depend on work as the script ran, and none that a cautious reading would clear. What `--tests` lists has to include each variable that the imported objects' bytecode may look for and not find, and is seldom allowed more. Another 200 scripts get `--keep`, for lists that have other names and objects that run code when they're used. The two in five that are accepted are run, imported and listed in the same way, and have to offer each kept name.
 
 test/starter_tests.py fills in starter tests, rightly and wrongly, and has a real Python run them.
 
@@ -113,5 +132,6 @@ If the disk itself fails as a save is being finished, OUTPUT may have been repla
 - Unless the script itself imports `threading` or `atexit`, or defines `__del__`, objects that only `main()` refers to are freed when it returns, and not as Python exits. A thread that `_thread`, a `ThreadPoolExecutor` or another module starts may notice that, and so may `weakref` or an imported class's `__del__`. Objects that a class or a constant holds may be freed in another order.
 - A worker process that imports the script, as on Windows and macOS, has none of the variables that `main()` sets. That's only looked for if the script itself imports `multiprocessing` or names `ProcessPoolExecutor`, and has a `__name__` test. So workers that another module starts aren't noticed.
 - Other modules aren't read. They're trusted not to reach into the script's variables or call its functions by name, apart from those in NOTES.md, and not to reassign their own names that begin with a capital. `DECK = CARDS * 2` only waits for work that reaches an imported `CARDS` by that name, or by one that the script gave it. So it may overtake `cards.shuffle()`, where the other module changes its own list, `mix(cards)` if `mix` is imported too, and a change to a list of the standard library's.
+- A kept value isn't protected from your own functions, which may still change, reassign or delete it. If a kept call stores one of your objects in a list that it only reaches by a parameter or a local name, a constant that uses the list may run that object's special methods on import.
 - Work is trusted not to change Python itself, as by adding or replacing a builtin, or by setting the locale or a filter for warnings.
 - A name such as `__n` inside a class isn't known to mean the variable `_Class__n`.

@@ -72,6 +72,7 @@ pub fn steps(statements: [Statement], names: Names, constants: [Size] = []) -> L
     }
 
     // Nobody knows which names an `import *` replaces, so it keeps its place as an effect does.
+    // So does what's kept, since it would have been work.
     has_effect = is_work(statement.kind)
       or statement.kind is :star_import | :kept
       or not statement.effects.is_empty()
