@@ -82,6 +82,8 @@ pub fn split(script: Script) -> Blocks {
     invariant statements.size == index and is_chain(statements, header_end, start)
     invariant start <= lines.size
     invariant index == script.statements.size or starts_block(script, index, start)
+
+    // Each block so far has all of its statement, and the comments right above it.
     invariant every i in 0..index {
       starts_block(script, i, statements[i].start)
         and script.statements[i].last_line <= statements[i].end
