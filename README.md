@@ -95,20 +95,52 @@ Your script isn't run, so the list may also say too much, such as a variable tha
 src/analysis uses Python's `ast` and `symtable`, in a sandbox, to report what each statement sets, uses and may do. The Stet modules decide from there: `schedule` says what stays, `sharing` what's passed, and `blocks`, `parameters` and `rewrite` move and edit the script's own lines. `keeping` finds the names that `--keep` has to refuse. For `--tests`, Python outlines the organized file, `needs` follows its names, and `starter` writes the tests. `terms` has the words that the claims use, and src/proofs has their lemmas.
 
 ## What's proved and what's tested
-**Proved,** for the plan that the command really uses. The proofs take Python's facts as given: where each statement lies, whether it's work, has an effect, exits or calculates, which names it sets and uses, which it's certain to set, and whether the script starts workers or has code that outlasts `main()`. They don't rule out a panic.
-- **Order.** All work waits, and no definition does. An assignment that's kept isn't work, but one that would have been counts as an effect. No statement overtakes another if both have effects, if one sets a name that the other itself sets or reads, or if the earlier one was found to change an imported value that the later one uses with an operator. No calculation or lookup overtakes a plain exit. A script is only copied as it is if its only work is a call under the `__name__` test.
-- **Variables.** One that a function reassigns is shared. A shared one is nobody's new parameter, and is on the `global` list if `main()` sets it. Any other that `main()` sets is set by nothing that stays, and is a parameter of each function that stays and reads it. If the script has code that outlasts `main()`, every variable that `main()` sets is shared.
-- **Refusals.** A script is refused if a definition is inside work, or is tied to work that has to move by a chain of those reasons for keeping the order, and each such statement is listed. Nothing is moved if Python finds code that only works at the top level, such as `globals()` or an annotation with an effect. If a script starts workers and has a `__name__` test, no work outside that test is moved, and a refusal lists all of it. Nor is any other statement out there moved if it sets a variable that a function which stays uses, and that couldn't be passed. Anything else that's listed is code that only works at the top level, a statement outside such a test, a definition that comes after work, or a name that was given with `--keep`. A script that would be copied is only refused for such a name.
-- **Kept names.** Whenever the file is written, each is certain to be set by a statement that stays, is set by none that moves into `main()`, and is nobody's new parameter. That none of its statements moves is checked on every run, and the plan is made again until that's so.
-- **Lines.** Each line is written exactly once, apart from blank ones and the script's own `__name__` test. What stays comes before what waits, each in its original order. A statement moves together with the comments inside it, beside it and right above it. Adding parameters only inserts text, and moving a line only indents it.
-- **Files.** Only OUTPUT and FILE are ever written, and only once organizing has succeeded. OUTPUT is only saved once it's been found to be neither the script nor FILE, and isn't replaced without `--force`. Those tests come just before the save, so they wouldn't see a link that another program made in between. FILE is only ever created as a new file, and nothing else is removed. After a failure, nothing has been printed to standard output, no save of OUTPUT has succeeded, and the command has tried to remove any FILE that it created.
-- **The list,** given Python's facts about what the organized file offers, what each statement names and what an import is certain to set. There's an entry for each function and class that's offered, in that order. However long the chain of names that leads to it, each variable that may be read and that an import may leave unset is among those to set first, apart from the entry's own name, and each mention of `input` counts as asking. No variable that an import is certain to set is among them.
+**Proved,** for the plan that the command really uses. The proofs start from what src/analysis reports about your script, such as which statements are work or have an effect, and which names each one sets and uses. Those reports are only tested. If one is wrong, the organized script may behave differently though every rule below holds. The proofs also don't rule out a crash of the command itself.
+
+A statement *stays* at the top level or *moves* into `main()`. One that stays *overtakes* those above it that move.
+
+- **Order**
+  - All work moves. Every definition stays, unless it's under the `__name__` test.
+  - An assignment that you keep doesn't count as work. If it would have been work, it counts as having an effect.
+  - No statement overtakes another if both have effects, or if one sets a name that the other sets or reads directly.
+  - A statement that uses an operator on an imported value doesn't overtake one that was found to change that value.
+  - No calculation or lookup overtakes a plain `exit()`, `quit()` or `sys.exit()`.
+  - A script is only copied unchanged if it has no work but a call under the `__name__` test.
+- **Variables**
+  - A variable that a function reassigns remains shared.
+  - A shared variable is never a new parameter. If `main()` sets it, it's on the `global` list.
+  - Any other variable that `main()` sets is set only there, and is a parameter of each function that stays and reads it.
+  - If the script imports `threading` or `atexit`, or defines `__del__`, every variable that `main()` sets remains shared.
+- **Refusals**
+  - A script is refused if a definition is inside work other than the `__name__` test. So it is if the rules of order would make a definition move, even through a chain of other statements. Each such definition is listed.
+  - Nothing is moved if some code only works at the top level, such as `globals()` or an annotation with an effect.
+  - If a script starts workers and has a `__name__` test, no work outside that test is moved, and a refusal lists all of it. Nor is any other statement out there moved if it sets a variable that a function has to find at the top level.
+  - A refusal lists nothing else but code that only works at the top level, a statement outside that test, a definition that comes after work, or a name that you asked to keep.
+- **Kept names**
+  - Whenever the file is written, a statement that stays is certain to set each kept name, and it's never a new parameter.
+  - No statement that moves sets it. That's checked on every run, and the plan is made again until it's so.
+- **Lines**
+  - Each line is written exactly once, apart from blank ones and the script's own `__name__` test.
+  - What stays comes before what moves, each in its original order.
+  - A statement keeps the comments inside it, beside it and right above it.
+  - Adding parameters only inserts text, and moving a line only indents it.
+- **Files**
+  - Only OUTPUT and the tests' FILE are written, and only once organizing has succeeded.
+  - OUTPUT isn't replaced without `--force`. Just before it's saved, it's found to be neither the script nor FILE. A link that another program made in between wouldn't be seen.
+  - FILE is only ever created as a new file, and no other file is removed.
+  - After a failure, nothing has been printed to standard output, no save of OUTPUT has succeeded, and the command has tried to remove any FILE that it created.
+- **The list that `--tests` prints**
+  - It has an entry for each function and class that an import offers, in order.
+  - An entry names each variable that it may read and that an import may leave unset, apart from its own name. That holds however long the chain of names that leads to the variable.
+  - If such a chain leads to `input`, the entry asks for input.
+  - No entry names a variable that an import is certain to set.
 
 **Checked on every run:** Python can compile the organized text before it's written. Python itself has no access to your files or the network.
 
 **Only tested:**
-- finding Python's facts, and never running the script
-- dependencies through a function's body, a changed list, another module, an exit under a condition or a caught `NameError`, and that a refusal was really needed
+- all that src/analysis reports, and that it never runs the script
+- dependencies through a function's body, a changed list, another module, an exit under a condition or a caught `NameError`
+- that a refusal was really needed, and that a script with no work to move is only refused for a name that can't be kept
 - the other reasons for sharing a variable, which reason is given, the order in which objects are freed, and handing one on through a function that doesn't read it
 - that a kept assignment finds all that it needs on import, what a constant that's made from it has to wait for, that a name which stays anyway changes nothing, and that `--tests` doesn't ask for a kept name
 - what's inserted for a parameter or an argument, and where
