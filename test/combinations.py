@@ -18,7 +18,7 @@ MODULES = Path(__file__).resolve().parent / "support" / "modules"
 
 
 def run(source, *arguments):
-    """Returns the exit code, what was printed, and the files that were left."""
+    """Returns the exit code, what was printed, and what's in each file that was written."""
     with tempfile.TemporaryDirectory() as folder:
         Path(folder, "script.py").write_text(source, encoding="utf-8")
         done = subprocess.run(
@@ -29,7 +29,8 @@ def run(source, *arguments):
             capture_output=True,
             text=True,
         )
-        return done.returncode, done.stdout, sorted(os.listdir(folder))
+        written = set(os.listdir(folder)) - {"script.py"}
+        return done.returncode, done.stdout, {n: Path(folder, n).read_bytes() for n in written}
 
 
 def check(case):
@@ -45,7 +46,7 @@ def check(case):
     assert after == before, f"{before} became {after}"
 
     code, printed, files = run(organized, "-c", "import script")
-    assert (code, files) == (0, ["script.py"]), "importing it fails, or writes a file"
+    assert (code, files) == (0, {}), "importing it fails, or writes a file"
     for line in printed.splitlines():
         assert line.startswith(ON_IMPORT), f"importing it prints {line!r}"
         assert f"print({line!r})" in explanation, f"nothing explains why it prints {line!r}"

@@ -582,3 +582,65 @@ def unfinished_code():
     ]:
         yield Case(lines(start, definition))
     yield Case(lines("from __future__ import annotations", start, "def f(x: Later[0]): pass"))
+
+
+@family
+def pickled_classes():
+    """A script saves the same bytes, however its class was made and came by its variable."""
+    save = "with open('saved', 'wb') as file: pickle.dump(list(map(Kind, [1])), file)"
+    named = "collections.namedtuple('Kind', ['a'])"
+    for start, maker in [
+        ("import collections", named),
+        ("import collections", "collections.namedtuple('Kind', 'a' + input())"),
+        ("from collections import namedtuple as make", "make(typename='Kind', field_names=['a'])"),
+        ("from collections import *", "namedtuple('Kind', 'a')"),
+        ("import collections\nmake = collections.namedtuple", "make('Kind', 'a')"),
+        ("import typing", "typing.NamedTuple('Kind', [('a', int)])"),
+        ("from enum import Enum", "Enum('Kind', ['A'])"),
+        ("from enum import *", "IntFlag('Kind', names=['A'])"),
+        ("import enum", "enum.unique(enum.Flag('Kind', ['A']))"),
+        ("import enum\nclass Base(enum.Enum): pass", "Base('Kind', ['A'])"),
+        ("", "type('Kind', (int,), {})"),
+        ("", "type(*['Kind', (int,), {}])"),
+        ("class Meta(type): pass", "Meta('Kind', (int,), {})"),
+        (
+            "from dataclasses import make_dataclass",
+            "make_dataclass('Kind', ['a'], namespace={'__module__': __name__})",
+        ),
+        (f"import collections\ndef make(): return {named}", "make()"),
+        (f"import collections\nmake = lambda: {named}", "make()"),
+        (f"import collections\nclass K:\n    def make(self): return {named}", "K().make()"),
+        (
+            "def make(name):\n    from collections import namedtuple\n"
+            "    made = namedtuple(name, 'a')\n    return made\ndef get(): return make('Kind')",
+            "get()",
+        ),
+    ]:
+        yield Case(lines("import pickle", start, f"Kind = {maker}", save))
+
+    for setting in [
+        "Kind: type = {}",
+        "Other = Kind = {}",
+        "size, Kind = 1, {}",
+        "Kind, = [{} for _ in 'a']",
+        "print(Kind := {})",
+        "Kind = {} if input() else None",
+        "Kind = None\nKind = Kind or {}",
+        "Kind = {}\nKind.__new__.__defaults__ = (0,)",
+        "if input(): Kind = {}",
+        "with open(__file__): Kind = {}",
+        "for Kind in [{}]: pass",
+        "if __name__ == '__main__': Kind = {}",
+        "made = {}\nprint(id(made) > 0)\nKind = made",
+        "kinds = dict()\nkinds[1] = {}\nKind = kinds[1]",
+        "kinds = []\nkinds.append({})\nKind = kinds[0]",
+    ]:
+        yield Case(lines("import collections, pickle", setting.format(named), save))
+
+    # A worker finds the class by its name too, so it needs the one that the script ended up with.
+    start = "import collections, helper, multiprocessing"
+    work = "helper.start_afresh(); print(multiprocessing.Pool(1).map(Kind, [1]))"
+    work = under("if __name__ == '__main__'", work)
+    yield Case(lines(start, f"Kind = {named}", work))
+    first = "Kind = collections.namedtuple('Kind', ['a', 'b'], defaults=[0])"
+    yield Case(lines(start, first, f"Kind = {named}", work), True, must_name="line 3: each worker")
