@@ -29,9 +29,10 @@
 - In a `try` that only imports, what the `except` does is part of the import. Its `else` and `finally` are like any other code.
 - A variable's first value stays at the top level if the variable is shared or a definition needs it, provided that it doesn't depend on work. In a script that defines `__del__`, being shared doesn't take it past work that sets a variable, unless it's only ever given literals or added to. That's because Python may free objects in the order that their variables were first set.
 - A variable also remains shared wherever passing it could change what happens, as when a method, a decorated function or a callback reads it, or a function declares it `global`. The explanation gives the reason for each.
+- A variable that would be local to `main()` remains shared if it's set to a class that a call makes, as `namedtuple`, `Enum` and `type` do, even through my own function. One that's shared anyway keeps its reason. A second name for such a class is only shared if it may be the name that the class was given.
 - In a script that imports `threading` or `atexit`, or defines `__del__`, every variable that `main()` sets remains shared, so that its object lasts until Python exits. One that has no other reason is explained by the first line with such an import or definition.
 - `eval`, `doctest.testmod`, `unittest.main`, `pgzrun.go`, text that imports `__main__` and the like make every variable shared. A script with work to move is refused if it uses `exec`, `globals`, `sys.modules`, `__annotations__` or a frame's variables, if it imports itself, or if it calls `locals()`, `vars()` or `dir()` at its top level.
-- A script that imports `multiprocessing` or names `ProcessPoolExecutor`, and has a `__name__` test, is refused for each statement of work outside that test, since each worker process repeats it. Any comparison of `__name__` counts as a test, and an `else` is outside it. If nothing else is wrong, it's also refused for an assignment or an import out there that would move into `main()` while a function finds its name in the module, such as a shared variable's second value. So `n = 2` after `n = 1` is refused though it isn't work, since a worker would miss it.
+- A script that imports `multiprocessing` or names `ProcessPoolExecutor`, and has a `__name__` test, is refused for each statement of work outside that test, since each worker process repeats it. Any comparison of `__name__` counts as a test, and an `else` is outside it. If nothing else is wrong, it's also refused for an assignment or an import out there that would move into `main()` while a function finds its name in the module, such as a shared variable's second value, or while it may be a class that a call makes. So `n = 2` after `n = 1` is refused though it isn't work, since a worker would miss it.
 - A variable's annotation that has an effect, as in `name: input()`, is refused, since Python wouldn't run it inside `main()`.
 - New parameters come last. They're keyword-only if the function has defaults or a `*`.
 - Inside `main()`, a shared variable with an annotation is written `(name): str = ...`, since Python allows no other form there.

@@ -201,6 +201,7 @@ fn describe_sharing(shared: Shared) -> Text {
     :read_later => "{who} on {line} may run after its value has changed"
     :in_f_string => "{who} needs it, and the call on {line} can't be changed inside its f-string"
     :outlasts_main => "{line} lets code run after main() returns, so it has to last"
+    :makes_class => "{line} makes a class, which Python may look up by its name"
   }
 }
 

@@ -326,13 +326,14 @@ fn settle(script: Script, names: Names, take steps: List<Step>, take stays: List
     invariant is_safe_order(statements, stays)
 
     passed = route_variables(Placed { statements, names, stays }, roles, edit shared)
+    unpassable = needed_in_module(script, passed)
     if keep_first_values(edit steps, names, shared, allowed) {
       stays = schedule.arrange(steps) catch _ {
         panic("letting more stay can't block a definition")
       }
-    } else if script.outlasting_line is some(line) and not passed.is_empty() {
+    } else if not unpassable.is_empty() {
       // This comes last, so that every other reason has been found.
-      shared = share_the_rest(names, shared, passed, line)
+      shared = in_order(names, shared, unpassable)
     } else {
       break
     }
@@ -383,20 +384,25 @@ fn route_variables(
   passed
 }
 
-// Returns all the variables, in the order that the script first sets them.
-fn share_the_rest(
-  names: Names,
-  shared: Map<Text, Shared>,
-  passed: Map<Text, List<Size>>,
-  line: LineNumber,
-) -> Map<Text, Shared> {
+// Returns the variables that could be passed, but mustn't belong to main().
+fn needed_in_module(script: Script, passed: Map<Text, List<Size>>) -> Map<Text, Shared> {
+  var found = Map<Text, Shared>()
+  for variable, _ in passed {
+    if script.outlasting_line is some(line) {
+      found[variable] = Shared { why: :outlasts_main, line, subject: "" }
+    } else if script.classes.get(variable) is some(line) {
+      found[variable] = Shared { why: :makes_class, line, subject: "" }
+    }
+  }
+
+  found
+}
+
+// Returns the variables of both, in the order that the script first sets them.
+fn in_order(names: Names, shared: Map<Text, Shared>, more: Map<Text, Shared>) -> Map<Text, Shared> {
   var all = Map<Text, Shared>()
   for variable, _ in names.by_name {
-    if shared.get(variable) is some(reason) {
-      all[variable] = reason
-    } else if passed.has(variable) {
-      all[variable] = Shared { why: :outlasts_main, line, subject: "" }
-    }
+    if (shared.get(variable) else more.get(variable)) is some(reason) { all[variable] = reason }
   }
 
   all
@@ -537,10 +543,11 @@ fn missed_by_workers(script: Script, names: Names, plan: Plan) -> List<Problem> 
   for index, statement in script.statements {
     if plan.stays[index] or not is_repeated_by_workers(script, statement) { continue }
     is_missed = statement.bindings.any(binding => {
-      plan.shared.get(binding.name) is some(reason)
-        and reason.why is not :outlasts_main
-        and names.get(binding.name).mentions
-          .any(mention => plan.stays[mention.statement] and mention.use.timing is not :now)
+      script.classes.has(binding.name)
+        or (plan.shared.get(binding.name) is some(reason)
+          and reason.why is not :outlasts_main
+          and names.get(binding.name).mentions
+            .any(mention => plan.stays[mention.statement] and mention.use.timing is not :now))
     })
 
     if is_missed { problems.push(:repeated_by_workers(index)) }

@@ -84,3 +84,38 @@ test "an assignment is only refused if a worker would miss its value" {
   expect repeated_in("n = 1\nn = 2\ndef g(): return n") == []
   expect repeated_in("import threading\nn = 1\nn = 2\ndef g(): return n") == []
 }
+
+test "a class's variable is explained by the line that makes it" {
+  start = "from collections import namedtuple\nK = None"
+  expect reasons("{start}\nif input():\n  K = namedtuple('K', 'a')") == "K makes_class 4"
+  expect reasons("{start}\ndef make(): return namedtuple('K', 'a')\nK = make()")
+    == "K makes_class 4"
+}
+
+test "one that's shared anyway keeps its reason, and each has its place in the list" {
+  make = "K = type('K', (), input())"
+  expect reasons("{make}\nf = lambda: K") == "K not_a_function 2"
+  expect reasons("import atexit\n{make}") == "K outlasts_main 1"
+  expect reasons("{make}\nn = input()\nf = lambda: n") == "K makes_class 1, n not_a_function 3"
+}
+
+test "a variable that doesn't need its class's name is still main()'s own" {
+  code = each(
+    "v = type(input())",
+    "v = Color(int(input()))",
+    "v = K(1, 2)",
+    "v = list(map(K, 'a', 'b'))",
+    "v = namedtuple('v', 'a')(input())",
+    "v = [namedtuple('v', input())]",
+    "v = K if input() else Color",
+    "for v in [K, Color]: print(v)",
+    "def f(): v = type('v', (), input())\nv = input()",
+    "def f(type): return type(1, 2, 3)\nv = f(max)",
+    "class P(K): pass\nv = P(1, 2)",
+    "def f(): return f()()[0]\nv = f()",
+  )
+
+  start = "from collections import namedtuple\nfrom enum import Enum\n"
+    + "K = namedtuple('K', 'a b')\nColor = Enum('Color', 'RED')"
+  expect reasons("{start}\n{code}") == ""
+}

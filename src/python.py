@@ -6,10 +6,13 @@ import unicodedata
 from contextlib import contextmanager
 
 from analysis import background
+from analysis.classes import made_classes
+from analysis.effects import Effects
 from analysis.outline import Importer
 from analysis.scopes import Module
 from analysis.source import Source, check_compiles, python_errors
 from analysis.statements import statements
+from analysis.variables import Variables
 from stet import Format, Outline, Script
 
 # Each call changes settings that the whole interpreter shares, so calls take turns.
@@ -18,18 +21,21 @@ turn = threading.Lock()
 
 def describe(source, kept):
     module = Module(source)
+    effects = Effects(module, source.tree)
+    variables = Variables(module, source.tree)
     nodes = list(ast.walk(source.tree))
     outlasting = [node.lineno for node in nodes if background.outlasts_main(module, node)]
     return Script(
         source.format,
         source.lines(),
         source.indent(),
-        statements(source, module, kept),
+        statements(source, module, effects, kept),
         source.identifiers(),
         starts_workers=any(background.starts_workers(module, node) for node in nodes),
         has_name_test=any(map(background.tests_name, nodes)),
         outlasting_line=min(outlasting, default=None),
         finalized=background.finalized_names(nodes),
+        classes=made_classes(variables, effects.hooks, nodes),
         kept=kept,
     )
 

@@ -141,6 +141,9 @@ pub data Script {
   // If it defines `__del__`, the names that may hold an object, unlike a counter or a flag.
   finalized: List<Text>,
 
+  // the variables that are set to a class which a call has made, each with the first such line
+  classes: Map<Text, LineNumber>,
+
   // the names that were given with --keep, each once, and spelled as Python would read them
   kept: List<Text>,
 }

@@ -21,6 +21,7 @@ pub type Why =
   | read_later       // It may change between the call and the reading.
   | in_f_string      // Such a function's call is in an f-string that can't be edited.
   | outlasts_main    // It could be passed, but its object may be needed after main() returns.
+  | makes_class      // It could be passed, but pickle may look its class up by name.
 
 // `subject` is the function or the class that it's about, or is empty.
 pub data Shared { why: Why, line: LineNumber, subject: Text }

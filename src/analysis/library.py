@@ -85,6 +85,14 @@ CONTAINER_METHODS = {"copy", "split", "splitlines"}
 # What an enum's base is called after `from enum import *`.
 ENUMS = set("Enum Flag IntEnum IntFlag StrEnum".split())
 
+# Calling one of these makes a class. A metaclass only does if it's given more than one argument.
+CLASS_MAKERS = (
+    {f"enum.{name}" for name in ENUMS}
+    | set("collections.namedtuple dataclasses.make_dataclass types.new_class".split())
+    | names("typing", "NamedTuple TypedDict")
+)
+METACLASSES = {"abc.ABCMeta", "type"}
+
 # Reading one of these uses it up, so it's only constant if it's used up at once.
 ITERATORS = {"enumerate", "reversed", "zip"}
 

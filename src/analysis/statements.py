@@ -6,7 +6,6 @@ from stet import Access, Excerpt, Kind, Statement
 
 from . import library
 from .background import unguarded
-from .effects import Effects
 from .failures import Failures
 from .flow import Flow, target_names
 from .imported import Imported
@@ -169,8 +168,7 @@ def describe(source, module, kept, effects, probes, imported, failures, group):
     )
 
 
-def statements(source, module, kept):
-    effects = Effects(module, source.tree)
+def statements(source, module, effects, kept):
     for node in source.tree.body if kept else ():
         effects.kept.follow(node, has_effects=any(effects.in_statements([node])))
         if kind_if_kept(effects, kept, [node]) == Kind.kept:

@@ -1,0 +1,88 @@
+"""Finds the variables that may be set to a class which a call has made, as `namedtuple` does."""
+import ast
+from collections import defaultdict
+
+from . import library
+from .variables import MODULE, spread
+
+# The steps from a value to a class are calling it and taking an item out of it. There have to be
+# few, or a function that calls itself would be followed forever.
+CALL, ITEM = "call", "item"
+MAX_STEPS = 4
+
+
+def makes_class(variables, hooks, node):
+    if not isinstance(node, ast.Call):
+        return False
+    meanings = variables.meanings(node.func)
+    if meanings & library.CLASS_MAKERS:
+        return True
+
+    # With just one argument, `type` and an enum only look something up.
+    is_starred = any(isinstance(argument, ast.Starred) for argument in node.args)
+    if len(node.args) + len(node.keywords) < 2 and not is_starred:
+        return False
+    own = variables.values.get(variables.named.get(node.func), [])
+    bases = [base for value in own for base in getattr(value, "bases", [])]
+    inherited = meanings.union(*map(variables.meanings, bases))
+    return bool(inherited & library.METACLASSES) or hooks.is_enum_base(node.func)
+
+
+def sources(variables, node, steps):
+    """Where a class may have come from, if these steps lead to it from a node or a variable."""
+    first, rest = next(iter(steps), None), steps[1:]
+    match node:
+        case (_, _):
+            return [(value, steps) for value in variables.values.get(node, [])]
+        case ast.Name() | ast.Attribute():
+            return [(variables.of(node), steps)]
+        case ast.Call(function, [given]) if variables.meanings(function) & library.QUIET_DECORATORS:
+            return [(given, steps)]
+        case ast.Call(function):
+            return [(function, (CALL, *steps))]
+        case ast.Subscript(value):
+            return [(value, (ITEM, *steps))]
+        case ast.IfExp(_, body, orelse):
+            return [(body, steps), (orelse, steps)]
+        case ast.BoolOp(_, values):
+            return [(value, steps) for value in values]
+        case ast.NamedExpr(_, value):
+            return [(value, steps)]
+        case ast.List(items) | ast.Tuple(items) | ast.Dict(_, items) if first == ITEM:
+            return [(item, rest) for item in items]
+        case ast.ListComp(item) | ast.GeneratorExp(item) | ast.DictComp(_, item) if first == ITEM:
+            return [(item, rest)]
+    return [(result, rest) for result in variables.results.get(node, []) if first == CALL]
+
+
+def may_be_named(call, name):
+    given = next(iter(call.args), None)
+    return not isinstance(given, ast.Constant) or given.value == name
+
+
+def made_classes(variables, hooks, nodes):
+    """Returns the first line that sets each of the module's variables to such a class."""
+    calls = [node for node in nodes if makes_class(variables, hooks, node)]
+    if not calls:
+        return {}
+
+    given = [(t, value) for t, value in variables.given if variables.of(t)[0] == MODULE]
+    followers, pending = defaultdict(list), [(value, ()) for _, value in given]
+    while pending:
+        place = pending.pop()
+        for source in sources(variables, *place):
+            if source not in followers and len(source[1]) <= MAX_STEPS:
+                pending.append(source)
+            followers[source].append(place)
+
+    # A class that's in one variable only needs a second if that has the name that it was given.
+    starts, own = [(call, ()) for call in calls], {variables.of(target) for target, _ in given}
+    unstored = {p: after for p, after in followers.items() if p[0] not in own or CALL in p[1]}
+    new, reached = spread(starts, unstored), spread(starts, followers)
+
+    found = {}
+    for target, value in given:
+        if (value, ()) in reached:
+            if (value, ()) in new or any(may_be_named(call, target.id) for call in calls):
+                found.setdefault(target.id, target.lineno)
+    return found
