@@ -1072,3 +1072,42 @@ test "so does one that depends on work" with scenarios {
       """
   })
 }
+
+test "a calculation between two readings of the clock waits, and a literal doesn't" with scenarios {
+  script = """
+    import time
+    start = time.time()
+    LIVES = 3
+    total = sum(n * n for n in range(20_000_000))
+    print(f"\{time.time() - start:.1f} seconds", LIVES)
+    """
+
+  with_script(script, () => {
+    expect run_command("in.py out.py").stdout
+      == "Wrote out.py.\nmain() now does the work of lines 2, 4-5.\n"
+  })
+}
+
+test "a function may read the clock, and what a definition needs still stays" with scenarios {
+  script = """
+    from time import perf_counter
+
+    def now():
+        return perf_counter()
+
+    COUNT = 1000 * 2000
+    start = now()
+    SIDE = 4 * 5
+    def area(side=SIDE):
+        return side * side
+    total = sum(n * n for n in range(COUNT))
+    print(total, area(), now() - start > 0.005)
+    DOUBLE = COUNT * 2
+    print(DOUBLE)
+    """
+
+  with_script(script, () => {
+    expect run_command("in.py out.py").stdout
+      == "Wrote out.py.\nmain() now does the work of lines 7, 11-12, 14.\n"
+  })
+}
