@@ -37,7 +37,7 @@ def check(case):
     before = run(case.script, "script.py")
     assert before[0] == 0, "the script itself doesn't work"
 
-    organized, explanation = organize(case.script)
+    organized, explanation = organize(case.script, case.keep)
     if organized is None:
         assert case.may_refuse and case.must_name in explanation, explanation
         return

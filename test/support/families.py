@@ -14,6 +14,7 @@ class Case:
     script: str
     may_refuse: bool = False
     must_name: str = ""  # what a refusal has to mention
+    keep: tuple = ()  # the names to give with --keep
 
 
 def family(function):
@@ -644,3 +645,77 @@ def pickled_classes():
     yield Case(lines(start, f"Kind = {named}", work))
     first = "Kind = collections.namedtuple('Kind', ['a', 'b'], defaults=[0])"
     yield Case(lines(start, first, f"Kind = {named}", work), True, must_name="line 3: each worker")
+
+
+@family
+def measured_calculations():
+    """A calculation still takes time and memory between the two readings that were around it."""
+    # It takes about 10 ms, and the rest of what's between the readings about a microsecond.
+    slow = "sum(n * n for n in range(200_000))"
+
+    def script(setup, reading, middle=f"total = {slow}", below=""):
+        report = f"print({reading} - start > 0.001)"
+        return lines(setup, f"start = {reading}", middle, report, below)
+
+    for clock in "time perf_counter monotonic process_time thread_time".split():
+        yield Case(script("import time", f"time.{clock}()"))
+        yield Case(script(f"from time import {clock}_ns as ns", "ns() / 1e9"))
+
+    now = "import time\ndef now(): return time.time()"
+    watch = "import time\nclass Watch:\n    def {}(self): return time.time()"
+    wrap = "def timed(f):\n    def inner(): return time.time() + f()\n    return inner"
+    for setup, reading in [
+        ("import time", "time.clock_gettime(time.CLOCK_MONOTONIC)"),
+        ("from time import *", "time()"),
+        ("import timeit", "timeit.default_timer()"),
+        ("import datetime", "datetime.datetime.now().timestamp()"),
+        ("from datetime import datetime\nDay = datetime", "Day.today().timestamp()"),
+        ("import time\nclock = time.time", "clock()"),
+        ("try: from time import clock as t\nexcept ImportError: from time import time as t", "t()"),
+        ("import time\nnow = lambda: time.time()", "now()"),
+        ("import functools, time\nnow = functools.partial(time.time)", "now()"),
+        ("def now():\n    from time import time\n    return time()", "now()"),
+        ("import time\ndef now(clock=time.time): return clock()", "now()"),
+        (f"def lap(): return now()\n{now}", "lap()"),
+        (f"{now}\nCLOCKS = [now]", "CLOCKS[0]()"),
+        (f"{now}\ndef read(clock): return clock()", "read(now)"),
+        (f"{now}\ndef get(): return now\nclock = get()", "clock()"),
+        (f"{now}\ndef laps():\n    while True: yield now()\nlap = laps()", "next(lap)"),
+        (f"import time\n{wrap}\n@timed\ndef zero(): return 0", "zero()"),
+        (watch.format("read") + "\nwatch = Watch()", "watch.read()"),
+        (watch.format("__call__") + "\nwatch = Watch()", "watch()"),
+        (watch.format("__float__") + "\nclass Mine(Watch): pass\nwatch = Mine()", "float(watch)"),
+        ("import time\nclass Stamp:\n    def __init__(s): s.at = time.time()", "Stamp().at"),
+        (
+            "import time\nALL = []\ndef add(f): ALL.append(f)\n@add\ndef now(): return time.time()",
+            "ALL[0]()",
+        ),
+    ]:
+        yield Case(script(setup, reading))
+
+    # Nothing but a definition that needs it may take it to the top level.
+    total = f"total = {slow}"
+    for middle, below in [
+        (f"total: int = {slow}", ""),
+        (f"if True: {total}", ""),
+        (f"import math; {total}", ""),
+        (total, "TWICE = total * 2\nSAME = total"),
+        (total, "def show(): print(total)\nshow()"),
+        (total, "class K:\n    def show(self): print(total)"),
+        (total, "def reset():\n    global total\n    total = 0"),
+        (total, "best = total\ndef reset():\n    global best\n    best = 0"),
+        (total, "import threading"),
+        (f"N = 1\ntotal = N * {slow}", "def half(x=N / 2): pass\nassert N"),
+        (f"SIDE = 4 * 5\ntotal = SIDE * {slow}", "def area(side=SIDE): pass"),
+    ]:
+        yield Case(script("import time", "time.time()", middle, below))
+
+    kept = lines("from time import time", "START = time()", total, "END = time()")
+    for keep in [("START",), ("START", "END"), ("START", "total", "END")]:
+        yield Case(lines(kept, "print(END - START > 0.001)"), keep=keep)
+
+    for start, report in [
+        ("import tracemalloc\ntracemalloc.start()", "tracemalloc.get_traced_memory()[0]"),
+        ("from tracemalloc import *\nstart()", "sum(t.size for t in take_snapshot().traces)"),
+    ]:
+        yield Case(lines(start, "DATA = [0] * 500_000", f"print({report} // 1_000_000)"))
