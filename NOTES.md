@@ -25,6 +25,7 @@
 - A value that's made from an imported one by any operator or condition waits for earlier work that may change the imported one. That's work which changes it visibly, calls its method, stores it, loops over it or passes it on, even under another name or inside a function. Passing it to a function of Python's that's known only to read it, such as `print`, `len`, `range` or `turtle.setup`, doesn't count. Passing it to any other does, so handing an imported `WIDTH` to my own function or to pygame holds back `WIDTH * 2`, and a class that calculates with `WIDTH` afterward is refused.
 - A calculation waits for earlier work that may end the script because of the values that it uses. A name isn't set before earlier work that may catch the `NameError` from reading it.
 - Below a top-level statement that's just a call of `exit`, `quit` or `sys.exit`, every calculation or lookup waits, and a definition that makes one as it's defined, or needs its result then, is refused. Reading a module's attribute is a lookup, and so is reading a name that may not be set. Literals such as `-1`, names that are certain to be set, and Python's usual types and decorators, such as `list[int]` or `enum.Enum`, aren't.
+- A calculation waits if it lies between two statements that may read one of the clocks in README.md or trace memory, even through my own functions. So does whatever depends on it, even a shared variable's first value. It stays if I keep it, or if a definition or something that I keep depends on it, so this refuses nothing. For the same reason, the rule is dropped for a script whose worker processes would miss a value. A reading that stays, as a kept one does, depends on the calculations that it times. Literals aren't calculations, and nor are plain imports.
 - Work is taken to run any function that an unknown decorator was given.
 - In a `try` that only imports, what the `except` does is part of the import. Its `else` and `finally` are like any other code.
 - A variable's first value stays at the top level if the variable is shared or a definition needs it, provided that it doesn't depend on work. In a script that defines `__del__`, being shared doesn't take it past work that sets a variable, unless it's only ever given literals or added to. That's because Python may free objects in the order that their variables were first set.

@@ -37,8 +37,14 @@ pub spec fn models(steps: [Step], statements: [Statement]) -> Bool {
     }
 }
 
-// `constants` are the positions of assignments to count as constants, however they're used.
-pub fn steps(statements: [Statement], names: Names, constants: [Size] = []) -> List<Step> {
+// `constants` are the positions of assignments to keep, however they're used. Without `is_timing`,
+// no step is timed.
+pub fn steps(
+  statements: [Statement],
+  names: Names,
+  constants: [Size] = [],
+  is_timing: Bool = true,
+) -> List<Step> {
   claim models(result, statements)
 
   var found = List<Step>(), known = Set<Text>(), reached_by_work = Set<Text>()
@@ -46,6 +52,8 @@ pub fn steps(statements: [Statement], names: Names, constants: [Size] = []) -> L
   // A definition with an effect may hand its code to anyone, as a decorator that fills a menu does.
   var handed_over = List<Use>(), handed_over_changes = List<Text>()
   var kept = Kept {}
+  timed = timed_calculations(statements)
+  var follows_timed = false
   for index, statement in statements {
     invariant found.size == index and every i in 0..index { describes(found[i], statements[i]) }
     invariant every name in reached_by_work { is_used_by_work(found, index, name) }
@@ -77,8 +85,14 @@ pub fn steps(statements: [Statement], names: Names, constants: [Size] = []) -> L
       or statement.kind is :star_import | :kept
       or not statement.effects.is_empty()
     var role = role_of(statement, names, found)
-    if role is :variable and constants.has(index) { role = :constant }
-    var step = Step { role, has_effect, leaves: [], minds: [] }
+    if role is :variable | :constant and constants.has(index) { role = :kept }
+    var step = Step {
+      role,
+      has_effect,
+      is_timed: is_timing and timed[index],
+      leaves: [],
+      minds: [],
+    }
 
     // the imported values that may be changed by other statements' code, which this one may run
     var changes = List<Text>()
@@ -117,7 +131,14 @@ pub fn steps(statements: [Statement], names: Names, constants: [Size] = []) -> L
         handed_over_changes.extend(statement.changed_imports)
       }
     } else {
-      mark_reads(edit step, statement, statements, names)
+      // A timed calculation can't end the script, so it mustn't stay just for having seen a value.
+      mark_reads(
+        edit step,
+        statement,
+        statements,
+        names,
+        name => not follows_timed or reached_by_work.has(name),
+      )
     }
 
     mark_sets(edit step, statement, known)
@@ -137,11 +158,31 @@ pub fn steps(statements: [Statement], names: Names, constants: [Size] = []) -> L
     if statement.exits { step.leaves.push(:ended) }
     if statement.may_fail { step.minds.push(:ended) }
 
+    // A reading that stays, as a kept one does, needs the calculations that it measures.
+    if step.is_timed { step.leaves.push(:timed) }
+    if has_effect and statement.measures { step.minds.push(:timed) }
+    follows_timed = follows_timed or step.is_timed
+
     add_names(edit known, statement)
     found.push(step)
   }
 
   found
+}
+
+// Returns whether each statement is a calculation between two that measure. A literal such as `-1`
+// has an operator too, but can't fail.
+fn timed_calculations(statements: [Statement]) -> List<Bool> {
+  first = statements.find_where(statement => statement.measures)
+    else return List.filled(statements.size, false)
+  last = statements.find_last_where(statement => statement.measures) else first
+  List.filled_by(statements.size, index => {
+    statement = statements[index]
+    first < index < last
+      and statement.kind is :assignment | :setup
+      and statement.calculates
+      and statement.may_fail
+  })
 }
 
 // `known` has the names that earlier statements set or read.
@@ -184,7 +225,8 @@ fn is_read_now(use: Use) -> Bool { use.timing is :now and use.access is not :dec
 fn role_of(statement: Statement, names: Names, earlier: [Step]) -> Role {
   match statement.kind {
     :definition | :star_import => :definition
-    :setup | :kept => :constant
+    :setup => :constant
+    :kept => :kept
     :assignment => if is_constant(statement, names, earlier) { :constant } else { :variable }
     :work | :main_call | :guarded_call | :definition_in_work => :work
   }
@@ -207,12 +249,18 @@ fn is_constant(statement: Statement, names: Names, earlier: [Step]) -> Bool {
 fn is_fixed(name: Name, earlier: [Step]) -> Bool {
   not name.has(:assigns)
     and name.setters.all(
-      setter => earlier.get(setter.statement)?.role is some(:constant | :definition)
+      setter => earlier.get(setter.statement)?.role is some(:constant | :kept | :definition)
     )
 }
 
 // A statement with no effect runs none of the script's code, so it only depends on what it reads.
-fn mark_reads(edit step: Step, statement: Statement, statements: [Statement], names: Names) {
+fn mark_reads(
+  edit step: Step,
+  statement: Statement,
+  statements: [Statement],
+  names: Names,
+  may_be_seen: fn(Str) -> Bool,
+) {
   claim extends(step, old step)
   claim minds_reads(step, statement.uses) and leaves_reads(step, statement.uses)
 
@@ -232,7 +280,9 @@ fn mark_reads(edit step: Step, statement: Statement, statements: [Statement], na
     step.leaves.push(:used(name))
     for setter in names.get(name).setters {
       // Work that has seen the value may have ended the script, so that this wouldn't fail.
-      if statement.calculates and setter.binding.is_checked { step.minds.push(:used(name)) }
+      if statement.calculates and setter.binding.is_checked and may_be_seen(name) {
+        step.minds.push(:used(name))
+      }
 
       if is_work(statements[setter.statement].kind) { continue }
       for use in statements[setter.statement].uses {

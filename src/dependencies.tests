@@ -179,3 +179,47 @@ test "a definition that only mentions work's results in its body isn't blocked" 
   expect outcome("class A: n = 0\nA()\nclass B(A): pass") == "stay [1, 3]"
   expect outcome("eval(input())\ndef f(): pass") == "stay [2]"
 }
+
+test "between two readings, calculations wait, with all that's made from them" {
+  start = "from time import time\nA = 1 + 1\nt = time()"
+  expect outcome("{start}\nB = A + 1\nC, D = -1, [A]\nprint(time())\nE = B\nF = A * 2")
+    == "stay [1, 2, 5, 8]"
+}
+
+test "one that a definition needs stays, and holds nothing back" {
+  start = "from time import time\nt = time()\nA = 1 + 1\nB = A + 1\nC = B + 1\nprint(time())"
+  expect outcome("{start}\nclass K: size = B\nD = B * 2") == "stay [1, 3, 4, 7, 8]"
+}
+
+test "each clock counts" {
+  reading = each(
+    "os.times()",
+    "resource.getrusage(0)",
+    "datetime.datetime.utcnow()",
+    "time.ctime()",
+    "time.strftime('%S')",
+    "tracemalloc.reset_peak()",
+  )
+
+  start = "import datetime, os, resource, time, tracemalloc"
+  expect outcome("{start}\n{reading}\nA = 1 + 1\n{reading}") == "stay [1]"
+}
+
+test "a statement that only comes close to a clock isn't a reading" {
+  (setup, other) = each(
+    ("pass", "print(start, start.real)"),
+    ("pass", "sleep(1)"),
+    ("pass", "print(ctime(start), strftime('%S', gmtime(0)))"),
+    ("def now(): return time()", "CLOCKS = [now]"),
+    ("import time as t", "clock = t.time"),
+    ("def speed(time): return 1 / time", "print(speed(1), [time for time in 'a'])"),
+    ("def perf_counter(): pass", "perf_counter()"),
+    ("class K:\n  def lap(self): return time()", "print(K())"),
+    ("class K:\n  def __str__(self): return time()", "k = K()"),
+    ("def timed(f):\n  def inner(): return time()\n  return inner", "@timed\ndef f(): pass"),
+  )
+
+  code = "from time import ctime, gmtime, sleep, strftime, time\n{setup}\nstart = time()"
+  calculation = code.lines().size + 1
+  expect outcome("{code}\nA = 1 + 1\n{other}").starts_with("stay [1, 2, {calculation}")
+}

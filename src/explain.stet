@@ -116,7 +116,7 @@ fn describe_obstacle(statements: [Statement], obstacle: Obstacle) -> Text {
       + "be changed by line {line}, {wait}. {move_up}"
     some(:ended) => "{subject} calculates or looks something up as soon as it's defined, but line {line}, {wait}, "
       + "ends the script before it gets there. Do that only inside a function's body."
-    some(:used(_) | :used_import(_) | :outside) | none => {
+    some(:used(_) | :used_import(_) | :outside | :timed) | none => {
       effect = definition.effects.first() else panic("only an effect can disturb earlier work")
       "{subject} runs `{effect.text}` as soon as it's defined, and that would overtake line "
         + "{line}, {wait}. {move_up}"

@@ -187,3 +187,10 @@ test "a kept call can't follow the one under the __name__ test, which an import 
   expect outcome("{start}\n{call}\nn = f(T)") == "n held back"
   expect outcome("{start}\nn = f()\n{call}") == "copy"
 }
+
+test "a timed calculation stays if it's kept, or if what's kept is made from it" {
+  code = "import time\nt = time.time()\na = 1 + 1\nb = 2 + 2\nprint(time.time())\nn = a * 2"
+  expect outcome(code, "") == "stay [1]"
+  expect outcome(code, "b") == "stay [1, 4]"
+  expect outcome(code, "n") == "stay [1, 3, 6]"
+}

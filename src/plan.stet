@@ -227,9 +227,9 @@ pub fn make(script: Script) -> Plan? {
 
   // Keeping a name that stays anyway must change nothing. So an assignment only becomes a constant
   // once it's been seen to wait, and one at a time, since those below it may then stay too.
-  var constants = List<Size>()
+  var constants = List<Size>(), is_timing = true
   loop {
-    steps = dependencies.steps(statements, names, constants)
+    steps = dependencies.steps(statements, names, constants, is_timing)
     plan = settle(script, names, steps, arrange_or_refuse(script, names, steps))
     if first_left_waiting(script, plan.stays) is some(index) {
       if constants.has(index) { panic("a constant stays unless it's held back") }
@@ -238,8 +238,12 @@ pub fn make(script: Script) -> Plan? {
     }
 
     problems = missed_by_workers(script, names, plan)
-    if not problems.is_empty() { fail Refused { problems } }
-    return Plan { ..plan, constants }
+    if problems.is_empty() { return Plan { ..plan, constants } }
+    if not is_timing or not steps.any(step => step.is_timed) { fail Refused { problems } }
+
+    // Being timed is no reason to refuse a calculation that the workers need.
+    is_timing = false
+    constants.clear()
   }
 }
 

@@ -119,3 +119,11 @@ test "a variable that doesn't need its class's name is still main()'s own" {
     + "K = namedtuple('K', 'a b')\nColor = Enum('Color', 'RED')"
   expect reasons("{start}\n{code}") == ""
 }
+
+test "a timed calculation stays if a worker would miss it, and otherwise waits" {
+  reading = "if __name__ == '__main__': print(time.time(), f)"
+  code = "{reading}\nN = 1 + 1\n{reading}"
+  start = "import multiprocessing, time\ndef f(): return"
+  expect plan_for("{start} N\n{code}").stays == [true, true, false, true, false]
+  expect plan_for("{start} 0\n{code}").stays == [true, true, false, false, false]
+}

@@ -7,6 +7,7 @@ from contextlib import contextmanager
 
 from analysis import background
 from analysis.classes import made_classes
+from analysis.clocks import Clocks
 from analysis.effects import Effects
 from analysis.outline import Importer
 from analysis.scopes import Module
@@ -29,7 +30,7 @@ def describe(source, kept):
         source.format,
         source.lines(),
         source.indent(),
-        statements(source, module, effects, kept),
+        statements(source, module, effects, Clocks(variables, effects, nodes), kept),
         source.identifiers(),
         starts_workers=any(background.starts_workers(module, node) for node in nodes),
         has_name_test=any(map(background.tests_name, nodes)),

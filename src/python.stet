@@ -111,6 +111,7 @@ pub data Statement {
   calculates: Bool,     // It does more with values than keep them, so some values may make it fail.
   may_fail: Bool,       // It calculates or looks something up, whatever values it uses.
   exits: Bool,          // It's just a call of `exit`, `quit` or `sys.exit`.
+  measures: Bool,       // It may read a clock or trace memory as it runs, even in a function.
 
   // Other modules' values, by the names that they have there: those that its code may change, even
   // in a function's body, and those that it uses with an operator as it runs.

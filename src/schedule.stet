@@ -8,11 +8,13 @@ pub type Mark =
   | changed(name: Text)
   | used_import(name: Text)  // These two go by the name that a value has in its own module.
   | changed_import(name: Text)
+  | timed    // It takes time and memory, which a later reading is meant to include.
   | ended    // It always ends the script, so nothing below it has ever run.
   | outside  // It may read or change another module's lists, which can have any number of names.
 
 pub type Role =
   | definition  // It has to stay.
+  | kept        // So has this, but it's keeping.stet that refuses one that can't.
   | constant    // It stays if it can.
   | variable    // It waits, unless something that stays depends on it.
   | work        // It has to wait.
@@ -20,8 +22,9 @@ pub type Role =
 pub data Step {
   role: Role,
   has_effect: Bool,
-  leaves: List<Mark>,  // what it does
-  minds: List<Mark>,   // what it mustn't overtake
+  is_timed: Bool = false,  // It waits, unless a definition or something kept depends on it.
+  leaves: List<Mark>,      // what it does
+  minds: List<Mark>,       // what it mustn't overtake
 }
 
 // A definition, or a statement that's kept, that depends on an earlier one which has to wait.
@@ -94,13 +97,24 @@ pub fn arrange(steps: [Step]) -> List<Bool> {
 
   if not obstacles.is_empty() { fail Blocked { obstacles } }
 
-  staying(steps, waits)
+  staying(steps, with_timed(steps, waits), steps.map(step => step.role is not :variable))
 }
 
 pub fn must_wait(steps: [Step]) -> List<Bool> {
   claim result.size == steps.size
   claim every j, step in steps {
     result[j] == (step.role is :work or any i in 0..j { result[i] and depends_on(step, steps[i]) })
+  }
+
+  waiting(steps, steps.map(step => step.role is :work))
+}
+
+// Returns the `starts`, and all that depends on them.
+fn waiting(steps: [Step], starts: [Bool]) -> List<Bool> {
+  require starts.size == steps.size
+  claim result.size == steps.size
+  claim every j, step in steps {
+    result[j] == (starts[j] or any i in 0..j { result[i] and depends_on(step, steps[i]) })
   }
 
   var waits = List<Bool>(), left = Set<Mark>(), has_effect = false
@@ -111,7 +125,7 @@ pub fn must_wait(steps: [Step]) -> List<Bool> {
     }
 
     is_held_back = (step.has_effect and has_effect) or step.minds.any(mark => left.has(mark))
-    waits.push(step.role is :work or is_held_back)
+    waits.push(starts[j] or is_held_back)
     if waits[j] {
       left.extend(step.leaves)
       has_effect = has_effect or step.has_effect
@@ -121,14 +135,22 @@ pub fn must_wait(steps: [Step]) -> List<Bool> {
   waits
 }
 
-fn staying(steps: [Step], waits: [Bool]) -> List<Bool> {
-  require waits.size == steps.size
+// Adds the timed steps that needn't stay, along with all that depends on them.
+fn with_timed(steps: [Step], waits: [Bool]) -> List<Bool> {
+  if not steps.any(step => step.is_timed) { return copy waits }
+
+  needed = staying(steps, waits, steps.map(step => step.role is :definition | :kept))
+  waiting(steps, List.filled_by(steps.size, i => waits[i] or (steps[i].is_timed and not needed[i])))
+}
+
+// Returns the `wanted` steps, and all that they depend on, apart from those that wait.
+fn staying(steps: [Step], waits: [Bool], wanted: [Bool]) -> List<Bool> {
+  require waits.size == steps.size, wanted.size == steps.size
   claim result.size == steps.size
   claim every i, step in steps {
     result[i]
       == (not waits[i]
-        and (step.role is not :variable
-          or any j in i + 1..steps.size { result[j] and depends_on(steps[j], step) }))
+        and (wanted[i] or any j in i + 1..steps.size { result[j] and depends_on(steps[j], step) }))
   }
 
   var stays = List.filled(steps.size, false), minded = Set<Mark>(), has_effect = false
@@ -140,7 +162,7 @@ fn staying(steps: [Step], waits: [Bool]) -> List<Bool> {
 
     step = steps[i]
     is_needed = (step.has_effect and has_effect) or step.leaves.any(mark => minded.has(mark))
-    stays[i] = not waits[i] and (step.role is not :variable or is_needed)
+    stays[i] = not waits[i] and (wanted[i] or is_needed)
     if stays[i] {
       minded.extend(step.minds)
       has_effect = has_effect or step.has_effect

@@ -59,6 +59,22 @@ REFLECTING_ATTRIBUTES = {"__globals__", "f_globals", "f_locals"}
 IMPORTERS = {"__import__", "importlib.import_module"}  # when they're given the script's own name
 SCOPE_READERS = {"dir", "locals", "vars"}  # when they're called with no arguments
 
+# These read a clock, or trace memory.
+CLOCKS = (
+    {
+        f"time.{clock}{unit}"
+        for clock in "clock_gettime monotonic perf_counter process_time thread_time time".split()
+        for unit in ("", "_ns")
+    }
+    | {"os.times", "resource.getrusage", "timeit.default_timer"}
+    | names("datetime.datetime", "now today utcnow")
+    | names("tracemalloc", "clear_traces get_traced_memory reset_peak start stop take_snapshot")
+)
+
+# These read one if their arguments stop short of the time, which is in this position.
+TIME_POSITIONS = dict.fromkeys(names("time", "asctime ctime gmtime localtime"), 0)
+TIME_POSITIONS["time.strftime"] = 1
+
 # Importing one of these does something that the user sees.
 NOISY_MODULES = {"__hello__", "__phello__", "antigravity", "this"}
 
@@ -105,9 +121,8 @@ SELF_CONTAINED = set(
 )
 
 # The special methods that each way of using an object may call. No constant calls an idle one.
-IDLE_METHODS = set(
-    "__call__ __del__ __enter__ __exit__ __init__ __new__ __post_init__ __slots__".split()
-)
+CONSTRUCTORS = {"__init__", "__new__", "__post_init__"}
+IDLE_METHODS = CONSTRUCTORS | set("__call__ __del__ __enter__ __exit__ __slots__".split())
 ATTRIBUTE_METHODS = {"__get__", "__getattr__", "__getattribute__"}
 SUBSCRIPT_METHODS = {"__class_getitem__", "__getitem__", "__hash__", "__index__", "__missing__"}
 TEST_AND_LOOP_METHODS = {"__bool__", "__getitem__", "__iter__", "__len__", "__next__"}

@@ -16,6 +16,7 @@ from .signatures import reads_own_scope, shape_of
 from .values import evaluated, is_operation
 
 CONTAINERS = (ast.List, ast.Set, ast.Dict, ast.ListComp, ast.SetComp, ast.DictComp)
+RUNNING_KINDS = (Kind.work, Kind.main_call, Kind.guarded_call, Kind.kept)
 
 
 def groups(source):
@@ -130,7 +131,7 @@ def is_plain_exit(module, node):
     return False
 
 
-def describe(source, module, kept, effects, probes, imported, failures, group):
+def describe(source, module, kept, effects, probes, imported, failures, clocks, group):
     def excerpts(found):
         return [Excerpt(node.lineno, source.excerpt(node)) for node in dict.fromkeys(found)]
 
@@ -142,11 +143,12 @@ def describe(source, module, kept, effects, probes, imported, failures, group):
     flow = Flow(module, nodes[0].body if is_guard(nodes[0]) else nodes)
     names = Names(source, module, flow, probes, nodes)
     is_evaluating = any(use.access == Access.evaluates for use in names.uses)
+    kind = kind_if_kept(effects, kept, nodes)
     return Statement(
         first_line=source.first_line(group[0]),
         line=nodes[0].lineno,
         last_line=source.last_line(group[-1]),
-        kind=kind_if_kept(effects, kept, nodes),
+        kind=kind,
         shape=shape_of(source, module, nodes),
         effects=excerpts(effects.in_statements(nodes)),
         reflection=first_excerpt(part for node in nodes for part in reflections(module, node)),
@@ -159,6 +161,7 @@ def describe(source, module, kept, effects, probes, imported, failures, group):
         calculates=any(is_operation(module, part) for n in nodes for part in evaluated(module, n)),
         may_fail=failures.may_fail(nodes, flow),
         exits=any(is_plain_exit(module, node) for node in nodes),
+        measures=clocks.are_read_by(nodes, is_work=kind in RUNNING_KINDS),
         changed_imports=imported.changed_by(nodes, is_evaluating),
         imported_operands=imported.operands_of(nodes),
         unguarded_line=next((node.lineno for node in unguarded(nodes)), None),
@@ -168,7 +171,7 @@ def describe(source, module, kept, effects, probes, imported, failures, group):
     )
 
 
-def statements(source, module, effects, kept):
+def statements(source, module, effects, clocks, kept):
     for node in source.tree.body if kept else ():
         effects.kept.follow(node, has_effects=any(effects.in_statements([node])))
         if kind_if_kept(effects, kept, [node]) == Kind.kept:
@@ -176,5 +179,5 @@ def statements(source, module, effects, kept):
 
     probes = Probes(module, source.tree)
     imported = Imported(module, source.tree, effects)
-    finders = effects, probes, imported, Failures(module)
+    finders = effects, probes, imported, Failures(module), clocks
     return [describe(source, module, kept, *finders, group) for group in groups(source)]
