@@ -1111,3 +1111,48 @@ test "a function may read the clock, and what a definition needs still stays" wi
       == "Wrote out.py.\nmain() now does the work of lines 7, 11-12, 14.\n"
   })
 }
+
+test "a logger that's fetched below the configuring of logging waits its turn" with scenarios {
+  script = """
+    import logging.config
+    logging.config.dictConfig(\{
+        "version": 1,
+        "handlers": \{"file": \{"class": "logging.FileHandler", "filename": "app.log"}},
+        "root": \{"handlers": ["file"]},
+    })
+    logger = logging.getLogger(__name__)
+    logger.error("Payment failed")
+    """
+
+  with_script(script, () => {
+    expect run_command("in.py out.py").stdout
+      == "Wrote out.py.\nmain() now does the work of lines 2-8.\n"
+  })
+}
+
+test "a function may do the configuring" with scenarios {
+  script = """
+    import logging.config
+
+    def configure():
+        logging.config.fileConfig("log.ini")
+
+    def pay():
+        logger.error("Payment failed")
+
+    configure()
+    logger = logging.getLogger("shop")
+    pay()
+    """
+
+  with_script(script, () => {
+    expect run_command("in.py out.py").stdout == """
+      Wrote out.py.
+      main() now does the work of lines 9-11.
+
+      These functions have new parameters:
+        pay: logger
+
+      """
+  })
+}
