@@ -719,3 +719,48 @@ def measured_calculations():
         ("from tracemalloc import *\nstart()", "sum(t.size for t in take_snapshot().traces)"),
     ]:
         yield Case(lines(start, "DATA = [0] * 500_000", f"print({report} // 1_000_000)"))
+
+
+@family
+def configured_loggers():
+    """A script logs what it did before, wherever it configures logging and fetches a logger."""
+    ini = "[loggers]\nkeys=root\n[handlers]\nkeys=file\n[formatters]\nkeys=\n[logger_root]\n"
+    ini += "handlers=file\n[handler_file]\nclass=FileHandler\nargs=['app.log']"
+    start = lines(
+        "import logging, logging.config",
+        "FILE = {'class': 'logging.FileHandler', 'filename': 'app.log'}",
+        "PLAN = {'version': 1, 'handlers': {'file': FILE}, 'root': {'handlers': ['file']}}",
+        f"INI = {ini!r}",
+    )
+    configure, fetch = "logging.config.dictConfig(PLAN)", "logging.getLogger('shop')"
+    for work in [
+        configure,
+        "import io\nlogging.config.fileConfig(io.StringIO(INI))",
+        "from logging import config\nconfig.dictConfig(PLAN)",
+        "from logging.config import dictConfig as load\nload(PLAN)",
+        "from logging.config import *\ndictConfig(PLAN)",
+        "settings = logging.config\nsettings.dictConfig(PLAN)",
+        "load = logging.config.dictConfig\nload(PLAN)",
+        f"if input(): {configure}",
+        f"def load(): {configure}\ndef begin(): load()\nbegin()",
+        "def load():\n    from logging.config import dictConfig\n    dictConfig(PLAN)\nload()",
+        f"load = lambda: {configure}\nload()",
+        f"class App:\n    def load(self): {configure}\nApp().load()",
+        f"import helper\n@helper.command\ndef load(): {configure}\nhelper.run()",
+        f"def load(): {configure}\neval('load()')",
+    ]:
+        yield Case(lines(start, work, f"log = {fetch}", "log.error('failed')"))
+
+    for fetching, log, may_refuse in [
+        ("from logging import getLogger as get\nlog = get('shop')", "log", False),
+        ("LOGS = [logging.getLogger(name) for name in 'ab']", "LOGS[0]", False),
+        (f"import math; log = {fetch}", "log", False),
+        (f"log = {fetch}\nclass K:\n    def get(self): return log", "K().get()", False),
+        (f"log = {fetch}\nimport threading", "log", False),
+        (f"class K: log = {fetch}", "K.log", True),
+        (f"def get(log={fetch}): return log", "get()", True),
+        (f"log = {fetch}\ndef get(log=log): return log", "get()", True),
+    ]:
+        # One that's fetched too early is turned off, and so is one that's meant to be.
+        yield Case(lines(start, configure, fetching, f"{log}.error('failed')"), may_refuse)
+        yield Case(lines(start, fetching, configure, f"{log}.error('failed')"))
