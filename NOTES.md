@@ -21,6 +21,7 @@
 - An import that may have effects keeps its turn, inside `main()` if it comes after work. One from the standard library is taken to have none, unless only some systems have the module, as with `msvcrt`, or it takes a name that the script sets, as after `sys.stdout = log`. Any other may have some.
 - A constant is set by one statement, from literals, other constants and a few calls that are known to have no effect, and is never visibly changed. A list or dict that's passed to a function that may change it is a variable, unless its name is in capitals.
 - A value that's read from a class, a function or a logger waits for earlier work that may have set its attributes. `global` in a class's body counts as an effect, and so does using a `defaultdict`, or an object whose special methods or properties could run the script's own code. Just keeping one, as in `color=Color.RED`, doesn't.
+- Fetching a logger waits for earlier work that may call `logging.config.dictConfig` or `fileConfig`, even through my own functions, and a definition that needs such a logger as it's defined is refused. It doesn't wait for `basicConfig`.
 - Another module's attribute is only constant if its own name begins with a capital. A value that looks inside one, as `WORDS[0]` or `len(WORDS)` does, waits for any earlier work.
 - A value that's made from an imported one by any operator or condition waits for earlier work that may change the imported one. That's work which changes it visibly, calls its method, stores it, loops over it or passes it on, even under another name or inside a function. Passing it to a function of Python's that's known only to read it, such as `print`, `len`, `range` or `turtle.setup`, doesn't count. Passing it to any other does, so handing an imported `WIDTH` to my own function or to pygame holds back `WIDTH * 2`, and a class that calculates with `WIDTH` afterward is refused.
 - A calculation waits for earlier work that may end the script because of the values that it uses. A name isn't set before earlier work that may catch the `NameError` from reading it.

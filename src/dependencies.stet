@@ -2,7 +2,7 @@
 part proofs/dependencies
 
 import ./names { Name, Names }
-import ./python { Binding, Kind, Statement, Use }
+import ./python { Binding, Foreign, Kind, Statement, Use }
 import ./schedule { Mark, Role, Step, depends_on }
 import ./terms { conflict, defines, does_work, is_direct_read, may_act, reads }
 
@@ -50,7 +50,7 @@ pub fn steps(
   var found = List<Step>(), known = Set<Text>(), reached_by_work = Set<Text>()
 
   // A definition with an effect may hand its code to anyone, as a decorator that fills a menu does.
-  var handed_over = List<Use>(), handed_over_changes = List<Text>()
+  var handed_over = List<Use>(), handed_over_changes = List<Foreign>()
   var kept = Kept {}
   timed = timed_calculations(statements)
   var follows_timed = false
@@ -95,7 +95,7 @@ pub fn steps(
     }
 
     // the imported values that may be changed by other statements' code, which this one may run
-    var changes = List<Text>()
+    var changes = List<Foreign>()
     if is_work(statement.kind) {
       // All work waits, so it needn't repeat the marks of earlier work.
       spec reached_before = reached_by_work
@@ -299,7 +299,7 @@ fn mark_effects(
   statements: [Statement],
   names: Names,
   edit reached: Set<Text>,
-  edit changed_imports: List<Text>,
+  edit changed_imports: List<Foreign>,
 ) {
   claim extends(step, old step)
   claim every use in uses {
@@ -367,7 +367,7 @@ fn mark_kept(
   statements: [Statement],
   names: Names,
   edit reached: Set<Text>,
-  edit changed_imports: List<Text>,
+  edit changed_imports: List<Foreign>,
 ) {
   claim extends(step, old step)
   claim every name in old reached { reached.has(name) }
@@ -377,23 +377,23 @@ fn mark_kept(
   mark_effects(edit step, kept.uses, statements, names, edit reached, edit changed_imports)
 }
 
-fn mark_changed_imports(edit step: Step, changed: [Text]) {
+fn mark_changed_imports(edit step: Step, changed: [Foreign]) {
   claim extends(step, old step)
-  claim every name in changed { step.leaves.has(:changed_import(name)) }
+  claim every value in changed { step.leaves.has(:changed_import(value)) }
 
-  for name in changed {
-    step.leaves.push(:changed_import(name))
-    step.minds.push(:used_import(name))
+  for value in changed {
+    step.leaves.push(:changed_import(value))
+    step.minds.push(:used_import(value))
   }
 }
 
-fn mark_imported_operands(edit step: Step, operands: [Text]) {
+fn mark_imported_operands(edit step: Step, operands: [Foreign]) {
   claim extends(step, old step)
-  claim every name in operands { step.minds.has(:changed_import(name)) }
+  claim every value in operands { step.minds.has(:changed_import(value)) }
 
-  for name in operands {
-    step.minds.push(:changed_import(name))
-    step.leaves.push(:used_import(name))
+  for value in operands {
+    step.minds.push(:changed_import(value))
+    step.leaves.push(:used_import(value))
   }
 }
 

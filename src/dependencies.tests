@@ -223,3 +223,11 @@ test "a statement that only comes close to a clock isn't a reading" {
   calculation = code.lines().size + 1
   expect outcome("{code}\nA = 1 + 1\n{other}").starts_with("stay [1, 2, {calculation}")
 }
+
+test "a logger only waits for work that may turn it off" {
+  start = "import logging.config\ndef load(): logging.config.fileConfig('a')"
+  fetch = "LOG = logging.getLogger('a')"
+  expect outcome("{start}\nlogging.basicConfig()\n{fetch}") == "stay [1, 2, 4]"
+  expect outcome("{start}\n{fetch}\nload()") == "stay [1, 2, 3]"
+  expect outcome("{start}\nload()\n{fetch}\nN = 1 + 1\ndef f(): {fetch}") == "stay [1, 2, 5, 6]"
+}

@@ -1156,3 +1156,21 @@ test "a function may do the configuring" with scenarios {
       """
   })
 }
+
+test "a definition that needs such a logger is refused" with scenarios {
+  script = """
+    import logging.config
+    logging.config.fileConfig("log.ini")
+    log = logging.getLogger("shop")
+    def pay(log=log): pass
+    class Till: log = logging.getLogger("till")
+    """
+
+  with_script(script, () => {
+    expect run_command("in.py out.py") == failure(1, """
+      in.py needs changes first, so nothing was written.
+        line 4: `pay` needs `log` as soon as it's defined, but that's set by line 3, which has to wait for main(). Use `log` only inside a function's body.
+        line 5: `Till` fetches a logger as soon as it's defined, but logging may be configured by line 2, which has to wait for main(). Fetch it only inside a function's body.
+      """)
+  })
+}

@@ -7,7 +7,6 @@ from contextlib import contextmanager
 
 from analysis import background
 from analysis.classes import made_classes
-from analysis.clocks import Clocks
 from analysis.effects import Effects
 from analysis.outline import Importer
 from analysis.scopes import Module
@@ -24,19 +23,19 @@ def describe(source, kept):
     module = Module(source)
     effects = Effects(module, source.tree)
     variables = Variables(module, source.tree)
-    nodes = list(ast.walk(source.tree))
+    nodes = variables.nodes
     outlasting = [node.lineno for node in nodes if background.outlasts_main(module, node)]
     return Script(
         source.format,
         source.lines(),
         source.indent(),
-        statements(source, module, effects, Clocks(variables, effects, nodes), kept),
+        statements(source, module, effects, variables, kept),
         source.identifiers(),
         starts_workers=any(background.starts_workers(module, node) for node in nodes),
         has_name_test=any(map(background.tests_name, nodes)),
         outlasting_line=min(outlasting, default=None),
         finalized=background.finalized_names(nodes),
-        classes=made_classes(variables, effects.hooks, nodes),
+        classes=made_classes(variables, effects.hooks),
         kept=kept,
     )
 

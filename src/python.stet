@@ -90,6 +90,11 @@ pub type Kind =
   | guarded_call        // `if __name__ == "__main__":` and a single call
   | definition_in_work  // work with a def, a class or an `import *` inside it
 
+// Something of another module's that the script may change.
+pub type Foreign =
+  | named(Text)  // a value, by the name that it has there
+  | loggers      // Configuring logging turns off those that have been fetched already.
+
 pub data Excerpt { line: LineNumber, text: Text }
 
 // A statement at the top level. Statements that share a line count as one. A bare string is a
@@ -113,10 +118,10 @@ pub data Statement {
   exits: Bool,          // It's just a call of `exit`, `quit` or `sys.exit`.
   measures: Bool,       // It may read a clock or trace memory as it runs, even in a function.
 
-  // Other modules' values, by the names that they have there: those that its code may change, even
-  // in a function's body, and those that it uses with an operator as it runs.
-  changed_imports: List<Text>,
-  imported_operands: List<Text>,
+  // Other modules' values: those that its code may change, even in a function's body, and those
+  // that it uses with an operator as it runs. Fetching a logger counts as such a use.
+  changed_imports: List<Foreign>,
+  imported_operands: List<Foreign>,
 
   // where it first does something that no `__name__` test keeps from happening on import
   unguarded_line: LineNumber?,

@@ -1,13 +1,14 @@
 // Decides which statements stay at the top level and which wait for main(). All that stay then run
 // before all that wait, so a statement may only stay if it can overtake the waiting ones above it.
+import ./python { Foreign }
 
 // Something that one statement does, and that a later one may depend on.
 pub type Mark =
   | set(name: Text)
   | used(name: Text)
   | changed(name: Text)
-  | used_import(name: Text)  // These two go by the name that a value has in its own module.
-  | changed_import(name: Text)
+  | used_import(value: Foreign)
+  | changed_import(value: Foreign)
   | timed    // It takes time and memory, which a later reading is meant to include.
   | ended    // It always ends the script, so nothing below it has ever run.
   | outside  // It may read or change another module's lists, which can have any number of names.

@@ -49,8 +49,9 @@ pub spec fn clash(earlier: Statement, later: Statement) -> Bool {
 }
 
 // Whether the first may change an imported value as it runs, and the second calculates with it.
+// That takes in configuring logging, and fetching a logger.
 pub spec fn changes_operand(changer: Statement, user: Statement) -> Bool {
-  may_act(changer) and any name in changer.changed_imports { user.imported_operands.has(name) }
+  may_act(changer) and any value in changer.changed_imports { user.imported_operands.has(value) }
 }
 
 // Whether the two can't change places.

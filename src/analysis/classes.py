@@ -60,9 +60,9 @@ def may_be_named(call, name):
     return not isinstance(given, ast.Constant) or given.value == name
 
 
-def made_classes(variables, hooks, nodes):
+def made_classes(variables, hooks):
     """Returns the first line that sets each of the module's variables to such a class."""
-    calls = [node for node in nodes if makes_class(variables, hooks, node)]
+    calls = [node for node in variables.nodes if makes_class(variables, hooks, node)]
     if not calls:
         return {}
 

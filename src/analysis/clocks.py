@@ -26,12 +26,12 @@ def is_special(name):
 class Clocks:
     """It has to be given the statements in order."""
 
-    def __init__(self, variables, effects, nodes):
+    def __init__(self, variables, effects):
         self.variables = variables
         self.effects = effects
         self.is_handed_over = False  # An unknown decorator has been given code that reads one.
         self.readers = set()
-        if any(map(self.is_clock, nodes)):
+        if any(map(self.is_clock, variables.nodes)):
             followers = defaultdict(list)
             for place, sources in self.links():
                 for source in sources:

@@ -89,6 +89,9 @@ RUN_STATE = {"os.environ"} | names("sys", "argv path stdin")
 # These give an object that the library itself may change.
 SINGLETONS = {"logging.getLogger"}
 
+# These turn off the loggers that exist already.
+LOGGING_CONFIGURERS = names("logging.config", "dictConfig fileConfig")
+
 CONSTANT_MODULES = set("collections enum fractions math pathlib string typing".split())
 CONSTANTS = names("os", "linesep name sep") | names("sys", "maxsize platform version_info")
 

@@ -6,6 +6,7 @@ from stet import Access, Excerpt, Kind, Statement
 
 from . import library
 from .background import unguarded
+from .clocks import Clocks
 from .failures import Failures
 from .flow import Flow, target_names
 from .imported import Imported
@@ -171,13 +172,13 @@ def describe(source, module, kept, effects, probes, imported, failures, clocks, 
     )
 
 
-def statements(source, module, effects, clocks, kept):
+def statements(source, module, effects, variables, kept):
     for node in source.tree.body if kept else ():
         effects.kept.follow(node, has_effects=any(effects.in_statements([node])))
         if kind_if_kept(effects, kept, [node]) == Kind.kept:
             effects.kept.keep(node)
 
     probes = Probes(module, source.tree)
-    imported = Imported(module, source.tree, effects)
-    finders = effects, probes, imported, Failures(module), clocks
+    imported = Imported(module, source.tree, effects, variables)
+    finders = effects, probes, imported, Failures(module), Clocks(variables, effects)
     return [describe(source, module, kept, *finders, group) for group in groups(source)]

@@ -24,6 +24,7 @@ def spread(starts, followers):
 class Variables:
     def __init__(self, module, tree):
         self.module = module
+        self.nodes = []
         self.named = {}  # the variable that each name, def and class stands for
         self.given = []  # each name, attribute, def or class that's set, with its value
         self.results = defaultdict(list)  # what each def or lambda may return
@@ -62,6 +63,7 @@ class Variables:
         return MODULE, name
 
     def visit(self, node, scopes):
+        self.nodes.append(node)
         self.note(node, scopes)
         scope, inner = None, []
         if isinstance(node, DEFINITIONS):

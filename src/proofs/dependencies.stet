@@ -22,9 +22,9 @@ spec fn marks_sets(step: Step, bindings: [Binding]) -> Bool {
 
 spec fn marks_imports(step: Step, statement: Statement) -> Bool {
   if may_act(statement) {
-    every name in statement.changed_imports { step.leaves.has(:changed_import(name)) }
+    every value in statement.changed_imports { step.leaves.has(:changed_import(value)) }
   } else {
-    every name in statement.imported_operands { step.minds.has(:changed_import(name)) }
+    every value in statement.imported_operands { step.minds.has(:changed_import(value)) }
   }
 }
 
