@@ -1174,3 +1174,20 @@ test "a definition that needs such a logger is refused" with scenarios {
       """)
   })
 }
+
+const sets_name = "this changes `__name__`, which is how Python tells running the file from "
+  + "importing it. Use another name, such as `title`."
+
+test "a script that sets its own __name__ is refused" with scenarios {
+  script = """
+    __name__ = "Guessing game"
+    __author__ = "Ann"
+    print("Welcome to", __name__)
+    """
+
+  with_script(script, () => {
+    expect run_command("in.py out.py")
+      == failure(1, "in.py needs changes first, so nothing was written.\n  line 1: {sets_name}")
+    expect read_file("out.py") is none
+  })
+}
