@@ -764,3 +764,43 @@ def configured_loggers():
         # One that's fetched too early is turned off, and so is one that's meant to be.
         yield Case(lines(start, configure, fetching, f"{log}.error('failed')"), may_refuse)
         yield Case(lines(start, fetching, configure, f"{log}.error('failed')"))
+
+
+@family
+def own_names():
+    """Running a script does its work and importing it doesn't, whatever it does to `__name__`."""
+    settings = [
+        "__name__ = {}",
+        "__name__: str = {}",
+        "title = __name__ = {}",
+        "size, __name__ = 1, {}",
+        "if True: __name__ = {}",
+        "(__name__ := {})",
+        "for __name__ in [{}]: pass",
+        "with contextlib.nullcontext({}) as __name__: pass",
+        "def rename():\n    global __name__; __name__ = {}\nrename()",
+        "class K:\n    global __name__; __name__ = {}",
+    ]
+    works = [
+        "print(__name__)",
+        "main()",
+        "if __name__ == '__main__': main()",
+        "if __name__ == '__main__': main(); main()",
+    ]
+    start = "import contextlib\ndef main(): print(__name__)"
+    for setting, value in itertools.product(settings, ["'Game'", "'__main__'"]):
+        line = f"line {3 + ('global' in setting)}: "
+        for work in works if setting == settings[0] else works[:1]:
+            yield Case(lines(start, setting.format(value), work), True, must_name=line)
+    for setting in ["from helper import __name__", "del __name__", "def __name__(): pass"]:
+        yield Case(lines(start, setting, "print(1)"), True, must_name="line 3: ")
+
+    # None of these is the script's own.
+    for other in [
+        "main.__name__ = 'Game'",
+        "class K: __name__ = 'Game'",
+        "def f(): __name__ = 'Game'\nf()",
+        "NAMES = [__name__ for __name__ in 'ab']",
+        "__name__: str",
+    ]:
+        yield Case(lines(start, other, "main()"))
