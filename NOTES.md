@@ -34,6 +34,7 @@
 - A variable that would be local to `main()` remains shared if it's set to a class that a call makes, as `namedtuple`, `Enum` and `type` do, even through my own function. One that's shared anyway keeps its reason. A second name for such a class is only shared if it may be the name that the class was given.
 - In a script that imports `threading` or `atexit`, or defines `__del__`, every variable that `main()` sets remains shared, so that its object lasts until Python exits. One that has no other reason is explained by the first line with such an import or definition.
 - `eval`, `doctest.testmod`, `unittest.main`, `pgzrun.go`, text that imports `__main__` and the like make every variable shared. A script with work to move is refused if it uses `exec`, `globals`, `sys.modules`, `__annotations__` or a frame's variables, if it imports itself, or if it calls `locals()`, `vars()` or `dir()` at its top level.
+- A script that sets or deletes its own `__name__` is refused, even if only a function does so, unless it has no work at all. A call under the `__name__` test counts as work here. A function's or a class's `__name__` doesn't matter.
 - A script that imports `multiprocessing` or names `ProcessPoolExecutor`, and has a `__name__` test, is refused for each statement of work outside that test, since each worker process repeats it. Any comparison of `__name__` counts as a test, and an `else` is outside it. If nothing else is wrong, it's also refused for an assignment or an import out there that would move into `main()` while a function finds its name in the module, such as a shared variable's second value, or while it may be a class that a call makes. So `n = 2` after `n = 1` is refused though it isn't work, since a worker would miss it.
 - A variable's annotation that has an effect, as in `name: input()`, is refused, since Python wouldn't run it inside `main()`.
 - New parameters come last. They're keyword-only if the function has defaults or a `*`.
@@ -42,7 +43,7 @@
 - A comment belongs to the statement below it, unless it only touches the one above, or is indented under it. Those that a blank line sets apart at the top or the end of the file stay there. A bare string counts as a comment, and may become a docstring.
 - Statements that share a line move together.
 - The body of an existing `if __name__ == "__main__":` joins `main()`. If the name `main` is taken, the new function is `run_main`. If the only work is a call of the script's own `main()`, that call just gets the `__name__` test.
-- A script with no work, or only one call under the `__name__` test, is copied exactly.
+- A script with no work, or only one call under the `__name__` test, is copied exactly, unless it's refused for its `__name__` or for a kept name.
 - The output has the script's encoding, its first kind of line break and its first indentation.
 
 ### With `--keep`

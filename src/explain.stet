@@ -44,6 +44,11 @@ fn describe_problem(statements: [Statement], problem: Problem) -> List<(Int, Tex
         + "pass its results as arguments."
       [(Int(line), advice)]
     }
+    :sets_own_name(line) => {
+      advice = "this changes `__name__`, which is how Python tells running the file from importing "
+        + "it. Use another name, such as `title`."
+      [(Int(line), advice)]
+    }
     :cannot_keep(unkept) => {
       (reason, advice) = describe_unkept(statements, unkept)
       name = unkept.name

@@ -1191,3 +1191,13 @@ test "a script that sets its own __name__ is refused" with scenarios {
     expect read_file("out.py") is none
   })
 }
+
+test "it's still copied if it has no work, but not if it has a call to wait for" with scenarios {
+  script = "def go(): pass\n__name__ = '__main__'\n"
+  with_script(script, () => {
+    expect run_command("in.py a.py").exit_code == 0 and read_file("a.py") == script
+    write_file("in.py", "{script}if __name__ == '__main__': go()\n")
+    expect run_command("in.py b.py")
+      == failure(1, "in.py needs changes first, so nothing was written.\n  line 2: {sets_name}")
+  })
+}

@@ -10,7 +10,7 @@ import ./schedule { Obstacle, Role, Step }
 import ./sharing { Placed, Shared }
 import ./terms {
   conflict, defines, does_work, follows_from_work, is_set_outside_work, needs_top_level,
-  runs_in_workers, sets,
+  runs_in_workers, sets, sets_own_name,
 }
 
 // A function with its new parameters, which are in the order that the script first sets them.
@@ -24,13 +24,14 @@ pub data Plan {
   constants: List<Size> = [],  // the assignments that would have waited, but for --keep
 }
 
-// Each number is a position in Script.statements.
+// Each Size is a position in Script.statements.
 pub type Problem =
   | depends_on_work(Obstacle)
   | inside_work(Size)
   | reflection(Size)
   | annotation(Size)
   | repeated_by_workers(Size)
+  | sets_own_name(line: LineNumber)
   | cannot_keep(Unkept)
 
 pub data Refused { problems: List<Problem> }
@@ -170,6 +171,7 @@ spec fn fits(script: Script, problem: Problem) -> Bool {
     :reflection(i) => i < statements.size and statements[i].reflection is not none
     :annotation(i) => i < statements.size and statements[i].annotation is not none
     :repeated_by_workers(i) => i < statements.size and runs_in_workers(script, statements[i])
+    :sets_own_name(line) => any statement in statements { sets_own_name(statement, line) }
     :cannot_keep(unkept) => script.kept.has(unkept.name)
     :depends_on_work(obstacle) => obstacle.definition < statements.size
       and defines(statements[obstacle.definition])
@@ -220,7 +222,11 @@ pub fn make(script: Script) -> Plan? {
   statements = script.statements
   names = Names(statements)
   if is_organized(statements) {
-    problems = keeping.unfit(script, names).map(unkept => Problem.cannot_keep(unkept))
+    var problems = keeping.unfit(script, names).map(unkept => Problem.cannot_keep(unkept))
+    if statements.any(statement => is_work(statement.kind)) {
+      problems.append(own_name_setters(statements))
+    }
+
     if not problems.is_empty() { fail Refused { problems } }
     return none
   }
@@ -511,13 +517,33 @@ fn unmovable(script: Script) -> List<Problem> {
       }
   }
 
-  var problems = List<Problem>()
+  var problems = own_name_setters(script.statements)
   for index, statement in script.statements {
     if statement.kind is :definition_in_work { problems.push(:inside_work(index)) }
     if statement.reflection is not none { problems.push(:reflection(index)) }
     if statement.annotation is not none { problems.push(:annotation(index)) }
     if is_work(statement.kind) and is_repeated_by_workers(script, statement) {
       problems.push(:repeated_by_workers(index))
+    }
+  }
+
+  problems
+}
+
+// The `__name__` test can't tell a run from an import once the script has set that name.
+fn own_name_setters(statements: [Statement]) -> List<Problem> {
+  var problems = List<Problem>()
+  for statement in statements {
+    for binding in statement.bindings {
+      if binding.name == "__name__" and not binding.is_only_annotated {
+        problems.push(:sets_own_name(binding.line))
+      }
+    }
+
+    for use in statement.uses {
+      if use.name == "__name__" and use.access is :assigns {
+        problems.push(:sets_own_name(use.line))
+      }
     }
   }
 

@@ -76,6 +76,7 @@ pub data Binding {
   is_predefined: Bool,  // It may have a value already, from the builtins or an `import *`.
   is_probed: Bool,  // The script may catch the NameError from reading it too early.
   is_checked: Bool,  // Its value may decide whether the script ends early.
+  is_only_annotated: Bool,  // It's just given a type, as in `name: str`.
   annotated: List<(Position, Position)>,  // where the name starts and ends, in each `name: type`
 }
 

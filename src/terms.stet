@@ -25,6 +25,16 @@ pub spec fn sets(statement: Statement, name: Text) -> Bool {
   any binding in statement.bindings { binding.name == name }
 }
 
+// Whether it sets or deletes the script's own `__name__` on that line, even from inside a function.
+pub spec fn sets_own_name(statement: Statement, line: Int) -> Bool {
+  (any binding in statement.bindings {
+    binding.name == "__name__" and binding.line == line and not binding.is_only_annotated
+  })
+    or any use in statement.uses {
+      use.name == "__name__" and use.line == line and use.access is :assigns
+    }
+}
+
 // Whether a statement that isn't work is certain to leave the name with a value.
 pub spec fn is_set_outside_work(statements: [Statement], name: Text) -> Bool {
   any statement in statements {

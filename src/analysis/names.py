@@ -42,6 +42,7 @@ class Names(ast.NodeVisitor):
         self.owner = []
         self.in_loop = False
         self.in_annotation = False
+        self.lacks_value = False
         self.f_strings = []
         self.assigned = frozenset()
 
@@ -122,6 +123,7 @@ class Names(ast.NodeVisitor):
             is_predefined=self.module.is_predefined(name),
             is_probed=name in self.probes.missing,
             is_checked=name in self.probes.checked,
+            is_only_annotated=self.lacks_value and (not earlier or earlier.is_only_annotated),
             annotated=earlier.annotated if earlier else [],
         )
 
@@ -246,7 +248,8 @@ class Names(ast.NodeVisitor):
 
     def visit_AnnAssign(self, node):
         self.visit_annotations([node.annotation])
-        self.visit_all(filter(None, [node.value, node.target]))
+        with self.inside(lacks_value=not node.value):
+            self.visit_all(filter(None, [node.value, node.target]))
         if node.simple and not self.scopes:
             start, end = map(self.source.position, self.source.span(node.target))
             self.bindings[node.target.id].annotated.append((start, end))
