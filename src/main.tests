@@ -1201,3 +1201,23 @@ test "it's still copied if it has no work, but not if it has a call to wait for"
       == failure(1, "in.py needs changes first, so nothing was written.\n  line 2: {sets_name}")
   })
 }
+
+const imports_game = "this imports `game`, the script's own name, and that would no longer run its "
+  + "work. To repeat the work, use a loop or a function. If you meant another module, rename your "
+  + "file."
+
+test "a script that imports itself is refused" with scenarios {
+  script = """
+    print("Round")
+    if input("Again? ") == "y":
+        import game
+    """
+
+  scenarios.run(main, autostart: false, files: [("game.py", script)], () => {
+    expect run_command("game.py out.py") == failure(
+      1,
+      "game.py needs changes first, so nothing was written.\n  line 3: {imports_game}",
+    )
+    expect read_file("out.py") is none
+  })
+}
