@@ -804,3 +804,31 @@ def own_names():
         "__name__: str",
     ]:
         yield Case(lines(start, other, "main()"))
+
+
+@family
+def imports_of_itself():
+    """A script that runs its work again by importing itself still does, or that line is named."""
+    forms = [
+        "import script",
+        "import math, script as again",
+        "from script import answer",
+        "importlib.import_module('script')",
+        "__import__('script')",
+    ]
+    places = [
+        "if answer == '1': {}",
+        "try: {}\nexcept ImportError: pass",
+        "def replay(): {}\nif answer == '1': replay()",
+        "class Game:\n    def replay(self): {}\nif answer == '1': Game().replay()",
+    ]
+    start = "import importlib\nprint('Round')\nanswer = input()"
+    for form, place in itertools.product(forms, places):
+        line = f"line {4 + place.startswith('class')}: "
+        yield Case(lines(start, place.format(form)), True, must_name=line)
+    yield Case(lines("from script import *", start), True, must_name="line 1: ")
+
+    # These only look like it.
+    for other in ["import scripts", "import a.script", "from a import script"]:
+        yield Case(lines(start, f"def unused(): {other}"))
+    yield Case(lines(start, "import math as script"))
