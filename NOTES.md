@@ -33,7 +33,8 @@
 - A variable also remains shared wherever passing it could change what happens, as when a method, a decorated function or a callback reads it, or a function declares it `global`. The explanation gives the reason for each.
 - A variable that would be local to `main()` remains shared if it's set to a class that a call makes, as `namedtuple`, `Enum` and `type` do, even through my own function. One that's shared anyway keeps its reason. A second name for such a class is only shared if it may be the name that the class was given.
 - In a script that imports `threading` or `atexit`, or defines `__del__`, every variable that `main()` sets remains shared, so that its object lasts until Python exits. One that has no other reason is explained by the first line with such an import or definition.
-- `eval`, `doctest.testmod`, `unittest.main`, `pgzrun.go`, text that imports `__main__` and the like make every variable shared. A script with work to move is refused if it uses `exec`, `globals`, `sys.modules`, `__annotations__` or a frame's variables, if it imports itself, or if it calls `locals()`, `vars()` or `dir()` at its top level.
+- `eval`, `doctest.testmod`, `unittest.main`, `pgzrun.go`, text that imports `__main__` and the like make every variable shared. A script with work to move is refused if it uses `exec`, `globals`, `sys.modules`, `__annotations__` or a frame's variables, if it imports `__main__`, or if it calls `locals()`, `vars()` or `dir()` at its top level.
+- A script with work to move is refused if it imports its own file's name, less `.py` or `.pyw`, even inside a function. That goes by the name alone, so time.py is refused for `import time`. `from . import game` and `import_module("game")` count too, and `import tools.game` doesn't.
 - A script that sets or deletes its own `__name__` is refused, even if only a function does so, unless it has no work at all. A call under the `__name__` test counts as work here. A function's or a class's `__name__` doesn't matter.
 - A script that imports `multiprocessing` or names `ProcessPoolExecutor`, and has a `__name__` test, is refused for each statement of work outside that test, since each worker process repeats it. Any comparison of `__name__` counts as a test, and an `else` is outside it. If nothing else is wrong, it's also refused for an assignment or an import out there that would move into `main()` while a function finds its name in the module, such as a shared variable's second value, or while it may be a class that a call makes. So `n = 2` after `n = 1` is refused though it isn't work, since a worker would miss it.
 - A variable's annotation that has an effect, as in `name: input()`, is refused, since Python wouldn't run it inside `main()`.

@@ -49,6 +49,11 @@ fn describe_problem(statements: [Statement], problem: Problem) -> List<(Int, Tex
         + "it. Use another name, such as `title`."
       [(Int(line), advice)]
     }
+    :imports_itself(found) => {
+      advice = "the script's own name, and that would no longer run its work. To repeat the work, "
+        + "use a loop or a function. If you meant another module, rename your file."
+      [(Int(found.line), "this imports `{found.module}`, {advice}")]
+    }
     :cannot_keep(unkept) => {
       (reason, advice) = describe_unkept(statements, unkept)
       name = unkept.name

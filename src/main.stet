@@ -45,14 +45,14 @@ claim before run(options) {
 
 fn organize(name: Str, file: [u8], keep: [Text]) -> Organized {
   // The plan is for this script, and it's the plan that's carried out.
-  claim before plan.make(script) {
+  claim before plan.make(script, _) {
     any Python.read(given, asked) returned found {
       given == file and asked == keep and found == script
     }
   }
 
   claim before rewrite.organized(edited, stays, main) {
-    any plan.make(script) returned some(chosen) {
+    any plan.make(script, _) returned some(chosen) {
       stays == chosen.stays
         and main == chosen.main
         and edited.statements == script.statements
@@ -83,7 +83,7 @@ fn organize(name: Str, file: [u8], keep: [Text]) -> Organized {
     }
   }
 
-  planned = plan.make(script) catch refused {
+  planned = plan.make(script, module_name(name)) catch refused {
     reasons = explain.refusal(script, refused.problems)
     fail Failure {
       exit_code: 1,
@@ -106,6 +106,12 @@ fn organize(name: Str, file: [u8], keep: [Text]) -> Organized {
     explanation: explain.changes(script, chosen),
     main: chosen.main?.name,
   }
+}
+
+// Returns "game" for "games/game.py".
+fn module_name(path: Str) -> Text {
+  file = path.split('/').last() else panic("a split has at least one part")
+  file.strip_suffix(".py") else file.trim_suffix(".pyw")
 }
 
 fn describe(error: python.NotPython) -> Text {

@@ -1221,3 +1221,23 @@ test "a script that imports itself is refused" with scenarios {
     expect read_file("out.py") is none
   })
 }
+
+test "only the file's own name counts, and only if there's work to move" with scenarios {
+  (file, code, exit_code) = each(
+    ("my games/game.py", "def again():\n  from game import score\nprint()", 1),
+    ("game.pyw", "import game.levels\nprint()", 1),
+    ("game.py", "def again():\n  from . import game\nprint()", 1),
+    ("game.py", "def again():\n  from .game import score\nprint()", 1),
+    ("time.py", "import time\nprint()", 1),
+    ("game/play.py", "import game\nprint()", 0),
+    ("game.old.py", "import game\nprint()", 0),
+    ("game.py", "import Game, out\nprint()", 0),
+    ("game.py", "def go():\n  import game\nif __name__ == '__main__': go()", 0),
+  )
+
+  scenarios.run(main, autostart: false, files: [(file, code)], () => {
+    result = run_command("'{file}' out.py")
+    expect result.exit_code == exit_code
+    expect result.stderr.contains("the script's own name") == (exit_code == 1)
+  })
+}

@@ -4,7 +4,7 @@ part proofs/plan
 import ./dependencies { is_work }
 import ./keeping { Unkept }
 import ./names { Name, Names, has_only_setters, lists_setters, lists_uses }
-import ./python { LineNumber, Script, Statement }
+import ./python { Import, LineNumber, Script, Statement }
 import ./rewrite { Main }
 import ./schedule { Obstacle, Role, Step }
 import ./sharing { Placed, Shared }
@@ -32,6 +32,7 @@ pub type Problem =
   | annotation(Size)
   | repeated_by_workers(Size)
   | sets_own_name(line: LineNumber)
+  | imports_itself(Import)
   | cannot_keep(Unkept)
 
 pub data Refused { problems: List<Problem> }
@@ -172,6 +173,7 @@ spec fn fits(script: Script, problem: Problem) -> Bool {
     :annotation(i) => i < statements.size and statements[i].annotation is not none
     :repeated_by_workers(i) => i < statements.size and runs_in_workers(script, statements[i])
     :sets_own_name(line) => any statement in statements { sets_own_name(statement, line) }
+    :imports_itself(found) => script.imports.has(found)
     :cannot_keep(unkept) => script.kept.has(unkept.name)
     :depends_on_work(obstacle) => obstacle.definition < statements.size
       and defines(statements[obstacle.definition])
@@ -179,8 +181,8 @@ spec fn fits(script: Script, problem: Problem) -> Bool {
   }
 }
 
-// Returns none if the script has no work to move.
-pub fn make(script: Script) -> Plan? {
+// Returns none if the script has no work to move. `own_name` is what it would be imported by.
+pub fn make(script: Script, own_name: Str = "") -> Plan? {
   claim if succeeds and result is some(plan) {
     is_safe_order(script.statements, plan.stays)
       and shares_safely(script.statements, plan)
@@ -236,7 +238,7 @@ pub fn make(script: Script) -> Plan? {
   var constants = List<Size>(), is_timing = true
   loop {
     steps = dependencies.steps(statements, names, constants, is_timing)
-    plan = settle(script, names, steps, arrange_or_refuse(script, names, steps))
+    plan = settle(script, names, steps, arrange_or_refuse(script, own_name, names, steps))
     if first_left_waiting(script, plan.stays) is some(index) {
       if constants.has(index) { panic("a constant stays unless it's held back") }
       constants.push(index)
@@ -273,7 +275,7 @@ fn first_left_waiting(script: Script, stays: [Bool]) -> Size? {
   none
 }
 
-fn arrange_or_refuse(script: Script, names: Names, steps: [Step]) -> List<Bool> {
+fn arrange_or_refuse(script: Script, own_name: Str, names: Names, steps: [Step]) -> List<Bool> {
   proved require dependencies.models(steps, script.statements),
     has_only_setters(names.by_name, script.statements)
   claim if succeeds {
@@ -288,6 +290,10 @@ fn arrange_or_refuse(script: Script, names: Names, steps: [Step]) -> List<Bool> 
   statements = script.statements
   proof waiting_follows_work(statements, steps, schedule.must_wait(steps), steps.size)
   var problems = unmovable(script)
+  for found in script.imports {
+    if found.module == own_name { problems.push(:imports_itself(found)) }
+  }
+
   for unkept in keeping.unfit(script, names) + keeping.held_back(script, names, steps) {
     problems.push(:cannot_keep(unkept))
   }

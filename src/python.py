@@ -9,14 +9,20 @@ from analysis import background
 from analysis.classes import made_classes
 from analysis.effects import Effects
 from analysis.outline import Importer
-from analysis.scopes import Module
+from analysis.scopes import Module, imported_neighbors
 from analysis.source import Source, check_compiles, python_errors
 from analysis.statements import statements
 from analysis.variables import Variables
-from stet import Format, Outline, Script
+from stet import Format, Import, Outline, Script
 
 # Each call changes settings that the whole interpreter shares, so calls take turns.
 turn = threading.Lock()
+
+
+def imports(module, nodes):
+    for node in nodes:
+        names = background.imported_packages(module, node) | imported_neighbors(node)
+        yield from (Import(name, node.lineno) for name in sorted(names))
 
 
 def describe(source, kept):
@@ -31,6 +37,7 @@ def describe(source, kept):
         source.indent(),
         statements(source, module, effects, variables, kept),
         source.identifiers(),
+        list(imports(module, nodes)),
         starts_workers=any(background.starts_workers(module, node) for node in nodes),
         has_name_test=any(map(background.tests_name, nodes)),
         outlasting_line=min(outlasting, default=None),

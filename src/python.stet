@@ -134,12 +134,16 @@ pub data Statement {
   uses: List<Use>,
 } where first_line <= line <= last_line
 
+// The module is the first part of a dotted name.
+pub data Import { module: Text, line: LineNumber }
+
 pub data Script {
   format: Format,
   lines: List<Line>,
   indent: Text,  // one level of the script's own indentation
   statements: List<Statement>,
   identifiers: List<Text>,  // every name that the top level sets, or that anything reads
+  imports: List<Import>,    // all of them, even inside functions
   starts_workers: Bool,     // It imports multiprocessing, or names ProcessPoolExecutor.
   has_name_test: Bool,      // It compares `__name__` with something.
 

@@ -21,6 +21,16 @@ def imported_names(node):
             yield package, package
 
 
+def imported_neighbors(node):
+    """The modules that a relative import takes from the script's own folder."""
+    match node:
+        case ast.ImportFrom(None, aliases, level=1):
+            return {alias.name for alias in aliases}
+        case ast.ImportFrom(name, level=1):
+            return {name.partition(".")[0]}
+    return set()
+
+
 def held_names(node):
     """Yields the names whose values an expression may give, so not those that it only calls."""
     if isinstance(node, ast.Name):
