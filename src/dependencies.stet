@@ -4,7 +4,7 @@ part proofs/dependencies
 import ./names { Name, Names }
 import ./python { Binding, Foreign, Kind, Statement, Use }
 import ./schedule { Mark, Role, Step, depends_on }
-import ./terms { conflict, defines, does_work, is_direct_read, may_act, reads }
+import ./terms { conflict, defines, does_work, is_direct_read, is_timed, may_act, reads }
 
 pub table is_work(kind: Kind) -> Bool {
   :work or :main_call or :guarded_call or :definition_in_work   => true
@@ -46,6 +46,10 @@ pub fn steps(
   is_timing: Bool = true,
 ) -> List<Step> {
   claim models(result, statements)
+  claim every i, step in result {
+    step.is_timed == (is_timing and is_timed(statements, i))
+      and if step.role is :kept { statements[i].kind is :kept or constants.has(i) }
+  }
 
   var found = List<Step>(), known = Set<Text>(), reached_by_work = Set<Text>()
 
@@ -56,6 +60,11 @@ pub fn steps(
   var follows_timed = false
   for index, statement in statements {
     invariant found.size == index and every i in 0..index { describes(found[i], statements[i]) }
+    invariant every i, step in found {
+      step.is_timed == (is_timing and timed[i])
+        and if step.role is :kept { statements[i].kind is :kept or constants.has(i) }
+    }
+
     invariant every name in reached_by_work { is_used_by_work(found, index, name) }
     invariant every i in 0..index {
       every use in statements[i].uses {
@@ -84,8 +93,7 @@ pub fn steps(
     has_effect = is_work(statement.kind)
       or statement.kind is :star_import | :kept
       or not statement.effects.is_empty()
-    var role = role_of(statement, names, found)
-    if role is :variable | :constant and constants.has(index) { role = :kept }
+    role = role_of(statement, names, found, is_kept: constants.has(index))
     var step = Step {
       role,
       has_effect,
@@ -158,13 +166,16 @@ pub fn steps(
     if statement.exits { step.leaves.push(:ended) }
     if statement.may_fail { step.minds.push(:ended) }
 
-    // A reading that stays, as a kept one does, needs the calculations that it measures.
-    if step.is_timed { step.leaves.push(:timed) }
-    if has_effect and statement.measures { step.minds.push(:timed) }
+    mark_timing(edit step, statement)
     follows_timed = follows_timed or step.is_timed
 
     add_names(edit known, statement)
+    proof pushing_keeps_uses(found, step)
     found.push(step)
+    prove every name in reached_by_work { is_used_by_work(found, index + 1, name) }
+    prove every use in statement.uses {
+      if does_work(statement) and is_direct_read(use) { reached_by_work.has(use.name) }
+    }
   }
 
   found
@@ -173,6 +184,9 @@ pub fn steps(
 // Returns whether each statement is a calculation between two that measure. A literal such as `-1`
 // has an operator too, but can't fail.
 fn timed_calculations(statements: [Statement]) -> List<Bool> {
+  claim result.size == statements.size
+  claim every i in 0..statements.size { result[i] == is_timed(statements, i) }
+
   first = statements.find_where(statement => statement.measures)
     else return List.filled(statements.size, false)
   last = statements.find_last_where(statement => statement.measures) else first
@@ -183,6 +197,14 @@ fn timed_calculations(statements: [Statement]) -> List<Bool> {
       and statement.calculates
       and statement.may_fail
   })
+}
+
+// A reading that stays, as a kept one does, needs the calculations that it measures.
+fn mark_timing(edit step: Step, statement: Statement) {
+  claim extends(step, old step)
+
+  if step.is_timed { step.leaves.push(:timed) }
+  if step.has_effect and statement.measures { step.minds.push(:timed) }
 }
 
 // `known` has the names that earlier statements set or read.
@@ -222,11 +244,12 @@ fn add_names(edit known: Set<Text>, statement: Statement) {
 
 fn is_read_now(use: Use) -> Bool { use.timing is :now and use.access is not :declares }
 
-fn role_of(statement: Statement, names: Names, earlier: [Step]) -> Role {
+fn role_of(statement: Statement, names: Names, earlier: [Step], is_kept: Bool) -> Role {
   match statement.kind {
     :definition | :star_import => :definition
-    :setup => :constant
     :kept => :kept
+    :setup | :assignment if is_kept => :kept
+    :setup => :constant
     :assignment => if is_constant(statement, names, earlier) { :constant } else { :variable }
     :work | :main_call | :guarded_call | :definition_in_work => :work
   }

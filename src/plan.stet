@@ -9,7 +9,7 @@ import ./rewrite { Main }
 import ./schedule { Obstacle, Role, Step }
 import ./sharing { Placed, Shared }
 import ./terms {
-  conflict, defines, does_work, follows_from_work, is_set_outside_work, needs_top_level,
+  conflict, defines, does_work, follows_from_work, is_set_outside_work, is_timed, needs_top_level,
   runs_in_workers, sets, sets_own_name,
 }
 
@@ -89,6 +89,29 @@ spec fn keeps_objects(script: Script, plan: Plan) -> Bool {
   }
 }
 
+// Python finds a class by its name in the module, so its variable is never main()'s own.
+spec fn keeps_classes(script: Script, plan: Plan) -> Bool {
+  every i, statement in script.statements {
+    every binding in statement.bindings {
+      if script.classes.has(binding.name) { plan.stays[i] or plan.shared.has(binding.name) }
+    }
+  }
+}
+
+// A calculation between two readings waits, unless there's something that could need it on import.
+spec fn times_calculations(script: Script, stays: [Bool]) -> Bool {
+  statements = script.statements
+  (script.starts_workers and script.has_name_test) or every i in 0..statements.size {
+    if is_timed(statements, i) and stays.get(i) == true {
+      any j, later in statements { i <= j and (defines(later) or is_kept(script, later)) }
+    }
+  }
+}
+
+spec fn is_kept(script: Script, statement: Statement) -> Bool {
+  statement.kind is :kept or any binding in statement.bindings { script.kept.has(binding.name) }
+}
+
 spec fn is_passed(statements: [Statement], plan: Plan, variable: Text) -> Bool {
   every j, statement in statements {
     if plan.stays[j] {
@@ -141,6 +164,18 @@ spec fn passes_no_kept_name(script: Script, plan: Plan) -> Bool {
   }
 }
 
+spec fn keeps_own_name(statements: [Statement]) -> Bool {
+  every statement in statements {
+    every line: Int { not sets_own_name(statement, line) }
+  }
+}
+
+spec fn blames_only(problems: [Problem], own_name: Str) -> Bool {
+  every problem in problems {
+    if problem is :imports_itself(found) { found.module == own_name }
+  }
+}
+
 spec fn has_no_work(statements: [Statement]) -> Bool {
   every statement in statements { not does_work(statement) or statement.kind is :guarded_call }
 }
@@ -188,8 +223,11 @@ pub fn make(script: Script, own_name: Str = "") -> Plan? {
       and shares_safely(script.statements, plan)
       and hides_nothing(script.statements, plan)
       and keeps_objects(script, plan)
+      and keeps_classes(script, plan)
       and workers_miss_nothing(script, plan)
   }
+
+  claim if succeeds and result is some(plan) { times_calculations(script, plan.stays) }
 
   // A script is only left as it is if importing it already starts no work.
   claim if succeeds and result is none { has_no_work(script.statements) }
@@ -213,12 +251,25 @@ pub fn make(script: Script, own_name: Str = "") -> Plan? {
     every statement in script.statements { not needs_top_level(statement) }
   }
 
-  // A script that would be copied is only refused for a name that can't be kept.
+  // No script that has work is accepted if it sets its own `__name__`.
+  claim if succeeds and (any statement in script.statements { does_work(statement) }) {
+    keeps_own_name(script.statements)
+  }
+
+  // Nothing is moved if the script imports itself, and no other import is taken for that.
+  claim if succeeds and result is not none {
+    every found in script.imports { found.module != own_name }
+  }
+
+  claim if fails Refused { problems: listed } { blames_only(listed, own_name) }
+
+  // A script that would be copied is only refused for its `__name__` or a name that can't be kept.
   claim if fails Refused { problems: listed } {
     not listed.is_empty()
       and (reports(script, listed)
-        or (has_no_work(script.statements)
-          and every problem in listed { problem is :cannot_keep(_) and fits(script, problem) }))
+        or (has_no_work(script.statements) and every problem in listed {
+          problem is :cannot_keep(_) | :sets_own_name(_) and fits(script, problem)
+        }))
   }
 
   statements = script.statements
@@ -237,6 +288,11 @@ pub fn make(script: Script, own_name: Str = "") -> Plan? {
   // once it's been seen to wait, and one at a time, since those below it may then stay too.
   var constants = List<Size>(), is_timing = true
   loop {
+    invariant is_timing or (script.starts_workers and script.has_name_test)
+    invariant every index in constants {
+      index < statements.size and is_kept(script, statements[index])
+    }
+
     steps = dependencies.steps(statements, names, constants, is_timing)
     plan = settle(script, names, steps, arrange_or_refuse(script, own_name, names, steps))
     if first_left_waiting(script, plan.stays) is some(index) {
@@ -258,6 +314,10 @@ pub fn make(script: Script, own_name: Str = "") -> Plan? {
 // Returns the first statement that sets a kept name and doesn't stay.
 fn first_left_waiting(script: Script, stays: [Bool]) -> Size? {
   require stays.size == script.statements.size
+  claim if result is some(index) {
+    index < stays.size and is_kept(script, script.statements[index])
+  }
+
   claim if result is none {
     every name in script.kept {
       every i, statement in script.statements {
@@ -280,11 +340,17 @@ fn arrange_or_refuse(script: Script, own_name: Str, names: Names, steps: [Step])
     has_only_setters(names.by_name, script.statements)
   claim if succeeds {
     is_safe_order(script.statements, result)
+      and schedule.postpones_timed(steps, result)
       and reports(script, [])
       and (every name in script.kept { is_set_outside_work(script.statements, name) })
       and every statement in script.statements { not needs_top_level(statement) }
   }
 
+  claim if succeeds {
+    keeps_own_name(script.statements) and every found in script.imports { found.module != own_name }
+  }
+
+  claim if fails Refused { problems: listed } { blames_only(listed, own_name) }
   claim if fails Refused { problems: listed } { not listed.is_empty() and reports(script, listed) }
 
   statements = script.statements
@@ -323,12 +389,14 @@ fn arrange_or_refuse(script: Script, own_name: Str, names: Names, steps: [Step])
 // Decides where each variable lives, starting from a first arrangement of the statements.
 fn settle(script: Script, names: Names, take steps: List<Step>, take stays: List<Bool>) -> Plan {
   proved require dependencies.models(steps, script.statements),
-    is_safe_order(script.statements, stays)
+    is_safe_order(script.statements, stays),
+    schedule.postpones_timed(steps, stays)
   proved require lists_setters(names.by_name, script.statements),
     lists_uses(names.by_name, script.statements)
   claim is_safe_order(script.statements, result.stays)
+  claim schedule.postpones_timed(old steps, result.stays)
   claim shares_safely(script.statements, result) and hides_nothing(script.statements, result)
-  claim keeps_objects(script, result)
+  claim keeps_objects(script, result) and keeps_classes(script, result)
   claim passes_only_from_main(script.statements, result)
 
   // A shared variable gets its first value on import, if it can, so that the functions that use it
@@ -340,6 +408,8 @@ fn settle(script: Script, names: Names, take steps: List<Step>, take stays: List
   loop {
     invariant dependencies.models(steps, statements)
     invariant is_safe_order(statements, stays)
+    invariant differ_only_in_first_values(steps, old steps)
+      and schedule.postpones_timed(old steps, stays)
 
     passed = route_variables(Placed { statements, names, stays }, roles, edit shared)
     unpassable = needed_in_module(script, passed)
@@ -402,6 +472,10 @@ fn route_variables(
 
 // Returns the variables that could be passed, but mustn't belong to main().
 fn needed_in_module(script: Script, passed: Map<Text, List<Size>>) -> Map<Text, Shared> {
+  claim every variable, _ in passed {
+    if script.outlasting_line is not none or script.classes.has(variable) { result.has(variable) }
+  }
+
   var found = Map<Text, Shared>()
   for variable, _ in passed {
     if script.outlasting_line is some(line) {
@@ -513,7 +587,8 @@ fn is_organized(statements: [Statement]) -> Bool {
 }
 
 fn unmovable(script: Script) -> List<Problem> {
-  claim every problem in result { fits(script, problem) }
+  claim every problem in result { fits(script, problem) and problem is not :imports_itself(_) }
+  claim if result.is_empty() { keeps_own_name(script.statements) }
   claim every i, statement in script.statements {
     (if statement.kind is :definition_in_work { result.has(:inside_work(i)) })
       and (if statement.reflection is not none { result.has(:reflection(i)) })
@@ -538,6 +613,13 @@ fn unmovable(script: Script) -> List<Problem> {
 
 // The `__name__` test can't tell a run from an import once the script has set that name.
 fn own_name_setters(statements: [Statement]) -> List<Problem> {
+  claim every problem in result {
+    problem is :sets_own_name(line)
+      and any statement in statements { sets_own_name(statement, line) }
+  }
+
+  claim if result.is_empty() { keeps_own_name(statements) }
+
   var problems = List<Problem>()
   for statement in statements {
     for binding in statement.bindings {
@@ -564,7 +646,7 @@ fn is_repeated_by_workers(script: Script, statement: Statement) -> Bool {
 fn missed_by_workers(script: Script, names: Names, plan: Plan) -> List<Problem> {
   proved require plan.stays.size == script.statements.size,
     lists_uses(names.by_name, script.statements)
-  claim every problem in result { fits(script, problem) }
+  claim every problem in result { fits(script, problem) and problem is :repeated_by_workers(_) }
   claim every i, statement in script.statements {
     every binding in statement.bindings {
       if runs_in_workers(script, statement)

@@ -1,5 +1,7 @@
 // Decides which statements stay at the top level and which wait for main(). All that stay then run
 // before all that wait, so a statement may only stay if it can overtake the waiting ones above it.
+part proofs/schedule
+
 import ./python { Foreign }
 
 // Something that one statement does, and that a later one may depend on.
@@ -36,6 +38,19 @@ pub data Blocked { obstacles: List<Obstacle> }
 
 pub spec fn depends_on(later: Step, earlier: Step) -> Bool {
   (later.has_effect and earlier.has_effect) or any mark in later.minds { earlier.leaves.has(mark) }
+}
+
+pub spec fn has_to_stay(step: Step) -> Bool { step.role is :definition | :kept }
+
+// Whether the step has to stay, or comes before one that does.
+pub spec fn may_be_needed(steps: [Step], i: Int) -> Bool {
+  any j, step in steps { i <= j and has_to_stay(step) }
+}
+
+pub spec fn postpones_timed(steps: [Step], stays: [Bool]) -> Bool {
+  every i, step in steps {
+    if step.is_timed and stays.get(i) == true { may_be_needed(steps, i) }
+  }
 }
 
 pub spec fn lists_blocked(obstacles: [Obstacle], steps: [Step], waits: [Bool], count: Int) -> Bool {
@@ -79,6 +94,9 @@ pub fn arrange(steps: [Step]) -> List<Bool> {
       }
     }
   }
+
+  // A timed step only stays for the sake of a definition, or of something that's kept.
+  claim if succeeds { postpones_timed(steps, result) }
 
   // It refuses only for a definition that depends on work, directly or through other statements.
   claim fails == any i, step in steps { step.role is :definition and must_wait(steps)[i] }
@@ -138,10 +156,22 @@ fn waiting(steps: [Step], starts: [Bool]) -> List<Bool> {
 
 // Adds the timed steps that needn't stay, along with all that depends on them.
 fn with_timed(steps: [Step], waits: [Bool]) -> List<Bool> {
+  proved require waits.size == steps.size, holds_back_dependents(steps, waits)
+  claim result.size == steps.size and holds_back_dependents(steps, result)
+  claim every i, step in steps {
+    (if waits[i] { result[i] })
+      and (if has_to_stay(step) { result[i] == waits[i] })
+      and if step.is_timed and not result[i] { may_be_needed(steps, i) }
+  }
+
   if not steps.any(step => step.is_timed) { return copy waits }
 
   needed = staying(steps, waits, steps.map(step => step.role is :definition | :kept))
-  waiting(steps, List.filled_by(steps.size, i => waits[i] or (steps[i].is_timed and not needed[i])))
+  starts = List.filled_by(steps.size, i => waits[i] or (steps[i].is_timed and not needed[i]))
+  all = waiting(steps, starts)
+  proof only_needed_stay(steps, needed, 0)
+  proof needed_never_wait(steps, needed, all, steps.size)
+  all
 }
 
 // Returns the `wanted` steps, and all that they depend on, apart from those that wait.
@@ -162,8 +192,8 @@ fn staying(steps: [Step], waits: [Bool], wanted: [Bool]) -> List<Bool> {
     }
 
     step = steps[i]
-    is_needed = (step.has_effect and has_effect) or step.leaves.any(mark => minded.has(mark))
-    stays[i] = not waits[i] and (wanted[i] or is_needed)
+    is_minded = (step.has_effect and has_effect) or step.leaves.any(mark => minded.has(mark))
+    stays[i] = not waits[i] and (wanted[i] or is_minded)
     if stays[i] {
       minded.extend(step.minds)
       has_effect = has_effect or step.has_effect

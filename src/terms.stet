@@ -64,6 +64,16 @@ pub spec fn changes_operand(changer: Statement, user: Statement) -> Bool {
   may_act(changer) and any value in changer.changed_imports { user.imported_operands.has(value) }
 }
 
+// Whether it's a calculation that lies between two statements which read a clock or trace memory.
+pub spec fn is_timed(statements: [Statement], j: Int) -> Bool {
+  statement = statements.get(j) else return false
+  statement.kind is :assignment | :setup
+    and statement.calculates
+    and statement.may_fail
+    and (any i in 0..j { statements[i].measures })
+    and any k in j + 1..statements.size { statements[k].measures }
+}
+
 // Whether the two can't change places.
 pub spec fn conflict(earlier: Statement, later: Statement) -> Bool {
   (may_act(earlier) and may_act(later))

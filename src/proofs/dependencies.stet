@@ -49,10 +49,19 @@ spec fn is_used_by_work(steps: [Step], before: Int, name: Text) -> Bool {
 spec fn extends(step: Step, before: Step) -> Bool {
   step.role == before.role
     and step.has_effect == before.has_effect
+    and step.is_timed == before.is_timed
     and (every mark in before.leaves { step.leaves.has(mark) })
     and every mark in before.minds { step.minds.has(mark) }
 }
 
 spec fn marks_read(step: Step, name: Text) -> Bool {
   step.minds.has(:set(name)) and step.leaves.has(:used(name))
+}
+
+proof fn pushing_keeps_uses(steps: [Step], step: Step) {
+  claim every at in 0..=steps.size {
+    every name: Text {
+      if is_used_by_work(steps, at, name) { is_used_by_work(steps + [step], at, name) }
+    }
+  }
 }

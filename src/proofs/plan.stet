@@ -4,6 +4,7 @@ part of plan
 spec fn differ_only_in_first_values(steps: [Step], before: [Step]) -> Bool {
   steps.size == before.size and every i, step in steps {
     step.has_effect == before[i].has_effect
+      and step.is_timed == before[i].is_timed
       and step.leaves == before[i].leaves
       and step.minds == before[i].minds
       and (step.role == before[i].role or (before[i].role is :variable and step.role is :constant))
