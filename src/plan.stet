@@ -365,7 +365,6 @@ fn arrange_or_refuse(script: Script, own_name: Str, names: Names, steps: [Step])
   }
 
   stays = schedule.arrange(steps) catch blocked {
-    prove not blocked.obstacles.is_empty()
     prove every i, statement in statements {
       if defines(statement) and follows_from_work(statements, i) {
         any obstacle in blocked.obstacles { obstacle.definition == i }

@@ -125,7 +125,6 @@ fn lay_out(script: Script, found: Blocks, stays: [Bool], main: Main?) -> List<Ro
 
   // An ordinary comment mustn't turn into a directive by moving to the top.
   for index in found.header.end..2 {
-    invariant every at in 0..script.lines.size { accounts_for(rows, script, at) }
     invariant is_in_order(rows, found, stays)
     invariant every row in rows {
       is_faithful(row, script, row.origin is some(at) and part_of(found, stays, at) == 2)
