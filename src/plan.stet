@@ -294,6 +294,7 @@ pub fn make(script: Script, own_name: Str = "") -> Plan? {
     }
 
     steps = dependencies.steps(statements, names, constants, is_timing)
+    has_timed = steps.any(step => step.is_timed)
     plan = settle(script, names, steps, arrange_or_refuse(script, own_name, names, steps))
     if first_left_waiting(script, plan.stays) is some(index) {
       if constants.has(index) { panic("a constant stays unless it's held back") }
@@ -303,7 +304,7 @@ pub fn make(script: Script, own_name: Str = "") -> Plan? {
 
     problems = missed_by_workers(script, names, plan)
     if problems.is_empty() { return Plan { ..plan, constants } }
-    if not is_timing or not steps.any(step => step.is_timed) { fail Refused { problems } }
+    if not has_timed { fail Refused { problems } }
 
     // Being timed is no reason to refuse a calculation that the workers need.
     is_timing = false

@@ -55,9 +55,9 @@ def sources(variables, node, steps):
     return [(result, rest) for result in variables.results.get(node, []) if first == CALL]
 
 
-def may_be_named(call, name):
-    given = next(iter(call.args), None)
-    return not isinstance(given, ast.Constant) or given.value == name
+def given_name(call):
+    """Returns None if it could be any."""
+    return call.args[0].value if call.args and isinstance(call.args[0], ast.Constant) else None
 
 
 def made_classes(variables, hooks):
@@ -80,9 +80,8 @@ def made_classes(variables, hooks):
     unstored = {p: after for p, after in followers.items() if p[0] not in own or CALL in p[1]}
     new, reached = spread(starts, unstored), spread(starts, followers)
 
-    found = {}
+    found, names = {}, set(map(given_name, calls))
     for target, value in given:
-        if (value, ()) in reached:
-            if (value, ()) in new or any(may_be_named(call, target.id) for call in calls):
-                found.setdefault(target.id, target.lineno)
+        if (value, ()) in new or ((value, ()) in reached and names & {target.id, None}):
+            found.setdefault(target.id, target.lineno)
     return found
