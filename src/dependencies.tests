@@ -191,6 +191,12 @@ test "one that a definition needs stays, and holds nothing back" {
   expect outcome("{start}\nclass K: size = B\nD = B * 2") == "stay [1, 3, 4, 7, 8]"
 }
 
+test "reading a property counts, and using its value doesn't" {
+  watch = "class Watch:\n  @property\n  def gone(self): return time.time()"
+  code = "w = Watch()\nfirst = w.gone\nA = 1 + 1\nlast = w.gone\nB = 2 + 2\nprint(last - first)"
+  expect outcome("import time\n{watch}\n{code}") == "stay [1, 2, 9]"
+}
+
 test "each clock counts" {
   reading = each(
     "os.times()",

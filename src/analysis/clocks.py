@@ -59,6 +59,11 @@ class Clocks:
             return any(library.TIME_POSITIONS.get(name) == len(node.args) for name in meanings)
         return not self.variables.meanings(node).isdisjoint(library.CLOCKS)
 
+    def is_property(self, node):
+        members = self.variables.values.get(self.variables.of(node), [])
+        decorators = (d for member in members for d in getattr(member, "decorator_list", []))
+        return any("property" in self.variables.meanings(decorator) for decorator in decorators)
+
     def links(self):
         """Yields each place, with those that it leads to."""
         for target, value in self.variables.given:
@@ -101,6 +106,8 @@ class Clocks:
         found = []
         for node in nodes:
             match node:
+                case ast.Attribute() if self.is_property(node):
+                    found += results(self.place_of(node))
                 case ast.Name() | ast.Attribute():
                     found += self.place_of(node)
                 case ast.Call(function, arguments, keywords):
