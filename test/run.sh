@@ -68,3 +68,19 @@ print("DECK.append(3)\nSIZE = len(DECK)\nprint(SIZE, len(seen))")
 test "$(grep -c 'you asked to keep' explanation)" = 2
 test "$(python3 -c 'import kept_organized as m; print(m.DECK, m.K3999, m.seen)')" = '[1, 2] 4001 []'
 test "$(python3 kept_organized.py)" = '3 4000'
+
+# The clock, the class and the configuring are each at the end of a long chain of calls.
+python3 -c '
+print("import collections, logging.config, pickle, time")
+print("def now0(): return time.time()\ndef load0(): logging.config.dictConfig(dict(version=1))")
+print("def make0(): return collections.namedtuple(\"Row\", \"a\")")
+for i in range(1, 500):
+    print(*(f"def {f}{i}(): return {f}{i - 1}()" for f in ["now", "load", "make"]), sep="\n")
+print("load499()\nlog = logging.getLogger(\"shop\")\nRow = make499()\nstart = now499()")
+for i in range(2000):
+    print(f"K{i} = {i} * 2\nL{i} = {i}")
+print("print(now499() >= start, log.disabled, pickle.loads(pickle.dumps(Row(K1999))))")
+' > measured.py
+"$PROGRAM" measured.py measured_organized.py > /dev/null
+test "$(python3 measured_organized.py)" = 'True False Row(a=3998)'
+python3 -c 'import measured_organized as m; assert m.L1999 == 1999 and not hasattr(m, "K1999")'

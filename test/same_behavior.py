@@ -7,6 +7,7 @@ import ast
 import collections
 import contextlib
 import random
+import re
 import sys
 import tempfile
 from concurrent.futures import ProcessPoolExecutor
@@ -86,11 +87,29 @@ def check_keeping(script, keep):
     return {"kept"} if needed else set()
 
 
+def check_timing(script):
+    """Reading a clock beside the first work and at the end is refused just when sleeping is."""
+    calculating = re.sub(r"(?m)^(\w+ = (3|\[1\]))", r"\1 * 1", script)
+    work = re.sub(r"(?m)^(?=print|for|while|with)", "time.sleep(0)\n", calculating, count=1)
+    sleeping = f"import time\n{work}\ntime.sleep(0)\n"
+    timed = sleeping.replace("time.sleep(0)", "time.time()")
+
+    (before, said), (organized, explanation) = organize(sleeping), organize(timed)
+    if before is None or organized is None:
+        assert explanation == said, "the clock changes what's refused"
+        return set()
+
+    list(check_runs(timed, organized))
+    check_import(timed, organized, explanation, check_layout(timed, organized, explanation))
+    return {"timed"} if explanation != said else set()
+
+
 def check_seed(seed):
     with tempfile.TemporaryDirectory() as folder, contextlib.chdir(folder):
         script, keep = random_script(random.Random(seed)), []
         try:
             seen = check(script)
+            seen |= check_timing(script) if "organized" in seen else set()
             script, keep = random_script_to_keep(random.Random(seed))
             return seen | check_keeping(script, keep)
         except Exception as error:
@@ -109,7 +128,7 @@ def main(first_seed=0, count=200):
     assert outcomes["had to refuse"] >= outcomes["refused"] / 2
     assert outcomes["kept"] >= count / 4
     assert outcomes["listed too much"] <= count / 40
-    for words in ["wrote a file", "exited", "wait their turn", "had to stay", "set first"]:
+    for words in ["wrote a file", "exited", "wait their turn", "had to stay", "set first", "timed"]:
         assert outcomes[words] >= count / 40, f"too few scripts have tried this: {words}"
 
 
