@@ -22,7 +22,19 @@ Now one function can be tried by itself:
 
 Line numbers are those of your original. If the output exists already, add `--force` to replace it. A shared variable that the work sets has no value after an import, so a test has to set it, and `--tests` says which.
 
-If a definition depends on the work, as `def greet(who=name)` does after `name = input()`, the command lists each such line with what to do about it, and writes nothing. It does the same for work outside the `__name__` test of a script that starts worker processes, since each worker repeats that work. It exits with 1 then, or if the script isn't valid Python, and with 2 for trouble with an option or a file.
+If a definition depends on the work, as `def greet(who=name)` does after `name = input()`, the command lists each such line with what to do about it, and writes nothing. It does the same for work outside the `__name__` test of a script that starts worker processes, since each worker repeats that work. So it does for a script that has work and sets its own `__name__`, and for one that has work to move and imports its own file's name. It exits with 1 then, or if the script isn't valid Python, and with 2 for trouble with an option or a file.
+
+## Classes, timings and loggers
+**A class that a call makes,** as `namedtuple`, `Enum` and `type` do, never becomes local to `main()`, since `pickle` looks it up by its name. Its variable remains shared.
+
+**A calculation waits if it lies between two statements that read a clock or trace memory,** even through your own functions, so that it's still measured. Literals such as `LIVES = 3` and plain imports stay. So does a calculation that you keep, or that a definition needs as it's defined, or that's in a script whose worker processes would otherwise miss a value. Then it runs on import, and your timing leaves it out, with no warning. These count:
+- `time.time`, `perf_counter`, `monotonic`, `process_time`, `thread_time` and `clock_gettime`, and their `_ns` forms
+- `time.ctime`, `asctime`, `localtime`, `gmtime` and `strftime`, if they aren't given a time
+- `datetime.now`, `utcnow` and `today`, of the class `datetime.datetime`
+- `timeit.default_timer`, `os.times` and `resource.getrusage`
+- `tracemalloc.start`, `stop`, `get_traced_memory`, `take_snapshot`, `reset_peak` and `clear_traces`
+
+**A logger waits its turn** if it's fetched below work that may call `logging.config.dictConfig` or `fileConfig`, since those turn off the loggers that exist. A definition that needs such a logger as it's defined is refused. One below `basicConfig` alone stays. Configuring that's done by another module isn't seen.
 
 ## Keeping a constant
 In examples/deck.py, `DECK = make_deck()` calls a function, which might do anything. So it moves into `main()`, and `pick(i)` becomes `pick(i, DECK, SIZE)`. If you know that it's a constant, say so with `--keep`, once for each name:
@@ -104,6 +116,8 @@ A statement *stays* at the top level or *moves* into `main()`. One that stays *o
   - An assignment that you keep doesn't count as work. If it would have been work, it counts as having an effect.
   - No statement overtakes another if both have effects, or if one sets a name that the other sets or reads directly.
   - A statement that uses an operator on an imported value doesn't overtake one that was found to change that value.
+  - No statement that fetches a logger overtakes one whose own code configures logging.
+  - A calculation between two statements that read a clock moves, unless you keep it, a definition or something kept comes below it, or the script starts workers. Which of those really need it is only tested.
   - No calculation or lookup overtakes a plain `exit()`, `quit()` or `sys.exit()`.
   - A script is only copied unchanged if it has no work but a call under the `__name__` test.
 - **Variables**
@@ -111,11 +125,13 @@ A statement *stays* at the top level or *moves* into `main()`. One that stays *o
   - A shared variable is never a new parameter. If `main()` sets it, it's on the `global` list.
   - Any other variable that `main()` sets is set only there, and is a parameter of each function that stays and reads it.
   - If the script imports `threading` or `atexit`, or defines `__del__`, every variable that `main()` sets remains shared.
+  - So does each one that's set to a class which a call makes.
 - **Refusals**
   - A script is refused if a definition is inside work other than the `__name__` test. So it is if the rules of order would make a definition move, even through a chain of other statements. Each such definition is listed.
   - Nothing is moved if some code only works at the top level, such as `globals()` or an annotation with an effect.
   - If a script starts workers and has a `__name__` test, no work outside that test is moved, and a refusal lists all of it. Nor is any other statement out there moved if it sets a variable that a function has to find at the top level.
-  - A refusal lists nothing else but code that only works at the top level, a statement outside that test, a definition that comes after work, or a name that you asked to keep.
+  - A script that has any work is refused if it sets its own `__name__`. Nothing is moved if it imports the name that it goes by. Getting that name from its path is only tested.
+  - A refusal lists nothing else but code that only works at the top level, a statement outside that test, a definition that comes after work, a line that sets `__name__` or imports the script, or a name that you asked to keep.
 - **Kept names**
   - Whenever the file is written, a statement that stays is certain to set each kept name, and it's never a new parameter.
   - No statement that moves sets it. That's checked on every run, and the plan is made again until it's so.
@@ -139,8 +155,9 @@ A statement *stays* at the top level or *moves* into `main()`. One that stays *o
 
 **Only tested:**
 - all that src/analysis reports, and that it never runs the script
-- dependencies through a function's body, a changed list, another module, an exit under a condition or a caught `NameError`
-- that a refusal was really needed, and that a script with no work to move is only refused for a name that can't be kept
+- dependencies through a function's body, a changed list, another module, logging that a function configures, an exit under a condition or a caught `NameError`
+- that a refusal was really needed, and that a script with no work to move is only refused for its `__name__` or a name that can't be kept
+- that a timed calculation causes no refusal, that a kept reading keeps what it times, and that a worker misses no class
 - the other reasons for sharing a variable, which reason is given, the order in which objects are freed, and handing one on through a function that doesn't read it
 - that a kept assignment finds all that it needs on import, what a constant that's made from it has to wait for, that a name which stays anyway changes nothing, and that `--tests` doesn't ask for a kept name
 - what's inserted for a parameter or an argument, and where
@@ -149,11 +166,11 @@ A statement *stays* at the top level or *moves* into `main()`. One that stays *o
 - the starter tests themselves: their arguments, answers and fresh imports, and finding the organized file
 - comments below a statement or apart from it, bare strings, and the wording of explanations and refusals
 
-Besides the examples, test/same_behavior.py makes 200 random scripts that print, ask, write files, import other modules and end early. About half are accepted. Python runs those before and after, with several sets of answers, and they have to do the same things in the same order. Importing one may only do what the explanation listed, and each statement and comment has to be where it says. A refusal has to name each definition that was seen to depend on work as the script ran, and none that a cautious reading would clear. What `--tests` lists has to include each variable that the imported objects' bytecode may look for and not find, and is seldom allowed more. Another 200 scripts get `--keep`, for lists that have other names and objects that run code when they're used. The two in five that are accepted are run, imported and listed in the same way, and have to offer each kept name.
+Besides the examples, test/same_behavior.py makes 200 random scripts that print, ask, write files, import other modules and end early. About half are accepted. Python runs those before and after, with several sets of answers, and they have to do the same things in the same order. Importing one may only do what the explanation listed, and each statement and comment has to be where it says. A refusal has to name each definition that was seen to depend on work as the script ran, and none that a cautious reading would clear. What `--tests` lists has to include each variable that the imported objects' bytecode may look for and not find, and is seldom allowed more. The accepted ones are tried again with two readings of a clock. Another 200 scripts get `--keep`, for lists that have other names and objects that run code when they're used. The two in five that are accepted are run, imported and listed in the same way, and have to offer each kept name.
 
 test/starter_tests.py fills in starter tests, rightly and wrongly, and has a real Python run them.
 
-test/combinations.py tries what random scripts seldom reach, such as imported lists, special methods, registered functions, worker processes, threads and unfinished code. A real Python runs and imports about a thousand small scripts, which combine the ways to write each of those.
+test/combinations.py tries what random scripts seldom reach, such as imported lists, special methods, registered functions, worker processes, threads, unfinished code, pickling, timing and logging. A real Python runs and imports about 1,200 small scripts, which combine the ways to write each of those.
 
 If the disk itself fails as a save is being finished, OUTPUT may have been replaced though the command exits with 2, or FILE may be impossible to remove. Killing the command may leave FILE empty.
 
@@ -166,4 +183,6 @@ If the disk itself fails as a save is being finished, OUTPUT may have been repla
 - Other modules aren't read. They're trusted not to reach into the script's variables or call its functions by name, apart from those in NOTES.md, and not to reassign their own names that begin with a capital. `DECK = CARDS * 2` only waits for work that reaches an imported `CARDS` by that name, or by one that the script gave it. So it may overtake `cards.shuffle()`, where the other module changes its own list, `mix(cards)` if `mix` is imported too, and a change to a list of the standard library's.
 - A kept value isn't protected from your own functions, which may still change, reassign or delete it. If a kept call stores one of your objects in a list that it only reaches by a parameter or a local name, a constant that uses the list may run that object's special methods on import.
 - Work is trusted not to change Python itself, as by adding or replacing a builtin, or by setting the locale or a filter for warnings.
+- A class that a call makes isn't recognized if another module makes it, or if it reaches its variable through a function's parameter or a method such as `get` or `pop`. A clock that's read by another module, a profiler or `eval` doesn't count, and a reading that you keep is taken on import. A logger doesn't wait for `logging.setLoggerClass`.
+- Only the script's own name is looked for among its imports, and not OUTPUT's. A script that runs its own file in another way, as with `runpy`, isn't refused.
 - A name such as `__n` inside a class isn't known to mean the variable `_Class__n`.
