@@ -98,7 +98,8 @@ Then run the file, from any folder. It needs nothing installed. One test passes,
 Your script isn't run, so the list may also say too much, such as a variable that's only read in a branch that's never taken, or a function that's only defined on another system. "Ready" doesn't mean that the work has been done, so a list that `main()` fills is still empty.
 
 **What you may have to add to a test:**
-- The arguments are those in the last `def` or `class` of that name. They may be wrong if a decorator or a metaclass changes them, or if the constructor comes from another module's class or a nested one. A protocol, or an enum with no members, can't be made at all.
+- The arguments are those in the last `def` or `class` of that name. They may be wrong if a decorator or a metaclass changes them, or if the constructor comes from another module's class or a nested one. A protocol, or an enum with no members, can't be made at all, and nor can an abstract class whose only abstract member is a property with a plain setter.
+- If your script sets a variable called `input`, a function that asks is told to set it first. Delete that blank's line.
 - A test with no list of answers fails if something asks. Give it `self.answers = [...]`, and `@asks_for_input` above its `def`. Without that line, a loop with a bare `except:` would keep asking once they ran out.
 - `@asks_for_input` runs the test in a thread, where it can't set a signal's handler, or open a window on macOS. Delete that line if it has to. The answers still work.
 - The result is compared exactly, and what's printed isn't compared. Files are opened from the folder that you run the tests in. Only the script and the modules beside it are imported afresh.
@@ -183,6 +184,13 @@ If the disk itself fails as a save is being finished, OUTPUT may have been repla
 - Other modules aren't read. They're trusted not to reach into the script's variables or call its functions by name, apart from those in NOTES.md, and not to reassign their own names that begin with a capital. `DECK = CARDS * 2` only waits for work that reaches an imported `CARDS` by that name, or by one that the script gave it. So it may overtake `cards.shuffle()`, where the other module changes its own list, `mix(cards)` if `mix` is imported too, and a change to a list of the standard library's.
 - A kept value isn't protected from your own functions, which may still change, reassign or delete it. If a kept call stores one of your objects in a list that it only reaches by a parameter or a local name, a constant that uses the list may run that object's special methods on import.
 - Work is trusted not to change Python itself, as by adding or replacing a builtin, or by setting the locale or a filter for warnings.
+- A constant that's read from an enum's member, as `len(Team.RED.value)` is, may overtake work that changes that member. So may one that's read from a `namedtuple` class which a function changes through its parameter.
+- A constant may run a kept object's code early and on import, by way of `"{0.total}".format(...)`, or of a `defaultdict` from `import *`. It may also use up a kept iterator that isn't known to be one, as from `csv.reader`, `Path.open` or `re.finditer`.
+- A default or a class's body may overtake work that changes the standard library's state without assigning to it at the top level. So `out=sys.stdout` misses `redirect_stdout`, and `level=logging.root.level` misses `basicConfig`. An import such as `from tempfile import tempdir` may miss such work too. An imported base's `__init_subclass__` runs out of turn and on import, and isn't explained.
+- A name with capitals that another module only sets later is read too early, so a script with `HEIGHT = curses.LINES` no longer starts. A module of yours with a standard name, such as calendar.py, is taken to do nothing on import. A module that imports your script back doesn't find the variables that `main()` sets.
+- A class that needs a variable as it's defined isn't refused if one of its comprehensions uses the same name.
+- A function may get a parameter that isn't passed when it's called from text. That goes for `timeit` with `f"from {__name__} import f"`, `cProfile.Profile().run`, `doctest.DocTestSuite`, `testmod` after `from doctest import *`, and `python3 -m doctest`. If a later `import *` replaces your function, the imported one gets the new argument.
+- Under the `__name__` test, a function's `locals()` also has the script's variables that it reads. `typing.get_type_hints` doesn't find a variable that's local to `main()`. A name may be set before an `eval` whose `NameError` the script catches.
 - A class that a call makes isn't recognized if another module makes it, or if it reaches its variable through a function's parameter or a method such as `get` or `pop`. A clock that's read by another module, a profiler or `eval` doesn't count, and a reading that you keep is taken on import. A logger doesn't wait for `logging.setLoggerClass`.
 - Only the script's own name is looked for among its imports, and not OUTPUT's. A script that runs its own file in another way, as with `runpy`, isn't refused.
 - A name such as `__n` inside a class isn't known to mean the variable `_Class__n`.
