@@ -43,7 +43,7 @@ None.
 - A comment belongs to the statement below it, unless it only touches the one above, or is indented under it. Those that a blank line sets apart at the top or the end of the file stay there. A bare string counts as a comment, and may become a docstring.
 - Statements that share a line move together.
 - The body of an existing `if __name__ == "__main__":` joins `main()`. If the name `main` is taken, the new function is `run_main`. If the only work is a call of the script's own `main()`, that call just gets the `__name__` test.
-- A script with no work, or only one call under the `__name__` test, is copied exactly, unless it's refused for its `__name__` or for a kept name.
+- A script with no work, or only one call under the `__name__` test, is copied exactly, even if it times a calculation, unless it's refused for its `__name__` or for a kept name.
 - The output has the script's encoding, its first kind of line break and its first indentation.
 
 ### With `--keep`

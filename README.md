@@ -25,7 +25,7 @@ Line numbers are those of your original. If the output exists already, add `--fo
 If a definition depends on the work, as `def greet(who=name)` does after `name = input()`, the command lists each such line with what to do about it, and writes nothing. It does the same for work outside the `__name__` test of a script that starts worker processes, since each worker repeats that work. So it does for a script that has work and sets its own `__name__`, and for one that has work to move and imports its own file's name. It exits with 1 then, or if the script isn't valid Python, and with 2 for trouble with an option or a file.
 
 ## Classes, timings and loggers
-**A class that a call makes,** as `namedtuple`, `Enum` and `type` do, never becomes local to `main()`, since `pickle` looks it up by its name. Its variable remains shared.
+**A class that a call makes,** as `namedtuple`, `Enum` and `type` do, doesn't become local to `main()`, since `pickle` looks it up by its name. Its variable remains shared.
 
 **A calculation waits if it lies between two statements that read a clock or trace memory,** even through your own functions, so that it's still measured. Literals such as `LIVES = 3` and plain imports stay. So does a calculation that you keep, or that a definition needs as it's defined, or that's in a script whose worker processes would otherwise miss a value. Then it runs on import, and your timing leaves it out, with no warning. These count:
 - `time.time`, `perf_counter`, `monotonic`, `process_time`, `thread_time` and `clock_gettime`, and their `_ns` forms
@@ -117,8 +117,8 @@ A statement *stays* at the top level or *moves* into `main()`. One that stays *o
   - An assignment that you keep doesn't count as work. If it would have been work, it counts as having an effect.
   - No statement overtakes another if both have effects, or if one sets a name that the other sets or reads directly.
   - A statement that uses an operator on an imported value doesn't overtake one that was found to change that value.
-  - No statement that fetches a logger overtakes one whose own code configures logging.
-  - A calculation between two statements that read a clock moves, unless you keep it, a definition or something kept comes below it, or the script starts workers. Which of those really need it is only tested.
+  - No statement that fetches a logger overtakes work whose own code configures logging.
+  - A calculation between two statements that read a clock moves, unless you keep it, a definition or something kept comes below it, or the script starts workers or is copied. That it only stays for one which depends on it is only tested.
   - No calculation or lookup overtakes a plain `exit()`, `quit()` or `sys.exit()`.
   - A script is only copied unchanged if it has no work but a call under the `__name__` test.
 - **Variables**
@@ -126,7 +126,7 @@ A statement *stays* at the top level or *moves* into `main()`. One that stays *o
   - A shared variable is never a new parameter. If `main()` sets it, it's on the `global` list.
   - Any other variable that `main()` sets is set only there, and is a parameter of each function that stays and reads it.
   - If the script imports `threading` or `atexit`, or defines `__del__`, every variable that `main()` sets remains shared.
-  - So does each one that's set to a class which a call makes.
+  - A variable that `main()` sets remains shared if it's set to a class that a call makes.
 - **Refusals**
   - A script is refused if a definition is inside work other than the `__name__` test. So it is if the rules of order would make a definition move, even through a chain of other statements. Each such definition is listed.
   - Nothing is moved if some code only works at the top level, such as `globals()` or an annotation with an effect.
