@@ -6,6 +6,10 @@ fn with_script(script: Str, scene: fn()) {
   scenarios.run(main, autostart: false, files: [("in.py", script)], scene)
 }
 
+fn success(explanation: Str) -> CommandResult {
+  CommandResult { exit_code: 0, stdout: "{explanation}\n" }
+}
+
 fn failure(exit_code: u8, message: Str) -> CommandResult {
   CommandResult { exit_code, stderr: "organize: {message}\n" }
 }
@@ -1239,5 +1243,270 @@ test "only the file's own name counts, and only if there's work to move" with sc
     result = run_command("'{file}' out.py")
     expect result.exit_code == exit_code
     expect result.stderr.contains("the script's own name") == (exit_code == 1)
+  })
+}
+
+test "a function with a default or a * gets its new parameter by keyword" with scenarios {
+  script = """
+    # Ask once.
+    rate = int(input("Rate? "))
+
+    def pay(hours=8):
+        return hours * rate  # no overtime
+
+    def total(*days):
+        return sum(pay(d) for d in days)
+
+    print(pay(), total(1, 2))
+
+    """
+
+  organized = """
+    def pay(hours=8, *, rate):
+        return hours * rate  # no overtime
+
+    def total(*days, rate):
+        return sum(pay(d, rate=rate) for d in days)
+
+
+    def main():
+        # Ask once.
+        rate = int(input("Rate? "))
+
+        print(pay(rate=rate), total(1, 2, rate=rate))
+
+
+    if __name__ == "__main__":
+        main()
+
+    """
+
+  with_script(script, () => {
+    expect run_command("in.py out.py") == success("""
+      Wrote out.py.
+      main() now does the work of lines 2, 10.
+
+      These functions have new parameters:
+        pay: rate
+        total: rate
+      """)
+
+    expect read_file("out.py") == organized
+    expect run_command("in.py out.py")
+      == failure(2, "out.py already exists. To replace it, add --force.")
+    expect read_file("out.py") == organized
+  })
+}
+
+test "a default that needs an answer is refused, and the old output is left alone" with scenarios {
+  script = """
+    name = input("Name? ")
+
+    def greet(who=name):
+        print("Hello", who)
+
+    greet()
+
+    """
+
+  options = each("", "--force ")
+  with_script(script, () => {
+    write_file("out.py", "old")
+    expect run_command("{options}in.py out.py") == failure(1, """
+      in.py needs changes first, so nothing was written.
+        line 3: `greet` needs `name` as soon as it's defined, but that's set by line 1, which has to wait for main(). Use `name` only inside a function's body.
+      """)
+
+    expect read_file("out.py") == "old"
+  })
+}
+
+test "run_main() passes the script's own main() its variables, and has its late imports"
+    with scenarios {
+  script = """
+    def main():
+        print("Hello", name)
+
+    name = input("Name? ")
+    import banner
+    main()
+
+    """
+
+  with_script(script, () => {
+    expect run_command("in.py out.py") == success("""
+      Wrote out.py.
+      run_main() now does the work of lines 4-6.
+
+      These functions have new parameters:
+        main: name
+
+      These imports may depend on the work above them, so they wait their turn:
+        line 5: `import banner`
+      """)
+
+    expect read_file("out.py") == """
+      def main(name):
+          print("Hello", name)
+
+
+      def run_main():
+          name = input("Name? ")
+          import banner
+          main(name)
+
+
+      if __name__ == "__main__":
+          run_main()
+
+      """
+  })
+}
+
+test "a kept list stays, along with a timed calculation that the workers need" with scenarios {
+  script = """
+    import multiprocessing, time
+
+    def scale(n):
+        return n * SIZE
+
+    names = ["Ann"]
+    if __name__ == "__main__":
+        start = time.time()
+    SIZE = 4 * 5
+    if __name__ == "__main__":
+        names.append("Bo")
+        with multiprocessing.Pool(1) as pool:
+            print(pool.map(scale, [1]), names, time.time() >= start)
+
+    """
+
+  with_script(script, () => {
+    expect run_command("--keep names in.py out.py") == success("""
+      Wrote out.py.
+      main() now does the work of lines 7-8, 10-13.
+
+      {had_to_stay}
+        line 6: you asked to keep `names`.
+      """)
+
+    expect read_file("out.py") == """
+      import multiprocessing, time
+
+      def scale(n):
+          return n * SIZE
+
+      names = ["Ann"]
+      SIZE = 4 * 5
+
+
+      def main():
+          start = time.time()
+          names.append("Bo")
+          with multiprocessing.Pool(1) as pool:
+              print(pool.map(scale, [1]), names, time.time() >= start)
+
+
+      if __name__ == "__main__":
+          main()
+
+      """
+  })
+}
+
+test "after an import *, sleep still only reads its value, and a clock still counts"
+    with scenarios {
+  script = """
+    from time import *
+    from sizes import WIDTH
+    sleep(WIDTH)
+    EDGE = WIDTH * 2
+    start = perf_counter()
+    AREA = WIDTH * WIDTH
+    print(perf_counter() >= start, EDGE, AREA)
+
+    """
+
+  with_script(script, () => {
+    expect run_command("in.py out.py") == success("""
+      Wrote out.py.
+      main() now does the work of lines 3, 5-7.
+
+      {had_to_stay}
+        line 2: `from sizes import WIDTH` is part of setting up the imports.
+      """)
+
+    expect read_file("out.py") == """
+      from time import *
+      from sizes import WIDTH
+      EDGE = WIDTH * 2
+
+
+      def main():
+          sleep(WIDTH)
+          start = perf_counter()
+          AREA = WIDTH * WIDTH
+          print(perf_counter() >= start, EDGE, AREA)
+
+
+      if __name__ == "__main__":
+          main()
+
+      """
+  })
+}
+
+test "a dictConfig from an import * holds back only the loggers below it" with scenarios {
+  script = """
+    import logging
+    from logging.config import *
+    early = logging.getLogger("early")
+    dictConfig(\{"version": 1})
+    late = logging.getLogger("late")
+    print(early.disabled, late.disabled)
+
+    """
+
+  with_script(script, () => {
+    expect run_command("in.py out.py")
+      == success("Wrote out.py.\nmain() now does the work of lines 4-6.")
+    expect read_file("out.py") == """
+      import logging
+      from logging.config import *
+      early = logging.getLogger("early")
+
+
+      def main():
+          dictConfig(\{"version": 1})
+          late = logging.getLogger("late")
+          print(early.disabled, late.disabled)
+
+
+      if __name__ == "__main__":
+          main()
+
+      """
+  })
+}
+
+test "a class that's made twice is refused if the workers would miss the second" with scenarios {
+  script = """
+    import multiprocessing
+    from collections import namedtuple
+    Row = namedtuple("Row", ["a", "b"], defaults=[0])
+    Row = namedtuple("Row", ["a"])
+    if __name__ == "__main__":
+        with multiprocessing.Pool(1) as pool:
+            print(pool.map(Row, [1]))
+
+    """
+
+  with_script(script, () => {
+    expect run_command("in.py out.py") == failure(1, """
+      in.py needs changes first, so nothing was written.
+        line 4: {repeated_by_workers}
+      """)
+
+    expect read_file("out.py") is none
   })
 }

@@ -832,3 +832,29 @@ def imports_of_itself():
     for other in ["import scripts", "import a.script", "from a import script"]:
         yield Case(lines(start, f"def unused(): {other}"))
     yield Case(lines(start, "import math as script"))
+
+
+@family
+def several_rules_at_once():
+    """The tests of main have the exact text that's written for each of these."""
+    pay = "def pay(hours=8): return hours * rate"
+    total = "def total(*days): return sum(pay(d) for d in days)"
+    yield Case(lines("rate = int(input('Rate? '))", pay, total, "print(pay(), total(1, 2))"))
+
+    own_main = "def main(): print('Hello', name)"
+    yield Case(lines(own_main, "name = input('Name? ')", "import banner", "main()"))
+
+    test = "if __name__ == '__main__'"
+    start = "import multiprocessing, time\ndef scale(n): return n * SIZE\nnames = ['Ann']"
+    report = "print(pool.map(scale, [1]), names, time.time() >= start)"
+    work = lines("names.append('Bo')", under("with multiprocessing.Pool(1) as pool", report))
+    timed = lines(start, under(test, "start = time.time()"), "SIZE = 4 * 5", under(test, work))
+    yield Case(timed, keep=("names",))
+
+    start = "from time import *\nfrom sizes import WIDTH\nsleep(WIDTH)\nEDGE = WIDTH * 2"
+    report = "print(perf_counter() >= start, EDGE, AREA)"
+    yield Case(lines(start, "start = perf_counter()", "AREA = WIDTH * WIDTH", report))
+
+    start = "import logging\nfrom logging.config import *\nearly = logging.getLogger('early')"
+    late = "dictConfig({'version': 1})\nlate = logging.getLogger('late')"
+    yield Case(lines(start, late, "print(early.disabled, late.disabled)"))

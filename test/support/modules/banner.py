@@ -1,0 +1,2 @@
+"""Stands for a file that prints as it is imported."""
+print("Welcome")

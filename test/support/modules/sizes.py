@@ -1,0 +1,2 @@
+"""Stands for a file of constants."""
+WIDTH = 0.25
