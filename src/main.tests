@@ -16,6 +16,12 @@ pub fn failure(exit_code: u8, message: Str) -> CommandResult {
   CommandResult { exit_code, stderr: "organize: {message}\n" }
 }
 
+// `reasons` has a line for each.
+pub fn refusal(reasons: Str, script: Str = "in.py") -> CommandResult {
+  listed = reasons.lines().map(reason => "\n  {reason}").join("")
+  failure(1, "{script} needs changes first, so nothing was written.{listed}")
+}
+
 // The simulated machine starts with a folder of its own.
 pub fn files() -> List<Text> { io.list_names(".").filter(name => name != "data") }
 

@@ -1,6 +1,6 @@
 // Code that runs apart from main(), in a worker process or after it returns.
 import server/scenarios { read_file, run_command }
-import /src/main { failure, had_to_stay, success, with_script }
+import /src/main { had_to_stay, refusal, success, with_script }
 
 const repeated_by_workers = "each worker process repeats this work as it starts, but wouldn't if "
   + "it were inside main(). Move it into a function that the workers call, or under the "
@@ -41,10 +41,7 @@ test "work that each worker process repeats is refused" with scenarios {
 
   (script, line) = each((filled, 4), (loaded, 9))
   with_script(script, () => {
-    expect run_command("in.py out.py") == failure(1, """
-      in.py needs changes first, so nothing was written.
-        line {line}: {repeated_by_workers}
-      """)
+    expect run_command("in.py out.py") == refusal("line {line}: {repeated_by_workers}")
 
     expect read_file("out.py") is none
   })
@@ -61,11 +58,10 @@ test "each such statement is listed, beside any other problems" with scenarios {
     """
 
   with_script(script, () => {
-    expect run_command("in.py out.py") == failure(1, """
-      in.py needs changes first, so nothing was written.
-        line 2: {repeated_by_workers}
-        line 3: `f` needs `n` as soon as it's defined, but that's set by line 2, which has to wait for main(). Use `n` only inside a function's body.
-        line 6: {repeated_by_workers}
+    expect run_command("in.py out.py") == refusal("""
+      line 2: {repeated_by_workers}
+      line 3: `f` needs `n` as soon as it's defined, but that's set by line 2, which has to wait for main(). Use `n` only inside a function's body.
+      line 6: {repeated_by_workers}
       """)
   })
 }
@@ -103,10 +99,7 @@ test "a class that's made twice is refused if the workers would miss the second"
     """
 
   with_script(script, () => {
-    expect run_command("in.py out.py") == failure(1, """
-      in.py needs changes first, so nothing was written.
-        line 4: {repeated_by_workers}
-      """)
+    expect run_command("in.py out.py") == refusal("line 4: {repeated_by_workers}")
 
     expect read_file("out.py") is none
   })

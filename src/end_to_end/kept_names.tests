@@ -1,6 +1,6 @@
 // What --keep keeps, and what it refuses.
 import server/scenarios { read_file, run_command }
-import /src/main { failure, files, had_to_stay, with_script }
+import /src/main { failure, files, had_to_stay, refusal, with_script }
 
 const deck = """
   SUITS = "shdc"
@@ -215,9 +215,8 @@ test "a variable that can't be kept is refused, with its line and what to do" wi
   )
 
   with_script(script, () => {
-    expect run_command("--keep n --tests t.py in.py out.py") == failure(1, """
-      in.py needs changes first, so nothing was written.
-        line {line}: `n` can't be kept, since {why}, or leave out `--keep n`.
+    expect run_command("--keep n --tests t.py in.py out.py") == refusal("""
+      line {line}: `n` can't be kept, since {why}, or leave out `--keep n`.
       """)
 
     expect files() == ["in.py"]

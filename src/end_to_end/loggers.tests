@@ -1,6 +1,6 @@
 // Loggers, and the work that configures logging.
 import server/scenarios { read_file, run_command }
-import /src/main { failure, success, with_script }
+import /src/main { refusal, success, with_script }
 
 test "a logger that's fetched below the configuring of logging waits its turn" with scenarios {
   script = """
@@ -90,10 +90,9 @@ test "a definition that needs such a logger is refused" with scenarios {
     """
 
   with_script(script, () => {
-    expect run_command("in.py out.py") == failure(1, """
-      in.py needs changes first, so nothing was written.
-        line 4: `pay` needs `log` as soon as it's defined, but that's set by line 3, which has to wait for main(). Use `log` only inside a function's body.
-        line 5: `Till` fetches a logger as soon as it's defined, but logging may be configured by line 2, which has to wait for main(). Fetch it only inside a function's body.
+    expect run_command("in.py out.py") == refusal("""
+      line 4: `pay` needs `log` as soon as it's defined, but that's set by line 3, which has to wait for main(). Use `log` only inside a function's body.
+      line 5: `Till` fetches a logger as soon as it's defined, but logging may be configured by line 2, which has to wait for main(). Fetch it only inside a function's body.
       """)
   })
 }

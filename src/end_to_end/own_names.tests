@@ -1,6 +1,6 @@
 // Scripts that set their own `__name__`, or import their own file.
 import server/scenarios { read_file, run_command, write_file }
-import /src/main { failure, with_file, with_script }
+import /src/main { refusal, with_file, with_script }
 
 const sets_name = "this changes `__name__`, which is how Python tells running the file from "
   + "importing it. Use another name, such as `title`."
@@ -13,8 +13,7 @@ test "a script that sets its own __name__ is refused" with scenarios {
     """
 
   with_script(script, () => {
-    expect run_command("in.py out.py")
-      == failure(1, "in.py needs changes first, so nothing was written.\n  line 1: {sets_name}")
+    expect run_command("in.py out.py") == refusal("line 1: {sets_name}")
     expect read_file("out.py") is none
   })
 }
@@ -24,8 +23,7 @@ test "it's still copied if it has no work, but not if it has a call to wait for"
   with_script(script, () => {
     expect run_command("in.py a.py").exit_code == 0 and read_file("a.py") == script
     write_file("in.py", "{script}if __name__ == '__main__': go()\n")
-    expect run_command("in.py b.py")
-      == failure(1, "in.py needs changes first, so nothing was written.\n  line 2: {sets_name}")
+    expect run_command("in.py b.py") == refusal("line 2: {sets_name}")
   })
 }
 
@@ -41,10 +39,7 @@ test "a script that imports itself is refused" with scenarios {
     """
 
   with_file("game.py", script, () => {
-    expect run_command("game.py out.py") == failure(
-      1,
-      "game.py needs changes first, so nothing was written.\n  line 3: {imports_game}",
-    )
+    expect run_command("game.py out.py") == refusal("line 3: {imports_game}", script: "game.py")
     expect read_file("out.py") is none
   })
 }
