@@ -1,3 +1,4 @@
+import ./helpers { staying_lines }
 import ./python { Python }
 
 // Returns the lines of the statements that stay, or else of the definitions that are blocked.
@@ -7,12 +8,7 @@ fn outcome(code: Str) -> Text {
     return "blocked {blocked.obstacles.map(obstacle => statements[obstacle.definition].line)}"
   }
 
-  var lines = List<Int>()
-  for index, statement in statements {
-    if stays[index] { lines.push(statement.line) }
-  }
-
-  "stay {lines}"
+  staying_lines(statements, stays)
 }
 
 test "constants stay, and variables wait" {

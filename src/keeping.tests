@@ -1,3 +1,4 @@
+import ./helpers { staying_lines }
 import ./plan
 import ./python { Python }
 
@@ -14,12 +15,7 @@ fn outcome(code: Str, keep: Str = "n") -> Text {
   }
 
   chosen = planned else return "copy"
-  var lines = List<Int>()
-  for index, statement in script.statements {
-    if chosen.stays[index] { lines.push(statement.line) }
-  }
-
-  "stay {lines}"
+  staying_lines(script.statements, chosen.stays)
 }
 
 table label(why: Why) -> Str {
