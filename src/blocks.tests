@@ -13,12 +13,12 @@ test "a comment goes with the statement below it" {
     == ["", "# one|a|", "# two|b  # too|", "|# three||c|", ""]
 }
 
-test "a comment that only touches the statement above goes with that one" {
+test "a comment that only touches the statement above goes with that statement" {
   expect pieces("a\n# about a\n\n# about b\nb\n# also b\n\n# the end\n")
     == ["", "a|# about a|", "|# about b|b|# also b|", "|# the end|"]
 }
 
-test "so does a bare string, and one that's set apart at the end stays there" {
+test "a bare string goes with the statement that it touches, or stays apart at the end" {
   expect pieces("a\n'about a'\n\n'about b'\nb\n\n'old code'\n")
     == ["", "a|'about a'|", "|'about b'|b|", "|'old code'|"]
 }

@@ -35,7 +35,7 @@ test "an attribute waits for work that may set it" {
   expect outcome("{start}\n{work}\ndef f(x=K.size): pass").starts_with("blocked")
 }
 
-test "so does one of a base class, of another name, of a list's item or of a logger" {
+test "an attribute waits for work on a base class, another name, a list's item or a logger" {
   expect outcome("class K: pass\nclass J(K): pass\nload(K)\nN = J.size") == "stay [1, 2]"
   expect outcome("class K: pass\nJ = K\nload(K)\nN = J.size") == "stay [1, 2]"
   expect outcome("class K: pass\nALL = [K]\nload(K)\nN = ALL[0].size") == "stay [1, 2]"
@@ -63,14 +63,14 @@ test "another module's numbers and types needn't wait, and nor need its lists be
   expect outcome("from words import WORDS\nN = len(WORDS)\nshuffle(WORDS)") == "stay [1, 2]"
 }
 
-test "an operator waits for work that may change its imported operand, and for no other" {
+test "an operator only waits for the work that may change its imported operand" {
   expect outcome("from size import W, H\ndraw(W)\nA = W * 2\nB = H * 2\nC = W") == "stay [1, 4, 5]"
   expect outcome("import size\ndraw(size.W)\nA = size.W * 2\nB = size.H * 2") == "stay [1, 4]"
   expect outcome("from size import W\ndraw(W)\nclass K: x = int(W * 2) + 1") == "blocked [3]"
   expect outcome("from size import W\nHALF = W / 2\ndraw(W)\nclass K: x = HALF") == "stay [1, 2, 4]"
 }
 
-test "passing it to a function that's known not to change it isn't such work" {
+test "passing an imported value to a function that only reads it holds back no operator" {
   (start, work) = each(
     ("import turtle", "turtle.setup(W, height=W + 20)"),
     ("from turtle import *", "setup(W, W)"),
@@ -81,7 +81,7 @@ test "passing it to a function that's known not to change it isn't such work" {
   expect outcome("{start}\nfrom size import W\n{work}\nEDGE = W * 2") == "stay [1, 2, 4]"
 }
 
-test "nor is calling its class, or passing on one of the standard library's constants" {
+test "calling an imported class, or passing on a standard constant, holds back no operator" {
   expect outcome("from kinds import Ship\nShip()\nEDGE = Ship.SIZE * 2") == "stay [1, 3]"
   expect outcome("import re, size\nfind(re.I)\nFLAGS = re.I | re.M") == "stay [1, 3]"
 }
@@ -92,7 +92,7 @@ test "a calculation waits for work that may end the script because of its values
   expect outcome("{start}\ndef f(share=100 / people): pass") == "blocked [3]"
 }
 
-test "it needn't wait for an exit that has another reason, and nor need a value that's only kept" {
+test "an exit holds back no calculation with other values, and no plain use of its own" {
   expect outcome("W = 8\nif input(W): print(W)\nif input(): exit()\nHALF = W / 2") == "stay [1, 4]"
   expect outcome("W = 8\nif W < 0: exit()\nclass K: size = (W, W)") == "stay [1, 3]"
 }
@@ -106,7 +106,7 @@ test "below a plain exit, every calculation or lookup waits, and the rest stays"
   expect outcome("{start}\nB = A * 2\ndef f(x=B): pass\nclass K: size = A * 2") == "blocked [5, 6]"
 }
 
-test "that doesn't hold for an exit under a condition, or for the script's own" {
+test "a conditional exit, or the script's own quit(), doesn't hold back every calculation" {
   stop =
     each("if input(): exit()", "if __name__ == '__main__': exit()", "input() or exit()", "quit()")
   expect outcome("def quit(): pass\n{stop}\nB = 1 + 1") == "stay [1, 3]"
@@ -120,7 +120,7 @@ test "an import from outside the standard library keeps its turn" {
   expect outcome("import helper\nprint()\nimport os\nimport other") == "stay [1, 3]"
 }
 
-test "so does one that only some systems have, or of a name that the script sets" {
+test "a standard import keeps its turn if some systems lack it, or the script sets its name" {
   expect outcome("import os\nif os.name != 'nt': exit()\nimport msvcrt") == "stay [1]"
   expect outcome("import sys\nsys.stdout = log()\nfrom sys import stdout\nfrom sys import exit")
     == "stay [1, 4]"
@@ -147,7 +147,7 @@ test "a definition that needs the result of work is blocked" {
   expect outcome("n = input()\n{definition}").starts_with("blocked")
 }
 
-test "so is one that depends on work less directly" {
+test "a definition that depends on work indirectly is blocked" {
   expect outcome("n = input()\nM = n * 2\ndef f(x=M): pass") == "blocked [3]"
   expect outcome("n = 0\ndef set():\n  global n\n  n = 1\nset()\ndef f(x=n): pass") == "blocked [6]"
   expect outcome("class K: n = 0\nK.n = 1\ndef f(x=K.n): pass") == "blocked [3]"
@@ -176,24 +176,24 @@ test "a definition that only mentions work's results in its body isn't blocked" 
   expect outcome("eval(input())\ndef f(): pass") == "stay [2]"
 }
 
-test "between two readings, calculations wait, with all that's made from them" {
+test "between two readings of a clock, calculations wait, with all that's made from them" {
   start = "from time import time\nA = 1 + 1\nt = time()"
   expect outcome("{start}\nB = A + 1\nC, D = -1, [A]\nprint(time())\nE = B\nF = A * 2")
     == "stay [1, 2, 5, 8]"
 }
 
-test "one that a definition needs stays, and holds nothing back" {
+test "a timed calculation that a definition needs stays, and holds nothing back" {
   start = "from time import time\nt = time()\nA = 1 + 1\nB = A + 1\nC = B + 1\nprint(time())"
   expect outcome("{start}\nclass K: size = B\nD = B * 2") == "stay [1, 3, 4, 7, 8]"
 }
 
-test "reading a property counts, and using its value doesn't" {
+test "reading a property may read a clock, and using its value later doesn't" {
   watch = "class Watch:\n  @property\n  def gone(self): return time.time()"
   code = "w = Watch()\nfirst = w.gone\nA = 1 + 1\nlast = w.gone\nB = 2 + 2\nprint(last - first)"
   expect outcome("import time\n{watch}\n{code}") == "stay [1, 2, 9]"
 }
 
-test "each clock counts" {
+test "a calculation is timed by any of the clocks" {
   reading = each(
     "os.times()",
     "resource.getrusage(0)",

@@ -26,12 +26,12 @@ table label(why: Why) -> Str {
   :held_back(_)     => "held back"
 }
 
-test "a variable has to be set by one statement" {
+test "a kept variable has to be set by one statement" {
   again = each("n = 2", "n += 1", "del n", "for n in 'a': pass", "def n(): pass", "import n")
   expect outcome("n = 1\n{again}") == "n set again"
 }
 
-test "that statement can't be part of other work" {
+test "a kept variable can't be set as part of other work" {
   code = each(
     "while True: n = 1",
     "with open('a') as f: n = f.read()",
@@ -45,12 +45,12 @@ test "that statement can't be part of other work" {
   expect outcome(code) == "n inside work"
 }
 
-test "and it has to leave a value" {
+test "a kept variable has to be certain to get a value" {
   code = each("n: int", "if 1 > 2: n = 1", "try: import n\nexcept ImportError: pass")
   expect outcome(code + each("", "\nprint()")) == "n uncertain"
 }
 
-test "it can't overtake work that it depends on" {
+test "a kept variable can't overtake work that it depends on" {
   code = each(
     "print()\nimport n",
     "exit()\nn = 1 / 0",
@@ -61,7 +61,7 @@ test "it can't overtake work that it depends on" {
   expect outcome(code) == "n held back"
 }
 
-test "each refusal is listed once, beside any others" {
+test "each name that can't be kept is listed once, beside any other problems" {
   expect outcome("a = input()\nn = a\nm = 1\nm = 2\ndef f(x=a): pass", "n m n f")
     == "m set again, n held back, other"
 }
@@ -75,18 +75,18 @@ test "a call can be kept, however its assignment is written" {
   expect outcome("{code}\nM = n\ndef g(x=M): pass\nprint()") == "stay [1, 2, 3]"
 }
 
-test "but not twice, and not along with another" {
+test "a kept call can't set its name twice, or share its line with a call that isn't kept" {
   expect outcome("n = f()" + each("\n", "; ") + "n = f()") == "n set again"
   expect outcome("m = f(); n = f()") == "n inside work"
   expect outcome("m = f(); n = f()", "m n") == "copy"
 }
 
-test "it never overtakes work" {
+test "a kept call never overtakes work" {
   expect outcome(each("print()", "m = f()", "exit()") + "\nn = " + each("f()", "unknown"))
     == "n held back"
 }
 
-test "the variables that it needs stay, even through a function that it's given indirectly" {
+test "the variables that a kept call needs stay, even for a function that's handed to it" {
   reader = "def f(): return a\n"
   (start, call) = each(
     ("pass\npass", "f()"),
@@ -101,7 +101,7 @@ test "the variables that it needs stay, even through a function that it's given 
     == if start.contains("@") { "stay [1, 2, 4, 5, 6, 7]" } else { "stay [1, 2, 3, 4, 5, 6]" }
 }
 
-test "a constant that looks inside it waits for work that may change it, by any name" {
+test "a constant that looks inside a kept value waits for work that may change it, by any name" {
   start = "ALL = [1]\nW = 8\ndef f(): return W and ALL\nn = f()"
   expect outcome(
     "{start}\n{each("mix(n)", "mix(ALL)", "mix(f())")}\nA = n[0]\nB = ALL[0]\nC = W * 2"
@@ -109,7 +109,7 @@ test "a constant that looks inside it waits for work that may change it, by any 
   expect outcome("{start}\nprint(W)\nA = n[0]") == "stay [1, 2, 3, 4, 6]"
 }
 
-test "so does one that looks inside something else that the call has set" {
+test "a definition is refused if work may change another list that a kept call has set" {
   expect outcome("def f():\n  global T\n  T = [1]\nn = f()\nmix(T)\ndef g(x=T[0]): pass") == "other"
 }
 
@@ -140,24 +140,24 @@ test "using a kept value is work only if that may call one of its methods" {
   expect stays_after(start, "[1]", runs)
 }
 
-test "or use up an iterator" {
+test "using a kept value is work if that may use up an iterator" {
   start = "import collections, itertools\ndef count(): yield"
   lazy = each("count()", "map(print, 'a')", "(c for c in 'a')", "itertools.count()", "open('a')")
   expect not stays_after(start, lazy, "N = list(n)")
   expect not stays_after(start, "collections.defaultdict(input)", "N = n['a']")
 }
 
-test "one that was used up inside the call doesn't count" {
+test "an iterator that was used up inside a kept call doesn't make its value one" {
   done = each("sum(c for c in 'a')", "[c for c in enumerate(zip('a'))]", "open('a').read()")
   expect stays_after("", done, "N = list(n)")
 }
 
-test "the value may have been left in a variable by earlier code" {
+test "a kept call may return what earlier code has left in a variable" {
   start = "ALL = []\ndef add(k): ALL.append(k)\n@add\nclass K:\n  def __len__(s): print()"
   expect not stays_after(start, "ALL[0]()", "N = len(n)")
 }
 
-test "a value from another module or a file waits for any work before it's looked into" {
+test "looking into a kept value from another module or a file waits for any work" {
   start = "import math, random, words"
   outside = each("words.load()", "open('a').read()")
   expect stays_after(start, outside, "N = len(n)")
@@ -172,7 +172,7 @@ test "a class that may run a kept base's hook can't follow work" {
   expect outcome("{start}\nprint()\nclass K(n): pass") == "other"
 }
 
-test "a variable that only later code changes hides nothing" {
+test "a kept value holds nothing that only later code could put in a variable" {
   start = "class K:\n  def __len__(s): print()\nsize = 1\ndef main():\n  global size"
   expect stays_after(start, "[size]", "N = len(n)")
 }

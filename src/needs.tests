@@ -23,7 +23,7 @@ test "each function and class is listed once, in the order first defined" {
   expect lines_for("try:\n  from fast import f\nexcept ImportError:\n  def f(): pass") == "f: ready"
 }
 
-test "only if an import offers it" {
+test "a function is only listed if an import offers it" {
   expect lines_for("f = lambda: a\nfrom math import sqrt") == ""
   expect lines_for("if __name__ == '__main__':\n  def f(): pass\nelse:\n  def g(): pass")
     == "g: ready"
@@ -34,11 +34,11 @@ test "only if an import offers it" {
   expect lines_for("import functools\ndef f(): a\nf = functools.cache(f)") == "f: set a first"
 }
 
-test "the variables are sorted by name, with capitals first" {
+test "the variables to set are sorted by name, with capitals first" {
   expect advice_for("def f(): return c, a, b, B, a") == "set B, a, b, c first"
 }
 
-test "merely assigning isn't reading" {
+test "a variable that a function only assigns needs no setting" {
   (body, advice) = each(
     ("a = 1", "ready"),
     ("import math as a", "ready"),
@@ -116,7 +116,7 @@ test "code that finds things by their names may read any variable" {
   expect advice_for("def ask(): input()\n{code}") == "set B, a, b, c first; asks for input"
 }
 
-test "only the built-in input counts, under any name" {
+test "only the built-in input counts as asking, under any name" {
   (code, advice) = each(
     ("def f(ask=input): pass", "asks for input"),
     ("import builtins\ndef f(): builtins.input()", "asks for input"),
@@ -151,7 +151,7 @@ test "a menu leads to what a decorator put in it, but adding to it doesn't" {
       + "choose: set a, b first; asks for input"
 }
 
-test "so does anything else that code may fill on import" {
+test "a list, variable or class leads to whatever code may have put in it on import" {
   code = each(
     "L = []\n@L.append\ndef g(): a\ndef f(): L.pop()()",
     "L = []\nM = L\ndef g(): a\nclass K: M.append(g)\ndef f(): L",
@@ -189,7 +189,7 @@ test "the import itself may ask for input" {
   expect not listing_of("def d(x): return x\n@d\ndef ask(): input()\nMENU = [ask]").import_asks
 }
 
-test "what's put in a kept value is followed too" {
+test "what's put in a kept value is followed" {
   start = "def make(): return []\nMENU = make()\ndef add(f): MENU.append(f)"
   expect advice_for("{start}\n@add\ndef win(): a\ndef choose(): MENU[0]()") == "set a first"
 }

@@ -12,7 +12,7 @@ test "parameters come last, in the order that the script sets them" {
     == "def f(x, a, b): b + a\ndef g(a, b): f(f(1, a, b), a, b)\ng(a, b)"
 }
 
-test "they're passed by keyword where a position wouldn't work" {
+test "new arguments are passed by keyword where a position wouldn't work" {
   expect edited("def f(x=1): a\nf()") == "def f(x=1, *, a): a\nf(a=a)"
   expect edited("def f(*x): a\nf(1)") == "def f(*x, a): a\nf(1, a=a)"
   expect edited("def f(x): a\nf(x=1); f(*b)") == "def f(x, a): a\nf(x=1, a=a); f(*b, a=a)"

@@ -8,18 +8,18 @@ test "a shared variable's first value stays, so that its functions work after an
   expect chosen.main?.globals == ["n"]
 }
 
-test "it waits if earlier work may have set the variable" {
+test "a shared variable's first value waits if earlier work may have set the variable" {
   expect plan_for("def set():\n  global n\n  n = 1\nset()\nn = 0").stays == [true, false, false]
 }
 
-test "what that value is made from is shared too" {
+test "what a shared variable's first value is made from is shared too" {
   chosen = plan_for("a = 1\nb = a\ng = lambda: b\na += 1\nb += 1")
   expect chosen.stays == [true, true, true, false, false]
   expect chosen.shared.map((name, shared) => "{name} {shared.why.name}")
     == ["b not_a_function", "a set_early"]
 }
 
-test "so is a variable that's set along with it" {
+test "a variable that's set along with a shared one's first value is shared too" {
   expect plan_for("a, b = 0, []\ng = lambda: a\na += 1\nb.append(1)").shared.keys() == ["a", "b"]
 }
 
@@ -38,12 +38,12 @@ test "every variable lasts, from the first line that lets code run after main()"
   expect reasons("def f(): return n\nn = input(); f()\n{code}") == "n outlasts_main {line}"
 }
 
-test "none has to in a script that only has similar names" {
+test "no variable has to last for a name that's only like threading, atexit or __del__" {
   expect reasons("import threading_tips\nfrom . import atexit\nn = input('__del__')\nn.__del__()")
     == ""
 }
 
-test "a reason that only comes up once a first value stays is kept too" {
+test "a lasting variable keeps a reason that only comes up once a first value stays" {
   expect reasons("import atexit\nc = input()\na = 1\nb = a\ng = lambda: b\na += 1\nb += 1")
     == "c outlasts_main 1, a set_early 3, b not_a_function 5"
 }
@@ -56,7 +56,7 @@ test "a lasting variable's first value stays, unless a __del__ could tell" {
     == [true, true, false, true, false, false, false, false]
 }
 
-test "it can't tell for a counter or a flag" {
+test "a counter's or a flag's first value stays, even in a script with a __del__" {
   expect plan_for("class K: __del__ = print\na = K()\nn = 0\nok = False\nn += 1\nok = True").stays
     == [true, false, true, true, false, false]
 }
@@ -92,7 +92,7 @@ test "a class's variable is explained by the line that makes it" {
     == "K makes_class 4"
 }
 
-test "one that's shared anyway keeps its reason, and each has its place in the list" {
+test "a class's variable keeps any other reason to be shared, and its place in the list" {
   make = "K = type('K', (), input())"
   expect reasons("{make}\nf = lambda: K") == "K not_a_function 2"
   expect reasons("import atexit\n{make}") == "K outlasts_main 1"

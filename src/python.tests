@@ -76,7 +76,7 @@ test "a class reads the module's name until it has set its own" {
     == "reads a now, reads b later"
 }
 
-test "what's done with a name" {
+test "a use says what's done with the name" {
   expect uses_in("a.append(b)") == "changes a now, lends b now"
   expect uses_in("a[b].x = len(c)") == "changes a now, reads b now, reads c now"
   expect uses_in("class K(a.Base): pass") == "holds a now"
@@ -165,7 +165,7 @@ test "anything that may have an effect, or depend on one, is work" {
   expect last_statement(code).kind == :work
 }
 
-test "the other kinds" {
+test "imports, definitions and calls of main() each have their own kind" {
   expect last_statement("try:\n  import x\nexcept ImportError:\n  print('no x')").kind == :setup
   expect last_statement("from math import *").kind == :star_import
   expect last_statement("if True:\n  def f(): print()").kind == :definition
@@ -264,7 +264,7 @@ test "a parameter goes after the last piece of code in the list" {
   expect with_addition(script, signature.end) == expected and signature.passing == passing
 }
 
-test "other definitions can't take a parameter" {
+test "only a plain function can take a parameter" {
   expect last_statement("@cache\ndef f(): pass").shape == :decorated
   expect last_statement("def f(**k): pass").shape == :any_keywords
   expect last_statement("class K: pass").shape == :in_class
@@ -273,7 +273,7 @@ test "other definitions can't take a parameter" {
   ).shape == :other
 }
 
-test "so does an argument, even inside an f-string" {
+test "an argument goes after the last piece of code in the call, even inside an f-string" {
   (code, expected) = each(
     ("f('é' )", "f('é', NEW )"),
     ("f(1  # one\n  # more\n)", "f(1, NEW  # one"),
@@ -325,7 +325,7 @@ test "a class requires what its nearest constructor does" {
   expect required_in(base + code) == required
 }
 
-test "that may be one that Python writes" {
+test "a dataclass, a named tuple or an enum requires what Python's constructor for it does" {
   imports = "from dataclasses import *\nimport collections, enum, typing\n"
   point = "@dataclass\nclass P:\n  x: int\n  y: int\n"
   (code, required) = each(
@@ -345,7 +345,7 @@ test "that may be one that Python writes" {
   expect required_in(imports + code) == required
 }
 
-test "what a call gives back" {
+test "an offer says what its call gives back, such as a generator or an object" {
   shape = "import abc\nclass A(abc.ABC):\n  @abc.abstractmethod\n  def m(self): pass\n"
   (code, product) = each(
     ("def f():\n  def inner(): yield", Product.plain),

@@ -81,7 +81,7 @@ test "the script's own __name__ test gives way to the new one" {
   expect body("if __name__ == '__main__': a; b\n") == "    a; b\n"
 }
 
-test "one that's indented in another way is kept whole" {
+test "a __name__ test that's indented in another way is kept whole" {
   expect body("if a:\n b\nif __name__ == '__main__':\n   c\n")
     == " if a:\n  b\n if __name__ == '__main__':\n    c\n"
 }
@@ -91,7 +91,7 @@ test "a comment doesn't become an encoding by moving to the top" {
     .starts_with("\n\n# encoding: shift by 3\nKEY = 3\n")
 }
 
-test "a line of a string is left alone, even if it looks like one" {
+test "a line of a string is left alone, even if it looks like an encoding" {
   code = "NOTE = '''\n# encoding: shift by 3\n'''\n"
   expect rewritten("{code}a\n", [true, false]).starts_with(code)
 }

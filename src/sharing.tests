@@ -34,7 +34,7 @@ test "a variable that other code may set remains shared" {
   expect fate("if __name__ == '__main__':\n  def n(): pass") == "is_definition on 1"
 }
 
-test "so does one that's needed where no parameter can be added" {
+test "a variable remains shared if it's needed where no parameter can be added" {
   expect fate_after("class K:\n  def m(self): f()") == "in_class on 4"
   expect fate_after("def g():\n  class K: n = n") == "in_class on 4"
   expect fate_after("import functools\n@functools.cache\ndef g(): n") == "decorated on 5"
@@ -53,7 +53,7 @@ test "only a function's own code sees its parameter, and only while that runs" {
     == "read_later on 5"
 }
 
-test "so does one that a call can't supply" {
+test "a variable remains shared if a call can't supply it" {
   expect fate_after("def g(n): f()") == "hidden on 3"
   expect fate_after("[f() for n in 'ab']") == "hidden on 3"
   expect fate("def f(): x and n\nf()\nn = input()") == "not_set_yet on 2"

@@ -44,7 +44,7 @@ test "every test has answers if the import may ask" {
   expect tests_for("class Quiz: name = input()\ndef f(): pass").count("self.answers") == 2
 }
 
-test "other kinds of call" {
+test "a test can call a coroutine, a generator or a function with a private name" {
   (code, line) = each(
     ("async def f(): pass", "result = asyncio.run(script.f())"),
     ("def f(): yield", "result = list(itertools.islice(script.f(), count))"),

@@ -47,7 +47,7 @@ test "work that each worker process repeats is refused" with scenarios {
   })
 }
 
-test "each such statement is listed, beside any other problems" with scenarios {
+test "each statement that workers repeat is listed, beside any other problems" with scenarios {
   script = """
     import multiprocessing
     n = input()
@@ -184,7 +184,7 @@ test "variables last as long as a thread may need them" with scenarios {
   })
 }
 
-test "one that's shared anyway keeps its reason" with scenarios {
+test "in a script with a __del__, a variable that's shared anyway keeps its reason" with scenarios {
   script = """
     class Pet:
         def __init__(self, name):

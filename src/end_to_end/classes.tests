@@ -24,7 +24,7 @@ test "a class that's made by a call remains shared, so that pickle can find it" 
   })
 }
 
-test "so does one that depends on work" with scenarios {
+test "a class that's made from the result of work remains shared" with scenarios {
   script = """
     import pickle
     from collections import namedtuple

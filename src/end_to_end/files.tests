@@ -52,7 +52,7 @@ test "with nothing to list, the tests aren't written" with scenarios {
   })
 }
 
-test "trouble with either file leaves both as they were" with scenarios {
+test "trouble with the output or the tests' file leaves both as they were" with scenarios {
   script = each(double, "print()\n")
   never_replaced = "already exists, and a test file is never replaced. Choose another name."
   same = "is the organized file too. Choose another name for the tests."
@@ -77,14 +77,14 @@ test "trouble with either file leaves both as they were" with scenarios {
   })
 }
 
-test "so does a script that's refused" with scenarios {
+test "a script that's refused gets neither an output nor tests" with scenarios {
   with_script(each("def f(:\n", "n = input()\ndef f(x=n): pass\n"), () => {
     done = run_command("--tests t.py in.py out.py")
     expect done.exit_code == 1 and done.stdout == "" and files() == ["in.py"]
   })
 }
 
-test "so does a disk that fills up" with scenarios {
+test "a disk that fills up leaves the old output, and no tests" with scenarios {
   room = each(0, 1000, 10_000)  // The last is enough for the tests, but not for the output too.
   with_script("{double}# {"long ".repeat(4000)}\n", () => {
     write_file("out.py", "old")

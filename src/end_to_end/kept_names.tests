@@ -155,7 +155,7 @@ test "keeping a name that stays anyway changes nothing" with scenarios {
   })
 }
 
-test "keeping what it's made from doesn't keep it" with scenarios {
+test "keeping a constant that a call reads doesn't keep the call" with scenarios {
   with_script(deck, () => {
     expect run_command("--keep SUITS in.py out.py").stdout == """
       Wrote out.py.
@@ -168,7 +168,7 @@ test "keeping what it's made from doesn't keep it" with scenarios {
   })
 }
 
-test "a name that isn't at the top level is a mistake in the option" with scenarios {
+test "keeping a name that isn't at the top level is a mistake in the option" with scenarios {
   (options, names) = each(
     ("--keep DECK --keep DEKC", "`DEKC`"),
     ("--keep i --keep s --keep print --keep i", "`i` or `s` or `print`"),

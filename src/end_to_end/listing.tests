@@ -50,7 +50,7 @@ test "--tests lists what to set before each function is called" with scenarios {
   })
 }
 
-test "it follows classes, their bases and menus" with scenarios {
+test "--tests follows classes, their bases and menus" with scenarios {
   script = """
     rate = float(input("Rate? "))
     fee = int(input("Fee? "))
@@ -101,7 +101,7 @@ test "it follows classes, their bases and menus" with scenarios {
   })
 }
 
-test "an exact copy is listed too" with scenarios {
+test "--tests lists the functions of a script that's only copied" with scenarios {
   script = """
     def connect():
         global db
@@ -132,7 +132,7 @@ test "an exact copy is listed too" with scenarios {
   })
 }
 
-test "only what an import offers is listed" with scenarios {
+test "--tests only lists what an import offers" with scenarios {
   script = """
     import threading
     lives = 3

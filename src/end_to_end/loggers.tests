@@ -20,7 +20,7 @@ test "a logger that's fetched below the configuring of logging waits its turn" w
   })
 }
 
-test "a function may do the configuring" with scenarios {
+test "a logger waits for a function that configures logging" with scenarios {
   script = """
     import logging.config
 
@@ -80,7 +80,7 @@ test "a dictConfig from an import * holds back only the loggers below it" with s
   })
 }
 
-test "a definition that needs such a logger is refused" with scenarios {
+test "a definition is refused if it needs a logger that has to wait" with scenarios {
   script = """
     import logging.config
     logging.config.fileConfig("log.ini")

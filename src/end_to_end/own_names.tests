@@ -18,7 +18,8 @@ test "a script that sets its own __name__ is refused" with scenarios {
   })
 }
 
-test "it's still copied if it has no work, but not if it has a call to wait for" with scenarios {
+test "a script that sets __name__ is only copied if it has no work, not even one call"
+    with scenarios {
   script = "def go(): pass\n__name__ = '__main__'\n"
   with_script(script, () => {
     expect run_command("in.py a.py").exit_code == 0 and read_file("a.py") == script
@@ -44,7 +45,8 @@ test "a script that imports itself is refused" with scenarios {
   })
 }
 
-test "only the file's own name counts, and only if there's work to move" with scenarios {
+test "an import is only refused if it has the file's own name, and there's work to move"
+    with scenarios {
   (file, code, exit_code) = each(
     ("my games/game.py", "def again():\n  from game import score\nprint()", 1),
     ("game.pyw", "import game.levels\nprint()", 1),

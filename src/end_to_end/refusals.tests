@@ -54,7 +54,7 @@ test "a default that needs an answer is refused, and the old output is left alon
   })
 }
 
-test "so is each of several definitions in one block" with scenarios {
+test "each of several refused definitions in one block is named" with scenarios {
   script = """
     n = input()
     if n:
@@ -78,13 +78,13 @@ test "so is each of several definitions in one block" with scenarios {
   })
 }
 
-test "and an import * in a block that has a definition too" with scenarios {
+test "an import * inside work is refused, even beside a definition" with scenarios {
   with_script("if __name__ == '__main__':\n  from turtle import *\n  def f(): pass\n", () => {
     expect run_command("in.py out.py").stderr.contains("line 1: `import *` is inside work")
   })
 }
 
-test "so is one that looks inside another module's list" with scenarios {
+test "a definition is refused if it looks inside another module's list after work" with scenarios {
   with_script("from words import ALL\nmix(ALL)\ndef f(word=ALL[0]): pass\n", () => {
     expect run_command("in.py out.py") == refusal("""
       line 3: `f` looks inside a value from another module as soon as it's defined, but that may be changed by line 2, which has to wait for main(). Move it above line 2.
@@ -92,7 +92,8 @@ test "so is one that looks inside another module's list" with scenarios {
   })
 }
 
-test "so is one that calculates with a list that work may have changed" with scenarios {
+test "a definition is refused if it calculates with a list that work may have changed"
+    with scenarios {
   with_script("import cards\nmix(cards.CARDS)\ndef f(deck=cards.CARDS * 2): pass\n", () => {
     expect run_command("in.py out.py") == refusal("""
       line 3: `f` calculates with `CARDS` from another module as soon as it's defined, but that may be changed by line 2, which has to wait for main(). Move it above line 2.
@@ -100,7 +101,7 @@ test "so is one that calculates with a list that work may have changed" with sce
   })
 }
 
-test "so is one that work may have found to be missing" with scenarios {
+test "a definition is refused if work may have found it to be missing" with scenarios {
   with_script("try: greet()\nexcept: pass\ndef greet(): pass\n", () => {
     expect run_command("in.py out.py") == refusal("""
       line 3: `greet` isn't defined yet on line 1, which has to wait for main(), and an `except` may notice that. Move it above line 1.
@@ -108,7 +109,7 @@ test "so is one that work may have found to be missing" with scenarios {
   })
 }
 
-test "so is one that work may have kept from failing" with scenarios {
+test "a definition is refused if work may have kept it from failing" with scenarios {
   with_script("n = 0\nif n == 0: exit()\ndef f(x=1 / n): pass\n", () => {
     expect run_command("in.py out.py") == refusal("""
       line 3: `f` calculates with `n` as soon as it's defined, but line 2, which has to wait for main(), may end the script because of that value. Use `n` only inside a function's body.
@@ -116,7 +117,7 @@ test "so is one that work may have kept from failing" with scenarios {
   })
 }
 
-test "so is one that calculates below an exit" with scenarios {
+test "a definition is refused if it calculates below an exit" with scenarios {
   with_script("exit()\ndef f(x=1 / 0): pass\n", () => {
     expect run_command("in.py out.py") == refusal("""
       line 2: `f` calculates or looks something up as soon as it's defined, but line 1, which has to wait for main(), ends the script before it gets there. Do that only inside a function's body.
@@ -124,7 +125,7 @@ test "so is one that calculates below an exit" with scenarios {
   })
 }
 
-test "so is an annotation that does something, since main() wouldn't run it" with scenarios {
+test "an annotation with an effect is refused, since main() wouldn't run it" with scenarios {
   with_script("name: input('Who? ')\nprint('Hello')\n", () => {
     expect run_command("in.py out.py") == refusal("""
       line 1: `input('Who? ')` is written as a type, after a colon, so Python wouldn't run it inside main(). If it's meant as the value, use `=`.
