@@ -1,11 +1,12 @@
-"""Runs a script in the current folder, and records all that it does."""
+"""Runs a script in an empty folder of its own, and records all that it does."""
 import ast
 import builtins
 import os
 import re
 import sys
+import tempfile
 import types
-from contextlib import contextmanager
+from contextlib import chdir, contextmanager
 from dataclasses import dataclass, field
 from pathlib import Path
 
@@ -82,14 +83,14 @@ def fake_builtins(run, odd_answer):
 def recording(names, name="__main__", odd_answer=None):
     run = Run(names=names)
     names.update(__name__=name, __builtins__=fake_builtins(run, odd_answer))
-    running.append(run)
-    yield run
-    running.pop()
-
-    os.environ.pop("LEVEL", None)
-    for path in Path().glob("*.txt"):
-        run.files[path.name] = path.read_text()
-        path.unlink()
+    with tempfile.TemporaryDirectory() as folder, chdir(folder):
+        running.append(run)
+        try:
+            yield run
+        finally:
+            running.pop()
+            os.environ.pop("LEVEL", None)
+        run.files = {path.name: path.read_text() for path in Path(folder).iterdir()}
 
 
 def execute(run, source):
