@@ -21,7 +21,11 @@ from support.running import run_script
 
 
 def check_runs(script, organized):
-    """Also gives a few of the questions a negative answer or none, which may end the script."""
+    """Returns words for what the runs have put to the test.
+
+    It also gives a few of the questions a negative answer or none, which may end the script.
+    """
+    seen = set()
     odd_answers = [(number, answer) for number in (1, 2, 3, 5, 8) for answer in (-1, EOFError)]
     for odd_answer in [None, *odd_answers]:
         before = run_script(script, odd_answer=odd_answer)
@@ -31,9 +35,10 @@ def check_runs(script, organized):
         after = run_script(organized, odd_answer=odd_answer)
         assert after == before, f"with {odd_answer}, {before} became {after}"
         if before.files:
-            yield "wrote a file"
+            seen.add("wrote a file")
         if before.ending.startswith("SystemExit"):
-            yield "exited"
+            seen.add("exited")
+    return seen
 
 
 def check_import(script, organized, explanation, places):
@@ -56,7 +61,7 @@ def check(script):
         return {"refused", *["had to refuse"] * check_refusal(script, explanation)}
 
     check_refusal(script, "")
-    seen = {*check_runs(script, organized), *check_listing(script, organized)}
+    seen = check_runs(script, organized) | check_listing(script, organized)
     places = check_layout(script, organized, explanation)
     check_sharing(script, organized, explanation)
     check_import(script, organized, explanation, places)
@@ -71,8 +76,8 @@ def check_keeping(script, keep):
     if organized is None:
         return {"refused with --keep"}
 
-    list(check_runs(script, organized))
-    list(check_listing(script, organized, keep))
+    check_runs(script, organized)
+    check_listing(script, organized, keep)
     places = check_layout(script, organized, explanation)
     check_sharing(script, organized, explanation)
     check_import(script, organized, explanation, places)
@@ -99,7 +104,7 @@ def check_timing(script):
         assert explanation == said, "the clock changes what's refused"
         return set()
 
-    list(check_runs(timed, organized))
+    check_runs(timed, organized)
     check_import(timed, organized, explanation, check_layout(timed, organized, explanation))
     return {"timed"} if explanation != said else set()
 

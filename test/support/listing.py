@@ -66,7 +66,7 @@ def definitions(nodes):
 
 
 def check_listing(script, organized, keep=()):
-    """Yields words for what the list has put to the test."""
+    """Returns words for what the list has put to the test."""
     entries = listed(organized, keep)
     names = run_script(organized, "imported").names
 
@@ -76,7 +76,7 @@ def check_listing(script, organized, keep=()):
     for name in defined.keys() & names.keys():
         assert name in entries or names[name].__name__ == "<lambda>", f"{name} isn't listed"
 
-    variables = run_script(script).names.keys()
+    seen, variables = set(), run_script(script).names.keys()
     for name in entries.keys() & names.keys():
         set_first, asks = entries[name]
         missing = missing_from(names, names[name])
@@ -85,6 +85,7 @@ def check_listing(script, organized, keep=()):
         assert asks or "input" not in missing, f"{name} asks for input"
 
         if not set_first <= missing or asks != ("input" in missing):
-            yield "listed too much"
+            seen.add("listed too much")
         if set_first:
-            yield "set first"
+            seen.add("set first")
+    return seen
