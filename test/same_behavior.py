@@ -54,19 +54,24 @@ def check_import(script, organized, explanation, places):
             assert node.name in imported.names, f"{node.name} can't be imported"
 
 
-def check(script):
+def check_accepted(script, organized, explanation, keep=()):
+    """Checks what has to hold for any accepted script. Returns words for what that has tried."""
+    seen = check_runs(script, organized) | check_listing(script, organized, keep)
+    places = check_layout(script, organized, explanation)
+    check_sharing(script, organized, explanation)
+    check_import(script, organized, explanation, places)
+    assert organize(organized, keep)[0] == organized, "organizing it again changes it"
+    return seen
+
+
+def check_plain(script):
     """Returns words for what this script has put to the test."""
     organized, explanation = organize(script)
     if organized is None:
         return {"refused", *["had to refuse"] * check_refusal(script, explanation)}
 
     check_refusal(script, "")
-    seen = check_runs(script, organized) | check_listing(script, organized)
-    places = check_layout(script, organized, explanation)
-    check_sharing(script, organized, explanation)
-    check_import(script, organized, explanation, places)
-    assert organize(organized)[0] == organized, "organizing it again changes it"
-
+    seen = check_accepted(script, organized, explanation)
     notes = ["parameters", "shared", "wait their turn", "had to stay"]
     return {"organized", *seen, *(words for words in notes if words in explanation)}
 
@@ -76,13 +81,7 @@ def check_keeping(script, keep):
     if organized is None:
         return {"refused with --keep"}
 
-    check_runs(script, organized)
-    check_listing(script, organized, keep)
-    places = check_layout(script, organized, explanation)
-    check_sharing(script, organized, explanation)
-    check_import(script, organized, explanation, places)
-    assert organize(organized, keep)[0] == organized, "organizing it again changes it"
-
+    check_accepted(script, organized, explanation, keep)
     passed = ", ".join(paragraph(explanation, "These functions have new parameters").values())
     assert set(keep) <= run_script(organized, "imported").names.keys(), "a kept name has no value"
     assert set(keep).isdisjoint(passed.split(", ")), "a kept name is a parameter"
@@ -104,8 +103,7 @@ def check_timing(script):
         assert explanation == said, "the clock changes what's refused"
         return set()
 
-    check_runs(timed, organized)
-    check_import(timed, organized, explanation, check_layout(timed, organized, explanation))
+    check_accepted(timed, organized, explanation)
     return {"timed"} if explanation != said else set()
 
 
@@ -113,7 +111,7 @@ def check_seed(seed):
     with tempfile.TemporaryDirectory() as folder, contextlib.chdir(folder):
         script, keep = random_script(random.Random(seed)), []
         try:
-            seen = check(script)
+            seen = check_plain(script)
             seen |= check_timing(script) if "organized" in seen else set()
             script, keep = random_script_to_keep(random.Random(seed))
             return seen | check_keeping(script, keep)

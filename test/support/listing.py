@@ -11,8 +11,9 @@ from .organizing import PROGRAM, keep_options
 from .running import run_script
 
 
-def listed(organized, keep):
+def listed(script, organized, keep):
     """Returns each line of the list, as a name with its variables and whether it asks."""
+    Path("script.py").write_text(script, encoding="utf-8")
     tests = Path("tests.py")
     command = [PROGRAM, "--force", *keep_options(keep), "--tests", tests, "script.py", "output.py"]
     said = subprocess.run(command, capture_output=True, text=True, check=True).stdout
@@ -67,7 +68,7 @@ def definitions(nodes):
 
 def check_listing(script, organized, keep=()):
     """Returns words for what the list has put to the test."""
-    entries = listed(organized, keep)
+    entries = listed(script, organized, keep)
     names = run_script(organized, "imported").names
 
     # The script isn't run, so a definition in a branch that isn't taken may be listed too.
