@@ -7,13 +7,13 @@ import ./schedule { Mark, Role, Step, depends_on }
 import ./terms { conflict, defines, does_work, is_direct_read, is_timed, may_act, reads }
 
 pub table is_work(kind: Kind) -> Bool {
-  :work or :main_call or :guarded_call or :definition_in_work   => true
-  :definition or :setup or :star_import or :assignment or :kept => false
+  :work or :main_call or :guarded_call or :definition_in_work        => true
+  :definition or :setup or :star_import or :assignment or :kept_work => false
 }
 
 // What the kept calls have left behind. One may have returned any list that it reached, or put
 // anything in one, so code that comes to one of the holders may come to all the rest.
-data Kept {
+data Leftovers {
   holders: Set<Text> = Set(),
   values: Set<Text> = Set(),  // the names that they may have set, any of which may be a list
   uses: List<Use> = [],
@@ -37,32 +37,32 @@ pub spec fn models(steps: [Step], statements: [Statement]) -> Bool {
     }
 }
 
-// `constants` are the positions of assignments to keep, however they're used. Without `is_timing`,
+// `kept_assignments` are the positions of those to pin, however they're used. Without `is_timing`,
 // no step is timed.
 pub fn steps(
   statements: [Statement],
   names: Names,
-  constants: [Size] = [],
+  kept_assignments: [Size] = [],
   is_timing: Bool = true,
 ) -> List<Step> {
   claim models(result, statements)
   claim every i, step in result {
     step.is_timed == (is_timing and is_timed(statements, i))
-      and if step.role is :kept { statements[i].kind is :kept or constants.has(i) }
+      and if step.role is :pinned { statements[i].kind is :kept_work or kept_assignments.has(i) }
   }
 
   var found = List<Step>(), known = Set<Text>(), reached_by_work = Set<Text>()
 
   // A definition with an effect may hand its code to anyone, as a decorator that fills a menu does.
   var handed_over = List<Use>(), handed_over_changes = List<Foreign>()
-  var kept = Kept {}
+  var leftovers = Leftovers {}
   timed = timed_calculations(statements)
   var follows_timed = false
   for index, statement in statements {
     invariant found.size == index and every i in 0..index { describes(found[i], statements[i]) }
     invariant every i, step in found {
       step.is_timed == (is_timing and timed[i])
-        and if step.role is :kept { statements[i].kind is :kept or constants.has(i) }
+        and if step.role is :pinned { statements[i].kind is :kept_work or kept_assignments.has(i) }
     }
 
     invariant every name in reached_by_work { is_used_by_work(found, index, name) }
@@ -91,9 +91,9 @@ pub fn steps(
     // Nobody knows which names an `import *` replaces, so it keeps its place as an effect does.
     // So does what's kept, since it would have been work.
     has_effect = is_work(statement.kind)
-      or statement.kind is :star_import | :kept
+      or statement.kind is :star_import | :kept_work
       or not statement.effects.is_empty()
-    role = role_of(statement, names, found, is_kept: constants.has(index))
+    role = role_of(statement, names, found, is_kept: kept_assignments.has(index))
     var step = Step {
       role,
       has_effect,
@@ -112,29 +112,29 @@ pub fn steps(
       changes.extend(handed_over_changes)
       handed_over.clear()
       handed_over_changes.clear()
-      if kept.is_among(reached_by_work) {
-        mark_kept(edit step, kept, statements, names, edit reached_by_work, edit changes)
-        kept = Kept {}
+      if leftovers.is_among(reached_by_work) {
+        mark_leftovers(edit step, leftovers, statements, names, edit reached_by_work, edit changes)
+        leftovers = Leftovers {}
       }
 
       prove every name in reached_by_work { reached_before.has(name) or marks_read(step, name) }
     } else if has_effect {
       var reached = Set<Text>()
       mark_effects(edit step, statement.uses, statements, names, edit reached, edit changes)
-      if statement.kind is :kept {
+      if statement.kind is :kept_work {
         mark_effects(edit step, handed_over, statements, names, edit reached, edit changes)
         changes.extend(handed_over_changes)
       }
 
-      if kept.is_among(reached) {
-        mark_kept(edit step, kept, statements, names, edit reached, edit changes)
+      if leftovers.is_among(reached) {
+        mark_leftovers(edit step, leftovers, statements, names, edit reached, edit changes)
       }
 
       prove minds_reads(step, statement.uses) and leaves_reads(step, statement.uses)
-      if statement.kind is :kept { kept.add(statement, reached, statements, names) }
+      if statement.kind is :kept_work { leftovers.add(statement, reached, statements, names) }
 
       // What's kept can only hand its code to anyone else by way of another module.
-      if statement.kind is not :kept or statement.looks_outside {
+      if statement.kind is not :kept_work or statement.looks_outside {
         handed_over.extend(statement.uses)
         handed_over_changes.extend(statement.changed_imports)
       }
@@ -247,8 +247,8 @@ fn is_read_now(use: Use) -> Bool { use.timing is :now and use.access is not :dec
 fn role_of(statement: Statement, names: Names, earlier: [Step], is_kept: Bool) -> Role {
   match statement.kind {
     :definition | :star_import => :definition
-    :kept => :kept
-    :setup | :assignment if is_kept => :kept
+    :kept_work => :pinned
+    :setup | :assignment if is_kept => :pinned
     :setup => :constant
     :assignment => if is_constant(statement, names, earlier) { :constant } else { :variable }
     :work | :main_call | :guarded_call | :definition_in_work => :work
@@ -272,7 +272,7 @@ fn is_constant(statement: Statement, names: Names, earlier: [Step]) -> Bool {
 fn is_fixed(name: Name, earlier: [Step]) -> Bool {
   not name.has(:assigns)
     and name.setters.all(
-      setter => earlier.get(setter.statement)?.role is some(:constant | :kept | :definition)
+      setter => earlier.get(setter.statement)?.role is some(:constant | :pinned | :definition)
     )
 }
 
@@ -359,7 +359,7 @@ fn mark_effects(
   }
 }
 
-fn Kept.add(
+fn Leftovers.add(
   edit self,
   statement: Statement,
   reached: Set<Text>,
@@ -382,11 +382,11 @@ fn Kept.add(
   @holders.add_all(@values)
 }
 
-fn Kept.is_among(self, reached: Set<Text>) -> Bool { @holders.any(name => reached.has(name)) }
+fn Leftovers.is_among(self, reached: Set<Text>) -> Bool { @holders.any(name => reached.has(name)) }
 
-fn mark_kept(
+fn mark_leftovers(
   edit step: Step,
-  kept: Kept,
+  leftovers: Leftovers,
   statements: [Statement],
   names: Names,
   edit reached: Set<Text>,
@@ -396,8 +396,8 @@ fn mark_kept(
   claim every name in old reached { reached.has(name) }
   claim every name in reached { (old reached).has(name) or marks_read(step, name) }
 
-  for name in kept.values { mark_write(edit step, :changed(name), name) }
-  mark_effects(edit step, kept.uses, statements, names, edit reached, edit changed_imports)
+  for name in leftovers.values { mark_write(edit step, :changed(name), name) }
+  mark_effects(edit step, leftovers.uses, statements, names, edit reached, edit changed_imports)
 }
 
 fn mark_changed_imports(edit step: Step, changed: [Foreign]) {

@@ -176,7 +176,7 @@ pub fn changes(script: Script, plan: Plan) -> Text {
     + paragraph("These functions have new parameters:", given)
     + paragraph("These variables remain shared:", shared)
     + late_imports(script, plan.stays)
-    + early_effects(script, plan.stays, plan.constants)
+    + early_effects(script, plan.stays, plan.kept_assignments)
 }
 
 fn late_imports(script: Script, stays: [Bool]) -> Text {
@@ -235,11 +235,11 @@ fn waiting_lines(script: Script, stays: [Bool]) -> Text {
   "{noun} {ranges.join(", ")}"
 }
 
-fn early_effects(script: Script, stays: [Bool], constants: [Size]) -> Text {
+fn early_effects(script: Script, stays: [Bool], kept_assignments: [Size]) -> Text {
   var notes = List<Text>()
   for index, statement in script.statements {
     if not stays[index] { continue }
-    if statement.kind is :kept or constants.has(index) {
+    if statement.kind is :kept_work or kept_assignments.has(index) {
       for binding in statement.bindings.filter(binding => script.kept.has(binding.name)) {
         notes.push("line {binding.line}: you asked to keep `{binding.name}`.")
       }

@@ -45,7 +45,7 @@ fn unfitness(statements: [Statement], variable: Str, name: Name) -> Unkept? {
     name.setters.any(setter => statements[setter.statement].kind is not :definition | :setup)
   why: Why = if is_variable and name.setters.get(1) is some(second) {
     :set_again(second.binding.line)
-  } else if statements[first.statement].kind is :kept and first.binding.is_repeated {
+  } else if statements[first.statement].kind is :kept_work and first.binding.is_repeated {
     :set_again(statements[first.statement].last_line)
   } else if is_work(statements[first.statement].kind) {
     :inside_work(statements[first.statement].line)

@@ -21,7 +21,7 @@ pub data Plan {
   main: Main?,  // none if the only work is to call the script's own main()
   shared: Map<Text, Shared>,
   receivers: List<Receiver>,
-  constants: List<Size> = [],  // the assignments that would have waited, but for --keep
+  kept_assignments: List<Size> = [],  // the assignments that would have waited, but for --keep
 }
 
 // Each Size is a position in Script.statements.
@@ -109,7 +109,8 @@ spec fn times_calculations(script: Script, stays: [Bool]) -> Bool {
 }
 
 spec fn is_kept(script: Script, statement: Statement) -> Bool {
-  statement.kind is :kept or any binding in statement.bindings { script.kept.has(binding.name) }
+  statement.kind is :kept_work
+    or any binding in statement.bindings { script.kept.has(binding.name) }
 }
 
 spec fn is_passed(statements: [Statement], plan: Plan, variable: Text) -> Bool {
@@ -284,31 +285,31 @@ pub fn make(script: Script, own_name: Str = "") -> Plan? {
     return none
   }
 
-  // Keeping a name that stays anyway must change nothing. So an assignment only becomes a constant
-  // once it's been seen to wait, and one at a time, since those below it may then stay too.
-  var constants = List<Size>(), is_timing = true
+  // Keeping a name that stays anyway must change nothing. So an assignment is only pinned once
+  // it's been seen to wait, and one at a time, since those below it may then stay too.
+  var kept_assignments = List<Size>(), is_timing = true
   loop {
     invariant is_timing or (script.starts_workers and script.has_name_test)
-    invariant every index in constants {
+    invariant every index in kept_assignments {
       index < statements.size and is_kept(script, statements[index])
     }
 
-    steps = dependencies.steps(statements, names, constants, is_timing)
+    steps = dependencies.steps(statements, names, kept_assignments, is_timing)
     has_timed = steps.any(step => step.is_timed)
     plan = settle(script, names, steps, arrange_or_refuse(script, own_name, names, steps))
     if first_left_waiting(script, plan.stays) is some(index) {
-      if constants.has(index) { panic("a constant stays unless it's held back") }
-      constants.push(index)
+      if kept_assignments.has(index) { panic("a kept assignment stays unless it's held back") }
+      kept_assignments.push(index)
       continue
     }
 
     problems = missed_by_workers(script, names, plan)
-    if problems.is_empty() { return Plan { ..plan, constants } }
+    if problems.is_empty() { return Plan { ..plan, kept_assignments } }
     if not has_timed { fail Refused { problems } }
 
     // Being timed is no reason to refuse a calculation that the workers need.
     is_timing = false
-    constants.clear()
+    kept_assignments.clear()
   }
 }
 
@@ -582,7 +583,7 @@ fn receivers(statements: [Statement], passed: Map<Text, List<Size>>) -> List<Rec
 // An import skips the call under the `__name__` test, and a kept call below it may need its work.
 fn is_organized(statements: [Statement]) -> Bool {
   work = statements.map(statement => statement.kind).filter(is_work)
-  last = statements.last_where(statement => statement.kind is :kept | :guarded_call)
+  last = statements.last_where(statement => statement.kind is :kept_work | :guarded_call)
   work is [] or (work is [:guarded_call] and last?.kind is some(:guarded_call))
 }
 

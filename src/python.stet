@@ -85,7 +85,7 @@ pub type Kind =
   | setup               // an import, perhaps with a fallback
   | star_import         // `from module import *`
   | assignment          // It does nothing but set names, if that. The docstring is one too.
-  | kept                // an assignment that would be work, but sets a name given with --keep
+  | kept_work           // an assignment that would be work, but sets a name given with --keep
   | work                // anything else
   | main_call           // just `main()`
   | guarded_call        // `if __name__ == "__main__":` and a single call

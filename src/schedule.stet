@@ -17,7 +17,7 @@ pub type Mark =
 
 pub type Role =
   | definition  // It has to stay.
-  | kept        // So has this, but it's keeping.stet that refuses one that can't.
+  | pinned      // So has this, for --keep, but it's keeping.stet that refuses one that can't.
   | constant    // It stays if it can.
   | variable    // It waits, unless something that stays depends on it.
   | work        // It has to wait.
@@ -40,7 +40,7 @@ pub spec fn depends_on(later: Step, earlier: Step) -> Bool {
   (later.has_effect and earlier.has_effect) or any mark in later.minds { earlier.leaves.has(mark) }
 }
 
-pub spec fn has_to_stay(step: Step) -> Bool { step.role is :definition | :kept }
+pub spec fn has_to_stay(step: Step) -> Bool { step.role is :definition | :pinned }
 
 // Whether the step has to stay, or comes before one that does.
 pub spec fn may_be_needed(steps: [Step], i: Int) -> Bool {
@@ -166,7 +166,7 @@ fn with_timed(steps: [Step], waits: [Bool]) -> List<Bool> {
 
   if not steps.any(step => step.is_timed) { return copy waits }
 
-  needed = staying(steps, waits, steps.map(step => step.role is :definition | :kept))
+  needed = staying(steps, waits, steps.map(step => step.role is :definition | :pinned))
   starts = List.filled_by(steps.size, i => waits[i] or (steps[i].is_timed and not needed[i]))
   all = waiting(steps, starts)
   proof only_needed_stay(steps, needed, 0)

@@ -9,7 +9,7 @@ pub spec fn does_work(statement: Statement) -> Bool {
 pub spec fn defines(statement: Statement) -> Bool { statement.kind is :definition | :star_import }
 
 pub spec fn may_act(statement: Statement) -> Bool {
-  does_work(statement) or statement.kind is :star_import | :kept or statement.effects.size > 0
+  does_work(statement) or statement.kind is :star_import | :kept_work or statement.effects.size > 0
 }
 
 pub spec fn needs_top_level(statement: Statement) -> Bool {

@@ -17,7 +17,7 @@ from .signatures import reads_own_scope, shape_of
 from .values import evaluated, is_operation
 
 CONTAINERS = (ast.List, ast.Set, ast.Dict, ast.ListComp, ast.SetComp, ast.DictComp)
-RUNNING_KINDS = (Kind.work, Kind.main_call, Kind.guarded_call, Kind.kept)
+RUNNING_KINDS = (Kind.work, Kind.main_call, Kind.guarded_call, Kind.kept_work)
 
 
 def groups(source):
@@ -91,7 +91,7 @@ def kind_if_kept(effects, kept, nodes):
     kind = kind_of(effects, nodes)
     others = [node for node in nodes if not is_kept(node, kept)]
     if kind == Kind.work and others != nodes and kind_of(effects, others) == Kind.assignment:
-        return Kind.kept
+        return Kind.kept_work
     return kind
 
 
@@ -175,7 +175,7 @@ def describe(source, module, kept, effects, probes, imported, failures, clocks, 
 def statements(source, module, effects, variables, kept):
     for node in source.tree.body if kept else ():
         effects.kept.follow(node, has_effects=any(effects.in_statements([node])))
-        if kind_if_kept(effects, kept, [node]) == Kind.kept:
+        if kind_if_kept(effects, kept, [node]) == Kind.kept_work:
             effects.kept.keep(node)
 
     probes = Probes(module, source.tree)
