@@ -1,5 +1,5 @@
 // Works out what each statement does that another may depend on, for the schedule to go by.
-part proofs/dependencies
+part reach, proofs/dependencies
 
 import ./names { Name, Names }
 import ./python { Binding, Foreign, Kind, Statement, Use }
@@ -9,14 +9,6 @@ import ./terms { conflict, defines, does_work, is_direct_read, is_timed, may_act
 pub table is_work(kind: Kind) -> Bool {
   :work or :main_call or :guarded_call or :definition_in_work        => true
   :definition or :setup or :star_import or :assignment or :kept_work => false
-}
-
-// What the kept calls have left behind. One may have returned any list that it reached, or put
-// anything in one, so code that comes to one of the holders may come to all the rest.
-data Leftovers {
-  holders: Set<Text> = Set(),
-  values: Set<Text> = Set(),  // the names that they may have set, any of which may be a list
-  uses: List<Use> = [],
 }
 
 // Whether the steps have their statements' roles, and hold a statement back if it conflicts with
@@ -51,11 +43,7 @@ pub fn steps(
       and if step.role is :pinned { statements[i].kind is :kept_work or kept_assignments.has(i) }
   }
 
-  var found = List<Step>(), known = Set<Text>(), reached_by_work = Set<Text>()
-
-  // A definition with an effect may hand its code to anyone, as a decorator that fills a menu does.
-  var handed_over = List<Use>(), handed_over_changes = List<Foreign>()
-  var leftovers = Leftovers {}
+  var found = List<Step>(), known = Set<Text>(), reach = Reach {}
   timed = timed_calculations(statements)
   var follows_timed = false
   for index, statement in statements {
@@ -65,7 +53,7 @@ pub fn steps(
         and if step.role is :pinned { statements[i].kind is :kept_work or kept_assignments.has(i) }
     }
 
-    invariant every name in reached_by_work { is_used_by_work(found, index, name) }
+    invariant every name in reach.by_work { is_used_by_work(found, index, name) }
     invariant every i in 0..index {
       every use in statements[i].uses {
         if is_direct_read(use) { known.has(use.name) }
@@ -102,42 +90,11 @@ pub fn steps(
       minds: [],
     }
 
-    // the imported values that may be changed by other statements' code, which this one may run
     var changes = List<Foreign>()
     if is_work(statement.kind) {
-      // All work waits, so it needn't repeat the marks of earlier work.
-      spec reached_before = reached_by_work
-      mark_effects(edit step, statement.uses, statements, names, edit reached_by_work, edit changes)
-      mark_effects(edit step, handed_over, statements, names, edit reached_by_work, edit changes)
-      changes.extend(handed_over_changes)
-      handed_over.clear()
-      handed_over_changes.clear()
-      if leftovers.is_among(reached_by_work) {
-        mark_leftovers(edit step, leftovers, statements, names, edit reached_by_work, edit changes)
-        leftovers = Leftovers {}
-      }
-
-      prove every name in reached_by_work { reached_before.has(name) or marks_read(step, name) }
+      changes = reach.mark_work(edit step, statement, statements, names)
     } else if has_effect {
-      var reached = Set<Text>()
-      mark_effects(edit step, statement.uses, statements, names, edit reached, edit changes)
-      if statement.kind is :kept_work {
-        mark_effects(edit step, handed_over, statements, names, edit reached, edit changes)
-        changes.extend(handed_over_changes)
-      }
-
-      if leftovers.is_among(reached) {
-        mark_leftovers(edit step, leftovers, statements, names, edit reached, edit changes)
-      }
-
-      prove minds_reads(step, statement.uses) and leaves_reads(step, statement.uses)
-      if statement.kind is :kept_work { leftovers.add(statement, reached, statements, names) }
-
-      // What's kept can only hand its code to anyone else by way of another module.
-      if statement.kind is not :kept_work or statement.looks_outside {
-        handed_over.extend(statement.uses)
-        handed_over_changes.extend(statement.changed_imports)
-      }
+      changes = reach.mark_other_effect(edit step, statement, statements, names)
     } else {
       // A timed calculation can't end the script, so it mustn't stay just for having seen a value.
       mark_reads(
@@ -145,7 +102,7 @@ pub fn steps(
         statement,
         statements,
         names,
-        name => not follows_timed or reached_by_work.has(name),
+        name => not follows_timed or reach.by_work.has(name),
       )
     }
 
@@ -172,9 +129,9 @@ pub fn steps(
     add_names(edit known, statement)
     proof pushing_keeps_uses(found, step)
     found.push(step)
-    prove every name in reached_by_work { is_used_by_work(found, index + 1, name) }
+    prove every name in reach.by_work { is_used_by_work(found, index + 1, name) }
     prove every use in statement.uses {
-      if does_work(statement) and is_direct_read(use) { reached_by_work.has(use.name) }
+      if does_work(statement) and is_direct_read(use) { reach.by_work.has(use.name) }
     }
   }
 
@@ -315,91 +272,6 @@ fn mark_reads(
   }
 }
 
-// A statement with an effect may call any function that it can reach, and change any list.
-fn mark_effects(
-  edit step: Step,
-  uses: [Use],
-  statements: [Statement],
-  names: Names,
-  edit reached: Set<Text>,
-  edit changed_imports: List<Foreign>,
-) {
-  claim extends(step, old step)
-  claim every use in uses {
-    if is_direct_read(use) { reached.has(use.name) }
-  }
-
-  claim every name in old reached { reached.has(name) }
-  claim every name in reached { (old reached).has(name) or marks_read(step, name) }
-
-  var pending = uses.reversed()
-  while pending.pop() is some(use) {
-    invariant extends(step, old step)
-    invariant every name in old reached { reached.has(name) }
-    invariant every name in reached { (old reached).has(name) or marks_read(step, name) }
-    invariant every own in uses {
-      own.access is :declares or reached.has(own.name) or pending.has(own)
-    }
-
-    if use.access is :declares { continue }
-    if use.access is :assigns { mark_write(edit step, :set(use.name), use.name) }
-    if use.access is :changes { mark_write(edit step, :changed(use.name), use.name) }
-    if reached.has(use.name) { continue }
-
-    reached.add(use.name)
-    step.minds.push(:set(use.name))
-    step.leaves.push(:used(use.name))
-    for setter in names.get(use.name).setters {
-      source = statements[setter.statement]
-      if is_work(source.kind) { continue }  // That statement leaves its own marks.
-      if source.is_mutable { mark_write(edit step, :changed(use.name), use.name) }
-      changed_imports.extend(source.changed_imports)
-      pending.extend(source.uses)
-    }
-  }
-}
-
-fn Leftovers.add(
-  edit self,
-  statement: Statement,
-  reached: Set<Text>,
-  statements: [Statement],
-  names: Names,
-) {
-  @uses.extend(statement.uses)
-  for binding in statement.bindings { @values.add(binding.name) }
-  for variable in reached {
-    name = names.get(variable)
-    if name.has(:assigns) { @values.add(variable) }
-    is_plain_value = name.setters.all(setter => {
-      source = statements[setter.statement]
-      source.kind is :assignment and not source.is_mutable
-    })
-
-    if not is_plain_value { @holders.add(variable) }
-  }
-
-  @holders.add_all(@values)
-}
-
-fn Leftovers.is_among(self, reached: Set<Text>) -> Bool { @holders.any(name => reached.has(name)) }
-
-fn mark_leftovers(
-  edit step: Step,
-  leftovers: Leftovers,
-  statements: [Statement],
-  names: Names,
-  edit reached: Set<Text>,
-  edit changed_imports: List<Foreign>,
-) {
-  claim extends(step, old step)
-  claim every name in old reached { reached.has(name) }
-  claim every name in reached { (old reached).has(name) or marks_read(step, name) }
-
-  for name in leftovers.values { mark_write(edit step, :changed(name), name) }
-  mark_effects(edit step, leftovers.uses, statements, names, edit reached, edit changed_imports)
-}
-
 fn mark_changed_imports(edit step: Step, changed: [Foreign]) {
   claim extends(step, old step)
   claim every value in changed { step.leaves.has(:changed_import(value)) }
@@ -418,9 +290,4 @@ fn mark_imported_operands(edit step: Step, operands: [Foreign]) {
     step.minds.push(:changed_import(value))
     step.leaves.push(:used_import(value))
   }
-}
-
-fn mark_write(edit step: Step, take mark: Mark, name: Str) {
-  step.leaves.push(mark)
-  step.minds.push(:used(name))
 }

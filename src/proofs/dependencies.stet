@@ -58,6 +58,16 @@ spec fn marks_read(step: Step, name: Text) -> Bool {
   step.minds.has(:set(name)) and step.leaves.has(:used(name))
 }
 
+// Whether `reached` has gained each name that's read directly, and the step marks all that it's
+// gained since `before`.
+spec fn follows(step: Step, uses: [Use], reached: Set<Text>, before: Set<Text>) -> Bool {
+  (every use in uses {
+    if is_direct_read(use) { reached.has(use.name) }
+  })
+    and (every name in before { reached.has(name) })
+    and every name in reached { before.has(name) or marks_read(step, name) }
+}
+
 proof fn pushing_keeps_uses(steps: [Step], step: Step) {
   claim every at in 0..=steps.size {
     every name: Text {
