@@ -3,15 +3,23 @@ part of dependencies
 
 // Whether the step gives the schedule its statement's role, effect, and what it sets and reads.
 spec fn describes(step: Step, statement: Statement) -> Bool {
+  has_role(step, statement)
+    and marks_sets(step, statement.bindings)
+    and marks_imports(step, statement)
+    and marks_ending(step, statement)
+    and (does_work(statement)
+      or (minds_reads(step, statement.uses) and leaves_reads(step, statement.uses)))
+}
+
+spec fn has_role(step: Step, statement: Statement) -> Bool {
   (step.role is :work) == does_work(statement)
     and (step.role is :definition) == defines(statement)
     and step.has_effect == may_act(statement)
-    and marks_sets(step, statement.bindings)
-    and marks_imports(step, statement)
-    and (if statement.exits { step.leaves.has(:ended) })
-    and (if statement.may_fail { step.minds.has(:ended) })
-    and (does_work(statement)
-      or (minds_reads(step, statement.uses) and leaves_reads(step, statement.uses)))
+}
+
+spec fn marks_ending(step: Step, statement: Statement) -> Bool {
+  (if statement.exits { step.leaves.has(:ended) })
+    and if statement.may_fail { step.minds.has(:ended) }
 }
 
 spec fn marks_sets(step: Step, bindings: [Binding]) -> Bool {
@@ -40,6 +48,32 @@ spec fn leaves_reads(step: Step, uses: [Use]) -> Bool {
   }
 }
 
+spec fn has_reads(names: Set<Text>, uses: [Use]) -> Bool {
+  every use in uses {
+    if is_direct_read(use) { names.has(use.name) }
+  }
+}
+
+spec fn minds_known(step: Step, bindings: [Binding], known: Set<Text>) -> Bool {
+  every binding in bindings {
+    if known.has(binding.name) { step.minds.has(:used(binding.name)) }
+  }
+}
+
+// Whether the later statement's step minds each name that it sets and that the earlier one reads.
+spec fn minds_reader(step: Step, later: Statement, earlier: Statement) -> Bool {
+  every binding in later.bindings {
+    if reads(earlier, binding.name) { step.minds.has(:used(binding.name)) }
+  }
+}
+
+// If the statement is work, whether it or earlier work has marked each name that it reads.
+spec fn work_marks_reads(steps: [Step], at: Int, statement: Statement) -> Bool {
+  every use in statement.uses {
+    if does_work(statement) and is_direct_read(use) { is_used_by_work(steps, at + 1, use.name) }
+  }
+}
+
 spec fn is_used_by_work(steps: [Step], before: Int, name: Text) -> Bool {
   any k, step in steps {
     k < before and step.role is :work and step.leaves.has(:used(name))
@@ -61,9 +95,7 @@ spec fn marks_read(step: Step, name: Text) -> Bool {
 // Whether `reached` has gained each name that's read directly, and the step marks all that it's
 // gained since `before`.
 spec fn follows(step: Step, uses: [Use], reached: Set<Text>, before: Set<Text>) -> Bool {
-  (every use in uses {
-    if is_direct_read(use) { reached.has(use.name) }
-  })
+  has_reads(reached, uses)
     and (every name in before { reached.has(name) })
     and every name in reached { before.has(name) or marks_read(step, name) }
 }
