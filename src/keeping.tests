@@ -5,7 +5,7 @@ import ./python { Python }
 // Returns the lines of the statements that stay, or else what's refused.
 fn outcome(code: Str, keep: Str = "n") -> Text {
   script = Python.read(code, keep.words().map(word => "{word}"))
-  planned = plan.make(script) catch refused {
+  planned = plan.make(script, "script") catch refused {
     return refused.problems
       .map(problem => match problem {
         :cannot_keep(unkept) => "{unkept.name} {label(unkept.why)}"
@@ -116,7 +116,7 @@ test "a definition is refused if work may change another list that a kept call h
 // Returns whether the last statement stays, in a script that keeps what `make` returns.
 fn stays_after(start: Str, returned: Str, code: Str) -> Bool {
   script = Python.read("{start}\ndef make(): return {returned}\nn = make()\n{code}", ["n"])
-  chosen = plan.make(script) else return true
+  chosen = plan.make(script, "script") else return true
   chosen.stays.last() == true
 }
 

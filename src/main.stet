@@ -45,8 +45,8 @@ claim before run(options) {
 
 fn organize(name: Str, file: [u8], keep: [Text]) -> Organized {
   // The plan is for this script, and it's the plan that's carried out.
-  claim before plan.make(script, own_name) {
-    own_name == module_name(name)
+  claim before plan.make(script, import_name) {
+    import_name == module_name(name)
       and any Python.read(given, asked) returned found {
         given == file and asked == keep and found == script
       }

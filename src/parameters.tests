@@ -3,7 +3,7 @@ import ./python { Python }
 // Returns the edited code, which follows two lines that set a and b.
 fn edited(code: Str) -> Text {
   script = Python.read("a = input()\nb = input()\n{code}", [])
-  chosen = plan.make(script) else panic("it has work")
+  chosen = plan.make(script, "script") else panic("it has work")
   edited_lines(script, chosen)[2..].map(line => line.text).join("\n")
 }
 

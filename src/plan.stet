@@ -171,19 +171,13 @@ spec fn keeps_own_name(statements: [Statement]) -> Bool {
   }
 }
 
-spec fn blames_only(problems: [Problem], own_name: Str) -> Bool {
-  every problem in problems {
-    if problem is :imports_itself(found) { found.module == own_name }
-  }
-}
-
 spec fn has_no_work(statements: [Statement]) -> Bool {
   every statement in statements { not does_work(statement) or statement.kind is :guarded_call }
 }
 
 // There's a problem for each definition that's inside work or follows from it, and for all work
 // that workers repeat. Each problem is of the right kind for its statement.
-spec fn reports(script: Script, problems: [Problem]) -> Bool {
+spec fn reports(script: Script, import_name: Str, problems: [Problem]) -> Bool {
   (every i, statement in script.statements {
     (if statement.kind is :definition_in_work { problems.has(:inside_work(i)) })
       and (if does_work(statement) and runs_in_workers(script, statement) {
@@ -192,7 +186,7 @@ spec fn reports(script: Script, problems: [Problem]) -> Bool {
       and if defines(statement) and follows_from_work(script.statements, i) {
         is_blocked(problems, i)
       }
-  }) and every problem in problems { fits(script, problem) }
+  }) and every problem in problems { fits(script, import_name, problem) }
 }
 
 spec fn is_blocked(problems: [Problem], definition: Int) -> Bool {
@@ -201,7 +195,7 @@ spec fn is_blocked(problems: [Problem], definition: Int) -> Bool {
   }
 }
 
-spec fn fits(script: Script, problem: Problem) -> Bool {
+spec fn fits(script: Script, import_name: Str, problem: Problem) -> Bool {
   statements = script.statements
   match problem {
     :inside_work(i) => i < statements.size and statements[i].kind is :definition_in_work
@@ -209,7 +203,7 @@ spec fn fits(script: Script, problem: Problem) -> Bool {
     :annotation(i) => i < statements.size and statements[i].annotation is not none
     :repeated_by_workers(i) => i < statements.size and runs_in_workers(script, statements[i])
     :sets_own_name(line) => any statement in statements { sets_own_name(statement, line) }
-    :imports_itself(found) => script.imports.has(found)
+    :imports_itself(found) => script.imports.has(found) and found.module == import_name
     :cannot_keep(unkept) => script.kept.has(unkept.name)
     :depends_on_work(obstacle) => obstacle.definition < statements.size
       and defines(statements[obstacle.definition])
@@ -217,8 +211,8 @@ spec fn fits(script: Script, problem: Problem) -> Bool {
   }
 }
 
-// Returns none if the script has no work to move. `own_name` is what it would be imported by.
-pub fn make(script: Script, own_name: Str = "") -> Plan? {
+// Returns none if the script has no work to move. `import_name` is "game" for game.py.
+pub fn make(script: Script, import_name: Str) -> Plan? {
   claim if succeeds and result is some(plan) {
     is_safe_order(script.statements, plan.stays)
       and shares_safely(script.statements, plan)
@@ -257,19 +251,17 @@ pub fn make(script: Script, own_name: Str = "") -> Plan? {
     keeps_own_name(script.statements)
   }
 
-  // Nothing is moved if the script imports itself, and no other import is taken for that.
+  // Nothing is moved if the script imports itself.
   claim if succeeds and result is not none {
-    every found in script.imports { found.module != own_name }
+    every found in script.imports { found.module != import_name }
   }
-
-  claim if fails Refused { problems: listed } { blames_only(listed, own_name) }
 
   // A script that would be copied is only refused for its `__name__` or a name that can't be kept.
   claim if fails Refused { problems: listed } {
     not listed.is_empty()
-      and (reports(script, listed)
+      and (reports(script, import_name, listed)
         or (has_no_work(script.statements) and every problem in listed {
-          problem is :cannot_keep(_) | :sets_own_name(_) and fits(script, problem)
+          problem is :cannot_keep(_) | :sets_own_name(_) and fits(script, import_name, problem)
         }))
   }
 
@@ -296,7 +288,7 @@ pub fn make(script: Script, own_name: Str = "") -> Plan? {
 
     steps = dependencies.steps(statements, names, kept_assignments, is_timing)
     has_timed = steps.any(step => step.is_timed)
-    plan = settle(script, names, steps, arrange_or_refuse(script, own_name, names, steps))
+    plan = settle(script, names, steps, arrange_or_refuse(script, import_name, names, steps))
     if first_left_waiting(script, plan.stays) is some(index) {
       if kept_assignments.has(index) { panic("a kept assignment stays unless it's held back") }
       kept_assignments.push(index)
@@ -337,31 +329,29 @@ fn first_left_waiting(script: Script, stays: [Bool]) -> Size? {
   none
 }
 
-fn arrange_or_refuse(script: Script, own_name: Str, names: Names, steps: [Step]) -> List<Bool> {
+fn arrange_or_refuse(script: Script, import_name: Str, names: Names, steps: [Step]) -> List<Bool> {
   proved require dependencies.models(steps, script.statements),
     has_only_setters(names.by_name, script.statements)
   claim if succeeds {
     is_safe_order(script.statements, result)
       and schedule.postpones_timed(steps, result)
-      and reports(script, [])
+      and reports(script, import_name, [])
       and (every name in script.kept { is_set_outside_work(script.statements, name) })
       and every statement in script.statements { not needs_top_level(statement) }
   }
 
   claim if succeeds {
-    keeps_own_name(script.statements) and every found in script.imports { found.module != own_name }
+    keeps_own_name(script.statements)
+      and every found in script.imports { found.module != import_name }
   }
 
-  claim if fails Refused { problems: listed } { blames_only(listed, own_name) }
-  claim if fails Refused { problems: listed } { not listed.is_empty() and reports(script, listed) }
+  claim if fails Refused { problems: listed } {
+    not listed.is_empty() and reports(script, import_name, listed)
+  }
 
   statements = script.statements
   proof waiting_follows_work(statements, steps, schedule.must_wait(steps), steps.size)
-  var problems = unmovable(script)
-  for found in script.imports {
-    if found.module == own_name { problems.push(:imports_itself(found)) }
-  }
-
+  var problems = unmovable(script, import_name)
   for unkept in keeping.unfit(script, names) + keeping.held_back(script, names, steps) {
     problems.push(:cannot_keep(unkept))
   }
@@ -374,7 +364,7 @@ fn arrange_or_refuse(script: Script, own_name: Str, names: Names, steps: [Step])
     }
 
     for at, obstacle in blocked.obstacles {
-      invariant every problem in problems { fits(script, problem) }
+      invariant every problem in problems { fits(script, import_name, problem) }
       invariant every done in blocked.obstacles[..at] { is_blocked(problems, done.definition) }
 
       problems.push(:depends_on_work(obstacle))
@@ -587,9 +577,13 @@ fn is_organized(statements: [Statement]) -> Bool {
   work is [] or (work is [:guarded_call] and last?.kind is some(:guarded_call))
 }
 
-fn unmovable(script: Script) -> List<Problem> {
-  claim every problem in result { fits(script, problem) and problem is not :imports_itself(_) }
-  claim if result.is_empty() { keeps_own_name(script.statements) }
+fn unmovable(script: Script, import_name: Str) -> List<Problem> {
+  claim every problem in result { fits(script, import_name, problem) }
+  claim if result.is_empty() {
+    keeps_own_name(script.statements)
+      and every found in script.imports { found.module != import_name }
+  }
+
   claim every i, statement in script.statements {
     (if statement.kind is :definition_in_work { result.has(:inside_work(i)) })
       and (if statement.reflection is not none { result.has(:reflection(i)) })
@@ -607,6 +601,10 @@ fn unmovable(script: Script) -> List<Problem> {
     if is_work(statement.kind) and is_repeated_by_workers(script, statement) {
       problems.push(:repeated_by_workers(index))
     }
+  }
+
+  for found in script.imports {
+    if found.module == import_name { problems.push(:imports_itself(found)) }
   }
 
   problems
@@ -647,7 +645,12 @@ fn is_repeated_by_workers(script: Script, statement: Statement) -> Bool {
 fn missed_by_workers(script: Script, names: Names, plan: Plan) -> List<Problem> {
   proved require plan.stays.size == script.statements.size,
     lists_uses(names.by_name, script.statements)
-  claim every problem in result { fits(script, problem) and problem is :repeated_by_workers(_) }
+  claim every problem in result {
+    problem is :repeated_by_workers(i)
+      and i < script.statements.size
+      and runs_in_workers(script, script.statements[i])
+  }
+
   claim every i, statement in script.statements {
     every binding in statement.bindings {
       if runs_in_workers(script, statement)

@@ -1,6 +1,8 @@
 import ./python { Python }
 
-fn plan_for(code: Str) -> Plan { make(Python.read(code, [])) else panic("it has work") }
+fn plan_for(code: Str) -> Plan {
+  make(Python.read(code, []), "script") else panic("it has work")
+}
 
 test "a shared variable's first value stays, so that its functions work after an import" {
   chosen = plan_for("n = 0\ndef add():\n  global n\n  n += 1\nadd()\nn = 0")
@@ -67,7 +69,7 @@ fn repeated_in(code: Str) -> List<Size> {
     "import multiprocessing\n{code}\nif __name__ == '__main__':\n  n = go(f)\n  go()",
     [],
   )
-  _ = make(script) catch refused {
+  _ = make(script, "script") catch refused {
     return refused.problems.map(problem => {
       :repeated_by_workers(index) = problem else panic("nothing else is wrong")
       index
