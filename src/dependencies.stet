@@ -301,6 +301,8 @@ fn mark_ending(edit step: Step, statement: Statement) {
   if statement.may_fail { step.minds.push(:ended) }
 }
 
+pub fn has_timed(statements: [Statement]) -> Bool { timed_calculations(statements).has(true) }
+
 // Returns whether each statement is a calculation between two that measure. A literal such as `-1`
 // has an operator too, but can't fail.
 fn timed_calculations(statements: [Statement]) -> List<Bool> {

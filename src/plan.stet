@@ -277,31 +277,56 @@ pub fn make(script: Script, import_name: Str) -> Plan? {
     return none
   }
 
-  // Keeping a name that stays anyway must change nothing. So an assignment is only pinned once
-  // it's been seen to wait, and one at a time, since those below it may then stay too.
-  var kept_assignments = List<Size>(), is_timing = true
+  var plan = keep_names(script, import_name, names, is_timing: true)
+  var missed = missed_by_workers(script, names, plan)
+
+  // Being timed is no reason to refuse a calculation that the workers need.
+  if not missed.is_empty() and dependencies.has_timed(statements) {
+    plan = keep_names(script, import_name, names, is_timing: false)
+    missed = missed_by_workers(script, names, plan)
+  }
+
+  if not missed.is_empty() { fail Refused { problems: missed } }
+  plan
+}
+
+// Returns a plan in which each kept name stays. Keeping one that stays anyway must change nothing.
+// So an assignment is only pinned once it's been seen to wait, and one at a time, since those below
+// it may then stay too.
+fn keep_names(script: Script, import_name: Str, names: Names, is_timing: Bool) -> Plan {
+  proved require lists_setters(names.by_name, script.statements),
+    lists_uses(names.by_name, script.statements),
+    has_only_setters(names.by_name, script.statements)
+  claim if succeeds {
+    is_safe_order(script.statements, result.stays)
+      and shares_safely(script.statements, result)
+      and hides_nothing(script.statements, result)
+      and keeps_objects(script, result)
+      and keeps_classes(script, result)
+  }
+
+  claim if succeeds and is_timing { times_calculations(script, result.stays) }
+  claim if succeeds {
+    sets_kept_names(script, result.stays) and passes_no_kept_name(script, result)
+  }
+
+  claim if succeeds { can_move(script, import_name) }
+  claim if fails Refused { problems: listed } {
+    not listed.is_empty() and reports(script, import_name, listed)
+  }
+
+  statements = script.statements
+  var kept_assignments = List<Size>()
   loop {
-    invariant is_timing or (script.starts_workers and script.has_name_test)
     invariant every index in kept_assignments {
       index < statements.size and is_kept(script, statements[index])
     }
 
     steps = dependencies.steps(statements, names, kept_assignments, is_timing)
-    has_timed = steps.any(step => step.is_timed)
     plan = settle(script, names, steps, arrange_or_refuse(script, import_name, names, steps))
-    if first_left_waiting(script, plan.stays) is some(index) {
-      if kept_assignments.has(index) { panic("a kept assignment stays unless it's held back") }
-      kept_assignments.push(index)
-      continue
-    }
-
-    problems = missed_by_workers(script, names, plan)
-    if problems.is_empty() { return Plan { ..plan, kept_assignments } }
-    if not has_timed { fail Refused { problems } }
-
-    // Being timed is no reason to refuse a calculation that the workers need.
-    is_timing = false
-    kept_assignments.clear()
+    index = first_left_waiting(script, plan.stays) else return Plan { ..plan, kept_assignments }
+    if kept_assignments.has(index) { panic("a kept assignment stays unless it's held back") }
+    kept_assignments.push(index)
   }
 }
 
@@ -335,14 +360,8 @@ fn arrange_or_refuse(script: Script, import_name: Str, names: Names, steps: [Ste
   claim if succeeds {
     is_safe_order(script.statements, result)
       and schedule.postpones_timed(steps, result)
-      and reports(script, import_name, [])
-      and (every name in script.kept { is_set_outside_work(script.statements, name) })
-      and every statement in script.statements { not needs_top_level(statement) }
-  }
-
-  claim if succeeds {
-    keeps_own_name(script.statements)
-      and every found in script.imports { found.module != import_name }
+      and can_move(script, import_name)
+      and every name in script.kept { is_set_outside_work(script.statements, name) }
   }
 
   claim if fails Refused { problems: listed } {

@@ -1,6 +1,14 @@
 // Terms and lemmas that only the proofs of plan.stet use.
 part of plan
 
+// Whether nothing in the script itself calls for a refusal.
+spec fn can_move(script: Script, import_name: Str) -> Bool {
+  reports(script, import_name, [])
+    and keeps_own_name(script.statements)
+    and (every statement in script.statements { not needs_top_level(statement) })
+    and every found in script.imports { found.module != import_name }
+}
+
 spec fn differ_only_in_first_values(steps: [Step], before: [Step]) -> Bool {
   steps.size == before.size and every i, step in steps {
     step.has_effect == before[i].has_effect
