@@ -1,5 +1,5 @@
 // Works out what each statement does that another may depend on, for the schedule to go by.
-part reach, proofs/dependencies
+part dependencies/reach, proofs/dependencies
 
 import ./names { Name, Names, Setter }
 import ./python { Binding, Foreign, Kind, Statement, Use }
