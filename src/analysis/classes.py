@@ -3,7 +3,8 @@ import ast
 from collections import defaultdict
 
 from . import library
-from .variables import MODULE, spread
+from .links import reachable
+from .variables import MODULE
 
 # The steps from a value to a class are calling it and taking an item out of it. There have to be
 # few, or a function that calls itself would be followed forever.
@@ -78,7 +79,7 @@ def made_classes(variables, hooks):
     # A class that's in one variable only needs a second if that has the name that it was given.
     starts, own = [(call, ()) for call in calls], {variables.of(target) for target, _ in given}
     unstored = {p: after for p, after in followers.items() if p[0] not in own or CALL in p[1]}
-    new, reached = spread(starts, unstored), spread(starts, followers)
+    new, reached = reachable(starts, unstored.get), reachable(starts, followers.get)
 
     found, names = {}, set(map(given_name, calls))
     for target, value in given:

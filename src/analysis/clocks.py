@@ -7,9 +7,9 @@ import ast
 from collections import defaultdict
 
 from . import library
+from .links import reachable
 from .names import runs_after_its_call
 from .nodes import DEFINITIONS, FUNCTIONS, defaults
-from .variables import spread
 
 USE, RESULT = "use", "result"
 CLOCK = (None, USE)
@@ -36,7 +36,7 @@ class Clocks:
             for place, sources in self.links():
                 for source in sources:
                     followers[source].append(place)
-            self.readers = spread([CLOCK], followers)
+            self.readers = reachable([CLOCK], followers.get)
 
     def are_read_by(self, nodes, is_work):
         if not self.readers:

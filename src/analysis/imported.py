@@ -11,6 +11,7 @@ from stet import Foreign
 
 from . import library
 from .effects import has_capital, is_plain_target, is_standard
+from .links import reachable
 from .nodes import FUNCTIONS, walk_scope, without_attributes
 from .values import assignments, evaluated
 
@@ -71,21 +72,20 @@ class Imported:
 
     def follow_assignments(self):
         made_from = {}
-        pending = [(name, value) for name, values in self.held.items() for value in values]
+        starts = [(name, value) for name, values in self.held.items() for value in values]
         for names, source in assignments(self.module, self.tree):
             for part in self.parts([source]):
                 if isinstance(part, ast.Name):
                     made_from.setdefault(part.id, set()).update(names)
                 else:
-                    pending += [(name, part.attr) for name in names]
+                    starts += [(name, part.attr) for name in names]
 
-        seen = set()
-        while pending:
-            name, value = pair = pending.pop()
-            if pair not in seen:
-                seen.add(pair)
-                self.held.setdefault(name, set()).add(value)
-                pending += [(made, value) for made in made_from.get(name, [])]
+        def passed_on(pair):
+            name, value = pair
+            return [(made, value) for made in made_from.get(name, [])]
+
+        for name, value in reachable(starts, passed_on):
+            self.held.setdefault(name, set()).add(value)
 
     def changed_by(self, nodes, is_evaluating):
         """This takes in the functions that it defines. Text that's evaluated may change any."""
@@ -119,15 +119,9 @@ class Imported:
         return sorted(found)
 
     def parts(self, nodes):
-        """Yields the names, such as `a` or `a.B`, whose objects these may be or have inside."""
-        pending, seen = list(nodes), set()
-        while pending:
-            node = pending.pop()
-            if node not in seen:
-                seen.add(node)
-                pending += self.ingredients(node)
-                if isinstance(node, ast.Name) or self.is_imported_attribute(node):
-                    yield node
+        """Returns the names, such as `a` or `a.B`, whose objects these may be or have inside."""
+        found = reachable(nodes, self.ingredients)
+        return [n for n in found if isinstance(n, ast.Name) or self.is_imported_attribute(n)]
 
     def ingredients(self, node):
         """The parts whose objects may end up in its value."""

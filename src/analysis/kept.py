@@ -5,6 +5,7 @@ A value's traits are the methods by which using it may run the script's own code
 import ast
 
 from . import library
+from .links import reachable
 from .nodes import DEFINITIONS, FUNCTIONS, stored_names, walk_scope
 from .values import assignments, at_once, evaluated, is_operation
 
@@ -133,15 +134,17 @@ class Kept:
 
     def reach(self, nodes):
         """Returns every part of these nodes, and of the earlier ones that they may lead to."""
-        parts, seen = [], set()
-        while nodes:
-            found = [part for node in nodes for part in ast.walk(node)]
-            parts += found
-            names = names_in(found)
-            fresh = (self.setters.keys() if "eval" in names else names) - seen
-            seen |= fresh
-            nodes = {node for name in fresh for node in self.setters.get(name, [])}
-        return parts
+        return [found for found in reachable(nodes, self.links) if isinstance(found, ast.AST)]
+
+    def links(self, found):
+        """A node leads to its parts, and by way of a name's text to that name's setters."""
+        if isinstance(found, ast.Name):
+            return [found.id]
+        if isinstance(found, ast.AST):
+            return ast.iter_child_nodes(found)
+        if found == "eval":  # It may use any name.
+            return (node for nodes in self.setters.values() for node in nodes)
+        return self.setters.get(found)
 
     def made_by(self, parts):
         module = self.module

@@ -2,6 +2,7 @@
 import ast
 
 from .library import EXITS
+from .links import reachable
 from .nodes import FUNCTIONS, stored_names
 from .scopes import BUILTINS
 
@@ -45,42 +46,38 @@ class Probes:
         self.missing = self.find_missing()
         self.checked = self.find_checked()
 
-    def reach(self, nodes):
-        """Returns these nodes, and all the code that they may lead to."""
-        found, seen = [], set()
-        while nodes:
-            found += nodes
-            fresh = words(nodes) - seen
-            seen |= fresh
-            nodes = [node for word in fresh for node in self.sources.get(word, [])]
-        return found
+    def words_reached(self, nodes):
+        """Returns the words in these nodes, and in all the code that they may lead to."""
+        return reachable(words(nodes), lambda word: words(self.sources.get(word, [])))
 
     def find_missing(self):
         """The names that it may read before they're set, and carry on without."""
-        attempts = self.reach([s for n in self.nodes if catches_missing_name(n) for s in n.body])
+        attempts = [s for node in self.nodes if catches_missing_name(node) for s in node.body]
+        reached = self.words_reached(attempts)
+        attempts += [node for word in reached for node in self.sources.get(word, [])]
         called = [part.func for part in parts_of(attempts) if isinstance(part, ast.Call)]
         if {f.id for f in called if isinstance(f, ast.Name)} - self.module.names - BUILTINS:
             return self.module.names  # It was handed a function, which could be any.
-        return words(attempts)
+        return reached
 
     def find_checked(self):
         """The names whose values may decide whether it ends early."""
-        # Start from each way to end, and go outward, and from a function to where it's mentioned.
         parents = {child: node for node in self.nodes for child in ast.iter_child_nodes(node)}
-        mentions, pending = {}, []
+        mentions, endings = {}, []
         for node in self.nodes:
             if isinstance(node, (ast.Raise, ast.Assert)) or self.module.origin(node) in EXITS:
-                pending.append(node)
+                endings.append(node)
             elif isinstance(node, (ast.Name, ast.Attribute)):
                 mentions.setdefault(getattr(node, "id", None) or node.attr, []).append(node)
 
-        conditions, seen = [], set()
-        while pending:
-            node = pending.pop()
-            if node in seen:
-                continue
-            seen.add(node)
+        # Start from each way to end, and go outward, and from a function to where it's mentioned.
+        def outward(node):
+            if isinstance(node, FUNCTIONS):
+                return mentions.get(node.name)
+            return [parents[node]] if node in parents else []
 
+        conditions = []
+        for node in reachable(endings, outward):
             match node:
                 case ast.If(test) | ast.While(test) | ast.Assert(test) | ast.Match(test):
                     conditions.append(test)
@@ -88,9 +85,4 @@ class Probes:
                     conditions += arguments + keywords
                 case ast.ExceptHandler():
                     conditions += parents[node].body
-
-            if isinstance(node, FUNCTIONS):
-                pending += mentions.get(node.name, [])
-            elif node in parents:
-                pending.append(parents[node])
-        return words(self.reach(conditions))
+        return self.words_reached(conditions)

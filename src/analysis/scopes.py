@@ -3,6 +3,7 @@ import ast
 import builtins
 from dataclasses import dataclass, field
 
+from .links import reachable
 from .nodes import FUNCTIONS, walk_scope
 
 # The site module adds these, so an embedded Python may not have them.
@@ -93,12 +94,10 @@ class Module:
 
         # Even a function or an empty class can be given attributes. That only matters for one whose
         # attributes may be read, by its own name or through something that was made from it.
-        self.opened = set()
-        pending = [node.value for node in attributes]
-        while pending:
-            for name in held_names(pending.pop()):
-                self.opened.add(name)
-                pending += sources.pop(name, [])
+        starts = (name for node in attributes for name in held_names(node.value))
+        self.opened = reachable(
+            starts, lambda name: (n for node in sources.get(name, []) for n in held_names(node))
+        )
 
         # The names in other modules that the script sets, such as "sys.stdout".
         stored = [node for node in attributes if not isinstance(node.ctx, ast.Load)]

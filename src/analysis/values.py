@@ -2,6 +2,7 @@
 import ast
 
 from . import library
+from .links import reachable
 from .nodes import FUNCTIONS, annotations, defaults, stored_names
 
 KEEPERS = (ast.Constant, ast.Dict, ast.Lambda, ast.List, ast.Name, ast.Set, ast.Tuple)
@@ -80,20 +81,16 @@ class Traced:
         self.module = module
         self.is_source = is_source
 
-        pending, made_from = [], {}
+        starts, made_from = [], {}
         for names, value in assignments(module, tree):
             for part in at_once(module, value):
                 if is_source(part):
-                    pending += names
+                    starts += names
                 elif isinstance(part, ast.Name):
                     made_from.setdefault(part.id, []).extend(names)
 
         self.has_sources = any(map(is_source, at_once(module, tree)))
-        self.names = set()
-        while pending:
-            name = pending.pop()
-            self.names.add(name)
-            pending += made_from.pop(name, [])
+        self.names = reachable(starts, made_from.get)
 
     def is_in(self, node):
         return self.has_sources and any(

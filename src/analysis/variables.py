@@ -11,16 +11,6 @@ from .scopes import Scope, imported_names
 MODULE, MEMBER = "module", "member"
 
 
-def spread(starts, followers):
-    """Returns the starts, and all that may be reached from them."""
-    found, pending = set(starts), list(starts)
-    while pending:
-        fresh = set(followers.get(pending.pop(), [])) - found
-        found |= fresh
-        pending += fresh
-    return found
-
-
 class Variables:
     def __init__(self, module, tree):
         self.module = module
