@@ -1,5 +1,4 @@
 """The Python side of python.stet."""
-import ast
 import sys
 import threading
 import unicodedata
@@ -8,8 +7,9 @@ from contextlib import contextmanager
 from analysis import background
 from analysis.classes import made_classes
 from analysis.effects import Effects
+from analysis.module import Module
 from analysis.outline import Importer
-from analysis.scopes import Module, imported_neighbors
+from analysis.scopes import imported_neighbors
 from analysis.source import Source, check_compiles, python_errors
 from analysis.statements import statements
 from analysis.variables import Variables

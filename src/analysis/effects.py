@@ -20,7 +20,7 @@ from .values import Traced, at_once, containers, evaluated, is_operation
 
 
 def is_quiet_import(module, node):
-    if any(origin in module.patched for _, origin in imported_names(node)):
+    if any(origin in module.attributes.patched for _, origin in imported_names(node)):
         return False
     if isinstance(node, ast.ImportFrom):
         modules = ["" if node.level else node.module]

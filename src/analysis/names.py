@@ -227,7 +227,8 @@ class Names(ast.NodeVisitor):
 
     def visit_ClassDef(self, node):
         self.visit_all(node.decorator_list)
-        bases = [b if self.module.may_replace(b) else without_attributes(b) for b in node.bases]
+        may_replace = self.module.attributes.may_replace
+        bases = [base if may_replace(base) else without_attributes(base) for base in node.bases]
         self.hold_all([*bases, *(keyword.value for keyword in node.keywords)])
 
         scope = self.module.scope_of(node)

@@ -8,9 +8,10 @@ from .background import needs_main
 from .calls import Calls
 from .effects import Effects
 from .flow import Flow
+from .module import Module
 from .names import Names
 from .nodes import DEFINITIONS, compares_name, stored_names, walk_scope
-from .scopes import Module, imported_names, is_global
+from .scopes import imported_names, is_global
 from .signatures import reads_own_scope
 from .statements import makes_mutable, reflects
 from .values import at_once

@@ -98,9 +98,9 @@ def kind_if_kept(effects, kept, nodes):
 def makes_mutable(module, hooks, node):
     if isinstance(node, ast.ClassDef):
         has_attributes = any(isinstance(s, (ast.Assign, ast.AnnAssign)) for s in node.body)
-        return (has_attributes or node.name in module.opened) and not hooks.is_enum(node)
+        return (has_attributes or node.name in module.attributes.opened) and not hooks.is_enum(node)
     if isinstance(node, FUNCTIONS):
-        return node.name in module.opened
+        return node.name in module.attributes.opened
     if isinstance(node, ast.Call):
         return (
             module.origin(node.func) in library.CONTAINERS
