@@ -3,6 +3,7 @@ import ast
 from collections import defaultdict
 
 from .links import reachable
+from .origins import origin_of
 
 
 def held_names(nodes):
@@ -41,7 +42,7 @@ class Attributes:
         self.opened = reachable(owners, lambda name: held_names(sources[name]))
 
         # The names in other modules that the script sets, such as "sys.stdout".
-        self.patched = set(map(module.origin, stored))
+        self.patched = {origin_of(module, node) for node in stored}
 
         self.stored = {node.attr for node in stored if getattr(node.value, "id", None) != "self"}
         self.has_setattr = "setattr" in source.identifiers()

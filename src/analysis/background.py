@@ -3,6 +3,7 @@ import ast
 
 from .library import IMPORTERS
 from .nodes import FUNCTIONS, compares_name, is_bare_string
+from .origins import origin_of
 
 
 def imported_packages(module, node):
@@ -12,7 +13,7 @@ def imported_packages(module, node):
         case ast.ImportFrom(name, level=0):
             return {name.partition(".")[0]}
         case ast.Call(function, [ast.Constant(str(name)), *_]):
-            if module.origin(function) in IMPORTERS:
+            if origin_of(module, function) in IMPORTERS:
                 return {name.partition(".")[0]}
     return set()
 

@@ -4,6 +4,7 @@ import ast
 from stet import Parameter, Product
 
 from .nodes import FUNCTIONS, walk_scope
+from .origins import origin_of
 
 
 def required_by(function, skipped=0):
@@ -68,7 +69,7 @@ class Calls:
             case ast.Call(inner) | ast.Subscript(inner):
                 return self.word(inner)
         spelled = getattr(node, "id", None) or getattr(node, "attr", "")
-        return (self.module.origin(node) or spelled).rpartition(".")[2]
+        return (origin_of(self.module, node) or spelled).rpartition(".")[2]
 
     def add(self, node):
         match node:

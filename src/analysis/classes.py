@@ -4,6 +4,7 @@ from collections import defaultdict
 
 from . import library
 from .links import reachable
+from .origins import possible_origins
 from .variables import MODULE
 
 # The steps from a value to a class are calling it and taking an item out of it. There have to be
@@ -15,8 +16,8 @@ MAX_STEPS = 4
 def makes_class(variables, hooks, node):
     if not isinstance(node, ast.Call):
         return False
-    meanings = variables.meanings(node.func)
-    if meanings & library.CLASS_MAKERS:
+    origins = possible_origins(variables, node.func)
+    if origins & library.CLASS_MAKERS:
         return True
 
     # With just one argument, `type` and an enum only look something up.
@@ -25,8 +26,12 @@ def makes_class(variables, hooks, node):
         return False
     own = variables.values.get(variables.named.get(node.func), [])
     bases = [base for value in own for base in getattr(value, "bases", [])]
-    inherited = meanings.union(*map(variables.meanings, bases))
+    inherited = origins.union(*(possible_origins(variables, base) for base in bases))
     return bool(inherited & library.METACLASSES) or hooks.is_enum_base(node.func)
+
+
+def is_quiet_decorator(variables, node):
+    return not possible_origins(variables, node).isdisjoint(library.QUIET_DECORATORS)
 
 
 def sources(variables, node, steps):
@@ -37,7 +42,7 @@ def sources(variables, node, steps):
             return [(value, steps) for value in variables.values.get(node, [])]
         case ast.Name() | ast.Attribute():
             return [(variables.of(node), steps)]
-        case ast.Call(function, [given]) if variables.meanings(function) & library.QUIET_DECORATORS:
+        case ast.Call(function, [given]) if is_quiet_decorator(variables, function):
             return [(given, steps)]
         case ast.Call(function):
             return [(function, (CALL, *steps))]

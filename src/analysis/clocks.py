@@ -10,6 +10,7 @@ from . import library
 from .links import reachable
 from .names import runs_after_its_call
 from .nodes import DEFINITIONS, FUNCTIONS, defaults
+from .origins import possible_origins
 
 USE, RESULT = "use", "result"
 CLOCK = (None, USE)
@@ -55,14 +56,14 @@ class Clocks:
 
     def is_clock(self, node):
         if isinstance(node, ast.Call):
-            meanings = self.variables.meanings(node.func)
-            return any(library.TIME_POSITIONS.get(name) == len(node.args) for name in meanings)
-        return not self.variables.meanings(node).isdisjoint(library.CLOCKS)
+            origins = possible_origins(self.variables, node.func)
+            return any(library.TIME_POSITIONS.get(name) == len(node.args) for name in origins)
+        return not possible_origins(self.variables, node).isdisjoint(library.CLOCKS)
 
     def is_property(self, node):
         members = self.variables.values.get(self.variables.of(node), [])
         decorators = (d for member in members for d in getattr(member, "decorator_list", []))
-        return any("property" in self.variables.meanings(decorator) for decorator in decorators)
+        return any("property" in possible_origins(self.variables, d) for d in decorators)
 
     def links(self):
         """Yields each place, with those that it leads to."""
@@ -97,7 +98,7 @@ class Clocks:
         if self.is_clock(node):
             return [CLOCK]
         if isinstance(node, ast.Attribute):
-            is_own = not is_special(node.attr) and not self.variables.meanings(node)
+            is_own = not is_special(node.attr) and not possible_origins(self.variables, node)
             return [(self.variables.of(node), USE)] if is_own else []
         return [(self.variables.of(node), USE)] if isinstance(node, ast.Name) else []
 
@@ -129,7 +130,7 @@ class Clocks:
                     pass
                 case ast.Name() | ast.Lambda() if is_stored:
                     pass
-                case ast.Attribute() if is_stored and self.variables.meanings(node):
+                case ast.Attribute() if is_stored and possible_origins(self.variables, node):
                     pass
                 case ast.List() | ast.Tuple() | ast.Dict():
                     found += self.run_by(ast.iter_child_nodes(node), is_stored)

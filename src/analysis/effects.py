@@ -15,6 +15,7 @@ from .nodes import (
     walk_scope,
     without_attributes,
 )
+from .origins import origin_of
 from .scopes import BUILTINS, imported_names
 from .values import Traced, at_once, containers, evaluated, is_operation
 
@@ -122,7 +123,7 @@ class Effects:
         if is_enum or self.hooks.on_subclass:
             yield from self.hooks.own_bases(node)
         yield from self.in_types(node.bases)
-        yield from (k for k in node.keywords if self.module.origin(k.value) != "abc.ABCMeta")
+        yield from (k for k in node.keywords if origin_of(self.module, k.value) != "abc.ABCMeta")
         yield from self.in_statements(node.body)
         yield from (p for s in node.body for p in walk_scope(s) if isinstance(p, ast.Global))
         yield from self.hooks.calls_of(self.module.scope_of(node).locals, node)
@@ -142,7 +143,7 @@ class Effects:
             yield from self.in_expression(node, is_used_up)
 
     def in_expression(self, node, is_used_up=False):
-        if origin := self.module.origin(node):
+        if origin := origin_of(self.module, node):
             yield from [node] if may_vary(origin) else ()
         elif self.hooks.may_run_in(node) or self.kept.may_run_in(node):
             yield node
@@ -163,7 +164,7 @@ class Effects:
 
     def is_foreign(self, node):
         """Whether it may be a module, or an object that belongs to another module."""
-        if origin := self.module.origin(node):
+        if origin := origin_of(self.module, node):
             is_shared = origin in self.module.modules or origin in library.SINGLETONS
             return is_shared or not is_standard(origin)
         name = node.id if isinstance(node, ast.Name) else None
@@ -180,7 +181,7 @@ class Effects:
         return not is_steady and self.foreign.is_in(node.value)
 
     def in_call(self, node, is_used_up):
-        origin = self.module.origin(node.func) or ""
+        origin = origin_of(self.module, node.func) or ""
         method = None
         if not origin and isinstance(node.func, ast.Attribute):
             receiver = without_attributes(node.func)
@@ -210,7 +211,7 @@ class Effects:
                 return False
             node, calls = node.func, 2
 
-        if origin := self.module.origin(node):
+        if origin := origin_of(self.module, node):
             return origin in library.QUIET_DECORATORS
         if isinstance(node, ast.Attribute):
             return node.attr in ("deleter", "getter", "setter")
@@ -230,7 +231,7 @@ class Effects:
                 return (
                     returned == inner.name
                     and not defaults(inner.args)
-                    and all(self.module.origin(w) == "functools.wraps" for w in wrappers)
+                    and all(origin_of(self.module, w) == "functools.wraps" for w in wrappers)
                     and self.only_wraps(inner, calls - 1)
                 )
         return False
@@ -245,7 +246,7 @@ class Effects:
             return True
         if isinstance(node, ast.Name):
             return node.id in own or node.id in self.module.names or node.id in BUILTINS
-        if isinstance(node, ast.Attribute) and (origin := self.module.origin(node)):
+        if isinstance(node, ast.Attribute) and (origin := origin_of(self.module, node)):
             return (
                 has_capital(origin)
                 or origin.partition(".")[0] in library.CONSTANT_MODULES

@@ -4,6 +4,7 @@ import ast
 from . import library
 from .flow import Flow
 from .nodes import FUNCTIONS, IMPORTS, annotations, defaults, without_attributes
+from .origins import origin_of
 from .scopes import BUILTINS
 
 
@@ -95,10 +96,10 @@ class Failures:
         """Python's own ways to write a type, such as `list[int] | None`, aren't calculations."""
         match node:
             case ast.Attribute():
-                is_known = self.module.origin(node) in library.TYPES_AND_DECORATORS
+                is_known = origin_of(self.module, node) in library.TYPES_AND_DECORATORS
                 return is_known and self.is_value(without_attributes(node), names)
-            case ast.Subscript(generic, item) if self.module.origin(generic) in library.GENERICS:
-                return self.is_type(generic, names) and self.is_type(item, names)
+            case ast.Subscript(outer, item) if origin_of(self.module, outer) in library.GENERICS:
+                return self.is_type(outer, names) and self.is_type(item, names)
             case ast.BinOp(left, ast.BitOr(), right):
                 sides = [side for side in (left, right) if not is_none(side)]
                 return all(not is_key(side) and self.is_type(side, names) for side in sides)

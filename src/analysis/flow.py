@@ -3,6 +3,7 @@ import ast
 
 from .library import EXITS
 from .nodes import DEFINITIONS, IMPORTS
+from .origins import origin_of
 from .scopes import imported_names
 
 
@@ -70,7 +71,7 @@ class Flow:
                 return None
             case ast.Continue() | ast.Raise():
                 return None
-            case ast.Expr(ast.Call(function)) if self.module.origin(function) in EXITS:
+            case ast.Expr(ast.Call(function)) if origin_of(self.module, function) in EXITS:
                 return None
             case _ if isinstance(node, DEFINITIONS):
                 return self.adding(state, {node.name})
@@ -93,7 +94,7 @@ class Flow:
 
         # Anything but a file might swallow an exception, and so skip the rest of the block.
         opened = [getattr(item.context_expr, "func", None) for item in node.items]
-        return finished if all(self.module.origin(f) == "open" for f in opened) else state
+        return finished if all(origin_of(self.module, f) == "open" for f in opened) else state
 
     def try_block(self, node, state):
         ends = [self.block(node.body + node.orelse, state)]

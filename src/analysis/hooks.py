@@ -3,6 +3,7 @@ import ast
 
 from . import library
 from .nodes import FUNCTIONS, stored_names
+from .origins import origin_of
 from .values import Traced, at_once, is_operation
 
 COMPREHENSIONS = (ast.DictComp, ast.GeneratorExp, ast.ListComp, ast.SetComp)
@@ -35,7 +36,7 @@ class Hooks:
         self.hooked = Traced(module, tree, self.is_hooked)
 
     def is_enum_base(self, node):
-        if origin := self.module.origin(node):
+        if origin := origin_of(self.module, node):
             return origin.startswith("enum.")
         name = getattr(node, "id", None)
         return name in (self.enum_names if name in self.module.names else library.ENUMS)
@@ -48,7 +49,7 @@ class Hooks:
 
     def has_metaclass(self, node):
         found = [keyword.value for keyword in node.keywords if keyword.arg == "metaclass"]
-        return any(self.module.origin(value) != "abc.ABCMeta" for value in found)
+        return any(origin_of(self.module, value) != "abc.ABCMeta" for value in found)
 
     def has_special_member(self, node):
         names = self.module.scope_of(node).locals - {"__init__"}
@@ -58,7 +59,7 @@ class Hooks:
     def is_hooked(self, node):
         """Whether it makes an object that can run such code, and that a constant could use."""
         if isinstance(node, ast.Call):
-            return self.module.origin(node.func) == "collections.defaultdict"
+            return origin_of(self.module, node.func) == "collections.defaultdict"
         if not isinstance(node, ast.ClassDef):
             return False
         if self.has_metaclass(node) or "__class_getitem__" in self.module.scope_of(node).locals:

@@ -13,6 +13,7 @@ from . import library
 from .effects import has_capital, is_plain_target, is_standard
 from .links import reachable
 from .nodes import FUNCTIONS, walk_scope, without_attributes
+from .origins import origin_of, origins_with_stars, possible_origins
 from .values import assignments, evaluated
 
 
@@ -107,10 +108,11 @@ class Imported:
         return foreign(named, has_loggers=any(map(self.fetches_logger, parts)))
 
     def configures_logging(self, node):
-        return not self.variables.meanings(node).isdisjoint(library.LOGGING_CONFIGURERS)
+        return not possible_origins(self.variables, node).isdisjoint(library.LOGGING_CONFIGURERS)
 
     def fetches_logger(self, node):
-        return isinstance(node, ast.Call) and self.module.origin(node.func) == "logging.getLogger"
+        is_call = isinstance(node, ast.Call)
+        return is_call and origin_of(self.module, node.func) == "logging.getLogger"
 
     def values(self, nodes):
         found = set()
@@ -139,7 +141,7 @@ class Imported:
     def is_imported_attribute(self, node):
         if not isinstance(node, ast.Attribute) or not has_capital(node.attr):
             return False
-        if origin := self.module.origin(node):
+        if origin := origin_of(self.module, node):
             return not is_standard(origin)
         is_local = getattr(without_attributes(node), "id", None) not in self.module.names
         return is_local or self.foreign.is_in(node.value)
@@ -165,14 +167,12 @@ class Imported:
 
     def given_to(self, call):
         """A method is given its object too, and a variable may hold such a method."""
-        callee = getattr(call.func, "value", None) if self.module.origin(call.func) else call.func
+        is_known = origin_of(self.module, call.func)
+        callee = getattr(call.func, "value", None) if is_known else call.func
         return [*filter(None, [callee]), *call.args, *call.keywords]
 
     def calls_one_of(self, call, origins):
-        name = getattr(call.func, "id", None)
-        stars = [] if name in self.module.names else self.module.imports.get("*", [])
-        meanings = {self.module.origin(call.func), *(f"{star[:-1]}{name}" for star in stars)}
-        return not meanings.isdisjoint(origins)
+        return not origins_with_stars(self.module, call.func).isdisjoint(origins)
 
     def only_looks(self, call):
         """Whether it changes nothing that it's given, and returns no part of that."""

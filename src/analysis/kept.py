@@ -7,6 +7,7 @@ import ast
 from . import library
 from .links import reachable
 from .nodes import DEFINITIONS, FUNCTIONS, stored_names, walk_scope
+from .origins import origin_of
 from .values import assignments, at_once, evaluated, is_operation
 
 OUTSIDE = "(outside)"  # It may belong to another module, or stand for a file.
@@ -32,14 +33,14 @@ def used_up_by(module, node):
         case ast.Call(ast.Attribute(attr=name), arguments) if name in library.CONSUMING_METHODS:
             return arguments
         case ast.Call(function, arguments):
-            is_known = module.origin(function) in library.CONSUMERS | library.CONTAINERS
+            is_known = origin_of(module, function) in library.CONSUMERS | library.CONTAINERS
             return arguments if is_known or makes_iterator(module, node) else []
     return []
 
 
 def makes_iterator(module, node):
     if isinstance(node, ast.Call):
-        origin = module.origin(node.func) or ""
+        origin = origin_of(module, node.func) or ""
         return origin in library.LAZY_CALLS or origin.startswith("itertools.")
     return isinstance(node, (ast.GeneratorExp, ast.Yield, ast.YieldFrom))
 
@@ -66,7 +67,7 @@ def may_call(module, node, method):
             return method == name or method in library.ATTRIBUTE_METHODS
         case ast.Subscript():
             return method in library.SUBSCRIPT_METHODS
-        case ast.Call(function) if module.origin(function) == "len":
+        case ast.Call(function) if origin_of(module, function) == "len":
             return method == "__len__"
         case ast.BinOp(op=operator) if word := library.OPERATORS.get(type(operator).__name__):
             return method in (f"__{word}__", f"__r{word}__", "__index__")
@@ -155,7 +156,7 @@ class Kept:
                 yield from ["__init_subclass__"] if self.hooks.on_subclass else ()
             elif makes_iterator(module, part) and part not in used_up:
                 yield "__next__"
-            elif module.origin(part) == "collections.defaultdict":
+            elif origin_of(module, part) == "collections.defaultdict":
                 yield "__missing__"
 
         names = names_in(parts)
@@ -170,7 +171,7 @@ class Kept:
             return set()
         parts = list(at_once(self.module, node))
         calls = (part for part in parts if isinstance(part, ast.Call))
-        plain = [call for call in calls if self.module.origin(call.func) in library.ONLOOKERS]
+        plain = [call for call in calls if origin_of(self.module, call.func) in library.ONLOOKERS]
         names = names_in(set(parts).difference(*map(ast.walk, plain)))
         return {trait for name in names for trait in self.traits.get(name, [])}
 

@@ -74,15 +74,3 @@ class Module:
     def is_predefined(self, name):
         is_special = name.startswith("__") and name.endswith("__")
         return is_special or name in BUILTINS or "*" in self.imports
-
-    def origin(self, node):
-        """Returns a name such as "len" or "math.pi" for what's built in or imported, or None."""
-        if isinstance(node, ast.Attribute):
-            parent = self.origin(node.value)
-            return parent and f"{parent}.{node.attr}".removeprefix("builtins.")
-        if not isinstance(node, ast.Name) or node.id in self.assigned:
-            return None
-        if node.id in self.imports:
-            origin, *others = self.imports[node.id]
-            return None if others else origin.removeprefix("builtins.")
-        return node.id if node.id in BUILTINS else None

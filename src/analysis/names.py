@@ -15,6 +15,7 @@ from .nodes import (
     walk_scope,
     without_attributes,
 )
+from .origins import origin_of
 from .scopes import Scope, imported_names, is_global
 from .signatures import arguments_of
 
@@ -89,7 +90,7 @@ class Names(ast.NodeVisitor):
 
     def use(self, node, access, call=None):
         """Visits an expression, where `access` is what's done with it if it's just a name."""
-        if self.module.origin(node) in library.EVALUATORS:
+        if origin_of(self.module, node) in library.EVALUATORS:
             self.evaluate(node)
 
         if isinstance(node, (ast.Attribute, ast.Subscript)):
@@ -146,7 +147,7 @@ class Names(ast.NodeVisitor):
     visit_Subscript = visit_Attribute
 
     def visit_Call(self, node):
-        origin = self.module.origin(node.func)
+        origin = origin_of(self.module, node.func)
         method = node.func.attr if isinstance(node.func, ast.Attribute) else None
         access = Access.changes if method in library.CHANGING_METHODS else Access.calls
         self.use(node.func, access, self.describe_call(node))

@@ -11,6 +11,7 @@ from .flow import Flow
 from .module import Module
 from .names import Names
 from .nodes import DEFINITIONS, compares_name, stored_names, walk_scope
+from .origins import origin_of
 from .scopes import imported_names, is_global
 from .signatures import reads_own_scope
 from .statements import makes_mutable, reflects
@@ -120,7 +121,7 @@ class Needs(Names):
 
     def is_input(self, node, access):
         if not isinstance(node, ast.Name):
-            return self.module.origin(node) == "input"
+            return origin_of(self.module, node) == "input"
         if node.id != "input" or not is_global(self.scopes, node.id):
             return False
         if self.timing == Timing.now:

@@ -4,6 +4,7 @@ import ast
 from .library import EXITS
 from .links import reachable
 from .nodes import FUNCTIONS, stored_names
+from .origins import origin_of
 from .scopes import BUILTINS
 
 CATCHERS = {"BaseException", "Exception", "NameError"}
@@ -65,7 +66,7 @@ class Probes:
         parents = {child: node for node in self.nodes for child in ast.iter_child_nodes(node)}
         mentions, endings = {}, []
         for node in self.nodes:
-            if isinstance(node, (ast.Raise, ast.Assert)) or self.module.origin(node) in EXITS:
+            if isinstance(node, (ast.Raise, ast.Assert)) or origin_of(self.module, node) in EXITS:
                 endings.append(node)
             elif isinstance(node, (ast.Name, ast.Attribute)):
                 mentions.setdefault(getattr(node, "id", None) or node.attr, []).append(node)

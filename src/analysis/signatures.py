@@ -5,6 +5,7 @@ from stet import Arguments, Passing, Shape, Signature
 
 from .library import SCOPE_READERS
 from .nodes import annotations, defaults
+from .origins import origin_of
 
 
 def shape_of(source, module, nodes):
@@ -30,7 +31,7 @@ def has_plain_header(function):
 
 def reads_own_scope(module, node):
     has_no_arguments = isinstance(node, ast.Call) and not node.args
-    return has_no_arguments and module.origin(node.func) in SCOPE_READERS
+    return has_no_arguments and origin_of(module, node.func) in SCOPE_READERS
 
 
 def lists_its_locals(module, function):

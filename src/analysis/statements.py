@@ -12,6 +12,7 @@ from .flow import Flow, target_names
 from .imported import Imported
 from .names import Names
 from .nodes import DEFINITIONS, FUNCTIONS, IMPORTS, compares_name, is_bare_string, walk_scope
+from .origins import origin_of
 from .probes import Probes
 from .signatures import reads_own_scope, shape_of
 from .values import evaluated, is_operation
@@ -103,7 +104,7 @@ def makes_mutable(module, hooks, node):
         return node.name in module.attributes.opened
     if isinstance(node, ast.Call):
         return (
-            module.origin(node.func) in library.CONTAINERS
+            origin_of(module, node.func) in library.CONTAINERS
             or getattr(node.func, "attr", None) in library.CONTAINER_METHODS
         )
     return isinstance(node, (*CONTAINERS, ast.Starred))
@@ -116,8 +117,8 @@ def reflects(module, node):
         case ast.Attribute(attr=name) if name in library.REFLECTING_ATTRIBUTES:
             return True
         case ast.Call(function, [ast.Name("__name__") | ast.Constant("__main__"), *_]):
-            return module.origin(function) in library.IMPORTERS
-    return module.origin(node) in library.REFLECTORS
+            return origin_of(module, function) in library.IMPORTERS
+    return origin_of(module, node) in library.REFLECTORS
 
 
 def reflections(module, node):
@@ -128,7 +129,7 @@ def reflections(module, node):
 def is_plain_exit(module, node):
     match node:
         case ast.Expr(ast.Call(function)):
-            return module.origin(function) in library.PLAIN_EXITS
+            return origin_of(module, function) in library.PLAIN_EXITS
     return False
 
 

@@ -4,6 +4,7 @@ import ast
 from . import library
 from .links import reachable
 from .nodes import FUNCTIONS, annotations, defaults, stored_names
+from .origins import origin_of
 
 KEEPERS = (ast.Constant, ast.Dict, ast.Lambda, ast.List, ast.Name, ast.Set, ast.Tuple)
 
@@ -18,7 +19,7 @@ def at_once(module, node):
             pending += part.decorator_list + defaults(part.args) + annotations(part)
         elif isinstance(part, ast.Lambda):
             pending += defaults(part.args)
-        elif not module.origin(part):
+        elif not origin_of(module, part):
             pending += ast.iter_child_nodes(part)
 
 
@@ -52,7 +53,9 @@ def is_operation(module, node):
     """Whether it does more with its operands than keep them."""
     if isinstance(node, ast.Assign):
         return any(isinstance(target, (ast.Tuple, ast.List)) for target in node.targets)
-    return isinstance(node, ast.expr) and not isinstance(node, KEEPERS) and not module.origin(node)
+    if not isinstance(node, ast.expr) or isinstance(node, KEEPERS):
+        return False
+    return not origin_of(module, node)
 
 
 def containers(module, node):
@@ -63,7 +66,7 @@ def containers(module, node):
         case ast.comprehension(_, value) | ast.Assign([*_, ast.Tuple() | ast.List()], value):
             return [value]
         case ast.Call(function, arguments, keywords):
-            is_blind = module.origin(function) in library.BLIND_CALLS
+            is_blind = origin_of(module, function) in library.BLIND_CALLS
             return [] if is_blind else arguments + keywords
         case ast.Dict(keys, values):
             return [value for key, value in zip(keys, values) if key is None]

@@ -6,6 +6,7 @@ import ast
 from collections import defaultdict
 
 from .nodes import DEFINITIONS, IMPORTS, parameters, stored_names
+from .origins import possible_origins
 from .scopes import Scope, imported_names
 
 MODULE, MEMBER = "module", "member"
@@ -26,21 +27,14 @@ class Variables:
             self.values[self.of(target)].append(value)
         for variable, values in self.values.items():
             if len(values) == 1:  # It may be another name for something that's imported.
-                self.origins[variable] |= self.meanings(values[0])
+                self.origins[variable] |= possible_origins(self, values[0])
 
     def of(self, node):
         return (MEMBER, node.attr) if isinstance(node, ast.Attribute) else self.named[node]
 
-    def meanings(self, node):
-        """Like Module.origin, but gives each that it may have, even by way of an `import *`."""
-        if isinstance(node, ast.Attribute):
-            parents = self.meanings(node.value)
-            return {f"{parent}.{node.attr}".removeprefix("builtins.") for parent in parents}
-        if not isinstance(node, ast.Name):
-            return set()
-        if self.of(node)[0] != MODULE or node.id in self.module.names:
-            return self.origins[self.of(node)]
-        return {node.id, *(f"{star[:-1]}{node.id}" for star in self.module.imports.get("*", []))}
+    def is_own(self, name):
+        """Whether the script itself sets or imports this name, in the scope that it's read from."""
+        return self.of(name)[0] != MODULE or name.id in self.module.names
 
     def find(self, name, scopes, is_set):
         for owner, scope in reversed(scopes):
