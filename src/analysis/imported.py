@@ -2,19 +2,17 @@
 
 Those modules aren't read, so any of their values may be a list. Each goes by the name that it has
 in its module, which is the same in `cards.CARDS` and `from cards import CARDS as deck`. The
-standard library's are left out, apart from its loggers.
+standard library's are left out.
 """
 import ast
 from functools import cached_property
-
-from stet import Foreign
 
 from . import library
 from .effects import has_capital, is_plain_target, is_standard
 from .links import reachable
 from .nodes import FUNCTIONS, walk_scope, without_attributes
-from .origins import origin_of, origins_with_stars, possible_origins
-from .values import assignments, evaluated
+from .origins import origin_of, origins_with_stars
+from .values import assignments
 
 
 def operands(node):
@@ -40,18 +38,12 @@ def is_read(node):
     return isinstance(node, ast.expr) and not isinstance(getattr(node, "ctx", None), ast.Store)
 
 
-def foreign(names, has_loggers):
-    return [Foreign.named(name) for name in names] + ([Foreign.loggers] if has_loggers else [])
-
-
 class Imported:
-    def __init__(self, module, tree, effects, variables):
+    def __init__(self, module, tree, effects):
         self.module = module
-        self.variables = variables
         self.tree = tree
         self.foreign = effects.foreign
         self.has_any = not all(is_standard(o) for found in module.imports.values() for o in found)
-        self.has_logging = any(o.startswith("logging") for f in module.imports.values() for o in f)
 
         # For each of the script's names, the imported values that it may be, or have inside it.
         self.held = {name: {name} for name in effects.starred}
@@ -90,29 +82,14 @@ class Imported:
 
     def changed_by(self, nodes, is_evaluating):
         """This takes in the functions that it defines. Text that's evaluated may change any."""
-        parts = (part for node in nodes for part in ast.walk(node))
-        is_configuring = self.has_logging and any(map(self.configures_logging, parts))
-        named = self.changed_names(nodes, is_evaluating) if self.has_any else []
-        return foreign(named, has_loggers=is_configuring)
-
-    def changed_names(self, nodes, is_evaluating):
+        if not self.has_any:
+            return []
         if is_evaluating:
             return self.everything
         return self.values(v for n in nodes for part in ast.walk(n) for v in self.exposed(part))
 
-    def operands_of(self, nodes):
-        if not self.has_any and not self.has_logging:
-            return []
-        parts = [part for node in nodes for part in evaluated(self.module, node)]
-        named = self.values(o for part in parts for o in operands(part)) if self.has_any else []
-        return foreign(named, has_loggers=any(map(self.fetches_logger, parts)))
-
-    def configures_logging(self, node):
-        return not possible_origins(self.variables, node).isdisjoint(library.LOGGING_CONFIGURERS)
-
-    def fetches_logger(self, node):
-        is_call = isinstance(node, ast.Call)
-        return is_call and origin_of(self.module, node.func) == "logging.getLogger"
+    def operands_in(self, parts):
+        return self.values(o for part in parts for o in operands(part)) if self.has_any else []
 
     def values(self, nodes):
         found = set()

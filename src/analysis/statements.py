@@ -2,7 +2,7 @@
 import ast
 import re
 
-from stet import Access, Excerpt, Kind, Statement
+from stet import Access, Excerpt, Foreign, Kind, Statement
 
 from . import library
 from .background import unguarded
@@ -10,6 +10,7 @@ from .clocks import Clocks
 from .failures import Failures
 from .flow import Flow, target_names
 from .imported import Imported
+from .loggers import Loggers
 from .names import Names
 from .nodes import DEFINITIONS, FUNCTIONS, IMPORTS, compares_name, is_bare_string, walk_scope
 from .origins import origin_of
@@ -133,53 +134,83 @@ def is_plain_exit(module, node):
     return False
 
 
-def describe(source, module, kept, effects, probes, imported, failures, clocks, group):
-    def excerpts(found):
-        return [Excerpt(node.lineno, source.excerpt(node)) for node in dict.fromkeys(found)]
-
-    def first_excerpt(found):
-        return next(iter(excerpts(found)), None)
-
-    nodes = [node for node in group if not is_bare_string(node)] or group
-    parts = [part for node in nodes for part in walk_scope(node)]
-    flow = Flow(module, nodes[0].body if is_guard(nodes[0]) else nodes)
-    names = Names(source, module, flow, probes, nodes)
-    is_evaluating = any(use.access == Access.evaluates for use in names.uses)
-    kind = kind_if_kept(effects, kept, nodes)
-    return Statement(
-        first_line=source.first_line(group[0]),
-        line=nodes[0].lineno,
-        last_line=source.last_line(group[-1]),
-        kind=kind,
-        shape=shape_of(source, module, nodes),
-        effects=excerpts(effects.in_statements(nodes)),
-        reflection=first_excerpt(part for node in nodes for part in reflections(module, node)),
-        annotation=first_excerpt(
-            effects.in_types(part.annotation for part in parts if isinstance(part, ast.AnnAssign))
-        ),
-        has_star=any(map(is_star_import, parts)),
-        is_mutable=any(makes_mutable(module, effects.hooks, part) for part in parts),
-        looks_outside=any(map(effects.looks_outside, nodes)),
-        calculates=any(is_operation(module, part) for n in nodes for part in evaluated(module, n)),
-        may_fail=failures.may_fail(nodes, flow),
-        exits=any(is_plain_exit(module, node) for node in nodes),
-        measures=clocks.are_read_by(nodes, is_work=kind in RUNNING_KINDS),
-        changed_imports=imported.changed_by(nodes, is_evaluating),
-        imported_operands=imported.operands_of(nodes),
-        unguarded_line=next((node.lineno for node in unguarded(nodes)), None),
-        guard_size=guard_size(source, nodes[0]),
-        bindings=list(names.bindings.values()),
-        uses=names.uses,
-    )
+def foreign(names, has_loggers):
+    return [Foreign.named(name) for name in names] + ([Foreign.loggers] if has_loggers else [])
 
 
-def statements(source, module, effects, variables, kept):
-    for node in source.tree.body if kept else ():
+class Describer:
+    """It has to be given the statements in order."""
+
+    def __init__(self, source, module, effects, variables, kept):
+        self.source = source
+        self.module = module
+        self.effects = effects
+        self.kept = kept
+        self.probes = Probes(module, source.tree)
+        self.imported = Imported(module, source.tree, effects)
+        self.loggers = Loggers(module, variables)
+        self.failures = Failures(module)
+        self.clocks = Clocks(variables, effects)
+
+    def describe(self, group):
+        source, module, effects = self.source, self.module, self.effects
+        nodes = [node for node in group if not is_bare_string(node)] or group
+        parts = [part for node in nodes for part in walk_scope(node)]
+        running = [part for node in nodes for part in evaluated(module, node)]
+        annotations = (part.annotation for part in parts if isinstance(part, ast.AnnAssign))
+        flow = Flow(module, nodes[0].body if is_guard(nodes[0]) else nodes)
+        names = Names(source, module, flow, self.probes, nodes)
+        kind = kind_if_kept(effects, self.kept, nodes)
+        return Statement(
+            first_line=source.first_line(group[0]),
+            line=nodes[0].lineno,
+            last_line=source.last_line(group[-1]),
+            kind=kind,
+            shape=shape_of(source, module, nodes),
+            effects=self.excerpts(effects.in_statements(nodes)),
+            reflection=self.first_excerpt(p for node in nodes for p in reflections(module, node)),
+            annotation=self.first_excerpt(effects.in_types(annotations)),
+            has_star=any(map(is_star_import, parts)),
+            is_mutable=any(makes_mutable(module, effects.hooks, part) for part in parts),
+            looks_outside=any(map(effects.looks_outside, nodes)),
+            calculates=any(is_operation(module, part) for part in running),
+            may_fail=self.failures.may_fail(nodes, flow),
+            exits=any(is_plain_exit(module, node) for node in nodes),
+            measures=self.clocks.are_read_by(nodes, is_work=kind in RUNNING_KINDS),
+            changed_imports=self.foreign_changes(nodes, names.uses),
+            imported_operands=self.foreign_inputs(running),
+            unguarded_line=next((node.lineno for node in unguarded(nodes)), None),
+            guard_size=guard_size(source, nodes[0]),
+            bindings=list(names.bindings.values()),
+            uses=names.uses,
+        )
+
+    def foreign_changes(self, nodes, uses):
+        is_evaluating = any(use.access == Access.evaluates for use in uses)
+        changed = self.imported.changed_by(nodes, is_evaluating)
+        return foreign(changed, has_loggers=self.loggers.are_configured_by(nodes))
+
+    def foreign_inputs(self, running):
+        operands = self.imported.operands_in(running)
+        return foreign(operands, has_loggers=self.loggers.are_fetched_by(running))
+
+    def excerpts(self, nodes):
+        return [Excerpt(node.lineno, self.source.excerpt(node)) for node in dict.fromkeys(nodes)]
+
+    def first_excerpt(self, nodes):
+        return next(iter(self.excerpts(nodes)), None)
+
+
+def follow_kept_values(tree, effects, kept):
+    """This has to come first, since using a kept value may be an effect."""
+    for node in tree.body:
         effects.kept.follow(node, has_effects=any(effects.in_statements([node])))
         if kind_if_kept(effects, kept, [node]) == Kind.kept_work:
             effects.kept.keep(node)
 
-    probes = Probes(module, source.tree)
-    imported = Imported(module, source.tree, effects, variables)
-    finders = effects, probes, imported, Failures(module), Clocks(variables, effects)
-    return [describe(source, module, kept, *finders, group) for group in groups(source)]
+
+def statements(source, module, effects, variables, kept):
+    if kept:
+        follow_kept_values(source.tree, effects, kept)
+    describer = Describer(source, module, effects, variables, kept)
+    return [describer.describe(group) for group in groups(source)]
