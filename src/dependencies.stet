@@ -263,33 +263,33 @@ fn mark_outside(edit step: Step, statement: Statement) {
 // An effect may change something of another module's, and any other statement may depend on it.
 fn mark_foreign(edit step: Step, statement: Statement, reached_changes: [Foreign]) {
   proved require step.has_effect == may_act(statement)
-  claim extends(step, old step) and marks_imports(step, statement)
+  claim extends(step, old step) and marks_foreign(step, statement)
 
   if step.has_effect {
-    mark_changed_imports(edit step, reached_changes)
-    mark_changed_imports(edit step, statement.changed_imports)
+    mark_foreign_changes(edit step, reached_changes)
+    mark_foreign_changes(edit step, statement.foreign_changes)
   } else {
-    mark_imported_operands(edit step, statement.imported_operands)
+    mark_foreign_inputs(edit step, statement.foreign_inputs)
   }
 }
 
-fn mark_changed_imports(edit step: Step, changed: [Foreign]) {
+fn mark_foreign_changes(edit step: Step, changed: [Foreign]) {
   claim extends(step, old step)
-  claim every value in changed { step.leaves.has(:changed_import(value)) }
+  claim every value in changed { step.leaves.has(:changed_foreign(value)) }
 
   for value in changed {
-    step.leaves.push(:changed_import(value))
-    step.minds.push(:used_import(value))
+    step.leaves.push(:changed_foreign(value))
+    step.minds.push(:used_foreign(value))
   }
 }
 
-fn mark_imported_operands(edit step: Step, operands: [Foreign]) {
+fn mark_foreign_inputs(edit step: Step, inputs: [Foreign]) {
   claim extends(step, old step)
-  claim every value in operands { step.minds.has(:changed_import(value)) }
+  claim every value in inputs { step.minds.has(:changed_foreign(value)) }
 
-  for value in operands {
-    step.minds.push(:changed_import(value))
-    step.leaves.push(:used_import(value))
+  for value in inputs {
+    step.minds.push(:changed_foreign(value))
+    step.leaves.push(:used_foreign(value))
   }
 }
 

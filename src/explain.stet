@@ -122,14 +122,15 @@ fn describe_obstacle(statements: [Statement], obstacle: Obstacle) -> Text {
     some(:outside) if definition.effects.is_empty() =>
       "{subject} looks inside a value from another module as soon as it's defined, but that may be "
         + "changed by line {line}, {wait}. {move_up}"
-    some(:changed_import(:loggers)) =>
+    some(:changed_foreign(:loggers)) =>
       "{subject} fetches a logger as soon as it's defined, but logging may be configured by line "
         + "{line}, {wait}. Fetch it only inside a function's body."
-    some(:changed_import(:named(name))) => "{subject} calculates with `{name}` from another module as soon as it's defined, but that may "
-      + "be changed by line {line}, {wait}. {move_up}"
+    some(:changed_foreign(:named(name))) =>
+      "{subject} calculates with `{name}` from another module as soon as it's defined, but that "
+        + "may be changed by line {line}, {wait}. {move_up}"
     some(:ended) => "{subject} calculates or looks something up as soon as it's defined, but line {line}, {wait}, "
       + "ends the script before it gets there. Do that only inside a function's body."
-    some(:used(_) | :used_import(_) | :outside | :timed) | none => {
+    some(:used(_) | :used_foreign(_) | :outside | :timed) | none => {
       effect = definition.effects.first() else panic("only an effect can disturb earlier work")
       "{subject} runs `{effect.text}` as soon as it's defined, and that would overtake line "
         + "{line}, {wait}. {move_up}"

@@ -119,10 +119,11 @@ pub data Statement {
   exits: Bool,          // It's just a call of `exit`, `quit` or `sys.exit`.
   measures: Bool,       // It may read a clock or trace memory as it runs, even in a function.
 
-  // Other modules' values: those that its code may change, even in a function's body, and those
-  // that it uses with an operator as it runs. Fetching a logger counts as such a use.
-  changed_imports: List<Foreign>,
-  imported_operands: List<Foreign>,
+  // the imported values that its code may change, even in a function's body, and the loggers if it
+  // configures logging
+  foreign_changes: List<Foreign>,
+  // the imported values that it uses with an operator as it runs, and the loggers if it fetches one
+  foreign_inputs: List<Foreign>,
 
   // where it first does something that no `__name__` test keeps from happening on import
   unguarded_line: LineNumber?,

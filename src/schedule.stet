@@ -9,8 +9,8 @@ pub type Mark =
   | set(name: Text)
   | used(name: Text)
   | changed(name: Text)
-  | used_import(value: Foreign)
-  | changed_import(value: Foreign)
+  | used_foreign(value: Foreign)
+  | changed_foreign(value: Foreign)
   | timed    // It takes time and memory, which a later reading is meant to include.
   | ended    // It always ends the script, so nothing below it has ever run.
   | outside  // It may read or change another module's lists, which can have any number of names.

@@ -58,10 +58,10 @@ pub spec fn clash(earlier: Statement, later: Statement) -> Bool {
     or any binding in later.bindings { reads(earlier, binding.name) }
 }
 
-// Whether the first may change an imported value as it runs, and the second calculates with it.
-// That takes in configuring logging, and fetching a logger.
-pub spec fn changes_operand(changer: Statement, user: Statement) -> Bool {
-  may_act(changer) and any value in changer.changed_imports { user.imported_operands.has(value) }
+// Whether the first may change an imported value that the second calculates with, or may configure
+// logging where the second fetches a logger.
+pub spec fn changes_input(changer: Statement, user: Statement) -> Bool {
+  may_act(changer) and any value in changer.foreign_changes { user.foreign_inputs.has(value) }
 }
 
 // Whether it's a calculation that lies between two statements which read a clock or trace memory.
@@ -78,7 +78,7 @@ pub spec fn is_timed(statements: [Statement], j: Int) -> Bool {
 pub spec fn conflict(earlier: Statement, later: Statement) -> Bool {
   (may_act(earlier) and may_act(later))
     or clash(earlier, later)
-    or changes_operand(earlier, later)
+    or changes_input(earlier, later)
     or (earlier.exits and later.may_fail)
 }
 

@@ -177,8 +177,8 @@ class Describer:
             may_fail=self.failures.may_fail(nodes, flow),
             exits=any(is_plain_exit(module, node) for node in nodes),
             measures=self.clocks.are_read_by(nodes, is_work=kind in RUNNING_KINDS),
-            changed_imports=self.foreign_changes(nodes, names.uses),
-            imported_operands=self.foreign_inputs(running),
+            foreign_changes=self.foreign_changes(nodes, names.uses),
+            foreign_inputs=self.foreign_inputs(running),
             unguarded_line=next((node.lineno for node in unguarded(nodes)), None),
             guard_size=guard_size(source, nodes[0]),
             bindings=list(names.bindings.values()),

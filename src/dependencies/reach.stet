@@ -71,7 +71,7 @@ fn Reach.mark_other_effect(
   if statement.kind is :kept_work { @leftovers.add(statement, reached, statements, names) }
   if hands_over(statement) {
     @handed_over.uses.extend(statement.uses)
-    @handed_over.changes.extend(statement.changed_imports)
+    @handed_over.changes.extend(statement.foreign_changes)
   }
 
   followed.changes
@@ -112,7 +112,7 @@ fn mark_effects(
   statements: [Statement],
   names: Names,
   edit reached: Set<Text>,
-  edit changed_imports: List<Foreign>,
+  edit changes: List<Foreign>,
 ) {
   claim extends(step, old step) and follows(step, uses, reached, old reached)
 
@@ -137,7 +137,7 @@ fn mark_effects(
       source = statements[setter.statement]
       if is_work(source.kind) { continue }  // That statement leaves its own marks.
       if source.is_mutable { mark_write(edit step, :changed(use.name), use.name) }
-      changed_imports.extend(source.changed_imports)
+      changes.extend(source.foreign_changes)
       pending.extend(source.uses)
     }
   }

@@ -5,7 +5,7 @@ part of dependencies
 spec fn describes(step: Step, statement: Statement) -> Bool {
   has_role(step, statement)
     and marks_sets(step, statement.bindings)
-    and marks_imports(step, statement)
+    and marks_foreign(step, statement)
     and marks_ending(step, statement)
     and (does_work(statement)
       or (minds_reads(step, statement.uses) and leaves_reads(step, statement.uses)))
@@ -28,11 +28,11 @@ spec fn marks_sets(step: Step, bindings: [Binding]) -> Bool {
   }
 }
 
-spec fn marks_imports(step: Step, statement: Statement) -> Bool {
+spec fn marks_foreign(step: Step, statement: Statement) -> Bool {
   if may_act(statement) {
-    every value in statement.changed_imports { step.leaves.has(:changed_import(value)) }
+    every value in statement.foreign_changes { step.leaves.has(:changed_foreign(value)) }
   } else {
-    every value in statement.imported_operands { step.minds.has(:changed_import(value)) }
+    every value in statement.foreign_inputs { step.minds.has(:changed_foreign(value)) }
   }
 }
 
