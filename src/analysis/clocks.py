@@ -8,9 +8,9 @@ from collections import defaultdict
 
 from . import library
 from .links import reachable
-from .names import runs_after_its_call
 from .nodes import DEFINITIONS, FUNCTIONS, defaults
 from .origins import possible_origins
+from .walker import runs_after_its_call
 
 USE, RESULT = "use", "result"
 CLOCK = (None, USE)

@@ -9,13 +9,13 @@ from .calls import Calls
 from .effects import Effects
 from .flow import Flow
 from .module import Module
-from .names import Names
 from .nodes import DEFINITIONS, compares_name, stored_names, walk_scope
 from .origins import origin_of
 from .scopes import imported_names, is_global
 from .signatures import reads_own_scope
 from .statements import makes_mutable, reflects
 from .values import at_once
+from .walker import Walker
 
 
 class OnImport(ast.NodeTransformer):
@@ -72,17 +72,18 @@ def receivers(definition, effects):
     }
 
 
-class Needs(Names):
+class Needs(Walker):
     """Finds what one part sets as the import runs, and what it does with each name."""
 
     def __init__(self, importer, node):
+        super().__init__(importer.module)
         self.importer = importer
         self.sets = set()
         self.needs = set()
         self.filled = {filled_by(importer.module, part) for part in ast.walk(node)}
         self.names_input = False
         self.finds_names = False
-        super().__init__(importer.source, importer.module, Flow(importer.module, []), None, [node])
+        self.visit(node)
 
     def record(self, name, node, access, call=None):
         if access == Access.declares:
@@ -94,8 +95,8 @@ class Needs(Names):
         else:
             self.needs.add((name, Need.fills if node in self.filled else Need.reads))
 
-    def describe_call(self, node):
-        return None
+    def set_now(self, name, node, is_nested):
+        self.sets.add(name)
 
     def evaluate(self, node):
         self.finds_names |= not self.is_hidden(node)
@@ -104,15 +105,6 @@ class Needs(Names):
         """Whether it's a local name, such as a parameter, that's spelled like a builtin."""
         is_name = isinstance(node, ast.Name) and node.id not in self.module.imports
         return is_name and not is_global(self.scopes, node.id)
-
-    def bind(self, name, node):
-        scopes = [scope for scope in self.scopes if scope.kind != "comprehension"]
-        if scopes and name not in scopes[-1].globals:
-            return
-        if self.timing == Timing.now:
-            self.sets.add(name)
-        else:
-            self.record(name, node, Access.assigns)
 
     def use(self, node, access, call=None):
         self.names_input |= self.is_input(node, access)
@@ -151,7 +143,6 @@ class Importer:
     """Goes through the statements as an import would, without running any."""
 
     def __init__(self, source, main):
-        self.source = source
         self.module = Module(source)
         self.finder = Effects(self.module, source.tree)
         self.calls = Calls(self.module, self.finder.hooks)
