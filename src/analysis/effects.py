@@ -4,7 +4,7 @@ import sys
 
 from . import library
 from .hooks import Hooks
-from .kept import Kept
+from .kept import KeptValues
 from .nodes import (
     DEFINITIONS,
     IMPORTS,
@@ -62,7 +62,7 @@ class Effects:
     def __init__(self, module, tree):
         self.module = module
         self.hooks = Hooks(module, tree)
-        self.kept = Kept(module, self.hooks)
+        self.kept = KeptValues(module, self.hooks)
         self.definitions = {}
         for node in walk_scope(tree):
             if isinstance(node, DEFINITIONS):

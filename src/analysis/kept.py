@@ -45,7 +45,7 @@ def makes_iterator(module, node):
     return isinstance(node, (ast.GeneratorExp, ast.Yield, ast.YieldFrom))
 
 
-def changed_by(node):
+def names_changed_by(node):
     match node:
         case ast.Global(names):
             return names
@@ -86,7 +86,7 @@ def formats(node):
     return isinstance(node, (ast.BinOp, ast.FormattedValue))
 
 
-class Kept:
+class KeptValues:
     """It has to be given the top level's nodes in order."""
 
     def __init__(self, module, hooks):
@@ -110,15 +110,15 @@ class Kept:
     def keep(self, node):
         """The call may return anything that its code makes, or leave that in a variable."""
         # So may a decorator have left its class in a list that this call reads.
-        self.add_setters(self.filled_by(self.reach(self.unfollowed)), self.unfollowed)
+        self.add_setters(self.variables_changed_by(self.reach(self.unfollowed)), self.unfollowed)
         self.unfollowed = []
 
         parts = self.reach([node])
-        filled = self.filled_by(parts)
-        self.add_setters(filled, [node])
+        changed = self.variables_changed_by(parts)
+        self.add_setters(changed, [node])
 
         traits = set(self.made_by(parts))
-        self.give(stored_names(node) | filled, traits)
+        self.give(stored_names(node) | changed, traits)
         if OUTSIDE in traits:
             self.outside.add(node)
 
@@ -130,8 +130,8 @@ class Kept:
         for name in names if traits else ():
             self.traits.setdefault(name, set()).update(traits)
 
-    def filled_by(self, parts):
-        return {name for part in parts for name in changed_by(part)} & self.module.names
+    def variables_changed_by(self, parts):
+        return {name for part in parts for name in names_changed_by(part)} & self.module.names
 
     def reach(self, nodes):
         """Returns every part of these nodes, and of the earlier ones that they may lead to."""

@@ -1,6 +1,4 @@
 """Finds the module's names that a statement sets and uses."""
-import ast
-
 from stet import Access, Binding, Call, Use
 
 from .nodes import DEFINITIONS

@@ -45,7 +45,7 @@ def leaves(nodes):
             yield node
 
 
-def filled_by(module, node):
+def container_added_to(module, node):
     """Returns the list or dict that this only adds to, if there is one."""
     match node:
         case ast.Subscript(value, _, ast.Store()):
@@ -55,7 +55,7 @@ def filled_by(module, node):
     return None
 
 
-def receivers(definition, effects):
+def effects_given(definition, effects):
     """Returns the effects in a definition that may get hold of it, or of one of its methods."""
     found, members = set(), set()
     for node in ast.walk(definition):
@@ -80,7 +80,7 @@ class Needs(Walker):
         self.importer = importer
         self.sets = set()
         self.needs = set()
-        self.filled = {filled_by(importer.module, part) for part in ast.walk(node)}
+        self.filled = {container_added_to(importer.module, part) for part in ast.walk(node)}
         self.names_input = False
         self.finds_names = False
         self.visit(node)
@@ -200,7 +200,7 @@ class Importer:
         finder = self.finder
         is_test = isinstance(node, ast.expr)
         effects = list(finder.in_operand(node) if is_test else finder.in_statements([node]))
-        given_to = receivers(node, effects)
+        given_to = effects_given(node, effects)
         for effect in effects:
             found = Needs(self, effect)
             if found.needs or found.finds_names:
