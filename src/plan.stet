@@ -127,6 +127,7 @@ fn keep_names(script: Script, import_name: Str, names: Names, is_timing: Bool) -
   statements = script.statements
   var kept_assignments = List<Size>()
   loop {
+    // Only what was asked for is pinned, so no other timed calculation is made to stay.
     invariant every index in kept_assignments {
       index < statements.size and is_kept(script, statements[index])
     }

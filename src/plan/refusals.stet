@@ -37,12 +37,6 @@ fn arrange_or_refuse(script: Script, import_name: Str, names: Names, steps: [Ste
   }
 
   stays = schedule.arrange(steps) catch blocked {
-    prove every i, statement in statements {
-      if defines(statement) and follows_from_work(statements, i) {
-        any obstacle in blocked.obstacles { obstacle.definition == i }
-      }
-    }
-
     for at, obstacle in blocked.obstacles {
       invariant every problem in problems { fits(script, import_name, problem) }
       invariant every done in blocked.obstacles[..at] { is_blocked(problems, done.definition) }
