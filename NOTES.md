@@ -1,3 +1,19 @@
+# Notes
+
+## Open questions
+None.
+
+## Rules that must always hold
+1. Running the organized file does what my script did: statements with effects keep their order, and every function sees the values that it saw before.
+2. Importing the organized file starts none of my work, unless I was told what had to stay.
+3. None of my statements is lost or repeated, and every comment stays with its statement.
+4. A variable that a function reassigns remains shared.
+5. If a definition depends on work that has to wait, I'm told, and nothing is written.
+6. My script is never changed or run, and an existing test file is never changed.
+7. Once I've set what `--tests` lists, a function or class never raises `NameError` for one of my script's variables, apart from the limits in README.md.
+8. Whenever the command exits with 1 or 2, neither file is created or replaced, and standard output is empty, unless the disk itself fails as README.md describes.
+9. Whenever the file is written, a kept variable has its value after an import, and is nobody's new parameter.
+
 ## Other rules
 
 ### What stays and what waits
